@@ -1,0 +1,80 @@
+# Notes
+
+## Open questions
+The brief is silent on these. Each has the answer that the app gives today.
+
+- **May a candidate be one of their own supporters?** No.
+- **What if a scrutineer is named on a nomination after recording answers for it?** Those answers
+  are set aside, and someone else has to make the calls again. The same happens if their account
+  turns out to belong to someone who was named all along.
+- **Is the returning officer bound by the rule for scrutineers?** Yes, and further: an officer who
+  is named on a nomination can't change or decide it either. A second officer has to.
+- **May a candidate learn who denied backing them?** They aren't told. They do see their totals and
+  which branches they lack, from which they can sometimes work it out.
+- **When can a candidate "no longer qualify"?** When they'd fall short even if everyone still to be
+  called said yes. Until names close, the app says to ask them for more. After that, it says that
+  they can't qualify.
+
+## Rules that always hold
+### Who may see and do what
+Everyone is invited by a returning officer. A visitor sees only the sign-in form.
+
+| | Candidate | Scrutineer | Returning officer |
+|-|-|-|-|
+| See the requirements | Yes | Yes | Yes |
+| See a nomination's names and totals | Their own | All | All |
+| See who said what, phone numbers, notes and history | No | Yes* | Yes* |
+| Record an answer, or take one back | No | Yes* | Yes* |
+| Note that a candidate was asked for more names | No | Yes* | Yes* |
+| Add or strike names, and decide a nomination | No | No | Yes* |
+| Enter a nomination | No | No | Yes |
+| Set the requirements, and keep the register and the accounts | No | No | Yes |
+
+\* Not for a nomination in which they are the candidate or a supporter. An officer still sees every
+phone number on the register.
+
+### Counting
+- A member counts once per candidate, and a candidate has one nomination.
+- A nomination qualifies only when its confirmed supporters meet both the head count and the branch
+  count.
+- A nomination is declared valid only if it qualifies, and it qualifies for as long as it's valid.
+- A nomination that qualifies is never declared invalid.
+- Nobody is told that a candidate needs more names while the names that they gave could be enough.
+- A call is on the call list exactly when its answer could still decide whether a nomination
+  qualifies.
+
+### Impartiality
+- Nobody records an answer for a nomination in which they are the candidate or a supporter.
+- Nobody records an answer until their account is linked to their entry on the register, or marked
+  as not a member's.
+- No answer counts if whoever recorded it is now named on that nomination.
+- Nobody changes their own link once it's set.
+
+### The record
+- An answer is never overwritten. It has to be taken back first, with a reason.
+- A name that has an answer can't be struck, so a denial can't be hidden.
+- A decided nomination's names and answers don't change until it's reopened.
+- Every change to a nomination or its answers adds to its history, and history is never changed.
+
+## Other rules
+- A server runs one election. The next one starts with a new data folder.
+- A member may back any number of candidates, and one call asks about all of them.
+- The branch count can't be more than the head count, or than the number of branches.
+- The requirements can't change while a nomination stands declared valid or invalid, and nor can the
+  branch of one of its supporters. The officer reopens it first.
+- Once names have closed, no nomination or name can be added, but calls go on. The officer can move
+  the closing time, and that goes in the election's history.
+- A nomination can be declared invalid only after names have closed. It can be marked as withdrawn
+  at any time. Both take a reason, as does reopening.
+- Calls for a candidate who needs more names are on hold, since they can't help until those come.
+  An answer can be recorded for any open nomination, whether or not the call was on the list.
+- Starting a call reserves that member for ten minutes, so that two people don't ring at once. It
+  doesn't stop anyone from recording an answer.
+- A member who didn't pick up goes to the end of the call list for an hour.
+- Membership numbers ignore case, and leading zeros if they're all digits. Branch names ignore case
+  and spacing.
+- An import adds members and updates those that it lists. It removes nobody, and saves nothing if
+  any line is wrong.
+- A member who is on a nomination or linked to an account can't be removed, and nor can a branch
+  that has members.
+- A nomination has at most 500 names.
