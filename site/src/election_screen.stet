@@ -1,0 +1,82 @@
+// Where the returning officer sets the requirements, the branches and the closing time.
+import editing { Draft }
+import widgets/combobox { MultiSelect, Option }
+import widgets/toasts
+import ../../src/election { Settings }
+import ../../src/rows { Name }
+import ./history_list { HistoryList }
+import ./layout { Field }
+import ./shell { Shell }
+
+view ElectionScreen() at "/" in Shell {
+  live current = await Server.election.current()
+  live changes = Server.election.changes()
+
+  <title>"Election"</title>
+  <main class="flow">
+    <header>
+      <hgroup>
+        <h1>"Election"</h1>
+        <p>"Every nomination is judged by the same requirements."</p>
+      </hgroup>
+    </header>
+    <div class="columns">
+      <div class="wide"><ElectionForm saved={@current}/></div>
+      <section>
+        <h2>"History"</h2>
+        <HistoryList events={@changes else []}/>
+      </section>
+    </div>
+  </main>
+}
+
+view ElectionForm(saved: Settings) {
+  var draft = Draft.of(saved)
+  live branches = @draft.branches.value() else []
+
+  <form
+    class="card"
+    edits={edit @draft}
+    key={1}
+    on.submit={
+      await Server.election.update(form)
+      toasts.show("The election has been saved.", kind: :success)
+    }
+  >
+    <Field label="Title" value={edit @draft.title} required/>
+    <div class="pair">
+      <Field
+        label="Head count"
+        hint="How many members must confirm that they back a candidate."
+        type="number"
+        value={edit @draft.requirements.heads}
+        required
+      />
+      <Field
+        label="Branch count"
+        hint="How many different branches they must come from."
+        type="number"
+        value={edit @draft.requirements.branches}
+        required
+      />
+    </div>
+    <div class="field">
+      <label for="branches">"The society's branches"</label>
+      <MultiSelect
+        id="branches"
+        allows_custom={true}
+        options={[]}
+        chosen={@branches.map(name => Option { value: name, label: name })}
+        on.change={@draft.branches.set(value.filter_map(it => Name.of(it.value)))}
+      />
+      <small class="muted">"Type or paste their names, with a comma after each."</small>
+    </div>
+    <Field
+      label="Names close"
+      hint="After this, no nomination or name can be added. Leave it blank to keep taking them."
+      type="datetime-local"
+      value={edit @draft.names_close}
+    />
+    <footer><button class="primary">"Save"</button></footer>
+  </form>
+}

@@ -1,0 +1,91 @@
+// The election's requirements, branches and closing time.
+import calls { Edit }
+import time
+import unicode
+import server/backend { Tx, User }
+import ../share/tally { Requirements }
+import ./access
+import ./history { Event }
+import ./rows { Election, Name }
+import ./state { State }
+
+pub data Settings {
+  title: Name,
+  requirements: Requirements,
+  branches: List<Name>,
+  names_close: Moment?,
+}
+
+fn settings_of(election: Election) -> Settings {
+  Election { title, requirements, branches, names_close } = election
+  Settings { title, requirements, branches, names_close }
+}
+
+export query current(_user: User, db: State) -> Settings { settings_of(db.election) }
+
+export query changes(user: User, db: State) -> List<Event> {
+  history.shown(db, access.viewer(user), history.of_election)
+}
+
+export mutation update(edit db: State, edit tx: Tx, change: Edit<Settings>) -> Settings {
+  access.actor(tx).check_is_officer()
+  Settings { title, requirements, branches, names_close } = change.over(settings_of(db.election))
+  wanted = Election { title, requirements, branches, names_close }
+  check_branches(wanted)
+  for text in differences(db.election, wanted) {
+    history.add(edit db, edit tx, history.of_election, text)
+  }
+
+  db.election = wanted
+  settings_of(db.election)
+}
+
+// Two spellings of one branch have the same key, so that they can't count as two.
+pub fn branch_key(name: Str) -> Text { unicode.name_key(name).replace(" ", "") }
+
+fn check_branches(election: Election) {
+  var keys = Set<Text>()
+  for branch in election.branches {
+    if not keys.add(branch_key(branch)) { fail calls.invalid("{branch} is listed twice.") }
+  }
+
+  needed = election.requirements
+  if needed.branches > needed.heads {
+    fail calls.invalid("The branch count can't be more than the head count.")
+  }
+
+  if needed.branches > keys.size {
+    fail calls.invalid(
+      "List at least {needed.branches.with_noun("branch", "branches")}, or nobody could qualify."
+    )
+  }
+}
+
+fn differences(was: Election, now: Election) -> List<Text> {
+  var found = List<Text>()
+  if now.title != was.title { found.push("Named the election “{now.title}”.") }
+  if now.branches != was.branches {
+    found.push("Listed the branches: {now.branches.join(", ")}.")
+  }
+
+  // The first requirements are recorded even if they're the ones that the form began with.
+  if now.requirements != was.requirements or was.branches.is_empty() {
+    heads = now.requirements.heads.with_noun("supporter", "supporters")
+    branches = now.requirements.branches.with_noun("branch", "branches")
+    found.push("Required {heads} from {branches}.")
+  }
+
+  if now.names_close != was.names_close {
+    found.push(match now.names_close {
+      some(closing) => "Set names to close on {in_utc(closing)}."
+      none => "Removed the closing time for names."
+    })
+  }
+
+  found
+}
+
+fn in_utc(moment: Moment) -> Text {
+  clock = time.time_of_day(moment)
+  "{time.date(moment)} at {clock.hour.zero_pad(2)}:{clock.minute.zero_pad(2)} UTC"
+}

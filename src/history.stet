@@ -1,0 +1,24 @@
+// The record of who did what, and when.
+import server/backend { Tx }
+import server/private_rows { Private }
+import ./access { Viewer }
+import ./account
+import ./rows { Entry }
+import ./state { State }
+
+// The subject of whatever isn't about one nomination.
+pub const of_election = ""
+
+pub fn add(edit db: State, edit tx: Tx, subject: Str, text: Str) {
+  entry = Entry { at: tx.now, by: tx.user_id, text }
+  db.history.insert((subject, tx.new_id()), Private(subject, entry))
+}
+
+// `by` is a name.
+pub data Event { at: Moment, by: Text, text: Text }
+
+pub fn shown(db: State, viewer: Viewer, subject: Str) -> List<Event> {
+  access.history_of(db, viewer, subject).map(entry => {
+    Event { at: entry.at, by: account.name_of(db, entry.by), text: entry.text }
+  })
+}

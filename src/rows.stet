@@ -1,0 +1,21 @@
+// The rows that the server saves. A form shows the message that follows each `where`.
+import ../share/tally { Requirements }
+
+pub type Name = Text
+  where not it.is_blank() and it.char_count() <= 100, "Enter a name of up to 100 characters."
+
+pub data Election {
+  title: Name,
+  requirements: Requirements,
+  branches: List<Name>,
+  names_close: Moment?,
+}
+
+pub fn Election.takes_names(self, now: Moment) -> Bool {
+  closing = @names_close else return true
+  now < closing
+}
+
+// A line of history. It's worded when it happens, so it still says what the person saw if a member
+// is renamed later. `by` is an account's id.
+pub data Entry { at: Moment, by: Text, text: Text }
