@@ -15,14 +15,23 @@ pub data Supporter { member: Text, branch: Text, answer: Answer }
 // What some of the supporters add up to.
 pub data Support { heads: Size, branches: List<Text> }
 
-pub fn support(supporters: [Supporter], counts: fn(Supporter) -> Bool) -> Support {
-  counted = supporters.filter(counts)
-  var branches = List<Text>()
-  for supporter in counted {
-    if not branches.has(supporter.branch) { branches.push(supporter.branch) }
+pub fn support(supporters: [Supporter], counts: pure fn(Supporter) -> Bool) -> Support {
+  claim result.heads == supporters.count(counts)
+  claim result.branches.all_distinct(branch => branch)
+  claim every supporter in supporters {
+    if counts(supporter) { result.branches.has(supporter.branch) }
   }
 
-  Support { heads: counted.size, branches }
+  claim every branch in result.branches {
+    any supporter in supporters { counts(supporter) and supporter.branch == branch }
+  }
+
+  var branches = List<Text>()
+  for supporter in supporters {
+    if counts(supporter) and not branches.has(supporter.branch) { branches.push(supporter.branch) }
+  }
+
+  Support { heads: supporters.count(counts), branches }
 }
 
 // How far some support is from the requirements.

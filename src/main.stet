@@ -15,6 +15,7 @@ import server/saved_state
 import ./access
 import ./people
 import ./routes
+import ./tally_proofs
 import ./state { database }
 
 // Only these can look inside a private row, and each says in a claim for whom it does.
