@@ -5,7 +5,7 @@ import server/backend { Tx, User }
 import server/private_rows
 import ../share/roles { Role }
 import ./history
-import ./rows { Entry }
+import ./rows { Entry, Phone }
 import ./state { State }
 
 // Who is asking. Only this module can make one, so nobody can ask as someone else.
@@ -25,6 +25,17 @@ pub fn Viewer.check_is_officer(self) {
 }
 
 // ## Private rows
+
+pub fn phone_of(db: State, viewer: Viewer, member: Str) -> Phone {
+  claim if succeeds { viewer.rank >= Role.scrutineer.rank }
+
+  if viewer.rank < Role.scrutineer.rank {
+    fail calls.forbidden("Only scrutineers see phone numbers.")
+  }
+
+  stored = db.phones.get(member) else return ""
+  stored.read(private_rows.read_as(member)) else ""
+}
 
 // Gives the newest first.
 pub fn history_of(db: State, viewer: Viewer, subject: Str) -> List<Entry> {

@@ -32,6 +32,7 @@ export mutation update(edit db: State, edit tx: Tx, change: Edit<Settings>) -> S
   Settings { title, requirements, branches, names_close } = change.over(settings_of(db.election))
   wanted = Election { title, requirements, branches, names_close }
   check_branches(wanted)
+  check_members_keep_their_branches(db, wanted)
   for text in differences(db.election, wanted) {
     history.add(edit db, edit tx, history.of_election, text)
   }
@@ -58,6 +59,16 @@ fn check_branches(election: Election) {
     fail calls.invalid(
       "List at least {needed.branches.with_noun("branch", "branches")}, or nobody could qualify."
     )
+  }
+}
+
+fn check_members_keep_their_branches(db: State, wanted: Election) {
+  for branch in db.election.branches {
+    size = db.members_in(branch)
+    if size > 0 and not wanted.branches.has(branch) {
+      members = size.with_noun("member", "members")
+      fail calls.invalid("{branch} still has {members} on the register, so it can't be removed.")
+    }
   }
 }
 

@@ -4,6 +4,8 @@ import ../share/tally { Requirements }
 pub type Name = Text
   where not it.is_blank() and it.char_count() <= 100, "Enter a name of up to 100 characters."
 
+pub type Phone = Text where it.char_count() <= 40, "Enter a phone number of up to 40 characters."
+
 pub data Election {
   title: Name,
   requirements: Requirements,
@@ -15,6 +17,8 @@ pub fn Election.takes_names(self, now: Moment) -> Bool {
   closing = @names_close else return true
   now < closing
 }
+
+pub data Member { name: Name, branch: Name }
 
 // A line of history. It's worded when it happens, so it still says what the person saw if a member
 // is renamed later. `by` is an account's id.

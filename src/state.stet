@@ -6,7 +6,7 @@ import server/saved_state
 import server/store
 import ../share/roles { Role }
 import ../share/tally { Requirements }
-import ./rows { Election, Entry, Name }
+import ./rows { Election, Entry, Member, Name, Phone }
 
 // With no branches there can be no members, so nothing is judged by these requirements until an
 // officer has saved their own.
@@ -17,12 +17,22 @@ const new_election = Election {
   names_close: none,
 }
 
+pub data MemberIndexes { branch: store.Index<Text> }
+
+pub MemberIndexes is store.Indexes<Text, Member> {
+  fn add_keys(edit self, _number: Text, member: Member) { @branch.add(member.branch) }
+}
+
 // Only access.stet can look inside a private row.
 pub type State {
   pub election: Election = new_election,
 
   // By account id. Show these to others, and not email addresses.
   pub names: store.Table<Text, Name> = store.Table(),
+
+  // By membership number, which is also a phone number's owner.
+  pub members: store.Table<Text, Member, store.InMemory, MemberIndexes> = store.Table(),
+  pub phones: store.Table<Text, Private<Phone>> = store.Table(),
 
   // By subject and then in order. Each row is owned by its subject.
   pub history: store.Table<(Text, Text), Private<Entry>> = store.Table(),
@@ -49,7 +59,7 @@ pub State is saved_state.Stored {
   // This runs after every change. If a rule is broken, nothing is saved. Each `proved require` has
   // `stet prove` show that no mutation breaks that rule. state.tests breaks each on purpose.
   fn rules(before: State, after: State, edit tx: saved_state.Tx) {
-    State { election, names, history } = after
+    State { election, names, members: register, phones, history } = after
     is_officer = tx.role >= Role.officer.rank
 
     only_own_name = names.all_changes(before.names, (account_id, _, _) => account_id == tx.user_id)
@@ -61,8 +71,27 @@ pub State is saved_state.Stored {
     )
     proved require kept_election
 
+    is_same_register = register.all_changes(before.members, (_, _, _) => false)
+      and phones.all_changes(before.phones, (_, _, _) => false)
+    kept_register =
+      tx.keeps_rule("only an officer keeps the register", is_officer or is_same_register)
+    proved require kept_register
+
     kept_history =
       tx.keeps_rule("history is never changed", history.all_old_rows(before.history, _ => false))
     proved require kept_history
   }
+
+  // These hold of all the rows. They're checked after every change, and when a new release starts.
+  fn invariants(before: State, after: State, edit checks: saved_state.Checks) {
+    branches = after.election.branches
+    has_branch = after.members.all_new_values(
+      before.members,
+      it => it.branch,
+      it => branches.has(it),
+    ) and before.election.branches.all(it => branches.has(it) or after.members_in(it) == 0)
+    checks.guard_rule("a member's branch is one of the election's", has_branch)
+  }
 }
+
+pub fn State.members_in(self, branch: Str) -> Int { @members.count_by(it => it.branch, branch) }

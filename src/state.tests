@@ -3,6 +3,8 @@
 
 fn sample_state() -> State {
   var sample = State {}
+  sample.election.branches = ["North", "South"]
+  sample.members.put("N1", Member { name: "Nia", branch: "North" })
   add_history(edit sample, "", "1")
   sample
 }
@@ -43,4 +45,19 @@ test "only an officer sets up the election" {
 test "history is never changed" {
   expect broken_by("ro", db => add_history(edit db, "", "2")) == ""
   expect broken_by("ro", db => db.history.remove(("", "1"))) == "history is never changed"
+}
+
+test "only an officer keeps the register" {
+  rule = "only an officer keeps the register"
+  moved = Member { name: "Nia", branch: "South" }
+  expect broken_by("ro", db => db.members.put("N9", moved)) == ""
+  expect broken_by("sam", db => db.members.put(each("N1", "N9"), moved)) == rule
+  expect broken_by("sam", db => db.phones.put("N1", Private("N1", "555"))) == rule
+}
+
+test "a member's branch is one of the election's" {
+  rule = "a member's branch is one of the election's"
+  expect broken_by("ro", db => db.members.put("N9", Member { name: "Nia", branch: "north" }))
+    == rule
+  expect broken_by("ro", db => { db.election.branches = ["South"] }) == rule
 }

@@ -18,6 +18,7 @@ pub view Shell(children: view()) in Layout {
       <nav>
         if @me.role is :officer {
           <Link href="/" section=""><Icon name={icons.scale}/>"Election"</Link>
+          <Link href="/register" section="register"><Icon name={icons.book_user}/>"Register"</Link>
           <Link href="/people" section="people"><Icon name={icons.users}/>"People"</Link>
         }
       </nav>

@@ -1,0 +1,130 @@
+// The register of members, from which every candidate and supporter is chosen.
+import calls { Edit, Seen }
+import fields
+import text_search
+import unicode
+import extra/data_table { Query, ServerPage }
+import extra/text_order
+import server/backend { Tx, User }
+import server/private_rows { Private }
+import ./access { Viewer }
+import ./election { branch_key }
+import ./history
+import ./rows { Member, Name, Phone }
+import ./state { State }
+
+pub data Details { name: Name, branch: Name, phone: Phone }
+pub data Listing { key number: Text, details: Details }
+
+pub Details is fields.Fields
+pub Listing is fields.Fields
+
+// One member mustn't be able to get in twice as "m7" and "M7", or because a spreadsheet has turned
+// "0042" into "42".
+pub fn canonical_number(typed: Str) -> Text {
+  number = unicode.trim(typed).upper_ascii()
+  if number.parse_digits(10) is some(value) { "{value}" } else { number }
+}
+
+fn is_valid_number(number: Str) -> Bool {
+  1 <= number.size <= 20 and number.bytes.all(c => c is '0'..='9' | 'A'..='Z' | '-')
+}
+
+pub fn member(db: State, number: Str) -> Member {
+  db.members.get(number)
+    else fail calls.not_found("Nobody on the register has the number {number}.")
+}
+
+fn details_of(db: State, viewer: Viewer, number: Str) -> Details {
+  Member { name, branch } = member(db, number)
+  Details { name, branch, phone: access.phone_of(db, viewer, number) }
+}
+
+fn matching(db: State, query: Query) -> List<(Text, Member)> {
+  (words, branches) = (query.search_words(), query.filter_values("details.branch"))
+  db.members.all().to_list().filter(((number, found)) => {
+    (branches.is_empty() or branches.has(found.branch))
+      and words.all(word => text_search.contains("{found.name} {number}", word))
+  })
+}
+
+export query list(user: User, db: State, query: Query) -> ServerPage<Listing> {
+  viewer = access.viewer(user)
+  viewer.check_is_officer()
+  var found = matching(db, query)
+  order = query.order("details.name")
+  text_order.sort_by(edit found, ((number, it)) => match order.field {
+    "number" => number
+    "details.branch" => "{it.branch} {it.name}"
+    else => it.name
+  })
+
+  if order.is_descending { found.reverse() }
+  page = query.page_of(found.map(it => it.0))
+  rows = page.rows.map(number => Listing { number, details: details_of(db, viewer, number) })
+  ServerPage { rows, total: page.total, query: page.query }
+}
+
+export mutation add(edit db: State, edit tx: Tx, number: Text, details: Details) {
+  access.actor(tx).check_is_officer()
+  if db.members.get(canonical_number(number)) is some(holder) {
+    fail calls.invalid("{holder.name} already has that number.", field: "number")
+  }
+
+  save(edit db, edit tx, canonical_number(number), details)
+}
+
+export mutation update(
+  edit db: State,
+  edit tx: Tx,
+  number: Text,
+  change: Edit<Details>,
+) -> Details {
+  officer = access.actor(tx)
+  officer.check_is_officer()
+  save(edit db, edit tx, number, change.over(details_of(db, officer, number)))
+  details_of(db, officer, number)
+}
+
+export mutation remove(edit db: State, edit tx: Tx, seen: Seen<Listing>) {
+  officer = access.actor(tx)
+  officer.check_is_officer()
+  number = seen.value.number
+  if not db.members.has(number) { return }
+  details = details_of(db, officer, number)
+  seen.check_unchanged(Listing { number, details })
+  db.members.remove(number)
+  db.phones.remove(number)
+  history.add(
+    edit db,
+    edit tx,
+    history.of_election,
+    "Removed {details.name} ({number}) from the register.",
+  )
+}
+
+// Adds the member or updates them.
+pub fn save(edit db: State, edit tx: Tx, number: Str, details: Details) {
+  if not is_valid_number(number) {
+    fail calls.invalid(
+      "A membership number has up to 20 letters, digits and hyphens.",
+      field: "number",
+    )
+  }
+
+  branch = copy (db.election.branches.first_where(
+    it => branch_key(it) == branch_key(details.branch)
+  ) else fail calls.invalid("{details.branch} isn't one of the election's branches."))
+
+  if db.members.get(number) is some(was) and was.branch != branch {
+    history.add(
+      edit db,
+      edit tx,
+      history.of_election,
+      "Moved {was.name} ({number}) from {was.branch} to {branch}.",
+    )
+  }
+
+  db.members.put(number, Member { name: details.name, branch })
+  db.phones.put(number, Private(number, details.phone))
+}

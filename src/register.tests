@@ -1,0 +1,94 @@
+import test_tabs { css }
+import server/scenarios { TestClient }
+import ./account { signed_in }
+import ./election { change_election, require_support }
+import ./main { play }
+import ./people { invited }
+
+// A member's number is the first letter of their branch and a digit.
+const sample_members: List<(Text, Name, Name)> = [
+  ("N1", "Nia", "North"), ("N2", "Ned", "North"), ("N3", "Noor", "North"),
+  ("S1", "Sam", "South"), ("S2", "Sue", "South"),
+  ("E1", "Eve", "East"), ("E2", "Eli", "East"),
+  ("W1", "Wes", "West"), ("W2", "Wyn", "West"),
+]
+
+// Returns the officer of an election that has those members, and needs 3 heads from 2 branches.
+pub fn with_register() -> TestClient {
+  officer = signed_in("admin")
+  require_support(officer, 3, 2)
+  for i, (number, name, branch) in sample_members {
+    officer.send(Server.register.add(number, Details { name, branch, phone: "555 010{i}" }))
+  }
+
+  officer
+}
+
+pub fn listing(officer: TestClient, number: Str) -> Listing {
+  copy officer.send(Server.register.list(Query { search: number })).rows[0]
+}
+
+pub fn move_member(officer: TestClient, number: Str, branch: Name) {
+  was = listing(officer, number).details
+  _ = officer.send(Server.register.update(number, Edit.of(was, Details { ..was, branch })))
+}
+
+expect canonical_number(" m-07 ") == "M-07"
+expect canonical_number("0042") == "42"
+
+test "a member can't be on the register twice under two spellings of their number" with scenarios {
+  play(() => {
+    (officer, again) = (with_register(), Details { name: "Nia B", branch: "South", phone: "" })
+    expect officer.send(Server.register.add(" n1", again)) fails e
+      and e.message == "Nia already has that number."
+    expect officer.send(Server.register.add("N 1", again)) fails e and e.kind is :invalid
+    expect officer.send(Server.register.add("", again)) fails e and e.kind is :invalid
+  })
+}
+
+test "a member's branch is one of the election's, which is then kept" with scenarios {
+  play(() => {
+    officer = with_register()
+    expect move_member(officer, "N1", "Nroth") fails e
+      and e.message == "Nroth isn't one of the election's branches."
+    move_member(officer, "N1", " south")
+    expect listing(officer, "N1").details.branch == "South"
+    expect officer.send(Server.election.changes())[0].text == "Moved Nia (N1) from North to South."
+    expect change_election(officer, it => { it.branches = ["North", "South", "East"] }) fails e
+      and e.message == "West still has 2 members on the register, so it can't be removed."
+  })
+}
+
+test "only an officer sees the register or changes it" with scenarios {
+  play(() => {
+    (officer, (sam, _)) = (with_register(), invited("sam", :scrutineer))
+    nia = listing(officer, "N1")
+    expect listing(sam, "N1") fails e and e.kind is :forbidden
+    expect sam.send(Server.register.add("X1", nia.details)) fails e and e.kind is :forbidden
+    expect sam.send(Server.register.update("N1", Edit.of(nia.details, nia.details))) fails e
+      and e.kind is :forbidden
+    expect sam.send(Server.register.remove(Seen.of(nia))) fails e and e.kind is :forbidden
+  })
+}
+
+test "the officer adds, finds, edits and removes a member" with scenarios, test_tabs {
+  play(() => {
+    tab = with_register().open_tab("/register")
+    tab.click("Add a member")
+    tab.type("Membership number", "w3")
+    tab.type("Full name", "Abe")
+    tab.type("Their branch", "West")
+    tab.click("Add")
+    expect tab.texts(css("tbody td:first-child"))
+      == ["Abe", "Eli", "Eve", "Ned", "Nia", "Noor", "Sam", "Sue", "Wes", "Wyn"]
+
+    tab.click("Edit Abe")
+    tab.type("Phone number", "555 0199")
+    tab.click("Save")
+    tab.visit("/register?search=w3")
+    expect tab.texts(css("tbody td")) == ["Abe", "W3", "West", "555 0199", ""]
+    tab.click("Remove Abe")
+    tab.click("Remove")
+    expect not tab.is_visible("Abe")
+  })
+}
