@@ -6,6 +6,7 @@ import ./account_mail
 import ./election
 import ./people
 import ./register
+import ./register_import
 import ./reset
 import ./state { database }
 
@@ -22,6 +23,7 @@ pub fn add(edit router: backend.Router) {
   election.add_routes(edit router)
   people.add_routes(edit router)
   register.add_routes(edit router)
+  register_import.add_routes(edit router)
   reset.add_routes(edit router)
   backend.add_sign_out(edit router, database)
   router.background(() => account_mail.send_codes(database))

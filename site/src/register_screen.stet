@@ -6,6 +6,7 @@ import widgets/dialog
 import ../../src/election
 import ../../src/register { Listing }
 import ../../src/rows { Name }
+import ./import_dialog { ImportDialog }
 import ./member_forms { MemberEditor, NewMemberDialog }
 import ./shell { Shell }
 
@@ -55,6 +56,7 @@ view RegisterScreen(
     on.query: (@search, @filter, @sort, @page, @page_size) = value.parts(),
   )
   var is_adding = false
+  var is_importing = false
 
   <title>"Register"</title>
   <main class="flow">
@@ -65,6 +67,9 @@ view RegisterScreen(
       </hgroup>
       if not @settings.branches.is_empty() {
         <button on.click={@is_adding = true}><Icon name={icons.plus}/>"Add a member"</button>
+        <button class="primary" on.click={@is_importing = true}>
+          <Icon name={icons.upload}/>"Import members"
+        </button>
       }
     </header>
     if @settings.branches.is_empty() {
@@ -86,6 +91,7 @@ view RegisterScreen(
     if @is_adding {
       <NewMemberDialog branches={@settings.branches} on.close={@is_adding = false}/>
     }
+    if @is_importing { <ImportDialog on.close={@is_importing = false}/> }
   </main>
 }
 

@@ -1,0 +1,71 @@
+import test_tabs { css }
+import extra/data_table { Query }
+import server/scenarios { TestClient }
+import ./main { play }
+import ./people { invited }
+import ./register { listing, with_register }
+
+fn refusal_of(officer: TestClient, rows: Str) -> Text {
+  _ = officer.send(Server.register_import.from_text("number,name,branch,phone\n{rows}")) catch e {
+    return e.message
+  }
+
+  ""
+}
+
+test "an import adds and updates members, whatever the order of its columns" with scenarios {
+  play(() => {
+    officer = with_register()
+    sheet = "Branch\tFull name\tNotes\tPhone\tMembership number\r\nwest \tOkafor, Amara\tx\t\t0042\r\n\t\t\t\t\r\nEast\tNia Long\t\t555\tn1\r\n"
+    expect officer.send(Server.register_import.from_text(sheet))
+      == Imported { added: 1, already_there: 1 }
+    expect listing(officer, "42").details
+      == Details { name: "Okafor, Amara", branch: "West", phone: "" }
+    expect listing(officer, "N1").details
+      == Details { name: "Nia Long", branch: "East", phone: "555" }
+  })
+}
+
+test "an import with a wrong line says which, and saves nothing" with scenarios {
+  play(() => {
+    officer = with_register()
+    expect refusal_of(officer, "7,Abe,North,\n007,Abel,South,")
+      == "Line 3: 7 is listed twice. Nothing was imported."
+    expect refusal_of(officer, "7,Abe,North,\n8,Bo,Nroth,")
+      .starts_with("Line 3: Nroth isn't one of the election's branches.")
+    expect refusal_of(officer, "7, ,North,").starts_with("Line 2: The name is missing")
+    expect refusal_of(officer, "7,Abe,North,555,extra").starts_with("Line 2: This isn't a row")
+    expect refusal_of(officer, "") == "There are no members below the headings."
+    expect officer.send(Server.register_import.from_text(each("", "7,Abe,North,555"))) fails e
+      and e.message.starts_with("The first row needs the headings")
+    expect officer.send(Server.register.list(Query {})).total == 9
+  })
+}
+
+test "a scrutineer can't import members" with scenarios {
+  play(() => {
+    (_, (sam, _)) = (with_register(), invited("sam", :scrutineer))
+    expect refusal_of(sam, "7,Abe,North,") == "Only a returning officer can do that."
+  })
+}
+
+test "the officer imports a file, and then some pasted rows" with scenarios, test_tabs {
+  play(() => {
+    tab = with_register().open_tab("/register?search=abe")
+    tab.add_file("members.csv", "text/csv", "\u{feff}Number;Name;Branch;Phone\n7;Abe;North;555\n")
+    tab.click("Import members")
+    tab.click("Choose a file")
+    tab.type("CSV file", "members.csv")
+    tab.click("Import")
+    expect tab.is_visible("Added 1 member, and updated 0.")
+
+    tab.click("Import members")
+    tab.type(
+      "Rows from a spreadsheet",
+      "Number, Name, Branch, Phone\n7, Abe, South, 556\n8, Mabel, East,",
+    )
+    tab.click("Import")
+    expect tab.texts(css("tbody td"))
+      == ["Abe", "7", "South", "556", "", "Mabel", "8", "East", "", ""]
+  })
+}
