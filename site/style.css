@@ -9,6 +9,7 @@
 .pair { display: grid; grid-template-columns: repeat(auto-fit, minmax(12rem, 1fr)); gap: 1rem; align-items: start }
 .form-dialog { width: 32rem; text-align: start; white-space: normal }
 .sheet { min-height: 9rem; max-height: 40vh; white-space: pre }
+.apart { margin-inline-end: auto }
 .field { display: grid; gap: .375rem }
 
 .history { list-style: none; margin: 0; padding: 0; overflow-wrap: anywhere }

@@ -5,22 +5,34 @@ import server/backend { Tx, User }
 import server/private_rows
 import ../share/roles { Role }
 import ./history
-import ./rows { Entry, Phone }
+import ./rows { Entry, Link, Phone }
 import ./state { State }
 
 // Who is asking. Only this module can make one, so nobody can ask as someone else.
-pub check Viewer { pub readonly id: Text, rank: Int }
+pub check Viewer { pub readonly id: Text, rank: Int, link: Link? }
 
-pub fn viewer(user: User) -> Viewer { Viewer { id: user.id, rank: user.role } }
+pub fn viewer(db: State, user: User) -> Viewer {
+  Viewer { id: user.id, rank: user.role, link: db.links.get(user.id) }
+}
 
 // A mutation goes by its transaction, which is who `State.rules` goes by.
-pub fn actor(tx: Tx) -> Viewer { Viewer { id: tx.user_id, rank: tx.role } }
+pub fn actor(db: State, tx: Tx) -> Viewer {
+  Viewer { id: tx.user_id, rank: tx.role, link: db.links.get(tx.user_id) }
+}
 
 pub fn Viewer.is_officer(self) -> Bool { @rank >= Role.officer.rank }
 
 pub fn Viewer.check_is_officer(self) {
   if not @is_officer() {
     fail calls.forbidden("Only a returning officer can do that.")
+  }
+}
+
+// An officer who could change their own link could get out of being barred from a nomination.
+pub fn Viewer.check_may_link(self, account_id: Str) {
+  @check_is_officer()
+  if account_id == @id and @link is not none {
+    fail calls.forbidden("Only another returning officer can change who you are.")
   }
 }
 

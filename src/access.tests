@@ -48,7 +48,7 @@ fn set_up_users(name: Str) -> Customer {
     people: [user],
     staff: [copy admin, copy clerk],  // They may see every user's data.
     staff_only: [
-      "/_calls/people/*", "/_calls/register/*", "/_calls/register_import/*",
+      "/_calls/people/*", "/_calls/links/*", "/_calls/register/*", "/_calls/register_import/*",
       "/_calls/election/update", "/_calls/election/changes",
     ],
     refused: [(signed_out, "/_calls/account/me"), (clerk, not_for_scrutineers)],

@@ -24,11 +24,11 @@ fn settings_of(election: Election) -> Settings {
 export query current(_user: User, db: State) -> Settings { settings_of(db.election) }
 
 export query changes(user: User, db: State) -> List<Event> {
-  history.shown(db, access.viewer(user), history.of_election)
+  history.shown(db, access.viewer(db, user), history.of_election)
 }
 
 export mutation update(edit db: State, edit tx: Tx, change: Edit<Settings>) -> Settings {
-  access.actor(tx).check_is_officer()
+  access.actor(db, tx).check_is_officer()
   Settings { title, requirements, branches, names_close } = change.over(settings_of(db.election))
   wanted = Election { title, requirements, branches, names_close }
   check_branches(wanted)

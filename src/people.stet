@@ -3,12 +3,14 @@
 //
 // Nothing here sets a password or an address, since whoever can do that can sign in as anyone, and
 // read what's private to them. People choose their own passwords, by a link that's mailed to them.
+import calls { Edit }
+import fields
 import server/backend { After, Staff, Tx }
 import server/members
 import server/password_reset
 import ../share/roles { Role }
-import ./account
 import ./account_mail
+import ./links { LinkedAccount }
 import ./rows { Name }
 import ./state { database, State }
 
@@ -26,30 +28,34 @@ pub fn add_first_officer() {
 
 pub data Person {
   key id: Text,
-  name: Text,
+  name: Name,
   email: Text,
   role: Role,
   is_invited: Bool,
   is_disabled: Bool,
   is_me: Bool,
+  link: LinkedAccount,
 }
+
+pub Person is fields.Fields
 
 export query list(staff: Staff) -> List<Person> {
   database.members().list().items.map(member => Person {
     id: member.id,
-    name: account.name_of(database.state(), member.id),
+    name: database.state().names.get(member.id) else panic("every account has a name"),
     email: member.name,
     role: roles.with_rank(member.role),
     is_invited: member.invited,
     is_disabled: member.disabled,
     is_me: member.id == staff.id,
+    link: links.shown(database.state(), member.id),
   })
 }
 
-// Adds an account, and mails them a link. Until they've used it, inviting them again sends a new
-// one. Checking the mail settings needs a port, which a transaction can't use. So this returns
-// `After`, and Invitation's `save` is the transaction.
-export mutation invite(_: Staff, name: Name, email: Text, role: Role) -> After<Invitation, ()> {
+// Adds an account, mails them a link, and gives its id. Until they've used it, inviting them again
+// sends a new one. Checking the mail settings needs a port, which a transaction can't use. So this
+// returns `After`, and Invitation's `save` is the transaction.
+export mutation invite(_: Staff, name: Name, email: Text, role: Role) -> After<Invitation, Text> {
   account_mail.check_can_send()
   After(Invitation { name, email, role })
 }
@@ -57,10 +63,11 @@ export mutation invite(_: Staff, name: Name, email: Text, role: Role) -> After<I
 data Invitation { name: Name, email: Text, role: Role }
 
 Invitation is backend.Change {
-  fn save(self, staff: Staff, edit db: State, edit tx: Tx) {
+  fn save(self, staff: Staff, edit db: State, edit tx: Tx) -> Text {
     member = password_reset.invite(edit tx, @email, members.as_staff(staff), database)
     members.set_role(edit tx, member.id, @role.rank, members.as_staff(staff), database)
     db.names.put(member.id, @name)
+    member.id
   }
 }
 
@@ -68,6 +75,13 @@ Invitation is backend.Change {
 export mutation withdraw(staff: Staff, edit db: State, edit tx: Tx, id: Text) {
   members.withdraw_invitation(edit tx, id, members.as_staff(staff), database)
   db.names.remove(id)
+  db.links.remove(id)
+}
+
+export mutation rename(_: Staff, edit db: State, id: Text, change: Edit<Name>) -> Name {
+  name = change.over(db.names.get(id) else fail calls.not_found("That account has been removed."))
+  db.names.put(id, name)
+  name
 }
 
 export mutation set_role(staff: Staff, edit _db: State, edit tx: Tx, id: Text, role: Role) {

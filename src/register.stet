@@ -35,6 +35,12 @@ pub fn member(db: State, number: Str) -> Member {
     else fail calls.not_found("Nobody on the register has the number {number}.")
 }
 
+// Enough to tell two members of the same name apart.
+pub fn label(db: State, number: Str) -> Text {
+  Member { name, branch } = member(db, number)
+  "{name} ({number}, {branch})"
+}
+
 fn details_of(db: State, viewer: Viewer, number: Str) -> Details {
   Member { name, branch } = member(db, number)
   Details { name, branch, phone: access.phone_of(db, viewer, number) }
@@ -49,7 +55,7 @@ fn matching(db: State, query: Query) -> List<(Text, Member)> {
 }
 
 export query list(user: User, db: State, query: Query) -> ServerPage<Listing> {
-  viewer = access.viewer(user)
+  viewer = access.viewer(db, user)
   viewer.check_is_officer()
   var found = matching(db, query)
   order = query.order("details.name")
@@ -65,8 +71,19 @@ export query list(user: User, db: State, query: Query) -> ServerPage<Listing> {
   ServerPage { rows, total: page.total, query: page.query }
 }
 
+pub data Suggestion { number: Text, label: Text }
+
+// The member who has just that number comes first, so that typing it and Enter picks them.
+export query suggest(user: User, db: State, typed: Text) -> List<Suggestion> {
+  access.viewer(db, user).check_is_officer()
+  exact = canonical_number(typed)
+  var numbers = matching(db, Query { search: typed }).map(it => it.0).filter(it => it != exact)
+  if db.members.has(exact) { numbers.insert(0, exact) }
+  numbers.first_items(8).map(number => Suggestion { number, label: label(db, number) })
+}
+
 export mutation add(edit db: State, edit tx: Tx, number: Text, details: Details) {
-  access.actor(tx).check_is_officer()
+  access.actor(db, tx).check_is_officer()
   if db.members.get(canonical_number(number)) is some(holder) {
     fail calls.invalid("{holder.name} already has that number.", field: "number")
   }
@@ -80,19 +97,25 @@ export mutation update(
   number: Text,
   change: Edit<Details>,
 ) -> Details {
-  officer = access.actor(tx)
+  officer = access.actor(db, tx)
   officer.check_is_officer()
   save(edit db, edit tx, number, change.over(details_of(db, officer, number)))
   details_of(db, officer, number)
 }
 
 export mutation remove(edit db: State, edit tx: Tx, seen: Seen<Listing>) {
-  officer = access.actor(tx)
+  officer = access.actor(db, tx)
   officer.check_is_officer()
   number = seen.value.number
   if not db.members.has(number) { return }
   details = details_of(db, officer, number)
   seen.check_unchanged(Listing { number, details })
+  if db.links.all().values().has(:member(number)) {
+    fail calls.invalid(
+      "{details.name} is linked to an account, so they have to stay on the register."
+    )
+  }
+
   db.members.remove(number)
   db.phones.remove(number)
   history.add(

@@ -12,12 +12,12 @@ import ./state { State }
 pub data Imported { added: Int, already_there: Int }
 
 export mutation from_text(edit db: State, edit tx: Tx, sheet: Text) -> Imported {
-  access.actor(tx).check_is_officer()
+  access.actor(db, tx).check_is_officer()
   save_sheet(edit db, edit tx, sheet)
 }
 
 export mutation from_file(edit db: State, edit tx: Tx, file: calls.Upload<5_000_000>) -> Imported {
-  access.actor(tx).check_is_officer()
+  access.actor(db, tx).check_is_officer()
   sheet = file.bytes.utf8()
     else fail calls.invalid("That file can't be read. Save it as “CSV UTF-8” and try again.")
   save_sheet(edit db, edit tx, sheet)

@@ -4,6 +4,7 @@ import server/http
 import ./account
 import ./account_mail
 import ./election
+import ./links
 import ./people
 import ./register
 import ./register_import
@@ -21,6 +22,7 @@ pub fn config() -> http.Config {
 pub fn add(edit router: backend.Router) {
   account.add_routes(edit router)
   election.add_routes(edit router)
+  links.add_routes(edit router)
   people.add_routes(edit router)
   register.add_routes(edit router)
   register_import.add_routes(edit router)

@@ -20,6 +20,9 @@ pub fn Election.takes_names(self, now: Moment) -> Bool {
 
 pub data Member { name: Name, branch: Name }
 
+// Who is behind an account. An outsider isn't a member, so no nomination can name them.
+pub type Link = member(number: Text) | outsider
+
 // A line of history. It's worded when it happens, so it still says what the person saw if a member
 // is renamed later. `by` is an account's id.
 pub data Entry { at: Moment, by: Text, text: Text }

@@ -6,7 +6,7 @@ import server/saved_state
 import server/store
 import ../share/roles { Role }
 import ../share/tally { Requirements }
-import ./rows { Election, Entry, Member, Name, Phone }
+import ./rows { Election, Entry, Link, Member, Name, Phone }
 
 // With no branches there can be no members, so nothing is judged by these requirements until an
 // officer has saved their own.
@@ -29,6 +29,8 @@ pub type State {
 
   // By account id. Show these to others, and not email addresses.
   pub names: store.Table<Text, Name> = store.Table(),
+
+  pub links: store.Table<Text, Link> = store.Table(),  // by account id
 
   // By membership number, which is also a phone number's owner.
   pub members: store.Table<Text, Member, store.InMemory, MemberIndexes> = store.Table(),
@@ -59,7 +61,7 @@ pub State is saved_state.Stored {
   // This runs after every change. If a rule is broken, nothing is saved. Each `proved require` has
   // `stet prove` show that no mutation breaks that rule. state.tests breaks each on purpose.
   fn rules(before: State, after: State, edit tx: saved_state.Tx) {
-    State { election, names, members: register, phones, history } = after
+    State { election, names, links, members: register, phones, history } = after
     is_officer = tx.role >= Role.officer.rank
 
     only_own_name = names.all_changes(before.names, (account_id, _, _) => account_id == tx.user_id)
@@ -76,6 +78,15 @@ pub State is saved_state.Stored {
     kept_register =
       tx.keeps_rule("only an officer keeps the register", is_officer or is_same_register)
     proved require kept_register
+
+    is_linked_by_other = links.all_changes(before.links, (account_id, was, _) => {
+      is_officer and (account_id != tx.user_id or was is none)
+    })
+
+    tx.guard_rule(
+      "only an officer links an account, and never changes their own link",
+      is_linked_by_other,
+    )
 
     kept_history =
       tx.keeps_rule("history is never changed", history.all_old_rows(before.history, _ => false))

@@ -5,6 +5,7 @@ fn sample_state() -> State {
   var sample = State {}
   sample.election.branches = ["North", "South"]
   sample.members.put("N1", Member { name: "Nia", branch: "North" })
+  for account in ["ro", "sam"] { sample.links.put(account, :outsider) }
   add_history(edit sample, "", "1")
   sample
 }
@@ -60,4 +61,12 @@ test "a member's branch is one of the election's" {
   expect broken_by("ro", db => db.members.put("N9", Member { name: "Nia", branch: "north" }))
     == rule
   expect broken_by("ro", db => { db.election.branches = ["South"] }) == rule
+}
+
+test "only an officer links an account, and never changes their own link" {
+  rule = "only an officer links an account, and never changes their own link"
+  expect broken_by("ro", db => db.links.put("sam", :member("N1"))) == ""
+  expect broken_by("ro", db => db.links.put("ro", :member("N1"))) == rule
+  expect broken_by("ro", db => db.links.remove("ro")) == rule
+  expect broken_by(each("sam", "new"), db => db.links.put("new", :outsider)) == rule
 }

@@ -1,0 +1,28 @@
+// Fields that find members of the register as their names or numbers are typed.
+import widgets/combobox { Option, SearchableSelect }
+import ../../src/register { Suggestion }
+
+fn options_for(found: [Suggestion]) -> List<Option> {
+  found.map(it => Option { value: it.number, label: it.label })
+}
+
+// Gives its form the member's number, under `name`.
+pub view MemberSelect(label: Str, name: HtmlName) {
+  var typed = ""
+  live found = Server.register.suggest(@typed)
+
+  <div class="field">
+    <label for={name}>{label}</label>
+    <SearchableSelect
+      id={name}
+      name={name}
+      options={@found.map(it => options_for(it))}
+      mode={:auto_highlight}
+      no_options="Nobody on the register matches."
+      not_an_option="Choose a member from the list."
+      placeholder="Name or membership number"
+      required
+      on.search={@typed = value}
+    />
+  </div>
+}
