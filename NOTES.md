@@ -45,7 +45,7 @@ phone number on the register.
 
 ### Impartiality
 - Nobody records an answer for a nomination in which they are the candidate or a supporter.
-- Nobody records an answer until their account is linked to their entry on the register, or marked
+- Nobody checks or decides a nomination until their account is linked to their entry on the register, or marked
   as not a member's.
 - No answer counts if whoever recorded it is now named on that nomination.
 - Nobody changes their own link once it's set.

@@ -8,5 +8,6 @@ pub table Role | rank: Int | title: Str {
 }
 
 pub fn with_rank(rank: Int) -> Role {
-  Role.all.filter(role => role.rank <= rank).max_by(role => role.rank) else :candidate
+  if rank >= Role.officer.rank { return :officer }
+  if rank >= Role.scrutineer.rank { :scrutineer } else { :candidate }
 }

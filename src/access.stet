@@ -5,7 +5,7 @@ import server/backend { Tx, User }
 import server/private_rows
 import ../share/roles { Role }
 import ./history
-import ./rows { Entry, Link, Phone }
+import ./rows { Entry, Link, Nomination, Phone }
 import ./state { State }
 
 // Who is asking. Only this module can make one, so nobody can ask as someone else.
@@ -36,7 +36,72 @@ pub fn Viewer.check_may_link(self, account_id: Str) {
   }
 }
 
+// ## Nominations
+
+pub type Action =
+  | see_totals  // which come with the supporters' names
+  | check       // See who said what, and record answers.
+  | manage      // Change the names, and decide it.
+
+// What someone has to do with a nomination.
+type Involvement = candidate | supporter | impartial | unknown
+
+fn involvement(viewer: Viewer, candidate: Str, nomination: Nomination) -> Involvement {
+  match viewer.link {
+    some(:member(number)) if number == candidate => :candidate
+    some(:member(number)) if nomination.supporters.has(number) => :supporter
+    some(_) => :impartial
+    none => :unknown
+  }
+}
+
+// The first row that matches wins.
+table refusals(action: Action, role: Role, involved: Involvement) -> Str? {
+  :see_totals | :candidate  | :candidate => none
+  _           | :candidate  | _          => "Candidates can only follow their own nomination."
+  :see_totals | _           | _          => none
+  :manage     | :scrutineer | _          => "Only a returning officer can do that."
+  _           | _           | :candidate => "This is your own nomination, so someone else has to check it."
+  _           | _           | :supporter => "You're named as a supporter, so someone else has to check this nomination."
+  _           | _           | :unknown   => "Your account isn't linked to the register yet, so you can't check nominations."
+  _           | _           | :impartial => none
+}
+
+// Returns why the viewer may not do `action`, or none if they may. The screens ask this too, so
+// they offer only what the server would allow.
+pub fn refusal(viewer: Viewer, candidate: Str, nomination: Nomination, action: Action) -> Str? {
+  refusals(action, roles.with_rank(viewer.rank), involvement(viewer, candidate, nomination))
+}
+
+// One that the viewer may not see at all gets the same answer as one that doesn't exist.
+pub fn nomination(db: State, viewer: Viewer, candidate: Str, action: Action) -> Nomination {
+  missing = calls.not_found("There's no such nomination.")
+  found = db.nominations.get(candidate) else fail missing
+  if refusal(viewer, candidate, found, :see_totals) is not none { fail missing }
+  if refusal(viewer, candidate, found, action) is some(reason) { fail calls.forbidden(reason) }
+  found
+}
+
+// For a change that can't be made once the nomination has been decided.
+pub fn open_nomination(db: State, viewer: Viewer, candidate: Str, action: Action) -> Nomination {
+  found = nomination(db, viewer, candidate, action)
+  if found.status != :open {
+    fail calls.invalid(
+      "This nomination has been decided. The returning officer would have to reopen it first."
+    )
+  }
+
+  found
+}
+
 // ## Private rows
+
+spec fn may_look_inside(db: State, viewer: Viewer, candidate: Str) -> Bool {
+  viewer.rank >= Role.scrutineer.rank
+    and db.nominations.row(candidate) is some(found)
+    and viewer.link is some(link)
+    and (if link is :member(number) { number != candidate and not found.supporters.has(number) })
+}
 
 pub fn phone_of(db: State, viewer: Viewer, member: Str) -> Phone {
   claim if succeeds { viewer.rank >= Role.scrutineer.rank }
@@ -51,10 +116,20 @@ pub fn phone_of(db: State, viewer: Viewer, member: Str) -> Phone {
 
 // Gives the newest first.
 pub fn history_of(db: State, viewer: Viewer, subject: Str) -> List<Entry> {
-  claim if succeeds { subject == history.of_election and viewer.is_officer() }
+  claim if succeeds {
+    if subject == history.of_election {
+      viewer.is_officer()
+    } else {
+      may_look_inside(db, viewer, subject)
+    }
+  }
 
-  if subject != history.of_election { fail calls.not_found() }
-  viewer.check_is_officer()
+  if subject == history.of_election {
+    viewer.check_is_officer()
+  } else {
+    _ = nomination(db, viewer, subject, :check)
+  }
+
   reader = private_rows.read_as(subject)
   db.history.all().under(subject).reversed().values().filter_map(row => copy row.read(reader))
 }

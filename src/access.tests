@@ -48,8 +48,8 @@ fn set_up_users(name: Str) -> Customer {
     people: [user],
     staff: [copy admin, copy clerk],  // They may see every user's data.
     staff_only: [
-      "/_calls/people/*", "/_calls/links/*", "/_calls/register/*", "/_calls/register_import/*",
-      "/_calls/election/update", "/_calls/election/changes",
+      "/_calls/people/*", "/_calls/links/*", "/_calls/names/*", "/_calls/register/*",
+      "/_calls/register_import/*", "/_calls/election/update", "/_calls/election/changes",
     ],
     refused: [(signed_out, "/_calls/account/me"), (clerk, not_for_scrutineers)],
     leavers: [(leaver, admin.new_call(Server.people.set_disabled(leaver_id, true)))],

@@ -116,6 +116,11 @@ export mutation remove(edit db: State, edit tx: Tx, seen: Seen<Listing>) {
     )
   }
 
+  if db.nominations.has(number)
+      or db.nominations.all().values().any(it => it.supporters.has(number)) {
+    fail calls.invalid("{details.name} is on a nomination, so they have to stay on the register.")
+  }
+
   db.members.remove(number)
   db.phones.remove(number)
   history.add(

@@ -5,6 +5,7 @@ import ./account
 import ./account_mail
 import ./election
 import ./links
+import ./names
 import ./people
 import ./register
 import ./register_import
@@ -23,6 +24,7 @@ pub fn add(edit router: backend.Router) {
   account.add_routes(edit router)
   election.add_routes(edit router)
   links.add_routes(edit router)
+  names.add_routes(edit router)
   people.add_routes(edit router)
   register.add_routes(edit router)
   register_import.add_routes(edit router)

@@ -1,4 +1,5 @@
 // The rows that the server saves. A form shows the message that follows each `where`.
+import ../share/standing { Status }
 import ../share/tally { Requirements }
 
 pub type Name = Text
@@ -22,6 +23,9 @@ pub data Member { name: Name, branch: Name }
 
 // Who is behind an account. An outsider isn't a member, so no nomination can name them.
 pub type Link = member(number: Text) | outsider
+
+// The supporters are a set of membership numbers, so nobody can be named twice.
+pub data Nomination { supporters: Set<Text> = Set(), status: Status = :open }
 
 // A line of history. It's worded when it happens, so it still says what the person saw if a member
 // is renamed later. `by` is an account's id.

@@ -6,7 +6,7 @@ import server/saved_state
 import server/store
 import ../share/roles { Role }
 import ../share/tally { Requirements }
-import ./rows { Election, Entry, Link, Member, Name, Phone }
+import ./rows { Election, Entry, Link, Member, Name, Nomination, Phone }
 
 // With no branches there can be no members, so nothing is judged by these requirements until an
 // officer has saved their own.
@@ -36,6 +36,9 @@ pub type State {
   pub members: store.Table<Text, Member, store.InMemory, MemberIndexes> = store.Table(),
   pub phones: store.Table<Text, Private<Phone>> = store.Table(),
 
+  // By the candidate's membership number, so a candidate has only one.
+  pub nominations: store.Table<Text, Nomination> = store.Table(),
+
   // By subject and then in order. Each row is owned by its subject.
   pub history: store.Table<(Text, Text), Private<Entry>> = store.Table(),
 }
@@ -61,7 +64,7 @@ pub State is saved_state.Stored {
   // This runs after every change. If a rule is broken, nothing is saved. Each `proved require` has
   // `stet prove` show that no mutation breaks that rule. state.tests breaks each on purpose.
   fn rules(before: State, after: State, edit tx: saved_state.Tx) {
-    State { election, names, links, members: register, phones, history } = after
+    State { election, names, links, members: register, phones, nominations, history } = after
     is_officer = tx.role >= Role.officer.rank
 
     only_own_name = names.all_changes(before.names, (account_id, _, _) => account_id == tx.user_id)
@@ -88,6 +91,29 @@ pub State is saved_state.Stored {
       is_linked_by_other,
     )
 
+    is_managed_fairly = nominations.all_changes(before.nominations, (candidate, was, _) => {
+      is_officer and (was is none or before.is_impartial(tx.user_id, candidate))
+    })
+
+    kept_management = tx.keeps_rule(
+      "only an officer changes a nomination, and not one that names them",
+      is_managed_fairly,
+    )
+    proved require kept_management
+
+    is_in_time = election.takes_names(tx.now)
+      or nominations.all_changes(before.nominations, (_, was, now) => {
+        was is some(earlier) and now is some(later) and earlier.supporters.has_all(later.supporters)
+      })
+
+    tx.guard_rule("no name is added after names close", is_in_time)
+
+    is_recorded = nominations.all_changes(before.nominations, (candidate, _, _) => {
+      history.count_under(candidate) > before.history.count_under(candidate)
+    })
+
+    tx.guard_rule("every change to a nomination adds to its history", is_recorded)
+
     kept_history =
       tx.keeps_rule("history is never changed", history.all_old_rows(before.history, _ => false))
     proved require kept_history
@@ -102,7 +128,26 @@ pub State is saved_state.Stored {
       it => branches.has(it),
     ) and before.election.branches.all(it => branches.has(it) or after.members_in(it) == 0)
     checks.guard_rule("a member's branch is one of the election's", has_branch)
+
+    // An election has few enough nominations to go through them all each time.
+    nominations = after.nominations.all().to_list()
+    names_members = nominations.all(((candidate, it)) => {
+      after.members.has(candidate)
+        and it.supporters.all(number => number != candidate and after.members.has(number))
+    })
+
+    checks.guard_rule("a nomination is a member's, and is backed by other members", names_members)
   }
 }
 
 pub fn State.members_in(self, branch: Str) -> Int { @members.count_by(it => it.branch, branch) }
+
+// access.stet works this out in its own way, and the proofs compare the two.
+fn State.is_impartial(self, account_id: Str, candidate: Str) -> Bool {
+  nomination = @nominations.get(candidate) else return false
+  match @links.get(account_id) {
+    some(:member(number)) => number != candidate and not nomination.supporters.has(number)
+    some(:outsider) => true
+    none => false
+  }
+}

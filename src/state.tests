@@ -1,11 +1,22 @@
 // These tests break each rule on purpose. The mutations never do, so nothing else would notice if
 // one were weakened or removed.
 
+// Wes (W1) stands, and has named Nia (N1) and Sid (S1). He needs both.
 fn sample_state() -> State {
   var sample = State {}
   sample.election.branches = ["North", "South"]
-  sample.members.put("N1", Member { name: "Nia", branch: "North" })
-  for account in ["ro", "sam"] { sample.links.put(account, :outsider) }
+  sample.election.requirements = Requirements { heads: 2, branches: 2 }
+  for number in ["N1", "N2", "W1"] {
+    sample.members.put(number, Member { name: "Someone", branch: "North" })
+  }
+
+  sample.members.put("S1", Member { name: "Sid", branch: "South" })
+  sample.nominations.put("W1", Nomination { supporters: Set.of(["N1", "S1"]) })
+  for (account, number) in [("wes", "W1"), ("nia", "N1"), ("ned", "N2")] {
+    sample.links.put(account, :member(number))
+  }
+
+  for account in ["ro", "sam", "cal"] { sample.links.put(account, :outsider) }
   add_history(edit sample, "", "1")
   sample
 }
@@ -14,13 +25,13 @@ fn add_history(edit db: State, subject: Str, id: Str) {
   db.history.put((subject, id), Private(subject, Entry { at: Moment.epoch(), by: "ro", text: id }))
 }
 
-// Returns the rule that this edit breaks, or "" if it breaks none. The account "ro" is an officer,
-// "cal" is a candidate, and the rest are scrutineers.
+// Returns the rule that this edit breaks, or "" if it breaks none. The account "sam" is a
+// scrutineer, "cal" is a candidate, and the rest are officers.
 fn broken_by(account: Str, make_edit: fn(edit State)) -> Text {
   role: Role = match account {
-    "ro" => :officer
+    "sam" => :scrutineer
     "cal" => :candidate
-    else => :scrutineer
+    else => :officer
   }
 
   before = sample_state()
@@ -33,7 +44,7 @@ fn broken_by(account: Str, make_edit: fn(edit State)) -> Text {
 
 test "only an officer sets someone else's name" {
   expect broken_by(each("sam", "ro"), db => db.names.put("sam", "Sam")) == ""
-  expect broken_by("sue", db => db.names.put("sam", "Sam"))
+  expect broken_by("cal", db => db.names.put("sam", "Sam"))
     == "only an officer sets someone else's name"
 }
 
@@ -68,5 +79,39 @@ test "only an officer links an account, and never changes their own link" {
   expect broken_by("ro", db => db.links.put("sam", :member("N1"))) == ""
   expect broken_by("ro", db => db.links.put("ro", :member("N1"))) == rule
   expect broken_by("ro", db => db.links.remove("ro")) == rule
-  expect broken_by(each("sam", "new"), db => db.links.put("new", :outsider)) == rule
+  expect broken_by(each("sam", "cal"), db => db.links.put("new", :outsider)) == rule
+}
+
+// Changes Wes's nomination, and adds to its history as a mutation would.
+fn amend(edit db: State, make_change: fn(edit Nomination)) {
+  _ = db.nominations.update("W1", it => make_change(edit it))
+  add_history(edit db, "W1", "9")
+}
+
+fn add_name(edit db: State, number: Str) {
+  amend(edit db, it => { it.supporters.add(number) })
+}
+
+test "only an officer changes a nomination, and not one that names them" {
+  expect broken_by(each("ro", "ned"), db => add_name(edit db, "N2")) == ""
+  expect broken_by(each("sam", "wes", "nia", "unlinked"), db => add_name(edit db, "N2"))
+    == "only an officer changes a nomination, and not one that names them"
+}
+
+test "no name is added after names close" {
+  expect broken_by("ro", db => {
+    db.election.names_close = Moment.epoch()
+    add_name(edit db, "N2")
+  }) == "no name is added after names close"
+}
+
+test "every change to a nomination adds to its history" {
+  expect broken_by("ro", db => db.nominations.put("W1", Nomination {}))
+    == "every change to a nomination adds to its history"
+}
+
+test "a nomination is a member's, and is backed by other members" {
+  rule = "a nomination is a member's, and is backed by other members"
+  expect broken_by("ro", db => add_name(edit db, each("W1", "X9"))) == rule
+  expect broken_by("ro", db => db.members.remove(each("W1", "N1"))) == rule
 }

@@ -19,12 +19,7 @@ view PeopleScreen() at "/people" in Shell {
     data_table.column("identity", "On the register as", has_data: false),
     data_table.actions_column("Actions"),
   ]
-  live table = data_table.table(
-    @everyone,
-    person => person.id,
-    @columns,
-    default_sort: "name",
-  )
+  live table = data_table.table(@everyone, person => person.id, @columns, default_sort: "name")
   var open: Task? = none
 
   <title>"People"</title>
