@@ -5,7 +5,7 @@ import server/backend { Tx, User }
 import server/private_rows
 import ../share/roles { Role }
 import ./history
-import ./rows { Entry, Link, Nomination, Phone }
+import ./rows { Entry, Link, Nomination, Phone, Reply, Verdict }
 import ./state { State }
 
 // Who is asking. Only this module can make one, so nobody can ask as someone else.
@@ -46,13 +46,17 @@ pub type Action =
 // What someone has to do with a nomination.
 type Involvement = candidate | supporter | impartial | unknown
 
-fn involvement(viewer: Viewer, candidate: Str, nomination: Nomination) -> Involvement {
-  match viewer.link {
+fn involvement(link: Link?, candidate: Str, nomination: Nomination) -> Involvement {
+  match link {
     some(:member(number)) if number == candidate => :candidate
     some(:member(number)) if nomination.supporters.has(number) => :supporter
     some(_) => :impartial
     none => :unknown
   }
+}
+
+pub fn is_involved(db: State, account_id: Str, candidate: Str, nomination: Nomination) -> Bool {
+  involvement(db.links.get(account_id), candidate, nomination) != :impartial
 }
 
 // The first row that matches wins.
@@ -70,7 +74,7 @@ table refusals(action: Action, role: Role, involved: Involvement) -> Str? {
 // Returns why the viewer may not do `action`, or none if they may. The screens ask this too, so
 // they offer only what the server would allow.
 pub fn refusal(viewer: Viewer, candidate: Str, nomination: Nomination, action: Action) -> Str? {
-  refusals(action, roles.with_rank(viewer.rank), involvement(viewer, candidate, nomination))
+  refusals(action, roles.with_rank(viewer.rank), involvement(viewer.link, candidate, nomination))
 }
 
 // One that the viewer may not see at all gets the same answer as one that doesn't exist.
@@ -112,6 +116,14 @@ pub fn phone_of(db: State, viewer: Viewer, member: Str) -> Phone {
 
   stored = db.phones.get(member) else return ""
   stored.read(private_rows.read_as(member)) else ""
+}
+
+pub fn verdict_of(db: State, viewer: Viewer, candidate: Str, reply: Reply) -> Verdict {
+  claim if succeeds { may_look_inside(db, viewer, reply.verdict.owner) }
+
+  _ = nomination(db, viewer, candidate, :check)
+  reply.verdict.read(private_rows.read_as(candidate))
+    else panic("that reply is another nomination's")
 }
 
 // Gives the newest first.

@@ -4,6 +4,7 @@ import calls { Seen }
 import server/backend { Tx }
 import ./access
 import ./account
+import ./answers
 import ./history
 import ./register
 import ./rows { Link }
@@ -45,4 +46,7 @@ fn set(edit db: State, edit tx: Tx, seen: Seen<LinkedAccount>, link: Link) {
 
   db.links.put(account_id, link)
   history.add(edit db, edit tx, history.of_election, text)
+  for candidate in db.nominations.all().keys() {
+    answers.set_aside_partial(edit db, edit tx, candidate)
+  }
 }

@@ -3,6 +3,7 @@ import calls
 import server/backend { Tx }
 import ../share/tally { max_names }
 import ./access
+import ./answers
 import ./history
 import ./register
 import ./rows { Nomination }
@@ -55,6 +56,7 @@ fn extend(
   db.nominations.put(candidate, Nomination { ..nomination, supporters })
   labels = added.map(number => register.label(db, number))
   history.add(edit db, edit tx, candidate, "Added {labels.join(", ")}.")
+  answers.set_aside_partial(edit db, edit tx, candidate)
   added.size
 }
 
@@ -74,6 +76,12 @@ fn new_names(db: State, candidate: Str, nomination: Nomination, typed: [Text]) -
 export mutation strike(edit db: State, edit tx: Tx, candidate: Text, member: Text) {
   var nomination = access.open_nomination(db, access.actor(db, tx), candidate, :manage)
   if not nomination.supporters.swap_remove(member) { return }
+  if db.replies.has((candidate, member)) {
+    fail calls.invalid(
+      "{register.member(db, member).name} has answered, so their name has to stay."
+    )
+  }
+
   db.nominations.put(candidate, nomination)
   history.add(edit db, edit tx, candidate, "Struck {register.label(db, member)}.")
 }

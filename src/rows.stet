@@ -1,4 +1,5 @@
 // The rows that the server saves. A form shows the message that follows each `where`.
+import server/private_rows { Private }
 import ../share/standing { Status }
 import ../share/tally { Requirements }
 
@@ -6,6 +7,9 @@ pub type Name = Text
   where not it.is_blank() and it.char_count() <= 100, "Enter a name of up to 100 characters."
 
 pub type Phone = Text where it.char_count() <= 40, "Enter a phone number of up to 40 characters."
+
+pub type Reason = Text
+  where not it.is_blank() and it.char_count() <= 300, "Give a reason, in up to 300 characters."
 
 pub data Election {
   title: Name,
@@ -26,6 +30,12 @@ pub type Link = member(number: Text) | outsider
 
 // The supporters are a set of membership numbers, so nobody can be named twice.
 pub data Nomination { supporters: Set<Text> = Set(), status: Status = :open }
+
+pub type Verdict = confirmed | denied
+
+// What a supporter said. `by` is the account that recorded it, and the verdict's owner is the
+// nomination.
+pub data Reply { by: Text, at: Moment, verdict: Private<Verdict> }
 
 // A line of history. It's worded when it happens, so it still says what the person saw if a member
 // is renamed later. `by` is an account's id.

@@ -6,7 +6,7 @@ import server/saved_state
 import server/store
 import ../share/roles { Role }
 import ../share/tally { Requirements }
-import ./rows { Election, Entry, Link, Member, Name, Nomination, Phone }
+import ./rows { Election, Entry, Link, Member, Name, Nomination, Phone, Reply }
 
 // With no branches there can be no members, so nothing is judged by these requirements until an
 // officer has saved their own.
@@ -39,6 +39,9 @@ pub type State {
   // By the candidate's membership number, so a candidate has only one.
   pub nominations: store.Table<Text, Nomination> = store.Table(),
 
+  // By candidate and supporter, so a member has only one answer for each candidate.
+  pub replies: store.Table<(Text, Text), Reply> = store.Table(),
+
   // By subject and then in order. Each row is owned by its subject.
   pub history: store.Table<(Text, Text), Private<Entry>> = store.Table(),
 }
@@ -64,7 +67,8 @@ pub State is saved_state.Stored {
   // This runs after every change. If a rule is broken, nothing is saved. Each `proved require` has
   // `stet prove` show that no mutation breaks that rule. state.tests breaks each on purpose.
   fn rules(before: State, after: State, edit tx: saved_state.Tx) {
-    State { election, names, links, members: register, phones, nominations, history } = after
+    State { election, names, links, members: register, phones, nominations, replies, history } =
+      after
     is_officer = tx.role >= Role.officer.rank
 
     only_own_name = names.all_changes(before.names, (account_id, _, _) => account_id == tx.user_id)
@@ -91,8 +95,8 @@ pub State is saved_state.Stored {
       is_linked_by_other,
     )
 
-    is_managed_fairly = nominations.all_changes(before.nominations, (candidate, was, _) => {
-      is_officer and (was is none or before.is_impartial(tx.user_id, candidate))
+    is_managed_fairly = nominations.all_changes(before.nominations, (candidate, was, now) => {
+      is_officer and now is not none and (was is none or before.is_impartial(tx.user_id, candidate))
     })
 
     kept_management = tx.keeps_rule(
@@ -108,9 +112,38 @@ pub State is saved_state.Stored {
 
     tx.guard_rule("no name is added after names close", is_in_time)
 
+    is_scrutineer = tx.role >= Role.scrutineer.rank
+    is_recorded_fairly = replies.all_changes(before.replies, (key, was, now) => {
+      reply = now else return true
+      is_scrutineer
+        and before.is_impartial(tx.user_id, key.0)
+        and reply.by == tx.user_id
+        and was is none
+    })
+
+    kept_recording = tx.keeps_rule(
+      "an answer is recorded once, by a scrutineer whom the nomination doesn't name",
+      is_recorded_fairly,
+    )
+    proved require kept_recording
+
+    is_removed_fairly = replies.all_changes(before.replies, (key, was, _) => {
+      reply = was else return true
+      (is_scrutineer and before.is_impartial(tx.user_id, key.0))
+        or not after.is_impartial(reply.by, key.0)
+    })
+
+    tx.guard_rule(
+      "an answer is only taken back by someone who could have recorded it",
+      is_removed_fairly,
+    )
+
     is_recorded = nominations.all_changes(before.nominations, (candidate, _, _) => {
       history.count_under(candidate) > before.history.count_under(candidate)
     })
+      and replies.all_changes(before.replies, (key, _, _) => {
+        history.count_under(key.0) > before.history.count_under(key.0)
+      })
 
     tx.guard_rule("every change to a nomination adds to its history", is_recorded)
 
@@ -137,6 +170,22 @@ pub State is saved_state.Stored {
     })
 
     checks.guard_rule("a nomination is a member's, and is backed by other members", names_members)
+
+    are_named = nominations.all(((candidate, it)) => {
+      after.replies.all().under(candidate).keys().all(key => it.supporters.has(key.1))
+    })
+
+    checks.guard_rule("a name that has an answer stays on the nomination", are_named)
+
+    are_impartial = nominations.all(((candidate, _)) => {
+      recorders = Set.of(after.replies.all().under(candidate).map(row => row.value().by))
+      recorders.all(account_id => after.is_impartial(account_id, candidate))
+    })
+
+    checks.guard_rule(
+      "no answer stands if whoever recorded it is named on the nomination",
+      are_impartial,
+    )
   }
 }
 

@@ -2,11 +2,12 @@
 // one were weakened or removed.
 
 // Wes (W1) stands, and has named Nia (N1) and Sid (S1). He needs both.
+// Ned (N2) has recorded that Nia confirmed it.
 fn sample_state() -> State {
   var sample = State {}
   sample.election.branches = ["North", "South"]
   sample.election.requirements = Requirements { heads: 2, branches: 2 }
-  for number in ["N1", "N2", "W1"] {
+  for number in ["N1", "N2", "N3", "W1"] {
     sample.members.put(number, Member { name: "Someone", branch: "North" })
   }
 
@@ -17,8 +18,13 @@ fn sample_state() -> State {
   }
 
   for account in ["ro", "sam", "cal"] { sample.links.put(account, :outsider) }
+  sample.replies.put(("W1", "N1"), reply_by("ned", :confirmed))
   add_history(edit sample, "", "1")
   sample
+}
+
+fn reply_by(account: Str, verdict: rows.Verdict) -> Reply {
+  Reply { by: account, at: Moment.epoch(), verdict: Private("W1", verdict) }
 }
 
 fn add_history(edit db: State, subject: Str, id: Str) {
@@ -93,7 +99,7 @@ fn add_name(edit db: State, number: Str) {
 }
 
 test "only an officer changes a nomination, and not one that names them" {
-  expect broken_by(each("ro", "ned"), db => add_name(edit db, "N2")) == ""
+  expect broken_by(each("ro", "ned"), db => add_name(edit db, "N3")) == ""
   expect broken_by(each("sam", "wes", "nia", "unlinked"), db => add_name(edit db, "N2"))
     == "only an officer changes a nomination, and not one that names them"
 }
@@ -106,12 +112,50 @@ test "no name is added after names close" {
 }
 
 test "every change to a nomination adds to its history" {
-  expect broken_by("ro", db => db.nominations.put("W1", Nomination {}))
-    == "every change to a nomination adds to its history"
+  rule = "every change to a nomination adds to its history"
+  expect broken_by("ro", db => db.nominations.put("W1", Nomination {})) == rule
+  expect broken_by("ro", db => db.replies.remove(("W1", "N1"))) == rule
 }
 
 test "a nomination is a member's, and is backed by other members" {
   rule = "a nomination is a member's, and is backed by other members"
   expect broken_by("ro", db => add_name(edit db, each("W1", "X9"))) == rule
   expect broken_by("ro", db => db.members.remove(each("W1", "N1"))) == rule
+}
+
+fn set_reply(edit db: State, member: Str, reply: Reply?) {
+  if reply is some(given) {
+    db.replies.put(("W1", member), given)
+  } else {
+    db.replies.remove(("W1", member))
+  }
+
+  add_history(edit db, "W1", "8")
+}
+
+test "an answer is recorded once, by a scrutineer whom the nomination doesn't name" {
+  rule = "an answer is recorded once, by a scrutineer whom the nomination doesn't name"
+  expect broken_by("sam", db => set_reply(edit db, "S1", reply_by("sam", :denied))) == ""
+  expect broken_by("sam", db => set_reply(edit db, "N1", reply_by("sam", :denied))) == rule
+  expect broken_by("sam", db => set_reply(edit db, "S1", reply_by("ro", :denied))) == rule
+  for account in ["wes", "nia", "cal", "unlinked"] {
+    expect broken_by(account, db => set_reply(edit db, "S1", reply_by(account, :denied))) == rule
+  }
+}
+
+test "an answer is only taken back by someone who could have recorded it" {
+  expect broken_by("sam", db => set_reply(edit db, "N1", none)) == ""
+  expect broken_by(each("wes", "nia", "cal"), db => set_reply(edit db, "N1", none))
+    == "an answer is only taken back by someone who could have recorded it"
+}
+
+test "a name that has an answer stays on the nomination" {
+  expect broken_by("ro", db => amend(edit db, it => { it.supporters.swap_remove("N1") }))
+    == "a name that has an answer stays on the nomination"
+}
+
+test "no answer stands if whoever recorded it is named on the nomination" {
+  rule = "no answer stands if whoever recorded it is named on the nomination"
+  expect broken_by("ro", db => add_name(edit db, "N2")) == rule
+  expect broken_by("ro", db => db.links.put("ned", :member(each("S1", "W1")))) == rule
 }

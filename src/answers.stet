@@ -1,0 +1,89 @@
+// Recording what supporters say on the phone.
+import calls { Seen }
+import server/backend { Tx }
+import server/private_rows { Private }
+import ./access { Viewer }
+import ./account
+import ./history
+import ./register
+import ./rows { Reason, Reply, Verdict }
+import ./state { State }
+
+// `by` is a name.
+pub data Recorded { candidate: Text, member: Text, verdict: Verdict, by: Text, at: Moment }
+
+pub fn shown(db: State, viewer: Viewer, candidate: Str, member: Str) -> Recorded? {
+  reply = try db.replies.get((candidate, member))
+  verdict = access.verdict_of(db, viewer, candidate, reply)
+  Recorded { candidate, member, verdict, by: account.name_of(db, reply.by), at: reply.at }
+}
+
+// Returns what was recorded, which is what an Undo passes to `take_back`.
+export mutation record(
+  edit db: State,
+  edit tx: Tx,
+  candidate: Text,
+  member: Text,
+  verdict: Verdict,
+) -> Recorded {
+  caller = access.actor(db, tx)
+  nomination = access.open_nomination(db, caller, candidate, :check)
+  name = register.member(db, member).name
+  if not nomination.supporters.has(member) {
+    fail calls.invalid("{name} isn't named on this nomination.")
+  }
+
+  if shown(db, caller, candidate, member) is some(first) {
+    fail calls.invalid("{first.by} has already recorded that {name} {first.verdict.name} it.")
+  }
+
+  db.replies.insert((candidate, member), Reply {
+    by: tx.user_id,
+    at: tx.now,
+    verdict: Private(candidate, verdict),
+  })
+
+  history.add(
+    edit db,
+    edit tx,
+    candidate,
+    "{register.label(db, member)} {verdict.name} backing the nomination.",
+  )
+  Recorded { candidate, member, verdict, by: account.name_of(db, tx.user_id), at: tx.now }
+}
+
+// The supporter is then waiting for a call again.
+export mutation take_back(edit db: State, edit tx: Tx, seen: Seen<Recorded>, reason: Reason) {
+  (caller, candidate, member) = (access.actor(db, tx), seen.value.candidate, seen.value.member)
+  _ = access.open_nomination(db, caller, candidate, :check)
+  recorded = shown(db, caller, candidate, member)
+    else fail calls.invalid("That answer has already been taken back.")
+  seen.check_unchanged(recorded)
+  db.replies.remove((candidate, member))
+  history.add(
+    edit db,
+    edit tx,
+    candidate,
+    "Took back the answer of {register.label(db, member)}: {reason}",
+  )
+}
+
+// Someone may record answers and only then be named on the nomination, or be linked to a member who
+// is. Those calls have to be made again, by someone else.
+pub fn set_aside_partial(edit db: State, edit tx: Tx, candidate: Str) {
+  nomination = db.nominations.get(candidate) else return
+  for (key, reply) in db.replies.all().under(candidate).to_list() {
+    if not access.is_involved(db, reply.by, candidate, nomination) { continue }
+    recorder = account.name_of(db, reply.by)
+    if nomination.status != :open {
+      name = register.member(db, candidate).name
+      fail calls.invalid(
+        "{recorder} recorded answers for {name}, and those couldn't stand. Reopen that nomination first."
+      )
+    }
+
+    db.replies.remove(key)
+    text: Text = "Set aside the answer of {register.label(db, key.1)}, since {recorder} recorded it and is named on this nomination."
+    history.add(edit db, edit tx, candidate, text)
+  }
+}
