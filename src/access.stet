@@ -2,8 +2,9 @@
 // themselves.
 import calls
 import server/backend { Tx, User }
-import server/private_rows
+import server/private_rows { Reader }
 import ../share/roles { Role }
+import ../share/tally { Answer, Supporter, Tally }
 import ./history
 import ./rows { Entry, Link, Nomination, Phone, Reply, Verdict }
 import ./state { State }
@@ -86,6 +87,13 @@ pub fn nomination(db: State, viewer: Viewer, candidate: Str, action: Action) -> 
   found
 }
 
+// The nominations to which the viewer may do `action`, by candidate.
+pub fn nominations(db: State, viewer: Viewer, action: Action) -> List<(Text, Nomination)> {
+  db.nominations.all()
+    .to_list()
+    .filter(((candidate, it)) => refusal(viewer, candidate, it, action) is none)
+}
+
 // For a change that can't be made once the nomination has been decided.
 pub fn open_nomination(db: State, viewer: Viewer, candidate: Str, action: Action) -> Nomination {
   found = nomination(db, viewer, candidate, action)
@@ -124,6 +132,30 @@ pub fn verdict_of(db: State, viewer: Viewer, candidate: Str, reply: Reply) -> Ve
   _ = nomination(db, viewer, candidate, :check)
   reply.verdict.read(private_rows.read_as(candidate))
     else panic("that reply is another nomination's")
+}
+
+// This takes no Viewer, since the rules use it too. A Tally has only totals, and names nobody.
+pub fn tally_of(db: State, candidate: Str, named: Set<Text>) -> Tally {
+  supporters = read_answers(db, private_rows.read_as(candidate), named)
+
+  // The order of a Tally's branches would otherwise hint at which of the names had confirmed.
+  Tally.of(db.election.requirements, supporters.sorted_by(it => it.branch))
+}
+
+fn read_answers(db: State, reader: Reader, named: Set<Text>) -> List<Supporter> {
+  named.keys().map(number => Supporter {
+    member: number,
+    branch: db.members.get(number)?.branch else panic("a supporter is on the register"),
+    answer: answer_in(db.replies.get((reader.owner, number)), reader),
+  })
+}
+
+fn answer_in(reply: Reply?, reader: Reader) -> Answer {
+  given = reply else return :waiting
+  match given.verdict.read(reader) else panic("that reply is another nomination's") {
+    :confirmed => :confirmed
+    :denied => :denied
+  }
 }
 
 // Gives the newest first.

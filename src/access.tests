@@ -35,6 +35,7 @@ test "only an officer can tell what someone's email address is" with scenarios {
 const not_for_scrutineers = """
   /_calls/* except /_calls/account/* /_calls/reset/* /_calls/session /_calls/sign_out
   /_calls/changes /_calls/election/current /_calls/answers/*
+  /_calls/nominations/*
   """
 
 // This is called for each of two users, on one server. If the test can't make an export work, it

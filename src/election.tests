@@ -58,7 +58,7 @@ test "names close at the very moment that was set" {
 test "the officer sets up the election, and its history says what changed"
     with scenarios, test_tabs {
   play(() => {
-    tab = signed_in("admin").open_tab("/")
+    tab = signed_in("admin").open_tab("/election")
     tab.type("Title", "Council 2027")
     tab.type("Head count", "4")
     tab.paste("The society's branches", "North, South, East,")

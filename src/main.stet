@@ -18,8 +18,14 @@ import ./routes
 import ./tally_proofs
 import ./state { database }
 
-// Only these can look inside a private row, and each says in a claim for whom it does.
-claim never uses private_rows.read_as except [access.history_of, access.phone_of, access.verdict_of]
+// Only these can look inside a private row, and each says in a claim for whom it does, but for
+// tally_of, which gives only totals.
+claim never uses private_rows.read_as except [
+  access.history_of,
+  access.phone_of,
+  access.verdict_of,
+  access.tally_of,
+]
 
 fn main() {
   system.private_file_modes()  // so that this machine's other users can't read what it saves

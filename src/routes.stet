@@ -7,6 +7,7 @@ import ./answers
 import ./election
 import ./links
 import ./names
+import ./nominations
 import ./people
 import ./register
 import ./register_import
@@ -27,6 +28,7 @@ pub fn add(edit router: backend.Router) {
   election.add_routes(edit router)
   links.add_routes(edit router)
   names.add_routes(edit router)
+  nominations.add_routes(edit router)
   people.add_routes(edit router)
   register.add_routes(edit router)
   register_import.add_routes(edit router)

@@ -8,7 +8,7 @@ import ./history_list { HistoryList }
 import ./layout { Field }
 import ./shell { Shell }
 
-view ElectionScreen() at "/" in Shell {
+view ElectionScreen() at "/election" in Shell {
   live current = await Server.election.current()
   live changes = Server.election.changes()
 

@@ -1,5 +1,5 @@
 // Fields that find members of the register as their names or numbers are typed.
-import widgets/combobox { Option, SearchableSelect }
+import widgets/combobox { MultiSelect, Option, SearchableSelect }
 import ../../src/register { Suggestion }
 
 fn options_for(found: [Suggestion]) -> List<Option> {
@@ -24,5 +24,26 @@ pub view MemberSelect(label: Str, name: HtmlName) {
       required
       on.search={@typed = value}
     />
+  </div>
+}
+
+// Gives its form the members' numbers, under "supporters". The server checks any that were pasted.
+pub view SupportersField() {
+  var typed = ""
+  var chosen: List<Option> = []
+  live found = Server.register.suggest(@typed)
+
+  <div class="field">
+    <label for="supporters">"Supporters"</label>
+    <MultiSelect
+      id="supporters"
+      name="supporters"
+      chosen={@chosen}
+      options={@found.map(it => options_for(it))}
+      allows_custom={true}
+      on.search={@typed = value}
+      on.change={@chosen = value}
+    />
+    <small class="muted">"Pick them by name, or paste their membership numbers."</small>
   </div>
 }

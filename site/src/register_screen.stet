@@ -75,7 +75,9 @@ view RegisterScreen(
     if @settings.branches.is_empty() {
       <p class="empty">
         <span>
-          "Each member belongs to a branch, so " <a href="/">"list the branches"</a> " first."
+          "Each member belongs to a branch, so "
+          <a href="/election">"list the branches"</a>
+          " first."
         </span>
       </p>
     } else {

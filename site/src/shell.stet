@@ -12,12 +12,21 @@ pub view Shell(children: view()) in Layout {
 
   task live { await Server.follow_changes() }
 
+  // Some things change by the clock alone, as when names close, and no change announces those.
+  task keep_time {
+    loop {
+      await sleep(1m)
+      Server.refresh()
+    }
+  }
+
   <div class="shell">
     <header>
       <a class="brand" href="/"><Icon name={icons.phone_call}/>"Did You Back This Nominee"</a>
       <nav>
+        <Link href="/" section=""><Icon name={icons.clipboard_check}/>"Nominations"</Link>
         if @me.role is :officer {
-          <Link href="/" section=""><Icon name={icons.scale}/>"Election"</Link>
+          <Link href="/election" section="election"><Icon name={icons.scale}/>"Election"</Link>
           <Link href="/register" section="register"><Icon name={icons.book_user}/>"Register"</Link>
           <Link href="/people" section="people"><Icon name={icons.users}/>"People"</Link>
         }

@@ -1,0 +1,29 @@
+// The sentences that say where a nomination stands.
+import ../../share/tally { Gap, Requirements }
+import ../../src/nominations { Summary }
+
+pub fn required(needed: Requirements) -> Text {
+  "{needed.heads.with_noun("supporter", "supporters")} from {needed.branches.with_noun("branch", "branches")}"
+}
+
+pub fn more_names(gap: Gap) -> Text { more(gap, "more name", "more names") }
+
+fn more(gap: Gap, one: Str, several: Str) -> Text {
+  people = gap.people().with_noun(one, several)
+  if gap.branches == 0 { return people }
+  if gap.people() == 1 { return "{people}, from a new branch" }
+  "{people}, covering {gap.branches.with_noun("new branch", "new branches")}"
+}
+
+pub fn outlook(summary: Summary) -> Text {
+  tally = summary.tally
+  match summary.standing {
+    :ready => "Meets both the head count and the branch count."
+    :checking => "Needs {more(tally.to_confirm(), "more confirmation", "more confirmations")}."
+    :needs_names => "Must give at least {more_names(tally.shortfall())}."
+    :cannot_qualify => "Would need {more_names(tally.shortfall())}, but names have closed."
+    :valid => "Goes forward to the ballot."
+    :invalid => "Didn't meet the requirements."
+    :withdrawn => "Is no longer standing."
+  }
+}

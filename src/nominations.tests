@@ -1,0 +1,99 @@
+import test_tabs { BrowserTab, css }
+import server/scenarios { TestClient, wait }
+import ./answers { answer }
+import ./links { linked }
+import ./main { play }
+import ./names { close_names, with_nomination }
+
+// Wes's nomination, as this person sees it.
+pub fn wes(client: TestClient) -> Summary {
+  everyone = client.send(Server.nominations.overview()).nominations
+  copy (everyone.first_where(it => it.candidate == "W1") else panic("Wes isn't listed"))
+}
+
+// The confirmed, possible and missing cells of the meter in that position.
+fn cells(tab: BrowserTab, position: Int) -> List<Int> {
+  ["confirmed", "possible", "missing"].map(
+    kind => tab.count(css(".meter:nth-child({position}) .{kind}"))
+  )
+}
+
+test "the overview follows a nomination from the first call until it has enough"
+    with scenarios, test_tabs {
+  play(() => {
+    officer = with_nomination()
+    tab = linked("ann").open_tab("/")
+    expect tab.is_visible("Each candidate needs 3 supporters from 2 branches.")
+    expect tab.is_visible("Needs 3 more confirmations, covering 2 new branches.")
+
+    answer(officer, :confirmed, ["N1", "N2", "N3"])
+    wait(5s)
+    expect tab.texts(css(".meter b")) == ["3 of 3", "1 of 2"]
+    expect cells(tab, 1) == [3, 0, 0] and cells(tab, 2) == [1, 1, 0]
+    expect tab.is_visible("Needs 1 more confirmation, from a new branch.")
+
+    answer(officer, :confirmed, ["E1"])
+    wait(5s)
+    expect tab.texts(css(".meter b")) == ["4 of 3", "2 of 2"]
+    expect tab.texts(css(".outlook .badge")) == ["Ready to declare"]
+  })
+}
+
+test "a candidate who is short needs names until they close, and then can't qualify"
+    with scenarios, test_tabs {
+  play(() => {
+    officer = with_nomination()
+    answer(officer, :confirmed, ["N1"])
+    answer(officer, :denied, ["N2", "N3", "S1", "E1"])
+    close_names(officer, after: 2m)
+    tab = officer.open_tab("/")
+    expect tab.is_visible("Must give at least 2 more names, covering 1 new branch.")
+    expect cells(tab, 1) == [1, 0, 2] and cells(tab, 2) == [1, 0, 1]
+
+    wait(3m)
+    expect tab.texts(css(".outlook .badge")) == ["Can't qualify"]
+    expect not tab.is_visible("Enter a nomination")
+  })
+}
+
+test "nominations are counted, and listed with those that need attention first"
+    with scenarios, test_tabs {
+  play(() => {
+    officer = with_nomination()
+    _ = officer.send(Server.names.nominate("E2", ["N1", "S1", "S2"]))
+    _ = officer.send(Server.names.nominate("S2", ["N1"]))
+    _ = officer.send(Server.names.nominate("N2", ["N1", "N3"]))
+    answer(officer, :confirmed, ["N1", "S1", "E1"])
+    tab = officer.open_tab("/")
+    expect tab.texts(css(".nomination h2")) == ["Wes", "Ned", "Sue", "Eli"]
+    expect tab.texts(css(".stats dt"))
+      == ["Ready to declare", "Needs more names", "Being checked", "Declared valid"]
+    expect tab.texts(css(".stats dd")) == ["1", "2", "1", "0"]
+  })
+}
+
+test "a candidate sees their own nomination, and not one that they only back"
+    with scenarios, test_tabs {
+  play(() => {
+    _ = with_nomination().send(Server.names.nominate("W2", ["W1"]))
+    expect linked("wes", "W1", :candidate).open_tab("/").texts(css(".nomination h2")) == ["Wes"]
+    expect linked("nia", "N1", :candidate)
+      .open_tab("/")
+      .has_text(css(".empty"), "Your nomination will be here")
+  })
+}
+
+test "the officer enters a nomination by picking names and pasting numbers"
+    with scenarios, test_tabs {
+  play(() => {
+    tab = with_nomination().open_tab("/")
+    tab.click("Enter a nomination")
+    tab.type("Candidate", "wyn")
+    tab.click("Wyn (W2, West)")
+    tab.type("Supporters", "eli")
+    tab.click("Eli (E2, East)")
+    tab.paste("Supporters", "e1\ne2\n")
+    tab.click("Enter it")
+    expect tab.is_visible("Must give at least 1 more name, from a new branch.")
+  })
+}
