@@ -134,6 +134,13 @@ pub fn verdict_of(db: State, viewer: Viewer, candidate: Str, reply: Reply) -> Ve
     else panic("that reply is another nomination's")
 }
 
+pub fn supporters(db: State, viewer: Viewer, candidate: Str) -> List<Supporter> {
+  claim if succeeds { may_look_inside(db, viewer, candidate) }
+
+  named = nomination(db, viewer, candidate, :check).supporters
+  read_answers(db, private_rows.read_as(candidate), named)
+}
+
 // This takes no Viewer, since the rules use it too. A Tally has only totals, and names nobody.
 pub fn tally_of(db: State, candidate: Str, named: Set<Text>) -> Tally {
   supporters = read_answers(db, private_rows.read_as(candidate), named)

@@ -1,5 +1,6 @@
 // Recording what supporters say on the phone.
 import calls { Seen }
+import fields
 import server/backend { Tx }
 import server/private_rows { Private }
 import ./access { Viewer }
@@ -11,6 +12,8 @@ import ./state { State }
 
 // `by` is a name.
 pub data Recorded { candidate: Text, member: Text, verdict: Verdict, by: Text, at: Moment }
+
+pub Recorded is fields.Fields
 
 pub fn shown(db: State, viewer: Viewer, candidate: Str, member: Str) -> Recorded? {
   reply = try db.replies.get((candidate, member))

@@ -24,6 +24,7 @@ claim never uses private_rows.read_as except [
   access.history_of,
   access.phone_of,
   access.verdict_of,
+  access.supporters,
   access.tally_of,
 ]
 

@@ -1,9 +1,12 @@
 // Where the nominations stand.
+import fields
 import text_search
 import server/backend { Now, User }
 import ../share/standing { Standing }
-import ../share/tally { Tally }
+import ../share/tally { Answer, Stake, Supporter, Tally, stake }
 import ./access { Viewer }
+import ./answers { Recorded }
+import ./history { Event }
 import ./register
 import ./rows { Nomination }
 import ./state { State }
@@ -46,4 +49,59 @@ export query overview(user: User, db: State, now: Now) -> Overview {
     .map(((candidate, nomination)) => summary(db, viewer, now, candidate, nomination))
     .sorted_by(it => (Int(it.standing), text_search.fold(it.name)))
   Overview { nominations, takes_names: db.election.takes_names(now) }
+}
+
+// Someone who is named on a nomination. The optional fields are only for those who may check it.
+pub data Named {
+  key number: Text,
+  name: Text,
+  branch: Text,
+  answer: Answer? = none,
+  recorded: Recorded? = none,
+  stake: Stake? = none,
+}
+
+pub Named is fields.Fields
+
+pub data Detail {
+  summary: Summary,
+  supporters: List<Named>,
+  history: List<Event>,
+  branches: List<Text>,
+  may_manage: Bool,
+  takes_names: Bool,
+}
+
+export query detail(user: User, db: State, now: Now, candidate: Text) -> Detail {
+  viewer = access.viewer(db, user)
+  nomination = access.nomination(db, viewer, candidate, :see_totals)
+  shown = summary(db, viewer, now, candidate, nomination)
+  may_check = shown.barred is none
+  Detail {
+    supporters: if may_check {
+      with_answers(db, viewer, shown)
+    } else {
+      nomination.supporters.map(it => named(db, it))
+    },
+    history: if may_check { history.shown(db, viewer, candidate) } else { [] },
+    summary: shown,
+    branches: db.election.branches.map(it => Text(it)),
+    may_manage: access.refusal(viewer, candidate, nomination, :manage) is none,
+    takes_names: db.election.takes_names(now),
+  }
+}
+
+fn named(db: State, number: Str) -> Named {
+  member = register.member(db, number)
+  Named { number, name: member.name, branch: member.branch }
+}
+
+fn with_answers(db: State, viewer: Viewer, shown: Summary) -> List<Named> {
+  supporters = access.supporters(db, viewer, shown.candidate)
+  supporters.map(supporter => Named {
+    ..named(db, supporter.member),
+    answer: supporter.answer,
+    recorded: answers.shown(db, viewer, shown.candidate, supporter.member),
+    stake: if shown.standing.is_open() { stake(shown.tally, supporters, supporter) } else { none },
+  })
 }

@@ -97,3 +97,73 @@ test "the officer enters a nomination by picking names and pasting numbers"
     expect tab.is_visible("Must give at least 1 more name, from a new branch.")
   })
 }
+
+// ## One nomination
+
+fn column(tab: BrowserTab, position: Int) -> List<Text> {
+  tab.texts(css("tbody td:nth-child({position})"))
+}
+
+test "a nomination's screen shows each answer, and what hangs on each call"
+    with scenarios, test_tabs {
+  play(() => {
+    officer = with_nomination()
+    answer(officer, :confirmed, ["N1", "N2"])
+    answer(officer, :denied, ["S1"])
+    tab = linked("ann").open_tab("/")
+    tab.click("Wes")
+    expect tab.is_visible("5 named: 2 confirmed, 1 denied, 2 yet to answer")
+    expect tab.texts(css(".branches li"))
+      == ["North is confirmed", "South has nobody", "East could still confirm", "West has nobody"]
+    expect column(tab, 1) == ["Eve", "Ned", "Nia", "Noor", "Sam"]
+    expect column(tab, 4) == ["No answer yet", "Confirmed", "Confirmed", "No answer yet", "Denied"]
+    expect column(tab, 5)[0] == "Decides it either way" and column(tab, 5)[3] == "No need to call"
+    expect column(tab, 5)[4].starts_with("Told Returning officer")
+    expect not tab.is_visible("Add names") and not tab.is_visible("Strike Eve")
+  })
+}
+
+test "someone who is named sees the totals, and is sent nobody's answer" with scenarios, test_tabs {
+  play(() => {
+    answer(with_nomination(), :denied, ["N1"])
+    named = if each(true, false) {
+      linked("sam", "S1", :officer)
+    } else {
+      linked("wes", "W1", :candidate)
+    }
+
+    seen = named.send(Server.nominations.detail("W1"))
+    expect seen.history.is_empty()
+      and seen.supporters.all(it => it.answer is none and it.recorded is none and it.stake is none)
+    tab = named.open_tab("/nominations/W1")
+    expect tab.is_visible("5 named: 0 confirmed, 1 denied, 4 yet to answer")
+    expect tab.count(css("tbody tr")) == 5 and tab.count(css("tbody button, tbody a, .status")) == 0
+  })
+}
+
+test "the officer adds, strikes and takes back, and the history has it all"
+    with scenarios, test_tabs {
+  play(() => {
+    officer = with_nomination()
+    answer(officer, :denied, ["N1"])
+    tab = officer.open_tab("/nominations/W1")
+    tab.click("Add names")
+    tab.paste("Supporters", "S2, N1,")
+    tab.click("Add them")
+    expect tab.is_visible("Added 1 new name.")
+    tab.click("Strike Ned")
+    tab.click("Strike")
+    tab.click("Take back Nia's answer")
+    tab.type("Reason", "Misheard")
+    tab.click("Take it back")
+    expect tab.is_visible("5 named: 0 confirmed, 0 denied, 5 yet to answer")
+    expect tab.texts(css(".history p")) == [
+      "Took back the answer of Nia (N1, North): Misheard",
+      "Struck Ned (N2, North).",
+      "Added Sue (S2, South).",
+      "Nia (N1, North) denied backing the nomination.",
+      "Added Nia (N1, North), Ned (N2, North), Noor (N3, North), Sam (S1, South), Eve (E1, East).",
+      "Entered the nomination.",
+    ]
+  })
+}

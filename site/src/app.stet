@@ -5,6 +5,7 @@ import site
 import ./layout { Layout }
 import ./account_screen
 import ./election_screen
+import ./nomination_screen
 import ./overview_screen
 import ./people_screen
 import ./register_screen

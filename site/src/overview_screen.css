@@ -10,6 +10,9 @@
 }
 
 .nomination h2 { margin: 0; font-family: var(--font-heading); font-size: 1.0625rem; overflow-wrap: anywhere }
+.nomination h2 a { color: inherit; text-decoration: none }
+.nomination h2 a::after { content: ""; position: absolute; inset: 0 }
+.nomination:hover { border-color: var(--input) }
 .outlook p { margin: .375rem 0 0 }
 .withdrawn { color: var(--muted-foreground) }
 

@@ -69,7 +69,7 @@ view Totals(nominations: [Summary], takes_names: Bool) {
 view NominationCard(summary: Summary) {
   <li class="card nomination" class.withdrawn={summary.standing is :withdrawn}>
     <div>
-      <h2>{summary.name}</h2>
+      <h2><a href="/nominations/{summary.candidate}">{summary.name}</a></h2>
       <small class="muted">"{summary.candidate} · {summary.branch}"</small>
     </div>
     <Meters tally={summary.tally}/>

@@ -24,7 +24,9 @@ pub view Shell(children: view()) in Layout {
     <header>
       <a class="brand" href="/"><Icon name={icons.phone_call}/>"Did You Back This Nominee"</a>
       <nav>
-        <Link href="/" section=""><Icon name={icons.clipboard_check}/>"Nominations"</Link>
+        <Link href="/" section="nominations">
+          <Icon name={icons.clipboard_check}/>"Nominations"
+        </Link>
         if @me.role is :officer {
           <Link href="/election" section="election"><Icon name={icons.scale}/>"Election"</Link>
           <Link href="/register" section="register"><Icon name={icons.book_user}/>"Register"</Link>
@@ -47,7 +49,7 @@ pub view Shell(children: view()) in Layout {
 
 // `section` is the first segment of the addresses for which this link is the current one.
 view Link(section: Str, children: view(), ...a) {
-  <a aria-current={if (router.segments().first() else "") == section { "page" }} ...>
+  <a aria-current={if (router.segments().first() else "nominations") == section { "page" }} ...>
     children()
   </a>
 }

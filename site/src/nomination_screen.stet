@@ -1,0 +1,82 @@
+// One nomination: where it stands, who is named on it, and what has happened to it.
+import icons { Icon }
+import ../../share/tally { Tally }
+import ../../src/election
+import ../../src/nominations { Detail }
+import ./history_list { HistoryList }
+import ./meters { Legend, Meters, StandingBadge }
+import ./name_dialogs { AddNamesDialog }
+import ./shell { Shell }
+import ./supporter_table { SupporterTable }
+import ./wording
+
+view NominationScreen(candidate: Text) at "/nominations/{candidate}" in Shell {
+  live detail = await Server.nominations.detail(candidate)
+  live summary = @detail.summary
+  var is_adding = false
+
+  <title>{@summary.name}</title>
+  <main class="flow">
+    <header>
+      <hgroup>
+        <h1>{@summary.name}</h1>
+        <p>"Candidate · {@summary.candidate} · {@summary.branch}"</p>
+      </hgroup>
+      if @detail.may_manage and @summary.standing.is_open() and @detail.takes_names {
+        <button on.click={@is_adding = true}><Icon name={icons.plus}/>"Add names"</button>
+      }
+    </header>
+    <Progress detail={@detail}/>
+    if @summary.barred is some(reason) {
+      <p class="alert">"{reason} You can see its totals, but not who said what."</p>
+    }
+    <section>
+      <h2>"Named supporters"</h2>
+      <SupporterTable detail={@detail}/>
+    </section>
+    if @summary.barred is none {
+      <section>
+        <h2>"History"</h2>
+        <HistoryList events={@detail.history}/>
+      </section>
+    }
+    if @is_adding {
+      <AddNamesDialog candidate={candidate} name={@summary.name} on.close={@is_adding = false}/>
+    }
+  </main>
+}
+
+view Progress(detail: Detail) {
+  live tally = detail.summary.tally
+
+  <div class="card progress">
+    <div class="verdict">
+      <StandingBadge standing={detail.summary.standing}/>
+      <p class="outlook">{wording.outlook(detail.summary)}</p>
+      <p class="muted counts">
+        "{@tally.named} named: {@tally.confirmed.heads} confirmed, {@tally.denied()} denied, {@tally.waiting()} yet to answer"
+      </p>
+    </div>
+    <div class="stack">
+      <Meters tally={@tally}/>
+      <ul class="branches" aria-label="Branches">
+        for branch in detail.branches { <Branch name={branch} tally={@tally}/> }
+      </ul>
+      <Legend/>
+    </div>
+  </div>
+}
+
+view Branch(name: Str, tally: Tally) {
+  if tally.confirmed.branches.has(name) {
+    <li class="badge success">
+      <Icon name={icons.check}/>{name}<span class="sr-only">" is confirmed"</span>
+    </li>
+  } else if tally.possible.branches.has(name) {
+    <li class="badge primary">
+      <Icon name={icons.phone}/>{name}<span class="sr-only">" could still confirm"</span>
+    </li>
+  } else {
+    <li class="badge absent">{name}<span class="sr-only">" has nobody"</span></li>
+  }
+}

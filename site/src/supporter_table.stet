@@ -1,0 +1,109 @@
+// The members who are named on a nomination, and what each has said.
+import calls
+import extra/data_table
+import widgets/dialog
+import widgets/relative_time { RelativeTime }
+import ../../src/answers { Recorded }
+import ../../src/names
+import ../../src/nominations { Detail, Named }
+import ./layout { Field, FormButtons, FormDialog }
+
+pub view SupporterTable(detail: Detail) {
+  live is_barred = detail.summary.barred is not none
+  live columns = [
+    data_table.column("name", "Name", cell_class: "card-top"),
+    data_table.column("number", "Number"),
+    data_table.column("branch", "Branch"),
+    data_table.column("answer", "Answer", hidden: @is_barred),
+    data_table.column("remark", "Details", hidden: @is_barred, cell_class: "wrap", has_data: false),
+    data_table.actions_column("Actions", width: 150),
+  ]
+  live table = data_table.table(detail.supporters, it => it.number, @columns, default_sort: "name")
+
+  <data_table.Table table={@table} label="Named supporters" empty="Nobody is named.">
+    view cell(named, field) {
+      match field {
+        "answer" => <AnswerBadge named={named}/>
+        "remark" => <Remark named={named} detail={detail}/>
+        "actions" => <Actions named={named} detail={detail}/>
+        else => "{@table.cell_text(named, field)}"
+      }
+    }
+  </data_table.Table>
+  if @table.page_count > 1 { <data_table.Footer table={@table}/> }
+}
+
+view AnswerBadge(named: Named) {
+  match named.answer {
+    some(:confirmed) => <span class="status success">"Confirmed"</span>
+    some(:denied) => <span class="status danger">"Denied"</span>
+    else => <span class="status">"No answer yet"</span>
+  }
+}
+
+view Remark(named: Named, detail: Detail) {
+  if named.recorded is some(recorded) {
+    <span class="muted">"Told {recorded.by} " <RelativeTime at={recorded.at} is_past={true}/></span>
+  } else if named.stake is some(stake) {
+    "{stake.label}"
+  } else if detail.summary.standing is :needs_names {
+    <span class="muted">"On hold until more names come"</span>
+  } else {
+    <span class="muted">"No need to call"</span>
+  }
+}
+
+view Actions(named: Named, detail: Detail) {
+  var is_taking_back = false
+
+  action strike() {
+    skip if running
+
+    why = "Do this only for a name that was entered by mistake."
+    if await dialog.confirm(
+      "Strike {named.name}?",
+      detail: why,
+      accept: "Strike",
+      is_destructive: true,
+    ) {
+      await Server.names.strike(detail.summary.candidate, named.number)
+    }
+  }
+
+  if detail.summary.barred is not none or not detail.summary.standing.is_open() { return }
+  if named.recorded is some(recorded) {
+    <button
+      class="ghost small"
+      aria-label="Take back {named.name}'s answer"
+      on.click={@is_taking_back = true}
+    >
+      "Take back"
+    </button>
+    if @is_taking_back {
+      <TakeBackDialog name={named.name} recorded={recorded} on.close={@is_taking_back = false}/>
+    }
+  } else if detail.may_manage {
+    <button class="ghost small" aria-label="Strike {named.name}" on.click={strike()}>
+      "Strike"
+    </button>
+  }
+}
+
+view TakeBackDialog(name: Str, recorded: Recorded, on.close) {
+  live decision = calls.deciding_on(recorded)
+
+  <FormDialog title="Take back {name}'s answer?" on.close={on.close()}>
+    <p class="muted">
+      "{recorded.by} recorded that they {recorded.verdict.name} it. That stays in the history, and {name} can then be called again."
+    </p>
+    <form
+      on.submit={
+        await Server.answers.take_back(@decision.seen, form)
+        on.close()
+      }
+    >
+      <Field label="Reason" name="reason" required autocomplete="off" autofocus/>
+      <FormButtons accept="Take it back" on.cancel={on.close()}/>
+    </form>
+  </FormDialog>
+}
