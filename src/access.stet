@@ -29,6 +29,18 @@ pub fn Viewer.check_is_officer(self) {
   }
 }
 
+pub fn Viewer.check_is_scrutineer(self) {
+  if @rank < Role.scrutineer.rank { fail calls.forbidden("Only scrutineers make calls.") }
+}
+
+// A scrutineer only phones members who are named on a nomination that they may check.
+pub fn Viewer.check_may_call(self, db: State, member: Str) {
+  @check_is_scrutineer()
+  if not nominations(db, self, :check).any(((_, it)) => it.supporters.has(member)) {
+    fail calls.not_found("There's nothing for you to ask that member.")
+  }
+}
+
 // An officer who could change their own link could get out of being barred from a nomination.
 pub fn Viewer.check_may_link(self, account_id: Str) {
   @check_is_officer()
@@ -118,10 +130,7 @@ spec fn may_look_inside(db: State, viewer: Viewer, candidate: Str) -> Bool {
 pub fn phone_of(db: State, viewer: Viewer, member: Str) -> Phone {
   claim if succeeds { viewer.rank >= Role.scrutineer.rank }
 
-  if viewer.rank < Role.scrutineer.rank {
-    fail calls.forbidden("Only scrutineers see phone numbers.")
-  }
-
+  viewer.check_is_scrutineer()
   stored = db.phones.get(member) else return ""
   stored.read(private_rows.read_as(member)) else ""
 }

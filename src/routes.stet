@@ -4,11 +4,13 @@ import server/http
 import ./account
 import ./account_mail
 import ./answers
+import ./call_list
 import ./election
 import ./links
 import ./names
 import ./nominations
 import ./people
+import ./phoning
 import ./register
 import ./register_import
 import ./reset
@@ -25,11 +27,13 @@ pub fn config() -> http.Config {
 pub fn add(edit router: backend.Router) {
   account.add_routes(edit router)
   answers.add_routes(edit router)
+  call_list.add_routes(edit router)
   election.add_routes(edit router)
   links.add_routes(edit router)
   names.add_routes(edit router)
   nominations.add_routes(edit router)
   people.add_routes(edit router)
+  phoning.add_routes(edit router)
   register.add_routes(edit router)
   register_import.add_routes(edit router)
   reset.add_routes(edit router)

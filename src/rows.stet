@@ -8,6 +8,8 @@ pub type Name = Text
 
 pub type Phone = Text where it.char_count() <= 40, "Enter a phone number of up to 40 characters."
 
+pub type Note = Text where it.char_count() <= 300, "Keep the note to 300 characters."
+
 pub type Reason = Text
   where not it.is_blank() and it.char_count() <= 300, "Give a reason, in up to 300 characters."
 
@@ -36,6 +38,12 @@ pub type Verdict = confirmed | denied
 // What a supporter said. `by` is the account that recorded it, and the verdict's owner is the
 // nomination.
 pub data Reply { by: Text, at: Moment, verdict: Private<Verdict> }
+
+// Someone is on the phone to a member.
+pub data Hold { by: Text, until: Moment }
+
+// A call that reached nobody.
+pub data Miss { by: Text, at: Moment, note: Note }
 
 // A line of history. It's worded when it happens, so it still says what the person saw if a member
 // is renamed later. `by` is an account's id.

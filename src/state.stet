@@ -6,7 +6,7 @@ import server/saved_state
 import server/store
 import ../share/roles { Role }
 import ../share/tally { Requirements }
-import ./rows { Election, Entry, Link, Member, Name, Nomination, Phone, Reply }
+import ./rows { Election, Entry, Hold, Link, Member, Miss, Name, Nomination, Phone, Reply }
 
 // With no branches there can be no members, so nothing is judged by these requirements until an
 // officer has saved their own.
@@ -42,6 +42,9 @@ pub type State {
   // By candidate and supporter, so a member has only one answer for each candidate.
   pub replies: store.Table<(Text, Text), Reply> = store.Table(),
 
+  pub holds: store.Table<Text, Hold> = store.Table(),           // by member
+  pub misses: store.Table<(Text, Text), Miss> = store.Table(),  // by member and then in order
+
   // By subject and then in order. Each row is owned by its subject.
   pub history: store.Table<(Text, Text), Private<Entry>> = store.Table(),
 }
@@ -67,8 +70,19 @@ pub State is saved_state.Stored {
   // This runs after every change. If a rule is broken, nothing is saved. Each `proved require` has
   // `stet prove` show that no mutation breaks that rule. state.tests breaks each on purpose.
   fn rules(before: State, after: State, edit tx: saved_state.Tx) {
-    State { election, names, links, members: register, phones, nominations, replies, history } =
-      after
+    State {
+      election,
+      names,
+      links,
+      members: register,
+      phones,
+      nominations,
+      replies,
+      holds,
+      misses,
+      history,
+    } = after
+
     is_officer = tx.role >= Role.officer.rank
 
     only_own_name = names.all_changes(before.names, (account_id, _, _) => account_id == tx.user_id)
@@ -137,6 +151,18 @@ pub State is saved_state.Stored {
       "an answer is only taken back by someone who could have recorded it",
       is_removed_fairly,
     )
+
+    are_own_calls = holds.all_new_values(
+      before.holds,
+      it => it.by,
+      by => by == tx.user_id and is_scrutineer,
+    )
+      and misses.all_new_values(
+        before.misses,
+        it => it.by,
+        by => by == tx.user_id and is_scrutineer,
+      )
+    tx.guard_rule("calls are made by scrutineers, in their own names", are_own_calls)
 
     is_recorded = nominations.all_changes(before.nominations, (candidate, _, _) => {
       history.count_under(candidate) > before.history.count_under(candidate)

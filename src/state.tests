@@ -159,3 +159,12 @@ test "no answer stands if whoever recorded it is named on the nomination" {
   expect broken_by("ro", db => add_name(edit db, "N2")) == rule
   expect broken_by("ro", db => db.links.put("ned", :member(each("S1", "W1")))) == rule
 }
+
+test "calls are made by scrutineers, in their own names" {
+  rule = "calls are made by scrutineers, in their own names"
+  now = Moment.epoch()
+  expect broken_by("sam", db => db.holds.put("N1", Hold { by: "sam", until: now })) == ""
+  expect broken_by("sam", db => db.holds.put("N1", Hold { by: "ro", until: now })) == rule
+  expect broken_by("cal", db => db.misses.put(("N1", "1"), Miss { by: "cal", at: now, note: "" }))
+    == rule
+}

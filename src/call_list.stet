@@ -1,0 +1,147 @@
+// Who to phone next. There's one call to each member, however many nominations name them.
+import text_search
+import server/backend { Now, User }
+import ../share/tally { Stake, Tally, stake }
+import ./access { Viewer }
+import ./account
+import ./answers { Recorded }
+import ./register
+import ./state { State }
+
+// In the order that they're worth making.
+pub type Need =
+  | could_matter
+  | on_hold     // The candidate is short, so it can't help until they give more names.
+  | not_needed  // No answer could change the outcome.
+  | settled     // It's been answered, or the nomination has been decided.
+
+// "Did you back this nominee?"
+pub data Question {
+  key candidate: Text,
+  name: Text,
+  need: Need,
+  stake: Stake?,
+  recorded: Recorded?,
+}
+
+pub type Line = free | mine | taken(by: Text)
+
+// `need` and `stake` are those of its most pressing question.
+pub data Call {
+  key member: Text,
+  name: Text,
+  branch: Text,
+  questions: List<Question>,
+  need: Need,
+  stake: Stake?,
+  line: Line,
+  missed: Int,
+  is_resting: Bool,  // They didn't pick up a short while ago.
+}
+
+const rest_after_miss = 1h
+
+export query all(user: User, db: State, now: Now) -> List<Call> {
+  viewer = access.viewer(db, user)
+  viewer.check_is_scrutineer()
+  var found = List<Call>()
+  for member, asked in questions(db, viewer, now) {
+    found.push(call_to(db, viewer, now, member, asked))
+  }
+
+  found.retain(call => call.need != :settled)
+  found.sorted_by(
+    call => (
+      (Int(call.need), call.line != :mine, call.line != :free, call.is_resting),
+      urgency(call.stake),
+      -call.questions.count(it => it.need == :could_matter),
+      text_search.fold(call.name),
+    )
+  )
+}
+
+fn urgency(of_call: Stake?) -> Int { of_call.map(it => Int(it)) else Stake.all.size }
+
+// By member, and only for the nominations that the viewer may check.
+fn questions(
+  db: State,
+  viewer: Viewer,
+  now: Moment,
+  only: Str? = none,
+) -> Map<Text, List<Question>> {
+  var found = Map<Text, List<Question>>()
+  for (candidate, nomination) in access.nominations(db, viewer, :check) {
+    if only is some(member) and not nomination.supporters.has(member) { continue }
+    name = register.member(db, candidate).name
+    supporters = access.supporters(db, viewer, candidate)
+    tally = Tally.of(db.election.requirements, supporters)
+    for supporter in supporters {
+      is_settled = nomination.status != :open or supporter.answer != :waiting
+      at_stake = if is_settled { none } else { stake(tally, supporters, supporter) }
+      need = need_for(
+        is_settled,
+        at_stake is not none,
+        tally.is_short() and db.election.takes_names(now),
+      )
+      recorded = if only == supporter.member {
+        answers.shown(db, viewer, candidate, supporter.member)
+      } else {
+        none
+      }
+
+      found.get_or_insert(supporter.member, [])
+        .push(Question { candidate, name, need, stake: at_stake, recorded })
+    }
+  }
+
+  found
+}
+
+table need_for(is_settled: Bool, has_stake: Bool, awaits_names: Bool) -> Need {
+  true  | _     | _     => :settled
+  false | true  | _     => :could_matter
+  false | false | true  => :on_hold
+  false | false | false => :not_needed
+}
+
+fn call_to(db: State, viewer: Viewer, now: Moment, number: Str, asked: [Question]) -> Call {
+  member = register.member(db, number)
+  first = asked.min_by(it => (Int(it.need), urgency(it.stake))) else panic("a call has a question")
+  misses = db.misses.all().under(number).values()
+  Call {
+    member: number,
+    name: member.name,
+    branch: member.branch,
+    questions: asked.sorted_by(it => text_search.fold(it.name)),
+    need: first.need,
+    stake: first.stake,
+    line: line_to(db, viewer, now, number),
+    missed: misses.size,
+    is_resting: misses.last() is some(latest) and now < latest.at + rest_after_miss,
+  }
+}
+
+pub fn line_to(db: State, viewer: Viewer, now: Moment, member: Str) -> Line {
+  hold = db.holds.get(member) else return :free
+  if now >= hold.until { return :free }
+  if hold.by == viewer.id { :mine } else { :taken(account.name_of(db, hold.by)) }
+}
+
+pub data MissedCall { at: Moment, by: Text, note: Text }
+
+// The number only comes once the viewer has started the call, so that nobody rings without the
+// others knowing.
+pub data Card { call: Call, phone: Text?, misses: List<MissedCall> }
+
+export query card(user: User, db: State, now: Now, member: Text) -> Card {
+  viewer = access.viewer(db, user)
+  viewer.check_may_call(db, member)
+  call = call_to(db, viewer, now, member, questions(db, viewer, now, only: member)[member])
+  Card {
+    phone: if call.line == :mine { Text(access.phone_of(db, viewer, member)) } else { none },
+    call,
+    misses: db.misses.all().under(member).reversed().values().map(it => {
+      MissedCall { at: it.at, by: account.name_of(db, it.by), note: it.note }
+    }),
+  }
+}

@@ -1,0 +1,109 @@
+import calls
+import tasks
+import server/scenarios { TestClient, move_clock }
+import ./answers { answer }
+import ./links { linked }
+import ./main { play }
+import ./names { close_names, with_nomination }
+import ./phoning
+
+fn names_of(caller: TestClient, need: Need = :could_matter) -> List<Text> {
+  caller.send(Server.call_list.all()).filter(it => it.need == need).map(it => it.name)
+}
+
+test "calls leave the list as they stop mattering, and return if they matter again" with scenarios {
+  play(() => {
+    officer = with_nomination()
+    expect names_of(officer) == ["Eve", "Ned", "Nia", "Noor", "Sam"]
+    answer(officer, :confirmed, ["N1"])
+    expect names_of(officer) == ["Eve", "Sam", "Ned", "Noor"]
+
+    // Whoever brings the second branch also brings the third head.
+    ned = officer.send(Server.answers.record("W1", "N2", :confirmed))
+    expect names_of(officer) == ["Eve", "Sam"] and names_of(officer, :not_needed) == ["Noor"]
+    answer(officer, :confirmed, ["S1"])
+    expect names_of(officer) == []
+
+    officer.send(Server.answers.take_back(calls.Seen.of(ned), "Wrong Ned"))
+    expect names_of(officer) == ["Eve", "Ned", "Noor"]
+  })
+}
+
+test "a short candidate's calls are on hold until more names come, or names close" with scenarios {
+  play(() => {
+    officer = with_nomination()
+    answer(officer, :denied, ["S1", "E1"])
+    expect names_of(officer) == [] and names_of(officer, :on_hold) == ["Ned", "Nia", "Noor"]
+    if each(true, false) {
+      _ = officer.send(Server.names.add("W1", ["S2"]))
+      expect names_of(officer) == ["Sue", "Ned", "Nia", "Noor"]
+    } else {
+      close_names(officer)
+      expect names_of(officer, :not_needed) == ["Ned", "Nia", "Noor"]
+    }
+  })
+}
+
+test "one call covers every nomination but those that name the caller" with scenarios {
+  play(() => {
+    (officer, sam) = (with_nomination(), linked("sam", "S1"))
+    _ = officer.send(Server.names.nominate("W2", ["N3", "S2", "E2", "N2"]))
+    expect names_of(officer) == ["Ned", "Noor", "Eli", "Eve", "Nia", "Sam", "Sue"]
+    expect officer.send(Server.call_list.card("N3")).call.questions.map(it => it.name)
+      == ["Wes", "Wyn"]
+
+    expect names_of(sam) == ["Eli", "Ned", "Noor", "Sue"]
+    expect sam.send(Server.call_list.card("N3")).call.questions.map(it => it.name) == ["Wyn"]
+    expect sam.send(Server.call_list.card("N1")) fails e and e.kind is :not_found
+    expect sam.send(Server.phoning.start("N1")) fails e and e.kind is :not_found
+    expect sam.send(Server.phoning.miss("N1", "")) fails e and e.kind is :not_found
+  })
+}
+
+test "a candidate has no call list" with scenarios {
+  play(() => {
+    (_, wyn) = (with_nomination(), linked("wyn", "W2", :candidate))
+    expect names_of(wyn) fails e and e.kind is :forbidden
+    expect wyn.send(Server.phoning.start("N1")) fails e and e.kind is :forbidden
+  })
+}
+
+test "of several people who start one call at once, just one gets the number" with scenarios {
+  play(() => {
+    callers = [with_nomination(), linked("ann"), linked("bo")]
+    simulate(only: [], () => {
+      _ = tasks.map_index(3, i => callers[i].post_call(Server.phoning.start("N1")))
+      expect callers.filter_map(it => it.send(Server.call_list.card("N1")).phone) == ["555 0100"]
+    })
+  })
+}
+
+test "a member is reserved until their caller moves on, or ten minutes pass" with scenarios {
+  play(() => {
+    (officer, ann) = (with_nomination(), linked("ann"))
+    ann.send(Server.phoning.start("E1"))
+    officer.send(Server.phoning.finish("E1"))
+    move_clock(9m)
+    expect officer.send(Server.phoning.start("E1")) fails e
+      and e.message == "ann is calling Eve right now."
+    expect names_of(officer) == ["Ned", "Nia", "Noor", "Sam", "Eve"]
+    match each(0, 1, 2) {
+      0 => ann.send(Server.phoning.finish("E1"))
+      1 => ann.send(Server.phoning.start("N1"))
+      else => move_clock(1m)
+    }
+
+    officer.send(Server.phoning.start("E1"))
+  })
+}
+
+test "someone who didn't pick up goes to the end of the list for an hour" with scenarios {
+  play(() => {
+    officer = with_nomination()
+    officer.send(Server.phoning.miss("E1", "Voicemail"))
+    move_clock(59m)
+    expect names_of(officer) == ["Ned", "Nia", "Noor", "Sam", "Eve"]
+    move_clock(1m)
+    expect names_of(officer) == ["Eve", "Ned", "Nia", "Noor", "Sam"]
+  })
+}

@@ -1,0 +1,38 @@
+// Starting and ending a call, so that two scrutineers don't ring one member at once.
+import calls
+import server/backend { Tx }
+import ./access
+import ./call_list
+import ./register
+import ./rows { Hold, Miss, Note }
+import ./state { State }
+
+// It runs out, so that a closed laptop doesn't keep a member from being called.
+const hold_time = 10m
+
+export mutation start(edit db: State, edit tx: Tx, member: Text) {
+  caller = access.actor(db, tx)
+  caller.check_may_call(db, member)
+  if call_list.line_to(db, caller, tx.now, member) is :taken(by) {
+    fail calls.invalid("{by} is calling {register.member(db, member).name} right now.")
+  }
+
+  // Nobody is on two calls at once.
+  for number in db.holds.all().keys() { release(edit db, tx, number) }
+  db.holds.put(member, Hold { by: tx.user_id, until: tx.now + hold_time })
+}
+
+export mutation finish(edit db: State, edit tx: Tx, member: Text) {
+  access.actor(db, tx).check_is_scrutineer()
+  release(edit db, tx, member)
+}
+
+export mutation miss(edit db: State, edit tx: Tx, member: Text, note: Note) {
+  access.actor(db, tx).check_may_call(db, member)
+  db.misses.insert((member, tx.new_id()), Miss { by: tx.user_id, at: tx.now, note })
+  release(edit db, tx, member)
+}
+
+fn release(edit db: State, tx: Tx, member: Str) {
+  if db.holds.get(member)?.by == tx.user_id { db.holds.remove(member) }
+}
