@@ -4,6 +4,7 @@ import calls { CallError }
 import site
 import ./layout { Layout }
 import ./account_screen
+import ./call_screens
 import ./election_screen
 import ./nomination_screen
 import ./overview_screen

@@ -27,6 +27,9 @@ pub view Shell(children: view()) in Layout {
         <Link href="/" section="nominations">
           <Icon name={icons.clipboard_check}/>"Nominations"
         </Link>
+        if @me.role is not :candidate {
+          <Link href="/calls" section="calls"><Icon name={icons.phone}/>"Calls"</Link>
+        }
         if @me.role is :officer {
           <Link href="/election" section="election"><Icon name={icons.scale}/>"Election"</Link>
           <Link href="/register" section="register"><Icon name={icons.book_user}/>"Register"</Link>

@@ -82,10 +82,13 @@ view Actions(named: Named, detail: Detail) {
     if @is_taking_back {
       <TakeBackDialog name={named.name} recorded={recorded} on.close={@is_taking_back = false}/>
     }
-  } else if detail.may_manage {
-    <button class="ghost small" aria-label="Strike {named.name}" on.click={strike()}>
-      "Strike"
-    </button>
+  } else {
+    <a class="button small" href="/calls/{named.number}" aria-label="Call {named.name}">"Call"</a>
+    if detail.may_manage {
+      <button class="ghost small" aria-label="Strike {named.name}" on.click={strike()}>
+        "Strike"
+      </button>
+    }
   }
 }
 

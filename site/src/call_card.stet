@@ -1,0 +1,165 @@
+// What a scrutineer has in front of them while they're on the phone.
+import calls { Seen }
+import icons { Icon }
+import locale
+import router
+import widgets/toasts
+import ../../share/tally { Stake }
+import ../../src/answers
+import ../../src/call_list { Call, Card, Question }
+import ../../src/phoning
+import ../../src/rows { Verdict }
+
+pub view StakeBadge(stake: Stake) {
+  tone: Literal = match stake {
+    :decides | :essential => "warning"
+    :completes => "success"
+    :new_branch => "primary"
+    :one_more => ""
+  }
+
+  <span class="badge {tone}">{stake.label}</span>
+}
+
+pub view CallCard(card: Card, next: Call?) {
+  live call = card.call
+
+  action move_on() {
+    skip if running
+
+    if @call.line == :mine { await Server.phoning.finish(@call.member) }
+    router.push(if next is some(following) { "/calls/{following.member}" } else { "/calls" })
+  }
+
+  <div class="call">
+    <a class="narrow-only" href="/calls">"← All calls"</a>
+    <header class="row">
+      <hgroup>
+        <h2>{@call.name}</h2>
+        <p>"{@call.member} · {@call.branch}"</p>
+      </hgroup>
+      <button class="end" class.primary={@call.need != :could_matter} on.click={move_on()}>
+        if next is none { "Done" } else { "Next call" }
+        <Icon name={icons.arrow_right}/>
+      </button>
+    </header>
+    if @call.need != :settled { <Dialer card={card}/> }
+    <ul class="questions">
+      for question in @call.questions { <QuestionRow question={question} call={@call}/> }
+    </ul>
+    if @call.need != :settled { <MissForm member={@call.member} on.missed={move_on()}/> }
+    <ul class="misses muted">
+      for i, miss in card.misses key i {
+        <li>
+          "{miss.by} got no answer on {locale.date_time(miss.at)}"
+          if not miss.note.is_blank() { ": “{miss.note}”" }
+        </li>
+      }
+    </ul>
+  </div>
+}
+
+view Dialer(card: Card) {
+  <div class="dialer">
+    if card.phone is some(phone) {
+      if phone.is_blank() {
+        <p>"The register has no number for them. The returning officer can add one."</p>
+      } else {
+        <a class="phone" href={Href.tel(phone)}><Icon name={icons.phone}/>{phone}</a>
+      }
+      <button class="ghost end" on.click={await Server.phoning.finish(card.call.member)}>
+        "End the call"
+      </button>
+    } else if card.call.line is :taken(by) {
+      <Icon name={icons.phone_call}/>
+      <p>"{by} is calling them right now."</p>
+    } else {
+      <button class="primary" on.click={await Server.phoning.start(card.call.member)}>
+        <Icon name={icons.phone}/>
+        "Start the call"
+      </button>
+      <p class="muted">"This shows their number, and tells the others that you have it."</p>
+    }
+  </div>
+}
+
+// This is outside the views, so that Undo still works after moving on to the next call.
+action offer_undo(text: Text, recorded: answers.Recorded) {
+  overlap if running
+
+  if await toasts.show_with_button(text, "Undo") {
+    await Server.answers.take_back(Seen.of(recorded), "It was recorded by mistake.")
+  }
+}
+
+view QuestionRow(question: Question, call: Call) {
+  action record(verdict: Verdict) {
+    skip if running
+
+    text: Text = "{call.name} {verdict.name} backing {question.name}."
+    offer_undo(text, await Server.answers.record(question.candidate, call.member, verdict))
+  }
+
+  <li class="card" tabindex="-1">
+    <div>
+      <p class="ask">
+        "Did you back " <a href="/nominations/{question.candidate}">{question.name}</a> "?"
+      </p>
+      if question.stake is some(stake) { <StakeBadge stake={stake}/> }
+      match question.need {
+        :on_hold => <small class="muted">
+          "On hold: they need more names, whatever the answer."
+        </small>
+        :not_needed => <small class="muted">"No need to ask: it can't change the outcome."</small>
+        else => {}
+      }
+    </div>
+    if question.recorded is some(recorded) {
+      <p class="answer">
+        match recorded.verdict {
+          :confirmed => <span class="status success">"Confirmed"</span>
+          :denied => <span class="status danger">"Denied"</span>
+        }
+        <small class="muted">"to {recorded.by}"</small>
+      </p>
+    } else if question.need == :settled {
+      <p class="answer muted">"Already decided"</p>
+    } else {
+      <div class="row">
+        <button
+          class="yes"
+          aria-label="Confirmed backing {question.name}"
+          on.click={record(:confirmed)}
+        >
+          <Icon name={icons.check}/>
+          "Confirmed"
+        </button>
+        <button class="no" aria-label="Denied backing {question.name}" on.click={record(:denied)}>
+          <Icon name={icons.x}/>
+          "Denied"
+        </button>
+      </div>
+    }
+  </li>
+}
+
+view MissForm(member: Str, on.missed) {
+  <form
+    class="row miss"
+    on.submit={
+      await Server.phoning.miss(member, form)
+      form.reset()
+      await on.missed()
+    }
+  >
+    <div>
+      <input
+        name="note"
+        aria-label="Note"
+        placeholder="A note for whoever tries next"
+        autocomplete="off"
+      />
+    </div>
+    <button><Icon name={icons.phone_missed}/>"No answer"</button>
+  </form>
+}

@@ -1,0 +1,96 @@
+// A scrutineer at the call screen.
+import test_tabs { css }
+import server/scenarios { wait }
+import ./answers { answer }
+import ./links { linked }
+import ./main { play }
+import ./names { with_nomination }
+import ./nominations { wes }
+
+test "a scrutineer works down the list until there's nobody left to ring"
+    with scenarios, test_tabs {
+  play(() => {
+    _ = with_nomination()
+    tab = linked("ann").open_tab("/calls")
+    tab.click("Begin with Eve")
+    expect not tab.is_visible("555 0105")
+    tab.click("Start the call")
+    expect tab.attribute("555 0105", "href") == "tel:5550105"
+    tab.click("Confirmed backing Wes")
+    tab.click("Next call")
+
+    expect tab.address() == "/calls/N2"
+    tab.type("Note", "Try after six")
+    tab.click("No answer")
+    expect tab.texts(css(".queue small"))
+      == ["North · for Wes", "North · for Wes", "South · for Wes", "North · for Wes · tried 1 time"]
+    tab.click("Denied backing Wes")
+    tab.click("Next call")
+    tab.click("Confirmed backing Wes")
+    expect tab.texts(css(".queue strong")) == ["Sam", "Ned"]
+    expect tab.texts(css(".queue .badge")) == ["A yes qualifies it", "A yes qualifies it"]
+
+    tab.click("Next call")
+    tab.click("Confirmed backing Wes")
+    expect tab.texts(css("[role=tab]")) == ["Could matter (0)", "On hold (0)", "Not needed (1)"]
+    tab.click("Not needed (1)")
+    tab.click(css(".queue a"))
+    expect tab.has_text(css(".misses"), "Try after six")
+  })
+}
+
+test "Undo takes back a slip, even from the next call" with scenarios, test_tabs {
+  play(() => {
+    officer = with_nomination()
+    tab = officer.open_tab("/calls/N1")
+    tab.click("Denied backing Wes")
+    tab.click("Next call")
+    expect wes(officer).tally.denied() == 1
+    tab.click("Undo")
+    expect wes(officer).tally.denied() == 0 and tab.is_visible("Could matter (5)")
+  })
+}
+
+test "each scrutineer sees whom the other is ringing" with scenarios, test_tabs {
+  play(() => {
+    (first, second) = (with_nomination().open_tab("/calls/E1"), linked("ann").open_tab("/calls/E1"))
+    second.click("Start the call")
+    wait(5s)
+    expect first.is_visible("ann is calling them right now.")
+      and not first.is_visible("Start the call")
+    expect first.texts(css(".queue .badge")).last() == "ann is calling"
+  })
+}
+
+test "a screen that's out of date can't overwrite an answer, and says why"
+    with scenarios, test_tabs {
+  play(() => {
+    (officer, tab) = (with_nomination(), linked("ann").open_tab("/calls/N1"))
+    tab.set_network(:late_request(3s), only: "/_calls/answers/record")
+    tab.click("Confirmed backing Wes")
+    answer(officer, :denied, ["N1"])
+    wait(5s)
+    expect tab.has_text(css("body"), "Returning officer has already recorded that Nia denied it.")
+    expect tab.texts(css(".answer .status")) == ["Denied"]
+  })
+}
+
+test "an answer whose reply is lost is recorded once" with scenarios, test_tabs {
+  play(() => {
+    officer = with_nomination()
+    tab = officer.open_tab("/calls/N1")
+    tab.set_network(:lost_reply(1), only: "/_calls/answers/record")
+    tab.click("Confirmed backing Wes")
+    wait(5s)
+    expect tab.is_visible("Nia confirmed backing Wes.") and wes(officer).tally.confirmed.heads == 1
+  })
+}
+
+test "a scrutineer is told whose calls they can't make" with scenarios, test_tabs {
+  play(() => {
+    _ = with_nomination()
+    tab = linked("sam", "S1").open_tab("/calls")
+    expect tab.is_visible("Someone else has to make the calls for Wes.")
+      and tab.count(css(".queue li")) == 0
+  })
+}
