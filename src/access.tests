@@ -50,8 +50,8 @@ fn set_up_users(name: Str) -> Customer {
     staff: [copy admin, copy clerk],  // They may see every user's data.
     staff_only: [
       "/_calls/people/*", "/_calls/answers/*", "/_calls/call_list/*", "/_calls/phoning/*",
-      "/_calls/links/*", "/_calls/names/*", "/_calls/register/*", "/_calls/register_import/*",
-      "/_calls/election/update", "/_calls/election/changes",
+      "/_calls/decisions/*", "/_calls/links/*", "/_calls/names/*", "/_calls/register/*",
+      "/_calls/register_import/*", "/_calls/election/update", "/_calls/election/changes",
     ],
     refused: [(signed_out, "/_calls/account/me"), (clerk, not_for_scrutineers)],
     leavers: [(leaver, admin.new_call(Server.people.set_disabled(leaver_id, true)))],

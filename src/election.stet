@@ -33,6 +33,13 @@ export mutation update(edit db: State, edit tx: Tx, change: Edit<Settings>) -> S
   wanted = Election { title, requirements, branches, names_close }
   check_branches(wanted)
   check_members_keep_their_branches(db, wanted)
+  if wanted.requirements != db.election.requirements
+      and db.nominations.all().values().any(it => it.is_declared()) {
+    fail calls.invalid(
+      "Nominations have been declared under these requirements. Reopen them first."
+    )
+  }
+
   for text in differences(db.election, wanted) {
     history.add(edit db, edit tx, history.of_election, text)
   }

@@ -11,7 +11,8 @@ import ./register
 import ./rows { Nomination }
 import ./state { State }
 
-// What anyone who may see a nomination is told. `barred` says why they may not check it.
+// What anyone who may see a nomination is told. `barred` says why they may not check it, and
+// `revision` goes up with each change.
 pub data Summary {
   key candidate: Text,
   name: Text,
@@ -19,6 +20,7 @@ pub data Summary {
   standing: Standing,
   tally: Tally,
   barred: Text?,
+  revision: Int,
 }
 
 pub fn summary(
@@ -37,6 +39,7 @@ pub fn summary(
     standing: Standing.of(nomination.status, tally, db.election.takes_names(now)),
     tally,
     barred: access.refusal(viewer, candidate, nomination, :check).map(reason => Text(reason)),
+    revision: db.history.count_under(candidate),
   }
 }
 

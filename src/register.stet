@@ -145,14 +145,28 @@ pub fn save(edit db: State, edit tx: Tx, number: Str, details: Details) {
   ) else fail calls.invalid("{details.branch} isn't one of the election's branches."))
 
   if db.members.get(number) is some(was) and was.branch != branch {
-    history.add(
-      edit db,
-      edit tx,
-      history.of_election,
-      "Moved {was.name} ({number}) from {was.branch} to {branch}.",
-    )
+    note_move(edit db, edit tx, number, was, branch)
   }
 
   db.members.put(number, Member { name: details.name, branch })
   db.phones.put(number, Private(number, details.phone))
+}
+
+// A change of branch can change whether a nomination qualifies.
+fn note_move(edit db: State, edit tx: Tx, number: Str, was: Member, branch: Str) {
+  for (candidate, nomination) in db.nominations.all().to_list() {
+    if nomination.is_declared() and nomination.supporters.has(number) {
+      name = member(db, candidate).name
+      fail calls.invalid(
+        "{was.name} is named on {name}'s nomination, which has been declared. Reopen it first."
+      )
+    }
+  }
+
+  history.add(
+    edit db,
+    edit tx,
+    history.of_election,
+    "Moved {was.name} ({number}) from {was.branch} to {branch}.",
+  )
 }

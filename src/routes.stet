@@ -5,6 +5,7 @@ import ./account
 import ./account_mail
 import ./answers
 import ./call_list
+import ./decisions
 import ./election
 import ./links
 import ./names
@@ -28,6 +29,7 @@ pub fn add(edit router: backend.Router) {
   account.add_routes(edit router)
   answers.add_routes(edit router)
   call_list.add_routes(edit router)
+  decisions.add_routes(edit router)
   election.add_routes(edit router)
   links.add_routes(edit router)
   names.add_routes(edit router)

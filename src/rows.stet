@@ -33,6 +33,9 @@ pub type Link = member(number: Text) | outsider
 // The supporters are a set of membership numbers, so nobody can be named twice.
 pub data Nomination { supporters: Set<Text> = Set(), status: Status = :open }
 
+// A declaration rests on the requirements, and on its supporters' branches.
+pub fn Nomination.is_declared(self) -> Bool { @status is :valid | :invalid }
+
 pub type Verdict = confirmed | denied
 
 // What a supporter said. `by` is the account that recorded it, and the verdict's owner is the

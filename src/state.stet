@@ -6,6 +6,7 @@ import server/saved_state
 import server/store
 import ../share/roles { Role }
 import ../share/tally { Requirements }
+import ./access
 import ./rows { Election, Entry, Hold, Link, Member, Miss, Name, Nomination, Phone, Reply }
 
 // With no branches there can be no members, so nothing is judged by these requirements until an
@@ -119,6 +120,27 @@ pub State is saved_state.Stored {
     )
     proved require kept_management
 
+    is_declared_rightly = nominations.all_changes(before.nominations, (candidate, was, now) => {
+      decided = now else return true
+      was?.status == decided.status or before.bears_out(candidate, decided)
+    })
+
+    kept_declarations = tx.keeps_rule(
+      "a nomination is declared valid if it qualifies, and invalid if it doesn't",
+      is_declared_rightly,
+    )
+    proved require kept_declarations
+
+    are_open = nominations.all_changes(before.nominations, (_, was, now) => {
+      was is none or was?.status == :open or was?.supporters == now?.supporters
+    })
+      and replies.all_changes(
+        before.replies,
+        (key, _, _) => before.nominations.get(key.0)?.status == :open,
+      )
+
+    tx.guard_rule("a decided nomination's names and answers don't change", are_open)
+
     is_in_time = election.takes_names(tx.now)
       or nominations.all_changes(before.nominations, (_, was, now) => {
         was is some(earlier) and now is some(later) and earlier.supporters.has_all(later.supporters)
@@ -212,6 +234,11 @@ pub State is saved_state.Stored {
       "no answer stands if whoever recorded it is named on the nomination",
       are_impartial,
     )
+
+    // Counting panics if a supporter isn't on the register.
+    are_borne_out =
+      not names_members or nominations.all(((candidate, it)) => after.bears_out(candidate, it))
+    checks.guard_rule("a declaration stays true", are_borne_out)
   }
 }
 
@@ -224,5 +251,13 @@ fn State.is_impartial(self, account_id: Str, candidate: Str) -> Bool {
     some(:member(number)) => number != candidate and not nomination.supporters.has(number)
     some(:outsider) => true
     none => false
+  }
+}
+
+fn State.bears_out(self, candidate: Str, nomination: Nomination) -> Bool {
+  match nomination.status {
+    :valid => access.tally_of(self, candidate, nomination.supporters).qualifies()
+    :invalid => not access.tally_of(self, candidate, nomination.supporters).qualifies()
+    :open | :withdrawn => true
   }
 }

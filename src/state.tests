@@ -1,6 +1,8 @@
 // These tests break each rule on purpose. The mutations never do, so nothing else would notice if
 // one were weakened or removed.
 
+import ../share/standing { Status }
+
 // Wes (W1) stands, and has named Nia (N1) and Sid (S1). He needs both.
 // Ned (N2) has recorded that Nia confirmed it.
 fn sample_state() -> State {
@@ -33,14 +35,13 @@ fn add_history(edit db: State, subject: Str, id: Str) {
 
 // Returns the rule that this edit breaks, or "" if it breaks none. The account "sam" is a
 // scrutineer, "cal" is a candidate, and the rest are officers.
-fn broken_by(account: Str, make_edit: fn(edit State)) -> Text {
+fn broken_by(account: Str, before: State = sample_state(), make_edit: fn(edit State)) -> Text {
   role: Role = match account {
     "sam" => :scrutineer
     "cal" => :candidate
     else => :officer
   }
 
-  before = sample_state()
   var after = copy before, tx = saved_state.fake_tx(account, Moment.epoch(), role.rank)
   make_edit(edit after)
   saved_state.run_rules(before, after, edit tx)
@@ -167,4 +168,36 @@ test "calls are made by scrutineers, in their own names" {
   expect broken_by("sam", db => db.holds.put("N1", Hold { by: "ro", until: now })) == rule
   expect broken_by("cal", db => db.misses.put(("N1", "1"), Miss { by: "cal", at: now, note: "" }))
     == rule
+}
+
+fn with_both_confirmed(status: Status) -> State {
+  var db = sample_state()
+  db.replies.put(("W1", "S1"), reply_by("sam", :confirmed))
+  _ = db.nominations.update("W1", it => { it.status = status })
+  db
+}
+
+test "a nomination is declared valid if it qualifies, and invalid if it doesn't" {
+  rule = "a nomination is declared valid if it qualifies, and invalid if it doesn't"
+  enough = with_both_confirmed(:open)
+  expect broken_by("ro", db => amend(edit db, it => { it.status = :valid })) == rule
+  expect broken_by("ro", db => amend(edit db, it => { it.status = :invalid })) == ""
+  expect broken_by("ro", enough, db => amend(edit db, it => { it.status = :valid })) == ""
+  expect broken_by("ro", enough, db => amend(edit db, it => { it.status = :invalid })) == rule
+}
+
+test "a decided nomination's names and answers don't change" {
+  rule = "a decided nomination's names and answers don't change"
+  decided = with_both_confirmed(each(:valid, :withdrawn))
+  expect broken_by("ro", decided, db => add_name(edit db, "N3")) == rule
+  expect broken_by("ro", decided, db => set_reply(edit db, "N1", none)) == rule
+}
+
+test "a declaration stays true" {
+  (rule, declared) = ("a declaration stays true", with_both_confirmed(:valid))
+  expect broken_by("ro", declared, db => { db.election.requirements.heads = 3 }) == rule
+  expect broken_by("ro", declared, db => db.members.put("S1", Member {
+    name: "Sid",
+    branch: "North",
+  })) == rule
 }

@@ -88,6 +88,7 @@ action offer_undo(text: Text, recorded: answers.Recorded) {
   overlap if running
 
   if await toasts.show_with_button(text, "Undo") {
+    // allow(unchecked-edit): This is the answer as it was recorded, which no refresh changes.
     await Server.answers.take_back(Seen.of(recorded), "It was recorded by mistake.")
   }
 }

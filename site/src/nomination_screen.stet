@@ -1,8 +1,8 @@
 // One nomination: where it stands, who is named on it, and what has happened to it.
 import icons { Icon }
 import ../../share/tally { Tally }
-import ../../src/election
 import ../../src/nominations { Detail }
+import ./decision_buttons { DecisionButtons }
 import ./history_list { HistoryList }
 import ./meters { Legend, Meters, StandingBadge }
 import ./name_dialogs { AddNamesDialog }
@@ -24,6 +24,9 @@ view NominationScreen(candidate: Text) at "/nominations/{candidate}" in Shell {
       </hgroup>
       if @detail.may_manage and @summary.standing.is_open() and @detail.takes_names {
         <button on.click={@is_adding = true}><Icon name={icons.plus}/>"Add names"</button>
+      }
+      if @detail.may_manage {
+        <DecisionButtons summary={@summary} takes_names={@detail.takes_names}/>
       }
     </header>
     <Progress detail={@detail}/>

@@ -1,9 +1,12 @@
 // The sentences that say where a nomination stands.
-import ../../share/tally { Gap, Requirements }
+import ../../share/tally { Gap, Requirements, Support }
 import ../../src/nominations { Summary }
 
-pub fn required(needed: Requirements) -> Text {
-  "{needed.heads.with_noun("supporter", "supporters")} from {needed.branches.with_noun("branch", "branches")}"
+pub fn required(needed: Requirements) -> Text { from_branches(needed.heads, needed.branches) }
+pub fn support(given: Support) -> Text { from_branches(given.heads, given.branches.size) }
+
+fn from_branches(heads: Int, branches: Int) -> Text {
+  "{heads.with_noun("supporter", "supporters")} from {branches.with_noun("branch", "branches")}"
 }
 
 pub fn more_names(gap: Gap) -> Text { more(gap, "more name", "more names") }

@@ -1,0 +1,180 @@
+import tasks
+import test_tabs { css }
+import server/scenarios { TestClient, power_loss, start, wait }
+import ./answers { answer }
+import ./election { require_support }
+import ./links { link, linked }
+import ./main { play }
+import ./names { close_names, with_nomination }
+import ./nominations { wes }
+import ./register { move_member }
+import ./register_import
+import ./call_list
+
+fn declare(officer: TestClient) {
+  officer.send(Server.decisions.declare_valid(Seen.of(wes(officer))))
+}
+
+fn reject(officer: TestClient) {
+  officer.send(Server.decisions.declare_invalid(Seen.of(wes(officer)), "Short"))
+}
+
+fn open_again(officer: TestClient) {
+  officer.send(Server.decisions.reopen(Seen.of(wes(officer)), "Appeal"))
+}
+
+fn with_enough() -> TestClient {
+  officer = with_nomination()
+  answer(officer, :confirmed, ["N1", "N2", "S1"])
+  officer
+}
+
+test "a nomination isn't valid on heads alone, or on branches alone" with scenarios {
+  play(() => {
+    officer = with_nomination()
+    answer(officer, :confirmed, if each(true, false) { ["N1", "N2", "N3"] } else { ["N1", "S1"] })
+    expect declare(officer) fails e
+      and e.message.starts_with("Its confirmed supporters don't meet both")
+    answer(officer, :confirmed, ["E1"])
+    declare(officer)
+    power_loss()
+    start([])
+    expect wes(officer).standing == :valid
+  })
+}
+
+test "a scrutineer can't decide, and nor can an officer who is named" with scenarios {
+  play(() => {
+    _ = with_enough()
+    for other in [linked("ann"), linked("wes", "W1", :officer), linked("eve", "E1", :officer)] {
+      expect declare(other) fails e and e.kind is :forbidden
+      expect reject(other) fails e and e.kind is :forbidden
+      expect open_again(other) fails e and e.kind is :forbidden
+      expect other.send(Server.decisions.withdraw(Seen.of(wes(other)), "Rival")) fails e
+        and e.kind is :forbidden
+    }
+  })
+}
+
+test "a nomination is declared invalid only if it's short once names have closed" with scenarios {
+  play(() => {
+    officer = with_nomination()
+    answer(officer, :denied, ["S1", "E1"])
+    expect reject(officer) fails e
+      and e.message == "Names haven't closed, so the candidate could still qualify."
+    close_names(officer)
+    reject(officer)
+    expect wes(officer).standing == :invalid
+
+    open_again(officer)
+    require_support(officer, 1, 1)
+    answer(officer, :confirmed, ["N1"])
+    expect reject(officer) fails e
+      and e.message == "It meets the requirements, so it can't be declared invalid."
+  })
+}
+
+test "nothing that a declaration rests on can change until it's reopened" with scenarios {
+  play(() => {
+    (officer, ann) = (with_nomination(), linked("ann"))
+    answer(ann, :confirmed, ["N1", "N2"])
+    taking_back = Server.answers.take_back(
+      Seen.of(ann.send(Server.answers.record("W1", "S1", :confirmed))),
+      "Oops",
+    )
+    declare(officer)
+    expect ann.send(Server.call_list.all()).is_empty()
+    expect ann.send(taking_back) fails e and e.message.contains("reopen")
+    expect answer(ann, :denied, ["E1"]) fails e and e.message.contains("reopen")
+    expect officer.send(Server.names.add("W1", ["S2"])) fails e and e.message.contains("reopen")
+    expect officer.send(Server.names.strike("W1", "E1")) fails e and e.message.contains("reopen")
+    expect require_support(officer, 4, 2) fails e and e.message.contains("Reopen")
+    expect link(officer, "ann", "E1") fails e and e.message.contains("Reopen")
+    expect move_member(officer, "S1", "North") fails e and e.message.contains("Reopen")
+    expect officer.send(
+      Server.register_import.from_text("number,name,branch,phone\nS1,Sam,North,")
+    ) fails e and e.message.contains("Reopen")
+
+    open_again(officer)
+    move_member(officer, "S1", "North")
+    expect wes(officer).standing == :checking
+  })
+}
+
+test "a declaration and a taking back that cross never both succeed" with scenarios {
+  play(() => {
+    (officer, ann) = (with_nomination(), linked("ann"))
+    answer(ann, :confirmed, ["N1", "N2"])
+    last = Seen.of(ann.send(Server.answers.record("W1", "S1", :confirmed)))
+    crossing = [
+      officer.new_call(Server.decisions.declare_valid(Seen.of(wes(officer)))),
+      ann.new_call(Server.answers.take_back(last, "Misheard")),
+    ]
+
+    simulate(only: [], () => {
+      statuses = tasks.map_index(2, i => crossing[i].send().status())
+      expect statuses.count(it => it < 300) == 1 and statuses.all(it => it < 500)
+      expect wes(officer).standing == if statuses[0] < 300 { :valid } else { :checking }
+    })
+  })
+}
+
+test "a declaration that arrives late doesn't undo a reopening" with scenarios {
+  play(() => {
+    officer = with_enough()
+    late = Server.decisions.declare_valid(Seen.of(wes(officer)))
+    declare(officer)
+    open_again(officer)
+    expect officer.send(late) fails e and e.message.contains("changed since you saw it")
+  })
+}
+
+test "the officer declares a nomination valid, and later marks it as withdrawn"
+    with scenarios, test_tabs {
+  play(() => {
+    tab = with_enough().open_tab("/nominations/W1")
+    expect linked("ann").open_tab("/nominations/W1").count(css("main header button")) == 0
+    tab.click("Declare valid")
+    expect tab.has_text(css("dialog"), "It's confirmed by 3 supporters from 2 branches.")
+    tab.click("Declare it valid")
+    expect tab.texts(css(".verdict .badge")) == ["Declared valid"]
+      and tab.count(css("tbody button")) == 0
+
+    tab.click("Mark as withdrawn")
+    tab.type("Reason", "Moved abroad")
+    tab.click("Confirm")
+    expect tab.texts(css("main header button")) == ["Reopen"]
+    expect tab.texts(css(".history p"))[..2] == [
+      "Marked it as withdrawn: Moved abroad",
+      "Declared it valid, with 3 confirmed supporters from 2 branches.",
+    ]
+  })
+}
+
+test "the officer is stopped if a denial comes in while they're confirming"
+    with scenarios, test_tabs {
+  play(() => {
+    (officer, ann) = (with_enough(), linked("ann"))
+    tab = officer.open_tab("/nominations/W1")
+    tab.click("Declare valid")
+    answer(ann, :denied, ["E1"])
+    wait(5s)
+    tab.click("Declare it valid")
+    expect tab.has_text(css("body"), "has changed since") and wes(officer).standing == :ready
+  })
+}
+
+test "once names have closed, the officer can declare a short nomination invalid"
+    with scenarios, test_tabs {
+  play(() => {
+    officer = with_nomination()
+    answer(officer, :denied, ["S1", "E1"])
+    close_names(officer)
+    tab = officer.open_tab("/nominations/W1")
+    expect tab.is_visible("Would need 1 more name, from a new branch, but names have closed.")
+    tab.click("Declare invalid")
+    tab.type("Reason", "One branch only")
+    tab.click("Confirm")
+    expect tab.texts(css(".verdict .badge")) == ["Declared invalid"]
+  })
+}
