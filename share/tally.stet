@@ -31,7 +31,8 @@ pub fn support(supporters: [Supporter], counts: pure fn(Supporter) -> Bool) -> S
     if counts(supporter) and not branches.has(supporter.branch) { branches.push(supporter.branch) }
   }
 
-  Support { heads: supporters.count(counts), branches }
+  // Any other order would hint at which of the names had confirmed.
+  Support { heads: supporters.count(counts), branches: branches.sorted() }
 }
 
 // How far some support is from the requirements.

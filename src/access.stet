@@ -152,10 +152,7 @@ pub fn supporters(db: State, viewer: Viewer, candidate: Str) -> List<Supporter> 
 
 // This takes no Viewer, since the rules use it too. A Tally has only totals, and names nobody.
 pub fn tally_of(db: State, candidate: Str, named: Set<Text>) -> Tally {
-  supporters = read_answers(db, private_rows.read_as(candidate), named)
-
-  // The order of a Tally's branches would otherwise hint at which of the names had confirmed.
-  Tally.of(db.election.requirements, supporters.sorted_by(it => it.branch))
+  Tally.of(db.election.requirements, read_answers(db, private_rows.read_as(candidate), named))
 }
 
 fn read_answers(db: State, reader: Reader, named: Set<Text>) -> List<Supporter> {

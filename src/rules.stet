@@ -1,0 +1,166 @@
+// What each of the rules in state.stet tests. `before` and `after` are the State on either side of
+// one change.
+import server/saved_state { Tx }
+import ../share/roles { Role }
+import ../share/standing { Status }
+import ./access
+import ./state { State }
+
+fn is_officer(tx: Tx) -> Bool { tx.role >= Role.officer.rank }
+fn is_scrutineer(tx: Tx) -> Bool { tx.role >= Role.scrutineer.rank }
+
+// access.stet works this out in its own way, and the proofs compare the two.
+fn is_impartial(db: State, account_id: Str, candidate: Str) -> Bool {
+  nomination = db.nominations.get(candidate) else return false
+  match db.links.get(account_id) {
+    some(:member(number)) => number != candidate and not nomination.supporters.has(number)
+    some(:outsider) => true
+    none => false
+  }
+}
+
+fn may_check(db: State, tx: Tx, candidate: Str) -> Bool {
+  is_scrutineer(tx) and is_impartial(db, tx.user_id, candidate)
+}
+
+fn qualifies(db: State, candidate: Str) -> Bool {
+  nomination = db.nominations.get(candidate) else return false
+  access.tally_of(db, candidate, nomination.supporters).qualifies()
+}
+
+fn is_borne_out(db: State, candidate: Str, status: Status) -> Bool {
+  match status {
+    :valid => qualifies(db, candidate)
+    :invalid => not qualifies(db, candidate)
+    :open | :withdrawn => true
+  }
+}
+
+// ## Setting up
+
+pub fn named_by_officer(before: State, after: State, tx: Tx) -> Bool {
+  is_officer(tx) or after.names.all_changes(before.names, (id, _, _) => id == tx.user_id)
+}
+
+pub fn set_up_by_officer(before: State, after: State, tx: Tx) -> Bool {
+  is_officer(tx) or after.election == before.election
+}
+
+pub fn registered_by_officer(before: State, after: State, tx: Tx) -> Bool {
+  if is_officer(tx) { return true }
+  after.members.all_changes(before.members, (_, _, _) => false)
+    and after.phones.all_changes(before.phones, (_, _, _) => false)
+}
+
+pub fn linked_by_another(before: State, after: State, tx: Tx) -> Bool {
+  after.links.all_changes(before.links, (account_id, was, _) => {
+    is_officer(tx) and (account_id != tx.user_id or was is none)
+  })
+}
+
+// ## Nominations
+
+pub fn managed_impartially(before: State, after: State, tx: Tx) -> Bool {
+  after.nominations.all_changes(before.nominations, (candidate, was, now) => {
+    is_officer(tx)
+      and now is not none
+      and (was is none or is_impartial(before, tx.user_id, candidate))
+  })
+}
+
+pub fn declared_rightly(before: State, after: State) -> Bool {
+  after.nominations.all_changes(before.nominations, (candidate, was, now) => {
+    decided = now else return true
+    was?.status == decided.status or is_borne_out(before, candidate, decided.status)
+  })
+}
+
+pub fn decided_stay_fixed(before: State, after: State) -> Bool {
+  names_stay = after.nominations.all_changes(before.nominations, (_, was, now) => {
+    was is none or was?.status == :open or was?.supporters == now?.supporters
+  })
+
+  names_stay and after.replies.all_changes(before.replies, (key, _, _) => {
+    (before.nominations.get(key.0)?.status else :open) == :open
+  })
+}
+
+pub fn named_in_time(before: State, after: State, tx: Tx) -> Bool {
+  if after.election.takes_names(tx.now) { return true }
+  after.nominations.all_changes(before.nominations, (_, was, now) => {
+    was is some(earlier) and now is some(later) and earlier.supporters.has_all(later.supporters)
+  })
+}
+
+// ## Calls and answers
+
+pub fn recorded_impartially(before: State, after: State, tx: Tx) -> Bool {
+  (caller, has_role) = (tx.user_id, is_scrutineer(tx))
+  after.replies.all_changes(before.replies, (key, was, now) => {
+    reply = now else return true
+    has_role and is_impartial(before, caller, key.0) and reply.by == caller and was is none
+  })
+}
+
+// Whoever makes a recorder partial, as by naming them, also sets their answers aside.
+pub fn taken_back_impartially(before: State, after: State, tx: Tx) -> Bool {
+  after.replies.all_changes(before.replies, (key, was, _) => {
+    reply = was else return true
+    may_check(before, tx, key.0) or not is_impartial(after, reply.by, key.0)
+  })
+}
+
+pub fn called_in_own_name(before: State, after: State, tx: Tx) -> Bool {
+  after.holds.all_new_values(before.holds, it => it.by, by => is_own_call(tx, by))
+    and after.misses.all_new_values(before.misses, it => it.by, by => is_own_call(tx, by))
+}
+
+fn is_own_call(tx: Tx, by: Str) -> Bool { is_scrutineer(tx) and by == tx.user_id }
+
+// ## History
+
+pub fn all_in_history(before: State, after: State) -> Bool {
+  after.nominations.all_changes(before.nominations, (key, _, _) => has_grown(before, after, key))
+    and after.replies.all_changes(before.replies, (key, _, _) => has_grown(before, after, key.0))
+}
+
+fn has_grown(before: State, after: State, candidate: Str) -> Bool {
+  after.history.count_under(candidate) > before.history.count_under(candidate)
+}
+
+pub fn history_stays(before: State, after: State) -> Bool {
+  after.history.all_old_rows(before.history, _ => false)
+}
+
+// ## Invariants
+// An election has few enough nominations to go through them all after each change.
+
+pub fn members_have_branches(before: State, after: State) -> Bool {
+  listed = after.election.branches
+  after.members.all_new_values(before.members, it => it.branch, it => listed.has(it))
+    and before.election.branches.all(it => listed.has(it) or after.members_in(it) == 0)
+}
+
+pub fn only_members_named(db: State) -> Bool {
+  db.nominations.all().to_list().all(((candidate, it)) => {
+    db.members.has(candidate)
+      and it.supporters.all(named => named != candidate and db.members.has(named))
+  })
+}
+
+pub fn only_named_answer(db: State) -> Bool {
+  db.nominations.all().to_list().all(((candidate, it)) => {
+    db.replies.all().under(candidate).keys().all(key => it.supporters.has(key.1))
+  })
+}
+
+pub fn recorders_impartial(db: State) -> Bool {
+  db.nominations.all().keys().all(candidate => {
+    recorders = Set.of(db.replies.all().under(candidate).map(row => row.value().by))
+    recorders.all(account_id => is_impartial(db, account_id, candidate))
+  })
+}
+
+pub fn declarations_hold(db: State) -> Bool {
+  db.nominations.all().to_list().all(((candidate, it)) => is_borne_out(db, candidate, it.status))
+}
