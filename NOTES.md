@@ -68,8 +68,9 @@ phone number on the register.
   at any time. Both take a reason, as does reopening.
 - Calls for a candidate who needs more names are on hold, since they can't help until those come.
   An answer can be recorded for any open nomination, whether or not the call was on the list.
-- Starting a call reserves that member for ten minutes, so that two people don't ring at once. It
-  doesn't stop anyone from recording an answer.
+- A candidate counts as asked for more names until they give some, or fall further short.
+- Starting a call shows the number and reserves that member for ten minutes, so that two people
+  don't ring at once. It doesn't stop anyone from recording an answer.
 - A member who didn't pick up goes to the end of the call list for an hour.
 - Membership numbers ignore case, and leading zeros if they're all digits. Branch names ignore case
   and spacing.

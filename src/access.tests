@@ -35,7 +35,7 @@ test "only an officer can tell what someone's email address is" with scenarios {
 const not_for_scrutineers = """
   /_calls/* except /_calls/account/* /_calls/reset/* /_calls/session /_calls/sign_out
   /_calls/changes /_calls/election/current /_calls/answers/*
-  /_calls/nominations/* /_calls/call_list/* /_calls/phoning/*
+  /_calls/nominations/* /_calls/call_list/* /_calls/phoning/* /_calls/asking/*
   """
 
 // This is called for each of two users, on one server. If the test can't make an export work, it
@@ -50,8 +50,9 @@ fn set_up_users(name: Str) -> Customer {
     staff: [copy admin, copy clerk],  // They may see every user's data.
     staff_only: [
       "/_calls/people/*", "/_calls/answers/*", "/_calls/call_list/*", "/_calls/phoning/*",
-      "/_calls/decisions/*", "/_calls/links/*", "/_calls/names/*", "/_calls/register/*",
-      "/_calls/register_import/*", "/_calls/election/update", "/_calls/election/changes",
+      "/_calls/decisions/*", "/_calls/asking/*", "/_calls/links/*", "/_calls/names/*",
+      "/_calls/register/*", "/_calls/register_import/*", "/_calls/election/update",
+      "/_calls/election/changes",
     ],
     refused: [(signed_out, "/_calls/account/me"), (clerk, not_for_scrutineers)],
     leavers: [(leaver, admin.new_call(Server.people.set_disabled(leaver_id, true)))],

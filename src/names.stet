@@ -54,6 +54,7 @@ fn extend(
   }
 
   db.nominations.put(candidate, Nomination { ..nomination, supporters })
+  db.requests.remove(candidate)
   labels = added.map(number => register.label(db, number))
   history.add(edit db, edit tx, candidate, "Added {labels.join(", ")}.")
   answers.set_aside_partial(edit db, edit tx, candidate)

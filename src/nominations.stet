@@ -6,6 +6,7 @@ import ../share/standing { Standing }
 import ../share/tally { Answer, Stake, Supporter, Tally, stake }
 import ./access { Viewer }
 import ./answers { Recorded }
+import ./asking { Asked }
 import ./history { Event }
 import ./register
 import ./rows { Nomination }
@@ -19,6 +20,7 @@ pub data Summary {
   branch: Text,
   standing: Standing,
   tally: Tally,
+  asked: Asked?,
   barred: Text?,
   revision: Int,
 }
@@ -38,6 +40,7 @@ pub fn summary(
     branch: member.branch,
     standing: Standing.of(nomination.status, tally, db.election.takes_names(now)),
     tally,
+    asked: asking.shown(db, candidate, tally.shortfall()),
     barred: access.refusal(viewer, candidate, nomination, :check).map(reason => Text(reason)),
     revision: db.history.count_under(candidate),
   }
@@ -71,6 +74,8 @@ pub data Detail {
   supporters: List<Named>,
   history: List<Event>,
   branches: List<Text>,
+  phone: Text?,  // the candidate's, while the viewer has to ask them for names
+  names_close: Moment?,
   may_manage: Bool,
   takes_names: Bool,
 }
@@ -87,6 +92,12 @@ export query detail(user: User, db: State, now: Now, candidate: Text) -> Detail 
       nomination.supporters.map(it => named(db, it))
     },
     history: if may_check { history.shown(db, viewer, candidate) } else { [] },
+    phone: if may_check and shown.standing == :needs_names {
+      Text(access.phone_of(db, viewer, candidate))
+    } else {
+      none
+    },
+    names_close: db.election.names_close,
     summary: shown,
     branches: db.election.branches.map(it => Text(it)),
     may_manage: access.refusal(viewer, candidate, nomination, :manage) is none,

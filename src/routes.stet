@@ -4,6 +4,7 @@ import server/http
 import ./account
 import ./account_mail
 import ./answers
+import ./asking
 import ./call_list
 import ./decisions
 import ./election
@@ -28,6 +29,7 @@ pub fn config() -> http.Config {
 pub fn add(edit router: backend.Router) {
   account.add_routes(edit router)
   answers.add_routes(edit router)
+  asking.add_routes(edit router)
   call_list.add_routes(edit router)
   decisions.add_routes(edit router)
   election.add_routes(edit router)

@@ -1,7 +1,7 @@
 // The rows that the server saves. A form shows the message that follows each `where`.
 import server/private_rows { Private }
 import ../share/standing { Status }
-import ../share/tally { Requirements }
+import ../share/tally { Gap, Requirements }
 
 pub type Name = Text
   where not it.is_blank() and it.char_count() <= 100, "Enter a name of up to 100 characters."
@@ -41,6 +41,9 @@ pub type Verdict = confirmed | denied
 // What a supporter said. `by` is the account that recorded it, and the verdict's owner is the
 // nomination.
 pub data Reply { by: Text, at: Moment, verdict: Private<Verdict> }
+
+// A candidate was asked for enough names to close `gap`.
+pub data Request { by: Text, at: Moment, gap: Gap }
 
 // Someone is on the phone to a member.
 pub data Hold { by: Text, until: Moment }

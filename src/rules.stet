@@ -113,6 +113,7 @@ pub fn taken_back_impartially(before: State, after: State, tx: Tx) -> Bool {
 pub fn called_in_own_name(before: State, after: State, tx: Tx) -> Bool {
   after.holds.all_new_values(before.holds, it => it.by, by => is_own_call(tx, by))
     and after.misses.all_new_values(before.misses, it => it.by, by => is_own_call(tx, by))
+    and after.requests.all_new_values(before.requests, it => it.by, by => is_own_call(tx, by))
 }
 
 fn is_own_call(tx: Tx, by: Str) -> Bool { is_scrutineer(tx) and by == tx.user_id }

@@ -6,7 +6,7 @@ import server/saved_state
 import server/store
 import ../share/roles { Role }
 import ../share/tally { Requirements }
-import ./rows { Election, Entry, Hold, Link, Member, Miss, Name, Nomination, Phone, Reply }
+import ./rows { Election, Entry, Hold, Link, Member, Miss, Name, Nomination, Phone, Reply, Request }
 import ./rules
 
 // With no branches there can be no members, so nothing is judged by these requirements until an
@@ -43,6 +43,7 @@ pub type State {
   // By candidate and supporter, so a member has only one answer for each candidate.
   pub replies: store.Table<(Text, Text), Reply> = store.Table(),
 
+  pub requests: store.Table<Text, Request> = store.Table(),     // by candidate
   pub holds: store.Table<Text, Hold> = store.Table(),           // by member
   pub misses: store.Table<(Text, Text), Miss> = store.Table(),  // by member and then in order
 

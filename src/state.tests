@@ -2,6 +2,7 @@
 // one were weakened or removed.
 
 import ../share/standing { Status }
+import ../share/tally { Gap }
 
 // Wes (W1) stands, and has named Nia (N1) and Sid (S1). He needs both.
 // Ned (N2) has recorded that Nia confirmed it.
@@ -166,6 +167,8 @@ test "calls are made by scrutineers, in their own names" {
   now = Moment.epoch()
   expect broken_by("sam", db => db.holds.put("N1", Hold { by: "sam", until: now })) == ""
   expect broken_by("sam", db => db.holds.put("N1", Hold { by: "ro", until: now })) == rule
+  request = Request { by: "ro", at: now, gap: Gap { heads: 1, branches: 0 } }
+  expect broken_by("sam", db => db.requests.put("W1", request)) == rule
   expect broken_by("cal", db => db.misses.put(("N1", "1"), Miss { by: "cal", at: now, note: "" }))
     == rule
 }

@@ -35,6 +35,7 @@ view CallList(children: view()) in Shell {
     <section>
       <div class="stack tools">
         <h1>"Calls"</h1>
+        <CandidatesToAsk/>
         <input
           type="search"
           aria-label="Find a supporter"
@@ -90,6 +91,15 @@ view CallRow(call: Call) {
       </small>
     </a>
   </li>
+}
+
+view CandidatesToAsk() {
+  live overview = Server.nominations.overview()
+
+  for it in @overview?.nominations else []
+      if it.standing is :needs_names and it.asked is none and it.barred is none {
+    <a class="alert warning" href="/nominations/{it.candidate}">"Ask {it.name} for more names"</a>
+  }
 }
 
 // Without this, an empty list could be taken to mean that all the calls have been made.

@@ -2,11 +2,11 @@
 import calls
 import icons { Icon }
 import widgets/dialog
+import ../../share/wording
 import ../../src/decisions
 import ../../src/nominations { Summary }
 import ../../src/rows { Reason }
 import ./layout { Field, FormButtons, FormDialog }
-import ./wording
 
 // These are the decisions that take a reason.
 table Decision | label: Str          | effect: Str {

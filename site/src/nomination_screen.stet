@@ -1,14 +1,15 @@
 // One nomination: where it stands, who is named on it, and what has happened to it.
 import icons { Icon }
 import ../../share/tally { Tally }
+import ../../share/wording
 import ../../src/nominations { Detail }
+import ./ask_panel { AskPanel }
 import ./decision_buttons { DecisionButtons }
 import ./history_list { HistoryList }
 import ./meters { Legend, Meters, StandingBadge }
 import ./name_dialogs { AddNamesDialog }
 import ./shell { Shell }
 import ./supporter_table { SupporterTable }
-import ./wording
 
 view NominationScreen(candidate: Text) at "/nominations/{candidate}" in Shell {
   live detail = await Server.nominations.detail(candidate)
@@ -30,6 +31,7 @@ view NominationScreen(candidate: Text) at "/nominations/{candidate}" in Shell {
       }
     </header>
     <Progress detail={@detail}/>
+    if @summary.standing is :needs_names { <AskPanel detail={@detail}/> }
     if @summary.barred is some(reason) {
       <p class="alert">"{reason} You can see its totals, but not who said what."</p>
     }
@@ -55,7 +57,7 @@ view Progress(detail: Detail) {
   <div class="card progress">
     <div class="verdict">
       <StandingBadge standing={detail.summary.standing}/>
-      <p class="outlook">{wording.outlook(detail.summary)}</p>
+      <p class="outlook">{wording.outlook(detail.summary.standing, @tally)}</p>
       <p class="muted counts">
         "{@tally.named} named: {@tally.confirmed.heads} confirmed, {@tally.denied()} denied, {@tally.waiting()} yet to answer"
       </p>

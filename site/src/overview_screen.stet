@@ -2,13 +2,14 @@
 import icons { Icon }
 import locale
 import ../../share/standing { Standing }
+import ../../share/wording
 import ../../src/account
 import ../../src/election { Settings }
 import ../../src/nominations { Summary }
+import ./ask_panel { WhetherAsked }
 import ./meters { Legend, Meters, StandingBadge }
 import ./name_dialogs { NominateDialog }
 import ./shell { Shell }
-import ./wording
 
 view OverviewScreen() at "/" in Shell {
   live me = await Server.account.me()
@@ -74,8 +75,11 @@ view NominationCard(summary: Summary) {
     </div>
     <Meters tally={summary.tally}/>
     <div class="outlook">
-      <StandingBadge standing={summary.standing}/>
-      <p>{wording.outlook(summary)}</p>
+      <div class="row">
+        <StandingBadge standing={summary.standing}/>
+        if summary.standing is :needs_names { <WhetherAsked summary={summary}/> }
+      </div>
+      <p>{wording.outlook(summary.standing, summary.tally)}</p>
     </div>
   </li>
 }

@@ -1,6 +1,6 @@
 // The sentences that say where a nomination stands.
-import ../../share/tally { Gap, Requirements, Support }
-import ../../src/nominations { Summary }
+import ./standing { Standing }
+import ./tally { Gap, Requirements, Support, Tally }
 
 pub fn required(needed: Requirements) -> Text { from_branches(needed.heads, needed.branches) }
 pub fn support(given: Support) -> Text { from_branches(given.heads, given.branches.size) }
@@ -18,9 +18,8 @@ fn more(gap: Gap, one: Str, several: Str) -> Text {
   "{people}, covering {gap.branches.with_noun("new branch", "new branches")}"
 }
 
-pub fn outlook(summary: Summary) -> Text {
-  tally = summary.tally
-  match summary.standing {
+pub fn outlook(standing: Standing, tally: Tally) -> Text {
+  match standing {
     :ready => "Meets both the head count and the branch count."
     :checking => "Needs {more(tally.to_confirm(), "more confirmation", "more confirmations")}."
     :needs_names => "Must give at least {more_names(tally.shortfall())}."
