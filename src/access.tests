@@ -1,27 +1,41 @@
+import calls { Seen }
 import server/access_test { Customer }
-import server/scenarios { anonymous }
+import server/scenarios { TestClient, anonymous }
 import server/two_worlds
 import ./account { joined, signed_in }
+import ./answers
+import ./asking
+import ./decisions
+import ./election { change_election, require_support }
+import ./links { link, linked }
 import ./main { play }
+import ./names { close_names, with_nomination }
+import ./nominations { Summary }
 import ./people { invited }
+import ./phoning
+import ./register { Details }
+import ./register_import
+import ./rows { Verdict }
 
-// This fails if a user can see or change what's another's, or use what's only for staff. It finds
-// each export by itself, and what everyone is meant to share is listed here.
-test "each route keeps users apart" with scenarios {
+// This fails if one candidate can see or change what's another's, or if a role can use what's above
+// it. It finds each export by itself, and what everyone is meant to share is listed here.
+test "each route keeps candidates apart" with scenarios {
   set_time_limit(5m)
-  access_test.run(play, set_up_users, [
+  access_test.run(play_with_election, set_up_candidate, [
     :shared("/_calls/account/join"),
     :shared("/_calls/reset/*"),
     :shared("/_calls/election/current"),
   ])
 }
 
-// The test above lets a `:shared` route send anything. This one plays a scene twice, changing only
-// a secret, and fails if any route then sends an outsider something different.
+// ## Secrets
+// Each of these plays a scene twice, changing only a secret, and fails if any route then sends an
+// outsider something different.
+
 test "only an officer can tell what someone's email address is" with scenarios {
   set_time_limit(5m)
   two_worlds.run(play, worlds => {
-    (admin, (bo, _)) = (signed_in("admin"), invited("bo"))
+    (admin, (bo, _)) = (signed_in("admin"), invited("bo", :scrutineer))
     _ = worlds.secretly_either(
       owner: admin,
       outsiders: [bo, anonymous()],
@@ -31,30 +45,130 @@ test "only an officer can tell what someone's email address is" with scenarios {
   })
 }
 
+test "nobody who is named can tell which of two supporters from a branch has answered"
+    with scenarios {
+  set_time_limit(5m)
+  verdict = each(Verdict.confirmed, :denied)
+  two_worlds.run(play, worlds => {
+    officer = with_nomination()
+    _ = officer.send(Server.names.add("W1", ["S2"]))
+    answers.answer(officer, verdict, ["E1"])
+    _ = worlds.secretly_either(
+      owner: officer,
+      outsiders: [linked("wes", "W1", :candidate), linked("nia", "N1"), anonymous()],
+      () => officer.post_call(Server.answers.record("W1", "S1", verdict)),
+      () => officer.post_call(Server.answers.record("W1", "S2", verdict)),
+    )
+  })
+}
+
+test "a supporter's phone number is kept from those who may not ring them" with scenarios {
+  set_time_limit(5m)
+  two_worlds.run(play, worlds => {
+    officer = with_nomination()
+    _ = worlds.secretly_either(
+      owner: officer,
+      outsiders: [linked("wes", "W1", :candidate), linked("nia", "N1"), anonymous()],
+      () => officer.post_call(
+        Server.register_import.from_text("number,name,branch,phone\nS1,Sam,South,111")
+      ),
+      () => officer.post_call(
+        Server.register_import.from_text("number,name,branch,phone\nS1,Sam,South,222")
+      ),
+    )
+  })
+}
+
+// ## The set-up
+
 // Each role is refused everything but what follows `except`, so a route that's added later is too.
-const not_for_scrutineers = """
-  /_calls/* except /_calls/account/* /_calls/reset/* /_calls/session /_calls/sign_out
-  /_calls/changes /_calls/election/current /_calls/answers/*
-  /_calls/nominations/* /_calls/call_list/* /_calls/phoning/* /_calls/asking/*
+const not_for_candidates = """
+  /_calls/* except /_calls/account/* /_calls/reset/* /_calls/session /_calls/sign_out /_calls/live
+  /_calls/election/current /_calls/nominations/*
   """
 
-// This is called for each of two users, on one server. If the test can't make an export work, it
-// prints a line to add here, and a release waits for that.
-fn set_up_users(name: Str) -> Customer {
-  (user, signed_out, admin) = (joined(name), joined("old-{name}"), signed_in("admin"))
+const not_for_scrutineers = """
+  {not_for_candidates} /_calls/answers/* /_calls/asking/* /_calls/call_list/* /_calls/phoning/*
+  """
+
+const not_for_any_candidate: List<Text> = [
+  "/_calls/answers/*", "/_calls/asking/*", "/_calls/call_list/*", "/_calls/decisions/*",
+  "/_calls/election/changes", "/_calls/election/update", "/_calls/links/*", "/_calls/names/*",
+  "/_calls/people/*", "/_calls/phoning/*", "/_calls/register/*", "/_calls/register_import/*",
+]
+
+fn play_with_election(scene: fn()) {
+  play(() => {
+    officer = signed_in("admin")
+    require_support(officer, 2, 2)
+    link(officer, "admin", none)
+    scene()
+  })
+}
+
+// This is called for each of two candidates, on one server. If the test can't make an export work,
+// it prints a line to add here.
+fn set_up_candidate(name: Str) -> Customer {
+  (officer, signed_out) = (signed_in("admin"), joined("old-{name}"))
   expect signed_out.post("/_calls/sign_out", "").status() == 204
-  ((clerk, _), (leaver, leaver_id)) =
-    (invited("clerk-{name}", :scrutineer), invited("left-{name}", :scrutineer))
-  Customer {
-    people: [user],
-    staff: [copy admin, copy clerk],  // They may see every user's data.
-    staff_only: [
-      "/_calls/people/*", "/_calls/answers/*", "/_calls/call_list/*", "/_calls/phoning/*",
-      "/_calls/decisions/*", "/_calls/asking/*", "/_calls/links/*", "/_calls/names/*",
-      "/_calls/register/*", "/_calls/register_import/*", "/_calls/election/update",
-      "/_calls/election/changes",
-    ],
-    refused: [(signed_out, "/_calls/account/me"), (clerk, not_for_scrutineers)],
-    leavers: [(leaver, admin.new_call(Server.people.set_disabled(leaver_id, true)))],
+  number = name.upper_ascii()
+  sheet: Text = """
+    number,name,branch,phone
+    {number},{name},West,555
+    {number}-N,Northern {name},North,555
+    {number}-S,Southern {name},South,555
+    {number}-E,Eastern {name},East,555
+    """
+  file: calls.Upload<5_000_000> = calls.Upload {
+    client_file_name: "a.csv",
+    client_content_type: "text/csv",
+    bytes: sheet.bytes.list(),
   }
+
+  _ = officer.send(Server.register_import.from_file(file))
+
+  (candidate, clerk) = (linked(name, number, :candidate), linked("clerk-{name}"))
+  (leaver, leaver_id) = invited("left-{name}", :scrutineer)
+  link(officer, "left-{name}", none)
+  go_through_every_stage(officer, number)
+  _ = candidate.send(Server.nominations.detail(number))
+  Customer {
+    people: [copy candidate],
+    staff: [copy officer, copy clerk],
+    staff_only: not_for_any_candidate,
+    refused: [
+      (signed_out, "/_calls/account/me"),
+      (candidate, not_for_candidates),
+      (clerk, not_for_scrutineers),
+    ],
+    leavers: [(leaver, officer.new_call(Server.people.set_disabled(leaver_id, true)))],
+  }
+}
+
+fn go_through_every_stage(officer: TestClient, number: Str) {
+  _ = officer.send(Server.names.nominate(number, ["{number}-N"]))
+  officer.send(Server.asking.note(seen_by(officer, number)))
+  close_names(officer)
+  officer.send(Server.decisions.declare_invalid(seen_by(officer, number), "Short"))
+  change_election(officer, it => { it.names_close = none })
+  officer.send(Server.decisions.reopen(seen_by(officer, number), "Appeal"))
+
+  _ = officer.send(Server.names.add(number, ["{number}-S", "{number}-E"]))
+  officer.send(Server.names.strike(number, "{number}-E"))
+  officer.send(Server.phoning.start("{number}-N"))
+  officer.send(Server.phoning.miss("{number}-N", "Busy"))
+  slip = officer.send(Server.answers.record(number, "{number}-N", :denied))
+  officer.send(Server.answers.take_back(Seen.of(slip), "Misheard"))
+  for branch in ["N", "S"] {
+    _ = officer.send(Server.answers.record(number, "{number}-{branch}", :confirmed))
+  }
+
+  officer.send(Server.decisions.declare_valid(seen_by(officer, number)))
+  officer.send(Server.decisions.withdraw(seen_by(officer, number), "Ill"))
+  officer.send(Server.decisions.reopen(seen_by(officer, number), "Better"))
+  officer.send(Server.decisions.withdraw(seen_by(officer, number), "Ill again"))
+}
+
+fn seen_by(officer: TestClient, number: Str) -> Seen<Summary> {
+  Seen.of(officer.send(Server.nominations.detail(number)).summary)
 }
