@@ -21,6 +21,7 @@ pub fn actor(db: State, tx: Tx) -> Viewer {
   Viewer { id: tx.user_id, rank: tx.role, link: db.links.get(tx.user_id) }
 }
 
+pub fn Viewer.is_linked(self) -> Bool { @link is not none }
 pub fn Viewer.is_officer(self) -> Bool { @rank >= Role.officer.rank }
 
 pub fn Viewer.check_is_officer(self) {
@@ -44,7 +45,7 @@ pub fn Viewer.check_may_call(self, db: State, member: Str) {
 // An officer who could change their own link could get out of being barred from a nomination.
 pub fn Viewer.check_may_link(self, account_id: Str) {
   @check_is_officer()
-  if account_id == @id and @link is not none {
+  if account_id == @id and @is_linked() {
     fail calls.forbidden("Only another returning officer can change who you are.")
   }
 }

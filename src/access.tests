@@ -13,7 +13,6 @@ import ./names { close_names, with_nomination }
 import ./nominations { Summary }
 import ./people { invited }
 import ./phoning
-import ./register { Details }
 import ./register_import
 import ./rows { Verdict }
 
@@ -95,6 +94,7 @@ const not_for_any_candidate: List<Text> = [
   "/_calls/answers/*", "/_calls/asking/*", "/_calls/call_list/*", "/_calls/decisions/*",
   "/_calls/election/changes", "/_calls/election/update", "/_calls/links/*", "/_calls/names/*",
   "/_calls/people/*", "/_calls/phoning/*", "/_calls/register/*", "/_calls/register_import/*",
+  "/_calls/setup/*",
 ]
 
 fn play_with_election(scene: fn()) {

@@ -16,6 +16,7 @@ import ./phoning
 import ./register
 import ./register_import
 import ./reset
+import ./setup
 import ./state { database }
 
 // To keep one user from filling the server, add `calls_per_tenant` (`stet doc OVERLOAD`).
@@ -41,6 +42,7 @@ pub fn add(edit router: backend.Router) {
   register.add_routes(edit router)
   register_import.add_routes(edit router)
   reset.add_routes(edit router)
+  setup.add_routes(edit router)
   backend.add_sign_out(edit router, database)
   router.background(() => account_mail.send_codes(database))
   router.background(() => account_mail.send_links(database))

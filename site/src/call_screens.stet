@@ -3,9 +3,11 @@ import icons { Icon }
 import router
 import text_search
 import widgets/tabs
+import ../../src/account
 import ../../src/call_list { Call, Need }
 import ../../src/nominations
 import ./call_card { CallCard, StakeBadge }
+import ./first_steps { NotLinkedNotice }
 import ./shell { Shell }
 
 table tab_title(need: Need) -> Str {
@@ -24,6 +26,7 @@ const rows_at_a_time = 100
 
 view CallList(children: view()) in Shell {
   live everyone = await Server.call_list.all()
+  live me = await Server.account.me()
   var need = Need.could_matter
   var search = ""
   var limit = rows_at_a_time
@@ -35,6 +38,7 @@ view CallList(children: view()) in Shell {
     <section>
       <div class="stack tools">
         <h1>"Calls"</h1>
+        <NotLinkedNotice me={@me}/>
         <CandidatesToAsk/>
         <input
           type="search"
@@ -65,7 +69,7 @@ view CallList(children: view()) in Shell {
           <button class="aside" on.click={@limit += rows_at_a_time}>"Show more"</button>
         }
       </tabs.Panel>
-      <LeftOut/>
+      if @me.is_linked { <LeftOut/> }
     </section>
     children()
   </main>

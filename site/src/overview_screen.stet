@@ -7,6 +7,7 @@ import ../../src/account
 import ../../src/election { Settings }
 import ../../src/nominations { Summary }
 import ./ask_panel { WhetherAsked }
+import ./first_steps { FirstSteps, NotLinkedNotice }
 import ./meters { Legend, Meters, StandingBadge }
 import ./name_dialogs { NominateDialog }
 import ./shell { Shell }
@@ -31,6 +32,7 @@ view OverviewScreen() at "/" in Shell {
       }
     </header>
     if not @overview.nominations.is_empty() {
+      <NotLinkedNotice me={@me}/>
       if @me.role is not :candidate {
         <Totals nominations={@overview.nominations} takes_names={@overview.takes_names}/>
       }
@@ -38,6 +40,8 @@ view OverviewScreen() at "/" in Shell {
         for summary in @overview.nominations { <NominationCard summary={summary}/> }
       </ul>
       <Legend/>
+    } else if @me.role is :officer {
+      <FirstSteps/>
     } else if @me.role is :candidate {
       <p class="empty">
         "Your nomination will be here once the returning officer has entered it, and linked your account."
