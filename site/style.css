@@ -5,12 +5,13 @@
 
 :root { --font-heading: "Iowan Old Style", Charter, Georgia, "DejaVu Serif", serif }
 
-.me { display: flex; align-items: center; gap: .5rem; color: inherit; text-decoration: none }
+.columns { align-items: start }
 .pair { display: grid; grid-template-columns: repeat(auto-fit, minmax(12rem, 1fr)); gap: 1rem; align-items: start }
 .form-dialog { width: 32rem; text-align: start; white-space: normal }
 .sheet { min-height: 9rem; max-height: 40vh; white-space: pre }
 .apart { margin-inline-end: auto }
 .field { display: grid; gap: .375rem }
+.field input[role=combobox]:not(.multi-select *) { width: 100% }
 
 .history { list-style: none; margin: 0; padding: 0; overflow-wrap: anywhere }
 .history li { position: relative; padding: 0 0 1rem 1.25rem; margin-inline-start: .25rem; border-inline-start: 1px solid var(--border) }

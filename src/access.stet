@@ -76,7 +76,7 @@ pub fn is_involved(db: State, account_id: Str, candidate: Str, nomination: Nomin
 // The first row that matches wins.
 table refusals(action: Action, role: Role, involved: Involvement) -> Str? {
   :see_totals | :candidate  | :candidate => none
-  _           | :candidate  | _          => "Candidates can only follow their own nomination."
+  _           | :candidate  | _          => "Only scrutineers check nominations."
   :see_totals | _           | _          => none
   :manage     | :scrutineer | _          => "Only a returning officer can do that."
   _           | _           | :candidate => "This is your own nomination, so someone else has to check it."

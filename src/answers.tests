@@ -50,7 +50,7 @@ test "a visitor, a candidate and an account that isn't linked can't record answe
     _ = with_nomination()
     expect answer(anonymous(), :confirmed, ["N1"]) fails e and e.kind is :signed_out
     expect refusal_of(linked("wes", "W1", :candidate), "N1")
-      == "Candidates can only follow their own nomination."
+      == "Only scrutineers check nominations."
     expect refusal_of(linked("wyn", "W2", :candidate), "N1") == "There's no such nomination."
     expect refusal_of(invited("new", :scrutineer).0, "N1").starts_with("Your account isn't linked")
   })

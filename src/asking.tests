@@ -46,7 +46,7 @@ test "a scrutineer is led to the candidate who must be asked, and is told what t
     expect tab.is_visible("555 0107") and tab.is_visible("Not asked yet")
     tab.click("Copy this")
     expect tab.copied()
-      == "The nomination can't qualify with the names given so far. It needs at least 2 more names, covering 1 new branch. A new branch means South, East, or West. Names must reach the returning officer before Mar 2, 2027, 9:00 AM."
+      == "The nomination can't qualify with the names given so far. It needs at least 2 more names, covering 1 new branch. A new branch means South, East, or West. Names must reach the returning officer before Mar 2, 2027, 9:00:00 AM UTC."
 
     tab.click("I've asked them")
     expect tab.texts(css(".history p"))[0]

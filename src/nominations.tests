@@ -34,7 +34,7 @@ test "the overview follows a nomination from the first call until it has enough"
 
     answer(officer, :confirmed, ["E1"])
     wait(5s)
-    expect tab.texts(css(".meter b")) == ["4 of 3", "2 of 2"]
+    expect tab.texts(css(".meter b")) == ["3 of 3 +1", "2 of 2"]
     expect tab.texts(css(".outlook .badge")) == ["Ready to declare"]
   })
 }
@@ -116,9 +116,9 @@ test "a nomination's screen shows each answer, and what hangs on each call"
     expect tab.texts(css(".branches li"))
       == ["North is confirmed", "South has nobody", "East could still confirm", "West has nobody"]
     expect column(tab, 1) == ["Eve", "Ned", "Nia", "Noor", "Sam"]
-    expect column(tab, 4) == ["No answer yet", "Confirmed", "Confirmed", "No answer yet", "Denied"]
+    expect column(tab, 4) == ["Yet to answer", "Confirmed", "Confirmed", "Yet to answer", "Denied"]
     expect column(tab, 5)[0] == "Decides it either way" and column(tab, 5)[3] == "No need to call"
-    expect column(tab, 5)[4].starts_with("Told Returning officer")
+    expect column(tab, 5)[4].starts_with("Recorded by Returning officer")
     expect not tab.is_visible("Add names") and not tab.is_visible("Strike Eve")
   })
 }

@@ -1,5 +1,5 @@
 // A scrutineer at the call screen.
-import test_tabs { css }
+import test_tabs { browser_only, css }
 import server/scenarios { wait }
 import ./answers { answer }
 import ./links { linked }
@@ -92,5 +92,30 @@ test "a scrutineer is told whose calls they can't make" with scenarios, test_tab
     tab = linked("sam", "S1").open_tab("/calls")
     expect tab.is_visible("Someone else has to make the calls for Wes.")
       and tab.count(css(".queue li")) == 0
+  })
+}
+
+test "Next call goes on down the list, past anyone whom a colleague is ringing"
+    with scenarios, test_tabs {
+  play(() => {
+    tab = with_nomination().open_tab("/calls/E1")
+    linked("ann").send(Server.phoning.start("N1"))
+    wait(5s)
+    for member in ["N2", "N3", "S1", "E1"] {
+      tab.click("Next call")
+      expect tab.address() == "/calls/{member}"
+    }
+  })
+}
+
+test "a phone shows the list, and then just the open call" with scenarios, test_tabs {
+  browser_only()
+  play(() => {
+    tab = with_nomination().open_tab("/calls")
+    tab.resize(390, 800)
+    tab.click(css(".queue strong", text: "Nia"))
+    expect tab.is_visible("Start the call") and not tab.is_visible("Could matter (5)")
+    tab.click("← All calls")
+    expect tab.is_visible("Could matter (5)")
   })
 }

@@ -29,11 +29,11 @@ pub view AskPanel(detail: Detail) {
       }
     </h2>
     <p class="request">{request(detail)}</p>
-    <div class="row">
-      if detail.phone is some(phone) and not phone.is_blank() {
-        <a class="button" href={Href.tel(phone)}><Icon name={icons.phone}/>{phone}</a>
-      }
-      if @summary.barred is none {
+    if @summary.barred is none {
+      <div class="row">
+        if detail.phone is some(phone) and not phone.is_blank() {
+          <a class="button" href={Href.tel(phone)}><Icon name={icons.phone}/>{phone}</a>
+        }
         <button on.click={await copy_request()}>
           <Icon name={icons.clipboard_copy}/>"Copy this"
         </button>
@@ -42,9 +42,9 @@ pub view AskPanel(detail: Detail) {
             "I've asked them"
           </button>
         }
-      }
-      <WhetherAsked summary={@summary}/>
-    </div>
+        <WhetherAsked summary={@summary}/>
+      </div>
+    }
   </div>
 }
 
@@ -68,7 +68,7 @@ fn request(detail: Detail) -> Text {
   }
 
   if detail.names_close is some(closing) {
-    text += " Names must reach the returning officer before {locale.date_time(closing)}."
+    text += " Names must reach the returning officer before {locale.date_time(closing, time_style: :long)}."
   }
 
   text

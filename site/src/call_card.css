@@ -9,7 +9,7 @@
 .questions li { display: flex; flex-wrap: wrap; align-items: center; justify-content: space-between; gap: .75rem 1rem; padding: 1rem 1.25rem }
 .call .ask { margin-bottom: .25rem; font-family: var(--font-heading); font-size: 1.125rem }
 .ask a { color: inherit; font-weight: 700; text-decoration-color: var(--border) }
-.answer { display: flex; align-items: baseline; gap: .375rem }
+.answer { display: flex; align-items: center; gap: .375rem }
 .yes, .no { min-height: 2.5rem }
 .yes { color: var(--success) }
 .yes:hover { background: var(--success-soft) }

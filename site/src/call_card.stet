@@ -32,7 +32,6 @@ pub view CallCard(card: Card, next: Call?) {
   }
 
   <div class="call">
-    <a class="narrow-only" href="/calls">"← All calls"</a>
     <header class="row">
       <hgroup>
         <h2>{@call.name}</h2>
@@ -157,7 +156,7 @@ view MissForm(member: Str, on.missed) {
       <input
         name="note"
         aria-label="Note"
-        placeholder="A note for whoever tries next"
+        placeholder="A note that other scrutineers will see"
         autocomplete="off"
       />
     </div>

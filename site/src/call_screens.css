@@ -1,6 +1,7 @@
-.calls { grid-template-columns: minmax(0, 27rem) minmax(0, 1fr) }
-.tools { padding: 1rem 1rem 0; --gap: .75rem }
+.calls > section { padding: 0 }
+.tools { padding: 1.5rem 1rem 0; --gap: .75rem }
 .tools h1 { margin: 0 }
+.tools > a { display: flex; align-items: center; justify-content: space-between; font-weight: 600; text-decoration: none }
 .aside { margin: 1rem }
 
 .queue { margin: 0; padding: 0; list-style: none }
@@ -11,3 +12,15 @@
 
 .start { display: grid; place-content: center; justify-items: center; gap: 1rem; padding: 2rem; color: var(--muted-foreground) }
 .start :global(svg) { width: 2.5rem; height: 2.5rem }
+
+@media (min-width: 60rem) {
+  .calls > section { flex: 0 0 27rem; width: 27rem; max-width: none }
+  .back { display: none }
+}
+
+/* A narrow screen has either the list or the open call. */
+@media (width < 60rem) {
+  .calls, .calls > section { display: block; width: auto; max-width: none; border: 0 }
+  .calls:has(> article) > section, .start { display: none }
+  .back { display: block; margin-bottom: 1rem }
+}

@@ -102,7 +102,9 @@ view CandidatesToAsk() {
 
   for it in @overview?.nominations else []
       if it.standing is :needs_names and it.asked is none and it.barred is none {
-    <a class="alert warning" href="/nominations/{it.candidate}">"Ask {it.name} for more names"</a>
+    <a class="alert warning" href="/nominations/{it.candidate}">
+      "Ask {it.name} for more names"<Icon name={icons.arrow_right}/>
+    </a>
   }
 }
 
@@ -122,7 +124,7 @@ view LeftOut() {
 view NoCallOpen() at "/calls" in CallList {
   live everyone = await Server.call_list.all()
 
-  <div class="start wide-only">
+  <div class="start">
     <Icon name={icons.phone_outgoing}/>
     if next_call(@everyone, after: "") is some(next) {
       <p>"The calls that could settle a nomination come first."</p>
@@ -138,11 +140,15 @@ view OpenCall(member: Text) at "/calls/{member}" in CallList {
   live everyone = await Server.call_list.all()
 
   <title>"Call {@card.call.name}"</title>
-  <article><CallCard card={@card} next={next_call(@everyone, after: member)}/></article>
+  <article>
+    <a class="back" href="/calls">"← All calls"</a>
+    <CallCard card={@card} next={next_call(@everyone, after: member)}/>
+  </article>
 }
 
+// This goes on down the list, so that someone can skip several calls, and then starts from the top.
 fn next_call(everyone: [Call], after: Str) -> Call? {
-  copy everyone.first_where(
-    it => it.need == :could_matter and it.line is not :taken(_) and it.member != after
-  )
+  open = everyone.filter(it => it.need == :could_matter and it.line is not :taken(_))
+  position = open.find_where(it => it.member == after) else return copy open.first()
+  if open.size == 1 { none } else { copy open[(position + 1) % open.size] }
 }

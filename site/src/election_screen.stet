@@ -10,7 +10,7 @@ import ./shell { Shell }
 
 view ElectionScreen() at "/election" in Shell {
   live current = await Server.election.current()
-  live changes = Server.election.changes()
+  live changes = await Server.election.changes()
 
   <title>"Election"</title>
   <main class="flow">
@@ -21,10 +21,10 @@ view ElectionScreen() at "/election" in Shell {
       </hgroup>
     </header>
     <div class="columns">
-      <div class="wide"><ElectionForm saved={@current}/></div>
+      <ElectionForm saved={@current}/>
       <section>
         <h2>"History"</h2>
-        <HistoryList events={@changes else []}/>
+        <HistoryList events={@changes}/>
       </section>
     </div>
   </main>

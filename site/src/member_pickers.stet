@@ -22,6 +22,7 @@ pub view MemberSelect(label: Str, name: HtmlName) {
       not_an_option="Choose a member from the list."
       placeholder="Name or membership number"
       required
+      data-never-store=""
       on.search={@typed = value}
     />
   </div>
@@ -41,6 +42,7 @@ pub view SupportersField() {
       chosen={@chosen}
       options={@found.map(it => options_for(it))}
       allows_custom={true}
+      data-never-store=""
       on.search={@typed = value}
       on.change={@chosen = value}
     />

@@ -36,7 +36,10 @@ view Meter(label: Str, confirmed: Int, possible: Int, needed: Int) {
         ></i>
       }
     </span>
-    <b class="number">"{confirmed} of {needed}"</b>
+    <b>
+      "{min(confirmed, needed)} of {needed}"
+      if confirmed > needed { <small class="muted">" +{confirmed - needed}"</small> }
+    </b>
   </div>
 }
 

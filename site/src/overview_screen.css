@@ -1,4 +1,4 @@
-.nominations { display: grid; gap: .625rem; margin-block-end: 0; padding: 0; list-style: none }
+.nominations { display: grid; gap: .625rem; padding: 0; list-style: none }
 
 .nomination {
   position: relative;

@@ -81,7 +81,9 @@ view NominationCard(summary: Summary) {
     <div class="outlook">
       <div class="row">
         <StandingBadge standing={summary.standing}/>
-        if summary.standing is :needs_names { <WhetherAsked summary={summary}/> }
+        if summary.standing is :needs_names and summary.barred is none {
+          <WhetherAsked summary={summary}/>
+        }
       </div>
       <p>{wording.outlook(summary.standing, summary.tally)}</p>
     </div>

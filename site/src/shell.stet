@@ -22,7 +22,11 @@ pub view Shell(children: view()) in Layout {
 
   <div class="shell">
     <header>
-      <a class="brand" href="/"><Icon name={icons.phone_call}/>"Did You Back This Nominee"</a>
+      <a class="brand" href="/" aria-label="Did You Back This Nominee">
+        <Icon name={icons.phone_call}/>
+        <span class="if-room">"Did You Back This Nominee"</span>
+        <span class="narrow-only">"Did You Back…"</span>
+      </a>
       <nav>
         <Link href="/" section="nominations">
           <Icon name={icons.clipboard_check}/>"Nominations"
@@ -39,7 +43,7 @@ pub view Shell(children: view()) in Layout {
       <div class="row">
         <a class="me" href="/account" aria-label="Your account">
           <Avatar name={@me.name}/>
-          <span class="wide-only">{@me.name}</span>
+          <span class="if-room">{@me.name}</span>
         </a>
         <button class="ghost small" on.click={Server.sign_out("/")}>"Sign out"</button>
       </div>

@@ -37,13 +37,15 @@ view AnswerBadge(named: Named) {
   match named.answer {
     some(:confirmed) => <span class="status success">"Confirmed"</span>
     some(:denied) => <span class="status danger">"Denied"</span>
-    else => <span class="status">"No answer yet"</span>
+    else => <span class="status">"Yet to answer"</span>
   }
 }
 
 view Remark(named: Named, detail: Detail) {
   if named.recorded is some(recorded) {
-    <span class="muted">"Told {recorded.by} " <RelativeTime at={recorded.at} is_past={true}/></span>
+    <span class="muted">
+      "Recorded by {recorded.by} · " <RelativeTime at={recorded.at} is_past={true}/>
+    </span>
   } else if named.stake is some(stake) {
     "{stake.label}"
   } else if detail.summary.standing is :needs_names {
