@@ -93,3 +93,17 @@ test "a member stays on the register for as long as a nomination names them" wit
     officer.send(Server.register.remove(Seen.of(listing(officer, "E1"))))
   })
 }
+
+test "a change to how a named supporter is reached goes in the election's history" with scenarios {
+  play(() => {
+    officer = with_nomination()
+    sheet = "number,name,branch,phone\nN1,Nina,North,999\nN2,Ned,North,555 0101\nS2,Susan,South,999"
+    _ = officer.send(Server.register_import.from_text(sheet))
+    expect officer.send(Server.election.changes())[..4].map(it => it.text) == [
+      "Imported 3 members, 0 of them new.",
+      "Changed the phone number of Nina (N1).",
+      "Renamed Nia (N1) to Nina.",
+      "Recorded that Returning officer isn't a member.",
+    ]
+  })
+}

@@ -116,8 +116,7 @@ export mutation remove(edit db: State, edit tx: Tx, seen: Seen<Listing>) {
     )
   }
 
-  if db.nominations.has(number)
-      or db.nominations.all().values().any(it => it.supporters.has(number)) {
+  if is_on_a_nomination(db, number) {
     fail calls.invalid("{details.name} is on a nomination, so they have to stay on the register.")
   }
 
@@ -144,8 +143,9 @@ pub fn save(edit db: State, edit tx: Tx, number: Str, details: Details) {
     it => branch_key(it) == branch_key(details.branch)
   ) else fail calls.invalid("{details.branch} isn't one of the election's branches."))
 
-  if db.members.get(number) is some(was) and was.branch != branch {
-    note_move(edit db, edit tx, number, was, branch)
+  if db.members.get(number) is some(was) {
+    if was.branch != branch { note_move(edit db, edit tx, number, was, branch) }
+    note_new_contact(edit db, edit tx, number, was, details)
   }
 
   db.members.put(number, Member { name: details.name, branch })
@@ -169,4 +169,33 @@ fn note_move(edit db: State, edit tx: Tx, number: Str, was: Member, branch: Str)
     history.of_election,
     "Moved {was.name} ({number}) from {was.branch} to {branch}.",
   )
+}
+
+// A new name or phone number could put someone else on the other end of a supporter's call.
+fn note_new_contact(edit db: State, edit tx: Tx, number: Str, was: Member, details: Details) {
+  is_renamed = was.name != details.name
+  has_new_phone = access.phone_of(db, access.actor(db, tx), number) != details.phone
+  if not (is_renamed or has_new_phone) or not is_on_a_nomination(db, number) { return }
+  if is_renamed {
+    history.add(
+      edit db,
+      edit tx,
+      history.of_election,
+      "Renamed {was.name} ({number}) to {details.name}.",
+    )
+  }
+
+  if has_new_phone {
+    history.add(
+      edit db,
+      edit tx,
+      history.of_election,
+      "Changed the phone number of {details.name} ({number}).",
+    )
+  }
+}
+
+fn is_on_a_nomination(db: State, number: Str) -> Bool {
+  db.nominations.has(number)
+    or db.nominations.all().map(row => row.read(it => it.supporters.has(number))).has(true)
 }
