@@ -76,8 +76,8 @@ phone number on the register.
   and spacing.
 - An import adds members and updates those that it lists. It removes nobody, and saves nothing if
   any line is wrong.
-- The election's history, which officers see, has each change to its settings, to an account's link
-  and to a member's branch, and to the name or phone number of anyone who is on a nomination.
+- The election's history, which officers see, has each change to its settings or to an account's
+  link, and to the name, branch or phone number of anyone who is on a nomination.
 - A member who is on a nomination or linked to an account can't be removed, and nor can a branch
   that has members.
 - A nomination has at most 500 names.

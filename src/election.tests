@@ -72,3 +72,14 @@ test "the officer sets up the election, and its history says what changed"
     ]
   })
 }
+
+test "a long history is shown fifty lines at a time" with scenarios, test_tabs {
+  play(() => {
+    officer = signed_in("admin")
+    for heads in 3..=52 { require_support(officer, heads, 2) }
+    tab = officer.open_tab("/election")
+    expect tab.count(css(".history li")) == 50
+    tab.click("Show earlier")
+    expect tab.texts(css(".history p")).last() == "Listed the branches: North, South, East, West."
+  })
+}

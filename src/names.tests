@@ -94,15 +94,16 @@ test "a member stays on the register for as long as a nomination names them" wit
   })
 }
 
-test "a change to how a named supporter is reached goes in the election's history" with scenarios {
+test "a change to a named supporter's details goes in the election's history" with scenarios {
   play(() => {
     officer = with_nomination()
-    sheet = "number,name,branch,phone\nN1,Nina,North,999\nN2,Ned,North,555 0101\nS2,Susan,South,999"
+    sheet = "number,name,branch,phone\nN1,Nina,East,999\nN2,Ned,North,555 0101\nS2,Susan,East,999"
     _ = officer.send(Server.register_import.from_text(sheet))
-    expect officer.send(Server.election.changes())[..4].map(it => it.text) == [
+    expect officer.send(Server.election.changes())[..5].map(it => it.text) == [
       "Imported 3 members, 0 of them new.",
-      "Changed the phone number of Nina (N1).",
       "Renamed Nia (N1) to Nina.",
+      "Changed the phone number of Nia (N1).",
+      "Moved Nia (N1) from North to East.",
       "Recorded that Returning officer isn't a member.",
     ]
   })

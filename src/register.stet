@@ -139,63 +139,55 @@ pub fn save(edit db: State, edit tx: Tx, number: Str, details: Details) {
     )
   }
 
-  branch = copy (db.election.branches.first_where(
-    it => branch_key(it) == branch_key(details.branch)
-  ) else fail calls.invalid("{details.branch} isn't one of the election's branches."))
-
-  if db.members.get(number) is some(was) {
-    if was.branch != branch { note_move(edit db, edit tx, number, was, branch) }
-    note_new_contact(edit db, edit tx, number, was, details)
+  branch = listed_branch(db, details.branch)
+  if is_on_a_nomination(db, number) {
+    note_changes(edit db, edit tx, number, Details { ..details, branch })
   }
 
   db.members.put(number, Member { name: details.name, branch })
   db.phones.put(number, Private(number, details.phone))
 }
 
-// A change of branch can change whether a nomination qualifies.
-fn note_move(edit db: State, edit tx: Tx, number: Str, was: Member, branch: Str) {
-  for (candidate, nomination) in db.nominations.all().to_list() {
-    if nomination.is_declared() and nomination.supporters.has(number) {
-      name = member(db, candidate).name
-      fail calls.invalid(
-        "{was.name} is named on {name}'s nomination, which has been declared. Reopen it first."
-      )
-    }
-  }
-
-  history.add(
-    edit db,
-    edit tx,
-    history.of_election,
-    "Moved {was.name} ({number}) from {was.branch} to {branch}.",
-  )
-}
-
-// A new name or phone number could put someone else on the other end of a supporter's call.
-fn note_new_contact(edit db: State, edit tx: Tx, number: Str, was: Member, details: Details) {
-  is_renamed = was.name != details.name
-  has_new_phone = access.phone_of(db, access.actor(db, tx), number) != details.phone
-  if not (is_renamed or has_new_phone) or not is_on_a_nomination(db, number) { return }
-  if is_renamed {
-    history.add(
-      edit db,
-      edit tx,
-      history.of_election,
-      "Renamed {was.name} ({number}) to {details.name}.",
-    )
-  }
-
-  if has_new_phone {
-    history.add(
-      edit db,
-      edit tx,
-      history.of_election,
-      "Changed the phone number of {details.name} ({number}).",
-    )
-  }
+// Gives the branch as the election spells it.
+fn listed_branch(db: State, typed: Str) -> Name {
+  key = branch_key(typed)
+  found = db.election.branches.first_where(it => branch_key(it) == key)
+  copy (found else fail calls.invalid("{typed} isn't one of the election's branches."))
 }
 
 fn is_on_a_nomination(db: State, number: Str) -> Bool {
-  db.nominations.has(number)
-    or db.nominations.all().map(row => row.read(it => it.supporters.has(number))).has(true)
+  db.nominations.has(number) or not backed_by(db, number).is_empty()
+}
+
+// The candidates who have named this member.
+fn backed_by(db: State, number: Str) -> List<Text> {
+  db.nominations.all().keys().filter(candidate => {
+    db.nominations.read(candidate, it => it.supporters.has(number)) == true
+  })
+}
+
+// A new branch can change whether a nomination qualifies, and a new name or phone number could put
+// someone else on the other end of a call.
+fn note_changes(edit db: State, edit tx: Tx, number: Str, now: Details) {
+  was = details_of(db, access.actor(db, tx), number)
+  who: Text = "{was.name} ({number})"
+  var changes = List<Text>()
+  if now.branch != was.branch {
+    check_may_move(db, number)
+    changes.push("Moved {who} from {was.branch} to {now.branch}.")
+  }
+
+  if now.phone != was.phone { changes.push("Changed the phone number of {who}.") }
+  if now.name != was.name { changes.push("Renamed {who} to {now.name}.") }
+  for text in changes { history.add(edit db, edit tx, history.of_election, text) }
+}
+
+fn check_may_move(db: State, number: Str) {
+  for candidate in backed_by(db, number) {
+    if db.nominations.get(candidate)?.is_declared() != true { continue }
+    (supporter, nominee) = (member(db, number).name, member(db, candidate).name)
+    fail calls.invalid(
+      "{supporter} is named on {nominee}'s nomination, which has been declared. Reopen it first."
+    )
+  }
 }

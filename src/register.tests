@@ -53,7 +53,6 @@ test "a member's branch is one of the election's, which is then kept" with scena
       and e.message == "Nroth isn't one of the election's branches."
     move_member(officer, "N1", " south")
     expect listing(officer, "N1").details.branch == "South"
-    expect officer.send(Server.election.changes())[0].text == "Moved Nia (N1) from North to South."
     expect change_election(officer, it => { it.branches = ["North", "South", "East"] }) fails e
       and e.message == "West still has 2 members on the register, so it can't be removed."
   })

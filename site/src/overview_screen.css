@@ -1,3 +1,4 @@
+.stats { grid-template-columns: repeat(auto-fit, minmax(8rem, 1fr)) }
 .nominations { display: grid; gap: .625rem; padding: 0; list-style: none }
 
 .nomination {
