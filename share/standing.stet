@@ -16,6 +16,11 @@ pub table Standing | label: Str         | tone: Literal {
 }
 
 pub fn Standing.of(status: Status, tally: Tally, takes_names: Bool) -> Standing {
+  claim (result == :ready) == (status == :open and tally.qualifies())
+  claim if result is :needs_names | :cannot_qualify { tally.is_short() }
+  claim if result == :checking { not tally.is_short() }
+  claim if result == :cannot_qualify { not takes_names }
+
   match status {
     :valid => :valid
     :invalid => :invalid

@@ -88,7 +88,18 @@ table refusals(action: Action, role: Role, involved: Involvement) -> Str? {
 // Returns why the viewer may not do `action`, or none if they may. The screens ask this too, so
 // they offer only what the server would allow.
 pub fn refusal(viewer: Viewer, candidate: Str, nomination: Nomination, action: Action) -> Str? {
+  // Both ways round, since refusing everyone would keep the rule too.
+  claim if action == :check {
+    (result is none) == is_impartial_scrutineer(viewer, candidate, nomination)
+  }
+
   refusals(action, roles.with_rank(viewer.rank), involvement(viewer.link, candidate, nomination))
+}
+
+spec fn is_impartial_scrutineer(viewer: Viewer, candidate: Str, found: Nomination) -> Bool {
+  viewer.rank >= Role.scrutineer.rank
+    and viewer.link is some(link)
+    and (if link is :member(number) { number != candidate and not found.supporters.has(number) })
 }
 
 // One that the viewer may not see at all gets the same answer as one that doesn't exist.
@@ -122,10 +133,7 @@ pub fn open_nomination(db: State, viewer: Viewer, candidate: Str, action: Action
 // ## Private rows
 
 spec fn may_look_inside(db: State, viewer: Viewer, candidate: Str) -> Bool {
-  viewer.rank >= Role.scrutineer.rank
-    and db.nominations.row(candidate) is some(found)
-    and viewer.link is some(link)
-    and (if link is :member(number) { number != candidate and not found.supporters.has(number) })
+  db.nominations.row(candidate) is some(found) and is_impartial_scrutineer(viewer, candidate, found)
 }
 
 pub fn phone_of(db: State, viewer: Viewer, member: Str) -> Phone {
@@ -157,6 +165,8 @@ pub fn tally_of(db: State, candidate: Str, named: Set<Text>) -> Tally {
 }
 
 fn read_answers(db: State, reader: Reader, named: Set<Text>) -> List<Supporter> {
+  claim result.size == named.size and result.all_distinct(it => it.member)
+
   named.keys().map(number => Supporter {
     member: number,
     branch: db.members.get(number)?.branch else panic("a supporter is on the register"),
@@ -176,7 +186,7 @@ fn answer_in(reply: Reply?, reader: Reader) -> Answer {
 pub fn history_of(db: State, viewer: Viewer, subject: Str) -> List<Entry> {
   claim if succeeds {
     if subject == history.of_election {
-      viewer.is_officer()
+      viewer.rank >= Role.officer.rank
     } else {
       may_look_inside(db, viewer, subject)
     }
