@@ -44,6 +44,7 @@ test "a scrutineer is led to the candidate who must be asked, and is told what t
     tab = linked("ann").open_tab("/calls")
     tab.click("Ask Wes for more names")
     expect tab.is_visible("555 0107") and tab.is_visible("Not asked yet")
+    expect tab.is_visible("On hold until more names come")
     tab.click("Copy this")
     expect tab.copied()
       == "The nomination can't qualify with the names given so far. It needs at least 2 more names, covering 1 new branch. A new branch means South, East, or West. Names must reach the returning officer before Mar 2, 2027, 9:00:00 AM UTC."

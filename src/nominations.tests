@@ -51,6 +51,8 @@ test "a candidate who is short needs names until they close, and then can't qual
     expect cells(tab, 1) == [1, 0, 2] and cells(tab, 2) == [1, 0, 1]
 
     wait(3m)
+    expect tab.texts(css(".stats dt"))[1] == "Can't qualify"
+      and tab.texts(css(".stats dd")) == ["0", "1", "0", "0"]
     expect tab.texts(css(".outlook .badge")) == ["Can't qualify"]
     expect not tab.is_visible("Enter a nomination")
   })

@@ -119,3 +119,25 @@ test "a phone shows the list, and then just the open call" with scenarios, test_
     expect tab.is_visible("Could matter (5)")
   })
 }
+
+test "a call says what hangs on each of its questions, and can be searched for"
+    with scenarios, test_tabs {
+  play(() => {
+    officer = with_nomination()
+    _ = officer.send(Server.names.nominate("W2", ["N1", "S2", "E2"]))
+    _ = officer.send(Server.names.nominate("E2", ["N1"]))
+    answer(officer, :confirmed, ["S1"])
+    tab = officer.open_tab("/calls/N1")
+    expect tab.texts(css(".questions .ask"))
+      == ["Did you back Eli?", "Did you back Wes?", "Did you back Wyn?"]
+    expect tab.texts(css(".questions :is(small, .badge)")) == [
+      "On hold: they need more names, whatever the answer.",
+      "Adds a branch",
+      "A no leaves it short",
+    ]
+
+    tab.type("Find a supporter", each("nia", "n1"))
+    expect tab.texts(css(".queue small")) == ["North · for Wes, Wyn"]
+    expect tab.texts(css(".queue .badge")) == ["A no leaves it short"]
+  })
+}

@@ -91,3 +91,18 @@ test "the officer adds, finds, edits and removes a member" with scenarios, test_
     expect not tab.is_visible("Abe")
   })
 }
+
+test "the register is filtered and sorted by branch" with scenarios, test_tabs {
+  play(() => {
+    officer = with_register()
+    tab = officer.open_tab("/register")
+    tab.click(css("th button", text: "Branch"))
+    expect tab.texts(css("tbody td:first-child"))[1..4] == ["Eve", "Ned", "Nia"]
+    move_member(officer, "W2", "East")
+    query = Query { sort: "details.branch" }
+      .with_filter("details.branch", "East", true)
+      .with_filter("details.branch", "South", true)
+    expect officer.send(Server.register.list(query)).rows.map(it => it.details.name)
+      == ["Eli", "Eve", "Wyn", "Sam", "Sue"]
+  })
+}
