@@ -102,12 +102,13 @@ view MemberActions(listing: Listing, branches: [Name]) {
   live decision = calls.deciding_on(listing)
   var is_editing = false
 
-  <button class="ghost icon small" aria-label="Edit {@name}" on.click={@is_editing = true}>
+  <button class="ghost icon small" aria-label="Edit {@name}" data-tip="Edit" on.click={@is_editing = true}>
     <Icon name={icons.pencil}/>
   </button>
   <button
     class="ghost icon small"
     aria-label="Remove {@name}"
+    data-tip="Remove"
     on.click={
       if await dialog.confirm(
         "Remove {@name} from the register?",
