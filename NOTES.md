@@ -40,8 +40,8 @@ phone number on the register.
 - A nomination is declared valid only if it qualifies, and it qualifies for as long as it's valid.
 - A nomination that qualifies is never declared invalid.
 - Nobody is told that a candidate needs more names while the names that they gave could be enough.
-- A call is on the call list exactly when its answer could still decide whether a nomination
-  qualifies.
+- A call is listed under "Could matter" exactly when its answer could still decide whether an open
+  nomination qualifies, for everyone who may make it.
 
 ### Impartiality
 - Nobody records an answer for a nomination in which they are the candidate or a supporter.

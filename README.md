@@ -4,7 +4,7 @@ A call list for the people who check a society's election. Each candidate must b
 number of members from several branches, and scrutineers phone the named supporters to make sure.
 
 - **Nominations** shows who has enough, who must be asked for more names, and who can't qualify.
-- **Calls** lists only the calls that could still change an outcome, with the decisive ones first.
+- **Calls** picks out the calls that could still change an outcome, with the decisive ones first.
   One call covers every nomination that names a member, and two people don't ring them at once.
 - **The returning officer** sets the requirements, imports the register, enters the nominations and
   declares them. Each nomination keeps a history that nobody can edit.
@@ -47,13 +47,13 @@ are read into it correctly is only tested.
 - A decided nomination's names and answers don't change, and no line of history is edited or removed.
 
 The functions that read a supporter's answer or a nomination's history are proved to do so only for
-a scrutineer or an officer whom that nomination doesn't name. The one that reads totals serves anyone.
+a scrutineer or an officer whom that nomination doesn't name. Who is shown its totals is only tested.
 
 **Checked on every change,** which is refused if it breaks one: a declaration stays true, no answer
 stands if its recorder is named, a name that has an answer isn't struck, no name is added after names
 close, nobody changes their own link, and each change to a nomination adds to its history.
 
-**Only tested:** that every call on the list could matter, what hangs on it and its place in the
+**Only tested:** that every call that's said to matter really could, what hangs on it and its place in the
 order; how many more names are wanted; that no screen or reply gives away an answer or a phone
 number; reserving a call; importing; and the whole page. The counting and the main steps of checking a
 nomination are also compared with plain models, on generated input.

@@ -102,7 +102,12 @@ view MemberActions(listing: Listing, branches: [Name]) {
   live decision = calls.deciding_on(listing)
   var is_editing = false
 
-  <button class="ghost icon small" aria-label="Edit {@name}" data-tip="Edit" on.click={@is_editing = true}>
+  <button
+    class="ghost icon small"
+    aria-label="Edit {@name}"
+    data-tip="Edit"
+    on.click={@is_editing = true}
+  >
     <Icon name={icons.pencil}/>
   </button>
   <button
