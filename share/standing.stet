@@ -16,10 +16,16 @@ pub table Standing | label: Str         | tone: Literal {
 }
 
 pub fn Standing.of(status: Status, tally: Tally, takes_names: Bool) -> Standing {
+  // Only the officer's decision makes it valid, invalid or withdrawn, and the decision always shows.
+  claim (result == :valid) == (status == :valid)
+  claim (result == :invalid) == (status == :invalid)
+  claim (result == :withdrawn) == (status == :withdrawn)
+
+  spec lacks_support = status == :open and not tally.qualifies()
   claim (result == :ready) == (status == :open and tally.qualifies())
-  claim if result is :needs_names | :cannot_qualify { tally.is_short() }
-  claim if result == :checking { not tally.is_short() }
-  claim if result == :cannot_qualify { not takes_names }
+  claim (result == :checking) == (lacks_support and not tally.is_short())
+  claim (result == :needs_names) == (lacks_support and tally.is_short() and takes_names)
+  claim (result == :cannot_qualify) == (lacks_support and tally.is_short() and not takes_names)
 
   match status {
     :valid => :valid
