@@ -64,8 +64,10 @@ phone number on the register.
   branch of one of its supporters. The officer reopens it first.
 - Once names have closed, no nomination or name can be added, but calls go on. The officer can move
   the closing time, and that goes in the election's history.
-- A nomination can be declared invalid only after names have closed. It can be marked as withdrawn
-  at any time. Both take a reason, as does reopening.
+- A nomination can be declared invalid only after names have closed. That includes one that's still
+  being checked, and the officer is then warned that it could still qualify.
+- A nomination can be marked as withdrawn at any time. That takes a reason, as do declaring it
+  invalid and reopening it.
 - Calls for a candidate who needs more names are on hold, since they can't help until those come.
   An answer can be recorded for any open nomination, whether or not the call was on the list.
 - A candidate counts as asked for more names until they give some, or fall further short.

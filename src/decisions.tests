@@ -56,7 +56,8 @@ test "a scrutineer can't decide, and nor can an officer who is named" with scena
   })
 }
 
-test "a nomination is declared invalid only if it's short once names have closed" with scenarios {
+test "a nomination is declared invalid only once names have closed, and never if it qualifies"
+    with scenarios {
   play(() => {
     officer = with_nomination()
     answer(officer, :denied, ["S1", "E1"])
@@ -71,6 +72,19 @@ test "a nomination is declared invalid only if it's short once names have closed
     answer(officer, :confirmed, ["N1"])
     expect reject(officer) fails e
       and e.message == "It meets the requirements, so it can't be declared invalid."
+  })
+}
+
+test "one that's still being checked can be declared invalid, but only once names have closed"
+    with scenarios {
+  play(() => {
+    officer = with_nomination()
+    answer(officer, :confirmed, ["N1", "S1"])
+    expect reject(officer) fails e and e.message.starts_with("Names haven't closed")
+    close_names(officer)
+    expect wes(officer).standing == :checking
+    reject(officer)
+    expect wes(officer).standing == :invalid and officer.send(Server.call_list.all()).is_empty()
   })
 }
 
@@ -164,6 +178,8 @@ test "the officer is stopped if a denial comes in while they're confirming"
   })
 }
 
+const could_still_qualify = "It could still qualify, if the remaining calls went well."
+
 test "once names have closed, the officer can declare a short nomination invalid"
     with scenarios, test_tabs {
   play(() => {
@@ -173,7 +189,25 @@ test "once names have closed, the officer can declare a short nomination invalid
     tab = officer.open_tab("/nominations/W1")
     expect tab.is_visible("Would need 1 more name, from a new branch, but names have closed.")
     tab.click("Declare invalid")
+    expect not tab.is_visible(could_still_qualify)
     tab.type("Reason", "One branch only")
+    tab.click("Confirm")
+    expect tab.texts(css(".verdict .badge")) == ["Declared invalid"]
+  })
+}
+
+test "the officer is warned before declaring invalid a nomination that could still qualify"
+    with scenarios, test_tabs {
+  play(() => {
+    officer = with_nomination()
+    tab = officer.open_tab("/nominations/W1")
+    expect not tab.is_visible("Declare invalid")
+    close_names(officer)
+    wait(5s)
+    expect tab.texts(css(".verdict .badge")) == ["Being checked"]
+    tab.click("Declare invalid")
+    expect tab.texts(css("dialog .alert")) == [could_still_qualify]
+    tab.type("Reason", "Nobody could be reached")
     tab.click("Confirm")
     expect tab.texts(css(".verdict .badge")) == ["Declared invalid"]
   })
