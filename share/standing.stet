@@ -16,7 +16,7 @@ pub table Standing | label: Str         | tone: Literal {
 }
 
 pub fn Standing.of(status: Status, tally: Tally, takes_names: Bool) -> Standing {
-  // Only the officer's decision makes it valid, invalid or withdrawn, and the decision always shows.
+  // It's valid, invalid or withdrawn exactly when the officer has said so.
   claim (result == :valid) == (status == :valid)
   claim (result == :invalid) == (status == :invalid)
   claim (result == :withdrawn) == (status == :withdrawn)

@@ -42,6 +42,16 @@ pub fn Viewer.check_may_call(self, db: State, member: Str) {
   }
 }
 
+// A supporter's branch counts toward every nomination that names them. Moving them also shows their
+// answer in its totals, even if it's been withdrawn.
+pub fn Viewer.check_may_move(self, db: State, member: Str, name: Str) {
+  if is_barred_over(db, self, member, :manage) {
+    fail calls.forbidden(
+      "{name} is named on a nomination that you can't change, so another returning officer has to move them."
+    )
+  }
+}
+
 // An officer who could change their own link could get out of being barred from a nomination.
 pub fn Viewer.check_may_link(self, account_id: Str) {
   @check_is_officer()
@@ -93,6 +103,11 @@ pub fn refusal(viewer: Viewer, candidate: Str, nomination: Nomination, action: A
     (result is none) == is_impartial_scrutineer(viewer, candidate, nomination)
   }
 
+  claim if action == :manage {
+    (result is none)
+      == (viewer.is_officer() and is_impartial_scrutineer(viewer, candidate, nomination))
+  }
+
   refusals(action, roles.with_rank(viewer.rank), involvement(viewer.link, candidate, nomination))
 }
 
@@ -116,6 +131,21 @@ pub fn nominations(db: State, viewer: Viewer, action: Action) -> List<(Text, Nom
   db.nominations.all()
     .to_list()
     .filter(((candidate, it)) => refusal(viewer, candidate, it, action) is none)
+}
+
+// Whether the member is named on some nomination to which the viewer may not do `action`.
+fn is_barred_over(db: State, viewer: Viewer, member: Str, action: Action) -> Bool {
+  claim result == any candidate: Text {
+    db.nominations.row(candidate) is some(it)
+      and it.supporters.has(member)
+      and refusal(viewer, candidate, it, action) is not none
+  }
+
+  db.nominations.all().keys().any(candidate => {
+    db.nominations.read(candidate, it => {
+      it.supporters.has(member) and refusal(viewer, candidate, it, action) is not none
+    }) == true
+  })
 }
 
 // For a change that can't be made once the nomination has been decided.

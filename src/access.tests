@@ -1,4 +1,4 @@
-import calls { Seen }
+import calls { Edit, Seen }
 import server/access_test { Customer }
 import server/scenarios { TestClient, anonymous }
 import server/two_worlds
@@ -13,6 +13,7 @@ import ./names { close_names, with_nomination }
 import ./nominations { Summary }
 import ./people { invited }
 import ./phoning
+import ./register { Details, listing }
 import ./register_import
 import ./rows { Verdict }
 
@@ -58,6 +59,30 @@ test "nobody who is named can tell which of two supporters from a branch has ans
       () => officer.post_call(Server.answers.record("W1", "S1", verdict)),
       () => officer.post_call(Server.answers.record("W1", "S2", verdict)),
     )
+  })
+}
+
+// Moving a supporter to an empty branch would put their answer in the totals.
+test "an officer who is named can't tell a supporter's answer by moving them" with scenarios {
+  set_time_limit(5m)
+  (name, number) = each(("wes", "W1"), ("nia", "N1"))
+  two_worlds.run(play, worlds => {
+    officer = with_nomination()
+    _ = officer.send(Server.names.add("W1", ["S2"]))
+    named = linked(name, number, :officer)
+    _ = worlds.secretly_either(
+      owner: officer,
+      outsiders: [copy named],
+      () => officer.post_call(Server.answers.record("W1", "S1", :confirmed)),
+      () => officer.post_call(Server.answers.record("W1", "S2", :confirmed)),
+    )
+
+    sam = listing(named, "S1").details
+    moved = Edit.of(sam, Details { ..sam, branch: "West" })
+    _ = named.post_call(Server.register.update("S1", moved))
+    sheet = "number,name,branch,phone\nS1,Sam,West,555"
+    _ = named.post_call(Server.register_import.from_text(sheet))
+    _ = named.post_call(Server.register_import.from_file(file_of(sheet)))
   })
 }
 
@@ -119,13 +144,7 @@ fn set_up_candidate(name: Str) -> Customer {
     {number}-S,Southern {name},South,555
     {number}-E,Eastern {name},East,555
     """
-  file: calls.Upload<5_000_000> = calls.Upload {
-    client_file_name: "a.csv",
-    client_content_type: "text/csv",
-    bytes: sheet.bytes.list(),
-  }
-
-  _ = officer.send(Server.register_import.from_file(file))
+  _ = officer.send(Server.register_import.from_file(file_of(sheet)))
 
   (candidate, clerk) = (linked(name, number, :candidate), linked("clerk-{name}"))
   (leaver, leaver_id) = invited("left-{name}", :scrutineer)
@@ -142,6 +161,14 @@ fn set_up_candidate(name: Str) -> Customer {
       (clerk, not_for_scrutineers),
     ],
     leavers: [(leaver, officer.new_call(Server.people.set_disabled(leaver_id, true)))],
+  }
+}
+
+fn file_of(sheet: Str) -> calls.Upload<5_000_000> {
+  calls.Upload {
+    client_file_name: "a.csv",
+    client_content_type: "text/csv",
+    bytes: sheet.bytes.list(),
   }
 }
 

@@ -1,10 +1,14 @@
 import calls { Seen }
 import server/scenarios { TestClient, checkpoint, move_clock }
+import ./answers { answer }
+import ./decisions
 import ./election { change_election }
 import ./links { link, linked }
 import ./main { play }
+import ./nominations { wes }
+import ./people { invited }
 import ./register_import
-import ./register { listing, with_register }
+import ./register { listing, move_member, with_register }
 
 // Returns an officer who isn't a member. Wes (W1) stands, and has named Nia, Ned and Noor of the
 // North, Sam of the South and Eve of the East. He needs 3 of them, from 2 branches.
@@ -106,5 +110,45 @@ test "a change to a named supporter's details goes in the election's history" wi
       "Moved Nia (N1) from North to East.",
       "Recorded that Returning officer isn't a member.",
     ]
+  })
+}
+
+test "an officer who is named can't make up the branch count by moving a supporter" with scenarios {
+  play(() => {
+    officer = with_nomination()
+    answer(officer, :confirmed, ["N1", "N2", "N3"])
+    answer(officer, :denied, ["S1", "E1"])
+    barred = match each(0, 1, 2) {
+      0 => linked("wes", "W1", :officer)
+      1 => linked("sam", "S1", :officer)
+      else => invited("new", :officer).0  // Until they're linked, they could be anyone.
+    }
+
+    expect move_member(barred, "N1", "West") fails e
+      and e.kind is :forbidden
+      and e.message
+        == "Nia is named on a nomination that you can't change, so another returning officer has to move them."
+    sheet = "number,name,branch,phone\nN1,Nia,West,555 0100"
+    expect barred.send(Server.register_import.from_text(sheet)) fails e
+      and e.message.starts_with("Line 2: Nia is named on a nomination that you can't change")
+    expect wes(officer).standing == :needs_names
+
+    // They still keep the rest of the register.
+    move_member(barred, "S2", "West")
+    _ = barred.send(Server.register_import.from_text(sheet.replace("West", "North")))
+    move_member(officer, "N1", "West")
+    expect wes(officer).standing == :ready
+  })
+}
+
+test "every nomination that names a member has a say in who moves them, even a withdrawn one"
+    with scenarios {
+  play(() => {
+    officer = with_nomination()
+    _ = officer.send(Server.names.nominate("E2", ["N1", "S2"]))
+    officer.send(Server.decisions.withdraw(Seen.of(wes(officer)), "Ill"))
+    named = linked("wes", "W1", :officer)
+    expect move_member(named, "N1", "West") fails e and e.kind is :forbidden
+    move_member(named, "S2", "West")
   })
 }

@@ -132,6 +132,9 @@ export mutation remove(edit db: State, edit tx: Tx, seen: Seen<Listing>) {
 
 // Adds the member or updates them.
 pub fn save(edit db: State, edit tx: Tx, number: Str, details: Details) {
+  claim moves_are_impartial(old db, db, tx.user_id)
+  claim every key, line in (old db).history.contents() { db.history.row(key) == line }
+
   if not is_valid_number(number) {
     fail calls.invalid(
       "A membership number has up to 20 letters, digits and hyphens.",
@@ -148,6 +151,19 @@ pub fn save(edit db: State, edit tx: Tx, number: Str, details: Details) {
   db.phones.put(number, Private(number, details.phone))
 }
 
+// Whether the account has nothing to do with any nomination whose supporters have changed branch.
+pub spec fn moves_are_impartial(before: State, after: State, account_id: Str) -> Bool {
+  every candidate, nomination in before.nominations.contents() {
+    if access.is_involved(before, account_id, candidate, nomination) {
+      every number: Text {
+        if nomination.supporters.has(number) {
+          after.members.row(number)?.branch == before.members.row(number)?.branch
+        }
+      }
+    }
+  }
+}
+
 // Gives the branch as the election spells it.
 fn listed_branch(db: State, typed: Str) -> Name {
   key = branch_key(typed)
@@ -161,6 +177,11 @@ fn is_on_a_nomination(db: State, number: Str) -> Bool {
 
 // The candidates who have named this member.
 fn backed_by(db: State, number: Str) -> List<Text> {
+  claim every candidate: Text {
+    result.has(candidate)
+      == (db.nominations.row(candidate) is some(it) and it.supporters.has(number))
+  }
+
   db.nominations.all().keys().filter(candidate => {
     db.nominations.read(candidate, it => it.supporters.has(number)) == true
   })
@@ -173,7 +194,7 @@ fn note_changes(edit db: State, edit tx: Tx, number: Str, now: Details) {
   who: Text = "{was.name} ({number})"
   var changes = List<Text>()
   if now.branch != was.branch {
-    check_may_move(db, number)
+    check_may_move(db, tx, number)
     changes.push("Moved {who} from {was.branch} to {now.branch}.")
   }
 
@@ -182,7 +203,8 @@ fn note_changes(edit db: State, edit tx: Tx, number: Str, now: Details) {
   for text in changes { history.add(edit db, edit tx, history.of_election, text) }
 }
 
-fn check_may_move(db: State, number: Str) {
+fn check_may_move(db: State, tx: Tx, number: Str) {
+  access.actor(db, tx).check_may_move(db, number, member(db, number).name)
   for candidate in backed_by(db, number) {
     if db.nominations.get(candidate)?.is_declared() != true { continue }
     (supporter, nominee) = (member(db, number).name, member(db, candidate).name)

@@ -68,6 +68,17 @@ pub fn managed_impartially(before: State, after: State, tx: Tx) -> Bool {
   })
 }
 
+pub fn moved_impartially(before: State, after: State, tx: Tx) -> Bool {
+  if after.members.all_changes(before.members, (_, _, _) => false) { return true }
+  caller = tx.user_id
+  before.nominations.all().to_list().all(((candidate, it)) => {
+    is_impartial(before, caller, candidate)
+      or it.supporters.all(
+        named => after.members.get(named)?.branch == before.members.get(named)?.branch
+      )
+  })
+}
+
 pub fn declared_rightly(before: State, after: State) -> Bool {
   after.nominations.all_changes(before.nominations, (candidate, was, now) => {
     decided = now else return true

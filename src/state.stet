@@ -100,6 +100,12 @@ pub State is saved_state.Stored {
     )
     proved require kept_management
 
+    kept_moves = tx.keeps_rule(
+      "nobody changes the branch of a supporter of a nomination that names them",
+      rules.moved_impartially(before, after, tx),
+    )
+    proved require kept_moves
+
     kept_declarations = tx.keeps_rule(
       "a nomination is declared valid if it qualifies, and invalid if it doesn't",
       rules.declared_rightly(before, after),

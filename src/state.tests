@@ -106,6 +106,16 @@ test "only an officer changes a nomination, and not one that names them" {
     == "only an officer changes a nomination, and not one that names them"
 }
 
+test "nobody changes the branch of a supporter of a nomination that names them" {
+  moved = Member { name: "Someone", branch: "South" }
+  expect broken_by(each("ro", "ned"), db => db.members.put("N1", moved)) == ""
+  for account in ["wes", "nia", "unlinked"] {
+    expect broken_by(account, db => db.members.put("N1", moved))
+      == "nobody changes the branch of a supporter of a nomination that names them"
+    expect broken_by(account, db => db.members.put("N3", moved)) == ""
+  }
+}
+
 test "no name is added after names close" {
   expect broken_by("ro", db => {
     db.election.names_close = Moment.epoch()
