@@ -8,8 +8,9 @@ The brief is silent on these. Each has the answer that the app gives today.
   are set aside, and someone else has to make the calls again. The same happens if their account
   turns out to belong to someone who was named all along.
 - **Is the returning officer bound by the rule for scrutineers?** Yes, and further: an officer who
-  is named on a nomination can't change or decide it either, or move one of its supporters to
-  another branch. A second officer has to.
+  is named on a nomination can't change or decide it either. Nor can they move one of its supporters
+  to another branch, or relink someone who may check it to a member whom it names, which would set
+  that person's answers aside. A second officer has to.
 - **May an officer who is named still set the requirements and the closing time, and correct a
   supporter's name or phone number?** Yes, though each could help their own nomination. Each goes in
   the election's history, where other officers see it.
@@ -53,6 +54,7 @@ phone number on the register.
 - Nobody checks or decides a nomination until their account is linked to their entry on the register, or marked
   as not a member's.
 - No answer counts if whoever recorded it is now named on that nomination.
+- Nobody takes back an answer for a nomination that names them, or causes one to be set aside.
 - Nobody changes their own link once it's set.
 
 ### The record

@@ -52,11 +52,22 @@ pub fn Viewer.check_may_move(self, db: State, member: Str, name: Str) {
   }
 }
 
-// An officer who could change their own link could get out of being barred from a nomination.
-pub fn Viewer.check_may_link(self, account_id: Str) {
+pub fn Viewer.check_may_link(self, db: State, account_id: Str, link: Link) {
   @check_is_officer()
+
+  // They could otherwise get out of being barred from a nomination.
   if account_id == @id and @is_linked() {
     fail calls.forbidden("Only another returning officer can change who you are.")
+  }
+
+  // A link that bars an account sets its answers aside. This doesn't ask whether it has any, since
+  // the refusal would give that away.
+  for (candidate, nomination) in db.nominations.all().to_list() {
+    would_bar = not is_involved(db, account_id, candidate, nomination)
+      and involvement(link, candidate, nomination) != :impartial
+    if would_bar and refusal(self, candidate, nomination, :manage) is not none {
+      fail calls.forbidden("That would bar them from a nomination that you can't change, so another returning officer has to do it.")
+    }
   }
 }
 

@@ -4,6 +4,7 @@ import ../share/roles { Role }
 import ./links { link, linked }
 import ./main { play }
 import ./names { with_nomination }
+import ./nominations { wes }
 import ./people { invited }
 
 // Records answers for Wes.
@@ -119,5 +120,32 @@ test "a scrutineer's answers are set aside once they turn out to be named" with 
 
     expect refusal_of(officer, "N1") == ""
     expect refusal_of(officer, "N2").contains("already recorded")
+  })
+}
+
+test "an officer who is named can't have its denials set aside by relinking their recorder"
+    with scenarios {
+  play(() => {
+    (officer, ann) = (with_nomination(), linked("ann"))
+    answer(ann, :denied, ["S1", "E1"])
+    barred = if each(true, false) {
+      linked("wes", "W1", :officer)
+    } else {
+      linked("nia", "N1", :officer)
+    }
+
+    // The refusal is the same for Bo, so it doesn't say who recorded anything.
+    _ = linked("bo")
+    for name in ["ann", "bo"] {
+      expect link(barred, name, each("N2", "W1")) fails e and e.kind is :forbidden
+    }
+
+    expect wes(officer).tally.denied() == 2
+
+    // They can still link a new account to anyone, and an old one to someone who isn't named.
+    _ = invited("ned", :scrutineer)
+    link(barred, "ned", "N2")
+    link(barred, "ann", "S2")
+    expect wes(officer).tally.denied() == 2
   })
 }

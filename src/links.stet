@@ -34,7 +34,7 @@ export mutation to_outsider(edit db: State, edit tx: Tx, seen: Seen<LinkedAccoun
 
 fn set(edit db: State, edit tx: Tx, seen: Seen<LinkedAccount>, link: Link) {
   account_id = seen.value.id
-  access.actor(db, tx).check_may_link(account_id)
+  access.actor(db, tx).check_may_link(db, account_id, link)
   if not db.names.has(account_id) { fail calls.not_found("That account has been removed.") }
   seen.check_unchanged(shown(db, account_id))
 

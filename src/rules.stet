@@ -113,11 +113,10 @@ pub fn recorded_impartially(before: State, after: State, tx: Tx) -> Bool {
   })
 }
 
-// Whoever makes a recorder partial, as by naming them, also sets their answers aside.
+// That includes setting an answer aside, by naming its recorder or changing their link.
 pub fn taken_back_impartially(before: State, after: State, tx: Tx) -> Bool {
   after.replies.all_changes(before.replies, (key, was, _) => {
-    reply = was else return true
-    may_check(before, tx, key.0) or not is_impartial(after, reply.by, key.0)
+    was is none or may_check(before, tx, key.0)
   })
 }
 

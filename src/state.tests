@@ -161,6 +161,22 @@ test "an answer is only taken back by someone who could have recorded it" {
     == "an answer is only taken back by someone who could have recorded it"
 }
 
+test "an answer is only set aside by someone who could have recorded it" {
+  for account in ["ro", "wes", "nia"] {
+    broken = broken_by(account, db => {
+      db.links.put("ned", :member("S1"))
+      set_reply(edit db, "N1", none)
+    })
+
+    expect broken
+      == if account == "ro" {
+        ""
+      } else {
+        "an answer is only taken back by someone who could have recorded it"
+      }
+  }
+}
+
 test "a name that has an answer stays on the nomination" {
   expect broken_by("ro", db => amend(edit db, it => { it.supporters.swap_remove("N1") }))
     == "a name that has an answer stays on the nomination"
