@@ -37,7 +37,11 @@ Everyone is invited by a returning officer. A visitor sees only the sign-in form
 | Set the requirements, and keep the register and the accounts | No | No | Yes |
 
 \* Not for a nomination in which they are the candidate or a supporter. An officer still sees every
-phone number on the register.
+phone number on the register, and whoever starts a call sees that member's.
+
+One call covers several nominations. So the note on a missed call is kept from anyone who may not
+check one that names that member, or named them when it was written, unless they wrote it. They
+still see that the call was missed.
 
 ### Counting
 - A member counts once per candidate, and a candidate has one nomination.

@@ -6,7 +6,7 @@ import server/private_rows { Reader }
 import ../share/roles { Role }
 import ../share/tally { Answer, Supporter, Tally }
 import ./history
-import ./rows { Entry, Link, Nomination, Phone, Reply, Verdict }
+import ./rows { Entry, Link, Nomination, Note, Phone, Reply, Verdict }
 import ./state { State }
 
 // Who is asking. Only this module can make one, so nobody can ask as someone else.
@@ -198,6 +198,24 @@ pub fn supporters(db: State, viewer: Viewer, candidate: Str) -> List<Supporter> 
 
   named = nomination(db, viewer, candidate, :check).supporters
   read_answers(db, private_rows.read_as(candidate), named)
+}
+
+// One call asks about every nomination that names a member, so its note could be about any of them.
+// Gives none if the note is kept from the viewer.
+pub fn note_of(db: State, viewer: Viewer, member: Str, id: Str) -> Note? {
+  claim (result is not none) == (db.misses.row((member, id)) is some(miss)
+    and (miss.by == viewer.id or every candidate: Text {
+      if db.nominations.row(candidate) is some(it) and (it.supporters.has(member) or miss.named_by.has(candidate)) {
+        is_impartial_scrutineer(viewer, candidate, it)
+      }
+    }))
+
+  miss = try db.misses.get((member, id))
+  is_barred = is_barred_over(db, viewer, member, :check) or miss.named_by.any(candidate => {
+    db.nominations.get(candidate) is some(it) and refusal(viewer, candidate, it, :check) is not none
+  })
+
+  if miss.by == viewer.id or not is_barred { miss.secret_note() } else { none }
 }
 
 // This takes no Viewer, since the rules use it too. A Tally has only totals, and names nobody.

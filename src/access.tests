@@ -103,6 +103,21 @@ test "a supporter's phone number is kept from those who may not ring them" with 
   })
 }
 
+test "nobody who is named can read a note on a missed call, even if they may ring that member"
+    with scenarios {
+  set_time_limit(5m)
+  two_worlds.run(play, worlds => {
+    officer = with_nomination()
+    _ = officer.send(Server.names.nominate("W2", ["S1", "S2"]))
+    _ = worlds.secretly_either(
+      owner: officer,
+      outsiders: [linked("wes", "W1", :officer), linked("nia", "N1"), linked("wyn", "W2")],
+      () => officer.post_call(Server.phoning.miss("S1", "Never signed, says his wife")),
+      () => officer.post_call(Server.phoning.miss("S1", "")),
+    )
+  })
+}
+
 // ## The set-up
 
 // Each role is refused everything but what follows `except`, so a route that's added later is too.

@@ -127,7 +127,8 @@ pub fn line_to(db: State, viewer: Viewer, now: Moment, member: Str) -> Line {
   if hold.by == viewer.id { :mine } else { :taken(account.name_of(db, hold.by)) }
 }
 
-pub data MissedCall { at: Moment, by: Text, note: Text }
+// `note` is none if it's kept from the viewer, whether or not it's blank.
+pub data MissedCall { at: Moment, by: Text, note: Text? }
 
 // The number only comes once the viewer has started the call, so that nobody rings without the
 // others knowing.
@@ -140,8 +141,10 @@ export query card(user: User, db: State, now: Now, member: Text) -> Card {
   Card {
     phone: if call.line == :mine { Text(access.phone_of(db, viewer, member)) } else { none },
     call,
-    misses: db.misses.all().under(member).reversed().values().map(it => {
-      MissedCall { at: it.at, by: account.name_of(db, it.by), note: it.note }
+    misses: db.misses.all().under(member).reversed().to_list().map(((key, it)) => MissedCall {
+      at: it.at,
+      by: account.name_of(db, it.by),
+      note: access.note_of(db, viewer, member, key.1).map(note => Text(note)),
     }),
   }
 }

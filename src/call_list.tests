@@ -107,3 +107,27 @@ test "someone who didn't pick up goes to the end of the list for an hour" with s
     expect names_of(officer) == ["Eve", "Ned", "Nia", "Noor", "Sam"]
   })
 }
+
+fn notes_on(caller: TestClient, member: Str) -> List<Text?> {
+  caller.send(Server.call_list.card(member)).misses.map(it => it.note)
+}
+
+test "a note is read by its writer, and by those who may check all that its member is named on"
+    with scenarios {
+  play(() => {
+    (officer, ann, wes) = (with_nomination(), linked("ann"), linked("wes", "W1"))
+    _ = officer.send(Server.names.nominate("W2", ["S1", "S2"]))
+    ann.send(Server.phoning.miss("S1", "Abroad"))
+    wes.send(Server.phoning.miss("S1", "Busy"))
+    ann.send(Server.phoning.miss("S2", "Ill"))
+    expect notes_on(officer, "S1") == ["Busy", "Abroad"]
+    expect notes_on(wes, "S1") == [some("Busy"), none] and notes_on(wes, "S2") == ["Ill"]
+
+    // Sam's note may be about Wes even once he's struck, and Sue is now Wes's supporter.
+    officer.send(Server.names.strike("W1", "S1"))
+    _ = officer.send(Server.names.add("W1", ["S2"]))
+    ann.send(Server.phoning.miss("S1", "Back soon"))
+    expect notes_on(wes, "S1") == [some("Back soon"), some("Busy"), none]
+    expect notes_on(wes, "S2") == [none]
+  })
+}

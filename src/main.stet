@@ -15,6 +15,7 @@ import server/saved_state
 import ./access
 import ./people
 import ./routes
+import ./rows
 import ./tally_proofs
 import ./state { database }
 
@@ -27,6 +28,8 @@ claim never uses private_rows.read_as except [
   access.supporters,
   access.tally_of,
 ]
+
+claim never uses rows.Miss.secret_note except [access.note_of]
 
 fn main() {
   system.private_file_modes()  // so that this machine's other users can't read what it saves

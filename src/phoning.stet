@@ -29,7 +29,8 @@ export mutation finish(edit db: State, edit tx: Tx, member: Text) {
 
 export mutation miss(edit db: State, edit tx: Tx, member: Text, note: Note) {
   access.actor(db, tx).check_may_call(db, member)
-  db.misses.insert((member, tx.new_id()), Miss { by: tx.user_id, at: tx.now, note })
+  missed = Miss(tx.user_id, tx.now, note, register.backed_by(db, member))
+  db.misses.insert((member, tx.new_id()), missed)
   release(edit db, tx, member)
 }
 

@@ -95,6 +95,18 @@ test "a scrutineer is told whose calls they can't make" with scenarios, test_tab
   })
 }
 
+test "a candidate who rings their own supporter for a rival is told that notes are hidden"
+    with scenarios, test_tabs {
+  play(() => {
+    officer = with_nomination()
+    _ = officer.send(Server.names.nominate("W2", ["S1"]))
+    officer.send(Server.phoning.miss("S1", "Abroad"))
+    tab = linked("wes", "W1").open_tab("/calls/S1")
+    expect tab.has_text(css(".misses"), "Any note is hidden")
+      and not tab.screen().contains("Abroad")
+  })
+}
+
 test "Next call goes on down the list, past anyone whom a colleague is ringing"
     with scenarios, test_tabs {
   play(() => {

@@ -176,7 +176,7 @@ fn is_on_a_nomination(db: State, number: Str) -> Bool {
 }
 
 // The candidates who have named this member.
-fn backed_by(db: State, number: Str) -> List<Text> {
+pub fn backed_by(db: State, number: Str) -> List<Text> {
   claim every candidate: Text {
     result.has(candidate)
       == (db.nominations.row(candidate) is some(it) and it.supporters.has(number))

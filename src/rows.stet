@@ -1,5 +1,6 @@
 // The rows that the server saves. A form shows the message that follows each `where`.
 import server/private_rows { Private }
+import server/store
 import ../share/standing { Status }
 import ../share/tally { Gap, Requirements }
 
@@ -48,8 +49,17 @@ pub data Request { by: Text, at: Moment, gap: Gap }
 // Someone is on the phone to a member.
 pub data Hold { by: Text, until: Moment }
 
-// A call that reached nobody.
-pub data Miss { by: Text, at: Moment, note: Note }
+// A call that reached nobody. `named_by` is the candidates who had named the member at the time.
+pub type Miss { pub by: Text, pub at: Moment, note: Note, pub named_by: List<Text> = [] }
+
+pub Miss is store.Row
+
+pub fn Miss.new(by: Text, at: Moment, note: Note, named_by: List<Text>) -> Miss {
+  Miss { by, at, note, named_by }
+}
+
+// A claim in main.stet lets only access.note_of call this.
+pub fn Miss.secret_note(self) -> Note { @note }
 
 // A line of history. It's worded when it happens, so it still says what the person saw if a member
 // is renamed later. `by` is an account's id.

@@ -195,8 +195,7 @@ test "calls are made by scrutineers, in their own names" {
   expect broken_by("sam", db => db.holds.put("N1", Hold { by: "ro", until: now })) == rule
   request = Request { by: "ro", at: now, gap: Gap { heads: 1, branches: 0 } }
   expect broken_by("sam", db => db.requests.put("W1", request)) == rule
-  expect broken_by("cal", db => db.misses.put(("N1", "1"), Miss { by: "cal", at: now, note: "" }))
-    == rule
+  expect broken_by("cal", db => db.misses.put(("N1", "1"), Miss("cal", now, "", []))) == rule
 }
 
 fn with_both_confirmed(status: Status) -> State {

@@ -51,7 +51,10 @@ pub view CallCard(card: Card, next: Call?) {
       for i, miss in card.misses key i {
         <li>
           "{miss.by} got no answer on {locale.date_time(miss.at)}"
-          if not miss.note.is_blank() { ": “{miss.note}”" }
+          match miss.note {
+            some(note) => if not note.is_blank() { ": “{note}”" }
+            none => ". Any note is hidden, as it may be about a nomination that names you."
+          }
         </li>
       }
     </ul>
