@@ -2,10 +2,11 @@
 // themselves.
 import calls
 import server/backend { Tx, User }
-import server/private_rows { Reader }
+import server/private_rows { Private, Reader }
 import ../share/roles { Role }
 import ../share/tally { Answer, Supporter, Tally }
 import ./history
+import ./on_file
 import ./rows { Entry, Link, Nomination, Note, Phone, Reply, Verdict }
 import ./state { State }
 
@@ -66,7 +67,9 @@ pub fn Viewer.check_may_link(self, db: State, account_id: Str, link: Link) {
     would_bar = not is_involved(db, account_id, candidate, nomination)
       and involvement(link, candidate, nomination) != :impartial
     if would_bar and refusal(self, candidate, nomination, :manage) is not none {
-      fail calls.forbidden("That would bar them from a nomination that you can't change, so another returning officer has to do it.")
+      fail calls.forbidden(
+        "That would bar them from a nomination that you can't change, so another returning officer has to do it."
+      )
     }
   }
 }
@@ -187,6 +190,7 @@ pub fn phone_of(db: State, viewer: Viewer, member: Str) -> Phone {
 
 pub fn verdict_of(db: State, viewer: Viewer, candidate: Str, reply: Reply) -> Verdict {
   claim if succeeds { may_look_inside(db, viewer, reply.verdict.owner) }
+  claim if succeeds { reply.verdict == Private(candidate, result) }
 
   _ = nomination(db, viewer, candidate, :check)
   reply.verdict.read(private_rows.read_as(candidate))
@@ -195,6 +199,10 @@ pub fn verdict_of(db: State, viewer: Viewer, candidate: Str, reply: Reply) -> Ve
 
 pub fn supporters(db: State, viewer: Viewer, candidate: Str) -> List<Supporter> {
   claim if succeeds { may_look_inside(db, viewer, candidate) }
+  claim if succeeds {
+    db.nominations.row(candidate) is some(it)
+      and result == on_file.supporters(db, candidate, it.supporters)
+  }
 
   named = nomination(db, viewer, candidate, :check).supporters
   read_answers(db, private_rows.read_as(candidate), named)
@@ -203,12 +211,14 @@ pub fn supporters(db: State, viewer: Viewer, candidate: Str) -> List<Supporter> 
 // One call asks about every nomination that names a member, so its note could be about any of them.
 // Gives none if the note is kept from the viewer.
 pub fn note_of(db: State, viewer: Viewer, member: Str, id: Str) -> Note? {
-  claim (result is not none) == (db.misses.row((member, id)) is some(miss)
-    and (miss.by == viewer.id or every candidate: Text {
-      if db.nominations.row(candidate) is some(it) and (it.supporters.has(member) or miss.named_by.has(candidate)) {
-        is_impartial_scrutineer(viewer, candidate, it)
-      }
-    }))
+  claim (result is not none)
+    == (db.misses.row((member, id)) is some(miss)
+      and (miss.by == viewer.id or every candidate: Text {
+        if db.nominations.row(candidate) is some(it)
+            and (it.supporters.has(member) or miss.named_by.has(candidate)) {
+          is_impartial_scrutineer(viewer, candidate, it)
+        }
+      }))
 
   miss = try db.misses.get((member, id))
   is_barred = is_barred_over(db, viewer, member, :check) or miss.named_by.any(candidate => {
@@ -220,11 +230,14 @@ pub fn note_of(db: State, viewer: Viewer, member: Str, id: Str) -> Note? {
 
 // This takes no Viewer, since the rules use it too. A Tally has only totals, and names nobody.
 pub fn tally_of(db: State, candidate: Str, named: Set<Text>) -> Tally {
+  claim result == on_file.tally(db, candidate, named)
+
   Tally.of(db.election.requirements, read_answers(db, private_rows.read_as(candidate), named))
 }
 
 fn read_answers(db: State, reader: Reader, named: Set<Text>) -> List<Supporter> {
   claim result.size == named.size and result.all_distinct(it => it.member)
+  claim result == on_file.supporters(db, reader.owner, named)
 
   named.keys().map(number => Supporter {
     member: number,

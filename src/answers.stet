@@ -6,6 +6,7 @@ import server/private_rows { Private }
 import ./access { Viewer }
 import ./account
 import ./history
+import ./on_file
 import ./register
 import ./rows { Reason, Reply, Verdict }
 import ./state { State }
@@ -29,6 +30,9 @@ export mutation record(
   member: Text,
   verdict: Verdict,
 ) -> Recorded {
+  claim if succeeds { on_file.said(db, candidate, member, verdict) }
+  claim db.replies.differs_only_at((old db).replies, (candidate, member))
+
   caller = access.actor(db, tx)
   nomination = access.open_nomination(db, caller, candidate, :check)
   name = register.member(db, member).name

@@ -8,6 +8,7 @@ import ./access { Viewer }
 import ./answers { Recorded }
 import ./asking { Asked }
 import ./history { Event }
+import ./on_file
 import ./register
 import ./rows { Nomination }
 import ./state { State }
@@ -32,6 +33,13 @@ pub fn summary(
   candidate: Str,
   nomination: Nomination,
 ) -> Summary {
+  claim if succeeds {
+    result.candidate == candidate
+      and result.tally == on_file.tally(db, candidate, nomination.supporters)
+      and result.standing
+        == Standing.of(nomination.status, result.tally, db.election.takes_names(now))
+  }
+
   member = register.member(db, candidate)
   tally = access.tally_of(db, candidate, nomination.supporters)
   Summary {
