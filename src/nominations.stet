@@ -2,6 +2,7 @@
 import fields
 import text_search
 import server/backend { Now, User }
+import ../share/roles { Role }
 import ../share/standing { Standing }
 import ../share/tally { Answer, Stake, Supporter, Tally, stake }
 import ./access { Viewer }
@@ -34,10 +35,7 @@ pub fn summary(
   nomination: Nomination,
 ) -> Summary {
   claim if succeeds {
-    result.candidate == candidate
-      and result.tally == on_file.tally(db, candidate, nomination.supporters)
-      and result.standing
-        == Standing.of(nomination.status, result.tally, db.election.takes_names(now))
+    result.candidate == candidate and describes(db, now, result, nomination)
   }
 
   member = register.member(db, candidate)
@@ -54,10 +52,40 @@ pub fn summary(
   }
 }
 
+spec fn describes(db: State, now: Moment, shown: Summary, nomination: Nomination) -> Bool {
+  spec takes_names = if db.election.names_close is some(closing) { now < closing }
+  shown.tally == on_file.tally(db, shown.candidate, nomination.supporters)
+    and shown.standing == Standing.of(nomination.status, shown.tally, takes_names)
+}
+
+// It's of a nomination that the user may see, and its totals and standing are those on file.
+spec fn is_rightly_shown(db: State, user: User, now: Moment, shown: Summary) -> Bool {
+  db.nominations.row(shown.candidate) is some(it)
+    and may_see(db, user, shown.candidate)
+    and describes(db, now, shown, it)
+}
+
+spec fn may_see(db: State, user: User, candidate: Str) -> Bool {
+  user.role >= Role.scrutineer.rank
+    or (db.links.row(user.id) is some(:member(number)) and number == candidate)
+}
+
 pub data Overview { nominations: List<Summary>, takes_names: Bool }
 
 // Those that need attention come first.
 export query overview(user: User, db: State, now: Now) -> Overview {
+  claim if succeeds {
+    every shown in result.nominations { is_rightly_shown(db, user, now, shown) }
+  }
+
+  claim if succeeds {
+    every candidate: Text {
+      if db.nominations.row(candidate) is not none and may_see(db, user, candidate) {
+        any shown in result.nominations { shown.candidate == candidate }
+      }
+    }
+  }
+
   viewer = access.viewer(db, user)
   nominations = access.nominations(db, viewer, :see_totals)
     .map(((candidate, nomination)) => summary(db, viewer, now, candidate, nomination))
@@ -89,6 +117,10 @@ pub data Detail {
 }
 
 export query detail(user: User, db: State, now: Now, candidate: Text) -> Detail {
+  claim if succeeds {
+    result.summary.candidate == candidate and is_rightly_shown(db, user, now, result.summary)
+  }
+
   viewer = access.viewer(db, user)
   nomination = access.nomination(db, viewer, candidate, :see_totals)
   shown = summary(db, viewer, now, candidate, nomination)
