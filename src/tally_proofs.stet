@@ -16,6 +16,24 @@ spec fn meets(backing: Support, needed: Requirements) -> Bool {
   backing.heads >= needed.heads and backing.branches.size >= needed.branches
 }
 
+// One way that the calls could go.
+spec data Ending { will_confirm: [Text] }
+
+// Whether the other calls could go so that it qualifies with this member's yes, and not without it.
+pub spec fn could_decide(needed: Requirements, supporters: [Supporter], member: Str) -> Bool {
+  any ending: Ending { decides(needed, supporters, member, ending.will_confirm) }
+}
+
+spec fn decides(
+  needed: Requirements,
+  supporters: [Supporter],
+  member: Str,
+  others: [Text],
+) -> Bool {
+  meets(in_the_end(supporters, others + [member]), needed)
+    and not meets(in_the_end(supporters, others), needed)
+}
+
 // A nomination qualifies exactly when its confirmed supporters meet both counts.
 pub proof fn qualifying_takes_both_counts(
   needed: Requirements,
@@ -105,6 +123,117 @@ pub proof fn skipped_call_costs_nothing(
     // Their branch is already covered, so the others supply every missing branch.
     no_more_than(in_the_end(supporters, with_them).branches, without.branches)
     each_new_branch_is_a_new_head(needed, supporters, others)
+  }
+}
+
+// Something is at stake in a call exactly when its answer could still decide the outcome.
+pub proof fn stake_means_could_decide(
+  needed: Requirements,
+  supporters: [Supporter],
+  called: Supporter,
+) {
+  require supporters.has(called) and supporters.all_distinct(it => it.member)
+  claim (stake(Tally.of(needed, supporters), supporters, called) is not none)
+    == could_decide(needed, supporters, called.member)
+
+  now = Tally.of(needed, supporters)
+  if stake(now, supporters, called) is none {
+    prove every ending: Ending {
+      not decides(needed, supporters, called.member, ending.will_confirm)
+    } by {
+      others = ending.will_confirm
+      if meets(in_the_end(supporters, others + [called.member]), needed) {
+        skipped_call_costs_nothing(needed, supporters, called, others, others + [called.member])
+      }
+    }
+  } else {
+    extra_heads(supporters, it => it.answer == :confirmed, it => backs(it, []))
+    no_more_than(now.confirmed.branches, in_the_end(supporters, []).branches)
+    no_more_than(in_the_end(supporters, []).branches, now.confirmed.branches)
+    others_can_leave_it_to(needed, supporters, called, [])
+  }
+}
+
+// Has the others say yes one at a time, and those from a missing branch first, until only this call
+// is left to decide it.
+proof fn others_can_leave_it_to(
+  needed: Requirements,
+  supporters: [Supporter],
+  called: Supporter,
+  others: [Text],
+) {
+  spec so_far = in_the_end(supporters, others)
+
+  require supporters.has(called) and supporters.all_distinct(it => it.member)
+  require called.answer == :waiting and not others.has(called.member)
+  require not Tally.of(needed, supporters).is_short() and not meets(so_far, needed)
+  require not so_far.branches.has(called.branch)
+    or needed.heads - so_far.heads > needed.branches - so_far.branches.size
+
+  claim could_decide(needed, supporters, called.member)
+
+  decreases supporters.size - so_far.heads
+
+  one_more_yes(supporters, others, called)
+  with_them = in_the_end(supporters, others + [called.member])
+  if meets(with_them, needed) {
+    decided_by(needed, supporters, called.member, Ending { will_confirm: others })
+  } else if with_them.branches.size < needed.branches {
+    if supporters.first_where(it => it.answer != :denied and not with_them.branches.has(it.branch))
+        is some(next) {
+      one_more_yes(supporters, others, next)
+      others_can_leave_it_to(needed, supporters, called, others + [next.member])
+    } else {
+      no_more_than(Tally.of(needed, supporters).possible.branches, with_them.branches)
+    }
+  } else if supporters.first_where(
+    it => it.answer != :denied and not backs(it, others + [called.member])
+  ) is some(next) {
+    one_more_yes(supporters, others, next)
+    others_can_leave_it_to(needed, supporters, called, others + [next.member])
+  } else {
+    extra_heads(supporters, it => it.answer != :denied, it => backs(it, others + [called.member]))
+  }
+}
+
+proof fn decided_by(needed: Requirements, supporters: [Supporter], member: Str, ending: Ending) {
+  require decides(needed, supporters, member, ending.will_confirm)
+  claim could_decide(needed, supporters, member)
+}
+
+proof fn one_more_yes(supporters: [Supporter], others: [Text], next: Supporter) {
+  spec was = in_the_end(supporters, others)
+  spec now = in_the_end(supporters, others + [next.member])
+
+  require supporters.has(next) and supporters.all_distinct(it => it.member)
+  require next.answer == :waiting and not others.has(next.member)
+
+  claim now.heads == was.heads + 1
+  claim every branch: Text {
+    now.branches.has(branch) == (was.branches.has(branch) or branch == next.branch)
+  }
+
+  claim now.branches.size == was.branches.size + Int(not was.branches.has(next.branch))
+
+  if supporters.find(next) is some(at) {
+    count_differs_at(
+      supporters,
+      at,
+      it => backs(it, others),
+      it => backs(it, others + [next.member]),
+    )
+  }
+
+  prove every branch: Text {
+    now.branches.has(branch) == (was.branches.has(branch) or branch == next.branch)
+  }
+
+  if was.branches.has(next.branch) {
+    no_more_than(now.branches, was.branches)
+    no_more_than(was.branches, now.branches)
+  } else {
+    no_more_than(now.branches, was.branches + [next.branch])
+    no_more_than(was.branches + [next.branch], now.branches)
   }
 }
 
