@@ -125,7 +125,7 @@ pub fn refusal(viewer: Viewer, candidate: Str, nomination: Nomination, action: A
   refusals(action, roles.with_rank(viewer.rank), involvement(viewer.link, candidate, nomination))
 }
 
-spec fn is_impartial_scrutineer(viewer: Viewer, candidate: Str, found: Nomination) -> Bool {
+pub spec fn is_impartial_scrutineer(viewer: Viewer, candidate: Str, found: Nomination) -> Bool {
   viewer.rank >= Role.scrutineer.rank
     and viewer.link is some(link)
     and (if link is :member(number) { number != candidate and not found.supporters.has(number) })
@@ -202,6 +202,7 @@ pub fn supporters(db: State, viewer: Viewer, candidate: Str) -> List<Supporter> 
   claim if succeeds {
     db.nominations.row(candidate) is some(it)
       and result == on_file.supporters(db, candidate, it.supporters)
+      and result.all_distinct(supporter => supporter.member)
   }
 
   named = nomination(db, viewer, candidate, :check).supporters

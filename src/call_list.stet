@@ -5,8 +5,11 @@ import ../share/tally { Stake, Tally, stake }
 import ./access { Viewer }
 import ./account
 import ./answers { Recorded }
+import ./on_file
 import ./register
+import ./rows { Nomination }
 import ./state { State }
+import ./tally_proofs { could_decide, stake_means_could_decide }
 
 // In the order that they're worth making.
 pub type Need =
@@ -41,11 +44,51 @@ pub data Call {
 
 const rest_after_miss = 1h
 
+// Whether the member's answer could still decide an open nomination that the viewer may check.
+spec fn is_worth_ringing(db: State, viewer: Viewer, member: Str) -> Bool {
+  any candidate: Text {
+    db.nominations.row(candidate) is some(it)
+      and access.is_impartial_scrutineer(viewer, candidate, it)
+      and hangs_on(db, candidate, it, member)
+  }
+}
+
+spec fn hangs_on(db: State, candidate: Str, nomination: Nomination, member: Str) -> Bool {
+  nomination.status == :open
+    and nomination.supporters.has(member)
+    and could_decide(
+      db.election.requirements,
+      on_file.supporters(db, candidate, nomination.supporters),
+      member,
+    )
+}
+
 export query all(user: User, db: State, now: Now) -> List<Call> {
+  spec caller = access.viewer(db, user)
+  claim if succeeds {
+    every member: Text {
+      is_worth_ringing(db, caller, member)
+        == any call in result { call.member == member and call.need == :could_matter }
+    }
+  }
+
+  claim if succeeds { result.all_distinct(call => call.member) }
+
   viewer = access.viewer(db, user)
   viewer.check_is_scrutineer()
   var found = List<Call>()
-  for member, asked in questions(db, viewer, now) {
+  by_member = questions(db, viewer, now)
+  for member, asked in by_member {
+    invariant found.all_distinct(call => call.member)
+    invariant every call in found {
+      not _rest.has(call.member)
+        and (call.need == :could_matter) == has_pressing(by_member, call.member)
+    }
+
+    invariant every done, _ in by_member {
+      _rest.has(done) or any call in found { call.member == done }
+    }
+
     found.push(call_to(db, viewer, now, member, asked))
   }
 
@@ -69,32 +112,78 @@ fn questions(
   now: Moment,
   only: Str? = none,
 ) -> Map<Text, List<Question>> {
-  var found = Map<Text, List<Question>>()
-  for (candidate, nomination) in access.nominations(db, viewer, :check) {
-    if only is some(member) and not nomination.supporters.has(member) { continue }
-    name = register.member(db, candidate).name
-    supporters = access.supporters(db, viewer, candidate)
-    tally = Tally.of(db.election.requirements, supporters)
-    for supporter in supporters {
-      is_settled = nomination.status != :open or supporter.answer != :waiting
-      at_stake = if is_settled { none } else { stake(tally, supporters, supporter) }
-      need = need_for(
-        is_settled,
-        at_stake is not none,
-        tally.is_short() and db.election.takes_names(now),
-      )
-      recorded = if only == supporter.member {
-        answers.shown(db, viewer, candidate, supporter.member)
-      } else {
-        none
+  claim if succeeds {
+    every member: Text {
+      if only is none or only == member {
+        has_pressing(result, member) == is_worth_ringing(db, viewer, member)
       }
-
-      found.get_or_insert(supporter.member, [])
-        .push(Question { candidate, name, need, stake: at_stake, recorded })
     }
   }
 
+  var found = Map<Text, List<Question>>()
+  checked = access.nominations(db, viewer, :check)
+  for done, (candidate, nomination) in checked {
+    invariant every member: Text {
+      if only is none or only == member {
+        has_pressing(found, member)
+          == any it in checked[..done] { hangs_on(db, it.0, it.1, member) }
+      }
+    }
+
+    if only is some(member) and not nomination.supporters.has(member) { continue }
+    add_questions(edit found, db, viewer, now, candidate, nomination, only)
+  }
+
   found
+}
+
+spec fn has_pressing(found: Map<Text, List<Question>>, member: Str) -> Bool {
+  found.get(member) is some(asked) and asked.any(it => it.need == :could_matter)
+}
+
+fn add_questions(
+  edit found: Map<Text, List<Question>>,
+  db: State,
+  viewer: Viewer,
+  now: Moment,
+  candidate: Str,
+  nomination: Nomination,
+  only: Str?,
+) {
+  proved require db.nominations.row(candidate) is some(saved) and identical(saved, nomination)
+  claim if succeeds {
+    every member: Text {
+      has_pressing(found, member)
+        == (has_pressing(old found, member) or hangs_on(db, candidate, nomination, member))
+    }
+  }
+
+  name = register.member(db, candidate).name
+  supporters = access.supporters(db, viewer, candidate)
+  tally = Tally.of(db.election.requirements, supporters)
+  for done, supporter in supporters {
+    invariant every member: Text {
+      has_pressing(found, member)
+        == (has_pressing(old found, member)
+          or (hangs_on(db, candidate, nomination, member)
+            and any it in supporters[..done] { it.member == member }))
+    }
+
+    is_settled = nomination.status != :open or supporter.answer != :waiting
+    at_stake = if is_settled { none } else { stake(tally, supporters, supporter) }
+    need =
+      need_for(is_settled, at_stake is not none, tally.is_short() and db.election.takes_names(now))
+    proof stake_means_could_decide(db.election.requirements, supporters, supporter)
+    prove (need == :could_matter) == hangs_on(db, candidate, nomination, supporter.member)
+    recorded = if only == supporter.member {
+      answers.shown(db, viewer, candidate, supporter.member)
+    } else {
+      none
+    }
+
+    found.get_or_insert(supporter.member, [])
+      .push(Question { candidate, name, need, stake: at_stake, recorded })
+  }
 }
 
 table need_for(is_settled: Bool, has_stake: Bool, awaits_names: Bool) -> Need {
@@ -105,6 +194,11 @@ table need_for(is_settled: Bool, has_stake: Bool, awaits_names: Bool) -> Need {
 }
 
 fn call_to(db: State, viewer: Viewer, now: Moment, number: Str, asked: [Question]) -> Call {
+  claim if succeeds {
+    result.member == number
+      and (result.need == :could_matter) == asked.any(it => it.need == :could_matter)
+  }
+
   member = register.member(db, number)
   first = asked.min_by(it => (Int(it.need), urgency(it.stake))) else panic("a call has a question")
   misses = db.misses.all().under(number).values()
