@@ -54,6 +54,16 @@ pub fn Viewer.check_may_move(self, db: State, member: Str, name: Str) {
 }
 
 pub fn Viewer.check_may_link(self, db: State, account_id: Str, link: Link) {
+  claim if succeeds {
+    every candidate: Text {
+      if db.nominations.row(candidate) is some(it)
+          and not is_involved(db, account_id, candidate, it) {
+        involvement(link, candidate, it) == :impartial
+          or is_impartial_scrutineer(self, candidate, it)
+      }
+    }
+  }
+
   @check_is_officer()
 
   // They could otherwise get out of being barred from a nomination.

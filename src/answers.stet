@@ -3,6 +3,7 @@ import calls { Seen }
 import fields
 import server/backend { Tx }
 import server/private_rows { Private }
+import server/store
 import ./access { Viewer }
 import ./account
 import ./history
@@ -78,8 +79,15 @@ export mutation take_back(edit db: State, edit tx: Tx, seen: Seen<Recorded>, rea
 // Someone may record answers and only then be named on the nomination, or be linked to a member who
 // is. Those calls have to be made again, by someone else.
 pub fn set_aside_partial(edit db: State, edit tx: Tx, candidate: Str) {
+  claim lacks_only_partial(db, (old db).replies)
+  claim every key: (Text, Text) {
+    key.0 == candidate or db.replies.row(key) == (old db).replies.row(key)
+  }
+
   nomination = db.nominations.get(candidate) else return
   for (key, reply) in db.replies.all().under(candidate).to_list() {
+    invariant lacks_only_partial(db, (old db).replies)
+
     if not access.is_involved(db, reply.by, candidate, nomination) { continue }
     recorder = account.name_of(db, reply.by)
     if nomination.status != :open {
@@ -92,5 +100,17 @@ pub fn set_aside_partial(edit db: State, edit tx: Tx, candidate: Str) {
     db.replies.remove(key)
     text: Text = "Set aside the answer of {register.label(db, key.1)}, since {recorder} recorded it and is named on this nomination."
     history.add(edit db, edit tx, candidate, text)
+  }
+}
+
+// Each of the `earlier` answers is still there, unless an open nomination now names its recorder.
+pub spec fn lacks_only_partial(db: State, earlier: store.Table<(Text, Text), Reply>) -> Bool {
+  every key: (Text, Text) {
+    db.replies.row(key) == earlier.row(key)
+      or (db.replies.row(key) is none
+        and earlier.row(key) is some(reply)
+        and db.nominations.row(key.0) is some(it)
+        and it.status == :open
+        and access.is_involved(db, reply.by, key.0, it))
   }
 }

@@ -47,6 +47,8 @@ fn set(edit db: State, edit tx: Tx, seen: Seen<LinkedAccount>, link: Link) {
   db.links.put(account_id, link)
   history.add(edit db, edit tx, history.of_election, text)
   for candidate in db.nominations.all().keys() {
+    invariant answers.lacks_only_partial(db, (old db).replies)
+
     answers.set_aside_partial(edit db, edit tx, candidate)
   }
 }

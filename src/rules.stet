@@ -86,6 +86,18 @@ pub fn declared_rightly(before: State, after: State) -> Bool {
   })
 }
 
+pub fn rejected_after_closing(before: State, after: State, tx: Tx) -> Bool {
+  if before.election.names_close is some(closing) and closing <= tx.now { return true }
+  after.nominations.all_changes(before.nominations, (_, was, now) => {
+    now?.status != :invalid or was?.status == :invalid
+  })
+}
+
+pub fn requirements_stay(before: State, after: State) -> Bool {
+  after.election.requirements == before.election.requirements
+    or before.nominations.all().values().all(it => it.status is :open | :withdrawn)
+}
+
 pub fn decided_stay_fixed(before: State, after: State) -> Bool {
   names_stay = after.nominations.all_changes(before.nominations, (_, was, now) => {
     was is none or was?.status == :open or was?.supporters == now?.supporters
@@ -113,10 +125,13 @@ pub fn recorded_impartially(before: State, after: State, tx: Tx) -> Bool {
   })
 }
 
-// That includes setting an answer aside, by naming its recorder or changing their link.
+// That includes setting an answer aside, by naming its recorder or changing their link. A proof
+// starts from any rows at all, so this lets off an answer that `recorders_impartial` already
+// forbids.
 pub fn taken_back_impartially(before: State, after: State, tx: Tx) -> Bool {
   after.replies.all_changes(before.replies, (key, was, _) => {
-    was is none or may_check(before, tx, key.0)
+    reply = was else return true
+    may_check(before, tx, key.0) or not is_impartial(before, reply.by, key.0)
   })
 }
 

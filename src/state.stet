@@ -112,13 +112,27 @@ pub State is saved_state.Stored {
     )
     proved require kept_declarations
 
+    kept_rejections = tx.keeps_rule(
+      "a nomination isn't declared invalid until names have closed",
+      rules.rejected_after_closing(before, after, tx),
+    )
+    proved require kept_rejections
+
+    kept_basis = tx.keeps_rule(
+      "the requirements don't change while a nomination stands declared",
+      rules.requirements_stay(before, after),
+    )
+    proved require kept_basis
+
     kept_decisions = tx.keeps_rule(
       "a decided nomination's names and answers don't change",
       rules.decided_stay_fixed(before, after),
     )
     proved require kept_decisions
 
-    tx.guard_rule("no name is added after names close", rules.named_in_time(before, after, tx))
+    kept_closing =
+      tx.keeps_rule("no name is added after names close", rules.named_in_time(before, after, tx))
+    proved require kept_closing
 
     kept_recording = tx.keeps_rule(
       "an answer is recorded once, by a scrutineer whom the nomination doesn't name",
@@ -126,14 +140,17 @@ pub State is saved_state.Stored {
     )
     proved require kept_recording
 
-    tx.guard_rule(
+    kept_taking_back = tx.keeps_rule(
       "an answer is only taken back by someone who could have recorded it",
       rules.taken_back_impartially(before, after, tx),
     )
+    proved require kept_taking_back
+
     tx.guard_rule(
       "calls are made by scrutineers, in their own names",
       rules.called_in_own_name(before, after, tx),
     )
+
     tx.guard_rule(
       "every change to a nomination adds to its history",
       rules.all_in_history(before, after),

@@ -205,11 +205,44 @@ fn with_both_confirmed(status: Status) -> State {
   db
 }
 
+fn closed(take db: State, at: Moment = Moment.epoch()) -> State {
+  db.election.names_close = at
+  db
+}
+
+test "a nomination isn't declared invalid until names have closed" {
+  before = if each(true, false) {
+    sample_state()
+  } else {
+    closed(sample_state(), at: Moment.epoch() + 1ms)
+  }
+
+  expect broken_by("ro", before, db => amend(edit db, it => { it.status = :invalid }))
+    == "a nomination isn't declared invalid until names have closed"
+}
+
+test "the requirements don't change while a nomination stands declared" {
+  (rule, easier) = (
+    "the requirements don't change while a nomination stands declared",
+    Requirements { heads: 1, branches: 1 },
+  )
+  expect broken_by("ro", with_both_confirmed(:valid), db => { db.election.requirements.heads = 3 })
+    == rule
+  for status in Status.all {
+    broken =
+      broken_by("ro", with_both_confirmed(status), db => { db.election.requirements = easier })
+    expect broken == if status is :valid | :invalid { rule } else { "" }
+  }
+}
+
 test "a nomination is declared valid if it qualifies, and invalid if it doesn't" {
   rule = "a nomination is declared valid if it qualifies, and invalid if it doesn't"
   enough = with_both_confirmed(:open)
   expect broken_by("ro", db => amend(edit db, it => { it.status = :valid })) == rule
-  expect broken_by("ro", db => amend(edit db, it => { it.status = :invalid })) == ""
+  expect broken_by("ro", closed(sample_state()), db => amend(edit db, it => {
+    it.status = :invalid
+  })) == ""
+
   expect broken_by("ro", enough, db => amend(edit db, it => { it.status = :valid })) == ""
   expect broken_by("ro", enough, db => amend(edit db, it => { it.status = :invalid })) == rule
 }
@@ -223,9 +256,15 @@ test "a decided nomination's names and answers don't change" {
 
 test "a declaration stays true" {
   (rule, declared) = ("a declaration stays true", with_both_confirmed(:valid))
-  expect broken_by("ro", declared, db => { db.election.requirements.heads = 3 }) == rule
   expect broken_by("ro", declared, db => db.members.put("S1", Member {
     name: "Sid",
     branch: "North",
+  })) == rule
+
+  var rejected = with_both_confirmed(:invalid)
+  rejected.members.put("S1", Member { name: "Sid", branch: "North" })
+  expect broken_by("ro", rejected, db => db.members.put("S1", Member {
+    name: "Sid",
+    branch: "South",
   })) == rule
 }
