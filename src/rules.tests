@@ -1,136 +1,387 @@
-// Plays random steps on Wes's nomination, against both the server and a plain model of NOTES.md.
-// The two have to accept and refuse the same steps, and agree on where the nomination stands.
+// Plays random steps on two nominations, against both the server and a plain model of NOTES.md. The
+// two have to accept and refuse the same steps, and agree on where each nomination stands and on
+// everyone's call list.
 import calls { Seen }
 import server/scenarios { TestClient }
+import ../share/standing { Standing }
 import ./answers
+import ./asking
+import ./call_list { Need }
 import ./decisions
+import ./election { change_election, require_support }
 import ./links { link, linked }
 import ./main { play }
-import ./names { with_nomination }
-import ./nominations { wes }
+import ./names { close_names, with_nomination }
+import ./nominations { Summary }
 import ./register { move_member }
-import ./rows { Verdict }
+import ./rows { Name, Verdict }
 
-table Member | number: Str {
-  nia        | "N1"
-  ned        | "N2"
-  sam        | "S1"
-  sue        | "S2"
+type Branch = north | south | west
+
+table Member | number: Str | home: Branch {
+  nia        | "N1"        | :north
+  ned        | "N2"        | :north
+  sam        | "S1"        | :south
+  sue        | "S2"        | :south
+  wes        | "W1"        | :west
 }
 
-type Caller = officer | scrutineer
+table Nominee | number: Str {
+  wes         | "W1"
+  wyn         | "W2"
+}
 
-type Step =
-  | record(Caller, Member, Verdict)
-  | take_back(Caller, Member)
-  | add(Member)
-  | strike(Member)
-  | move_north(Member)
-  | link_scrutineer(Member)
-  | declare_valid
-  | reopen
+// The deputy is a second officer. Each account's name is its case's.
+type Caller = admin | deputy | scrutineer
+
+// The admin stays an outsider, so that someone can always see every answer.
+type Relinked = Caller where it != :admin
+
+type Few = Int where 1 <= it <= 3
+
+type Action =
+  | record(Nominee, Member, Verdict)
+  | take_back(Nominee, Member)
+  | ask(Nominee)
+  | add(Nominee, Member)  // This enters the nomination if there's none yet.
+  | strike(Nominee, Member)
+  | declare_valid(Nominee)
+  | declare_invalid(Nominee)
+  | withdraw(Nominee)
+  | reopen(Nominee)
+  | move_to(Member, Branch)
+  | link(Relinked, Member?)
+  | require_support(heads: Few, branches: Few)
+  | set_closed(Bool)
+
+data Step { by: Caller, action: Action }
+
+// ## The model
+
+data Paper {
+  named: Set<Member> = Set(),
+  answers: Map<Member, (Caller, Verdict)> = Map(),
+  status: Status = :open,
+}
+
+fn Paper.who_said(self, verdict: Verdict?) -> List<Member> {
+  @named.keys().filter(it => @answers.get(it)?.1 == verdict)
+}
+
+fn Paper.is_declared(self) -> Bool { @status is :valid | :invalid }
+
+fn is_named(member: Member?, nominee: Nominee, paper: Paper) -> Bool {
+  member is some(it) and (it.number == nominee.number or paper.named.has(it))
+}
 
 data Model {
-  named: Set<Member> = Set.of([Member.nia, :ned, :sam]),
-  northern: Set<Member> = Set.of([Member.nia, :ned]),
-  answers: Map<Member, (Caller, Verdict)> = Map(),
-  scrutineer: Member = :sue,
-  is_valid: Bool = false,
+  papers: Map<Nominee, Paper> = Map(),
+  branch_of: Map<Member, Branch> = Map.of(Member.all, it => (it, it.home)),
+  links: Map<Caller, Member> = Map(),  // The others aren't members.
+  heads: Int = 3,
+  branches: Int = 2,
+  is_closed: Bool = false,
 }
 
-fn Model.confirmed(self) -> List<Member> {
-  @answers.keys().filter(it => @answers[it].1 == :confirmed)
+fn Model.branches_of(self, backers: [Member]) -> Int {
+  Set.of(backers.map(it => @branch_of[it])).size
 }
 
-fn Model.qualifies(self) -> Bool {
-  north = @confirmed().count(it => @northern.has(it))
-  @confirmed().size >= 3 and 0 < north < @confirmed().size
+// Whether it would qualify if these said yes too.
+fn Model.qualifies(self, paper: Paper, also: [Member] = []) -> Bool {
+  backers = paper.who_said(:confirmed) + also.list()
+  backers.size >= @heads and @branches_of(backers) >= @branches
 }
 
-fn Model.may_check(self, caller: Caller) -> Bool {
-  not @is_valid and (caller == :officer or not @named.has(@scrutineer))
+fn subsets(members: [Member]) -> List<List<Member>> {
+  var found: List<List<Member>> = [[]]
+  for member in members { found += found.map(it => it + [member]) }
+  found
+}
+
+fn Model.standing(self, paper: Paper) -> Standing {
+  if paper.status == :valid { return :valid }
+  if paper.status == :invalid { return :invalid }
+  if paper.status == :withdrawn { return :withdrawn }
+  if @qualifies(paper) { return :ready }
+  if subsets(paper.who_said(none)).any(it => @qualifies(paper, also: it)) { return :checking }
+  if @is_closed { :cannot_qualify } else { :needs_names }
+}
+
+fn Model.could_decide(self, paper: Paper, member: Member) -> Bool {
+  subsets(paper.who_said(none)).any(others => {
+    not @qualifies(paper, also: others)
+      and not others.has(member)
+      and @qualifies(paper, also: others + [member])
+  })
+}
+
+// Gives none if they aren't on the caller's list.
+fn Model.need(self, caller: Caller, member: Member) -> Need? {
+  to_ask = Nominee.all
+    .filter_map(nominee => @paper_for(caller, nominee))
+    .filter(it => it.status == :open and it.who_said(none).has(member))
+  if to_ask.any(it => @could_decide(it, member)) { return :could_matter }
+  if to_ask.any(it => @standing(it) == :needs_names) { return :on_hold }
+  if to_ask.is_empty() { none } else { :not_needed }
+}
+
+fn Model.bars(self, caller: Caller, nominee: Nominee) -> Bool {
+  @papers.get(nominee) is some(paper) and is_named(@links.get(caller), nominee, paper)
+}
+
+fn Model.paper_for(self, caller: Caller, nominee: Nominee) -> Paper? {
+  if @bars(caller, nominee) { none } else { copy @papers.get(nominee) }
+}
+
+fn Model.open_paper_for(self, caller: Caller, nominee: Nominee) -> Paper? {
+  paper = try @paper_for(caller, nominee)
+  if paper.status == :open { paper } else { none }
 }
 
 fn Model.allows(self, step: Step) -> Bool {
-  match step {
-    :record(caller, member, _) =>
-      @may_check(caller) and @named.has(member) and not @answers.has(member)
-    :take_back(caller, member) => @may_check(caller) and @answers.has(member)
-    :add(_) => not @is_valid
-    :strike(member) => not @is_valid and not @answers.has(member)
-    :move_north(member) => not @is_valid or not @named.has(member) or @northern.has(member)
-    :link_scrutineer(member) =>
-      not (@is_valid and @named.has(member) and @answers.any((_, it) => it.0 == :scrutineer))
-    :declare_valid => not @is_valid and @qualifies()
-    :reopen => @is_valid
+  Step { by, action } = step
+  if by == :scrutineer and action is not (:record(_, _, _) | :take_back(_, _) | :ask(_)) {
+    return false
   }
+
+  match action {
+    :record(nominee, member, _) =>
+      @open_paper_for(by, nominee) is some(it) and it.who_said(none).has(member)
+    :take_back(nominee, member) =>
+      @open_paper_for(by, nominee) is some(it) and it.answers.has(member)
+    :ask(nominee) => @paper_for(by, nominee) is some(it) and @standing(it) == :needs_names
+    :add(nominee, member) => not @is_closed
+      and member.number != nominee.number
+      and (not @papers.has(nominee) or @open_paper_for(by, nominee) is not none)
+    :strike(nominee, member) =>
+      @open_paper_for(by, nominee) is some(it) and not it.answers.has(member)
+    :declare_valid(nominee) => @open_paper_for(by, nominee) is some(it) and @qualifies(it)
+    :declare_invalid(nominee) =>
+      @is_closed and @open_paper_for(by, nominee) is some(it) and not @qualifies(it)
+    :withdraw(nominee) => @paper_for(by, nominee) is some(it) and it.status != :withdrawn
+    :reopen(nominee) => @paper_for(by, nominee) is some(it) and it.status != :open
+    :move_to(member, branch) => @branch_of[member] == branch
+      or not @papers.any(
+        (nominee, it) => it.named.has(member) and (it.is_declared() or @bars(by, nominee))
+      )
+    :link(account, member) => account != by and @may_relink(by, account, member)
+    :require_support(heads, branches) => (heads, branches) == (@heads, @branches)
+      or (branches <= heads and not @papers.any((_, it) => it.is_declared()))
+    :set_closed(_) => true
+  }
+}
+
+fn Model.may_relink(self, by: Caller, account: Caller, member: Member?) -> Bool {
+  @papers.all((nominee, paper) => {
+    if @bars(account, nominee) or not is_named(member, nominee, paper) { return true }
+    not @bars(by, nominee)
+      and (paper.status == :open or paper.answers.all((_, it) => it.0 != account))
+  })
 }
 
 fn Model.apply(edit self, step: Step) {
-  match step {
-    :record(caller, member, verdict) => @answers[member] = (caller, verdict)
-    :take_back(_, member) => _ = @answers.swap_remove(member)
-    :add(member) => @named.add(member)
-    :strike(member) => @named.swap_remove(member)
-    :move_north(member) => @northern.add(member)
-    :link_scrutineer(member) => @scrutineer = member
-    :declare_valid => @is_valid = true
-    :reopen => @is_valid = false
+  match step.action {
+    :record(nominee, member, verdict) => @papers[nominee].answers[member] = (step.by, verdict)
+    :take_back(nominee, member) => _ = @papers[nominee].answers.swap_remove(member)
+    :ask(_) => {}
+    :add(nominee, member) => @papers.get_or_insert(nominee, Paper {}).named.add(member)
+    :strike(nominee, member) => @papers[nominee].named.swap_remove(member)
+    :declare_valid(nominee) => @papers[nominee].status = :valid
+    :declare_invalid(nominee) => @papers[nominee].status = :invalid
+    :withdraw(nominee) => @papers[nominee].status = :withdrawn
+    :reopen(nominee) => @papers[nominee].status = :open
+    :move_to(member, branch) => @branch_of[member] = branch
+    :link(account, some(member)) => @links[account] = member
+    :link(account, none) => _ = @links.swap_remove(account)
+    :require_support(heads, branches) => (@heads, @branches) = (heads, branches)
+    :set_closed(is_closed) => @is_closed = is_closed
   }
 
-  if @named.has(@scrutineer) { @answers.retain((_, it) => it.0 == :officer) }
+  for nominee in @papers.keys() {
+    barred = Caller.all.filter(it => @bars(it, nominee))
+    @papers[nominee].answers.retain((_, it) => not barred.has(it.0))
+  }
+}
+
+// ## The server
+
+fn seen(client: TestClient, nominee: Nominee) -> Seen<Summary> {
+  Seen.of(client.send(Server.nominations.detail(nominee.number)).summary)
 }
 
 fn send(clients: [TestClient], step: Step) {
-  officer = clients[0]
-  match step {
-    :record(caller, member, verdict) =>
-      answers.answer(clients[Int(caller)], verdict, [member.number])
-    :take_back(caller, member) => {
-      named = officer.send(Server.nominations.detail("W1")).supporters
+  (admin, client) = (clients[0], clients[Int(step.by)])
+  match step.action {
+    :record(nominee, member, verdict) =>
+      _ = client.send(Server.answers.record(nominee.number, member.number, verdict))
+    :take_back(nominee, member) => {
+      named = admin.send(Server.nominations.detail(nominee.number)).supporters
       recorded = named.first_where(it => it.number == member.number)?.recorded
         else fail calls.invalid("There's no answer.")
-      clients[Int(caller)].send(Server.answers.take_back(Seen.of(recorded), "Misheard"))
+      client.send(Server.answers.take_back(Seen.of(recorded), "Misheard"))
     }
-    :add(member) => _ = officer.send(Server.names.add("W1", [member.number]))
-    :strike(member) => officer.send(Server.names.strike("W1", member.number))
-    :move_north(member) => move_member(officer, member.number, "North")
-    :link_scrutineer(member) => link(officer, "ann", member.number)
-    :declare_valid => officer.send(Server.decisions.declare_valid(Seen.of(wes(officer))))
-    :reopen => officer.send(Server.decisions.reopen(Seen.of(wes(officer)), "Appeal"))
+    :ask(nominee) => client.send(Server.asking.note(seen(client, nominee)))
+    :add(nominee, member) => if summary_of(admin, nominee) is none {
+      _ = client.send(Server.names.nominate(nominee.number, [member.number]))
+    } else {
+      _ = client.send(Server.names.add(nominee.number, [member.number]))
+    }
+    :strike(nominee, member) => client.send(Server.names.strike(nominee.number, member.number))
+    :declare_valid(nominee) => client.send(Server.decisions.declare_valid(seen(client, nominee)))
+    :declare_invalid(nominee) =>
+      client.send(Server.decisions.declare_invalid(seen(client, nominee), "Short"))
+    :withdraw(nominee) => client.send(Server.decisions.withdraw(seen(client, nominee), "Ill"))
+    :reopen(nominee) => client.send(Server.decisions.reopen(seen(client, nominee), "Appeal"))
+    :move_to(member, branch) =>
+      move_member(client, member.number, Name.of(branch.name) else panic("it's short"))
+    :link(account, member) => link(client, account.name, member.map(it => Text(it.number)))
+    :require_support(heads, branches) => require_support(client, heads, branches)
+    :set_closed(true) => close_names(client)
+    :set_closed(false) => change_election(client, it => { it.names_close = none })
   }
 }
 
-fn is_accepted(clients: [TestClient], step: Step) -> Bool {
+fn summary_of(client: TestClient, nominee: Nominee) -> Summary? {
+  everyone = client.send(Server.nominations.overview()).nominations
+  copy everyone.first_where(it => it.candidate == nominee.number)
+}
+
+fn is_accepted(clients: [TestClient], step: Step, model: Model) -> Bool {
   send(clients, step) catch refusal {
-    expect refusal.kind is :invalid | :forbidden  // Anything else means that a refusal is missing.
+    // Anything else means that a refusal is missing.
+    expect refusal.kind is :invalid | :forbidden
+      or (refusal.kind is :not_found and not model.papers.has(:wyn))
     return false
   }
 
   true
 }
 
-test "the server agrees with a plain model of the rules" (
-  begins_with_enough: Bool,
-  steps: List<Step>,
-) with scenarios {
-  set_time_limit(3m)
-  play(() => {
-    clients = [with_nomination(), linked("ann", "S2")]
-    for number in ["N3", "E1"] { clients[0].send(Server.names.strike("W1", number)) }
+// ## Comparing them
 
-    // Random steps would seldom get as far as a declaration by themselves.
+fn compare_nominations(client: TestClient, model: Model) {
+  shown = client.send(Server.nominations.overview()).nominations
+  expect shown.size == model.papers.size
+  for nominee, paper in model.papers {
+    found = shown.first_where(it => it.candidate == nominee.number) else panic("it isn't listed")
+    (tally, backers) = (found.tally, paper.who_said(:confirmed))
+    expect (tally.named, tally.denied()) == (paper.named.size, paper.who_said(:denied).size)
+    expect (tally.confirmed.heads, tally.confirmed.branches.size)
+      == (backers.size, model.branches_of(backers))
+    expect (found.standing, tally.qualifies()) == (model.standing(paper), model.qualifies(paper))
+  }
+}
+
+fn compare_call_lists(client: TestClient, caller: Caller, model: Model) {
+  expected = Member.all.filter_map(
+    member => model.need(caller, member).map(need => (Text(member.number), need))
+  )
+  listed = client.send(Server.call_list.all()).map(it => (it.member, it.need))
+  expect listed.sorted_by(it => it.0) == expected
+  expect listed.map(it => Int(it.1)).is_sorted()
+}
+
+// Random steps would seldom get this far by themselves.
+type Opening = one_nomination | two_nominations | both_begun | one_valid | one_invalid
+
+fn taken_by(by: Caller, actions: List<Action>) -> List<Step> {
+  actions.map(action => Step { by, action })
+}
+
+fn steps_of(opening: Opening) -> List<Step> {
+  max_depth 3
+
+  wes_named = [Member.nia, :ned, :sam]
+  match opening {
+    :one_nomination => taken_by(:admin, [:link(:scrutineer, :sue)])
+    :two_nominations => steps_of(:one_nomination)
+      + taken_by(:admin, [Member.ned, :sue, :wes, :sam].map(it => Action.add(:wyn, it)))
+      + taken_by(:admin, [:link(:deputy, :sue)])
+    :both_begun => steps_of(:two_nominations)
+      + taken_by(:admin, [:link(:scrutineer, none)])
+      + taken_by(:scrutineer, [:record(:wes, :ned, :confirmed), :record(:wyn, :ned, :denied)])
+    :one_valid => steps_of(:two_nominations)
+      + taken_by(:scrutineer, wes_named.map(it => Action.record(:wes, it, :confirmed)))
+      + taken_by(:deputy, [:declare_valid(:wes)])
+    :one_invalid => steps_of(:two_nominations)
+      + taken_by(:scrutineer, wes_named.map(it => Action.record(:wes, it, :denied)))
+      + taken_by(:deputy, [:set_closed(true), :declare_invalid(:wes)])
+  }
+}
+
+// It ends with those of `then_refused` that the model forbids.
+fn play_both(steps: [Step], then_refused: [Step] = []) {
+  play(() => {
+    clients = [with_nomination(), linked("deputy", role: :officer), linked("scrutineer")]
+    for number in ["N3", "E1"] { clients[0].send(Server.names.strike("W1", number)) }
     var model = Model {}
-    opening = model.named.map(it => Step.record(:scrutineer, it, :confirmed)) + [Step.declare_valid]
-    for step in (if begins_with_enough { opening } else { [] }) + steps.first_items(30).list() {
-      expect is_accepted(clients, step) == model.allows(step)
+    model.papers[:wes] = Paper { named: Set.of([Member.nia, :ned, :sam]) }
+    for step in steps {
+      expect is_accepted(clients, step, model) == model.allows(step)
       if model.allows(step) { model.apply(step) }
-      seen = wes(clients[0])
-      expect (seen.tally.named, seen.tally.confirmed.heads)
-        == (model.named.size, model.confirmed().size)
-      expect seen.tally.denied() == model.answers.size - model.confirmed().size
-      expect (seen.standing == :valid, seen.tally.qualifies())
-        == (model.is_valid, model.qualifies())
+      compare_nominations(clients[Int(step.by)], model)
+      for caller in Caller.all { compare_call_lists(clients[Int(caller)], caller, model) }
+    }
+
+    for step in then_refused.filter(it => not model.allows(it)) {
+      expect not is_accepted(clients, step, model)
     }
   })
+}
+
+test "the server agrees with a plain model of the rules" (opening: Opening, steps: List<Step>)
+    with scenarios {
+  set_time_limit(3m)
+  play_both(steps_of(opening) + steps.first_items(30).list())
+}
+
+// Random steps seldom relink someone who has recorded answers.
+test "the server agrees with the model on each way of relinking a recorder" with scenarios {
+  set_time_limit(3m)
+  relinking = Step {
+    by: each(Caller.admin, :deputy),
+    action: :link(:scrutineer, each(Member.nia, :sue, :wes)),
+  }
+
+  play_both(steps_of(each(Opening.both_begun, :one_valid)) + [relinking])
+}
+
+fn every_step() -> List<Step> {
+  var actions: List<Action> = [:set_closed(true), :require_support(1, 1), :require_support(2, 3)]
+  for nominee in Nominee.all {
+    actions += [
+      Action.ask(nominee),
+      :declare_valid(nominee),
+      :declare_invalid(nominee),
+      :withdraw(nominee),
+      :reopen(nominee),
+    ]
+    for member in Member.all {
+      actions += [
+        Action.record(nominee, member, :confirmed),
+        :take_back(nominee, member),
+        :add(nominee, member),
+        :strike(nominee, member),
+      ]
+    }
+  }
+
+  for member in Member.all {
+    actions += [Action.move_to(member, :west), :link(:deputy, member), :link(:scrutineer, member)]
+  }
+
+  Caller.all.flat_map(by => taken_by(by, actions))
+}
+
+test "from each opening, the server refuses every step that the model does" with scenarios {
+  set_time_limit(3m)
+  next: List<Action> = match each(0, 1, 2) {
+    0 => []
+    1 => [:withdraw(:wes)]
+    else => [:reopen(:wes), :set_closed(true)]
+  }
+
+  opening = each(Opening.one_nomination, :both_begun, :one_valid, :one_invalid)
+  play_both(steps_of(opening) + taken_by(:admin, next), then_refused: every_step())
 }
