@@ -35,7 +35,7 @@ test "each route keeps candidates apart" with scenarios {
 test "only an officer can tell what someone's email address is" with scenarios {
   set_time_limit(5m)
   two_worlds.run(play, worlds => {
-    (admin, (bo, _)) = (signed_in("admin"), invited("bo", :scrutineer))
+    (admin, (bo, _)) = (with_writes_to_copy(), invited("bo", :scrutineer))
     _ = worlds.secretly_either(
       owner: admin,
       outsiders: [bo, anonymous()],
@@ -50,7 +50,7 @@ test "nobody who is named can tell which of two supporters from a branch has ans
   set_time_limit(5m)
   verdict = each(Verdict.confirmed, :denied)
   two_worlds.run(play, worlds => {
-    officer = with_nomination()
+    officer = with_writes_to_copy()
     _ = officer.send(Server.names.add("W1", ["S2"]))
     answers.answer(officer, verdict, ["E1"])
     _ = worlds.secretly_either(
@@ -67,7 +67,7 @@ test "an officer who is named can't tell a supporter's answer by moving them" wi
   set_time_limit(5m)
   (name, number) = each(("wes", "W1"), ("nia", "N1"))
   two_worlds.run(play, worlds => {
-    officer = with_nomination()
+    officer = with_writes_to_copy()
     _ = officer.send(Server.names.add("W1", ["S2"]))
     named = linked(name, number, :officer)
     _ = worlds.secretly_either(
@@ -89,7 +89,7 @@ test "an officer who is named can't tell a supporter's answer by moving them" wi
 test "a supporter's phone number is kept from those who may not ring them" with scenarios {
   set_time_limit(5m)
   two_worlds.run(play, worlds => {
-    officer = with_nomination()
+    officer = with_writes_to_copy()
     _ = worlds.secretly_either(
       owner: officer,
       outsiders: [linked("wes", "W1", :candidate), linked("nia", "N1"), anonymous()],
@@ -107,7 +107,7 @@ test "nobody who is named can read a note on a missed call, even if they may rin
     with scenarios {
   set_time_limit(5m)
   two_worlds.run(play, worlds => {
-    officer = with_nomination()
+    officer = with_writes_to_copy()
     _ = officer.send(Server.names.nominate("W2", ["S1", "S2"]))
     _ = worlds.secretly_either(
       owner: officer,
@@ -119,6 +119,19 @@ test "nobody who is named can read a note on a missed call, even if they may rin
 }
 
 // ## The set-up
+
+// two_worlds can't make up the arguments of these writes, but has outsiders try those that it's
+// seen.
+fn with_writes_to_copy() -> TestClient {
+  (officer, sheet) = (with_nomination(), "number,name,branch,phone\nS1,Sam,South,555 0103")
+  _ = officer.send(Server.register_import.from_text(sheet))
+  _ = officer.send(Server.register_import.from_file(file_of(sheet)))
+  slip = officer.send(Server.answers.record("W1", "S1", :confirmed))
+  officer.send(Server.answers.take_back(Seen.of(slip), "Misheard"))
+  mistake = officer.send(Server.people.invite("Zed", "zed@example.com", :candidate))
+  officer.send(Server.people.withdraw(mistake))
+  officer
+}
 
 // Each role is refused everything but what follows `except`, so a route that's added later is too.
 const not_for_candidates = """
