@@ -28,38 +28,65 @@ The counting is in share/tally.stet. In src/, state.stet lists the data and its 
 access.stet says who may see and do what. The page is in site/.
 
 ## What's proved, and what's tested
-**Proved of the counting,** for any list of supporters and any way that the remaining calls go:
+**Proved of the counting,** for any saved election and any way that the remaining calls go:
+- Each supporter is counted once, with their branch on the register and the answer that's saved for
+  that candidate. Recording saves the answer that was given, and changes no other.
 - A nomination qualifies exactly when its confirmed supporters meet both the head count and the
-  branch count.
-- A nomination is short of names exactly when no answers to the remaining calls would qualify it.
-- If a call is judged not to matter, a yes to it wouldn't have changed whether the nomination
-  qualifies on the names that it has.
+  branch count. It's short of names exactly when no answers to the remaining calls would qualify it.
 
-No membership number is twice in the list that's counted. That each supporter's branch and answer
-are read into it correctly is only tested.
+**Proved of what the server sends:**
+- The overview has every nomination for a scrutineer or an officer, and only their own for a
+  candidate. The same goes for who can open one. Its totals are those of the counting above.
+- A nomination is shown as valid, invalid or withdrawn exactly when the officer has said so. An open
+  one is "Ready to declare" exactly when it qualifies. If it's short, it "Needs more names" until
+  names close, and "Can't qualify" after that. Otherwise it's "Being checked".
+- The call list has a member under "Could matter" exactly when their answer could still decide an
+  open nomination that the caller may check, on the names that it has. Nobody is listed twice.
+
+These stop at the reply, so how the page draws it is only tested. They say nothing of a request
+that's refused, so it's also only tested that a fair one is accepted.
 
 **Proved of every change that the server can save:**
-- An answer is recorded only by a scrutineer or an officer, in their own name, and only if their
-  account is linked and isn't linked to the candidate or a supporter. It's never overwritten.
-- A nomination is declared valid only if it qualifies, and invalid only if it doesn't.
-- Only an officer changes the election's settings, the register or a nomination, and once a
-  nomination is entered, only one whom it doesn't name.
-- A decided nomination's names and answers don't change, and no line of history is edited or removed.
+- An answer is recorded or taken back only by a scrutineer or an officer whose account is linked, and
+  isn't linked to the candidate or a supporter. The same goes for having one set aside. It's recorded
+  in their own name, and is never overwritten.
+- A nomination is declared valid only if it qualifies, and invalid only if it doesn't and names have
+  closed. The requirements don't change while one stands declared.
+- Only an officer changes the election's settings, the register or a nomination. Once a nomination is
+  entered, only one whom it doesn't name changes it, or the branch of any of its supporters.
+- No name is added after names close, a decided nomination's names and answers don't change, and no
+  line of history is edited or removed.
 
-The functions that read a supporter's answer or a nomination's history are proved to do so only for
-a scrutineer or an officer whom that nomination doesn't name. Who is shown its totals is only tested.
+The proof about setting aside takes it that no saved answer's recorder is already named, which is
+checked as below. None of these covers rows that an earlier release saved.
+
+**Proved of who reads what:**
+- The functions that read who said what, or a nomination's history, do so only for a scrutineer or an
+  officer whom that nomination doesn't name.
+- The note on a missed call is given only to its writer, and to those who may check every nomination
+  that names that member or is saved as having named them at the time.
+
+The compiler checks that nothing else reads those, apart from the function that adds up the totals.
+That no total, order or refusal gives one away is only tested.
 
 **Checked on every change,** which is refused if it breaks one: a declaration stays true, no answer
-stands if its recorder is named, a name that has an answer isn't struck, no name is added after names
-close, nobody changes their own link, and each change to a nomination adds to its history.
+stands if its recorder is named, a name that has an answer isn't struck, every candidate and
+supporter is on the register, nobody backs themselves or changes their own link, calls are made in
+the caller's own name, and each change to a nomination adds to its history.
 
-**Only tested:** that every call that's said to matter really could, what hangs on it and its place in the
-order; how many more names are wanted; that no screen or reply gives away an answer or a phone
-number; reserving a call; importing; and the whole page. The counting and the main steps of checking a
-nomination are also compared with plain models, on generated input.
+**Only tested:**
+- What hangs on a call, its place in the order, whether it's "On hold" or "Not needed", and the
+  questions on its card. Also how many more names are wanted, reserving a call, importing, saving who
+  had named a member when a call was missed, and the whole page.
+- Secrets. A scene is played twice, with a different answer, phone number, email address or note, and
+  those who mustn't know have to be sent just the same by every route. For answers and notes, they
+  include an officer who is named.
+- The counting is compared with a plain model. So is the server, on random steps by three people on
+  two nominations, down to which tab of each person's call list a member is in.
 
 **Taken on trust:** that the register lists each person once, and that officers link each account to
-its true owner. An officer can also demote or disable any other.
+its true owner. An officer who made a second account for themselves would get round every bar. An
+officer can also demote or disable any other. The proofs assume that Stet's store works as it says.
 
 ## Stet's parts
 The page uses the look, extra/data_table, icons, avatars, and the dialog, toast, tab, menu, tooltip,
