@@ -152,6 +152,19 @@ pub fn nomination(db: State, viewer: Viewer, candidate: Str, action: Action) -> 
 
 // The nominations to which the viewer may do `action`, by candidate.
 pub fn nominations(db: State, viewer: Viewer, action: Action) -> List<(Text, Nomination)> {
+  claim every (candidate, it) in result {
+    db.nominations.row(candidate) is some(saved)
+      and identical(saved, it)
+      and refusal(viewer, candidate, it, action) is none
+  }
+
+  claim every candidate: Text {
+    if db.nominations.row(candidate) is some(it)
+        and refusal(viewer, candidate, it, action) is none {
+      any listed in result { listed.0 == candidate }
+    }
+  }
+
   db.nominations.all()
     .to_list()
     .filter(((candidate, it)) => refusal(viewer, candidate, it, action) is none)

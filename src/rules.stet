@@ -4,6 +4,7 @@ import server/saved_state { Tx }
 import ../share/roles { Role }
 import ../share/standing { Status }
 import ./access
+import ./register
 import ./state { State }
 
 fn is_officer(tx: Tx) -> Bool { tx.role >= Role.officer.rank }
@@ -69,6 +70,10 @@ pub fn managed_impartially(before: State, after: State, tx: Tx) -> Bool {
 }
 
 pub fn moved_impartially(before: State, after: State, tx: Tx) -> Bool {
+  // These are the two ways in which a change is proved to keep it.
+  claim if identical(after.members, before.members) { result }
+  claim if register.moves_are_impartial(before, after, tx.user_id) { result }
+
   if after.members.all_changes(before.members, (_, _, _) => false) { return true }
   caller = tx.user_id
   before.nominations.all().to_list().all(((candidate, it)) => {
