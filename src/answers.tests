@@ -149,3 +149,22 @@ test "an officer who is named can't have its denials set aside by relinking thei
     expect wes(officer).tally.denied() == 2
   })
 }
+
+test "an officer who is named can't free a supporter to record its answers" with scenarios {
+  play(() => {
+    (officer, nia) = (with_nomination(), linked("nia", "N1"))
+    barred = match each(0, 1, 2) {
+      0 => linked("wes", "W1", :officer)
+      1 => linked("sam", "S1", :officer)
+      else => invited("new", :officer).0
+    }
+
+    cover: Text? = each(none, some("S2"))
+    expect link(barred, "nia", cover) fails e and e.kind is :forbidden
+    expect refusal_of(nia, "N2").starts_with("You're named as a supporter")
+
+    // An officer whom it doesn't name can still correct a mistaken link.
+    link(officer, "nia", cover)
+    expect refusal_of(nia, "N2") == ""
+  })
+}
