@@ -59,6 +59,17 @@ pub fn linked_by_another(before: State, after: State, tx: Tx) -> Bool {
   })
 }
 
+// An account's first link is let off, or a lone officer who is named could never bring in another.
+pub fn freed_impartially(before: State, after: State, tx: Tx) -> Bool {
+  after.links.all_changes(before.links, (account_id, was, _) => {
+    was is none or before.nominations.all().keys().all(candidate => {
+      may_check(before, tx, candidate)
+        or is_impartial(before, account_id, candidate)
+        or not is_impartial(after, account_id, candidate)
+    })
+  })
+}
+
 // ## Nominations
 
 pub fn managed_impartially(before: State, after: State, tx: Tx) -> Bool {

@@ -174,7 +174,7 @@ fn Model.allows(self, step: Step) -> Bool {
 
 fn Model.may_relink(self, by: Caller, account: Caller, member: Member?) -> Bool {
   @papers.all((nominee, paper) => {
-    if @bars(account, nominee) or not is_named(member, nominee, paper) { return true }
+    if @bars(account, nominee) == is_named(member, nominee, paper) { return true }
     not @bars(by, nominee)
       and (paper.status == :open or paper.answers.all((_, it) => it.0 != account))
   })
@@ -349,6 +349,7 @@ test "the server agrees with the model on each way of relinking a recorder" with
 
 fn every_step() -> List<Step> {
   var actions: List<Action> = [:set_closed(true), :require_support(1, 1), :require_support(2, 3)]
+  actions += [Action.link(:deputy, none), :link(:scrutineer, none)]
   for nominee in Nominee.all {
     actions += [
       Action.ask(nominee),

@@ -94,6 +94,12 @@ pub State is saved_state.Stored {
       rules.linked_by_another(before, after, tx),
     )
 
+    kept_bars = tx.keeps_rule(
+      "nobody relinks an account out of being barred from a nomination that names them",
+      rules.freed_impartially(before, after, tx),
+    )
+    proved require kept_bars
+
     kept_management = tx.keeps_rule(
       "only an officer changes a nomination, and not one that names them",
       rules.managed_impartially(before, after, tx),

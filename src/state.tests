@@ -90,6 +90,16 @@ test "only an officer links an account, and never changes their own link" {
   expect broken_by(each("sam", "cal"), db => db.links.put("new", :outsider)) == rule
 }
 
+test "nobody relinks an account out of being barred from a nomination that names them" {
+  cover = each(Link.outsider, :member("N3"))
+  expect broken_by(each("ro", "ned"), db => db.links.put("nia", cover)) == ""
+  for account in ["wes", "unlinked"] {
+    expect broken_by(account, db => db.links.put("nia", cover))
+      == "nobody relinks an account out of being barred from a nomination that names them"
+    expect broken_by(account, db => db.links.put("new", cover)) == ""
+  }
+}
+
 // Changes Wes's nomination, and adds to its history as a mutation would.
 fn amend(edit db: State, make_change: fn(edit Nomination)) {
   _ = db.nominations.update("W1", it => make_change(edit it))
