@@ -9,8 +9,8 @@ The brief is silent on these. Each has the answer that the app gives today.
   turns out to belong to someone who was named all along.
 - **Is the returning officer bound by the rule for scrutineers?** Yes, and further: an officer who
   is named on a nomination can't change or decide it either. Nor can they move one of its supporters
-  to another branch, or relink someone who may check it to a member whom it names, which would set
-  that person's answers aside. A second officer has to.
+  to another branch, or relink an account so as to change whether it may check that nomination. A
+  second officer has to.
 - **May an officer who is named still set the requirements and the closing time, and correct a
   supporter's name or phone number?** Yes, though each could help their own nomination. Each goes in
   the election's history, where other officers see it.
@@ -59,7 +59,8 @@ still see that the call was missed.
   as not a member's.
 - No answer counts if whoever recorded it is now named on that nomination.
 - Nobody takes back an answer for a nomination that names them, or causes one to be set aside.
-- Nobody changes their own link once it's set.
+- Nobody changes their own link once it's set, or relinks an account out of being barred from a
+  nomination that names them.
 
 ### The record
 - An answer is never overwritten. It has to be taken back first, with a reason.

@@ -50,6 +50,8 @@ that's refused, so it's also only tested that a fair one is accepted.
 - An answer is recorded or taken back only by a scrutineer or an officer whose account is linked, and
   isn't linked to the candidate or a supporter. The same goes for having one set aside. It's recorded
   in their own name, and is never overwritten.
+- Once an account is linked to someone who is named on a nomination, only a person who may check that
+  nomination can relink it to someone who isn't.
 - A nomination is declared valid only if it qualifies, and invalid only if it doesn't and names have
   closed. The requirements don't change while one stands declared.
 - Only an officer changes the election's settings, the register or a nomination. Once a nomination is

@@ -56,9 +56,8 @@ pub fn Viewer.check_may_move(self, db: State, member: Str, name: Str) {
 pub fn Viewer.check_may_link(self, db: State, account_id: Str, link: Link) {
   claim if succeeds {
     every candidate: Text {
-      if db.nominations.row(candidate) is some(it)
-          and not is_involved(db, account_id, candidate, it) {
-        involvement(link, candidate, it) == :impartial
+      if db.nominations.row(candidate) is some(it) and db.links.row(account_id) is not none {
+        is_involved(db, account_id, candidate, it) == (involvement(link, candidate, it) != :impartial)
           or is_impartial_scrutineer(self, candidate, it)
       }
     }
@@ -71,14 +70,16 @@ pub fn Viewer.check_may_link(self, db: State, account_id: Str, link: Link) {
     fail calls.forbidden("Only another returning officer can change who you are.")
   }
 
-  // A link that bars an account sets its answers aside. This doesn't ask whether it has any, since
-  // the refusal would give that away.
+  if not db.links.has(account_id) { return }
+
+  // Lifting a bar lets an account record answers, and imposing one sets its answers aside. This
+  // doesn't ask whether it has any, since the refusal would give that away.
   for (candidate, nomination) in db.nominations.all().to_list() {
-    would_bar = not is_involved(db, account_id, candidate, nomination)
-      and involvement(link, candidate, nomination) != :impartial
-    if would_bar and refusal(self, candidate, nomination, :manage) is not none {
+    was_barred = is_involved(db, account_id, candidate, nomination)
+    is_barred = involvement(link, candidate, nomination) != :impartial
+    if is_barred != was_barred and refusal(self, candidate, nomination, :manage) is not none {
       fail calls.forbidden(
-        "That would bar them from a nomination that you can't change, so another returning officer has to do it."
+        "That would change who may check a nomination that you can't change, so another returning officer has to do it."
       )
     }
   }
