@@ -1,4 +1,4 @@
-import calls { Seen }
+import calls { Edit, Seen }
 import server/scenarios { TestClient, checkpoint, move_clock }
 import ./answers { answer }
 import ./decisions
@@ -8,7 +8,7 @@ import ./main { play }
 import ./nominations { wes }
 import ./people { invited }
 import ./register_import
-import ./register { listing, move_member, with_register }
+import ./register { Details, listing, move_member, with_register }
 
 // Returns an officer who isn't a member. Wes (W1) stands, and has named Nia, Ned and Noor of the
 // North, Sam of the South and Eve of the East. He needs 3 of them, from 2 branches.
@@ -150,5 +150,26 @@ test "every nomination that names a member has a say in who moves them, even a w
     named = linked("wes", "W1", :officer)
     expect move_member(named, "N1", "West") fails e and e.kind is :forbidden
     move_member(named, "S2", "West")
+  })
+}
+
+test "an officer who is named can't have a supporter's call go to someone else" with scenarios {
+  play(() => {
+    officer = with_nomination()
+    barred = match each(0, 1, 2) {
+      0 => linked("wes", "W1", :officer)
+      1 => linked("nia", "N1", :officer)
+      else => invited("new", :officer).0
+    }
+
+    sam = listing(officer, "S1").details
+    friend = each(Details { ..sam, phone: "555 0199" }, Details { ..sam, name: "Sam's wife" })
+    editing = Server.register.update("S1", Edit.of(sam, friend))
+    sheet: Text = "number,name,branch,phone\nS1,{friend.name},South,{friend.phone}"
+    expect barred.send(editing) fails e and e.kind is :forbidden
+    expect barred.send(Server.register_import.from_text(sheet)) fails e
+      and e.message.starts_with("Line 2: Sam is named on a nomination that you can't change")
+    expect listing(officer, "S1").details == sam
+    expect officer.send(editing) == friend
   })
 }
