@@ -132,7 +132,7 @@ export mutation remove(edit db: State, edit tx: Tx, seen: Seen<Listing>) {
 
 // Adds the member or updates them.
 pub fn save(edit db: State, edit tx: Tx, number: Str, details: Details) {
-  claim moves_are_impartial(old db, db, tx.user_id)
+  claim amendments_are_impartial(old db, db, tx.user_id)
   claim every key, line in (old db).history.contents() { db.history.row(key) == line }
 
   if not is_valid_number(number) {
@@ -151,13 +151,14 @@ pub fn save(edit db: State, edit tx: Tx, number: Str, details: Details) {
   db.phones.put(number, Private(number, details.phone))
 }
 
-// Whether the account has nothing to do with any nomination whose supporters have changed branch.
-pub spec fn moves_are_impartial(before: State, after: State, account_id: Str) -> Bool {
+// Whether the account has nothing to do with any nomination whose supporters' details have changed.
+pub spec fn amendments_are_impartial(before: State, after: State, account_id: Str) -> Bool {
   every candidate, nomination in before.nominations.contents() {
     if access.is_involved(before, account_id, candidate, nomination) {
       every number: Text {
         if nomination.supporters.has(number) {
-          after.members.row(number)?.branch == before.members.row(number)?.branch
+          after.members.row(number) == before.members.row(number)
+            and after.phones.row(number) == before.phones.row(number)
         }
       }
     }

@@ -48,7 +48,10 @@ pub fn set_up_by_officer(before: State, after: State, tx: Tx) -> Bool {
 }
 
 pub fn registered_by_officer(before: State, after: State, tx: Tx) -> Bool {
-  if is_officer(tx) { return true }
+  is_officer(tx) or is_same_register(before, after)
+}
+
+fn is_same_register(before: State, after: State) -> Bool {
   after.members.all_changes(before.members, (_, _, _) => false)
     and after.phones.all_changes(before.phones, (_, _, _) => false)
 }
@@ -80,18 +83,19 @@ pub fn managed_impartially(before: State, after: State, tx: Tx) -> Bool {
   })
 }
 
-pub fn moved_impartially(before: State, after: State, tx: Tx) -> Bool {
+pub fn amended_impartially(before: State, after: State, tx: Tx) -> Bool {
   // These are the two ways in which a change is proved to keep it.
-  claim if identical(after.members, before.members) { result }
-  claim if register.moves_are_impartial(before, after, tx.user_id) { result }
+  claim if identical(after.members, before.members) and identical(after.phones, before.phones) { result }
+  claim if register.amendments_are_impartial(before, after, tx.user_id) { result }
 
-  if after.members.all_changes(before.members, (_, _, _) => false) { return true }
+  if is_same_register(before, after) { return true }
   caller = tx.user_id
   before.nominations.all().to_list().all(((candidate, it)) => {
     is_impartial(before, caller, candidate)
-      or it.supporters.all(
-        named => after.members.get(named)?.branch == before.members.get(named)?.branch
-      )
+      or it.supporters.all(named => {
+        after.members.get(named) == before.members.get(named)
+          and after.phones.get(named) == before.phones.get(named)
+      })
   })
 }
 

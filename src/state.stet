@@ -106,11 +106,11 @@ pub State is saved_state.Stored {
     )
     proved require kept_management
 
-    kept_moves = tx.keeps_rule(
-      "nobody changes the branch of a supporter of a nomination that names them",
-      rules.moved_impartially(before, after, tx),
+    kept_supporters = tx.keeps_rule(
+      "nobody changes the details of a supporter of a nomination that names them",
+      rules.amended_impartially(before, after, tx),
     )
-    proved require kept_moves
+    proved require kept_supporters
 
     kept_declarations = tx.keeps_rule(
       "a nomination is declared valid if it qualifies, and invalid if it doesn't",

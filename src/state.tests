@@ -116,13 +116,23 @@ test "only an officer changes a nomination, and not one that names them" {
     == "only an officer changes a nomination, and not one that names them"
 }
 
-test "nobody changes the branch of a supporter of a nomination that names them" {
-  moved = Member { name: "Someone", branch: "South" }
-  expect broken_by(each("ro", "ned"), db => db.members.put("N1", moved)) == ""
+type Detail = name | branch | phone
+
+fn change_detail(edit db: State, number: Str, detail: Detail) {
+  match detail {
+    :name => db.members.put(number, Member { name: "Another", branch: "North" })
+    :branch => db.members.put(number, Member { name: "Someone", branch: "South" })
+    :phone => db.phones.put(number, Private(number, "555"))
+  }
+}
+
+test "nobody changes the details of a supporter of a nomination that names them" {
+  detail = each(Detail.all)
+  expect broken_by(each("ro", "ned"), db => change_detail(edit db, "N1", detail)) == ""
   for account in ["wes", "nia", "unlinked"] {
-    expect broken_by(account, db => db.members.put("N1", moved))
-      == "nobody changes the branch of a supporter of a nomination that names them"
-    expect broken_by(account, db => db.members.put("N3", moved)) == ""
+    expect broken_by(account, db => change_detail(edit db, "N1", detail))
+      == "nobody changes the details of a supporter of a nomination that names them"
+    expect broken_by(account, db => change_detail(edit db, "N3", detail)) == ""
   }
 }
 
