@@ -8,12 +8,11 @@ The brief is silent on these. Each has the answer that the app gives today.
   are set aside, and someone else has to make the calls again. The same happens if their account
   turns out to belong to someone who was named all along.
 - **Is the returning officer bound by the rule for scrutineers?** Yes, and further: an officer who
-  is named on a nomination can't change or decide it either. Nor can they move one of its supporters
-  to another branch, or relink an account so as to change whether it may check that nomination. A
-  second officer has to.
-- **May an officer who is named still set the requirements and the closing time, and correct a
-  supporter's name or phone number?** Yes, though each could help their own nomination. Each goes in
-  the election's history, where other officers see it.
+  is named on a nomination can't change or decide it either. Nor can they change the name, branch
+  or phone number of one of its supporters, or relink an account so as to change whether it may
+  check that nomination. A second officer has to.
+- **May an officer who is named still set the requirements and the closing time?** Yes, though each
+  could help their own nomination. Each goes in the election's history, where other officers see it.
 - **May a candidate learn who denied backing them?** They aren't told. They do see their totals and
   which branches they lack, from which they can sometimes work it out.
 - **When can a candidate "no longer qualify"?** When they'd fall short even if everyone still to be
@@ -32,7 +31,7 @@ Everyone is invited by a returning officer. A visitor sees only the sign-in form
 | Record an answer, or take one back | No | Yes* | Yes* |
 | Note that a candidate was asked for more names | No | Yes* | Yes* |
 | Add or strike names, and decide a nomination | No | No | Yes* |
-| Move a nomination's supporter to another branch | No | No | Yes* |
+| Change a supporter's name, branch or phone number | No | No | Yes* |
 | Enter a nomination | No | No | Yes |
 | Set the requirements, and keep the register and the accounts | No | No | Yes |
 

@@ -55,7 +55,7 @@ that's refused, so it's also only tested that a fair one is accepted.
 - A nomination is declared valid only if it qualifies, and invalid only if it doesn't and names have
   closed. The requirements don't change while one stands declared.
 - Only an officer changes the election's settings, the register or a nomination. Once a nomination is
-  entered, only one whom it doesn't name changes it, or the branch of any of its supporters.
+  entered, only one whom it doesn't name changes it, or any of its supporters' details.
 - No name is added after names close, a decided nomination's names and answers don't change, and no
   line of history is edited or removed.
 

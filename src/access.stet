@@ -43,12 +43,13 @@ pub fn Viewer.check_may_call(self, db: State, member: Str) {
   }
 }
 
-// A supporter's branch counts toward every nomination that names them. Moving them also shows their
-// answer in its totals, even if it's been withdrawn.
-pub fn Viewer.check_may_move(self, db: State, member: Str, name: Str) {
+// A supporter's branch counts toward every nomination that names them, and a new name or phone number
+// could put someone else on the other end of a call. Moving them also shows their answer in its
+// totals, even if it's been withdrawn.
+pub fn Viewer.check_may_amend(self, db: State, member: Str, name: Str) {
   if is_barred_over(db, self, member, :manage) {
     fail calls.forbidden(
-      "{name} is named on a nomination that you can't change, so another returning officer has to move them."
+      "{name} is named on a nomination that you can't change, so another returning officer has to change their details."
     )
   }
 }

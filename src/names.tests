@@ -127,7 +127,7 @@ test "an officer who is named can't make up the branch count by moving a support
     expect move_member(barred, "N1", "West") fails e
       and e.kind is :forbidden
       and e.message
-        == "Nia is named on a nomination that you can't change, so another returning officer has to move them."
+        == "Nia is named on a nomination that you can't change, so another returning officer has to change their details."
     sheet = "number,name,branch,phone\nN1,Nia,West,555 0100"
     expect barred.send(Server.register_import.from_text(sheet)) fails e
       and e.message.starts_with("Line 2: Nia is named on a nomination that you can't change")

@@ -143,12 +143,15 @@ pub fn save(edit db: State, edit tx: Tx, number: Str, details: Details) {
   }
 
   branch = listed_branch(db, details.branch)
+  (entry, phone) = (Member { name: details.name, branch }, Private(number, details.phone))
+  if db.members.get(number) == entry and db.phones.get(number) == phone { return }
   if is_on_a_nomination(db, number) {
+    access.actor(db, tx).check_may_amend(db, number, member(db, number).name)
     note_changes(edit db, edit tx, number, Details { ..details, branch })
   }
 
-  db.members.put(number, Member { name: details.name, branch })
-  db.phones.put(number, Private(number, details.phone))
+  db.members.put(number, entry)
+  db.phones.put(number, phone)
 }
 
 // Whether the account has nothing to do with any nomination whose supporters' details have changed.
@@ -188,14 +191,12 @@ pub fn backed_by(db: State, number: Str) -> List<Text> {
   })
 }
 
-// A new branch can change whether a nomination qualifies, and a new name or phone number could put
-// someone else on the other end of a call.
 fn note_changes(edit db: State, edit tx: Tx, number: Str, now: Details) {
   was = details_of(db, access.actor(db, tx), number)
   who: Text = "{was.name} ({number})"
   var changes = List<Text>()
   if now.branch != was.branch {
-    check_may_move(db, tx, number)
+    check_none_declared(db, number)
     changes.push("Moved {who} from {was.branch} to {now.branch}.")
   }
 
@@ -204,8 +205,8 @@ fn note_changes(edit db: State, edit tx: Tx, number: Str, now: Details) {
   for text in changes { history.add(edit db, edit tx, history.of_election, text) }
 }
 
-fn check_may_move(db: State, tx: Tx, number: Str) {
-  access.actor(db, tx).check_may_move(db, number, member(db, number).name)
+// A declaration rests on its supporters' branches.
+fn check_none_declared(db: State, number: Str) {
   for candidate in backed_by(db, number) {
     if db.nominations.get(candidate)?.is_declared() != true { continue }
     (supporter, nominee) = (member(db, number).name, member(db, candidate).name)
