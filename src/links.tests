@@ -3,17 +3,12 @@ import server/scenarios { TestClient }
 import ../share/roles { Role }
 import ./account { signed_in }
 import ./main { play }
-import ./people { invited }
+import ./people { account_of, invited }
 import ./register { listing, with_register }
-
-fn account_of(name: Str) -> LinkedAccount {
-  everyone = signed_in("admin").send(Server.people.list())
-  copy (everyone.first_where(it => it.email == "{name}@example.com") else panic("not listed")).link
-}
 
 // Links the account to the member who has that number, or else marks it as an outsider's.
 pub fn link(officer: TestClient, name: Str, number: Text?) {
-  seen = Seen.of(account_of(name))
+  seen = Seen.of(account_of(name).link)
   match number {
     some(found) => officer.send(Server.links.to_member(seen, found))
     none => officer.send(Server.links.to_outsider(seen))
@@ -33,7 +28,7 @@ test "an officer says who they are once, and then only another officer can" with
     expect link(officer, "admin", none) fails e
       and e.message == "Only another returning officer can change who you are."
     link(linked("deputy", role: :officer), "admin", none)
-    expect account_of("admin").identity == :outsider
+    expect account_of("admin").link.identity == :outsider
   })
 }
 

@@ -14,9 +14,14 @@ pub fn invited(name: Str, role: Role = :candidate) -> (TestClient, Text) {
   (signed_in(name), id)
 }
 
-fn id_of(staff: TestClient, name: Str) -> Text {
-  everyone = staff.send(Server.people.list())
-  copy (everyone.first_where(it => it.email == "{name}@example.com") else panic("not listed")).id
+pub fn account_of(name: Str) -> Person {
+  everyone = signed_in("admin").send(Server.people.list())
+  copy (everyone.first_where(it => it.email == "{name}@example.com") else panic("not listed"))
+}
+
+pub fn rename_account(officer: TestClient, name: Str, new_name: Name) {
+  person = account_of(name)
+  _ = officer.send(Server.people.rename(person.id, Edit.of(person.name, new_name)))
 }
 
 test "an officer invites another, demotes them, and disables them" with scenarios, test_tabs {
@@ -57,7 +62,7 @@ test "a scrutineer can't invite anyone, give a role or disable an account" with 
 test "an officer can disable another, even the first, but not themselves" with scenarios {
   play(() => {
     ((ann, ann_id), first) = (invited("ann", :officer), signed_in("admin"))
-    ann.send(Server.people.set_disabled(id_of(ann, "admin"), true))
+    ann.send(Server.people.set_disabled(account_of("admin").id, true))
     expect first.send(Server.people.list()) fails e and e.kind is :signed_out
     expect ann.send(Server.people.set_disabled(ann_id, true)) fails e and e.kind is :forbidden
   })
