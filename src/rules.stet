@@ -85,17 +85,19 @@ pub fn managed_impartially(before: State, after: State, tx: Tx) -> Bool {
 
 pub fn amended_impartially(before: State, after: State, tx: Tx) -> Bool {
   // These are the two ways in which a change is proved to keep it.
-  claim if identical(after.members, before.members) and identical(after.phones, before.phones) { result }
+  claim if identical(after.members, before.members) and identical(after.phones, before.phones) {
+    result
+  }
+
   claim if register.amendments_are_impartial(before, after, tx.user_id) { result }
 
   if is_same_register(before, after) { return true }
   caller = tx.user_id
   before.nominations.all().to_list().all(((candidate, it)) => {
-    is_impartial(before, caller, candidate)
-      or it.supporters.all(named => {
-        after.members.get(named) == before.members.get(named)
-          and after.phones.get(named) == before.phones.get(named)
-      })
+    is_impartial(before, caller, candidate) or it.supporters.all(named => {
+      after.members.get(named) == before.members.get(named)
+        and after.phones.get(named) == before.phones.get(named)
+    })
   })
 }
 

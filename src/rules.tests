@@ -1,6 +1,6 @@
 // Plays random steps on two nominations, against both the server and a plain model of NOTES.md. The
 // two have to accept and refuse the same steps, and agree on where each nomination stands and on
-// everyone's call list.
+// everyone's call list. No step may change a line of history that has been shown.
 import calls { Seen }
 import server/scenarios { TestClient }
 import ../share/standing { Standing }
@@ -9,10 +9,12 @@ import ./asking
 import ./call_list { Need }
 import ./decisions
 import ./election { change_election, require_support }
+import ./history { Event }
 import ./links { link, linked }
 import ./main { play }
 import ./names { close_names, with_nomination }
 import ./nominations { Summary }
+import ./people { rename_account }
 import ./register { move_member }
 import ./rows { Name, Verdict }
 
@@ -51,6 +53,7 @@ type Action =
   | reopen(Nominee)
   | move_to(Member, Branch)
   | link(Relinked, Member?)
+  | rename(Caller)
   | require_support(heads: Few, branches: Few)
   | set_closed(Bool)
 
@@ -168,7 +171,7 @@ fn Model.allows(self, step: Step) -> Bool {
     :link(account, member) => account != by and @may_relink(by, account, member)
     :require_support(heads, branches) => (heads, branches) == (@heads, @branches)
       or (branches <= heads and not @papers.any((_, it) => it.is_declared()))
-    :set_closed(_) => true
+    :rename(_) | :set_closed(_) => true
   }
 }
 
@@ -184,7 +187,7 @@ fn Model.apply(edit self, step: Step) {
   match step.action {
     :record(nominee, member, verdict) => @papers[nominee].answers[member] = (step.by, verdict)
     :take_back(nominee, member) => _ = @papers[nominee].answers.swap_remove(member)
-    :ask(_) => {}
+    :ask(_) | :rename(_) => {}
     :add(nominee, member) => @papers.get_or_insert(nominee, Paper {}).named.add(member)
     :strike(nominee, member) => @papers[nominee].named.swap_remove(member)
     :declare_valid(nominee) => @papers[nominee].status = :valid
@@ -236,6 +239,7 @@ fn send(clients: [TestClient], step: Step) {
     :move_to(member, branch) =>
       move_member(client, member.number, Name.of(branch.name) else panic("it's short"))
     :link(account, member) => link(client, account.name, member.map(it => Text(it.number)))
+    :rename(account) => rename_account(client, account.name, "Rosa")
     :require_support(heads, branches) => require_support(client, heads, branches)
     :set_closed(true) => close_names(client)
     :set_closed(false) => change_election(client, it => { it.names_close = none })
@@ -282,6 +286,14 @@ fn compare_call_lists(client: TestClient, caller: Caller, model: Model) {
   expect listed.map(it => Int(it.1)).is_sorted()
 }
 
+// The election's history and Wes's, each with its oldest line first.
+fn histories(admin: TestClient) -> List<List<Event>> {
+  [
+    admin.send(Server.election.changes()).reversed(),
+    admin.send(Server.nominations.detail("W1")).history.reversed(),
+  ]
+}
+
 // Random steps would seldom get this far by themselves.
 type Opening = one_nomination | two_nominations | both_begun | one_valid | one_invalid
 
@@ -317,8 +329,11 @@ fn play_both(steps: [Step], then_refused: [Step] = []) {
     for number in ["N3", "E1"] { clients[0].send(Server.names.strike("W1", number)) }
     var model = Model {}
     model.papers[:wes] = Paper { named: Set.of([Member.nia, :ned, :sam]) }
+    var shown = histories(clients[0])
     for step in steps {
       expect is_accepted(clients, step, model) == model.allows(step)
+      earlier = replace(edit shown, histories(clients[0]))
+      for i, lines in earlier { expect shown[i].first_items(lines.size) == lines }
       if model.allows(step) { model.apply(step) }
       compare_nominations(clients[Int(step.by)], model)
       for caller in Caller.all { compare_call_lists(clients[Int(caller)], caller, model) }
@@ -349,7 +364,7 @@ test "the server agrees with the model on each way of relinking a recorder" with
 
 fn every_step() -> List<Step> {
   var actions: List<Action> = [:set_closed(true), :require_support(1, 1), :require_support(2, 3)]
-  actions += [Action.link(:deputy, none), :link(:scrutineer, none)]
+  actions += [Action.rename(:admin), :link(:deputy, none), :link(:scrutineer, none)]
   for nominee in Nominee.all {
     actions += [
       Action.ask(nominee),
