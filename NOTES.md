@@ -66,6 +66,7 @@ still see that the call was missed.
 - A name that has an answer can't be struck, so a denial can't be hidden.
 - A decided nomination's names and answers don't change until it's reopened.
 - Every change to a nomination or its answers adds to its history, and history is never changed.
+  Each line keeps the name that its author had at the time.
 
 ## Other rules
 - A server runs one election. The next one starts with a new data folder.

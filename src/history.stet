@@ -10,7 +10,7 @@ import ./state { State }
 pub const of_election = ""
 
 pub fn add(edit db: State, edit tx: Tx, subject: Str, text: Str) {
-  entry = Entry { at: tx.now, by: tx.user_id, text }
+  entry = Entry { at: tx.now, by: tx.user_id, text, by_name: account.name_of(db, tx.user_id) }
   db.history.insert((subject, tx.new_id()), Private(subject, entry))
 }
 
@@ -19,6 +19,6 @@ pub data Event { at: Moment, by: Text, text: Text }
 
 pub fn shown(db: State, viewer: Viewer, subject: Str) -> List<Event> {
   access.history_of(db, viewer, subject).map(entry => {
-    Event { at: entry.at, by: account.name_of(db, entry.by), text: entry.text }
+    Event { at: entry.at, by: entry.by_name else account.name_of(db, entry.by), text: entry.text }
   })
 }

@@ -62,5 +62,5 @@ pub fn Miss.new(by: Text, at: Moment, note: Note, named_by: List<Text>) -> Miss 
 pub fn Miss.secret_note(self) -> Note { @note }
 
 // A line of history. It's worded when it happens, so it still says what the person saw if a member
-// is renamed later. `by` is an account's id.
-pub data Entry { at: Moment, by: Text, text: Text }
+// or an account is renamed later. `by` is an account's id. Earlier releases saved no `by_name`.
+pub data Entry { at: Moment, by: Text, text: Text, by_name: Text? = none }
