@@ -4,6 +4,7 @@ import server/saved_state { Tx }
 import ../share/roles { Role }
 import ../share/standing { Status }
 import ./access
+import ./history
 import ./register
 import ./state { State }
 
@@ -172,8 +173,17 @@ pub fn all_in_history(before: State, after: State) -> Bool {
     and after.replies.all_changes(before.replies, (key, _, _) => has_grown(before, after, key.0))
 }
 
-fn has_grown(before: State, after: State, candidate: Str) -> Bool {
-  after.history.count_under(candidate) > before.history.count_under(candidate)
+// A new account's name is let off, since the server adds its first officer by itself.
+pub fn setup_in_history(before: State, after: State, tx: Tx) -> Bool {
+  has_grown(before, after, history.of_election)
+    or (after.election == before.election
+      and after.links.all_changes(before.links, (_, was, now) => was == now)
+      and after.names.all_changes(before.names, (_, was, now) => was is none or was == now)
+      and tx.members.new_roles().is_empty())
+}
+
+fn has_grown(before: State, after: State, subject: Str) -> Bool {
+  after.history.count_under(subject) > before.history.count_under(subject)
 }
 
 pub fn history_stays(before: State, after: State) -> Bool {

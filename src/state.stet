@@ -162,6 +162,11 @@ pub State is saved_state.Stored {
       rules.all_in_history(before, after),
     )
 
+    tx.guard_rule(
+      "every change to the settings, or to an account's name, role or link, adds to the election's history",
+      rules.setup_in_history(before, after, tx),
+    )
+
     kept_history = tx.keeps_rule("history is never changed", rules.history_stays(before, after))
     proved require kept_history
   }

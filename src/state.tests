@@ -35,8 +35,14 @@ fn add_history(edit db: State, subject: Str, id: Str) {
 }
 
 // Returns the rule that this edit breaks, or "" if it breaks none. The account "sam" is a
-// scrutineer, "cal" is a candidate, and the rest are officers.
-fn broken_by(account: Str, before: State = sample_state(), make_edit: fn(edit State)) -> Text {
+// scrutineer, "cal" is a candidate, and the rest are officers. With `is_noted`, the edit also adds
+// to the election's history, as a mutation would.
+fn broken_by(
+  account: Str,
+  before: State = sample_state(),
+  is_noted: Bool = true,
+  make_edit: fn(edit State),
+) -> Text {
   role: Role = match account {
     "sam" => :scrutineer
     "cal" => :candidate
@@ -45,6 +51,7 @@ fn broken_by(account: Str, before: State = sample_state(), make_edit: fn(edit St
 
   var after = copy before, tx = saved_state.fake_tx(account, Moment.epoch(), role.rank)
   make_edit(edit after)
+  if is_noted { add_history(edit after, "", "9") }
   saved_state.run_rules(before, after, edit tx)
   broken = tx.broken_rule else return ""
   "{broken.text()}"
@@ -147,6 +154,16 @@ test "every change to a nomination adds to its history" {
   rule = "every change to a nomination adds to its history"
   expect broken_by("ro", db => db.nominations.put("W1", Nomination {})) == rule
   expect broken_by("ro", db => db.replies.remove(("W1", "N1"))) == rule
+}
+
+test "every change to the settings or to an account adds to the election's history" {
+  rule = "every change to the settings, or to an account's name, role or link, adds to the election's history"
+  var named = sample_state()
+  named.names.put("sam", "Sam")
+  expect broken_by("ro", named, is_noted: false, db => db.names.put("new", "Newcomer")) == ""
+  expect broken_by("ro", named, is_noted: false, db => db.names.put("sam", "Rosa")) == rule
+  expect broken_by("ro", is_noted: false, db => db.links.remove("sam")) == rule
+  expect broken_by("ro", is_noted: false, db => { db.election.title = "Board" }) == rule
 }
 
 test "a nomination is a member's, and is backed by other members" {
