@@ -90,8 +90,9 @@ still see that the call was missed.
   and spacing.
 - An import adds members and updates those that it lists. It removes nobody, and saves nothing if
   any line is wrong.
-- The election's history, which officers see, has each change to its settings or to an account's
-  link, and to the name, branch or phone number of anyone who is on a nomination.
+- The election's history, which officers see, has each change to its settings, and to the name,
+  branch or phone number of anyone who is on a nomination. It also has each time that an officer
+  invites someone or withdraws that, or renames, links, disables, enables or gives a role to an account.
 - A member who is on a nomination or linked to an account can't be removed, and nor can a branch
   that has members.
 - A nomination has at most 500 names.

@@ -43,9 +43,9 @@ pub fn Viewer.check_may_call(self, db: State, member: Str) {
   }
 }
 
-// A supporter's branch counts toward every nomination that names them, and a new name or phone number
-// could put someone else on the other end of a call. Moving them also shows their answer in its
-// totals, even if it's been withdrawn.
+// A supporter's branch counts toward every nomination that names them, and a new name or phone
+// number could put someone else on the other end of a call. Moving them also shows their answer in
+// its totals, even if it's been withdrawn.
 pub fn Viewer.check_may_amend(self, db: State, member: Str, name: Str) {
   if is_barred_over(db, self, member, :manage) {
     fail calls.forbidden(
@@ -58,7 +58,8 @@ pub fn Viewer.check_may_link(self, db: State, account_id: Str, link: Link) {
   claim if succeeds {
     every candidate: Text {
       if db.nominations.row(candidate) is some(it) and db.links.row(account_id) is not none {
-        is_involved(db, account_id, candidate, it) == (involvement(link, candidate, it) != :impartial)
+        is_involved(db, account_id, candidate, it)
+            == (involvement(link, candidate, it) != :impartial)
           or is_impartial_scrutineer(self, candidate, it)
       }
     }

@@ -1,5 +1,5 @@
 // What returning officers do to accounts. They can demote or disable each other, but not
-// themselves, so one is always left.
+// themselves, so one is always left. Each change goes in the election's history.
 //
 // Nothing here sets a password or an address, since whoever can do that can sign in as anyone, and
 // read what's private to them. People choose their own passwords, by a link that's mailed to them.
@@ -9,7 +9,9 @@ import server/backend { After, Staff, Tx }
 import server/members
 import server/password_reset
 import ../share/roles { Role }
+import ./account
 import ./account_mail
+import ./history
 import ./links { LinkedAccount }
 import ./rows { Name }
 import ./state { database, State }
@@ -67,6 +69,7 @@ Invitation is backend.Change {
     member = password_reset.invite(edit tx, @email, members.as_staff(staff), database)
     members.set_role(edit tx, member.id, @role.rank, members.as_staff(staff), database)
     db.names.put(member.id, @name)
+    note(edit db, edit tx, "Invited {@name} ({member.name}) as a {@role.title.lower_ascii()}.")
     member.id
   }
 }
@@ -74,31 +77,50 @@ Invitation is backend.Change {
 // Removes someone who hasn't accepted, which ends their link and frees their address.
 export mutation withdraw(staff: Staff, edit db: State, edit tx: Tx, id: Text) {
   members.withdraw_invitation(edit tx, id, members.as_staff(staff), database)
+  note(edit db, edit tx, "Withdrew the invitation of {account.name_of(db, id)}.")
   db.names.remove(id)
   db.links.remove(id)
 }
 
-export mutation rename(_: Staff, edit db: State, id: Text, change: Edit<Name>) -> Name {
-  name = change.over(db.names.get(id) else fail calls.not_found("That account has been removed."))
+export mutation rename(
+  _: Staff,
+  edit db: State,
+  edit tx: Tx,
+  id: Text,
+  change: Edit<Name>,
+) -> Name {
+  was = db.names.get(id) else fail calls.not_found("That account has been removed.")
+  name = change.over(was)
+  if name != was {
+    note(edit db, edit tx, "Renamed the account of {was} to {name}.")
+  }
+
   db.names.put(id, name)
   name
 }
 
-export mutation set_role(staff: Staff, edit _db: State, edit tx: Tx, id: Text, role: Role) {
+export mutation set_role(staff: Staff, edit db: State, edit tx: Tx, id: Text, role: Role) {
   members.set_role(edit tx, id, role.rank, members.as_staff(staff), database)
+  note(edit db, edit tx, "Made {account.name_of(db, id)} a {role.title.lower_ascii()}.")
 }
 
 // For someone who has left. They're signed out and can't sign in, and their rows stay.
 export mutation set_disabled(
   staff: Staff,
-  edit _db: State,
+  edit db: State,
   edit tx: Tx,
   id: Text,
   is_disabled: Bool,
 ) {
   if is_disabled {
     members.disable(edit tx, id, members.as_staff(staff), database)
+    note(edit db, edit tx, "Disabled the account of {account.name_of(db, id)}.")
   } else {
     members.enable(edit tx, id, members.as_staff(staff), database)
+    note(edit db, edit tx, "Enabled the account of {account.name_of(db, id)}.")
   }
+}
+
+fn note(edit db: State, edit tx: Tx, text: Str) {
+  history.add(edit db, edit tx, history.of_election, text)
 }
