@@ -46,6 +46,15 @@ test "a member can't be on the register twice under two spellings of their numbe
   })
 }
 
+test "a long membership number can't be entered again with a leading zero" with scenarios {
+  play(() => {
+    (officer, abe) = (with_register(), Details { name: "Abe", branch: "South", phone: "" })
+    officer.send(Server.register.add("9876543210987654321", abe))
+    expect officer.send(Server.register.add("09876543210987654321", abe)) fails e
+      and e.message == "Abe already has that number."
+  })
+}
+
 test "a member's branch is one of the election's, which is then kept" with scenarios {
   play(() => {
     officer = with_register()
