@@ -35,6 +35,14 @@ pub fn move_member(officer: TestClient, number: Str, branch: Name) {
 
 expect canonical_number(" m-07 ") == "M-07"
 expect canonical_number("0042") == "42"
+expect canonical_number("000") == "0" and canonical_number("007A") == "007A"
+
+type Digit = Int where 0 <= it <= 9
+
+test "leading zeros are dropped, however long the number" (first: Digit, rest: [Digit; 19]) {
+  number: Text = "{max(first, 1)}{rest[..each(0..=19)].map(it => Text("{it}")).join("")}"
+  expect canonical_number("0".repeat(each(0, 1, 30)) + number) == number
+}
 
 test "a member can't be on the register twice under two spellings of their number" with scenarios {
   play(() => {
