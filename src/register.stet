@@ -19,11 +19,15 @@ pub data Listing { key number: Text, details: Details }
 pub Details is fields.Fields
 pub Listing is fields.Fields
 
+const zero = ascii_set("0")
+
 // One member mustn't be able to get in twice as "m7" and "M7", or because a spreadsheet has turned
 // "0042" into "42".
 pub fn canonical_number(typed: Str) -> Text {
   number = unicode.trim(typed).upper_ascii()
-  if number.parse_digits(10) is some(value) { "{value}" } else { number }
+  if number.is_empty() or not number.bytes.all(c => c.is_digit()) { return number }
+  digits = number.trim_start_chars(zero)
+  if digits.is_empty() { "0" } else { digits }
 }
 
 fn is_valid_number(number: Str) -> Bool {
