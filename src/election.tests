@@ -38,6 +38,15 @@ test "two spellings of one branch can't be listed as two" with scenarios {
   })
 }
 
+test "a branch is the same whatever kind of space is in its name" with scenarios {
+  play(() => {
+    pasted = Name.of("North{each("\u{a0}", "\u{2009}", "\t")}East") else panic("it's short")
+    branches: List<Name> = ["North East", "South", pasted]
+    expect change_election(signed_in("admin"), election => { election.branches = branches }) fails e
+      and e.message.ends_with("is listed twice.")
+  })
+}
+
 test "a scrutineer can read the requirements, but not set them" with scenarios {
   play(() => {
     require_support(signed_in("admin"), 3, 2)

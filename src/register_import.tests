@@ -1,6 +1,7 @@
 import test_tabs { css }
 import extra/data_table { Query }
 import server/scenarios { TestClient }
+import ./election { change_election }
 import ./main { play }
 import ./people { invited }
 import ./register { listing, with_register }
@@ -23,6 +24,15 @@ test "an import adds and updates members, whatever the order of its columns" wit
       == Details { name: "Okafor, Amara", branch: "West", phone: "" }
     expect listing(officer, "N1").details
       == Details { name: "Nia Long", branch: "East", phone: "555" }
+  })
+}
+
+test "an import finds a branch whose name has a no-break space" with scenarios {
+  play(() => {
+    officer = with_register()
+    change_election(officer, it => { it.branches.push("North East") })
+    expect refusal_of(officer, "7,Abe,North\u{a0}East,") == ""
+    expect listing(officer, "7").details.branch == "North East"
   })
 }
 
