@@ -49,7 +49,7 @@ export mutation update(edit db: State, edit tx: Tx, change: Edit<Settings>) -> S
 }
 
 // Two spellings of one branch have the same key, so that they can't count as two.
-pub fn branch_key(name: Str) -> Text { unicode.name_key(name).replace(" ", "") }
+pub fn branch_key(name: Str) -> Text { unicode.words(unicode.name_key(name)).join("") }
 
 fn check_branches(election: Election) {
   var keys = Set<Text>()

@@ -174,6 +174,7 @@ pub spec fn amendments_are_impartial(before: State, after: State, account_id: St
 
 // Gives the branch as the election spells it.
 fn listed_branch(db: State, typed: Str) -> Name {
+  if db.election.branches.first_where(it => it == typed) is some(exact) { return exact }
   key = branch_key(typed)
   found = db.election.branches.first_where(it => branch_key(it) == key)
   copy (found else fail calls.invalid("{typed} isn't one of the election's branches."))
