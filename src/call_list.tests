@@ -6,6 +6,7 @@ import ./links { linked }
 import ./main { play }
 import ./names { close_names, with_nomination }
 import ./phoning
+import ./register { Details, listing }
 
 fn names_of(caller: TestClient, need: Need = :could_matter) -> List<Text> {
   caller.send(Server.call_list.all()).filter(it => it.need == need).map(it => it.name)
@@ -129,5 +130,21 @@ test "a note is read by its writer, and by those who may check all that its memb
     ann.send(Server.phoning.miss("S1", "Back soon"))
     expect notes_on(wes, "S1") == [some("Back soon"), some("Busy"), none]
     expect notes_on(wes, "S2") == [none]
+  })
+}
+
+test "a new member isn't given the calls of one who had their number" with scenarios {
+  play(() => {
+    (officer, ann) = (with_nomination(), linked("ann"))
+    ann.send(Server.phoning.miss("E1", "In hospital"))
+    ann.send(Server.phoning.start("E1"))
+    ann.send(Server.phoning.miss("N1", "Busy"))
+    officer.send(Server.names.strike("W1", "E1"))
+    officer.send(Server.register.remove(calls.Seen.of(listing(officer, "E1"))))
+    officer.send(Server.register.add("E1", Details { name: "Ezra", branch: "East", phone: "" }))
+    _ = officer.send(Server.names.add("W1", ["E1"]))
+
+    expect notes_on(officer, "E1") == [] and notes_on(officer, "N1") == ["Busy"]
+    expect officer.send(Server.call_list.card("E1")).call.line == :free
   })
 }
