@@ -57,6 +57,14 @@ fn is_same_register(before: State, after: State) -> Bool {
     and after.phones.all_changes(before.phones, (_, _, _) => false)
 }
 
+// Someone else may be given their number.
+pub fn removed_wholly(before: State, after: State) -> Bool {
+  after.members.all_changes(before.members, (number, _, now) => {
+    now is not none
+      or not (after.phones.has(number) or after.holds.has(number) or after.misses.count_under(number) > 0)
+  })
+}
+
 pub fn linked_by_another(before: State, after: State, tx: Tx) -> Bool {
   after.links.all_changes(before.links, (account_id, was, _) => {
     is_officer(tx) and (account_id != tx.user_id or was is none)

@@ -90,6 +90,11 @@ pub State is saved_state.Stored {
     proved require kept_register
 
     tx.guard_rule(
+      "a member's phone number and calls are removed with them",
+      rules.removed_wholly(before, after),
+    )
+
+    tx.guard_rule(
       "only an officer links an account, and never changes their own link",
       rules.linked_by_another(before, after, tx),
     )

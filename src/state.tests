@@ -82,6 +82,19 @@ test "only an officer keeps the register" {
   expect broken_by("sam", db => db.phones.put("N1", Private("N1", "555"))) == rule
 }
 
+test "a member's phone number and calls are removed with them" {
+  var called = sample_state()
+  expect broken_by("ro", called, db => db.members.remove("N3")) == ""
+  match each(0, 1, 2) {
+    0 => called.phones.put("N3", Private("N3", "555"))
+    1 => called.holds.put("N3", Hold { by: "sam", until: Moment.epoch() })
+    else => called.misses.put(("N3", "1"), Miss("sam", Moment.epoch(), "", []))
+  }
+
+  expect broken_by("ro", called, db => db.members.remove("N3"))
+    == "a member's phone number and calls are removed with them"
+}
+
 test "a member's branch is one of the election's" {
   rule = "a member's branch is one of the election's"
   expect broken_by("ro", db => db.members.put("N9", Member { name: "Nia", branch: "north" }))
