@@ -94,5 +94,5 @@ still see that the call was missed.
   branch or phone number of anyone who is on a nomination. It also has each time that an officer
   invites someone or withdraws that, or renames, links, disables, enables or gives a role to an account.
 - A member who is on a nomination or linked to an account can't be removed, and nor can a branch
-  that has members.
+  that has members. A member's missed calls are removed with them.
 - A nomination has at most 500 names.

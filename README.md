@@ -73,7 +73,7 @@ That no total, order or refusal gives one away is only tested.
 
 **Checked on every change,** which is refused if it breaks one: a declaration stays true, no answer
 stands if its recorder is named, a name that has an answer isn't struck, every candidate and
-supporter is on the register, nobody backs themselves or changes their own link, calls are made in
+supporter is on the register, a removed member's phone number and calls go with them, nobody backs themselves or changes their own link, calls are made in
 the caller's own name, and each change to a nomination, to the settings, or to an account's name,
 role or link adds to a history.
 

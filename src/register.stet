@@ -126,6 +126,8 @@ export mutation remove(edit db: State, edit tx: Tx, seen: Seen<Listing>) {
 
   db.members.remove(number)
   db.phones.remove(number)
+  db.holds.remove(number)
+  _ = db.misses.remove_range(:under(number))
   history.add(
     edit db,
     edit tx,
