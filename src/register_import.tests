@@ -52,6 +52,32 @@ test "an import with a wrong line says which, and saves nothing" with scenarios 
   })
 }
 
+test "an import takes quotation marks as people type and paste them" with scenarios {
+  play(() => {
+    officer = with_register()
+    (sheet, name) = each(
+      ("Number\tName\tBranch\tPhone\n7\tRobert \"Bob\" Lee\tNorth\t555", `Robert "Bob" Lee`),
+      ("Number\tNotes\tName\tBranch\tPhone\n7\t\t\"Lee, Bob\"\tNorth\t", "Lee, Bob"),
+      ("Number, Name, Branch, Phone\n7, \"Okafor, Amara\", North, 555", "Okafor, Amara"),
+    )
+
+    _ = officer.send(Server.register_import.from_text(sheet))
+    expect officer.send(Server.register.suggest("7"))[0].label == "{name} (7, North)"
+  })
+}
+
+test "a sheet that can't be read is refused for what's really wrong with it" with scenarios {
+  play(() => {
+    officer = with_register()
+    expect refusal_of(officer, "7,\"Abe,North,\n8,Bo,North,")
+      == "Line 2: A quotation mark or a line break is out of place. Nothing was imported."
+    sheet: Text = "Number,Name,Branch,Phone,{each("Phone", "Telephone")}\n7,Abe,North,555,556"
+    expect officer.send(Server.register_import.from_text(sheet)) fails e
+      and e.message
+        == "Line 1: Two columns have the same heading, or headings that mean the same. Nothing was imported."
+  })
+}
+
 test "a scrutineer can't import members" with scenarios {
   play(() => {
     (_, (sam, _)) = (with_register(), invited("sam", :scrutineer))
