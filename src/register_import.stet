@@ -26,7 +26,7 @@ export mutation from_file(edit db: State, edit tx: Tx, file: calls.Upload<5_000_
 fn save_sheet(edit db: State, edit tx: Tx, sheet: Str) -> Imported {
   size_before = db.members.size()
   lines = read_lines(sheet) catch csv.ParseError(problem) {
-    fail on_line(problem.line, "This isn't a row of the same columns as the first.")
+    fail on_line(problem.line, explain(problem.kind))
   }
 
   var numbers = Set<Text>()
@@ -60,7 +60,8 @@ data Line { position: Int, number: Text, details: Details }
 
 fn read_lines(sheet: Str) -> List<Line> {
   separator = csv.guess_separator(sheet)
-  text = csv.repair(sheet, separator)
+  text =
+    csv.repair(sheet, separator, csv.Leniency { quotes: :allow_bare, trim_around_quotes: true })
   var reader = csv.named_reader(text, separator), lines = List<Line>()
   reader.rename_columns(heading => usual_heading(unicode.name_key(heading)))
   if not ["number", "name", "branch", "phone"].all(it => reader.names.has(it)) {
@@ -100,6 +101,12 @@ fn current_line(reader: csv.Reader) -> Line {
 
 fn cell(reader: csv.Reader, heading: Str) -> Text {
   unicode.trim(reader.get(heading) else panic("the headings have been checked"))
+}
+
+table explain(kind: csv.ErrorKind) -> Str {
+  :wrong_cell_count => "This isn't a row of the same columns as the first."
+  :duplicate_column => "Two columns have the same heading, or headings that mean the same."
+  else              => "A quotation mark or a line break is out of place."
 }
 
 fn on_line(position: Int, problem: Str) -> calls.CallError {
