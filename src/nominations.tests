@@ -100,6 +100,19 @@ test "the officer enters a nomination by picking names and pasting numbers"
   })
 }
 
+test "names are saved at the first press, while suggestions are still on their way"
+    with scenarios, test_tabs {
+  play(() => {
+    tab = with_nomination().open_tab("/nominations/W1")
+    tab.set_network(:late_request(3s), only: "/_calls/register/suggest")
+    tab.click("Add names")
+    tab.paste("Supporters", "S2, E2,")
+    tab.click("Add them")
+    wait(5s)
+    expect tab.has_text(css(".counts"), "7 named")
+  })
+}
+
 // ## One nomination
 
 fn column(tab: BrowserTab, position: Int) -> List<Text> {
