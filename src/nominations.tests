@@ -110,6 +110,18 @@ test "names are saved at the first press, while suggestions are still on their w
     tab.click("Add them")
     wait(5s)
     expect tab.has_text(css(".counts"), "7 named")
+
+    tab.set_network(:ok)
+    tab.click("Nominations")
+    tab.click("Enter a nomination")
+    tab.type("Candidate", "wyn")
+    tab.click("Wyn (W2, West)")
+    tab.set_network(:late_request(3s), only: "/_calls/register/suggest")
+    tab.type("Supporters", "S2")
+    tab.press("enter")
+    tab.click("Enter it")
+    wait(5s)
+    expect tab.has_text(css(".counts"), "1 named")
   })
 }
 

@@ -28,8 +28,9 @@ pub view MemberSelect(label: Str, name: HtmlName) {
   </div>
 }
 
-// Gives its form the members' numbers, under "supporters". The server checks any that were pasted.
-pub view SupportersField() {
+// The numbers go in a var, since a form that read them wouldn't be sent while suggestions were
+// loading. The server checks any that were pasted.
+pub view SupportersField(edit numbers: List<Text>) {
   var typed = ""
   var chosen: List<Option> = []
   live found = Server.register.suggest(@typed)
@@ -38,13 +39,15 @@ pub view SupportersField() {
     <label for="supporters">"Supporters"</label>
     <MultiSelect
       id="supporters"
-      name="supporters"
       chosen={@chosen}
       options={@found.map(it => options_for(it))}
       allows_custom={true}
       data-never-store=""
       on.search={@typed = value}
-      on.change={@chosen = value}
+      on.change={
+        @chosen = value
+        @numbers = value.map(it => it.value)
+      }
     />
     <small class="muted">"Pick them by name, or paste their membership numbers."</small>
   </div>

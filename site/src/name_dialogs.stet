@@ -6,25 +6,29 @@ import ./layout { FormButtons, FormDialog }
 import ./member_pickers { MemberSelect, SupportersField }
 
 pub view NominateDialog(on.close) {
+  var supporters: List<Text> = []
+
+  fn enter(candidate: Text) {
+    number = await Server.names.nominate(candidate, @supporters)
+    router.push("/nominations/{number}")
+  }
+
   <FormDialog title="Enter a nomination" on.close={on.close()}>
-    <form
-      on.submit={
-        candidate = await Server.names.nominate(form)
-        router.push("/nominations/{candidate}")
-      }
-    >
+    <form on.submit={await enter(form)}>
       <MemberSelect label="Candidate" name="candidate"/>
-      <SupportersField/>
+      <SupportersField numbers={edit @supporters}/>
       <FormButtons accept="Enter it" on.cancel={on.close()}/>
     </form>
   </FormDialog>
 }
 
 pub view AddNamesDialog(candidate: Str, name: Str, on.close) {
+  var supporters: List<Text> = []
+
   <FormDialog title="Add names for {name}" on.close={on.close()}>
     <form
       on.submit={
-        match await Server.names.add(candidate, form) {
+        match await Server.names.add(candidate, @supporters) {
           0 => toasts.show("They were all named already, and a member counts once.")
           added => toasts.show("Added {added.with_noun("new name", "new names")}.", kind: :success)
         }
@@ -32,7 +36,7 @@ pub view AddNamesDialog(candidate: Str, name: Str, on.close) {
         on.close()
       }
     >
-      <SupportersField/>
+      <SupportersField numbers={edit @supporters}/>
       <FormButtons accept="Add them" on.cancel={on.close()}/>
     </form>
   </FormDialog>
