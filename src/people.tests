@@ -1,3 +1,4 @@
+import tasks
 import test_tabs { open_tab }
 import server/scenarios { TestClient, anonymous, checkpoint }
 import ./account { mailed_code, signed_in }
@@ -65,5 +66,20 @@ test "an officer can disable another, even the first, but not themselves" with s
     ann.send(Server.people.set_disabled(account_of("admin").id, true))
     expect first.send(Server.people.list()) fails e and e.kind is :signed_out
     expect ann.send(Server.people.set_disabled(ann_id, true)) fails e and e.kind is :forbidden
+  })
+}
+
+test "of two officers who disable each other at once, one is left" with scenarios {
+  play(() => {
+    ((ann, ann_id), (bo, bo_id)) = (invited("ann", :officer), invited("bo", :officer))
+    crossing = [
+      ann.new_call(Server.people.set_disabled(bo_id, true)),
+      bo.new_call(Server.people.set_disabled(ann_id, true)),
+    ]
+
+    simulate(only: [], () => {
+      statuses = tasks.map_index(2, i => crossing[i].send().status())
+      expect statuses.count(it => it < 300) == 1 and statuses.all(it => it < 500)
+    })
   })
 }
