@@ -1,20 +1,39 @@
 # Notes
 
 ## Open questions
-The brief is silent on these. Each has the answer that the app gives today.
+The brief is silent on these. Each has the answer that the app gives today. Each of the first
+seven allows a harm, so settle those before a real election.
 
-- **May a candidate be one of their own supporters?** No.
+- **May an officer who is named still set the requirements and the closing time?** Yes. So a
+  candidate with one confirmation can lower the counts until they're "Ready to declare". It goes in
+  the election's history, which only officers see. The alternative is to leave both to an officer
+  whom no nomination names.
+- **May an officer who is named invite people, give them their first link, and disable them?** Yes,
+  since a lone officer has to be able to bring in another. So they can invite a second address of
+  their own as an officer who is "Not a member", and then check and declare their own nomination. It
+  all goes in the election's history. The alternative is to have a second officer approve each link.
+- **May a nomination that could still qualify be declared invalid?** Yes, once names have closed, and
+  with a warning. The closing time can be set in the past and then removed, and the declaration
+  stands. So an officer who is a rival can strike out a nomination before any call is made. The
+  alternative is to allow it only for one that "Can't qualify", and to keep names closed until it's
+  reopened.
 - **What if a scrutineer is named on a nomination after recording answers for it?** Those answers
   are set aside, and someone else has to make the calls again. The same happens if their account
-  turns out to belong to someone who was named all along.
+  turns out to belong to someone who was named all along. So a candidate can have denials asked
+  again, by handing in the name of whoever recorded them. The alternative is to keep the denials.
+- **May an officer change a member's details, and have them named afterward?** Yes. Until a member is
+  on a nomination, any officer can change their branch or phone number, and the history doesn't say
+  what changed. The alternative is to record every change to the register.
+- **May a candidate learn who denied backing them?** They aren't told. They do see their totals and
+  which branches they lack, which gives away the answer of anyone who is alone in their branch. The
+  alternative is to show them only how many more names they need.
+- **Do denials count toward the limit of 500 names?** Yes. So a full nomination that's short "Needs
+  more names", and can't be given any. The alternative is to count only those who haven't denied it.
+- **May a candidate be one of their own supporters?** No.
 - **Is the returning officer bound by the rule for scrutineers?** Yes, and further: an officer who
   is named on a nomination can't change or decide it either. Nor can they change the name, branch
   or phone number of one of its supporters, or relink an account so as to change whether it may
   check that nomination. A second officer has to.
-- **May an officer who is named still set the requirements and the closing time?** Yes, though each
-  could help their own nomination. Each goes in the election's history, where other officers see it.
-- **May a candidate learn who denied backing them?** They aren't told. They do see their totals and
-  which branches they lack, from which they can sometimes work it out.
 - **When can a candidate "no longer qualify"?** When they'd fall short even if everyone still to be
   called said yes. Until names close, the app says to ask them for more. After that, it says that
   they can't qualify.
@@ -57,16 +76,16 @@ still see that the call was missed.
 - Nobody checks or decides a nomination until their account is linked to their entry on the register, or marked
   as not a member's.
 - No answer counts if whoever recorded it is now named on that nomination.
-- Nobody takes back an answer for a nomination that names them, or causes one to be set aside.
+- Nobody takes back an answer for a nomination that names them, or makes a change that sets one aside.
 - Nobody changes their own link once it's set, or relinks an account out of being barred from a
   nomination that names them.
 
 ### The record
 - An answer is never overwritten. It has to be taken back first, with a reason.
-- A name that has an answer can't be struck, so a denial can't be hidden.
+- A name that has an answer can't be struck, and a denial that's taken back stays in the history.
 - A decided nomination's names and answers don't change until it's reopened.
 - Every change to a nomination or its answers adds to its history, and history is never changed.
-  Each line keeps the name that its author had at the time.
+  Each line keeps the name that its author had at the time, unless an earlier release saved it.
 
 ## Other rules
 - A server runs one election. The next one starts with a new data folder.
@@ -92,7 +111,8 @@ still see that the call was missed.
   any line is wrong.
 - The election's history, which officers see, has each change to its settings, and to the name,
   branch or phone number of anyone who is on a nomination. It also has each time that an officer
-  invites someone or withdraws that, or renames, links, disables, enables or gives a role to an account.
+  invites someone or withdraws that, or renames, links, disables, enables or gives a role to an
+  account.
 - A member who is on a nomination or linked to an account can't be removed, and nor can a branch
   that has members. A member's missed calls are removed with them.
 - A nomination has at most 500 names.

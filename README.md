@@ -60,7 +60,8 @@ that's refused, so it's also only tested that a fair one is accepted.
   line of history is edited or removed.
 
 The proof about setting aside takes it that no saved answer's recorder is already named, which is
-checked as below. None of these covers rows that an earlier release saved.
+checked as below. The one about relinking leaves out an account that has no link, as when it's new or
+its invitation has been withdrawn. None of these covers rows that an earlier release saved.
 
 **Proved of who reads what:**
 - The functions that read who said what, or a nomination's history, do so only for a scrutineer or an
@@ -71,25 +72,32 @@ checked as below. None of these covers rows that an earlier release saved.
 The compiler checks that nothing else reads those, apart from the function that adds up the totals.
 That no total, order or refusal gives one away is only tested.
 
-**Checked on every change,** which is refused if it breaks one: a declaration stays true, no answer
-stands if its recorder is named, a name that has an answer isn't struck, every candidate and
-supporter is on the register, a removed member's phone number and calls go with them, nobody backs themselves or changes their own link, calls are made in
-the caller's own name, and each change to a nomination, to the settings, or to an account's name,
-role or link adds to a history.
+**Checked on every change,** which is refused if it breaks one:
+- A declaration stays true, no answer stands if its recorder is named, and a name that has an answer
+  isn't struck.
+- Every candidate and supporter is on the register, and a removed member's phone number and calls go
+  with them.
+- Nobody backs themselves or changes their own link, and calls are made in the caller's own name.
+- Each change to a nomination, to the settings, or to an account's name, role or link adds to a
+  history.
 
 **Only tested:**
 - What hangs on a call, its place in the order, whether it's "On hold" or "Not needed", and the
   questions on its card. Also how many more names are wanted, reserving a call, importing, saving who
   had named a member when a call was missed, and the whole page.
+- What each line of history says, that it's always shown under the same name, and that disabling an
+  account adds one.
+- That two spellings of a membership number or a branch count as one.
 - Secrets. A scene is played twice, with a different answer, phone number, email address or note, and
   those who mustn't know have to be sent just the same by every route. For answers and notes, they
   include an officer who is named.
 - The counting is compared with a plain model. So is the server, on random steps by three people on
   two nominations, down to which tab of each person's call list a member is in.
 
-**Taken on trust:** that the register lists each person once, and that officers link each account to
-its true owner. An officer who made a second account for themselves would get round every bar. An
-officer can also demote or disable any other. The proofs assume that Stet's store works as it says.
+**Taken on trust:** that the register lists each person once and truly, and that officers link each
+account to its true owner. An officer who made a second account for themselves would get round every
+bar. An officer can also demote or disable any other. The proofs assume that Stet's store works as it
+says.
 
 ## Stet's parts
 The page uses the look, extra/data_table, icons, avatars, and the dialog, toast, tab, menu, tooltip,

@@ -61,7 +61,9 @@ fn is_same_register(before: State, after: State) -> Bool {
 pub fn removed_wholly(before: State, after: State) -> Bool {
   after.members.all_changes(before.members, (number, _, now) => {
     now is not none
-      or not (after.phones.has(number) or after.holds.has(number) or after.misses.count_under(number) > 0)
+      or not (after.phones.has(number)
+        or after.holds.has(number)
+        or after.misses.count_under(number) > 0)
   })
 }
 
