@@ -1,14 +1,16 @@
 import calls { Edit, Seen }
 import server/scenarios { TestClient, checkpoint, move_clock }
+import ./account { signed_in }
 import ./answers { answer }
 import ./decisions
-import ./election { change_election }
+import ./election { change_election, require_support }
 import ./links { link, linked }
 import ./main { play }
 import ./nominations { wes }
 import ./people { invited }
 import ./register_import
 import ./register { Details, listing, move_member, with_register }
+import ./rows { Name }
 
 // Returns an officer who isn't a member. Wes (W1) stands, and has named Nia, Ned and Noor of the
 // North, Sam of the South and Eve of the East. He needs 3 of them, from 2 branches.
@@ -16,6 +18,22 @@ pub fn with_nomination() -> TestClient {
   officer = with_register()
   link(officer, "admin", none)
   _ = officer.send(Server.names.nominate("W1", ["N1", "N2", "N3", "S1", "E1"]))
+  officer
+}
+
+// Returns an officer who isn't a member. Wes (1) stands, and has named Ada (2), Bob (3), Cy (4) and
+// Di (5), but not Eve (6). They're all of the North, and he needs any 2 of them.
+pub fn with_northern_nomination() -> TestClient {
+  officer = signed_in("admin")
+  require_support(officer, 2, 1)
+  link(officer, "admin", none)
+  names: List<Name> = ["Wes", "Ada", "Bob", "Cy", "Di", "Eve"]
+  for i, name in names {
+    details = Details { name, branch: "North", phone: "555 010{i + 1}" }
+    officer.send(Server.register.add("{i + 1}", details))
+  }
+
+  _ = officer.send(Server.names.nominate("1", ["2", "3", "4", "5"]))
   officer
 }
 

@@ -4,7 +4,7 @@ import server/scenarios { wait }
 import ./answers { answer }
 import ./links { linked }
 import ./main { play }
-import ./names { with_nomination }
+import ./names { with_nomination, with_northern_nomination }
 import ./nominations { wes }
 
 test "a scrutineer works down the list until there's nobody left to ring"
@@ -117,6 +117,35 @@ test "Next call goes on down the list, past anyone whom a colleague is ringing"
       tab.click("Next call")
       expect tab.address() == "/calls/{member}"
     }
+  })
+}
+
+test "No answer gets to everyone before it gets to anyone twice" with scenarios, test_tabs {
+  play(() => {
+    tab = with_northern_nomination().open_tab("/calls/3")
+    for name in ["Cy", "Di", "Ada", "Bob"] {
+      tab.click("No answer")
+      expect tab.texts(css(".call h2")) == [name]
+    }
+  })
+}
+
+test "Next call passes over someone who was missed, for an hour" with scenarios, test_tabs {
+  play(() => {
+    tab = with_northern_nomination().open_tab("/calls/5")
+    tab.click("No answer")
+    expect tab.texts(css(".call h2")) == ["Ada"]
+    for name in ["Bob", "Cy", "Ada"] {
+      tab.click("Next call")
+      expect tab.texts(css(".call h2")) == [name]
+    }
+
+    tab.click(css(".queue strong", text: "Di"))
+    expect tab.texts(css(".call h2")) == ["Di"]
+    tab.click(css(".queue strong", text: "Cy"))
+    wait(61m)
+    tab.click("Next call")
+    expect tab.texts(css(".call h2")) == ["Di"]
   })
 }
 
