@@ -148,6 +148,18 @@ view OpenCall(member: Text) at "/calls/{member}" in CallList {
 
 // This goes on down the list, so that someone can skip several calls, and then starts from the top.
 fn next_call(everyone: [Call], after: Str) -> Call? {
+  spec others = everyone.filter(it => {
+    it.member != after and it.need == :could_matter and it.line is not :taken(_)
+  })
+
+  // There's a next call whenever there's someone else to ring, and it's to one of them.
+  claim if everyone.all_distinct(it => it.member) {
+    if result is some(next) { others.has(next) } else { others.is_empty() }
+  }
+
+  // Nobody is rung again within the hour while one of the others could be.
+  claim if result is some(next) and next.is_resting { others.all(it => it.is_resting) }
+
   open = everyone.filter(it => it.need == :could_matter and it.line is not :taken(_))
   position = open.find_where(it => it.member == after) else return copy open.first()
   if open.size == 1 { none } else { copy open[(position + 1) % open.size] }
