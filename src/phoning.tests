@@ -130,6 +130,17 @@ test "No answer gets to everyone before it gets to anyone twice" with scenarios,
   })
 }
 
+test "No answer goes on from where the member was, even if the list hears of the miss first"
+    with scenarios, test_tabs {
+  play(() => {
+    tab = with_northern_nomination().open_tab("/calls/3")
+    tab.set_network(each(:late_reply(1500ms), :lost_reply(1)), only: "/_calls/phoning/miss")
+    tab.click("No answer")
+    wait(10s)
+    expect tab.texts(css(".call h2")) == ["Cy"]
+  })
+}
+
 test "Next call passes over someone who was missed, for an hour" with scenarios, test_tabs {
   play(() => {
     tab = with_northern_nomination().open_tab("/calls/5")

@@ -126,7 +126,7 @@ view NoCallOpen() at "/calls" in CallList {
 
   <div class="start">
     <Icon name={icons.phone_outgoing}/>
-    if next_call(@everyone, after: "") is some(next) {
+    if to_ring(@everyone).first() is some(next) {
       <p>"The calls that could settle a nomination come first."</p>
       <a class="button primary" href="/calls/{next.member}">"Begin with {next.name}"</a>
     } else {
@@ -146,6 +146,10 @@ view OpenCall(member: Text) at "/calls/{member}" in CallList {
   </article>
 }
 
+fn to_ring(everyone: [Call]) -> List<Call> {
+  everyone.filter(it => it.need == :could_matter and it.line is not :taken(_))
+}
+
 // This goes on down the list, so that someone can skip several calls, and then starts from the top.
 fn next_call(everyone: [Call], after: Str) -> Call? {
   spec others = everyone.filter(it => {
@@ -160,7 +164,11 @@ fn next_call(everyone: [Call], after: Str) -> Call? {
   // Nobody is rung again within the hour while one of the others could be.
   claim if result is some(next) and next.is_resting { others.all(it => it.is_resting) }
 
-  open = everyone.filter(it => it.need == :could_matter and it.line is not :taken(_))
-  position = open.find_where(it => it.member == after) else return copy open.first()
-  if open.size == 1 { none } else { copy open[(position + 1) % open.size] }
+  open = to_ring(everyone)
+  in_turn = match open.find_where(it => it.member == after) {
+    some(position) => open[position + 1..].list() + open[..position].list()
+    none => open
+  }
+
+  copy (in_turn.first_where(it => not it.is_resting) else try in_turn.first())
 }
