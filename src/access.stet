@@ -87,6 +87,27 @@ pub fn Viewer.check_may_link(self, db: State, account_id: Str, link: Link) {
   }
 }
 
+// The head count, the branch count and the closing time bear on every nomination, even a withdrawn
+// one, which can be reopened. Returns why an officer may not change them, or none if they may.
+pub fn terms_refusal(db: State, officer: Viewer) -> Str? {
+  claim (result is none) == every candidate: Text {
+    if db.nominations.row(candidate) is some(it) {
+      officer.is_officer() and is_impartial_scrutineer(officer, candidate, it)
+    }
+  }
+
+  is_barred = db.nominations.all()
+    .to_list()
+    .any(((candidate, it)) => { refusal(officer, candidate, it, :manage) is not none })
+
+  if not is_barred { return none }
+  if officer.is_linked() {
+    "You're the candidate or a supporter on a nomination, so another returning officer has to change the head count, the branch count or the closing time."
+  } else {
+    "Your account isn't linked to the register yet, so you can't change the head count, the branch count or the closing time."
+  }
+}
+
 // ## Nominations
 
 pub type Action =

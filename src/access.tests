@@ -145,9 +145,9 @@ const not_for_scrutineers = """
 
 const not_for_any_candidate: List<Text> = [
   "/_calls/answers/*", "/_calls/asking/*", "/_calls/call_list/*", "/_calls/decisions/*",
-  "/_calls/election/changes", "/_calls/election/update", "/_calls/links/*", "/_calls/names/*",
-  "/_calls/people/*", "/_calls/phoning/*", "/_calls/register/*", "/_calls/register_import/*",
-  "/_calls/setup/*",
+  "/_calls/election/barred", "/_calls/election/changes", "/_calls/election/update",
+  "/_calls/links/*", "/_calls/names/*", "/_calls/people/*", "/_calls/phoning/*",
+  "/_calls/register/*", "/_calls/register_import/*", "/_calls/setup/*",
 ]
 
 fn play_with_election(scene: fn()) {

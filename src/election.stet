@@ -23,14 +23,28 @@ fn settings_of(election: Election) -> Settings {
 
 export query current(_user: User, db: State) -> Settings { settings_of(db.election) }
 
+// Why the officer can't change the requirements or the closing time, or none if they can.
+export query barred(user: User, db: State) -> Text? {
+  officer = access.viewer(db, user)
+  officer.check_is_officer()
+  access.terms_refusal(db, officer).map(reason => Text(reason))
+}
+
 export query changes(user: User, db: State) -> List<Event> {
   history.shown(db, access.viewer(db, user), history.of_election)
 }
 
 export mutation update(edit db: State, edit tx: Tx, change: Edit<Settings>) -> Settings {
-  access.actor(db, tx).check_is_officer()
+  officer = access.actor(db, tx)
+  officer.check_is_officer()
   Settings { title, requirements, branches, names_close } = change.over(settings_of(db.election))
   wanted = Election { title, requirements, branches, names_close }
+  if (wanted.requirements != db.election.requirements
+        or wanted.names_close != db.election.names_close)
+      and access.terms_refusal(db, officer) is some(reason) {
+    fail calls.forbidden(reason)
+  }
+
   check_branches(wanted)
   check_members_keep_their_branches(db, wanted)
   if wanted.requirements != db.election.requirements

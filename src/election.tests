@@ -1,8 +1,13 @@
+import calls { Seen }
 import test_tabs { css }
 import server/scenarios { TestClient }
 import ../share/tally { Required, Requirements }
 import ./account { signed_in }
+import ./decisions
+import ./links { link, linked }
 import ./main { play }
+import ./names { close_names, with_northern_nomination }
+import ./nominations
 import ./people { invited }
 
 pub fn change_election(officer: TestClient, make_change: fn(edit Settings)) {
@@ -55,6 +60,62 @@ test "a scrutineer can read the requirements, but not set them" with scenarios {
       and e.message == "Only a returning officer can do that."
     expect sam.send(Server.election.current()).requirements
       == Requirements { heads: 3, branches: 2 }
+  })
+}
+
+const is_named = "You're the candidate or a supporter on a nomination, so another returning officer has to change the head count, the branch count or the closing time."
+const is_not_linked = "Your account isn't linked to the register yet, so you can't change the head count, the branch count or the closing time."
+
+test "an officer who is named can change the title and the branches, and nothing else"
+    with scenarios {
+  play(() => {
+    (officer, named) = (with_northern_nomination(), linked("deputy", each("1", "2"), :officer))
+    if each(false, true) {
+      seen = Seen.of(officer.send(Server.nominations.detail("1")).summary)
+      officer.send(Server.decisions.withdraw(seen, "Ill"))
+    }
+
+    was = officer.send(Server.election.current())
+    expect require_support(named, 1, 1) fails e and e.kind is :forbidden and e.message == is_named
+    expect require_support(named, 2, 2) fails e and e.message == is_named
+    expect close_names(named, after: 1h) fails e and e.message == is_named
+    expect change_election(named, it => {
+      (it.title, it.requirements.heads) = ("Board", 1)
+    }) fails e and e.message == is_named
+
+    expect officer.send(Server.election.current()) == was
+
+    change_election(named, it => { it.title = "Board" })
+    change_election(named, it => { it.branches = ["North"] })
+    expect officer.send(Server.election.current())
+      == Settings { ..was, title: "Board", branches: ["North"] }
+    close_names(officer)
+    expect change_election(named, it => { it.names_close = none }) fails e and e.message == is_named
+  })
+}
+
+test "an officer who is a member, but isn't named, can change all of it" with scenarios {
+  play(() => {
+    (_, eve) = (with_northern_nomination(), linked("eve", "6", :officer))
+    require_support(eve, 3, 2)
+    close_names(eve)
+    saved = eve.send(Server.election.current())
+    expect saved.requirements == Requirements { heads: 3, branches: 2 }
+      and saved.names_close is not none
+  })
+}
+
+test "an officer has to be linked to change the requirements, once there's a nomination"
+    with scenarios {
+  play(() => {
+    (deputy, _) = invited("deputy", :officer)
+    require_support(deputy, 3, 1)
+    close_names(deputy, after: 1h)
+    officer = with_northern_nomination()
+    expect require_support(deputy, 3, 1) fails e and e.message == is_not_linked
+    link(officer, "deputy", none)
+    require_support(deputy, 3, 1)
+    expect officer.send(Server.election.current()).requirements.heads == 3
   })
 }
 

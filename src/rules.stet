@@ -48,6 +48,12 @@ pub fn set_up_by_officer(before: State, after: State, tx: Tx) -> Bool {
   is_officer(tx) or after.election == before.election
 }
 
+pub fn terms_set_impartially(before: State, after: State, tx: Tx) -> Bool {
+  (was, now, caller) = (before.election, after.election, tx.user_id)
+  (now.requirements == was.requirements and now.names_close == was.names_close)
+    or before.nominations.all().keys().all(candidate => is_impartial(before, caller, candidate))
+}
+
 pub fn registered_by_officer(before: State, after: State, tx: Tx) -> Bool {
   is_officer(tx) or is_same_register(before, after)
 }

@@ -2,6 +2,7 @@
 // two have to accept and refuse the same steps, and agree on where each nomination stands and on
 // everyone's call list. No step may change a line of history that has been shown.
 import calls { Seen }
+import time
 import server/scenarios { TestClient }
 import ../share/standing { Standing }
 import ./answers
@@ -12,7 +13,7 @@ import ./election { change_election, require_support }
 import ./history { Event }
 import ./links { link, linked }
 import ./main { play }
-import ./names { close_names, with_nomination }
+import ./names { with_nomination }
 import ./nominations { Summary }
 import ./people { rename_account }
 import ./register { move_member }
@@ -39,6 +40,16 @@ type Caller = admin | deputy | scrutineer
 // The admin stays an outsider, so that someone can always see every answer.
 type Relinked = Caller where it != :admin
 
+// When names close. A scene starts on 2027-03-01.
+table Closing | day: Str? {
+  unset       | none
+  last_week   | "2027-02-22"
+  yesterday   | "2027-02-28"
+  tomorrow    | "2027-03-02"
+}
+
+fn Closing.is_past(self) -> Bool { self is :last_week | :yesterday }
+
 type Few = Int where 1 <= it <= 3
 
 type Action =
@@ -55,7 +66,7 @@ type Action =
   | link(Relinked, Member?)
   | rename(Caller)
   | require_support(heads: Few, branches: Few)
-  | set_closed(Bool)
+  | set_closing(Closing)
 
 data Step { by: Caller, action: Action }
 
@@ -83,7 +94,7 @@ data Model {
   links: Map<Caller, Member> = Map(),  // The others aren't members.
   heads: Int = 3,
   branches: Int = 2,
-  is_closed: Bool = false,
+  closing: Closing = :unset,
 }
 
 fn Model.branches_of(self, backers: [Member]) -> Int {
@@ -108,7 +119,7 @@ fn Model.standing(self, paper: Paper) -> Standing {
   if paper.status == :withdrawn { return :withdrawn }
   if @qualifies(paper) { return :ready }
   if subsets(paper.who_said(none)).any(it => @qualifies(paper, also: it)) { return :checking }
-  if @is_closed { :cannot_qualify } else { :needs_names }
+  if @closing.is_past() { :cannot_qualify } else { :needs_names }
 }
 
 fn Model.could_decide(self, paper: Paper, member: Member) -> Bool {
@@ -154,14 +165,14 @@ fn Model.allows(self, step: Step) -> Bool {
     :take_back(nominee, member) =>
       @open_paper_for(by, nominee) is some(it) and it.answers.has(member)
     :ask(nominee) => @paper_for(by, nominee) is some(it) and @standing(it) == :needs_names
-    :add(nominee, member) => not @is_closed
+    :add(nominee, member) => not @closing.is_past()
       and member.number != nominee.number
       and (not @papers.has(nominee) or @open_paper_for(by, nominee) is not none)
     :strike(nominee, member) =>
       @open_paper_for(by, nominee) is some(it) and not it.answers.has(member)
     :declare_valid(nominee) => @open_paper_for(by, nominee) is some(it) and @qualifies(it)
     :declare_invalid(nominee) =>
-      @is_closed and @open_paper_for(by, nominee) is some(it) and not @qualifies(it)
+      @closing.is_past() and @open_paper_for(by, nominee) is some(it) and not @qualifies(it)
     :withdraw(nominee) => @paper_for(by, nominee) is some(it) and it.status != :withdrawn
     :reopen(nominee) => @paper_for(by, nominee) is some(it) and it.status != :open
     :move_to(member, branch) => @branch_of[member] == branch
@@ -170,10 +181,15 @@ fn Model.allows(self, step: Step) -> Bool {
       )
     :link(account, member) => account != by and @may_relink(by, account, member)
     :require_support(heads, branches) => (heads, branches) == (@heads, @branches)
-      or (branches <= heads and not @papers.any((_, it) => it.is_declared()))
-    :rename(_) | :set_closed(_) => true
+      or (branches <= heads
+        and @may_decide_all(by)
+        and not @papers.any((_, it) => it.is_declared()))
+    :set_closing(closing) => closing == @closing or @may_decide_all(by)
+    :rename(_) => true
   }
 }
+
+fn Model.may_decide_all(self, by: Caller) -> Bool { not Nominee.all.any(it => @bars(by, it)) }
 
 fn Model.may_relink(self, by: Caller, account: Caller, member: Member?) -> Bool {
   @papers.all((nominee, paper) => {
@@ -198,7 +214,7 @@ fn Model.apply(edit self, step: Step) {
     :link(account, some(member)) => @links[account] = member
     :link(account, none) => _ = @links.swap_remove(account)
     :require_support(heads, branches) => (@heads, @branches) = (heads, branches)
-    :set_closed(is_closed) => @is_closed = is_closed
+    :set_closing(closing) => @closing = closing
   }
 
   for nominee in @papers.keys() {
@@ -241,8 +257,10 @@ fn send(clients: [TestClient], step: Step) {
     :link(account, member) => link(client, account.name, member.map(it => Text(it.number)))
     :rename(account) => rename_account(client, account.name, "Rosa")
     :require_support(heads, branches) => require_support(client, heads, branches)
-    :set_closed(true) => close_names(client)
-    :set_closed(false) => change_election(client, it => { it.names_close = none })
+    :set_closing(closing) => change_election(client, it => {
+      it.names_close =
+        closing.day.map(day => time.parse("{day}T12:00:00Z") else panic("it's a day"))
+    })
   }
 }
 
@@ -318,7 +336,8 @@ fn steps_of(opening: Opening) -> List<Step> {
       + taken_by(:deputy, [:declare_valid(:wes)])
     :one_invalid => steps_of(:two_nominations)
       + taken_by(:scrutineer, wes_named.map(it => Action.record(:wes, it, :denied)))
-      + taken_by(:deputy, [:set_closed(true), :declare_invalid(:wes)])
+      + taken_by(:admin, [:set_closing(:yesterday)])
+      + taken_by(:deputy, [:declare_invalid(:wes)])
   }
 }
 
@@ -363,7 +382,8 @@ test "the server agrees with the model on each way of relinking a recorder" with
 }
 
 fn every_step() -> List<Step> {
-  var actions: List<Action> = [:set_closed(true), :require_support(1, 1), :require_support(2, 3)]
+  var actions = Closing.all.map(it => Action.set_closing(it))
+  actions += [Action.require_support(1, 1), :require_support(2, 3)]
   actions += [Action.rename(:admin), :link(:deputy, none), :link(:scrutineer, none)]
   for nominee in Nominee.all {
     actions += [
@@ -395,7 +415,7 @@ test "from each opening, the server refuses every step that the model does" with
   next: List<Action> = match each(0, 1, 2) {
     0 => []
     1 => [:withdraw(:wes)]
-    else => [:reopen(:wes), :set_closed(true)]
+    else => [:reopen(:wes), :set_closing(:yesterday)]
   }
 
   opening = each(Opening.one_nomination, :both_begun, :one_valid, :one_invalid)

@@ -83,6 +83,12 @@ pub State is saved_state.Stored {
     )
     proved require kept_election
 
+    kept_terms = tx.keeps_rule(
+      "nobody changes the requirements or the closing time while a nomination names them",
+      rules.terms_set_impartially(before, after, tx),
+    )
+    proved require kept_terms
+
     kept_register = tx.keeps_rule(
       "only an officer keeps the register",
       rules.registered_by_officer(before, after, tx),

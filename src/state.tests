@@ -69,6 +69,23 @@ test "only an officer sets up the election" {
     == "only an officer sets up the election"
 }
 
+test "nobody changes the requirements or the closing time while a nomination names them" {
+  var before = sample_state(), wanted = sample_state().election
+  _ = before.nominations.update("W1", it => { it.status = each(Status.open, :withdrawn) })
+  match each(0, 1, 2) {
+    0 => wanted.requirements.heads = 3
+    1 => wanted.requirements.branches = 1
+    else => wanted.names_close = Moment.epoch()
+  }
+
+  expect broken_by(each("ro", "ned"), before, db => { db.election = wanted }) == ""
+  for account in ["wes", "nia", "unlinked"] {
+    expect broken_by(account, before, db => { db.election = wanted })
+      == "nobody changes the requirements or the closing time while a nomination names them"
+    expect broken_by(account, before, db => { db.election.title = "Board" }) == ""
+  }
+}
+
 test "history is never changed" {
   expect broken_by("ro", db => add_history(edit db, "", "2")) == ""
   expect broken_by("ro", db => db.history.remove(("", "1"))) == "history is never changed"
