@@ -1,6 +1,6 @@
 import calls { Seen }
 import test_tabs { css }
-import server/scenarios { TestClient }
+import server/scenarios { TestClient, wait }
 import ../share/tally { Required, Requirements }
 import ./account { signed_in }
 import ./decisions
@@ -140,6 +140,56 @@ test "the officer sets up the election, and its history says what changed"
       "Listed the branches: North, South, East.",
       "Named the election “Council 2027”.",
     ]
+  })
+}
+
+const terms = ["Head count", "Branch count", "Names close"]
+
+test "an officer is shown what they can't change and why, and saves the rest"
+    with scenarios, test_tabs {
+  play(() => {
+    officer = with_northern_nomination()
+    close_names(officer, after: 90s)
+    (barred, reason) = if each(true, false) {
+      (linked("wes", "1", :officer), is_named)
+    } else {
+      (invited("new", :officer).0, is_not_linked)
+    }
+
+    (tab, was) = (barred.open_tab("/election"), officer.send(Server.election.current()))
+    expect tab.texts(css("form .alert")) == [reason] and terms.all(it => tab.is_disabled(it))
+    tab.type("Title", "Board")
+    tab.click("Save")
+    expect officer.send(Server.election.current()) == Settings { ..was, title: "Board" }
+
+    other = officer.open_tab("/election")
+    expect other.count(css("form .alert")) == 0 and not terms.any(it => other.is_disabled(it))
+    require_support(officer, 3, 1)
+    wait(5s)
+    expect tab.value("Head count") == "3"
+    tab.type("Title", "Senate")
+    tab.click("Save")
+    expect officer.send(Server.election.current()).title == "Senate"
+  })
+}
+
+test "an officer who is named while they're typing can still save the title"
+    with scenarios, test_tabs {
+  play(() => {
+    (officer, tab) =
+      (with_northern_nomination(), linked("eve", "6", :officer).open_tab("/election"))
+    was = officer.send(Server.election.current())
+    tab.type("Title", "Board")
+    tab.type("Head count", "1")
+    tab.type("Names close", "2027-03-05T17:00")
+    is_away = each(false, true)
+    if is_away { tab.visit("/") }
+    _ = officer.send(Server.names.add("1", ["6"]))
+    wait(5s)
+    if is_away { tab.back() }
+    expect (tab.value("Head count"), tab.value("Names close")) == ("2", "")
+    tab.click("Save")
+    expect officer.send(Server.election.current()) == Settings { ..was, title: "Board" }
   })
 }
 

@@ -10,6 +10,7 @@ import ./shell { Shell }
 
 view ElectionScreen() at "/election" in Shell {
   live current = await Server.election.current()
+  live barred = await Server.election.barred()
   live changes = await Server.election.changes()
 
   <title>"Election"</title>
@@ -21,7 +22,7 @@ view ElectionScreen() at "/election" in Shell {
       </hgroup>
     </header>
     <div class="columns">
-      <ElectionForm saved={@current}/>
+      <ElectionForm saved={@current} barred={@barred}/>
       <section>
         <h2>"History"</h2>
         <HistoryList events={@changes}/>
@@ -30,9 +31,18 @@ view ElectionScreen() at "/election" in Shell {
   </main>
 }
 
-view ElectionForm(saved: Settings) {
+view ElectionForm(saved: Settings, barred: Text?) {
   var draft = Draft.of(saved)
   live branches = @draft.branches.value() else []
+  live is_locked = barred is not none
+
+  // What was typed before the fields were locked would get every later save refused.
+  task put_back {
+    run while @is_locked
+
+    @draft.requirements.set(saved.requirements)
+    @draft.names_close.set(saved.names_close)
+  }
 
   <form
     class="card"
@@ -44,12 +54,14 @@ view ElectionForm(saved: Settings) {
     }
   >
     <Field label="Title" value={edit @draft.title} required/>
+    if barred is some(reason) { <p class="alert">{reason}</p> }
     <div class="pair">
       <Field
         label="Head count"
         hint="How many members must confirm that they back a candidate."
         type="number"
         value={edit @draft.requirements.heads}
+        disabled={@is_locked}
         required
       />
       <Field
@@ -57,6 +69,7 @@ view ElectionForm(saved: Settings) {
         hint="How many different branches they must come from."
         type="number"
         value={edit @draft.requirements.branches}
+        disabled={@is_locked}
         required
       />
     </div>
@@ -76,6 +89,7 @@ view ElectionForm(saved: Settings) {
       hint="After this, no nomination or name can be added. Leave it blank to keep taking them."
       type="datetime-local"
       value={edit @draft.names_close}
+      disabled={@is_locked}
     />
     <footer><button class="primary">"Save"</button></footer>
   </form>
