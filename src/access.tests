@@ -205,8 +205,8 @@ fn go_through_every_stage(officer: TestClient, number: Str) {
   officer.send(Server.asking.note(seen_by(officer, number)))
   close_names(officer)
   officer.send(Server.decisions.declare_invalid(seen_by(officer, number), "Short"))
-  change_election(officer, it => { it.names_close = none })
   officer.send(Server.decisions.reopen(seen_by(officer, number), "Appeal"))
+  change_election(officer, it => { it.names_close = none })
 
   _ = officer.send(Server.names.add(number, ["{number}-S", "{number}-E"]))
   officer.send(Server.names.strike(number, "{number}-E"))

@@ -8,9 +8,9 @@ import ./nominations { wes }
 import ./people { invited }
 
 // Records answers for Wes.
-pub fn answer(caller: TestClient, verdict: Verdict, members: [Text]) {
+pub fn answer(caller: TestClient, verdict: Verdict, members: [Text], candidate: Text = "W1") {
   for member in members {
-    _ = caller.send(Server.answers.record("W1", member, verdict))
+    _ = caller.send(Server.answers.record(candidate, member, verdict))
   }
 }
 

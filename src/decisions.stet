@@ -32,12 +32,17 @@ export mutation declare_valid(edit db: State, edit tx: Tx, seen: Seen<Summary>) 
 
 export mutation declare_invalid(edit db: State, edit tx: Tx, seen: Seen<Summary>, reason: Reason) {
   (candidate, nomination) = (seen.value.candidate, undecided(db, tx, seen))
-  if access.tally_of(db, candidate, nomination.supporters).qualifies() {
+  tally = access.tally_of(db, candidate, nomination.supporters)
+  if tally.qualifies() {
     fail calls.invalid("It meets the requirements, so it can't be declared invalid.")
   }
 
   if db.election.takes_names(tx.now) {
     fail calls.invalid("Names haven't closed, so the candidate could still qualify.")
+  }
+
+  if not tally.is_short() {
+    fail calls.invalid("It could still qualify, if the remaining calls went well.")
   }
 
   set_status(edit db, edit tx, candidate, nomination, :invalid, "Declared it invalid: {reason}")

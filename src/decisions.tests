@@ -1,11 +1,13 @@
+import calls { Edit }
 import tasks
 import test_tabs { css }
 import server/scenarios { TestClient, power_loss, start, wait }
+import ./account { signed_in }
 import ./answers { answer }
-import ./election { require_support }
+import ./election { Settings, change_election, require_support }
 import ./links { link, linked }
 import ./main { play }
-import ./names { close_names, with_nomination }
+import ./names { close_names, with_nomination, with_northern_nomination }
 import ./nominations { wes }
 import ./register { move_member }
 import ./register_import
@@ -75,16 +77,91 @@ test "a nomination is declared invalid only once names have closed, and never if
   })
 }
 
-test "one that's still being checked can be declared invalid, but only once names have closed"
-    with scenarios {
+test "one that could still qualify can't be declared invalid, even once names have closed"
+    with scenarios, test_tabs {
   play(() => {
-    officer = with_nomination()
-    answer(officer, :confirmed, ["N1", "S1"])
-    expect reject(officer) fails e and e.message.starts_with("Names haven't closed")
-    close_names(officer)
-    expect wes(officer).standing == :checking
+    officer = with_northern_nomination()
+    answer(officer, :denied, ["2", "3"], candidate: "1")
+    close_names(officer, after: -24h)
+    tab = officer.open_tab("/nominations/1")
+    expect tab.texts(css(".verdict .badge")) == ["Being checked"]
+    expect tab.texts(css("main header button")) == ["Mark as withdrawn"]
+    expect reject(officer) fails e
+      and e.message == "It could still qualify, if the remaining calls went well."
+
+    answer(officer, :denied, ["4"], candidate: "1")
+    wait(5s)
+    expect tab.texts(css(".verdict .badge")) == ["Can't qualify"]
+      and tab.is_visible("Declare invalid")
     reject(officer)
     expect wes(officer).standing == :invalid and officer.send(Server.call_list.all()).is_empty()
+  })
+}
+
+const names_stay_closed =
+  "Names can't be opened while Wes's nomination stands invalid. Reopen that nomination first."
+
+fn remove_closing(officer: TestClient) {
+  change_election(officer, it => { it.names_close = none })
+}
+
+test "names stay closed until an invalid nomination is reopened" with scenarios {
+  play(() => {
+    officer = with_northern_nomination()
+    answer(officer, :denied, ["2", "3", "4"], candidate: "1")
+    close_names(officer, after: -24h)
+    reject(officer)
+    expect remove_closing(officer) fails e and e.message == names_stay_closed
+    expect close_names(officer, after: 24h) fails e and e.message == names_stay_closed
+    close_names(officer, after: -168h)
+    expect wes(officer).standing == :invalid
+
+    open_again(officer)
+    close_names(officer, after: 24h)
+    expect wes(officer).standing == :needs_names
+  })
+}
+
+test "declaring invalid and opening names at once never both succeed" with scenarios {
+  play(() => {
+    (officer, deputy) = (with_nomination(), linked("deputy", role: :officer))
+    answer(officer, :denied, ["S1", "E1"])
+    close_names(officer)
+    was = deputy.send(Server.election.current())
+    crossing = [
+      officer.new_call(Server.decisions.declare_invalid(Seen.of(wes(officer)), "Short")),
+      deputy.new_call(Server.election.update(Edit.of(was, Settings { ..was, names_close: none }))),
+    ]
+
+    simulate(only: [], () => {
+      statuses = tasks.map_index(2, i => crossing[i].send().status())
+      expect statuses.count(it => it < 300) == 1 and statuses.all(it => it < 500)
+      expect wes(officer).standing == if statuses[0] < 300 { :invalid } else { :needs_names }
+    })
+  })
+}
+
+// The data folder of a release from before the rule on declaring invalid. Its election is that of
+// `with_northern_nomination`, with Wes declared invalid before any call, and no closing time.
+const earlier_start: [u8] = embed "../test/earlier_election/state.0"
+const earlier_log: [u8] = embed "../test/earlier_election/state.1"
+
+test "a declaration that an earlier release saved stands until it's reopened"
+    with scenarios, test_tabs {
+  play(files: [("data/state.0", earlier_start), ("data/state.1", earlier_log)], () => {
+    officer = signed_in("admin")
+    link(officer, "admin", none)
+    tab = officer.open_tab("/election")
+    tab.type("Title", "Board")
+    tab.click("Save")
+    saved = officer.send(Server.election.current())
+    expect saved.title == "Board"
+      and saved.names_close is none
+      and wes(officer).standing == :invalid
+    expect close_names(officer, after: 24h) fails e and e.message == names_stay_closed
+
+    open_again(officer)
+    expect wes(officer).standing == :checking
   })
 }
 
@@ -178,36 +255,17 @@ test "the officer is stopped if a denial comes in while they're confirming"
   })
 }
 
-const could_still_qualify = "It could still qualify, if the remaining calls went well."
-
 test "once names have closed, the officer can declare a short nomination invalid"
     with scenarios, test_tabs {
   play(() => {
     officer = with_nomination()
     answer(officer, :denied, ["S1", "E1"])
+    expect not officer.open_tab("/nominations/W1").is_visible("Declare invalid")
     close_names(officer)
     tab = officer.open_tab("/nominations/W1")
     expect tab.is_visible("Would need 1 more name, from a new branch, but names have closed.")
     tab.click("Declare invalid")
-    expect not tab.is_visible(could_still_qualify)
     tab.type("Reason", "One branch only")
-    tab.click("Confirm")
-    expect tab.texts(css(".verdict .badge")) == ["Declared invalid"]
-  })
-}
-
-test "the officer is warned before declaring invalid a nomination that could still qualify"
-    with scenarios, test_tabs {
-  play(() => {
-    officer = with_nomination()
-    tab = officer.open_tab("/nominations/W1")
-    expect not tab.is_visible("Declare invalid")
-    close_names(officer)
-    wait(5s)
-    expect tab.texts(css(".verdict .badge")) == ["Being checked"]
-    tab.click("Declare invalid")
-    expect tab.texts(css("dialog .alert")) == [could_still_qualify]
-    tab.type("Reason", "Nobody could be reached")
     tab.click("Confirm")
     expect tab.texts(css(".verdict .badge")) == ["Declared invalid"]
   })

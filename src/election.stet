@@ -6,6 +6,7 @@ import server/backend { Tx, User }
 import ../share/tally { Requirements }
 import ./access
 import ./history { Event }
+import ./register
 import ./rows { Election, Name }
 import ./state { State }
 
@@ -54,6 +55,10 @@ export mutation update(edit db: State, edit tx: Tx, change: Edit<Settings>) -> S
     )
   }
 
+  if wanted.names_close != db.election.names_close and wanted.takes_names(tx.now) {
+    check_none_invalid(db)
+  }
+
   for text in differences(db.election, wanted) {
     history.add(edit db, edit tx, history.of_election, text)
   }
@@ -90,6 +95,17 @@ fn check_members_keep_their_branches(db: State, wanted: Election) {
       members = size.with_noun("member", "members")
       fail calls.invalid("{branch} still has {members} on the register, so it can't be removed.")
     }
+  }
+}
+
+// With more names, one that was declared invalid could have qualified.
+fn check_none_invalid(db: State) {
+  for (candidate, nomination) in db.nominations.all().to_list() {
+    if nomination.status != :invalid { continue }
+    name = register.member(db, candidate).name
+    fail calls.invalid(
+      "Names can't be opened while {name}'s nomination stands invalid. Reopen that nomination first."
+    )
   }
 }
 

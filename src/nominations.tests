@@ -8,7 +8,7 @@ import ./names { close_names, with_nomination }
 // Wes's nomination, as this person sees it.
 pub fn wes(client: TestClient) -> Summary {
   everyone = client.send(Server.nominations.overview()).nominations
-  copy (everyone.first_where(it => it.candidate == "W1") else panic("Wes isn't listed"))
+  copy (everyone.first_where(it => it.name == "Wes") else panic("Wes isn't listed"))
 }
 
 // The confirmed, possible and missing cells of the meter in that position.

@@ -132,6 +132,23 @@ pub fn rejected_after_closing(before: State, after: State, tx: Tx) -> Bool {
   })
 }
 
+// This isn't among the invariants, since earlier releases saved declarations that break it.
+pub fn rejected_only_if_short(before: State, after: State) -> Bool {
+  after.nominations.all_changes(before.nominations, (candidate, was, now) => {
+    decided = now else return true
+    decided.status != :invalid
+      or was?.status == :invalid
+      or access.tally_of(before, candidate, decided.supporters).is_short()
+  })
+}
+
+// An earlier release may have left names open, and its other settings can still be saved.
+pub fn names_stay_closed(before: State, after: State, tx: Tx) -> Bool {
+  after.election.names_close == before.election.names_close
+    or (after.election.names_close is some(closing) and closing <= tx.now)
+    or after.nominations.all().values().all(it => it.status != :invalid)
+}
+
 pub fn requirements_stay(before: State, after: State) -> Bool {
   after.election.requirements == before.election.requirements
     or before.nominations.all().values().all(it => it.status is :open | :withdrawn)

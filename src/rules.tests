@@ -172,7 +172,7 @@ fn Model.allows(self, step: Step) -> Bool {
       @open_paper_for(by, nominee) is some(it) and not it.answers.has(member)
     :declare_valid(nominee) => @open_paper_for(by, nominee) is some(it) and @qualifies(it)
     :declare_invalid(nominee) =>
-      @closing.is_past() and @open_paper_for(by, nominee) is some(it) and not @qualifies(it)
+      @paper_for(by, nominee) is some(it) and @standing(it) == :cannot_qualify
     :withdraw(nominee) => @paper_for(by, nominee) is some(it) and it.status != :withdrawn
     :reopen(nominee) => @paper_for(by, nominee) is some(it) and it.status != :open
     :move_to(member, branch) => @branch_of[member] == branch
@@ -184,7 +184,9 @@ fn Model.allows(self, step: Step) -> Bool {
       or (branches <= heads
         and @may_decide_all(by)
         and not @papers.any((_, it) => it.is_declared()))
-    :set_closing(closing) => closing == @closing or @may_decide_all(by)
+    :set_closing(closing) => closing == @closing
+      or (@may_decide_all(by)
+        and (closing.is_past() or @papers.all((_, it) => it.status != :invalid)))
     :rename(_) => true
   }
 }

@@ -135,6 +135,18 @@ pub State is saved_state.Stored {
     )
     proved require kept_rejections
 
+    kept_chances = tx.keeps_rule(
+      "a nomination isn't declared invalid while the remaining calls could qualify it",
+      rules.rejected_only_if_short(before, after),
+    )
+    proved require kept_chances
+
+    kept_closed = tx.keeps_rule(
+      "names don't open again while a nomination stands invalid",
+      rules.names_stay_closed(before, after, tx),
+    )
+    proved require kept_closed
+
     kept_basis = tx.keeps_rule(
       "the requirements don't change while a nomination stands declared",
       rules.requirements_stay(before, after),

@@ -272,6 +272,12 @@ fn with_both_confirmed(status: Status) -> State {
   db
 }
 
+fn with_a_denial() -> State {
+  var db = sample_state()
+  db.replies.put(("W1", "S1"), reply_by("sam", :denied))
+  db
+}
+
 fn closed(take db: State, at: Moment = Moment.epoch()) -> State {
   db.election.names_close = at
   db
@@ -286,6 +292,27 @@ test "a nomination isn't declared invalid until names have closed" {
 
   expect broken_by("ro", before, db => amend(edit db, it => { it.status = :invalid }))
     == "a nomination isn't declared invalid until names have closed"
+}
+
+test "a nomination isn't declared invalid while the remaining calls could qualify it" {
+  expect broken_by("ro", closed(sample_state()), db => amend(edit db, it => {
+    it.status = :invalid
+  })) == "a nomination isn't declared invalid while the remaining calls could qualify it"
+}
+
+test "names don't open again while a nomination stands invalid" {
+  (rule, now) = ("names don't open again while a nomination stands invalid", Moment.epoch())
+  reopening = each(none, some(now + 1ms))
+  var before = closed(with_a_denial(), at: now - 1h)
+  expect broken_by("ro", before, db => { db.election.names_close = reopening }) == ""
+  expect broken_by("ro", before, db => {
+    amend(edit db, it => { it.status = :invalid })
+    db.election.names_close = reopening
+  }) == rule
+
+  _ = before.nominations.update("W1", it => { it.status = :invalid })
+  expect broken_by("ro", before, db => { db.election.names_close = reopening }) == rule
+  expect broken_by("ro", before, db => { db.election.names_close = now }) == ""
 }
 
 test "the requirements don't change while a nomination stands declared" {
@@ -306,7 +333,7 @@ test "a nomination is declared valid if it qualifies, and invalid if it doesn't"
   rule = "a nomination is declared valid if it qualifies, and invalid if it doesn't"
   enough = with_both_confirmed(:open)
   expect broken_by("ro", db => amend(edit db, it => { it.status = :valid })) == rule
-  expect broken_by("ro", closed(sample_state()), db => amend(edit db, it => {
+  expect broken_by("ro", closed(with_a_denial()), db => amend(edit db, it => {
     it.status = :invalid
   })) == ""
 

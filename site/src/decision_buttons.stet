@@ -15,7 +15,7 @@ table Decision | label: Str          | effect: Str {
   reopen       | "Reopen"            | "Its names and answers can then change, and it will have to be decided again."
 }
 
-pub view DecisionButtons(summary: Summary, takes_names: Bool) {
+pub view DecisionButtons(summary: Summary) {
   live decision = calls.deciding_on(summary)
   var asking: Decision? = none
 
@@ -40,7 +40,7 @@ pub view DecisionButtons(summary: Summary, takes_names: Bool) {
     @asking = none
   }
 
-  for offered in offers(summary, takes_names) key offered {
+  for offered in offers(summary) key offered {
     <button
       class={if offered is :invalid { "danger" } else { "ghost" }}
       on.click={@asking = offered}
@@ -56,9 +56,6 @@ pub view DecisionButtons(summary: Summary, takes_names: Bool) {
   if @asking is some(asking) {
     <FormDialog title="{asking.label}: {summary.name}" on.close={@asking = none}>
       <p class="muted">{asking.effect}</p>
-      if asking is :invalid and summary.standing is :checking {
-        <p class="alert warning">"It could still qualify, if the remaining calls went well."</p>
-      }
       <form on.submit={await decide(asking, form)}>
         <Field
           label="Reason"
@@ -74,11 +71,11 @@ pub view DecisionButtons(summary: Summary, takes_names: Bool) {
   }
 }
 
-fn offers(summary: Summary, takes_names: Bool) -> List<Decision> {
+fn offers(summary: Summary) -> List<Decision> {
   match summary.standing {
     :withdrawn => [:reopen]
     :valid | :invalid => [:withdraw, :reopen]
-    :checking | :cannot_qualify if not takes_names => [:withdraw, :invalid]
+    :cannot_qualify => [:withdraw, :invalid]
     else => [:withdraw]
   }
 }

@@ -26,9 +26,7 @@ view NominationScreen(candidate: Text) at "/nominations/{candidate}" in Shell {
       if @detail.may_manage and @summary.standing.is_open() and @detail.takes_names {
         <button on.click={@is_adding = true}><Icon name={icons.plus}/>"Add names"</button>
       }
-      if @detail.may_manage {
-        <DecisionButtons summary={@summary} takes_names={@detail.takes_names}/>
-      }
+      if @detail.may_manage { <DecisionButtons summary={@summary}/> }
     </header>
     <Progress detail={@detail}/>
     if @summary.standing is :needs_names { <AskPanel detail={@detail}/> }
