@@ -302,8 +302,8 @@ fn answer_in(reply: Reply?, reader: Reader) -> Answer {
   }
 }
 
-// Gives the newest first.
-pub fn history_of(db: State, viewer: Viewer, subject: Str) -> List<Entry> {
+// Gives the newest `count` lines, with the newest first.
+pub fn history_of(db: State, viewer: Viewer, subject: Str, count: Int) -> List<Entry> {
   claim if succeeds {
     if subject == history.of_election {
       viewer.rank >= Role.officer.rank
@@ -319,5 +319,6 @@ pub fn history_of(db: State, viewer: Viewer, subject: Str) -> List<Entry> {
   }
 
   reader = private_rows.read_as(subject)
-  db.history.all().under(subject).reversed().values().filter_map(row => copy row.read(reader))
+  newest = db.history.all().under(subject).reversed().limit(count)
+  newest.values().filter_map(row => copy row.read(reader))
 }

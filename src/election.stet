@@ -31,8 +31,9 @@ export query barred(user: User, db: State) -> Text? {
   access.terms_refusal(db, officer).map(reason => Text(reason))
 }
 
-export query changes(user: User, db: State) -> List<Event> {
-  history.shown(db, access.viewer(db, user), history.of_election)
+// An import can add several lines for each member, so the page asks for only the newest.
+export query changes(user: User, db: State, count: Size) -> List<Event> {
+  history.shown(db, access.viewer(db, user), history.of_election, count)
 }
 
 export mutation update(edit db: State, edit tx: Tx, change: Edit<Settings>) -> Settings {

@@ -17,6 +17,10 @@ pub fn change_election(officer: TestClient, make_change: fn(edit Settings)) {
   _ = officer.send(Server.election.update(Edit.of(was, wanted)))
 }
 
+pub fn all_changes(officer: TestClient) -> List<Event> {
+  officer.send(Server.election.changes(1_000_000))
+}
+
 pub fn require_support(officer: TestClient, heads: Required, branches: Required) {
   change_election(officer, election => {
     election.requirements = Requirements { heads, branches }
@@ -196,10 +200,15 @@ test "an officer who is named while they're typing can still save the title"
 test "a long history is shown fifty lines at a time" with scenarios, test_tabs {
   play(() => {
     officer = signed_in("admin")
-    for heads in 3..=52 { require_support(officer, heads, 2) }
+    for heads in 3..=102 { require_support(officer, heads, 2) }
+    expect officer.send(Server.election.changes(2)).map(it => it.text)
+      == ["Required 102 supporters from 2 branches.", "Required 101 supporters from 2 branches."]
     tab = officer.open_tab("/election")
     expect tab.count(css(".history li")) == 50
     tab.click("Show earlier")
+    expect tab.count(css(".history li")) == 100
+    tab.click("Show earlier")
+    expect tab.count(css(".history li")) == 101 and not tab.is_visible("Show earlier")
     expect tab.texts(css(".history p")).last() == "Listed the branches: North, South, East, West."
   })
 }

@@ -1,4 +1,5 @@
 // The record of who did what, and when.
+import system
 import server/backend { Tx }
 import server/private_rows { Private }
 import ./access { Viewer }
@@ -17,8 +18,8 @@ pub fn add(edit db: State, edit tx: Tx, subject: Str, text: Str) {
 // `by` is a name.
 pub data Event { at: Moment, by: Text, text: Text }
 
-pub fn shown(db: State, viewer: Viewer, subject: Str) -> List<Event> {
-  access.history_of(db, viewer, subject).map(entry => {
+pub fn shown(db: State, viewer: Viewer, subject: Str, count: Int = system.no_limit) -> List<Event> {
+  access.history_of(db, viewer, subject, count).map(entry => {
     Event { at: entry.at, by: entry.by_name else account.name_of(db, entry.by), text: entry.text }
   })
 }

@@ -1,6 +1,6 @@
 import server/scenarios
 import ./answers { answer }
-import ./election { change_election }
+import ./election { all_changes, change_election }
 import ./links { link, linked }
 import ./main { play }
 import ./names { with_nomination }
@@ -15,7 +15,7 @@ test "renaming an account doesn't put what it did in someone else's name" with s
     rename_account(wes, "ann", "Bo")
     rename_account(wes, "wes", "Returning officer")
     expect officer.send(Server.nominations.detail("W1")).history[0].by == "ann"
-    changes = officer.send(Server.election.changes())
+    changes = all_changes(officer)
     expect changes.first_where(it => it.text == "Named the election “Board”.")?.by == "wes"
   })
 }
@@ -23,7 +23,7 @@ test "renaming an account doesn't put what it did in someone else's name" with s
 test "whatever an officer does to an account goes in the election's history" with scenarios {
   play(() => {
     (officer, _, wes) = (with_nomination(), linked("ann"), linked("wes", "W1", :officer))
-    (ann, since) = (account_of("ann").id, officer.send(Server.election.changes()).size)
+    (ann, since) = (account_of("ann").id, all_changes(officer).size)
     zed = wes.send(Server.people.invite("Zed", "zed@example.com", :officer))
     link(wes, "zed", none)
     wes.send(Server.people.withdraw(zed))
@@ -32,7 +32,7 @@ test "whatever an officer does to an account goes in the election's history" wit
     rename_account(wes, "wes", "Rosa")
     rename_account(wes, "wes", "wes")
 
-    changes = officer.send(Server.election.changes()).reversed()
+    changes = all_changes(officer).reversed()
     expect changes[since..].map(it => Text("{it.by}: {it.text}")) == [
       "wes: Invited Zed (zed@example.com) as a returning officer.",
       "wes: Recorded that Zed isn't a member.",

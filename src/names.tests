@@ -3,7 +3,7 @@ import server/scenarios { TestClient, checkpoint, move_clock }
 import ./account { signed_in }
 import ./answers { answer }
 import ./decisions
-import ./election { change_election, require_support }
+import ./election { all_changes, change_election, require_support }
 import ./links { link, linked }
 import ./main { play }
 import ./nominations { wes }
@@ -121,7 +121,7 @@ test "a change to a named supporter's details goes in the election's history" wi
     officer = with_nomination()
     sheet = "number,name,branch,phone\nN1,Nina,East,999\nN2,Ned,North,555 0101\nS2,Susan,East,999"
     _ = officer.send(Server.register_import.from_text(sheet))
-    expect officer.send(Server.election.changes())[..5].map(it => it.text) == [
+    expect all_changes(officer)[..5].map(it => it.text) == [
       "Imported 3 members, 0 of them new.",
       "Renamed Nia (N1) to Nina.",
       "Changed the phone number of Nia (N1).",

@@ -9,7 +9,7 @@ import ./answers
 import ./asking
 import ./call_list { Need }
 import ./decisions
-import ./election { change_election, require_support }
+import ./election { all_changes, change_election, require_support }
 import ./history { Event }
 import ./links { link, linked }
 import ./main { play }
@@ -308,10 +308,7 @@ fn compare_call_lists(client: TestClient, caller: Caller, model: Model) {
 
 // The election's history and Wes's, each with its oldest line first.
 fn histories(admin: TestClient) -> List<List<Event>> {
-  [
-    admin.send(Server.election.changes()).reversed(),
-    admin.send(Server.nominations.detail("W1")).history.reversed(),
-  ]
+  [all_changes(admin).reversed(), admin.send(Server.nominations.detail("W1")).history.reversed()]
 }
 
 // Random steps would seldom get this far by themselves.

@@ -72,7 +72,7 @@ def run_election():
     query = {"search": "", "filter": "", "sort": "", "page": 1, "page_size": 25}
     assert call("register/list", query=query)["total"] == MEMBERS
     assert call("call_list/card", member="2000")["call"]["need"] == "could_matter"
-    assert len(call("election/changes")) < 10_000
+    assert len(call("election/changes", count=51)) == 51
 
 
 with tempfile.TemporaryDirectory() as folder:

@@ -1,17 +1,17 @@
 // Where the returning officer sets the requirements, the branches and the closing time.
+import calls
 import editing { Draft }
 import widgets/combobox { MultiSelect, Option }
 import widgets/toasts
 import ../../src/election { Settings }
 import ../../src/rows { Name }
-import ./history_list { HistoryList }
+import ./history_list { HistoryList, events_at_a_time }
 import ./layout { Field }
 import ./shell { Shell }
 
 view ElectionScreen() at "/election" in Shell {
   live current = await Server.election.current()
   live barred = await Server.election.barred()
-  live changes = await Server.election.changes()
 
   <title>"Election"</title>
   <main class="flow">
@@ -25,10 +25,19 @@ view ElectionScreen() at "/election" in Shell {
       <ElectionForm saved={@current} barred={@barred}/>
       <section>
         <h2>"History"</h2>
-        <HistoryList events={@changes}/>
+        <ElectionHistory/>
       </section>
     </div>
   </main>
+}
+
+view ElectionHistory() {
+  var limit = events_at_a_time
+  live newest = Server.election.changes(@limit + 1)
+  live shown = calls.keep_previous(@newest)
+
+  if @shown.value is some(events) { <HistoryList events={events} limit={edit @limit}/> }
+  if @newest.failure is some(failure) { <p class="alert danger">{failure.message}</p> }
 }
 
 view ElectionForm(saved: Settings, barred: Text?) {

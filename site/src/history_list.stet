@@ -1,11 +1,10 @@
 import locale
 import ../../src/history { Event }
 
-const events_at_a_time = 50
+pub const events_at_a_time = 50
 
-pub view HistoryList(events: [Event]) {
-  var limit = events_at_a_time
-
+// It shows the first `limit` events, and offers more if it's given more.
+pub view HistoryList(events: [Event], edit limit: Int) {
   if events.is_empty() { <p class="empty">"Nothing has happened yet."</p> }
   <ol class="history">
     for i, event in events.first_items(@limit) key i {

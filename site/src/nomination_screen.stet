@@ -5,7 +5,7 @@ import ../../share/wording
 import ../../src/nominations { Detail }
 import ./ask_panel { AskPanel }
 import ./decision_buttons { DecisionButtons }
-import ./history_list { HistoryList }
+import ./history_list { HistoryList, events_at_a_time }
 import ./meters { Legend, Meters, StandingBadge }
 import ./name_dialogs { AddNamesDialog }
 import ./shell { Shell }
@@ -15,6 +15,7 @@ view NominationScreen(candidate: Text) at "/nominations/{candidate}" in Shell {
   live detail = await Server.nominations.detail(candidate)
   live summary = @detail.summary
   var is_adding = false
+  var history_limit = events_at_a_time
 
   <title>{@summary.name}</title>
   <main class="flow">
@@ -40,7 +41,7 @@ view NominationScreen(candidate: Text) at "/nominations/{candidate}" in Shell {
     if @summary.barred is none {
       <section>
         <h2>"History"</h2>
-        <HistoryList events={@detail.history}/>
+        <HistoryList events={@detail.history} limit={edit @history_limit}/>
       </section>
     }
     if @is_adding {
