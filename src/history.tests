@@ -1,11 +1,14 @@
-import server/scenarios
+import calls { Edit }
+import server/scenarios { TestClient }
 import ./answers { answer }
 import ./election { all_changes, change_election }
 import ./links { link, linked }
 import ./main { play }
-import ./names { with_nomination }
+import ./names { with_nomination, with_northern_nomination }
 import ./people { account_of, rename_account }
 import ./nominations
+import ./register { Details, listing }
+import ./register_import
 
 test "renaming an account doesn't put what it did in someone else's name" with scenarios {
   play(() => {
@@ -43,5 +46,75 @@ test "whatever an officer does to an account goes in the election's history" wit
       "wes: Renamed the account of wes to Rosa.",
       "Rosa: Renamed the account of Rosa to wes.",
     ]
+  })
+}
+
+fn lines_added_by(officer: TestClient, make_change: fn()) -> List<Text> {
+  since = all_changes(officer).size
+  make_change()
+  all_changes(officer).reversed()[since..].map(it => it.text)
+}
+
+fn edit_member(officer: TestClient, number: Str, details: Details) {
+  _ = officer.send(
+    Server.register.update(number, Edit.of(listing(officer, number).details, details))
+  )
+}
+
+fn import_rows(officer: TestClient, rows: Str) {
+  _ = officer.send(Server.register_import.from_text("number,name,branch,phone\n{rows}"))
+}
+
+test "the history has what an import changed, and not who was new or unchanged" with scenarios {
+  play(() => {
+    officer = with_northern_nomination()
+    rows = "6,Eve,South,555 0199\n2,Ada,North,555 0102\n7,Flo,North,555 0107"
+    expect lines_added_by(officer, () => import_rows(officer, rows)) == [
+      "Moved Eve (6) from North to South.",
+      "Changed the phone number of Eve (6).",
+      "Imported 3 members, 1 of them new.",
+    ]
+
+    eva = Details { name: "Eva", branch: "South", phone: "555 0199" }
+    expect lines_added_by(officer, () => edit_member(officer, "6", eva))
+      == ["Renamed Eve (6) to Eva."]
+    expect lines_added_by(officer, () => officer.send(Server.register.add("8", eva))) == []
+    expect lines_added_by(officer, () => {
+      expect import_rows(officer, "6,Eve,North,\n9,Gus,Nroth,") fails e and e.kind is :invalid
+    }) == []
+  })
+}
+
+test "each detail that changes gets its line, whoever it is and however it's saved" with scenarios {
+  play(() => {
+    officer = with_northern_nomination()
+    number = each("1", "2", "6")  // the candidate, a supporter, and neither
+    is_imported = each(false, true)
+    was = listing(officer, number).details
+    (is_moved, has_new_phone, is_renamed) =
+      (each(false, true), each(false, true), each(false, true))
+    var now = copy was, expected = List<Text>()
+    who: Text = "{was.name} ({number})"
+    if is_moved {
+      now.branch = "South"
+      expected.push("Moved {who} from {was.branch} to {now.branch}.")
+    }
+
+    if has_new_phone {
+      now.phone = ""
+      expected.push("Changed the phone number of {who}.")
+    }
+
+    if is_renamed {
+      now.name = "Zed"
+      expected.push("Renamed {who} to {now.name}.")
+    }
+
+    if is_imported { expected.push("Imported 1 member, 0 of them new.") }
+    expect lines_added_by(officer, () => if is_imported {
+      import_rows(officer, "{number},{now.name},{now.branch.lower_ascii()},{now.phone}")
+    } else {
+      edit_member(officer, number, now)
+    }) == expected
   })
 }

@@ -116,13 +116,16 @@ test "a member stays on the register for as long as a nomination names them" wit
   })
 }
 
-test "a change to a named supporter's details goes in the election's history" with scenarios {
+test "a change to a member's details goes in the election's history, named or not" with scenarios {
   play(() => {
     officer = with_nomination()
     sheet = "number,name,branch,phone\nN1,Nina,East,999\nN2,Ned,North,555 0101\nS2,Susan,East,999"
     _ = officer.send(Server.register_import.from_text(sheet))
-    expect all_changes(officer)[..5].map(it => it.text) == [
+    expect all_changes(officer)[..8].map(it => it.text) == [
       "Imported 3 members, 0 of them new.",
+      "Renamed Sue (S2) to Susan.",
+      "Changed the phone number of Sue (S2).",
+      "Moved Sue (S2) from South to East.",
       "Renamed Nia (N1) to Nina.",
       "Changed the phone number of Nia (N1).",
       "Moved Nia (N1) from North to East.",

@@ -151,9 +151,15 @@ pub fn save(edit db: State, edit tx: Tx, number: Str, details: Details) {
   branch = listed_branch(db, details.branch)
   (entry, phone) = (Member { name: details.name, branch }, Private(number, details.phone))
   if db.members.get(number) == entry and db.phones.get(number) == phone { return }
-  if is_on_a_nomination(db, number) {
-    access.actor(db, tx).check_may_amend(db, number, member(db, number).name)
-    note_changes(edit db, edit tx, number, Details { ..details, branch })
+  if db.members.get(number) is some(was) {
+    if is_on_a_nomination(db, number) {
+      access.actor(db, tx).check_may_amend(db, number, was.name)
+      if branch != was.branch { check_none_declared(db, number) }
+    }
+
+    for text in differences(number, was, entry, has_new_phone: db.phones.get(number) != phone) {
+      history.add(edit db, edit tx, history.of_election, text)
+    }
   }
 
   db.members.put(number, entry)
@@ -198,18 +204,13 @@ pub fn backed_by(db: State, number: Str) -> List<Text> {
   })
 }
 
-fn note_changes(edit db: State, edit tx: Tx, number: Str, now: Details) {
-  was = details_of(db, access.actor(db, tx), number)
+fn differences(number: Str, was: Member, now: Member, has_new_phone: Bool) -> List<Text> {
   who: Text = "{was.name} ({number})"
-  var changes = List<Text>()
-  if now.branch != was.branch {
-    check_none_declared(db, number)
-    changes.push("Moved {who} from {was.branch} to {now.branch}.")
-  }
-
-  if now.phone != was.phone { changes.push("Changed the phone number of {who}.") }
-  if now.name != was.name { changes.push("Renamed {who} to {now.name}.") }
-  for text in changes { history.add(edit db, edit tx, history.of_election, text) }
+  var found = List<Text>()
+  if now.branch != was.branch { found.push("Moved {who} from {was.branch} to {now.branch}.") }
+  if has_new_phone { found.push("Changed the phone number of {who}.") }
+  if now.name != was.name { found.push("Renamed {who} to {now.name}.") }
+  found
 }
 
 // A declaration rests on its supporters' branches.

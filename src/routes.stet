@@ -26,6 +26,10 @@ pub fn config() -> http.Config {
   }
 }
 
+// The largest file can change three details of each of some 400,000 members, with a line of history
+// for each.
+const import_options = http.Options { memory: 1 << 30, cpu: 30s }
+
 // A file's add_routes serves its queries and mutations.
 pub fn add(edit router: backend.Router) {
   account.add_routes(edit router)
@@ -40,7 +44,7 @@ pub fn add(edit router: backend.Router) {
   people.add_routes(edit router)
   phoning.add_routes(edit router)
   register.add_routes(edit router)
-  register_import.add_routes(edit router)
+  router.with(import_options, group => register_import.add_routes(edit group))
   reset.add_routes(edit router)
   setup.add_routes(edit router)
   backend.add_sign_out(edit router, database)

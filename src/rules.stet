@@ -215,6 +215,30 @@ pub fn setup_in_history(before: State, after: State, tx: Tx) -> Bool {
       and tx.members.new_roles().is_empty())
 }
 
+// An import adds a line of its own, so it isn't enough that the history has grown.
+pub fn register_in_history(before: State, after: State) -> Bool {
+  var changed = 0
+  _ = after.members.all_changes(before.members, (_, was, now) => {
+    changed += match (was, now) {
+      (none, _) => 0
+      (some(_), none) => 1
+      (some(earlier), some(later)) =>
+        Int(earlier.name != later.name) + Int(earlier.branch != later.branch)
+    }
+
+    true
+  })
+
+  _ = after.phones.all_changes(before.phones, (number, _, _) => {
+    changed += Int(before.members.has(number) and after.members.has(number))
+    true
+  })
+
+  subject = history.of_election
+  changed == 0
+    or after.history.count_under(subject) - before.history.count_under(subject) >= changed
+}
+
 fn has_grown(before: State, after: State, subject: Str) -> Bool {
   after.history.count_under(subject) > before.history.count_under(subject)
 }

@@ -62,6 +62,7 @@ pub const store_options: saved_state.Options = saved_state.Options {
     names: :confirmed_emails,
     top_role: Role.officer.rank,  // so that an officer who leaves can be removed by another
   },
+  max_change_bytes: 1 << 30,  // for an import, and all its lines of history
 }
 
 pub State is saved_state.Stored {
@@ -188,6 +189,11 @@ pub State is saved_state.Stored {
     tx.guard_rule(
       "every change to the settings, or to an account's name, role or link, adds to the election's history",
       rules.setup_in_history(before, after, tx),
+    )
+
+    tx.guard_rule(
+      "each change to a member's name, branch or phone number adds a line to the election's history",
+      rules.register_in_history(before, after),
     )
 
     kept_history = tx.keeps_rule("history is never changed", rules.history_stays(before, after))

@@ -196,6 +196,21 @@ test "every change to the settings or to an account adds to the election's histo
   expect broken_by("ro", is_noted: false, db => { db.election.title = "Board" }) == rule
 }
 
+test "each change to a member's name, branch or phone number adds a line to the election's history" {
+  rule =
+    "each change to a member's name, branch or phone number adds a line to the election's history"
+  (detail, newcomer) = (each(Detail.all), Member { name: "Flo", branch: "North" })
+  expect broken_by("ro", is_noted: false, db => db.members.put("N9", newcomer)) == ""
+  expect broken_by("ro", is_noted: false, db => db.members.remove("N3")) == rule
+  expect broken_by("ro", is_noted: false, db => change_detail(edit db, "N3", detail)) == rule
+  expect broken_by("ro", db => change_detail(edit db, "N3", detail)) == ""
+
+  // One line doesn't do for two members.
+  expect broken_by("ro", db => {
+    for number in ["N2", "N3"] { change_detail(edit db, number, detail) }
+  }) == rule
+}
+
 test "a nomination is a member's, and is backed by other members" {
   rule = "a nomination is a member's, and is backed by other members"
   expect broken_by("ro", db => add_name(edit db, each("W1", "X9"))) == rule

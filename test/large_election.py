@@ -4,8 +4,8 @@ be imported, and 40 nominations, one of which has the most names allowed."""
 import http.cookiejar, json, os, subprocess, tempfile, time, urllib.error, urllib.request, uuid
 
 URL = os.environ["URL"]
-MEMBERS = 100_000
-BRANCHES = [f"Branch {letter}" for letter in "ABCDEFGHIJKL"]
+MEMBERS = 200_000
+BRANCHES = list("ABCDEFGHIJKL")
 browser = urllib.request.build_opener(
     urllib.request.ProxyHandler({}), urllib.request.HTTPCookieProcessor(http.cookiejar.CookieJar()))
 slowest = {}
@@ -28,7 +28,7 @@ def call(name, **arguments):
 
 
 def import_register(shift):
-    rows = (f"{n},Member Number {n},{BRANCHES[(n + shift) % 12]},0{shift} 7946 {n:05}" for n in range(MEMBERS))
+    rows = (f"{n},M{shift} {n},{BRANCHES[(n + shift) % 12]},555{shift}" for n in range(MEMBERS))
     sheet = "number,name,branch,phone\n" + "\n".join(rows)
     assert 4_500_000 < len(sheet) <= 5_000_000, len(sheet)
     arguments = 'Content-Disposition: form-data; name="arguments"\r\n\r\n{"file": 1}'
@@ -60,8 +60,14 @@ def run_election():
         call("names/nominate", candidate=str(candidate), supporters=[str(n) for n in named])
     assert len(call("call_list/all")) == 500 + 39 * 75
 
-    # Everyone moves to another branch, and gets a new phone number.
+    # Everyone moves to another branch, and gets a new name and phone number.
     assert import_register(1)["already_there"] == MEMBERS
+    assert [it["text"] for it in call("election/changes", count=4)] == [
+        "Imported 200,000 members, 0 of them new.",
+        "Renamed M0 199999 (199999) to M1 199999.",
+        "Changed the phone number of M0 199999 (199999).",
+        "Moved M0 199999 (199999) from H to I.",
+    ]
     for member in range(1000, 1500):
         call("answers/record", candidate="0", member=str(member), verdict="confirmed")
     call("decisions/declare_valid", seen=call("nominations/detail", candidate="0")["summary"])
