@@ -101,6 +101,10 @@ fn check_members_keep_their_branches(db: State, wanted: Election) {
 
 // With more names, one that was declared invalid could have qualified.
 fn check_none_invalid(db: State) {
+  claim if succeeds {
+    every _, it in db.nominations.contents() { it.status != :invalid }
+  }
+
   for (candidate, nomination) in db.nominations.all().to_list() {
     if nomination.status != :invalid { continue }
     name = register.member(db, candidate).name

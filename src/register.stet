@@ -141,6 +141,11 @@ pub fn save(edit db: State, edit tx: Tx, number: Str, details: Details) {
   claim amendments_are_impartial(old db, db, tx.user_id)
   claim every key, line in (old db).history.contents() { db.history.row(key) == line }
 
+  // There's a line for each detail that changes, and none for a new member.
+  claim if succeeds {
+    lines_of_history(db) == lines_of_history(old db) + details_changed(old db, db, number)
+  }
+
   if not is_valid_number(number) {
     fail calls.invalid(
       "A membership number has up to 20 letters, digits and hyphens.",
@@ -151,17 +156,13 @@ pub fn save(edit db: State, edit tx: Tx, number: Str, details: Details) {
   branch = listed_branch(db, details.branch)
   (entry, phone) = (Member { name: details.name, branch }, Private(number, details.phone))
   if db.members.get(number) == entry and db.phones.get(number) == phone { return }
-  if db.members.get(number) is some(was) {
-    if is_on_a_nomination(db, number) {
-      access.actor(db, tx).check_may_amend(db, number, was.name)
-      if branch != was.branch { check_none_declared(db, number) }
-    }
-
-    for text in differences(number, was, entry, has_new_phone: db.phones.get(number) != phone) {
-      history.add(edit db, edit tx, history.of_election, text)
-    }
+  if is_on_a_nomination(db, number) {
+    named = member(db, number)
+    access.actor(db, tx).check_may_amend(db, number, named.name)
+    if branch != named.branch { check_none_declared(db, number) }
   }
 
+  note_changes(edit db, edit tx, number, entry, phone)
   db.members.put(number, entry)
   db.phones.put(number, phone)
 }
@@ -178,6 +179,16 @@ pub spec fn amendments_are_impartial(before: State, after: State, account_id: St
       }
     }
   }
+}
+
+spec fn lines_of_history(db: State) -> Int { db.history.count_in(:under(history.of_election)) }
+
+spec fn details_changed(before: State, after: State, number: Str) -> Int {
+  was = before.members.row(number) else return 0
+  now = after.members.row(number)
+  Int(now?.name != was.name)
+    + Int(now?.branch != was.branch)
+    + Int(after.phones.row(number) != before.phones.row(number))
 }
 
 // Gives the branch as the election spells it.
@@ -204,13 +215,21 @@ pub fn backed_by(db: State, number: Str) -> List<Text> {
   })
 }
 
-fn differences(number: Str, was: Member, now: Member, has_new_phone: Bool) -> List<Text> {
+fn note_changes(edit db: State, edit tx: Tx, number: Str, now: Member, phone: Private<Phone>) {
+  was = db.members.get(number) else return
   who: Text = "{was.name} ({number})"
-  var found = List<Text>()
-  if now.branch != was.branch { found.push("Moved {who} from {was.branch} to {now.branch}.") }
-  if has_new_phone { found.push("Changed the phone number of {who}.") }
-  if now.name != was.name { found.push("Renamed {who} to {now.name}.") }
-  found
+  if now.branch != was.branch {
+    note(edit db, edit tx, "Moved {who} from {was.branch} to {now.branch}.")
+  }
+
+  if db.phones.get(number) != phone { note(edit db, edit tx, "Changed the phone number of {who}.") }
+  if now.name != was.name { note(edit db, edit tx, "Renamed {who} to {now.name}.") }
+}
+
+fn note(edit db: State, edit tx: Tx, text: Str) {
+  claim lines_of_history(db) == lines_of_history(old db) + 1
+
+  history.add(edit db, edit tx, history.of_election, text)
 }
 
 // A declaration rests on its supporters' branches.
