@@ -1,4 +1,5 @@
 import calls { Edit }
+import test_tabs { css }
 import server/scenarios { TestClient }
 import ./answers { answer }
 import ./election { all_changes, change_election }
@@ -116,5 +117,24 @@ test "each detail that changes gets its line, whoever it is and however it's sav
     } else {
       edit_member(officer, number, now)
     }) == expected
+  })
+}
+
+test "the Election screen still works after an import that changes 20,000 members"
+    with scenarios, test_tabs {
+  set_time_limit(3m)
+  play(() => {
+    officer = with_northern_nomination()
+    for phone in ["555", "556"] {
+      import_rows(officer, List.filled_by(20_000, i => Text("M{i},Max,North,{phone}")).join("\n"))
+    }
+
+    tab = officer.open_tab("/election")
+    tab.click("Show earlier")
+    tab.type("Title", "Board")
+    tab.click("Save")
+    lines = tab.texts(css(".history p"))
+    expect lines.size == 100 and lines[99] == "Changed the phone number of Max (M19902)."
+    expect lines[..2] == ["Named the election “Board”.", "Imported 20,000 members, 0 of them new."]
   })
 }
