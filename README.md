@@ -10,7 +10,25 @@ number of members from several branches, and scrutineers phone the named support
   declares them. Each nomination keeps a history that nobody can edit.
 - **Candidates** can be invited to follow their own totals.
 
-[NOTES.md](NOTES.md) has the rules, and the questions that the brief left open.
+[NOTES.md](NOTES.md) has the rules, and the questions that are still open.
+
+## What a returning officer should know
+The app keeps an officer who is a candidate or a supporter from checking or deciding that nomination,
+and from changing the counts or the closing time. Have an officer whom no nomination names, since
+nobody else can change those once nominations are in. These limits remain:
+- **An officer who is named can still invite people, and give them their first link.** So they could
+  invite a second address of their own as an officer who is "Not a member", and use it to change the
+  counts, or to check and declare their own nomination. They can also demote or disable any other
+  officer. It all goes in the election's history, so make sure that you know who each account is.
+- **Answers are set aside if whoever recorded them is named later.** So a candidate can have denials
+  asked again, by handing in the name of the scrutineer who recorded them. The nomination's history
+  keeps what was said. Nobody can name a scrutineer who isn't a member.
+- **A candidate's totals can give away an answer.** They aren't told who denied backing them, but they
+  see their totals and which branches they lack. That shows the answer of anyone who is their only
+  supporter in a branch, and they may work out others from when the totals move. So don't promise a
+  supporter that their answer is secret.
+- **Denials count toward a nomination's 500 names.** So a full nomination that's short says "Needs
+  more names", but can't be given any unless you strike some who haven't answered.
 
 ## Starting it
 It needs Stet, and Node 22.15 or later.
@@ -46,14 +64,22 @@ access.stet says who may see and do what. The page is in site/.
 These stop at the reply, so how the page draws it is only tested. They say nothing of a request
 that's refused, so it's also only tested that a fair one is accepted.
 
+**Proved of the next call that the page picks** from its list: there's one whenever another call could
+matter and no colleague is making it. It's to someone who is marked as just missed only if all those
+others are too. Marking them for an hour, and going on in the list's order, are only tested.
+
 **Proved of every change that the server can save:**
 - An answer is recorded or taken back only by a scrutineer or an officer whose account is linked, and
   isn't linked to the candidate or a supporter. The same goes for having one set aside. It's recorded
   in their own name, and is never overwritten.
 - Once an account is linked to someone who is named on a nomination, only a person who may check that
   nomination can relink it to someone who isn't.
-- A nomination is declared valid only if it qualifies, and invalid only if it doesn't and names have
-  closed. The requirements don't change while one stands declared.
+- A nomination is declared valid only if it qualifies. It's declared invalid only if names have closed
+  and no answers to the remaining calls would qualify it.
+- The requirements don't change while a nomination stands declared. While one stands invalid, the
+  closing time is only changed to one that has already come.
+- The head count, the branch count and the closing time are changed only by an officer whom no
+  nomination names, even a withdrawn one. Once there's a nomination, their account has to be linked.
 - Only an officer changes the election's settings, the register or a nomination. Once a nomination is
   entered, only one whom it doesn't name changes it, or any of its supporters' details.
 - No name is added after names close, a decided nomination's names and answers don't change, and no
@@ -62,6 +88,10 @@ that's refused, so it's also only tested that a fair one is accepted.
 The proof about setting aside takes it that no saved answer's recorder is already named, which is
 checked as below. The one about relinking leaves out an account that has no link, as when it's new or
 its invitation has been withdrawn. None of these covers rows that an earlier release saved.
+
+**Proved of saving a member,** which the form and the import both use: it adds one line to the
+election's history for each of their name, branch and phone number that changes, and none for a new
+member.
 
 **Proved of who reads what:**
 - The functions that read who said what, or a nomination's history, do so only for a scrutineer or an
@@ -73,20 +103,22 @@ The compiler checks that nothing else reads those, apart from the function that 
 That no total, order or refusal gives one away is only tested.
 
 **Checked on every change,** which is refused if it breaks one:
-- A declaration stays true, no answer stands if its recorder is named, and a name that has an answer
-  isn't struck.
+- A valid nomination still qualifies, and an invalid one still doesn't. No answer stands if its
+  recorder is named, and a name that has an answer isn't struck.
 - Every candidate and supporter is on the register, and a removed member's phone number and calls go
   with them.
 - Nobody backs themselves or changes their own link, and calls are made in the caller's own name.
 - Each change to a nomination, to the settings, or to an account's name, role or link adds to a
-  history.
+  history. The election's gains at least as many lines as there are members' details that changed.
 
 **Only tested:**
 - What hangs on a call, its place in the order, whether it's "On hold" or "Not needed", and the
   questions on its card. Also how many more names are wanted, reserving a call, importing, saving who
-  had named a member when a call was missed, and the whole page.
+  had named a member when a call was missed, and the rest of the page.
 - What each line of history says, that it's always shown under the same name, and that disabling an
   account adds one.
+- That an election which the last release saved still opens, with a declaration that would now be
+  refused. test/earlier_election is its data.
 - That two spellings of a membership number or a branch count as one.
 - Secrets. A scene is played twice, with a different answer, phone number, email address or note, and
   those who mustn't know have to be sent just the same by every route. For answers and notes, they
@@ -95,9 +127,8 @@ That no total, order or refusal gives one away is only tested.
   two nominations, down to which tab of each person's call list a member is in.
 
 **Taken on trust:** that the register lists each person once and truly, and that officers link each
-account to its true owner. An officer who made a second account for themselves would get round every
-bar. An officer can also demote or disable any other. The proofs assume that Stet's store works as it
-says.
+account to its true owner. The proofs assume that Stet's store works as it says, and that the server's
+clock isn't set back.
 
 ## Stet's parts
 The page uses the look, extra/data_table, icons, avatars, and the dialog, toast, tab, menu, tooltip,
@@ -115,5 +146,6 @@ For a hosting service, run `stet release --verify --target x86_64-linux-gnu` and
 - HOST=0.0.0.0 serves other machines, and PORT is 8080 by default. HOSTS lists the names that people call it by, separated by commas, such as nominations.example.com or a router's nas.lan or nas.fritz.box. The server refuses any other, apart from an address or a local name such as localhost.
 - STET_BEHIND_PROXY=https says that a proxy in front of it handles TLS. With no proxy, as on a local network, set it to `none`. Passwords and cookies then travel unencrypted.
 - DATA is the folder that it saves in, which has to be on a disk that lasts. After the first start, set DATA_THERE=1, so that it won't start empty if that disk is missing. Back it up with `out/backup --from FOLDER --to NEW_FOLDER`, and never with cp.
+- Each detail that an import changes adds a line of history, which stays in memory. Changing every detail of 20,000 members takes the server to about 130 MB, and of 100,000 to about 500 MB.
 - ADMIN_EMAIL and ADMIN_PASSWORD add a returning officer. Use an address that's yours, since its mail can reset the password. If no officer can sign in, a new address adds another.
 - SMTP is the mail relay's HOST:PORT, and SMTP_LOGIN is user:password@HOST if it needs a login. MAIL_FROM is the sender's address, and SITE_URL is where a mail's links lead.
