@@ -3,12 +3,13 @@
 ## Open questions
 Each has the answer that the app gives today.
 
-- **Do names close in an election that was saved with them open and a nomination invalid?** No. Its
-  closing time stands as it was saved, so other candidates can still add names. Until that nomination
-  is reopened, the time can only be changed to a past one. The alternative is to treat names as closed.
-- **May an officer mark a rival's nomination as withdrawn?** Yes, at any time, with a reason. That
-  takes it off the call list, and if it stood invalid, names can then be opened again. The
-  alternative is to leave withdrawals to an officer whom no nomination names.
+- **Should a missed call be hidden from someone who may not check a nomination that it's a try on?**
+  It isn't. If they may ring that member for another candidate, the call lists every miss, as it always
+  has, and they could work out the tries from those. The alternative is to hide the misses, and they
+  might then ring someone whom a colleague has just tried.
+- **Does respelling a phone number start the tries again?** Yes. Any change that the election's history
+  records does, even "555 0104" to "5550104", so an import in a new format restarts everyone's. The
+  alternative is to compare only the digits.
 
 ## Rules that always hold
 ### Who may see and do what
@@ -19,12 +20,13 @@ Everyone is invited by a returning officer. A visitor sees only the sign-in form
 | See the requirements | Yes | Yes | Yes |
 | See a nomination's names and totals | Their own | All | All |
 | See who said what, phone numbers, notes and history | No | Yes* | Yes* |
+| See who wasn't reached and anyone's tries, or press "Try again" | No | Yes* | Yes* |
 | Record an answer, or take one back | No | Yes* | Yes* |
 | Note that a candidate was asked for more names | No | Yes* | Yes* |
 | Add or strike names, and decide a nomination | No | No | Yes* |
 | Change a supporter's name, branch or phone number | No | No | Yes* |
 | Enter a nomination | No | No | Yes |
-| Change the head count, the branch count or the closing time | No | No | Yes† |
+| Change the requirements or the closing time | No | No | Yes† |
 | Set the title and the branches, and keep the register and the accounts | No | No | Yes |
 
 \* Not for a nomination in which they are the candidate or a supporter. An officer still sees every
@@ -32,6 +34,7 @@ phone number on the register, and whoever starts a call sees that member's.
 
 † Only if they may decide every nomination that has been entered, including withdrawn ones. That shuts
 out a candidate, a supporter, and an officer who isn't linked yet. With none entered, any officer may.
+The requirements are the head count, the branch count, the tries and the hours between tries.
 
 One call covers several nominations. So the note on a missed call is kept from anyone who may not
 check one that names that member, or named them when it was written, unless they wrote it. They
@@ -50,12 +53,18 @@ still see that the call was missed.
 - Nobody is told that a candidate needs more names while the names that they gave could be enough.
 - A call is listed under "Could matter" exactly when its answer could still decide whether an open
   nomination qualifies, for everyone who may make it.
+- On an open nomination, a supporter is not reached exactly when they have no answer and enough tries
+  count.
+- Someone who's not reached counts as unable to confirm, in each of these rules about what could still
+  qualify. That's never shown or totalled as a denial.
+- Not being reached never helps a nomination qualify, and never stops an answer from being recorded.
 
 ### Impartiality
 - Nobody records an answer for a nomination in which they are the candidate or a supporter.
 - Nobody checks or decides a nomination until their account is linked to their entry on the register, or marked
   as not a member's.
 - No answer counts if whoever recorded it is now named on that nomination.
+- No try counts on an open nomination that names whoever made it.
 - Nobody takes back an answer for a nomination that names them, or makes a change that sets one aside.
 - An officer who is named on a nomination doesn't change or decide it, or change the name, branch or
   phone number of one of its supporters. Nor do they relink an account so as to change whether it may
@@ -67,7 +76,10 @@ still see that the call was missed.
 ### The record
 - An answer is never overwritten. It has to be taken back first, with a reason.
 - A name that has an answer can't be struck, and a denial that's taken back stays in the history.
-- A decided nomination's names and answers don't change until it's reopened.
+- A name that's not reached can't be struck, and once names have closed, no name can be.
+- A decided nomination's names and answers don't change until it's reopened, and nor does who wasn't
+  reached.
+- A nomination's history records each move between "Yet to answer" and "Not reached", and why.
 - Every change to a nomination or its answers adds to its history, and history is never changed.
   Each line keeps the name that its author had at the time, unless an earlier release saved it.
 - Nobody's details on the register change without a line in the history.
@@ -78,19 +90,23 @@ still see that the call was missed.
 - The branch count can't be more than the head count, or than the number of branches.
 - The requirements can't change while a nomination stands declared valid or invalid, and nor can the
   branch of one of its supporters. The officer reopens it first.
-- The Election screen tells an officer who can't change the counts or the closing time, and says why.
-  A save that's refused changes nothing.
+- The Election screen tells an officer who can't change the requirements or the closing time, and says
+  why. A save that's refused changes nothing.
 - Once names have closed, no nomination or name can be added, but calls go on.
 - Only a nomination that "Can't qualify" may be declared invalid, and the page offers it for no other.
   A declaration that an earlier release saved stands until it's reopened, even if this would refuse it.
 - While a nomination stands invalid, the closing time can't be removed or moved into the future. The
   officer reopens it first. The time can be moved to another that's past.
+- An election that an earlier release saved with names open and a nomination invalid keeps its closing
+  time, so other candidates can still add names. Until that nomination is reopened, the time can only
+  be changed to a past one.
 - An officer who is named may still invite people, give them their first link, and disable them.
 - If someone is named on a nomination after recording answers for it, or is linked to a member who is
   named, those answers are set aside. Someone else has to make the calls again.
 - A candidate isn't told who denied backing them, but sees their totals and which branches they lack.
-- A nomination can be marked as withdrawn at any time. That takes a reason, as do declaring it
-  invalid and reopening it.
+- A nomination can be marked as withdrawn at any time, by any officer whom it doesn't name, even a
+  rival. That takes a reason, as do declaring it invalid and reopening it. If it stood invalid, names
+  can then be opened again.
 - Calls for a candidate who needs more names are on hold, since they can't help until those come.
   An answer can be recorded for any open nomination, whether or not the call was on the list.
 - A candidate counts as asked for more names until they give some, or fall further short.
@@ -111,3 +127,25 @@ still see that the call was missed.
 - A member who is on a nomination or linked to an account can't be removed, and nor can a branch
   that has members. A member's missed calls are removed with them.
 - A nomination has at most 500 names, and those who denied it count toward them.
+
+### Tries
+- "Tries" is from 1 to 10, and at first 3. "Hours between tries" is from 0 to 72, and at first 1. A
+  change to either applies at once, to earlier tries too.
+- Each supporter has their own tries on each nomination. A "No answer" is a try on every open
+  nomination that names the member, lacks their answer, and that the caller may check, even one on
+  which they're already not reached. Calls that were missed before there were tries aren't tries.
+- The first try counts, and then each that comes at least the set hours after the last that counted.
+- Tries are set aside for good if whoever made them is named later, or is linked to a member who is.
+- A supporter's tries start again from none when their phone number changes, their answer is taken
+  back or set aside, or their name is struck. They also do if someone presses "Try again" and gives a
+  reason, which is only for a supporter who's not reached. Their call still lists every missed call.
+- A nomination that isn't open keeps its tries, and the two settings that it was decided under. A new
+  phone number, setting or link is still saved, and the nomination catches up when it's reopened, even
+  if the number or the link has been changed back.
+- A try, or a change to someone's tries, adds to the history only if it moves them.
+- Someone who's not reached can still give their answer, even after names close.
+- The call list's tabs are "Could matter", "On hold", "Not reached" and "Not needed". A member is in the
+  first that any of their questions on open nominations belongs to, and their call asks them all.
+- For a supporter who's yet to answer, the call and the nomination's page show how many tries count,
+  and when the next would, if that's still ahead.
+- The totals say how many weren't reached, and so does the dialog that declares a nomination invalid.
