@@ -4,8 +4,14 @@ pub const max_names = 500
 
 pub type Required = Int where 1 <= it <= max_names, "Choose a number from 1 to 500."
 
+pub type TryCount = Int where 1 <= it <= 10, "Choose a number from 1 to 10."
+pub type Hours = Int where 0 <= it <= 72, "Choose a number from 0 to 72."
+
+// How hard the scrutineers have to try before they give up on a supporter.
+pub data Effort { tries: TryCount = 3, hours_between: Hours = 1 }
+
 // A nomination needs `heads` confirmed supporters, from `branches` different branches.
-pub data Requirements { heads: Required, branches: Required }
+pub data Requirements { heads: Required, branches: Required, effort: Effort = Effort {} }
 
 pub type Answer = confirmed | waiting | denied
 

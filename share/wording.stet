@@ -1,12 +1,17 @@
 // The sentences that say where a nomination stands.
 import ./standing { Standing }
-import ./tally { Gap, Requirements, Support, Tally }
+import ./tally { Effort, Gap, Requirements, Support, Tally }
 
 pub fn required(needed: Requirements) -> Text { from_branches(needed.heads, needed.branches) }
 pub fn support(given: Support) -> Text { from_branches(given.heads, given.branches.size) }
 
 fn from_branches(heads: Int, branches: Int) -> Text {
   "{heads.with_noun("supporter", "supporters")} from {branches.with_noun("branch", "branches")}"
+}
+
+pub fn effort(needed: Effort) -> Text {
+  hours = needed.hours_between.with_noun("hour", "hours")
+  "{needed.tries.with_noun("try", "tries")}, with {hours} between tries"
 }
 
 pub fn more_names(gap: Gap) -> Text { more(gap, "more name", "more names") }

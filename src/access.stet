@@ -87,8 +87,8 @@ pub fn Viewer.check_may_link(self, db: State, account_id: Str, link: Link) {
   }
 }
 
-// The head count, the branch count and the closing time bear on every nomination, even a withdrawn
-// one, which can be reopened. Returns why an officer may not change them, or none if they may.
+// The requirements and the closing time bear on every nomination, even a withdrawn one, which can
+// be reopened. Returns why an officer may not change them, or none if they may.
 pub fn terms_refusal(db: State, officer: Viewer) -> Str? {
   claim (result is none) == every candidate: Text {
     if db.nominations.row(candidate) is some(it) {
@@ -102,9 +102,9 @@ pub fn terms_refusal(db: State, officer: Viewer) -> Str? {
 
   if not is_barred { return none }
   if officer.is_linked() {
-    "You're the candidate or a supporter on a nomination, so another returning officer has to change the head count, the branch count or the closing time."
+    "You're the candidate or a supporter on a nomination, so another returning officer has to change the head count, the branch count, the tries, the hours between them or the closing time."
   } else {
-    "Your account isn't linked to the register yet, so you can't change the head count, the branch count or the closing time."
+    "Your account isn't linked to the register yet, so you can't change the head count, the branch count, the tries, the hours between them or the closing time."
   }
 }
 

@@ -4,7 +4,7 @@ import test_tabs { css }
 import server/scenarios { TestClient, power_loss, start, wait }
 import ./account { signed_in }
 import ./answers { answer }
-import ./election { Settings, change_election, require_support }
+import ./election { Settings, change_election, require_support, require_tries }
 import ./links { link, linked }
 import ./main { play }
 import ./names { close_names, with_nomination, with_northern_nomination }
@@ -180,6 +180,8 @@ test "nothing that a declaration rests on can change until it's reopened" with s
     expect officer.send(Server.names.add("W1", ["S2"])) fails e and e.message.contains("reopen")
     expect officer.send(Server.names.strike("W1", "E1")) fails e and e.message.contains("reopen")
     expect require_support(officer, 4, 2) fails e and e.message.contains("Reopen")
+    expect require_tries(officer, 2, 1) fails e and e.message.contains("Reopen")
+    expect require_tries(officer, 3, 0) fails e and e.message.contains("Reopen")
     expect link(officer, "ann", "E1") fails e and e.message.contains("Reopen")
     expect move_member(officer, "S1", "North") fails e and e.message.contains("Reopen")
     expect officer.send(

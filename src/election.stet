@@ -4,6 +4,7 @@ import time
 import unicode
 import server/backend { Tx, User }
 import ../share/tally { Requirements }
+import ../share/wording
 import ./access
 import ./history { Event }
 import ./register
@@ -122,10 +123,13 @@ fn differences(was: Election, now: Election) -> List<Text> {
   }
 
   // The first requirements are recorded even if they're the ones that the form began with.
-  if now.requirements != was.requirements or was.branches.is_empty() {
-    heads = now.requirements.heads.with_noun("supporter", "supporters")
-    branches = now.requirements.branches.with_noun("branch", "branches")
-    found.push("Required {heads} from {branches}.")
+  (earlier, needed, is_first) = (was.requirements, now.requirements, was.branches.is_empty())
+  if needed.heads != earlier.heads or needed.branches != earlier.branches or is_first {
+    found.push("Required {wording.required(needed)}.")
+  }
+
+  if needed.effort != earlier.effort or is_first {
+    found.push("Required {wording.effort(needed.effort)}.")
   }
 
   if now.names_close != was.names_close {

@@ -1,7 +1,7 @@
 import calls { Seen }
 import test_tabs { css }
 import server/scenarios { TestClient, wait }
-import ../share/tally { Required, Requirements }
+import ../share/tally { Effort, Hours, Required, Requirements, TryCount }
 import ./account { signed_in }
 import ./decisions
 import ./links { link, linked }
@@ -23,9 +23,13 @@ pub fn all_changes(officer: TestClient) -> List<Event> {
 
 pub fn require_support(officer: TestClient, heads: Required, branches: Required) {
   change_election(officer, election => {
-    election.requirements = Requirements { heads, branches }
+    election.requirements = Requirements { ..election.requirements, heads, branches }
     election.branches = ["North", "South", "East", "West"]
   })
+}
+
+pub fn require_tries(officer: TestClient, tries: TryCount, hours_between: Hours) {
+  change_election(officer, it => { it.requirements.effort = Effort { tries, hours_between } })
 }
 
 test "requirements that nobody could meet are refused" with scenarios {
@@ -67,8 +71,8 @@ test "a scrutineer can read the requirements, but not set them" with scenarios {
   })
 }
 
-const is_named = "You're the candidate or a supporter on a nomination, so another returning officer has to change the head count, the branch count or the closing time."
-const is_not_linked = "Your account isn't linked to the register yet, so you can't change the head count, the branch count or the closing time."
+const is_named = "You're the candidate or a supporter on a nomination, so another returning officer has to change the head count, the branch count, the tries, the hours between them or the closing time."
+const is_not_linked = "Your account isn't linked to the register yet, so you can't change the head count, the branch count, the tries, the hours between them or the closing time."
 
 test "an officer who is named can change the title and the branches, and nothing else"
     with scenarios {
@@ -82,6 +86,8 @@ test "an officer who is named can change the title and the branches, and nothing
     was = officer.send(Server.election.current())
     expect require_support(named, 1, 1) fails e and e.kind is :forbidden and e.message == is_named
     expect require_support(named, 2, 2) fails e and e.message == is_named
+    expect require_tries(named, 2, 1) fails e and e.message == is_named
+    expect require_tries(named, 3, 2) fails e and e.message == is_named
     expect close_names(named, after: 1h) fails e and e.message == is_named
     expect change_election(named, it => {
       (it.title, it.requirements.heads) = ("Board", 1)
@@ -140,6 +146,7 @@ test "the officer sets up the election, and its history says what changed"
     tab.click("Save")
     expect tab.texts(css(".history p")) == [
       "Set names to close on 2027-03-05 at 17:00 UTC.",
+      "Required 3 tries, with 1 hour between tries.",
       "Required 4 supporters from 3 branches.",
       "Listed the branches: North, South, East.",
       "Named the election “Council 2027”.",
@@ -147,7 +154,35 @@ test "the officer sets up the election, and its history says what changed"
   })
 }
 
-const terms = ["Head count", "Branch count", "Names close"]
+test "the officer sets the tries and the hours between them, within their limits"
+    with scenarios, test_tabs {
+  play(() => {
+    officer = with_northern_nomination()
+    (tab, since) = (officer.open_tab("/election"), all_changes(officer).size)
+    expect (tab.value("Tries"), tab.value("Hours between tries")) == ("3", "1")
+    for (tries, hours, most) in [
+      ("0", "1", 10), ("11", "1", 10), ("3", "73", 72), ("3", "-1", 72),
+    ] {
+      tab.type("Tries", tries)
+      tab.type("Hours between tries", hours)
+      tab.click("Save")
+      expect tab.has_text(css("form"), "to {most}.") and all_changes(officer).size == since
+    }
+
+    for (tries, hours) in [("10", "72"), ("1", "0")] {
+      tab.type("Tries", tries)
+      tab.type("Hours between tries", hours)
+      tab.click("Save")
+    }
+
+    expect all_changes(officer).reversed()[since..].map(it => it.text) == [
+      "Required 10 tries, with 72 hours between tries.",
+      "Required 1 try, with 0 hours between tries.",
+    ]
+  })
+}
+
+const terms = ["Head count", "Branch count", "Tries", "Hours between tries", "Names close"]
 
 test "an officer is shown what they can't change and why, and saves the rest"
     with scenarios, test_tabs {
@@ -208,7 +243,7 @@ test "a long history is shown fifty lines at a time" with scenarios, test_tabs {
     tab.click("Show earlier")
     expect tab.count(css(".history li")) == 100
     tab.click("Show earlier")
-    expect tab.count(css(".history li")) == 101 and not tab.is_visible("Show earlier")
+    expect tab.count(css(".history li")) == 102 and not tab.is_visible("Show earlier")
     expect tab.texts(css(".history p")).last() == "Listed the branches: North, South, East, West."
   })
 }

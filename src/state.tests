@@ -72,9 +72,11 @@ test "only an officer sets up the election" {
 test "nobody changes the requirements or the closing time while a nomination names them" {
   var before = sample_state(), wanted = sample_state().election
   _ = before.nominations.update("W1", it => { it.status = each(Status.open, :withdrawn) })
-  match each(0, 1, 2) {
+  match each(0..5) {
     0 => wanted.requirements.heads = 3
     1 => wanted.requirements.branches = 1
+    2 => wanted.requirements.effort.tries = 2
+    3 => wanted.requirements.effort.hours_between = 0
     else => wanted.names_close = Moment.epoch()
   }
 

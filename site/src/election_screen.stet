@@ -82,6 +82,24 @@ view ElectionForm(saved: Settings, barred: Text?) {
         required
       />
     </div>
+    <div class="pair">
+      <Field
+        label="Tries"
+        hint="After this many missed calls, a supporter is “Not reached”, and counts as unable to confirm."
+        type="number"
+        value={edit @draft.requirements.effort.tries}
+        disabled={@is_locked}
+        required
+      />
+      <Field
+        label="Hours between tries"
+        hint="A missed call only counts if it's this long after the last one that did."
+        type="number"
+        value={edit @draft.requirements.effort.hours_between}
+        disabled={@is_locked}
+        required
+      />
+    </div>
     <div class="field">
       <label for="branches">"The society's branches"</label>
       <MultiSelect
