@@ -13,7 +13,10 @@ pub data Effort { tries: TryCount = 3, hours_between: Hours = 1 }
 // A nomination needs `heads` confirmed supporters, from `branches` different branches.
 pub data Requirements { heads: Required, branches: Required, effort: Effort = Effort {} }
 
-pub type Answer = confirmed | waiting | denied
+pub type Answer = confirmed | waiting | not_reached | denied
+
+// Someone who's not reached counts as unable to confirm, unless they ring back.
+pub fn Answer.could_count(self) -> Bool { self is :confirmed | :waiting }
 
 // Someone who is named on a nomination. `member` is their membership number.
 pub data Supporter { member: Text, branch: Text, answer: Answer }
@@ -51,20 +54,27 @@ fn Support.gap(self, needed: Requirements) -> Gap {
 // The fewest people who could close the gap. Someone from a new branch is a new head too.
 pub fn Gap.people(self) -> Int { max(@heads, @branches) }
 
-// `possible` is the support that there'd be if everyone who hasn't answered said yes.
-pub data Tally { needed: Requirements, named: Size, confirmed: Support, possible: Support }
+// `possible` is the support that there'd be if everyone who is yet to answer said yes.
+pub data Tally {
+  needed: Requirements,
+  named: Size,
+  not_reached: Size,
+  confirmed: Support,
+  possible: Support,
+}
 
 pub fn Tally.of(needed: Requirements, supporters: [Supporter]) -> Tally {
   Tally {
     needed,
     named: supporters.size,
+    not_reached: supporters.count(it => it.answer == :not_reached),
     confirmed: support(supporters, it => it.answer == :confirmed),
-    possible: support(supporters, it => it.answer != :denied),
+    possible: support(supporters, it => it.answer.could_count()),
   }
 }
 
 pub fn Tally.waiting(self) -> Int { @possible.heads - @confirmed.heads }
-pub fn Tally.denied(self) -> Int { @named - @possible.heads }
+pub fn Tally.denied(self) -> Int { @named - @possible.heads - @not_reached }
 
 // The confirmations that are still needed.
 pub fn Tally.to_confirm(self) -> Gap { @confirmed.gap(@needed) }
@@ -97,7 +107,7 @@ pub table Stake | label: Str {
 // Gives none if there's no need to call them. `tally` is that of `supporters`.
 pub fn stake(tally: Tally, supporters: [Supporter], called: Supporter) -> Stake? {
   if called.answer != :waiting or not tally.needs_call(called.branch) { return none }
-  in_their_branch = supporters.count(it => it.branch == called.branch and it.answer != :denied)
+  in_their_branch = supporters.count(it => it.branch == called.branch and it.answer.could_count())
   stake_for(
     is_last: tally.to_confirm().people() == 1,
     is_essential: tally.possible.heads == tally.needed.heads

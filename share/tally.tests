@@ -69,6 +69,14 @@ fn compare_with_model(needed: Requirements, supporters: [Supporter]) {
   expect tally.qualifies() == model_qualifies(needed, supporters)
   expect tally.shortfall().people() == model_names_wanted(needed, supporters)
   expect tally.is_short() == (model_names_wanted(needed, supporters) > 0)
+  expect (tally.confirmed.heads, tally.waiting(), tally.not_reached, tally.denied())
+    == (
+      supporters.count(it => it.answer == :confirmed),
+      supporters.count(it => it.answer == :waiting),
+      supporters.count(it => it.answer == :not_reached),
+      supporters.count(it => it.answer == :denied),
+    )
+
   for at, supporter in supporters {
     expect stake(tally, supporters, supporter) == model_stake(needed, supporters, at)
   }
@@ -76,10 +84,10 @@ fn compare_with_model(needed: Requirements, supporters: [Supporter]) {
 
 test "the tally agrees with the model for every list of four names from three branches" {
   set_time_limit(2m)
-  for number in 0..9.pow(4) {
-    digits = List.filled_by(4, place => number / 9.pow(place) % 9)
+  for number in 0..12.pow(4) {
+    digits = List.filled_by(4, place => number / 12.pow(place) % 12)
     if not digits.is_sorted() { continue }
-    supporters = named(digits.map(digit => (Branch.all[digit / 3], Answer.all[digit % 3])))
+    supporters = named(digits.map(digit => (Branch.all[digit / 4], Answer.all[digit % 4])))
     for heads in 1..=5 {
       for branches in 1..=4 {
         compare_with_model(Requirements { heads, branches }, supporters)
@@ -102,6 +110,13 @@ test "plenty of heads from too few branches don't qualify" {
   tally = Tally.of(Requirements { heads: 2, branches: 2 }, supporters)
   expect not tally.qualifies() and tally.shortfall() == Gap { heads: 0, branches: 1 }
   expect (tally.waiting(), tally.denied()) == (0, 1)
+}
+
+test "someone who's not reached leaves it short, and isn't a denial" {
+  supporters = named([(:north, :confirmed), (:north, :waiting), (:south, :not_reached)])
+  tally = Tally.of(Requirements { heads: 2, branches: 2 }, supporters)
+  expect tally.shortfall() == Gap { heads: 0, branches: 1 }
+  expect (tally.waiting(), tally.not_reached, tally.denied()) == (1, 1, 0)
 }
 
 test "a head that the missing branch would bring anyway isn't worth a call" {

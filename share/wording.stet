@@ -23,6 +23,10 @@ fn more(gap: Gap, one: Str, several: Str) -> Text {
   "{people}, covering {gap.branches.with_noun("new branch", "new branches")}"
 }
 
+pub fn totals(tally: Tally) -> Text {
+  "{tally.named} named: {tally.confirmed.heads} confirmed, {tally.denied()} denied, {tally.not_reached} not reached, {tally.waiting()} yet to answer"
+}
+
 pub fn outlook(standing: Standing, tally: Tally) -> Text {
   match standing {
     :ready => "Meets both the head count and the branch count."

@@ -139,7 +139,7 @@ test "a nomination's screen shows each answer, and what hangs on each call"
     answer(officer, :denied, ["S1"])
     tab = linked("ann").open_tab("/")
     tab.click("Wes")
-    expect tab.is_visible("5 named: 2 confirmed, 1 denied, 2 yet to answer")
+    expect tab.is_visible("5 named: 2 confirmed, 1 denied, 0 not reached, 2 yet to answer")
     expect tab.texts(css(".branches li"))
       == ["North is confirmed", "South has nobody", "East could still confirm", "West has nobody"]
     expect column(tab, 1) == ["Eve", "Ned", "Nia", "Noor", "Sam"]
@@ -163,7 +163,7 @@ test "someone who is named sees the totals, and is sent nobody's answer" with sc
     expect seen.history.is_empty()
       and seen.supporters.all(it => it.answer is none and it.recorded is none and it.stake is none)
     tab = named.open_tab("/nominations/W1")
-    expect tab.is_visible("5 named: 0 confirmed, 1 denied, 4 yet to answer")
+    expect tab.is_visible("5 named: 0 confirmed, 1 denied, 0 not reached, 4 yet to answer")
     expect tab.count(css("tbody tr")) == 5 and tab.count(css("tbody button, tbody a, .status")) == 0
   })
 }
@@ -183,7 +183,7 @@ test "the officer adds, strikes and takes back, and the history has it all"
     tab.click("Take back Nia's answer")
     tab.type("Reason", "Misheard")
     tab.click("Take it back")
-    expect tab.is_visible("5 named: 0 confirmed, 0 denied, 5 yet to answer")
+    expect tab.is_visible("5 named: 0 confirmed, 0 denied, 0 not reached, 5 yet to answer")
     expect tab.texts(css(".history p")) == [
       "Took back the answer of Nia (N1, North): Misheard",
       "Struck Ned (N2, North).",

@@ -70,7 +70,7 @@ pub proof fn short_means_no_way_to_qualify(
   require Tally.of(needed, supporters).is_short()
   claim not meets(in_the_end(supporters, will_confirm), needed)
 
-  extra_heads(supporters, it => backs(it, will_confirm), it => it.answer != :denied)
+  extra_heads(supporters, it => backs(it, will_confirm), it => it.answer.could_count())
   no_more_than(
     in_the_end(supporters, will_confirm).branches,
     Tally.of(needed, supporters).possible.branches,
@@ -87,7 +87,7 @@ pub proof fn not_short_means_a_way_to_qualify(
   require every supporter in supporters { everyone.has(supporter.member) }
   claim meets(in_the_end(supporters, everyone), needed)
 
-  extra_heads(supporters, it => it.answer != :denied, it => backs(it, everyone))
+  extra_heads(supporters, it => it.answer.could_count(), it => backs(it, everyone))
   no_more_than(
     Tally.of(needed, supporters).possible.branches,
     in_the_end(supporters, everyone).branches,
@@ -179,7 +179,7 @@ proof fn others_can_leave_it_to(
   if meets(with_them, needed) {
     decided_by(needed, supporters, called.member, Ending { will_confirm: others })
   } else if with_them.branches.size < needed.branches {
-    if supporters.first_where(it => it.answer != :denied and not with_them.branches.has(it.branch))
+    if supporters.first_where(it => it.answer.could_count() and not with_them.branches.has(it.branch))
         is some(next) {
       one_more_yes(supporters, others, next)
       others_can_leave_it_to(needed, supporters, called, others + [next.member])
@@ -187,12 +187,12 @@ proof fn others_can_leave_it_to(
       no_more_than(Tally.of(needed, supporters).possible.branches, with_them.branches)
     }
   } else if supporters.first_where(
-    it => it.answer != :denied and not backs(it, others + [called.member])
+    it => it.answer.could_count() and not backs(it, others + [called.member])
   ) is some(next) {
     one_more_yes(supporters, others, next)
     others_can_leave_it_to(needed, supporters, called, others + [next.member])
   } else {
-    extra_heads(supporters, it => it.answer != :denied, it => backs(it, others + [called.member]))
+    extra_heads(supporters, it => it.answer.could_count(), it => backs(it, others + [called.member]))
   }
 }
 

@@ -57,9 +57,7 @@ view Progress(detail: Detail) {
     <div class="verdict">
       <StandingBadge standing={detail.summary.standing}/>
       <p class="outlook">{wording.outlook(detail.summary.standing, @tally)}</p>
-      <p class="muted counts">
-        "{@tally.named} named: {@tally.confirmed.heads} confirmed, {@tally.denied()} denied, {@tally.waiting()} yet to answer"
-      </p>
+      <p class="muted counts">{wording.totals(@tally)}</p>
     </div>
     <div class="stack">
       <Meters tally={@tally}/>
