@@ -9,6 +9,7 @@ import ./history
 import ./on_file
 import ./rows { Entry, Link, Nomination, Note, Phone, Reply, Verdict }
 import ./state { State }
+import ./tries
 
 // Who is asking. Only this module can make one, so nobody can ask as someone else.
 pub check Viewer { pub readonly id: Text, rank: Int, link: Link? }
@@ -287,16 +288,20 @@ fn read_answers(db: State, reader: Reader, named: Set<Text>) -> List<Supporter> 
   claim result.size == named.size and result.all_distinct(it => it.member)
   claim result == on_file.supporters(db, reader.owner, named)
 
+  effort = db.election.requirements.effort
   named.keys().map(number => Supporter {
     member: number,
     branch: db.members.get(number)?.branch else panic("a supporter is on the register"),
-    answer: answer_in(db.replies.get((reader.owner, number)), reader),
+    answer: match db.replies.get((reader.owner, number)) {
+      some(reply) => answer_in(reply, reader)
+      none if tries.are_enough(tries.made_on(db, reader.owner, number), effort) => :not_reached
+      none => :waiting
+    },
   })
 }
 
-fn answer_in(reply: Reply?, reader: Reader) -> Answer {
-  given = reply else return :waiting
-  match given.verdict.read(reader) else panic("that reply is another nomination's") {
+fn answer_in(reply: Reply, reader: Reader) -> Answer {
+  match reply.verdict.read(reader) else panic("that reply is another nomination's") {
     :confirmed => :confirmed
     :denied => :denied
   }

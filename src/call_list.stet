@@ -10,13 +10,15 @@ import ./register
 import ./rows { Nomination }
 import ./state { State }
 import ./tally_proofs { could_decide, stake_means_could_decide }
+import ./tries { Tried }
 
 // In the order that they're worth making.
 pub type Need =
   | could_matter
-  | on_hold     // The candidate is short, so it can't help until they give more names.
-  | not_needed  // No answer could change the outcome.
-  | settled     // It's been answered, or the nomination has been decided.
+  | on_hold      // The candidate is short, so it can't help until they give more names.
+  | not_reached  // Enough tries have been made.
+  | not_needed   // No answer could change the outcome.
+  | settled      // It's been answered, or the nomination has been decided.
 
 // "Did you back this nominee?"
 pub data Question {
@@ -25,6 +27,7 @@ pub data Question {
   need: Need,
   stake: Stake?,
   recorded: Recorded?,
+  tried: Tried?,
 }
 
 pub type Line = free | mine | taken(by: Text)
@@ -169,10 +172,14 @@ fn add_questions(
             and any it in supporters[..done] { it.member == member }))
     }
 
-    is_settled = nomination.status != :open or supporter.answer != :waiting
+    is_settled = nomination.status != :open or supporter.answer is :confirmed | :denied
     at_stake = if is_settled { none } else { stake(tally, supporters, supporter) }
-    need =
-      need_for(is_settled, at_stake is not none, tally.is_short() and db.election.takes_names(now))
+    need = need_for(
+      is_settled,
+      is_given_up: supporter.answer == :not_reached,
+      has_stake: at_stake is not none,
+      awaits_names: tally.is_short() and db.election.takes_names(now),
+    )
     proof stake_means_could_decide(db.election.requirements, supporters, supporter)
     prove (need == :could_matter) == hangs_on(db, candidate, nomination, supporter.member)
     recorded = if only == supporter.member {
@@ -181,16 +188,23 @@ fn add_questions(
       none
     }
 
+    tried = if only == supporter.member and need is not (:settled | :not_reached) {
+      tries.shown(db, now, candidate, supporter.member)
+    } else {
+      none
+    }
+
     found.get_or_insert(supporter.member, [])
-      .push(Question { candidate, name, need, stake: at_stake, recorded })
+      .push(Question { candidate, name, need, stake: at_stake, recorded, tried })
   }
 }
 
-table need_for(is_settled: Bool, has_stake: Bool, awaits_names: Bool) -> Need {
-  true  | _     | _     => :settled
-  false | true  | _     => :could_matter
-  false | false | true  => :on_hold
-  false | false | false => :not_needed
+table need_for(is_settled: Bool, is_given_up: Bool, has_stake: Bool, awaits_names: Bool) -> Need {
+  true  | _     | _     | _     => :settled
+  false | true  | _     | _     => :not_reached
+  false | false | true  | _     => :could_matter
+  false | false | false | true  => :on_hold
+  false | false | false | false => :not_needed
 }
 
 fn call_to(db: State, viewer: Viewer, now: Moment, number: Str, asked: [Question]) -> Call {

@@ -13,6 +13,7 @@ import ./on_file
 import ./register
 import ./rows { Nomination }
 import ./state { State }
+import ./tries { Tried }
 
 // What anyone who may see a nomination is told. `barred` says why they may not check it, and
 // `revision` goes up with each change.
@@ -101,6 +102,7 @@ pub data Named {
   answer: Answer? = none,
   recorded: Recorded? = none,
   stake: Stake? = none,
+  tried: Tried? = none,
 }
 
 pub Named is fields.Fields
@@ -127,7 +129,7 @@ export query detail(user: User, db: State, now: Now, candidate: Text) -> Detail 
   may_check = shown.barred is none
   Detail {
     supporters: if may_check {
-      with_answers(db, viewer, shown)
+      with_answers(db, viewer, now, shown)
     } else {
       nomination.supporters.map(it => named(db, it))
     },
@@ -150,12 +152,17 @@ fn named(db: State, number: Str) -> Named {
   Named { number, name: member.name, branch: member.branch }
 }
 
-fn with_answers(db: State, viewer: Viewer, shown: Summary) -> List<Named> {
+fn with_answers(db: State, viewer: Viewer, now: Moment, shown: Summary) -> List<Named> {
   supporters = access.supporters(db, viewer, shown.candidate)
   supporters.map(supporter => Named {
     ..named(db, supporter.member),
     answer: supporter.answer,
     recorded: answers.shown(db, viewer, shown.candidate, supporter.member),
     stake: if shown.standing.is_open() { stake(shown.tally, supporters, supporter) } else { none },
+    tried: if supporter.answer == :waiting {
+      tries.shown(db, now, shown.candidate, supporter.member)
+    } else {
+      none
+    },
   })
 }

@@ -144,7 +144,8 @@ test "a nomination's screen shows each answer, and what hangs on each call"
       == ["North is confirmed", "South has nobody", "East could still confirm", "West has nobody"]
     expect column(tab, 1) == ["Eve", "Ned", "Nia", "Noor", "Sam"]
     expect column(tab, 4) == ["Yet to answer", "Confirmed", "Confirmed", "Yet to answer", "Denied"]
-    expect column(tab, 5)[0] == "Decides it either way" and column(tab, 5)[3] == "No need to call"
+    expect column(tab, 5)[0] == "Decides it either way 0 of 3 tries"
+    expect column(tab, 5)[3] == "No need to call 0 of 3 tries"
     expect column(tab, 5)[4].starts_with("Recorded by Returning officer")
     expect not tab.is_visible("Add names") and not tab.is_visible("Strike Eve")
   })

@@ -6,6 +6,7 @@ import ./call_list
 import ./register
 import ./rows { Hold, Miss, Note }
 import ./state { State }
+import ./tries
 
 // It runs out, so that a closed laptop doesn't keep a member from being called.
 const hold_time = 10m
@@ -28,9 +29,11 @@ export mutation finish(edit db: State, edit tx: Tx, member: Text) {
 }
 
 export mutation miss(edit db: State, edit tx: Tx, member: Text, note: Note) {
-  access.actor(db, tx).check_may_call(db, member)
+  caller = access.actor(db, tx)
+  caller.check_may_call(db, member)
   missed = Miss(tx.user_id, tx.now, note, register.backed_by(db, member))
   db.misses.insert((member, tx.new_id()), missed)
+  tries.add(edit db, edit tx, caller, member)
   release(edit db, tx, member)
 }
 

@@ -32,7 +32,8 @@ test "a scrutineer works down the list until there's nobody left to ring"
 
     tab.click("Next call")
     tab.click("Confirmed backing Wes")
-    expect tab.texts(css("[role=tab]")) == ["Could matter (0)", "On hold (0)", "Not needed (1)"]
+    expect tab.texts(css("[role=tab]"))
+      == ["Could matter (0)", "On hold (0)", "Not reached (0)", "Not needed (1)"]
     tab.click("Not needed (1)")
     tab.click(css(".queue a"))
     expect tab.has_text(css(".misses"), "Try after six")
@@ -184,8 +185,11 @@ test "a call says what hangs on each of its questions, and can be searched for"
       == ["Did you back Eli?", "Did you back Wes?", "Did you back Wyn?"]
     expect tab.texts(css(".questions :is(small, .badge)")) == [
       "On hold: they need more names, whatever the answer.",
+      "0 of 3 tries",
       "Adds a branch",
+      "0 of 3 tries",
       "A no leaves it short",
+      "0 of 3 tries",
     ]
 
     tab.type("Find a supporter", each("nia", "n1"))

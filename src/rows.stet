@@ -61,6 +61,9 @@ pub fn Miss.new(by: Text, at: Moment, note: Note, named_by: List<Text>) -> Miss 
 // A claim in main.stet lets only access.note_of call this.
 pub fn Miss.secret_note(self) -> Note { @note }
 
+// A missed call, as it bears on one nomination.
+pub data Try { by: Text, at: Moment }
+
 // A line of history. It's worded when it happens, so it still says what the person saw if a member
 // or an account is renamed later. `by` is an account's id. Earlier releases saved no `by_name`.
 pub data Entry { at: Moment, by: Text, text: Text, by_name: Text? = none }

@@ -6,7 +6,7 @@ import server/saved_state
 import server/store
 import ../share/roles { Role }
 import ../share/tally { Requirements }
-import ./rows { Election, Entry, Hold, Link, Member, Miss, Name, Nomination, Phone, Reply, Request }
+import ./rows { Election, Entry, Hold, Link, Member, Miss, Name, Nomination, Phone, Reply, Request, Try }
 import ./rules
 
 // With no branches there can be no members, so nothing is judged by these requirements until an
@@ -42,6 +42,9 @@ pub type State {
 
   // By candidate and supporter, so a member has only one answer for each candidate.
   pub replies: store.Table<(Text, Text), Reply> = store.Table(),
+
+  // By candidate and supporter, with the oldest first. Unlike the misses, these can start again.
+  pub tries: store.Table<(Text, Text), List<Try>> = store.Table(),
 
   pub requests: store.Table<Text, Request> = store.Table(),     // by candidate
   pub holds: store.Table<Text, Hold> = store.Table(),           // by member

@@ -9,6 +9,7 @@ import ../../src/answers
 import ../../src/call_list { Call, Card, Question }
 import ../../src/phoning
 import ../../src/rows { Verdict }
+import ./tries_so_far { TriesSoFar }
 
 pub view StakeBadge(stake: Stake) {
   tone: Literal = match stake {
@@ -113,9 +114,11 @@ view QuestionRow(question: Question, call: Call) {
         :on_hold => <small class="muted">
           "On hold: they need more names, whatever the answer."
         </small>
+        :not_reached => <small class="muted">"Not reached, but their answer would still count."</small>
         :not_needed => <small class="muted">"No need to ask: it can't change the outcome."</small>
         else => {}
       }
+      if question.tried is some(tried) { <TriesSoFar tried={tried}/> }
     </div>
     if question.recorded is some(recorded) {
       <p class="answer">

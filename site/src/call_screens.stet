@@ -13,12 +13,14 @@ import ./shell { Shell }
 table tab_title(need: Need) -> Str {
   :could_matter => "Could matter"
   :on_hold      => "On hold"
+  :not_reached  => "Not reached"
   else          => "Not needed"
 }
 
 table when_empty(need: Need) -> Str {
   :could_matter => "No call of yours could change an outcome right now."
   :on_hold      => "No calls are waiting for a candidate to give more names."
+  :not_reached  => "Nobody has been given up on."
   else          => "No calls have been ruled out."
 }
 
@@ -49,7 +51,7 @@ view CallList(children: view()) in Shell {
         <tabs.Tabs
           id="needs"
           aria-label="Calls"
-          items={[Need.could_matter, :on_hold, :not_needed]}
+          items={[Need.could_matter, :on_hold, :not_reached, :not_needed]}
           selected={@need}
           on.select={@need = value}
         >

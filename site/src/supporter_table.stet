@@ -7,6 +7,7 @@ import ../../src/answers { Recorded }
 import ../../src/names
 import ../../src/nominations { Detail, Named }
 import ./layout { Field, FormButtons, FormDialog }
+import ./tries_so_far { TriesSoFar }
 
 pub view SupporterTable(detail: Detail) {
   live is_barred = detail.summary.barred is not none
@@ -37,6 +38,7 @@ view AnswerBadge(named: Named) {
   match named.answer {
     some(:confirmed) => <span class="status success">"Confirmed"</span>
     some(:denied) => <span class="status danger">"Denied"</span>
+    some(:not_reached) => <span class="status warning">"Not reached"</span>
     else => <span class="status">"Yet to answer"</span>
   }
 }
@@ -46,6 +48,8 @@ view Remark(named: Named, detail: Detail) {
     <span class="muted">
       "Recorded by {recorded.by} · " <RelativeTime at={recorded.at} is_past={true}/>
     </span>
+  } else if named.answer == :not_reached {
+    <span class="muted">"Their answer would still count"</span>
   } else if named.stake is some(stake) {
     "{stake.label}"
   } else if detail.summary.standing is :needs_names {
@@ -53,6 +57,7 @@ view Remark(named: Named, detail: Detail) {
   } else {
     <span class="muted">"No need to call"</span>
   }
+  if named.tried is some(tried) { <TriesSoFar tried={tried}/> }
 }
 
 view Actions(named: Named, detail: Detail) {

@@ -1,0 +1,1 @@
+.tries { display: block; margin-top: .25rem }

@@ -1,0 +1,185 @@
+import calls { Seen }
+import tasks
+import test_tabs { css }
+import server/scenarios { TestClient, checkpoint, move_clock, wait }
+import ./account { signed_in }
+import ./answers { answer }
+import ./asking
+import ./call_list { Need }
+import ./election { require_support, require_tries }
+import ./links { link, linked }
+import ./main { play }
+import ./names
+import ./nominations { Named, wes }
+import ./phoning
+import ./register { Details }
+import ./rows { Name }
+
+// ## Counting
+
+fn minutes_counted(minutes: [Int], hours_between: Hours) -> List<Int> {
+  made = minutes.map(it => Try { by: "sam", at: Moment.epoch() + 1m * it })
+  counted(made, hours_between).map(it => (it - Moment.epoch()).ms() / 60_000)
+}
+
+expect minutes_counted([], 1) == []
+expect minutes_counted([0, 30, 60, 119, 120], 1) == [0, 60, 120]
+expect minutes_counted([0, 50, 100, 150, 160], 1) == [0, 100, 160]
+expect minutes_counted([0, 4319, 4320], 72) == [0, 4320]
+expect minutes_counted([5, 5, 5], 0) == [5, 5, 5] and minutes_counted([5, 5, 5], 1) == [5]
+
+// ## The set-up
+
+pub data Staff { officer: TestClient, sam: TestClient, tam: TestClient }
+
+// It's 9:00. Wes (1) needs 2 supporters from 2 branches, and has named Ada (2), who has confirmed,
+// Bob (3) and Cy (4). Only Cy is of the South. Di (5) and Val (6) are members too, and Tam is Di.
+pub fn with_cy_to_ring() -> Staff {
+  officer = signed_in("admin")
+  require_support(officer, 2, 2)
+  link(officer, "admin", none)
+  names: List<Name> = ["Wes", "Ada", "Bob", "Cy", "Di", "Val"]
+  for i, name in names {
+    branch: Name = if name == "Cy" { "South" } else { "North" }
+    officer.send(Server.register.add("{i + 1}", Details { name, branch, phone: "555 010{i + 1}" }))
+  }
+
+  _ = officer.send(Server.names.nominate("1", ["2", "3", "4"]))
+  answer(officer, :confirmed, ["2"], candidate: "1")
+  Staff { officer, sam: linked("sam"), tam: linked("tam", "5") }
+}
+
+// Each call comes that long after the one before.
+fn miss_cy(caller: TestClient, delays: [Duration]) {
+  for delay in delays {
+    move_clock(delay)
+    caller.send(Server.phoning.miss("4", ""))
+  }
+}
+
+// Sam has missed Cy at 9:00, 9:30, 10:00, 10:59 and 11:00.
+pub fn with_cy_not_reached() -> Staff {
+  staff = with_cy_to_ring()
+  miss_cy(staff.sam, [0m, 30m, 30m, 59m, 1m])
+  staff
+}
+
+fn cy_row(client: TestClient, candidate: Str = "1") -> Named {
+  named = client.send(Server.nominations.detail(candidate)).supporters
+  copy (named.first_where(it => it.name == "Cy") else panic("Cy isn't named"))
+}
+
+// Where Cy stands on that nomination.
+fn cy(client: TestClient, candidate: Str = "1") -> Text {
+  row = cy_row(client, candidate)
+  if row.tried is some(it) { return "{it.counted} of {it.needed}" }
+  row.answer?.name else "hidden"
+}
+
+fn tab_of(client: TestClient, name: Str) -> Need? {
+  client.send(Server.call_list.all()).first_where(it => it.name == name)?.need
+}
+
+// The newest lines of Wes's history, with the oldest first.
+fn last_lines(client: TestClient, count: Int) -> List<Text> {
+  client.send(Server.nominations.detail("1")).history[..count].map(it => it.text).reversed()
+}
+
+const cy_given_up = "Cy (4, South) is not reached, after 3 tries, with 1 hour between tries."
+
+// ## Giving up
+
+test "a supporter is not reached after three tries that are an hour apart"
+    with scenarios, test_tabs {
+  play(() => {
+    sam = with_cy_to_ring().sam
+    (call, page) = (sam.open_tab("/calls/4"), sam.open_tab("/nominations/1"))
+    expect call.texts(css(".tries")) == ["0 of 3 tries"]
+    miss_cy(sam, [0m, 30m, 30m, 59m])
+    wait(5s)
+    so_far = "2 of 3 tries · the next counts from Mar 1, 2027, 11:00:00 AM"
+    expect call.texts(css(".tries")) == [so_far]
+    expect page.texts(css(".tries")) == ["0 of 3 tries", so_far]
+    expect page.texts(css(".verdict .badge")) == ["Being checked"]
+
+    wait(2m)
+    expect call.texts(css(".tries")) == ["2 of 3 tries"]
+    call.click("No answer")
+    wait(5s)
+    expect page.texts(css("tbody .status")) == ["Confirmed", "Yet to answer", "Not reached"]
+    expect page.texts(css(".history p"))[0] == cy_given_up
+    expect page.texts(css(".verdict > *")) == [
+      "Needs more names",
+      "Must give at least 1 more name, from a new branch.",
+      "3 named: 1 confirmed, 0 denied, 1 not reached, 1 yet to answer",
+    ]
+
+    expect page.count(css(".meter:nth-child(2) .missing")) == 1
+    expect call.texts(css("[role=tab]"))
+      == ["Could matter (0)", "On hold (1)", "Not reached (1)", "Not needed (0)"]
+    call.click("On hold (1)")
+    expect call.texts(css(".queue strong")) == ["Bob"]
+    call.click("Not reached (1)")
+    expect call.texts(css(".queue strong")) == ["Cy"]
+    page.click("I've asked them")
+    expect wes(sam).asked is not none
+  })
+}
+
+test "a candidate is told how many weren't reached, but not who" with scenarios, test_tabs {
+  play(() => {
+    _ = with_cy_not_reached()
+    barred = each(linked("wes", "1", :candidate), linked("bob", "3", :officer))
+    tab = barred.open_tab("/nominations/1")
+    expect tab.is_visible("3 named: 1 confirmed, 0 denied, 1 not reached, 1 yet to answer")
+    expect tab.count(css(".status, .tries, .history")) == 0 and cy(barred) == "hidden"
+  })
+}
+
+test "someone who's not reached is still asked, and their answer is recorded"
+    with scenarios, test_tabs {
+  play(() => {
+    sam = with_cy_not_reached().sam
+    miss_cy(sam, [1h])
+    expect last_lines(sam, 2) == ["Ada (2, North) confirmed backing the nomination.", cy_given_up]
+    tab = sam.open_tab("/calls/4")
+    expect tab.texts(css(".questions small"))
+      == ["Not reached, but their answer would still count."]
+    tab.click("Start the call")
+    (button, totals) =
+      each(("Confirmed", "2 confirmed, 0 denied"), ("Denied", "1 confirmed, 1 denied"))
+    tab.click("{button} backing Wes")
+    expect wording.totals(wes(sam).tally) == "3 named: {totals}, 0 not reached, 1 yet to answer"
+  })
+}
+
+test "a missed call is no try on a nomination that names the caller" with scenarios {
+  play(() => {
+    Staff { officer, sam, tam } = with_cy_to_ring()
+    _ = officer.send(Server.names.nominate("6", ["4", "5"]))
+    miss_cy(tam, [0h])
+    miss_cy(sam, [1h, 1h])
+    expect cy(sam) == "not_reached" and cy(sam, "6") == "2 of 3"
+    expect tab_of(sam, "Cy") == :could_matter and tab_of(tam, "Cy") == :not_reached
+    questions = sam.send(Server.call_list.card("4")).call.questions
+    expect questions.map(it => (it.name, it.need, it.tried?.counted))
+      == [("Val", :could_matter, some(2)), ("Wes", :not_reached, none)]
+  })
+}
+
+test "of several people who miss someone at once, each makes a try, and one gives up"
+    with scenarios {
+  play(() => {
+    Staff { officer, sam, tam } = with_cy_to_ring()
+    require_tries(officer, 2, 0)
+    callers = [copy officer, sam, tam]
+    simulate(only: [], () => {
+      statuses =
+        tasks.map_index(3, i => callers[i].post_call(Server.phoning.miss("4", "")).status())
+      expect statuses.all(it => it < 300) and cy(officer) == "not_reached"
+      expect last_lines(officer, 2).count(it => it.contains("is not reached")) == 1
+      require_tries(officer, 4, 0)
+      expect cy(officer) == "3 of 4"
+    })
+  })
+}
