@@ -51,6 +51,8 @@ export mutation record(
     verdict: Private(candidate, verdict),
   })
 
+  // If this answer is taken back or set aside, their tries then start from none.
+  db.tries.remove((candidate, member))
   history.add(
     edit db,
     edit tx,

@@ -8,6 +8,7 @@ import ./history
 import ./register
 import ./rows { Nomination }
 import ./state { State }
+import ./tries
 
 // Returns the candidate's number, which is also their nomination's key.
 export mutation nominate(
@@ -83,6 +84,18 @@ export mutation strike(edit db: State, edit tx: Tx, candidate: Text, member: Tex
     )
   }
 
+  // It could otherwise be used to give up on someone without making the tries.
+  if not db.election.takes_names(tx.now) {
+    fail calls.invalid("Names have closed, so none can be struck.")
+  }
+
+  if tries.are_enough(tries.made_on(db, candidate, member), db.election.requirements.effort) {
+    fail calls.invalid(
+      "{register.member(db, member).name} wasn't reached, so their name has to stay."
+    )
+  }
+
   db.nominations.put(candidate, nomination)
+  db.tries.remove((candidate, member))
   history.add(edit db, edit tx, candidate, "Struck {register.label(db, member)}.")
 }

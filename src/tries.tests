@@ -9,7 +9,7 @@ import ./call_list { Need }
 import ./election { require_support, require_tries }
 import ./links { link, linked }
 import ./main { play }
-import ./names
+import ./names { close_names }
 import ./nominations { Named, wes }
 import ./phoning
 import ./register { Details }
@@ -181,5 +181,56 @@ test "of several people who miss someone at once, each makes a try, and one give
       require_tries(officer, 4, 0)
       expect cy(officer) == "3 of 4"
     })
+  })
+}
+
+// ## Starting again
+
+fn strike(officer: TestClient, member: Str) { officer.send(Server.names.strike("1", member)) }
+
+fn add_name(officer: TestClient, member: Text) { _ = officer.send(Server.names.add("1", [member])) }
+
+test "tries start again once an answer is taken back or set aside" with scenarios {
+  play(() => {
+    Staff { officer, tam, .. } = with_cy_not_reached()
+    recorded = tam.send(Server.answers.record("1", "4", :denied))
+    miss_cy(officer, [1h])
+    if each(true, false) {
+      tam.send(Server.answers.take_back(Seen.of(recorded), "Misheard"))
+    } else {
+      add_name(officer, "5")
+    }
+
+    expect cy(officer) == "0 of 3" and wes(officer).standing == :checking
+  })
+}
+
+test "a name that's struck loses its tries, but only on that nomination" with scenarios {
+  play(() => {
+    officer = with_cy_to_ring().officer
+    _ = officer.send(Server.names.nominate("6", ["4"]))
+    miss_cy(officer, [0h, 1h])
+    strike(officer, "4")
+    miss_cy(officer, [1h])
+    add_name(officer, "4")
+    expect cy(officer) == "0 of 3" and cy(officer, "6") == "not_reached"
+  })
+}
+
+test "a name that's not reached can't be struck, and none can once names close"
+    with scenarios, test_tabs {
+  play(() => {
+    officer = with_cy_not_reached().officer
+    tab = officer.open_tab("/nominations/1")
+    expect strike(officer, "4") fails e
+      and e.message == "Cy wasn't reached, so their name has to stay."
+    expect tab.is_visible("Strike Bob") and not tab.is_visible("Strike Cy")
+
+    close_names(officer)
+    wait(5s)
+    expect strike(officer, "3") fails e and e.message == "Names have closed, so none can be struck."
+    expect not tab.is_visible("Strike Bob")
+    close_names(officer, after: 1h)
+    strike(officer, "3")
   })
 }

@@ -91,7 +91,7 @@ view Actions(named: Named, detail: Detail) {
     }
   } else {
     <a class="button small" href="/calls/{named.number}" aria-label="Call {named.name}">"Call"</a>
-    if detail.may_manage {
+    if detail.may_manage and detail.takes_names and named.answer == :waiting {
       <button class="ghost small" aria-label="Strike {named.name}" on.click={strike()}>
         "Strike"
       </button>
