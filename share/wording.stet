@@ -27,6 +27,10 @@ pub fn totals(tally: Tally) -> Text {
   "{tally.named} named: {tally.confirmed.heads} confirmed, {tally.denied()} denied, {tally.not_reached} not reached, {tally.waiting()} yet to answer"
 }
 
+pub fn not_reached(tally: Tally) -> Text {
+  "{tally.not_reached.with_noun("supporter wasn't", "supporters weren't")} reached."
+}
+
 pub fn outlook(standing: Standing, tally: Tally) -> Text {
   match standing {
     :ready => "Meets both the head count and the branch count."

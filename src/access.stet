@@ -288,7 +288,7 @@ fn read_answers(db: State, reader: Reader, named: Set<Text>) -> List<Supporter> 
   claim result.size == named.size and result.all_distinct(it => it.member)
   claim result == on_file.supporters(db, reader.owner, named)
 
-  effort = db.election.requirements.effort
+  effort = tries.effort_for(db, reader.owner)
   named.keys().map(number => Supporter {
     member: number,
     branch: db.members.get(number)?.branch else panic("a supporter is on the register"),

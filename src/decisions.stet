@@ -8,6 +8,7 @@ import ./history
 import ./nominations { Summary }
 import ./rows { Nomination, Reason }
 import ./state { State }
+import ./tries
 
 export mutation declare_valid(edit db: State, edit tx: Tx, seen: Seen<Summary>) {
   (candidate, nomination) = (seen.value.candidate, undecided(db, tx, seen))
@@ -65,6 +66,7 @@ export mutation reopen(edit db: State, edit tx: Tx, seen: Seen<Summary>, reason:
   nomination = as_seen(db, tx, seen)
   if nomination.status == :open { fail calls.invalid("It's already open.") }
   set_status(edit db, edit tx, seen.value.candidate, nomination, :open, "Reopened it: {reason}")
+  tries.catch_up(edit db, edit tx, seen.value.candidate, nomination.decided_under)
 }
 
 fn as_seen(db: State, tx: Tx, seen: Seen<Summary>) -> Nomination {
@@ -88,6 +90,7 @@ fn set_status(
   status: Status,
   text: Str,
 ) {
-  db.nominations.put(candidate, Nomination { ..nomination, status })
+  decided_under = tries.effort_for(db, candidate)
+  db.nominations.put(candidate, Nomination { ..nomination, status, decided_under })
   history.add(edit db, edit tx, candidate, text)
 }

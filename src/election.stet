@@ -10,6 +10,7 @@ import ./history { Event }
 import ./register
 import ./rows { Election, Name }
 import ./state { State }
+import ./tries
 
 pub data Settings {
   title: Name,
@@ -65,7 +66,14 @@ export mutation update(edit db: State, edit tx: Tx, change: Edit<Settings>) -> S
     history.add(edit db, edit tx, history.of_election, text)
   }
 
+  earlier = db.election.requirements.effort
   db.election = wanted
+  if wanted.requirements.effort != earlier {
+    for candidate in db.nominations.all().keys() {
+      tries.catch_up(edit db, edit tx, candidate, earlier)
+    }
+  }
+
   settings_of(db.election)
 }
 

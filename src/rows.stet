@@ -2,7 +2,7 @@
 import server/private_rows { Private }
 import server/store
 import ../share/standing { Status }
-import ../share/tally { Gap, Requirements }
+import ../share/tally { Effort, Gap, Requirements }
 
 pub type Name = Text
   where not it.is_blank() and it.char_count() <= 100, "Enter a name of up to 100 characters."
@@ -31,8 +31,13 @@ pub data Member { name: Name, branch: Name }
 // Who is behind an account. An outsider isn't a member, so no nomination can name them.
 pub type Link = member(number: Text) | outsider
 
-// The supporters are a set of membership numbers, so nobody can be named twice.
-pub data Nomination { supporters: Set<Text> = Set(), status: Status = :open }
+// The supporters are a set of membership numbers, so nobody can be named twice. Until it's reopened,
+// one that isn't open has its tries judged by `decided_under`.
+pub data Nomination {
+  supporters: Set<Text> = Set(),
+  status: Status = :open,
+  decided_under: Effort = Effort {},
+}
 
 // A declaration rests on the requirements, and on its supporters' branches.
 pub fn Nomination.is_declared(self) -> Bool { @status is :valid | :invalid }

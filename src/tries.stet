@@ -28,20 +28,29 @@ pub fn made_on(db: State, candidate: Str, member: Str) -> List<Try> {
   db.tries.get((candidate, member)) else []
 }
 
+fn is_open(db: State, candidate: Str) -> Bool {
+  db.nominations.read(candidate, it => it.status) == :open
+}
+
+pub fn effort_for(db: State, candidate: Str) -> Effort {
+  if is_open(db, candidate) { return db.election.requirements.effort }
+  db.nominations.read(candidate, it => it.decided_under) else db.election.requirements.effort
+}
+
 // ## What's shown
 
 // How far the scrutineers have got with someone who is yet to answer. `next_counts` is none if a
-// try would count now.
+// try would count now, or the nomination isn't open.
 pub data Tried { counted: Int, needed: Int, next_counts: Moment? }
 
 pub fn shown(db: State, now: Moment, candidate: Str, member: Str) -> Tried {
-  effort = db.election.requirements.effort
+  effort = effort_for(db, candidate)
   times = counted(made_on(db, candidate, member), effort.hours_between)
   next = times.last().map(last => last + 1h * effort.hours_between)
   Tried {
     counted: times.size,
     needed: effort.tries,
-    next_counts: if next is some(it) and now < it { it } else { none },
+    next_counts: if next is some(it) and now < it and is_open(db, candidate) { it } else { none },
   }
 }
 
@@ -64,6 +73,25 @@ pub fn add(edit db: State, edit tx: Tx, caller: Viewer, member: Str) {
       note_not_reached(edit db, edit tx, candidate, member, "after {wording.effort(effort)}")
     }
   }
+}
+
+// Brings a nomination up to date, if it's open. `was` is what it has been judged by until now.
+pub fn catch_up(edit db: State, edit tx: Tx, candidate: Str, was: Effort) {
+  if not is_open(db, candidate) { return }
+  effort = db.election.requirements.effort
+  why: Text = "since the election now requires {wording.effort(effort)}"
+  for ((_, member), made) in db.tries.all().under(candidate).to_list() {
+    match (are_enough(made, was), are_enough(made, effort)) {
+      (false, true) => note_not_reached(edit db, edit tx, candidate, member, why)
+      (true, false) => note_waiting(edit db, edit tx, candidate, member, why)
+      else => {}
+    }
+  }
+}
+
+fn note_waiting(edit db: State, edit tx: Tx, candidate: Str, member: Str, why: Str) {
+  text: Text = "{register.label(db, member)} is yet to answer again, {why}."
+  history.add(edit db, edit tx, candidate, text)
 }
 
 fn note_not_reached(edit db: State, edit tx: Tx, candidate: Str, member: Str, why: Str) {

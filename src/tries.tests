@@ -6,6 +6,7 @@ import ./account { signed_in }
 import ./answers { answer }
 import ./asking
 import ./call_list { Need }
+import ./decisions
 import ./election { require_support, require_tries }
 import ./links { link, linked }
 import ./main { play }
@@ -232,5 +233,90 @@ test "a name that's not reached can't be struck, and none can once names close"
     expect not tab.is_visible("Strike Bob")
     close_names(officer, after: 1h)
     strike(officer, "3")
+  })
+}
+
+// ## Settings and decisions
+
+fn withdraw_wes(officer: TestClient) {
+  officer.send(Server.decisions.withdraw(Seen.of(wes(officer)), "Ill"))
+}
+
+fn reopen_wes(officer: TestClient) {
+  officer.send(Server.decisions.reopen(Seen.of(wes(officer)), "Appeal"))
+}
+
+test "a change of either setting applies to earlier tries, and the history has each move"
+    with scenarios {
+  play(() => {
+    officer = with_cy_not_reached().officer
+    require_tries(officer, 3, 2)
+    expect cy(officer) == "2 of 3"
+    require_tries(officer, 2, 2)
+    expect cy(officer) == "not_reached"
+    require_tries(officer, 5, 0)
+    require_tries(officer, 6, 0)
+    expect cy(officer) == "5 of 6"
+    expect last_lines(officer, 4) == [
+      cy_given_up,
+      "Cy (4, South) is yet to answer again, since the election now requires 3 tries, with 2 hours between tries.",
+      "Cy (4, South) is not reached, since the election now requires 2 tries, with 2 hours between tries.",
+      "Cy (4, South) is yet to answer again, since the election now requires 6 tries, with 0 hours between tries.",
+    ]
+
+    answer(officer, :confirmed, ["4"], candidate: "1")
+    officer.send(Server.decisions.declare_valid(Seen.of(wes(officer))))
+    expect require_tries(officer, 3, 1) fails e and e.message.ends_with("Reopen them first.")
+  })
+}
+
+test "a withdrawn nomination gains no tries, and keeps its settings until it's reopened"
+    with scenarios {
+  play(() => {
+    officer = with_cy_to_ring().officer
+    require_tries(officer, 4, 1)
+    miss_cy(officer, [0h, 1h])
+    withdraw_wes(officer)
+    expect cy_row(officer).tried == Tried { counted: 2, needed: 4, next_counts: none }
+    was = wes(officer).revision
+    miss_cy(officer, [1h, 1h])
+    require_tries(officer, 2, 1)
+    expect cy(officer) == "2 of 4" and wes(officer).revision == was
+
+    reopen_wes(officer)
+    expect cy(officer) == "not_reached"
+      and last_lines(officer, 2) == [
+        "Reopened it: Appeal",
+        "Cy (4, South) is not reached, since the election now requires 2 tries, with 1 hour between tries.",
+      ]
+
+    withdraw_wes(officer)
+    require_tries(officer, 3, 1)
+    expect cy(officer) == "not_reached" and tab_of(officer, "Cy") is none
+    reopen_wes(officer)
+    expect cy(officer) == "2 of 3"
+  })
+}
+
+test "one who's not reached can make it invalid, and can still answer once it's reopened"
+    with scenarios, test_tabs {
+  play(() => {
+    Staff { officer, sam, .. } = with_cy_not_reached()
+    close_names(officer)
+    expect wes(officer).standing == :cannot_qualify
+    expect (tab_of(sam, "Cy"), tab_of(sam, "Bob")) == (:not_reached, :not_needed)
+    tab = officer.open_tab("/nominations/1")
+    tab.click("Declare invalid")
+    expect tab.texts(css("dialog .alert")) == ["1 supporter wasn't reached."]
+    tab.type("Reason", "One branch only")
+    tab.click("Confirm")
+    expect wes(officer).standing == :invalid
+
+    reopen_wes(officer)
+    expect cy(officer) == "not_reached" and last_lines(officer, 1) == ["Reopened it: Appeal"]
+    recorded = sam.send(Server.answers.record("1", "4", :confirmed))
+    expect wes(officer).standing == :ready
+    sam.send(Server.answers.take_back(Seen.of(recorded), "Misheard"))
+    expect cy(officer) == "0 of 3" and wes(officer).standing == :checking
   })
 }

@@ -56,6 +56,11 @@ pub view DecisionButtons(summary: Summary) {
   if @asking is some(asking) {
     <FormDialog title="{asking.label}: {summary.name}" on.close={@asking = none}>
       <p class="muted">{asking.effect}</p>
+      if asking is :invalid {
+        <p class="alert" class.warning={summary.tally.not_reached > 0}>
+          {wording.not_reached(summary.tally)}
+        </p>
+      }
       <form on.submit={await decide(asking, form)}>
         <Field
           label="Reason"
