@@ -9,6 +9,7 @@ import ./history
 import ./register
 import ./rows { Link }
 import ./state { State }
+import ./tries
 
 pub type Identity = unknown | outsider | member(label: Text)
 
@@ -50,5 +51,6 @@ fn set(edit db: State, edit tx: Tx, seen: Seen<LinkedAccount>, link: Link) {
     invariant answers.lacks_only_partial(db, (old db).replies)
 
     answers.set_aside_partial(edit db, edit tx, candidate)
+    tries.set_aside_partial(edit db, edit tx, candidate)
   }
 }

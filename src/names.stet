@@ -59,6 +59,7 @@ fn extend(
   labels = added.map(number => register.label(db, number))
   history.add(edit db, edit tx, candidate, "Added {labels.join(", ")}.")
   answers.set_aside_partial(edit db, edit tx, candidate)
+  tries.set_aside_partial(edit db, edit tx, candidate)
   added.size
 }
 

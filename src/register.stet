@@ -12,6 +12,7 @@ import ./election { branch_key }
 import ./history
 import ./rows { Member, Name, Phone }
 import ./state { State }
+import ./tries
 
 pub data Details { name: Name, branch: Name, phone: Phone }
 pub data Listing { key number: Text, details: Details }
@@ -160,6 +161,7 @@ pub fn save(edit db: State, edit tx: Tx, number: Str, details: Details) {
     named = member(db, number)
     access.actor(db, tx).check_may_amend(db, number, named.name)
     if branch != named.branch { check_none_declared(db, number) }
+    if db.phones.get(number) != phone { tries.restart_for_new_phone(edit db, edit tx, number) }
   }
 
   note_changes(edit db, edit tx, number, entry, phone)

@@ -4,6 +4,7 @@ import server/backend { Tx }
 import ../share/tally { Effort, Hours }
 import ../share/wording
 import ./access { Viewer }
+import ./account
 import ./history
 import ./register
 import ./rows { Try }
@@ -75,17 +76,62 @@ pub fn add(edit db: State, edit tx: Tx, caller: Viewer, member: Str) {
   }
 }
 
+// The tries so far were made to a number that may have been wrong.
+pub fn restart_for_new_phone(edit db: State, edit tx: Tx, member: Str) {
+  for candidate in register.backed_by(db, member) {
+    made = db.tries.get((candidate, member)) else continue
+    db.tries.put((candidate, member), made.map(it => Try { ..it, lapse: :new_phone }))
+    catch_up_on(edit db, edit tx, candidate, member, db.election.requirements.effort)
+  }
+}
+
+// Someone may make tries and only then be named on the nomination, or be linked to a member who is.
+pub fn set_aside_partial(edit db: State, edit tx: Tx, candidate: Str) {
+  nomination = db.nominations.get(candidate) else return
+  for ((_, member), made) in db.tries.all().under(candidate).to_list() {
+    marked = made.map(it => {
+      is_partial = it.lapse is none and access.is_involved(db, it.by, candidate, nomination)
+      if is_partial { Try { ..it, lapse: :caller_named } } else { it }
+    })
+
+    if marked == made { continue }
+    db.tries.put((candidate, member), marked)
+    catch_up_on(edit db, edit tx, candidate, member, db.election.requirements.effort)
+  }
+}
+
 // Brings a nomination up to date, if it's open. `was` is what it has been judged by until now.
 pub fn catch_up(edit db: State, edit tx: Tx, candidate: Str, was: Effort) {
+  for (_, member) in db.tries.all().under(candidate).keys() {
+    catch_up_on(edit db, edit tx, candidate, member, was)
+  }
+}
+
+fn catch_up_on(edit db: State, edit tx: Tx, candidate: Str, member: Str, was: Effort) {
   if not is_open(db, candidate) { return }
-  effort = db.election.requirements.effort
-  why: Text = "since the election now requires {wording.effort(effort)}"
-  for ((_, member), made) in db.tries.all().under(candidate).to_list() {
-    match (are_enough(made, was), are_enough(made, effort)) {
-      (false, true) => note_not_reached(edit db, edit tx, candidate, member, why)
-      (true, false) => note_waiting(edit db, edit tx, candidate, member, why)
-      else => {}
-    }
+  (made, effort) = (made_on(db, candidate, member), db.election.requirements.effort)
+  kept = made.filter(it => it.lapse is none)
+  if kept.is_empty() {
+    db.tries.remove((candidate, member))
+  } else if kept.size < made.size {
+    db.tries.put((candidate, member), kept)
+  }
+
+  if are_enough(kept, effort) == are_enough(made, was) { return }
+  why: Text = if are_enough(kept, was) == are_enough(made, was) {
+    "since the election now requires {wording.effort(effort)}"
+  } else if made.any(it => it.lapse == :new_phone) {
+    "since their phone number changed"
+  } else {
+    callers = Set.of(made.filter(it => it.lapse is not none).map(it => it.by))
+    names = callers.map(it => account.name_of(db, it)).join(", ")
+    "since the tries made by anyone named on this nomination ({names}) were set aside"
+  }
+
+  if are_enough(kept, effort) {
+    note_not_reached(edit db, edit tx, candidate, member, why)
+  } else {
+    note_waiting(edit db, edit tx, candidate, member, why)
   }
 }
 

@@ -1,4 +1,4 @@
-import calls { Seen }
+import calls { Edit, Seen }
 import tasks
 import test_tabs { css }
 import server/scenarios { TestClient, checkpoint, move_clock, wait }
@@ -13,7 +13,8 @@ import ./main { play }
 import ./names { close_names }
 import ./nominations { Named, wes }
 import ./phoning
-import ./register { Details }
+import ./register { Details, listing }
+import ./register_import
 import ./rows { Name }
 
 // ## Counting
@@ -319,4 +320,115 @@ test "one who's not reached can make it invalid, and can still answer once it's 
     sam.send(Server.answers.take_back(Seen.of(recorded), "Misheard"))
     expect cy(officer) == "0 of 3" and wes(officer).standing == :checking
   })
+}
+
+// ## New numbers, and callers who are named
+
+fn import_row(officer: TestClient, row: Str) {
+  _ = officer.send(Server.register_import.from_text("number,name,branch,phone\n{row}"))
+}
+
+const cy_has_new_phone = "Cy (4, South) is yet to answer again, since their phone number changed."
+const tam_set_aside = "Cy (4, South) is yet to answer again, since the tries made by anyone named on this nomination (tam) were set aside."
+
+test "a new phone number starts the tries again on each nomination, and a new name doesn't"
+    with scenarios {
+  play(() => {
+    officer = with_cy_not_reached().officer
+    _ = officer.send(Server.names.nominate("6", ["4"]))
+    miss_cy(officer, [0h])
+    import_row(officer, "4,Cyril,South,555 0104")
+    expect wes(officer).tally.not_reached == 1
+    import_row(officer, "4,Cy,South,555 0104\n3,Bob,North,555 0198")
+    expect import_row(officer, "4,Cy,South,555 0199\n7,Gus,Nroth,") fails e and e.kind is :invalid
+    expect cy(officer) == "not_reached" and cy(officer, "6") == "1 of 3"
+
+    if each(true, false) {
+      import_row(officer, "4,Cy,South,555 0199")
+    } else {
+      was = listing(officer, "4").details
+      change = Edit.of(was, Details { ..was, phone: "555 0199" })
+      _ = officer.send(Server.register.update("4", change))
+    }
+
+    expect cy(officer) == "0 of 3" and cy(officer, "6") == "0 of 3"
+    expect wes(officer).standing == :checking
+    expect last_lines(officer, 2) == [cy_given_up, cy_has_new_phone]
+  })
+}
+
+test "an invalid nomination catches up with a new phone number when it's reopened" with scenarios {
+  play(() => {
+    officer = with_cy_not_reached().officer
+    close_names(officer)
+    officer.send(Server.decisions.declare_invalid(Seen.of(wes(officer)), "Short"))
+    was = wes(officer)
+    import_row(officer, "4,Cy,South,555 0199")
+    expect listing(officer, "4").details.phone == "555 0199"
+    if each(false, true) { import_row(officer, "4,Cy,South,555 0104") }
+    expect cy(officer) == "not_reached" and wes(officer) == was
+
+    reopen_wes(officer)
+    expect cy(officer) == "0 of 3" and wes(officer).standing == :checking
+    expect last_lines(officer, 2) == ["Reopened it: Appeal", cy_has_new_phone]
+  })
+}
+
+// Tam has missed Cy at 9:00, and Sam has at 9:30, 10:00 and 11:00.
+fn with_a_try_by_tam() -> TestClient {
+  Staff { officer, sam, tam } = with_cy_to_ring()
+  miss_cy(tam, [0m])
+  miss_cy(sam, [30m, 30m, 1h])
+  expect cy(officer) == "not_reached"
+  officer
+}
+
+test "tries are set aside for good once their maker is named, and the rest are counted again"
+    with scenarios {
+  play(() => {
+    officer = with_a_try_by_tam()
+    match each(0, 1, 2) {
+      0 => add_name(officer, "5")
+      1 => link(officer, "tam", "3")
+      else => link(officer, "tam", "1")
+    }
+
+    expect cy(officer) == "2 of 3" and wes(officer).standing == :checking
+    expect last_lines(officer, 1) == [tam_set_aside]
+    link(officer, "tam", none)
+    expect cy(officer) == "2 of 3"
+  })
+}
+
+test "a nomination that isn't open has its tries set aside when it's reopened" with scenarios {
+  play(() => {
+    officer = with_a_try_by_tam()
+    withdraw_wes(officer)
+    was = wes(officer)
+    link(officer, "tam", "3")
+    if each(false, true) { link(officer, "tam", "5") }
+    expect cy(officer) == "not_reached" and wes(officer) == was
+    reopen_wes(officer)
+    expect cy(officer) == "2 of 3" and last_lines(officer, 1) == [tam_set_aside]
+  })
+}
+
+test "an officer who adds their own name has their tries set aside" with scenarios {
+  play(() => {
+    (sam, val) = (with_cy_to_ring().sam, linked("val", "6", :officer))
+    miss_cy(val, [0h, 1h, 1h])
+    add_name(val, "6")
+    expect cy(sam) == "0 of 3"
+  })
+}
+
+test "losing a try never makes more of them count" (gaps: List<u8>, hours: Hours, lost: u8) {
+  var minutes = [0].list()
+  for gap in gaps {
+    minutes.push(minutes[minutes.size - 1] + Int(gap) * max(1, hours / 2))
+  }
+
+  before = minutes_counted(minutes, hours).size
+  _ = minutes.remove(lost % minutes.size)
+  expect before - 1 <= minutes_counted(minutes, hours).size <= before
 }
