@@ -1,12 +1,13 @@
 import calls { Edit, Seen }
 import server/access_test { Customer }
-import server/scenarios { TestClient, anonymous }
+import server/scenarios { TestClient, anonymous, move_clock }
 import server/two_worlds
+import ../share/tally { TryCount }
 import ./account { joined, signed_in }
 import ./answers
 import ./asking
 import ./decisions
-import ./election { change_election, require_support }
+import ./election { change_election, require_support, require_tries }
 import ./links { link, linked }
 import ./main { play }
 import ./names { close_names, with_nomination }
@@ -16,6 +17,7 @@ import ./phoning
 import ./register { Details, listing }
 import ./register_import
 import ./rows { Verdict }
+import ./tries
 
 // This fails if one candidate can see or change what's another's, or if a role can use what's above
 // it. It finds each export by itself, and what everyone is meant to share is listed here.
@@ -58,6 +60,23 @@ test "nobody who is named can tell which of two supporters from a branch has ans
       outsiders: [linked("wes", "W1", :candidate), linked("nia", "N1"), anonymous()],
       () => officer.post_call(Server.answers.record("W1", "S1", verdict)),
       () => officer.post_call(Server.answers.record("W1", "S2", verdict)),
+    )
+  })
+}
+
+test "nobody who is named can tell which of two supporters from a branch was tried, or not reached"
+    with scenarios {
+  set_time_limit(5m)
+  needed: TryCount = each(1, 2)
+  two_worlds.run(play, worlds => {
+    officer = with_writes_to_copy()
+    _ = officer.send(Server.names.add("W1", ["S2"]))
+    require_tries(officer, needed, 1)
+    _ = worlds.secretly_either(
+      owner: officer,
+      outsiders: [linked("wes", "W1", :candidate), linked("nia", "N1", :officer)],
+      () => officer.post_call(Server.phoning.miss("S1", "")),
+      () => officer.post_call(Server.phoning.miss("S2", "")),
     )
   })
 }
@@ -128,6 +147,7 @@ fn with_writes_to_copy() -> TestClient {
   _ = officer.send(Server.register_import.from_file(file_of(sheet)))
   slip = officer.send(Server.answers.record("W1", "S1", :confirmed))
   officer.send(Server.answers.take_back(Seen.of(slip), "Misheard"))
+  give_up_and_try_again(officer, "W1", "N3")
   mistake = officer.send(Server.people.invite("Zed", "zed@example.com", :candidate))
   officer.send(Server.people.withdraw(mistake))
   officer
@@ -141,13 +161,14 @@ const not_for_candidates = """
 
 const not_for_scrutineers = """
   {not_for_candidates} /_calls/answers/* /_calls/asking/* /_calls/call_list/* /_calls/phoning/*
+  /_calls/tries/*
   """
 
 const not_for_any_candidate: List<Text> = [
   "/_calls/answers/*", "/_calls/asking/*", "/_calls/call_list/*", "/_calls/decisions/*",
   "/_calls/election/barred", "/_calls/election/changes", "/_calls/election/update",
   "/_calls/links/*", "/_calls/names/*", "/_calls/people/*", "/_calls/phoning/*",
-  "/_calls/register/*", "/_calls/register_import/*", "/_calls/setup/*",
+  "/_calls/register/*", "/_calls/register_import/*", "/_calls/setup/*", "/_calls/tries/*",
 ]
 
 fn play_with_election(scene: fn()) {
@@ -211,7 +232,7 @@ fn go_through_every_stage(officer: TestClient, number: Str) {
   _ = officer.send(Server.names.add(number, ["{number}-S", "{number}-E"]))
   officer.send(Server.names.strike(number, "{number}-E"))
   officer.send(Server.phoning.start("{number}-N"))
-  officer.send(Server.phoning.miss("{number}-N", "Busy"))
+  give_up_and_try_again(officer, number, "{number}-N")
   slip = officer.send(Server.answers.record(number, "{number}-N", :denied))
   officer.send(Server.answers.take_back(Seen.of(slip), "Misheard"))
   for branch in ["N", "S"] {
@@ -222,6 +243,17 @@ fn go_through_every_stage(officer: TestClient, number: Str) {
   officer.send(Server.decisions.withdraw(seen_by(officer, number), "Ill"))
   officer.send(Server.decisions.reopen(seen_by(officer, number), "Better"))
   officer.send(Server.decisions.withdraw(seen_by(officer, number), "Ill again"))
+}
+
+fn give_up_and_try_again(officer: TestClient, candidate: Str, member: Str) {
+  for _ in 0..3 {
+    move_clock(1h)
+    officer.send(Server.phoning.miss(member, "Busy"))
+  }
+
+  named = officer.send(Server.nominations.detail(candidate)).supporters
+  given_up = named.first_where(it => it.number == member)?.given_up else panic("three are enough")
+  officer.send(Server.tries.try_again(Seen.of(given_up), "Home"))
 }
 
 fn seen_by(officer: TestClient, number: Str) -> Seen<Summary> {

@@ -13,7 +13,7 @@ import ./on_file
 import ./register
 import ./rows { Nomination }
 import ./state { State }
-import ./tries { Tried }
+import ./tries { GivenUp, Tried }
 
 // What anyone who may see a nomination is told. `barred` says why they may not check it, and
 // `revision` goes up with each change.
@@ -103,6 +103,7 @@ pub data Named {
   recorded: Recorded? = none,
   stake: Stake? = none,
   tried: Tried? = none,
+  given_up: GivenUp? = none,
 }
 
 pub Named is fields.Fields
@@ -164,5 +165,6 @@ fn with_answers(db: State, viewer: Viewer, now: Moment, shown: Summary) -> List<
     } else {
       none
     },
+    given_up: tries.given_up(db, shown.candidate, supporter.member),
   })
 }

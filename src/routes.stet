@@ -18,6 +18,7 @@ import ./register_import
 import ./reset
 import ./setup
 import ./state { database }
+import ./tries
 
 // To keep one user from filling the server, add `calls_per_tenant` (`stet doc OVERLOAD`).
 pub fn config() -> http.Config {
@@ -47,6 +48,7 @@ pub fn add(edit router: backend.Router) {
   router.with(import_options, group => register_import.add_routes(edit group))
   reset.add_routes(edit router)
   setup.add_routes(edit router)
+  tries.add_routes(edit router)
   backend.add_sign_out(edit router, database)
   router.background(() => account_mail.send_codes(database))
   router.background(() => account_mail.send_links(database))

@@ -1,5 +1,7 @@
 // Giving up on supporters who can't be reached. Only their tries are saved, and whether those are
 // enough is worked out each time.
+import calls { Seen }
+import fields
 import server/backend { Tx }
 import ../share/tally { Effort, Hours }
 import ../share/wording
@@ -7,7 +9,7 @@ import ./access { Viewer }
 import ./account
 import ./history
 import ./register
-import ./rows { Try }
+import ./rows { Reason, Try }
 import ./state { State }
 
 // The times of the tries that count.
@@ -55,6 +57,17 @@ pub fn shown(db: State, now: Moment, candidate: Str, member: Str) -> Tried {
   }
 }
 
+// Someone who's not reached.
+pub data GivenUp { candidate: Text, member: Text, last_tried: Moment }
+
+pub GivenUp is fields.Fields
+
+pub fn given_up(db: State, candidate: Str, member: Str) -> GivenUp? {
+  made = made_on(db, candidate, member)
+  if not are_enough(made, effort_for(db, candidate)) { return none }
+  GivenUp { candidate, member, last_tried: (try made.last()).at }
+}
+
 // ## Changes
 
 // A missed call is a try on each nomination for which the caller could have recorded an answer.
@@ -74,6 +87,17 @@ pub fn add(edit db: State, edit tx: Tx, caller: Viewer, member: Str) {
       note_not_reached(edit db, edit tx, candidate, member, "after {wording.effort(effort)}")
     }
   }
+}
+
+export mutation try_again(edit db: State, edit tx: Tx, seen: Seen<GivenUp>, reason: Reason) {
+  (candidate, member) = (seen.value.candidate, seen.value.member)
+  _ = access.open_nomination(db, access.actor(db, tx), candidate, :check)
+  current = given_up(db, candidate, member)
+    else fail calls.invalid("Only a supporter who's “Not reached” can be tried again.")
+  seen.check_unchanged(current)
+  db.tries.remove((candidate, member))
+  text: Text = "{register.label(db, member)} is yet to answer, and will be tried again: {reason}"
+  history.add(edit db, edit tx, candidate, text)
 }
 
 // The tries so far were made to a number that may have been wrong.

@@ -432,3 +432,83 @@ test "losing a try never makes more of them count" (gaps: List<u8>, hours: Hours
   _ = minutes.remove(lost % minutes.size)
   expect before - 1 <= minutes_counted(minutes, hours).size <= before
 }
+
+// ## Trying again
+
+fn cy_as_seen(client: TestClient) -> Seen<GivenUp> {
+  Seen.of(cy_row(client).given_up else panic("Cy hasn't been given up on"))
+}
+
+test "Try again takes a reason, and starts the tries again on that nomination alone"
+    with scenarios, test_tabs {
+  play(() => {
+    Staff { officer, sam, .. } = with_cy_not_reached()
+    _ = officer.send(Server.names.nominate("6", ["4", "5"]))
+    expect cy(sam, "6") == "0 of 3"
+    tab = sam.open_tab("/nominations/1")
+    expect tab.texts(css("tbody button")) == ["Take back", "Try again"]
+    tab.click("Try again for Cy")
+    tab.type("Reason", " ")
+    tab.click(css("dialog .primary"))
+    expect tab.has_text(css("dialog"), "Give a reason") and cy(sam) == "not_reached"
+
+    tab.type("Reason", "Back from holiday")
+    tab.click(css("dialog .primary"))
+    expect cy(sam) == "0 of 3" and wes(sam).standing == :checking
+    expect tab.texts(css(".history p"))[0]
+      == "Cy (4, South) is yet to answer, and will be tried again: Back from holiday"
+    expect sam.open_tab("/calls/4").count(css(".misses li")) == 5
+
+    miss_cy(sam, [0h, 1h, 1h])
+    sam.send(Server.tries.try_again(cy_as_seen(sam), "New job"))
+    expect cy(sam) == "0 of 3" and cy(sam, "6") == "not_reached"
+  })
+}
+
+test "Try again is for someone who's not reached, on an open nomination that the caller may check"
+    with scenarios {
+  play(() => {
+    Staff { officer, sam, .. } = with_cy_not_reached()
+    seen = cy_as_seen(sam)
+    for barred in [linked("bob", "3"), linked("wes", "1", :officer)] {
+      expect barred.send(Server.tries.try_again(seen, "Home")) fails e and e.kind is :forbidden
+    }
+
+    for member in ["2", "3", "6", "9"] {
+      other = Seen.of(GivenUp { ..seen.value, member })
+      expect sam.send(Server.tries.try_again(other, "Home")) fails e
+        and e.message == "Only a supporter who's “Not reached” can be tried again."
+    }
+
+    withdraw_wes(officer)
+    expect sam.send(Server.tries.try_again(seen, "Home")) fails e and e.message.contains("reopen")
+    expect cy(sam) == "not_reached"
+  })
+}
+
+test "a Try again that arrives late doesn't undo a second round of tries" with scenarios {
+  play(() => {
+    Staff { sam, tam, .. } = with_cy_not_reached()
+    late = Server.tries.try_again(cy_as_seen(tam), "Home")
+    sam.send(Server.tries.try_again(cy_as_seen(sam), "Home"))
+    miss_cy(sam, [0h, 1h, 1h])
+    expect tam.send(late) fails e and e.message.contains("changed since you saw it")
+  })
+}
+
+test "declaring invalid and Try again at once never both succeed" with scenarios {
+  play(() => {
+    Staff { officer, sam, .. } = with_cy_not_reached()
+    close_names(officer)
+    crossing = [
+      officer.new_call(Server.decisions.declare_invalid(Seen.of(wes(officer)), "Short")),
+      sam.new_call(Server.tries.try_again(cy_as_seen(sam), "Home")),
+    ]
+
+    simulate(only: [], () => {
+      statuses = tasks.map_index(2, i => crossing[i].send().status())
+      expect statuses.count(it => it < 300) == 1 and statuses.all(it => it < 500)
+      expect wes(officer).standing == if statuses[0] < 300 { :invalid } else { :checking }
+    })
+  })
+}

@@ -6,6 +6,7 @@ import widgets/relative_time { RelativeTime }
 import ../../src/answers { Recorded }
 import ../../src/names
 import ../../src/nominations { Detail, Named }
+import ../../src/tries { GivenUp }
 import ./layout { Field, FormButtons, FormDialog }
 import ./tries_so_far { TriesSoFar }
 
@@ -17,7 +18,7 @@ pub view SupporterTable(detail: Detail) {
     data_table.column("branch", "Branch"),
     data_table.column("answer", "Answer", hidden: @is_barred),
     data_table.column("remark", "Details", hidden: @is_barred, cell_class: "wrap", has_data: false),
-    data_table.actions_column("Actions", width: 150),
+    data_table.actions_column("Actions", width: 170),
   ]
   live table = data_table.table(detail.supporters, it => it.number, @columns, default_sort: "name")
 
@@ -48,8 +49,8 @@ view Remark(named: Named, detail: Detail) {
     <span class="muted">
       "Recorded by {recorded.by} · " <RelativeTime at={recorded.at} is_past={true}/>
     </span>
-  } else if named.answer == :not_reached {
-    <span class="muted">"Their answer would still count"</span>
+  } else if named.given_up is some(given_up) {
+    <span class="muted">"Last tried · " <RelativeTime at={given_up.last_tried} is_past={true}/></span>
   } else if named.stake is some(stake) {
     "{stake.label}"
   } else if detail.summary.standing is :needs_names {
@@ -62,6 +63,7 @@ view Remark(named: Named, detail: Detail) {
 
 view Actions(named: Named, detail: Detail) {
   var is_taking_back = false
+  var is_trying_again = false
 
   action strike() {
     skip if running
@@ -91,7 +93,18 @@ view Actions(named: Named, detail: Detail) {
     }
   } else {
     <a class="button small" href="/calls/{named.number}" aria-label="Call {named.name}">"Call"</a>
-    if detail.may_manage and detail.takes_names and named.answer == :waiting {
+    if named.given_up is some(given_up) {
+      <button
+        class="ghost small"
+        aria-label="Try again for {named.name}"
+        on.click={@is_trying_again = true}
+      >
+        "Try again"
+      </button>
+      if @is_trying_again {
+        <TryAgainDialog name={named.name} given_up={given_up} on.close={@is_trying_again = false}/>
+      }
+    } else if detail.may_manage and detail.takes_names {
       <button class="ghost small" aria-label="Strike {named.name}" on.click={strike()}>
         "Strike"
       </button>
@@ -114,6 +127,25 @@ view TakeBackDialog(name: Str, recorded: Recorded, on.close) {
     >
       <Field label="Reason" name="reason" required autocomplete="off" autofocus/>
       <FormButtons accept="Take it back" on.cancel={on.close()}/>
+    </form>
+  </FormDialog>
+}
+
+view TryAgainDialog(name: Str, given_up: GivenUp, on.close) {
+  live decision = calls.deciding_on(given_up)
+
+  <FormDialog title="Try {name} again?" on.close={on.close()}>
+    <p class="muted">
+      "Their tries on this nomination will start again from none. The reason goes in its history."
+    </p>
+    <form
+      on.submit={
+        await Server.tries.try_again(@decision.seen, form)
+        on.close()
+      }
+    >
+      <Field label="Reason" name="reason" required autocomplete="off" autofocus/>
+      <FormButtons accept="Try again" on.cancel={on.close()}/>
     </form>
   </FormDialog>
 }
