@@ -90,7 +90,7 @@ export mutation strike(edit db: State, edit tx: Tx, candidate: Text, member: Tex
     fail calls.invalid("Names have closed, so none can be struck.")
   }
 
-  if tries.given_up(db, candidate, member) is not none {
+  if tries.is_given_up(db, candidate, member) {
     fail calls.invalid(
       "{register.member(db, member).name} wasn't reached, so their name has to stay."
     )

@@ -6,7 +6,9 @@ import ../share/standing { Status }
 import ./access
 import ./history
 import ./register
+import ./rows { Try }
 import ./state { State }
+import ./tries
 
 fn is_officer(tx: Tx) -> Bool { tx.role >= Role.officer.rank }
 fn is_scrutineer(tx: Tx) -> Bool { tx.role >= Role.scrutineer.rank }
@@ -171,6 +173,17 @@ pub fn named_in_time(before: State, after: State, tx: Tx) -> Bool {
   })
 }
 
+pub fn struck_fairly(before: State, after: State, tx: Tx) -> Bool {
+  is_open_to_names = before.election.takes_names(tx.now)
+  after.nominations.all_changes(before.nominations, (candidate, was, now) => {
+    (some(earlier), some(later)) = (was, now) else return true
+    earlier.supporters.all(named => {
+      later.supporters.has(named)
+        or (is_open_to_names and not tries.is_given_up(before, candidate, named))
+    })
+  })
+}
+
 // ## Calls and answers
 
 pub fn recorded_impartially(before: State, after: State, tx: Tx) -> Bool {
@@ -195,11 +208,55 @@ pub fn called_in_own_name(before: State, after: State, tx: Tx) -> Bool {
   after.holds.all_new_values(before.holds, it => it.by, by => is_own_call(tx, by))
     and after.misses.all_new_values(before.misses, it => it.by, by => is_own_call(tx, by))
     and after.requests.all_new_values(before.requests, it => it.by, by => is_own_call(tx, by))
+    and after.tries.all_changes(before.tries, (_, was, now) => {
+      earlier = Set.of(calls_in(was))
+      calls_in(now).all(it => earlier.has(it) or (is_own_call(tx, it.0) and it.1 == tx.now))
+    })
 }
 
 fn is_own_call(tx: Tx, by: Str) -> Bool { is_scrutineer(tx) and by == tx.user_id }
 
+// ## Tries
+
+// Who made each try and when, whether or not it has lapsed.
+fn calls_in(made: List<Try>?) -> List<(Text, Moment)> {
+  (made else []).map(it => (it.by, it.at))
+}
+
+// As with answers, this lets off tries that `tries_stand` already forbids.
+pub fn tried_impartially(before: State, after: State, tx: Tx) -> Bool {
+  after.tries.all_changes(before.tries, (key, was, _) => {
+    may_check(before, tx, key.0)
+      or (was is some(made)
+        and made.any(it => it.lapse is none and not is_impartial(before, it.by, key.0)))
+  })
+}
+
+pub fn decided_tries_stay(before: State, after: State) -> Bool {
+  effort_stays = after.nominations.all_changes(before.nominations, (candidate, _, now) => {
+    now?.status == :open or now?.decided_under == tries.effort_for(before, candidate)
+  })
+
+  effort_stays and after.tries.all_changes(before.tries, (key, was, now) => {
+    after.nominations.read(key.0, it => it.status) == :open or calls_in(was) == calls_in(now)
+  })
+}
+
 // ## History
+
+// Reopening can move someone too, and `all_in_history` covers that.
+pub fn moves_in_history(before: State, after: State) -> Bool {
+  (after.election.requirements == before.election.requirements
+      or after.tries.all().keys().all(key => is_any_move_noted(before, after, key.0, key.1)))
+    and after.tries.all_changes(before.tries, (key, _, _) => {
+      is_any_move_noted(before, after, key.0, key.1)
+    })
+}
+
+fn is_any_move_noted(before: State, after: State, candidate: Str, member: Str) -> Bool {
+  tries.is_given_up(before, candidate, member) == tries.is_given_up(after, candidate, member)
+    or has_grown(before, after, candidate)
+}
 
 pub fn all_in_history(before: State, after: State) -> Bool {
   after.nominations.all_changes(before.nominations, (key, _, _) => has_grown(before, after, key))
@@ -273,6 +330,21 @@ pub fn recorders_impartial(db: State) -> Bool {
   db.nominations.all().keys().all(candidate => {
     recorders = Set.of(db.replies.all().under(candidate).map(row => row.value().by))
     recorders.all(account_id => is_impartial(db, account_id, candidate))
+  })
+}
+
+pub fn only_unanswered_tried(db: State) -> Bool {
+  db.tries.all().keys().all(key => {
+    db.nominations.read(key.0, it => it.supporters.has(key.1)) == true and not db.replies.has(key)
+  })
+}
+
+pub fn tries_stand(db: State) -> Bool {
+  db.nominations.all().keys().all(candidate => {
+    if db.nominations.read(candidate, it => it.status) != :open { return true }
+    made = db.tries.all().under(candidate).values().flat_map(it => it)
+    made.all(it => it.lapse is none)
+      and Set.of(made.map(it => it.by)).all(account_id => is_impartial(db, account_id, candidate))
   })
 }
 

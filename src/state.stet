@@ -6,7 +6,9 @@ import server/saved_state
 import server/store
 import ../share/roles { Role }
 import ../share/tally { Requirements }
-import ./rows { Election, Entry, Hold, Link, Member, Miss, Name, Nomination, Phone, Reply, Request, Try }
+import ./rows {
+  Election, Entry, Hold, Link, Member, Miss, Name, Nomination, Phone, Reply, Request, Try,
+}
 import ./rules
 
 // With no branches there can be no members, so nothing is judged by these requirements until an
@@ -167,6 +169,12 @@ pub State is saved_state.Stored {
       tx.keeps_rule("no name is added after names close", rules.named_in_time(before, after, tx))
     proved require kept_closing
 
+    kept_striking = tx.keeps_rule(
+      "no name is struck after names close, or while it's not reached",
+      rules.struck_fairly(before, after, tx),
+    )
+    proved require kept_striking
+
     kept_recording = tx.keeps_rule(
       "an answer is recorded once, by a scrutineer whom the nomination doesn't name",
       rules.recorded_impartially(before, after, tx),
@@ -182,6 +190,22 @@ pub State is saved_state.Stored {
     tx.guard_rule(
       "calls are made by scrutineers, in their own names",
       rules.called_in_own_name(before, after, tx),
+    )
+
+    kept_tries = tx.keeps_rule(
+      "only someone who may check a nomination changes its tries",
+      rules.tried_impartially(before, after, tx),
+    )
+    proved require kept_tries
+
+    tx.guard_rule(
+      "a decided nomination's tries count as they did",
+      rules.decided_tries_stay(before, after),
+    )
+
+    tx.guard_rule(
+      "a move between yet to answer and not reached adds to the nomination's history",
+      rules.moves_in_history(before, after),
     )
 
     tx.guard_rule(
@@ -216,6 +240,14 @@ pub State is saved_state.Stored {
     checks.guard_rule(
       "no answer stands if whoever recorded it is named on the nomination",
       rules.recorders_impartial(after),
+    )
+    checks.guard_rule(
+      "only a supporter who has no answer has tries",
+      rules.only_unanswered_tried(after),
+    )
+    checks.guard_rule(
+      "no try counts on an open nomination if it has lapsed, or its maker is named",
+      rules.tries_stand(after),
     )
 
     are_members = rules.only_members_named(after)

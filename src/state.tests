@@ -379,3 +379,89 @@ test "a declaration stays true" {
     branch: "South",
   })) == rule
 }
+
+// ## Tries
+
+fn tries_by(account: Str, count: Int) -> List<Try> {
+  List.filled_by(count, i => Try { by: account, at: Moment.epoch() - 1h * (count - i) })
+}
+
+// Sam has tried Sid that many times, an hour apart.
+fn with_tries(count: Int, status: Status = :open) -> State {
+  var db = sample_state()
+  db.tries.put(("W1", "S1"), tries_by("sam", count))
+  _ = db.nominations.update("W1", it => { it.status = status })
+  db
+}
+
+fn add_try(edit db: State, by: Str, member: Str = "S1", at: Moment = Moment.epoch()) {
+  db.tries.put(("W1", member), (db.tries.get(("W1", member)) else []) + [Try { by, at }])
+}
+
+fn clear_tries(edit db: State) { db.tries.remove(("W1", "S1")) }
+
+fn strike_sid(edit db: State) {
+  clear_tries(edit db)
+  amend(edit db, it => { it.supporters.swap_remove("S1") })
+}
+
+test "no name is struck after names close, or while it's not reached" {
+  expect broken_by("ro", with_tries(2), db => strike_sid(edit db)) == ""
+  expect broken_by("ro", each(with_tries(3), closed(with_tries(2))), db => strike_sid(edit db))
+    == "no name is struck after names close, or while it's not reached"
+}
+
+test "a try is made now, in the caller's own name" {
+  rule = "calls are made by scrutineers, in their own names"
+  expect broken_by("ned", with_tries(1), db => add_try(edit db, "ned")) == ""
+  expect broken_by("ned", with_tries(1), db => add_try(edit db, "sam")) == rule
+  expect broken_by("ned", db => add_try(edit db, "ned", at: Moment.epoch() - 1h)) == rule
+}
+
+test "only someone who may check a nomination changes its tries" {
+  rule = "only someone who may check a nomination changes its tries"
+  expect broken_by("ned", with_tries(1), db => clear_tries(edit db)) == ""
+  for account in ["wes", "nia", "unlinked"] {
+    expect broken_by(account, with_tries(1), db => clear_tries(edit db)) == rule
+    expect broken_by(account, db => add_try(edit db, account)) == rule
+  }
+}
+
+test "a decided nomination's tries count as they did" {
+  (rule, decided) = ("a decided nomination's tries count as they did", with_tries(1, :withdrawn))
+  lapsed = tries_by("sam", 1).map(it => Try { ..it, lapse: :new_phone })
+  expect broken_by("ro", decided, db => db.tries.put(("W1", "S1"), lapsed)) == ""
+  expect broken_by("ro", decided, db => clear_tries(edit db)) == rule
+  expect broken_by("ro", decided, db => add_try(edit db, "ro")) == rule
+  expect broken_by("ro", each(decided, with_tries(1)), db => amend(edit db, it => {
+    (it.status, it.decided_under.tries) = (:withdrawn, 1)
+  })) == rule
+}
+
+test "a move between yet to answer and not reached adds to the nomination's history" {
+  rule = "a move between yet to answer and not reached adds to the nomination's history"
+  expect broken_by("sam", with_tries(2), db => add_try(edit db, "sam")) == rule
+  expect broken_by("sam", with_tries(3), db => clear_tries(edit db)) == rule
+  expect broken_by("ro", with_tries(2), db => { db.election.requirements.effort.tries = 2 }) == rule
+  expect broken_by("ro", with_tries(2), db => { db.election.requirements.effort.tries = 4 }) == ""
+  expect broken_by("sam", with_tries(2), db => {
+    add_try(edit db, "sam")
+    add_history(edit db, "W1", "9")
+  }) == ""
+}
+
+test "only a supporter who has no answer has tries" {
+  rule = "only a supporter who has no answer has tries"
+  expect broken_by("sam", db => add_try(edit db, "sam", each("N1", "N3"))) == rule
+  expect broken_by("sam", with_tries(1), db => set_reply(edit db, "S1", reply_by("sam", :denied)))
+    == rule
+}
+
+test "no try counts on an open nomination if it has lapsed, or its maker is named" {
+  rule = "no try counts on an open nomination if it has lapsed, or its maker is named"
+  expect broken_by("ro", with_tries(1), db => db.links.put("sam", :member(each("N1", "W1"))))
+    == rule
+  var decided = with_tries(1, :withdrawn)
+  decided.tries.put(("W1", "S1"), tries_by("sam", 1).map(it => Try { ..it, lapse: :new_phone }))
+  expect broken_by("ro", decided, db => amend(edit db, it => { it.status = :open })) == rule
+}

@@ -40,6 +40,10 @@ pub fn effort_for(db: State, candidate: Str) -> Effort {
   db.nominations.read(candidate, it => it.decided_under) else db.election.requirements.effort
 }
 
+pub fn is_given_up(db: State, candidate: Str, member: Str) -> Bool {
+  are_enough(made_on(db, candidate, member), effort_for(db, candidate))
+}
+
 // ## What's shown
 
 // How far the scrutineers have got with someone who is yet to answer. `next_counts` is none if a
@@ -63,9 +67,8 @@ pub data GivenUp { candidate: Text, member: Text, last_tried: Moment }
 pub GivenUp is fields.Fields
 
 pub fn given_up(db: State, candidate: Str, member: Str) -> GivenUp? {
-  made = made_on(db, candidate, member)
-  if not are_enough(made, effort_for(db, candidate)) { return none }
-  GivenUp { candidate, member, last_tried: (try made.last()).at }
+  if not is_given_up(db, candidate, member) { return none }
+  GivenUp { candidate, member, last_tried: (try made_on(db, candidate, member).last()).at }
 }
 
 // ## Changes
