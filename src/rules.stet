@@ -219,9 +219,7 @@ fn is_own_call(tx: Tx, by: Str) -> Bool { is_scrutineer(tx) and by == tx.user_id
 // ## Tries
 
 // Who made each try and when, whether or not it has lapsed.
-fn calls_in(made: List<Try>?) -> List<(Text, Moment)> {
-  (made else []).map(it => (it.by, it.at))
-}
+fn calls_in(made: List<Try>?) -> List<(Text, Moment)> { (made else []).map(it => (it.by, it.at)) }
 
 // As with answers, this lets off tries that `tries_stand` already forbids.
 pub fn tried_impartially(before: State, after: State, tx: Tx) -> Bool {

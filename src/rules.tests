@@ -1,23 +1,25 @@
 // Plays random steps on two nominations, against both the server and a plain model of NOTES.md. The
 // two have to accept and refuse the same steps, and agree on where each nomination stands and on
 // everyone's call list. No step may change a line of history that has been shown.
-import calls { Seen }
+import calls { Edit, Seen }
 import time
-import server/scenarios { TestClient }
+import server/scenarios { TestClient, move_clock }
 import ../share/standing { Standing }
 import ./answers
 import ./asking
 import ./call_list { Need }
 import ./decisions
-import ./election { all_changes, change_election, require_support }
+import ./election { all_changes, change_election, require_support, require_tries }
 import ./history { Event }
 import ./links { link, linked }
 import ./main { play }
 import ./names { with_nomination }
-import ./nominations { Summary }
+import ./nominations { Named, Summary }
 import ./people { rename_account }
-import ./register { move_member }
+import ./phoning
+import ./register { Details, listing, move_member }
 import ./rows { Name, Verdict }
+import ./tries { GivenUp }
 
 type Branch = north | south | west
 
@@ -51,11 +53,16 @@ table Closing | day: Str? {
 fn Closing.is_past(self) -> Bool { self is :last_week | :yesterday }
 
 type Few = Int where 1 <= it <= 3
+type FewHours = Int where 0 <= it <= 2
 
 type Action =
   | record(Nominee, Member, Verdict)
   | take_back(Nominee, Member)
   | ask(Nominee)
+  | miss(Member)  // Half an hour then passes.
+  | try_again(Nominee, Member)
+  | new_phone(Member)
+  | require_tries(Few, FewHours)
   | add(Nominee, Member)  // This enters the nomination if there's none yet.
   | strike(Nominee, Member)
   | declare_valid(Nominee)
@@ -76,7 +83,19 @@ data Paper {
   named: Set<Member> = Set(),
   answers: Map<Member, (Caller, Verdict)> = Map(),
   status: Status = :open,
+  tries: Map<Member, List<(Caller, Int)>> = Map(),  // who made each, and in which minute
+
+  // How many count and how many are needed, for those with no answer, as of when it was last open.
+  progress: Map<Member, (Int, Int)> = Map(),
+
+  moves: Int = 0,  // between yet to answer and not reached
 }
+
+fn Paper.is_not_reached(self, member: Member) -> Bool {
+  @progress.get(member) is some((counted, needed)) and counted >= needed
+}
+
+fn Paper.waiting(self) -> List<Member> { @who_said(none).filter(it => not @is_not_reached(it)) }
 
 fn Paper.who_said(self, verdict: Verdict?) -> List<Member> {
   @named.keys().filter(it => @answers.get(it)?.1 == verdict)
@@ -95,6 +114,9 @@ data Model {
   heads: Int = 3,
   branches: Int = 2,
   closing: Closing = :unset,
+  tries: Int = 3,
+  hours: Int = 1,
+  minute: Int = 0,
 }
 
 fn Model.branches_of(self, backers: [Member]) -> Int {
@@ -118,12 +140,12 @@ fn Model.standing(self, paper: Paper) -> Standing {
   if paper.status == :invalid { return :invalid }
   if paper.status == :withdrawn { return :withdrawn }
   if @qualifies(paper) { return :ready }
-  if subsets(paper.who_said(none)).any(it => @qualifies(paper, also: it)) { return :checking }
+  if subsets(paper.waiting()).any(it => @qualifies(paper, also: it)) { return :checking }
   if @closing.is_past() { :cannot_qualify } else { :needs_names }
 }
 
 fn Model.could_decide(self, paper: Paper, member: Member) -> Bool {
-  subsets(paper.who_said(none)).any(others => {
+  not paper.is_not_reached(member) and subsets(paper.waiting()).any(others => {
     not @qualifies(paper, also: others)
       and not others.has(member)
       and @qualifies(paper, also: others + [member])
@@ -136,7 +158,11 @@ fn Model.need(self, caller: Caller, member: Member) -> Need? {
     .filter_map(nominee => @paper_for(caller, nominee))
     .filter(it => it.status == :open and it.who_said(none).has(member))
   if to_ask.any(it => @could_decide(it, member)) { return :could_matter }
-  if to_ask.any(it => @standing(it) == :needs_names) { return :on_hold }
+  if to_ask.any(it => @standing(it) == :needs_names and it.waiting().has(member)) {
+    return :on_hold
+  }
+
+  if to_ask.any(it => it.is_not_reached(member)) { return :not_reached }
   if to_ask.is_empty() { none } else { :not_needed }
 }
 
@@ -155,9 +181,9 @@ fn Model.open_paper_for(self, caller: Caller, nominee: Nominee) -> Paper? {
 
 fn Model.allows(self, step: Step) -> Bool {
   Step { by, action } = step
-  if by == :scrutineer and action is not (:record(_, _, _) | :take_back(_, _) | :ask(_)) {
-    return false
-  }
+  is_for_scrutineers =
+    action is :record(_, _, _) | :take_back(_, _) | :ask(_) | :miss(_) | :try_again(_, _)
+  if by == :scrutineer and not is_for_scrutineers { return false }
 
   match action {
     :record(nominee, member, _) =>
@@ -165,11 +191,19 @@ fn Model.allows(self, step: Step) -> Bool {
     :take_back(nominee, member) =>
       @open_paper_for(by, nominee) is some(it) and it.answers.has(member)
     :ask(nominee) => @paper_for(by, nominee) is some(it) and @standing(it) == :needs_names
+    :miss(member) =>
+      Nominee.all.any(nominee => { @paper_for(by, nominee) is some(it) and it.named.has(member) })
+    :try_again(nominee, member) =>
+      @open_paper_for(by, nominee) is some(it) and it.is_not_reached(member)
+    :new_phone(member) =>
+      not @papers.any((nominee, it) => it.named.has(member) and @bars(by, nominee))
+    :require_tries(tries, hours) => (tries, hours) == (@tries, @hours)
+      or (@may_decide_all(by) and not @papers.any((_, it) => it.is_declared()))
     :add(nominee, member) => not @closing.is_past()
       and member.number != nominee.number
       and (not @papers.has(nominee) or @open_paper_for(by, nominee) is not none)
-    :strike(nominee, member) =>
-      @open_paper_for(by, nominee) is some(it) and not it.answers.has(member)
+    :strike(nominee, member) => @open_paper_for(by, nominee) is some(it)
+      and (not it.named.has(member) or (it.waiting().has(member) and not @closing.is_past()))
     :declare_valid(nominee) => @open_paper_for(by, nominee) is some(it) and @qualifies(it)
     :declare_invalid(nominee) =>
       @paper_for(by, nominee) is some(it) and @standing(it) == :cannot_qualify
@@ -204,10 +238,28 @@ fn Model.may_relink(self, by: Caller, account: Caller, member: Member?) -> Bool 
 fn Model.apply(edit self, step: Step) {
   match step.action {
     :record(nominee, member, verdict) => @papers[nominee].answers[member] = (step.by, verdict)
-    :take_back(nominee, member) => _ = @papers[nominee].answers.swap_remove(member)
+    :take_back(nominee, member) => {
+      _ = @papers[nominee].answers.swap_remove(member)
+      @start_again(nominee, member)
+    }
+    :miss(member) => {
+      for nominee in Nominee.all {
+        if @open_paper_for(step.by, nominee) is some(it) and it.who_said(none).has(member) {
+          @papers[nominee].tries.get_or_insert(member, []).push((step.by, @minute))
+        }
+      }
+
+      @minute += 30
+    }
+    :try_again(nominee, member) => @start_again(nominee, member)
+    :new_phone(member) => for nominee in @papers.keys() { @start_again(nominee, member) }
+    :require_tries(tries, hours) => (@tries, @hours) = (tries, hours)
     :ask(_) | :rename(_) => {}
     :add(nominee, member) => @papers.get_or_insert(nominee, Paper {}).named.add(member)
-    :strike(nominee, member) => @papers[nominee].named.swap_remove(member)
+    :strike(nominee, member) => {
+      @papers[nominee].named.swap_remove(member)
+      @start_again(nominee, member)
+    }
     :declare_valid(nominee) => @papers[nominee].status = :valid
     :declare_invalid(nominee) => @papers[nominee].status = :invalid
     :withdraw(nominee) => @papers[nominee].status = :withdrawn
@@ -221,7 +273,34 @@ fn Model.apply(edit self, step: Step) {
 
   for nominee in @papers.keys() {
     barred = Caller.all.filter(it => @bars(it, nominee))
+    for member in Member.all {
+      if @papers[nominee].answers.get(member) is some((by, _)) and barred.has(by) {
+        @start_again(nominee, member)
+      }
+    }
+
     @papers[nominee].answers.retain((_, it) => not barred.has(it.0))
+    for _, edit made in @papers[nominee].tries { made.retain(it => not barred.has(it.0)) }
+    if @papers[nominee].status == :open { @count_tries(nominee) }
+  }
+}
+
+fn Model.start_again(edit self, nominee: Nominee, member: Member) {
+  @papers[nominee].tries[member] = []
+}
+
+fn Model.count_tries(edit self, nominee: Nominee) {
+  was = copy @papers[nominee]
+  edit paper = @papers[nominee]
+  paper.progress = Map()
+  for member in was.who_said(none) {
+    var counted = 0, counts_from = 0
+    for (_, minute) in was.tries.get(member) else [] {
+      if minute >= counts_from { (counted, counts_from) = (counted + 1, minute + 60 * @hours) }
+    }
+
+    paper.progress[member] = (counted, @tries)
+    paper.moves += Int(paper.is_not_reached(member) != was.is_not_reached(member))
   }
 }
 
@@ -231,18 +310,42 @@ fn seen(client: TestClient, nominee: Nominee) -> Seen<Summary> {
   Seen.of(client.send(Server.nominations.detail(nominee.number)).summary)
 }
 
+fn row_of(admin: TestClient, nominee: Nominee, member: Member) -> Named? {
+  named = admin.send(Server.nominations.detail(nominee.number)).supporters
+  copy named.first_where(it => it.number == member.number)
+}
+
 fn send(clients: [TestClient], step: Step) {
   (admin, client) = (clients[0], clients[Int(step.by)])
   match step.action {
     :record(nominee, member, verdict) =>
       _ = client.send(Server.answers.record(nominee.number, member.number, verdict))
     :take_back(nominee, member) => {
-      named = admin.send(Server.nominations.detail(nominee.number)).supporters
-      recorded = named.first_where(it => it.number == member.number)?.recorded
-        else fail calls.invalid("There's no answer.")
+      recorded =
+        row_of(admin, nominee, member)?.recorded else fail calls.invalid("There's no answer.")
       client.send(Server.answers.take_back(Seen.of(recorded), "Misheard"))
     }
     :ask(nominee) => client.send(Server.asking.note(seen(client, nominee)))
+    :miss(member) => {
+      client.send(Server.phoning.miss(member.number, ""))
+      move_clock(30m)
+    }
+    :try_again(nominee, member) => {
+      made_up = GivenUp {
+        candidate: nominee.number,
+        member: member.number,
+        last_tried: Moment.epoch(),
+      }
+
+      given_up = row_of(admin, nominee, member)?.given_up else made_up
+      client.send(Server.tries.try_again(Seen.of(given_up), "Home"))
+    }
+    :new_phone(member) => {
+      was = listing(admin, member.number).details
+      now = Details { ..was, phone: if was.phone == "111" { "222" } else { "111" } }
+      _ = client.send(Server.register.update(member.number, Edit.of(was, now)))
+    }
+    :require_tries(tries, hours) => require_tries(client, tries, hours)
     :add(nominee, member) => if summary_of(admin, nominee) is none {
       _ = client.send(Server.names.nominate(nominee.number, [member.number]))
     } else {
@@ -275,7 +378,7 @@ fn is_accepted(clients: [TestClient], step: Step, model: Model) -> Bool {
   send(clients, step) catch refusal {
     // Anything else means that a refusal is missing.
     expect refusal.kind is :invalid | :forbidden
-      or (refusal.kind is :not_found and not model.papers.has(:wyn))
+      or (refusal.kind is :not_found and (step.action is :miss(_) or not model.papers.has(:wyn)))
     return false
   }
 
@@ -291,9 +394,28 @@ fn compare_nominations(client: TestClient, model: Model) {
     found = shown.first_where(it => it.candidate == nominee.number) else panic("it isn't listed")
     (tally, backers) = (found.tally, paper.who_said(:confirmed))
     expect (tally.named, tally.denied()) == (paper.named.size, paper.who_said(:denied).size)
+    expect tally.not_reached == Member.all.count(it => paper.is_not_reached(it))
     expect (tally.confirmed.heads, tally.confirmed.branches.size)
       == (backers.size, model.branches_of(backers))
     expect (found.standing, tally.qualifies()) == (model.standing(paper), model.qualifies(paper))
+  }
+}
+
+fn compare_tries(admin: TestClient, model: Model) {
+  for nominee, paper in model.papers {
+    shown = admin.send(Server.nominations.detail(nominee.number))
+    for member in paper.named {
+      row = shown.supporters.first_where(it => it.number == member.number) else panic("it's named")
+      expect (row.answer == :not_reached) == paper.is_not_reached(member)
+      expect row.tried.map(it => (it.counted, it.needed))
+        == if paper.waiting().has(member) { paper.progress.get(member) } else { none }
+    }
+
+    moves = shown.history.count(it => {
+      it.text.contains(") is not reached") or it.text.contains(") is yet to answer")
+    })
+
+    expect moves == paper.moves
   }
 }
 
@@ -312,14 +434,20 @@ fn histories(admin: TestClient) -> List<List<Event>> {
 }
 
 // Random steps would seldom get this far by themselves.
-type Opening = one_nomination | two_nominations | both_begun | one_valid | one_invalid
+type Opening =
+  | one_nomination
+  | two_nominations
+  | both_begun
+  | one_valid
+  | one_invalid
+  | some_not_reached
 
 fn taken_by(by: Caller, actions: List<Action>) -> List<Step> {
   actions.map(action => Step { by, action })
 }
 
 fn steps_of(opening: Opening) -> List<Step> {
-  max_depth 3
+  max_depth 4
 
   wes_named = [Member.nia, :ned, :sam]
   match opening {
@@ -337,6 +465,10 @@ fn steps_of(opening: Opening) -> List<Step> {
       + taken_by(:scrutineer, wes_named.map(it => Action.record(:wes, it, :denied)))
       + taken_by(:admin, [:set_closing(:yesterday)])
       + taken_by(:deputy, [:declare_invalid(:wes)])
+    :some_not_reached => steps_of(:both_begun)
+      + taken_by(:admin, [:require_tries(2, 1)])
+      + taken_by(:scrutineer, [:miss(:sam), :miss(:nia), :miss(:sue)])
+      + taken_by(:deputy, [:miss(:sam), :miss(:nia)])
   }
 }
 
@@ -347,6 +479,7 @@ fn play_both(steps: [Step], then_refused: [Step] = []) {
     for number in ["N3", "E1"] { clients[0].send(Server.names.strike("W1", number)) }
     var model = Model {}
     model.papers[:wes] = Paper { named: Set.of([Member.nia, :ned, :sam]) }
+    model.count_tries(:wes)
     var shown = histories(clients[0])
     for step in steps {
       expect is_accepted(clients, step, model) == model.allows(step)
@@ -354,6 +487,7 @@ fn play_both(steps: [Step], then_refused: [Step] = []) {
       for i, lines in earlier { expect shown[i].first_items(lines.size) == lines }
       if model.allows(step) { model.apply(step) }
       compare_nominations(clients[Int(step.by)], model)
+      compare_tries(clients[0], model)
       for caller in Caller.all { compare_call_lists(clients[Int(caller)], caller, model) }
     }
 
@@ -380,9 +514,23 @@ test "the server agrees with the model on each way of relinking a recorder" with
   play_both(steps_of(each(Opening.both_begun, :one_valid)) + [relinking])
 }
 
+// Nor do they often make two changes to a nomination's tries before it's reopened.
+test "the server agrees with the model on each way of catching up" with scenarios {
+  set_time_limit(3m)
+  changes: List<Action> = [
+    :new_phone(:sam), :link(:scrutineer, :nia), :link(:scrutineer, none), :require_tries(1, 2),
+    :require_tries(3, 0), :miss(:sam),
+  ]
+
+  (first, second) = (changes[each(0..6)], changes[each(0..6)])
+  play_both(
+    steps_of(:some_not_reached) + taken_by(:admin, [:withdraw(:wes), first, second, :reopen(:wes)])
+  )
+}
+
 fn every_step() -> List<Step> {
   var actions = Closing.all.map(it => Action.set_closing(it))
-  actions += [Action.require_support(1, 1), :require_support(2, 3)]
+  actions += [Action.require_support(1, 1), :require_support(2, 3), :require_tries(1, 0)]
   actions += [Action.rename(:admin), :link(:deputy, none), :link(:scrutineer, none)]
   for nominee in Nominee.all {
     actions += [
@@ -398,12 +546,14 @@ fn every_step() -> List<Step> {
         :take_back(nominee, member),
         :add(nominee, member),
         :strike(nominee, member),
+        :try_again(nominee, member),
       ]
     }
   }
 
   for member in Member.all {
     actions += [Action.move_to(member, :west), :link(:deputy, member), :link(:scrutineer, member)]
+    actions += [Action.miss(member), :new_phone(member)]
   }
 
   Caller.all.flat_map(by => taken_by(by, actions))
@@ -417,6 +567,6 @@ test "from each opening, the server refuses every step that the model does" with
     else => [:reopen(:wes), :set_closing(:yesterday)]
   }
 
-  opening = each(Opening.one_nomination, :both_begun, :one_valid, :one_invalid)
+  opening = each(Opening.one_nomination, :both_begun, :one_valid, :one_invalid, :some_not_reached)
   play_both(steps_of(opening) + taken_by(:admin, next), then_refused: every_step())
 }
