@@ -512,3 +512,28 @@ test "declaring invalid and Try again at once never both succeed" with scenarios
     })
   })
 }
+
+// ## An earlier release's data
+
+// The data folder of the release before there were tries. Its election is that of
+// `with_cy_to_ring`, in which the officer has missed Cy at 9:00, 11:00 and 13:00.
+const earlier_start: [u8] = embed "../test/earlier_misses/state.0"
+const earlier_log: [u8] = embed "../test/earlier_misses/state.1"
+
+test "calls that an earlier release saved as missed are listed, and aren't tries"
+    with scenarios, test_tabs {
+  play(files: [("data/state.0", earlier_start), ("data/state.1", earlier_log)], () => {
+    move_clock(6h)
+    officer = signed_in("admin")
+    expect officer.send(Server.election.current()).requirements.effort
+      == Effort { tries: 3, hours_between: 1 }
+    tab = officer.open_tab("/calls/4")
+    expect tab.texts(css(".misses li")) == ["1:00 PM", "11:00 AM", "9:00 AM"].map(time => {
+      Text("Returning officer got no answer on Mar 1, 2027, {time}")
+    })
+
+    expect tab.texts(css(".tries")) == ["0 of 3 tries"] and wes(officer).standing == :checking
+    tab.click("No answer")
+    expect cy(officer) == "1 of 3"
+  })
+}
