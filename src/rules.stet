@@ -331,19 +331,30 @@ pub fn recorders_impartial(db: State) -> Bool {
   })
 }
 
-pub fn only_unanswered_tried(db: State) -> Bool {
-  db.tries.all().keys().all(key => {
-    db.nominations.read(key.0, it => it.supporters.has(key.1)) == true and not db.replies.has(key)
+// The candidates whose tries a change could bear on. Going through everyone's would slow each save.
+pub fn with_tries_at_stake(before: State, after: State) -> Set<Text> {
+  if not after.links.all_changes(before.links, (_, _, _) => false) {
+    return Set.of(after.tries.all().keys().map(key => key.0))
+  }
+
+  var candidates = Set<Text>()
+  _ = after.nominations.all_changes(before.nominations, (key, _, _) => { candidates.add(key); true })
+  _ = after.replies.all_changes(before.replies, (key, _, _) => { candidates.add(key.0); true })
+  _ = after.tries.all_changes(before.tries, (key, _, _) => { candidates.add(key.0); true })
+  candidates
+}
+
+pub fn only_unanswered_tried(db: State, candidate: Str) -> Bool {
+  db.tries.all().under(candidate).keys().all(key => {
+    db.nominations.read(candidate, it => it.supporters.has(key.1)) == true and not db.replies.has(key)
   })
 }
 
-pub fn tries_stand(db: State) -> Bool {
-  db.nominations.all().keys().all(candidate => {
-    if db.nominations.read(candidate, it => it.status) != :open { return true }
-    made = db.tries.all().under(candidate).values().flat_map(it => it)
-    made.all(it => it.lapse is none)
-      and Set.of(made.map(it => it.by)).all(account_id => is_impartial(db, account_id, candidate))
-  })
+pub fn tries_stand(db: State, candidate: Str) -> Bool {
+  if db.nominations.read(candidate, it => it.status) != :open { return true }
+  made = db.tries.all().under(candidate).values().flat_map(it => it)
+  made.all(it => it.lapse is none)
+    and Set.of(made.map(it => it.by)).all(account_id => is_impartial(db, account_id, candidate))
 }
 
 pub fn declarations_hold(db: State) -> Bool {

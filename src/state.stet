@@ -241,13 +241,15 @@ pub State is saved_state.Stored {
       "no answer stands if whoever recorded it is named on the nomination",
       rules.recorders_impartial(after),
     )
+
+    tried = rules.with_tries_at_stake(before, after)
     checks.guard_rule(
       "only a supporter who has no answer has tries",
-      rules.only_unanswered_tried(after),
+      tried.all(candidate => rules.only_unanswered_tried(after, candidate)),
     )
     checks.guard_rule(
       "no try counts on an open nomination if it has lapsed, or its maker is named",
-      rules.tries_stand(after),
+      tried.all(candidate => rules.tries_stand(after, candidate)),
     )
 
     are_members = rules.only_members_named(after)

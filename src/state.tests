@@ -453,6 +453,10 @@ test "a move between yet to answer and not reached adds to the nomination's hist
 test "only a supporter who has no answer has tries" {
   rule = "only a supporter who has no answer has tries"
   expect broken_by("sam", db => add_try(edit db, "sam", each("N1", "N3"))) == rule
+  expect broken_by("ro", with_tries(1), db => amend(edit db, it => {
+    it.supporters.swap_remove("S1")
+  })) == rule
+
   expect broken_by("sam", with_tries(1), db => set_reply(edit db, "S1", reply_by("sam", :denied)))
     == rule
 }
