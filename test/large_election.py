@@ -1,6 +1,6 @@
 #!/usr/bin/env python3
 """Runs a large election through the built server: a register that fills the largest file that can
-be imported, and 40 nominations, one of which has the most names allowed."""
+be imported, and 40 nominations, one of which has the most names allowed. All of those are given up on."""
 import http.cookiejar, json, os, subprocess, tempfile, time, urllib.error, urllib.request, uuid
 
 URL = os.environ["URL"]
@@ -37,6 +37,16 @@ def import_register(shift):
     return post("register_import/from_file", body.encode(), "multipart/form-data; boundary=edge")
 
 
+def require_tries(tries, hours):
+    was = call("election/current")
+    requirements = {**was["requirements"], "effort": {"tries": tries, "hours_between": hours}}
+    call("election/update", change={"was": was, "now": {**was, "requirements": requirements}})
+
+
+def not_reached():
+    return sum(it["tally"]["not_reached"] for it in call("nominations/overview")["nominations"])
+
+
 def wait_until_serving():
     for _ in range(300):
         try:
@@ -60,8 +70,22 @@ def run_election():
         call("names/nominate", candidate=str(candidate), supporters=[str(n) for n in named])
     assert len(call("call_list/all")) == 500 + 39 * 75
 
+    for member in range(1000, 1500):
+        call("phoning/miss", member=str(member), note="")
+    for _ in range(9):
+        call("phoning/miss", member="1000", note="")
+    require_tries(10, hours=0)
+    assert not_reached() == 1
+    require_tries(1, hours=72)
+    assert not_reached() == 500
+    assert sum(it["need"] == "not_reached" for it in call("call_list/all")) == 500
+    given_up = call("nominations/detail", candidate="0")["supporters"][0]["given_up"]
+    call("tries/try_again", seen=given_up, reason="Home")
+    assert not_reached() == 499
+
     # Everyone moves to another branch, and gets a new name and phone number.
     assert import_register(1)["already_there"] == MEMBERS
+    assert not_reached() == 0
     assert [it["text"] for it in call("election/changes", count=4)] == [
         "Imported 200,000 members, 0 of them new.",
         "Renamed M0 199999 (199999) to M1 199999.",
