@@ -177,6 +177,7 @@ pub fn nomination(db: State, viewer: Viewer, candidate: Str, action: Action) -> 
 
 // The nominations to which the viewer may do `action`, by candidate.
 pub fn nominations(db: State, viewer: Viewer, action: Action) -> List<(Text, Nomination)> {
+  claim result.all_distinct(it => it.0)
   claim every (candidate, it) in result {
     db.nominations.row(candidate) is some(saved)
       and identical(saved, it)
@@ -224,7 +225,7 @@ pub fn open_nomination(db: State, viewer: Viewer, candidate: Str, action: Action
 
 // ## Private rows
 
-spec fn may_look_inside(db: State, viewer: Viewer, candidate: Str) -> Bool {
+pub spec fn may_look_inside(db: State, viewer: Viewer, candidate: Str) -> Bool {
   db.nominations.row(candidate) is some(found) and is_impartial_scrutineer(viewer, candidate, found)
 }
 

@@ -34,6 +34,9 @@ export mutation record(
   claim if succeeds { on_file.said(db, candidate, member, verdict) }
   claim db.replies.differs_only_at((old db).replies, (candidate, member))
 
+  // Nothing else stops an answer, such as the tries or the closing time.
+  claim if is_answerable(old db, access.actor(old db, old tx), candidate, member) { succeeds }
+
   caller = access.actor(db, tx)
   nomination = access.open_nomination(db, caller, candidate, :check)
   name = register.member(db, member).name
@@ -62,6 +65,15 @@ export mutation record(
   Recorded { candidate, member, verdict, by: account.name_of(db, tx.user_id), at: tx.now }
 }
 
+spec fn is_answerable(db: State, caller: Viewer, candidate: Str, member: Str) -> Bool {
+  db.nominations.row(candidate) is some(it)
+    and it.status == :open
+    and it.supporters.has(member)
+    and db.members.row(member) is not none
+    and db.replies.row((candidate, member)) is none
+    and access.is_impartial_scrutineer(caller, candidate, it)
+}
+
 // The supporter is then waiting for a call again.
 export mutation take_back(edit db: State, edit tx: Tx, seen: Seen<Recorded>, reason: Reason) {
   (caller, candidate, member) = (access.actor(db, tx), seen.value.candidate, seen.value.member)
@@ -81,14 +93,14 @@ export mutation take_back(edit db: State, edit tx: Tx, seen: Seen<Recorded>, rea
 // Someone may record answers and only then be named on the nomination, or be linked to a member who
 // is. Those calls have to be made again, by someone else.
 pub fn set_aside_partial(edit db: State, edit tx: Tx, candidate: Str) {
-  claim lacks_only_partial(db, (old db).replies)
+  claim lacks_only_partial(db, (old db).replies) and history.is_kept(old db, db)
   claim every key: (Text, Text) {
     key.0 == candidate or db.replies.row(key) == (old db).replies.row(key)
   }
 
   nomination = db.nominations.get(candidate) else return
   for (key, reply) in db.replies.all().under(candidate).to_list() {
-    invariant lacks_only_partial(db, (old db).replies)
+    invariant lacks_only_partial(db, (old db).replies) and history.is_kept(old db, db)
 
     if not access.is_involved(db, reply.by, candidate, nomination) { continue }
     recorder = account.name_of(db, reply.by)

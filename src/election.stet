@@ -70,6 +70,10 @@ export mutation update(edit db: State, edit tx: Tx, change: Edit<Settings>) -> S
   db.election = wanted
   if wanted.requirements.effort != earlier {
     for candidate in db.nominations.all().keys() {
+      invariant every key: (Text, Text) {
+        db.tries.row(key) == (old db).tries.row(key) or db.nominations.row(key.0) is not none
+      }
+
       tries.catch_up(edit db, edit tx, candidate, earlier)
     }
   }

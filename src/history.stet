@@ -11,8 +11,24 @@ import ./state { State }
 pub const of_election = ""
 
 pub fn add(edit db: State, edit tx: Tx, subject: Str, text: Str) {
+  claim is_kept(old db, db)
+  claim db.history.count_in(:under(subject)) == (old db).history.count_in(:under(subject)) + 1
+  claim if subject != of_election { only_nominations_gained(old db, db) }
+
   entry = Entry { at: tx.now, by: tx.user_id, text, by_name: account.name_of(db, tx.user_id) }
   db.history.insert((subject, tx.new_id()), Private(subject, entry))
+}
+
+// Every line is still there, and the election's history has no more.
+pub spec fn only_nominations_gained(before: State, after: State) -> Bool {
+  after.history.count_in(:under(of_election)) == before.history.count_in(:under(of_election))
+    and is_kept(before, after)
+}
+
+pub spec fn is_kept(before: State, after: State) -> Bool {
+  every key: (Text, Text) {
+    before.history.row(key) is none or after.history.row(key) == before.history.row(key)
+  }
 }
 
 // `by` is a name.

@@ -124,6 +124,19 @@ export query detail(user: User, db: State, now: Now, candidate: Text) -> Detail 
     result.summary.candidate == candidate and is_rightly_shown(db, user, now, result.summary)
   }
 
+  // Those who may not check it aren't told who wasn't reached, or of anyone's tries.
+  claim if succeeds and not access.may_look_inside(db, access.viewer(db, user), candidate) {
+    result.history.is_empty() and every it in result.supporters {
+      it.answer is none and it.tried is none and it.given_up is none
+    }
+  }
+
+  claim if succeeds {
+    every it in result.supporters {
+      it.answer is none or it.answer == on_file.answer(db, candidate, it.number)
+    }
+  }
+
   viewer = access.viewer(db, user)
   nomination = access.nomination(db, viewer, candidate, :see_totals)
   shown = summary(db, viewer, now, candidate, nomination)

@@ -140,7 +140,8 @@ export mutation remove(edit db: State, edit tx: Tx, seen: Seen<Listing>) {
 // Adds the member or updates them.
 pub fn save(edit db: State, edit tx: Tx, number: Str, details: Details) {
   claim amendments_are_impartial(old db, db, tx.user_id)
-  claim every key, line in (old db).history.contents() { db.history.row(key) == line }
+  claim restarts_are_impartial(old db, db, tx.user_id)
+  claim history.is_kept(old db, db)
 
   // There's a line for each detail that changes, and none for a new member.
   claim if succeeds {
@@ -180,6 +181,15 @@ pub spec fn amendments_are_impartial(before: State, after: State, account_id: St
         }
       }
     }
+  }
+}
+
+// Whether the account has nothing to do with any nomination whose tries have changed.
+pub spec fn restarts_are_impartial(before: State, after: State, account_id: Str) -> Bool {
+  every key: (Text, Text) {
+    after.tries.row(key) == before.tries.row(key)
+      or (before.nominations.row(key.0) is some(it)
+        and not access.is_involved(before, account_id, key.0, it))
   }
 }
 

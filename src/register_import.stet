@@ -32,6 +32,7 @@ fn save_sheet(edit db: State, edit tx: Tx, sheet: Str) -> Imported {
   var numbers = Set<Text>()
   for line in lines {
     invariant register.amendments_are_impartial(old db, db, tx.user_id)
+    invariant register.restarts_are_impartial(old db, db, tx.user_id)
 
     if not numbers.add(line.number) {
       fail on_line(line.position, "{line.number} is listed twice.")

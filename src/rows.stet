@@ -31,8 +31,8 @@ pub data Member { name: Name, branch: Name }
 // Who is behind an account. An outsider isn't a member, so no nomination can name them.
 pub type Link = member(number: Text) | outsider
 
-// The supporters are a set of membership numbers, so nobody can be named twice. Until it's reopened,
-// one that isn't open has its tries judged by `decided_under`.
+// The supporters are a set of membership numbers, so nobody can be named twice. Until it's
+// reopened, one that isn't open has its tries judged by `decided_under`.
 pub data Nomination {
   supporters: Set<Text> = Set(),
   status: Status = :open,

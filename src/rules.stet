@@ -299,6 +299,8 @@ fn has_grown(before: State, after: State, subject: Str) -> Bool {
 }
 
 pub fn history_stays(before: State, after: State) -> Bool {
+  claim if history.is_kept(before, after) { result }  // This is how a change is proved to keep it.
+
   after.history.all_old_rows(before.history, _ => false)
 }
 
@@ -338,15 +340,28 @@ pub fn with_tries_at_stake(before: State, after: State) -> Set<Text> {
   }
 
   var candidates = Set<Text>()
-  _ = after.nominations.all_changes(before.nominations, (key, _, _) => { candidates.add(key); true })
-  _ = after.replies.all_changes(before.replies, (key, _, _) => { candidates.add(key.0); true })
-  _ = after.tries.all_changes(before.tries, (key, _, _) => { candidates.add(key.0); true })
+  _ = after.nominations.all_changes(before.nominations, (key, _, _) => {
+    candidates.add(key)
+    true
+  })
+
+  _ = after.replies.all_changes(before.replies, (key, _, _) => {
+    candidates.add(key.0)
+    true
+  })
+
+  _ = after.tries.all_changes(before.tries, (key, _, _) => {
+    candidates.add(key.0)
+    true
+  })
+
   candidates
 }
 
 pub fn only_unanswered_tried(db: State, candidate: Str) -> Bool {
   db.tries.all().under(candidate).keys().all(key => {
-    db.nominations.read(candidate, it => it.supporters.has(key.1)) == true and not db.replies.has(key)
+    db.nominations.read(candidate, it => it.supporters.has(key.1)) == true
+      and not db.replies.has(key)
   })
 }
 

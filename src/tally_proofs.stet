@@ -61,6 +61,31 @@ pub proof fn qualifying_takes_both_counts(
   no_more_than(branches, counted)
 }
 
+// Giving up on supporters leaves the confirmed support as it was.
+pub proof fn not_reached_never_helps(needed: Requirements, were: [Supporter], are: [Supporter]) {
+  require are.size == were.size
+  require every i in 0..were.size {
+    are[i] == were[i]
+      or (were[i].answer == :waiting and are[i] == Supporter { ..were[i], answer: :not_reached })
+  }
+
+  claim Tally.of(needed, are).qualifies() == Tally.of(needed, were).qualifies()
+
+  (before, after) = (Tally.of(needed, were).confirmed, Tally.of(needed, are).confirmed)
+  no_more_than(before.branches, after.branches)
+  no_more_than(after.branches, before.branches)
+}
+
+// Each total is of just those with that answer, so one who's not reached is never a denial.
+pub proof fn totals_keep_answers_apart(needed: Requirements, supporters: [Supporter]) {
+  spec tally = Tally.of(needed, supporters)
+  claim tally.denied() == supporters.count(it => it.answer == :denied)
+  claim tally.not_reached == supporters.count(it => it.answer == :not_reached)
+  claim tally.waiting() == supporters.count(it => it.answer == :waiting)
+
+  if supporters.size > 0 { totals_keep_answers_apart(needed, supporters[1..]) }
+}
+
 // No candidate is sent for more names while the ones that they gave could be enough.
 pub proof fn short_means_no_way_to_qualify(
   needed: Requirements,
@@ -179,8 +204,9 @@ proof fn others_can_leave_it_to(
   if meets(with_them, needed) {
     decided_by(needed, supporters, called.member, Ending { will_confirm: others })
   } else if with_them.branches.size < needed.branches {
-    if supporters.first_where(it => it.answer.could_count() and not with_them.branches.has(it.branch))
-        is some(next) {
+    if supporters.first_where(
+      it => it.answer.could_count() and not with_them.branches.has(it.branch)
+    ) is some(next) {
       one_more_yes(supporters, others, next)
       others_can_leave_it_to(needed, supporters, called, others + [next.member])
     } else {
@@ -192,7 +218,11 @@ proof fn others_can_leave_it_to(
     one_more_yes(supporters, others, next)
     others_can_leave_it_to(needed, supporters, called, others + [next.member])
   } else {
-    extra_heads(supporters, it => it.answer.could_count(), it => backs(it, others + [called.member]))
+    extra_heads(
+      supporters,
+      it => it.answer.could_count(),
+      it => backs(it, others + [called.member]),
+    )
   }
 }
 

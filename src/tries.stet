@@ -3,20 +3,30 @@
 import calls { Seen }
 import fields
 import server/backend { Tx }
+import server/store
 import ../share/tally { Effort, Hours }
 import ../share/wording
 import ./access { Viewer }
 import ./account
 import ./history
+import ./on_file
 import ./register
 import ./rows { Reason, Try }
 import ./state { State }
 
 // The times of the tries that count.
 fn counted(made: [Try], hours_between: Hours) -> List<Moment> {
+  claim result == on_file.counting(made, hours_between)
+
+  // Nobody is given up on by calls that weren't made, or that came in a rush.
+  claim result.size <= made.size and every time in result { made.any(it => it.at == time) }
+  claim every i in 1..result.size { result[i] - result[i - 1] >= 1h * hours_between }
+
   var times = List<Moment>()
-  for it in made {
-    if times.last() is some(last) and it.at < last + 1h * hours_between { continue }
+  for done, it in made {
+    invariant times == on_file.counting(made[..done], hours_between)
+
+    if times.last() is some(last) and it.at - last < 1h * hours_between { continue }
     times.push(it.at)
   }
 
@@ -41,6 +51,8 @@ pub fn effort_for(db: State, candidate: Str) -> Effort {
 }
 
 pub fn is_given_up(db: State, candidate: Str, member: Str) -> Bool {
+  claim result == on_file.has_enough_tries(db, candidate, member)
+
   are_enough(made_on(db, candidate, member), effort_for(db, candidate))
 }
 
@@ -75,8 +87,29 @@ pub fn given_up(db: State, candidate: Str, member: Str) -> GivenUp? {
 
 // A missed call is a try on each nomination for which the caller could have recorded an answer.
 pub fn add(edit db: State, edit tx: Tx, caller: Viewer, member: Str) {
+  claim if succeeds {
+    every key: (Text, Text) {
+      if key.1 == member and is_still_to_ask(old db, caller, key.0, member) {
+        has_gained(old db, db, key.0, member, Try { by: tx.user_id, at: tx.now })
+      } else {
+        db.tries.row(key) == (old db).tries.row(key)
+      }
+    }
+  }
+
   effort = db.election.requirements.effort
-  for (candidate, nomination) in access.nominations(db, caller, :check) {
+  checked = access.nominations(db, caller, :check)
+  for done, (candidate, nomination) in checked {
+    invariant every key: (Text, Text) {
+      if key.1 == member
+          and is_still_to_ask(old db, caller, key.0, member)
+          and any it in checked[..done] { it.0 == key.0 } {
+        has_gained(old db, db, key.0, member, Try { by: tx.user_id, at: tx.now })
+      } else {
+        db.tries.row(key) == (old db).tries.row(key)
+      }
+    }
+
     if nomination.status != :open
         or not nomination.supporters.has(member)
         or db.replies.has((candidate, member)) {
@@ -92,6 +125,19 @@ pub fn add(edit db: State, edit tx: Tx, caller: Viewer, member: Str) {
   }
 }
 
+spec fn has_gained(before: State, after: State, candidate: Str, member: Str, latest: Try) -> Bool {
+  after.tries.row((candidate, member)) is some(made)
+    and made == made_on(before, candidate, member) + [latest]
+}
+
+spec fn is_still_to_ask(db: State, caller: Viewer, candidate: Str, member: Str) -> Bool {
+  db.nominations.row(candidate) is some(it)
+    and it.status == :open
+    and it.supporters.has(member)
+    and db.replies.row((candidate, member)) is none
+    and access.is_impartial_scrutineer(caller, candidate, it)
+}
+
 export mutation try_again(edit db: State, edit tx: Tx, seen: Seen<GivenUp>, reason: Reason) {
   (candidate, member) = (seen.value.candidate, seen.value.member)
   _ = access.open_nomination(db, access.actor(db, tx), candidate, :check)
@@ -105,17 +151,36 @@ export mutation try_again(edit db: State, edit tx: Tx, seen: Seen<GivenUp>, reas
 
 // The tries so far were made to a number that may have been wrong.
 pub fn restart_for_new_phone(edit db: State, edit tx: Tx, member: Str) {
+  claim differ_only_for(old db, db, member) and history.only_nominations_gained(old db, db)
+
   for candidate in register.backed_by(db, member) {
+    invariant differ_only_for(old db, db, member) and history.only_nominations_gained(old db, db)
+
     made = db.tries.get((candidate, member)) else continue
     db.tries.put((candidate, member), made.map(it => Try { ..it, lapse: :new_phone }))
     catch_up_on(edit db, edit tx, candidate, member, db.election.requirements.effort)
   }
 }
 
+spec fn differ_only_for(before: State, after: State, member: Str) -> Bool {
+  every key: (Text, Text) {
+    after.tries.row(key) == before.tries.row(key)
+      or (key.1 == member
+        and before.nominations.row(key.0) is some(it)
+        and it.supporters.has(member))
+  }
+}
+
 // Someone may make tries and only then be named on the nomination, or be linked to a member who is.
 pub fn set_aside_partial(edit db: State, edit tx: Tx, candidate: Str) {
+  claim differ_only_if_partial(db, (old db).tries) and differ_only_on(old db, db, candidate)
+  claim history.is_kept(old db, db)
+
   nomination = db.nominations.get(candidate) else return
   for ((_, member), made) in db.tries.all().under(candidate).to_list() {
+    invariant differ_only_if_partial(db, (old db).tries) and differ_only_on(old db, db, candidate)
+    invariant history.is_kept(old db, db)
+
     marked = made.map(it => {
       is_partial = it.lapse is none and access.is_involved(db, it.by, candidate, nomination)
       if is_partial { Try { ..it, lapse: :caller_named } } else { it }
@@ -127,14 +192,41 @@ pub fn set_aside_partial(edit db: State, edit tx: Tx, candidate: Str) {
   }
 }
 
+// Each supporter has their `earlier` tries, unless the nomination now names the maker of one.
+pub spec fn differ_only_if_partial(
+  db: State,
+  earlier: store.Table<(Text, Text), List<Try>>,
+) -> Bool {
+  every key: (Text, Text) {
+    db.tries.row(key) == earlier.row(key)
+      or (earlier.row(key) is some(made)
+        and db.nominations.row(key.0) is some(nomination)
+        and made.any(it => it.lapse is none and access.is_involved(db, it.by, key.0, nomination)))
+  }
+}
+
+spec fn differ_only_on(before: State, after: State, candidate: Str) -> Bool {
+  every key: (Text, Text) {
+    key.0 == candidate or after.tries.row(key) == before.tries.row(key)
+  }
+}
+
 // Brings a nomination up to date, if it's open. `was` is what it has been judged by until now.
 pub fn catch_up(edit db: State, edit tx: Tx, candidate: Str, was: Effort) {
+  claim differ_only_on(old db, db, candidate)
+
   for (_, member) in db.tries.all().under(candidate).keys() {
+    invariant differ_only_on(old db, db, candidate)
+
     catch_up_on(edit db, edit tx, candidate, member, was)
   }
 }
 
 fn catch_up_on(edit db: State, edit tx: Tx, candidate: Str, member: Str, was: Effort) {
+  require candidate != history.of_election
+  claim db.tries.differs_only_at((old db).tries, (candidate, member))
+  claim history.only_nominations_gained(old db, db)
+
   if not is_open(db, candidate) { return }
   (made, effort) = (made_on(db, candidate, member), db.election.requirements.effort)
   kept = made.filter(it => it.lapse is none)

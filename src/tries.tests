@@ -4,7 +4,6 @@ import test_tabs { css }
 import server/scenarios { TestClient, checkpoint, move_clock, wait }
 import ./account { signed_in }
 import ./answers { answer }
-import ./asking
 import ./call_list { Need }
 import ./decisions
 import ./election { require_support, require_tries }

@@ -114,7 +114,9 @@ view QuestionRow(question: Question, call: Call) {
         :on_hold => <small class="muted">
           "On hold: they need more names, whatever the answer."
         </small>
-        :not_reached => <small class="muted">"Not reached, but their answer would still count."</small>
+        :not_reached => <small class="muted">
+          "Not reached, but their answer would still count."
+        </small>
         :not_needed => <small class="muted">"No need to ask: it can't change the outcome."</small>
         else => {}
       }

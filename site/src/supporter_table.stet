@@ -50,7 +50,9 @@ view Remark(named: Named, detail: Detail) {
       "Recorded by {recorded.by} · " <RelativeTime at={recorded.at} is_past={true}/>
     </span>
   } else if named.given_up is some(given_up) {
-    <span class="muted">"Last tried · " <RelativeTime at={given_up.last_tried} is_past={true}/></span>
+    <span class="muted">
+      "Last tried · " <RelativeTime at={given_up.last_tried} is_past={true}/>
+    </span>
   } else if named.stake is some(stake) {
     "{stake.label}"
   } else if detail.summary.standing is :needs_names {
