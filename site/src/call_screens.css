@@ -2,6 +2,9 @@
 .tools { padding: 1.5rem 1rem 0; --gap: .75rem }
 .tools h1 { margin: 0 }
 .tools > a { display: flex; align-items: center; justify-content: space-between; font-weight: 600; text-decoration: none }
+/* With each count under its title, all four tabs fit across a phone. */
+.tools :global([role=tablist]) { justify-content: space-between; gap: .5rem }
+.size { display: block }
 .aside { margin: 1rem }
 
 .queue { margin: 0; padding: 0; list-style: none }

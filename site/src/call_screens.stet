@@ -55,7 +55,9 @@ view CallList(children: view()) in Shell {
           selected={@need}
           on.select={@need = value}
         >
-          view label(tab) { "{tab_title(tab)} ({@found.count(it => it.need == tab)})" }
+          view label(tab) {
+            <span>"{tab_title(tab)} " <span class="size">"({@found.count(it => it.need == tab)})"</span></span>
+          }
         </tabs.Tabs>
       </div>
       <tabs.Panel id="needs">

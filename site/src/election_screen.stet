@@ -113,7 +113,7 @@ view ElectionForm(saved: Settings, barred: Text?) {
     </div>
     <Field
       label="Names close"
-      hint="After this, no nomination or name can be added. Leave it blank to keep taking them."
+      hint="After this, no nomination or name can be added, and no name can be struck. Leave it blank to keep taking them."
       type="datetime-local"
       value={edit @draft.names_close}
       disabled={@is_locked}
