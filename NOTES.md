@@ -115,6 +115,7 @@ still see that the call was missed.
 - A member who didn't pick up goes to the end of the call list for an hour.
 - "No answer" and "Next call" go on down the list and then from the top. They pass over anyone who was
   missed in the last hour, unless there's nobody else to offer. Any member can be opened from the list.
+  "No answer" also passes over the calls that stop mattering if it leaves a candidate short.
 - Membership numbers ignore case, and leading zeros if they're all digits. Branch names ignore case
   and spacing.
 - An import adds members and updates those that it lists. It removes nobody, and saves nothing if

@@ -2,6 +2,7 @@
 import test_tabs { browser_only, css }
 import server/scenarios { wait }
 import ./answers { answer }
+import ./election { require_tries }
 import ./links { linked }
 import ./main { play }
 import ./names { with_nomination, with_northern_nomination }
@@ -139,6 +140,23 @@ test "No answer goes on from where the member was, even if the list hears of the
     tab.click("No answer")
     wait(10s)
     expect tab.texts(css(".call h2")) == ["Cy"]
+  })
+}
+
+test "No answer passes over the calls that giving up on that member has put on hold"
+    with scenarios, test_tabs {
+  play(() => {
+    officer = with_northern_nomination()
+    require_tries(officer, 1, 1)
+    answer(officer, :denied, ["2", "3"], candidate: "1")
+    has_rival = each(false, true)
+    if has_rival {
+      _ = officer.send(Server.names.nominate("2", ["1", "3", "6"]))
+    }
+
+    tab = officer.open_tab("/calls/4")
+    tab.click("No answer")
+    expect tab.address() == if has_rival { "/calls/3" } else { "/calls" }
   })
 }
 

@@ -9,6 +9,7 @@ import ../../src/answers
 import ../../src/call_list { Call, Card, Question }
 import ../../src/phoning
 import ../../src/rows { Verdict }
+import ./call_screens { next_call, to_ring }
 import ./tries_so_far { TriesSoFar }
 
 pub view StakeBadge(stake: Stake) {
@@ -22,12 +23,20 @@ pub view StakeBadge(stake: Stake) {
   <span class="badge {tone}">{stake.label}</span>
 }
 
-pub view CallCard(card: Card, next: Call?) {
+pub view CallCard(card: Card, everyone: [Call]) {
   live call = card.call
 
-  action move_on() {
+  action move_on(is_missed: Bool = false) {
     skip if running
 
+    var queue = everyone.list()
+    if is_missed {
+      // Giving up on them may have left a candidate short, and then their other calls can't help.
+      still_open = Set.of(to_ring(await Server.call_list.all()).map(it => it.member))
+      queue.retain(it => it.member == @call.member or still_open.has(it.member))
+    }
+
+    next = next_call(queue, after: @call.member)
     if @call.line == :mine { await Server.phoning.finish(@call.member) }
     router.push(if next is some(following) { "/calls/{following.member}" } else { "/calls" })
   }
@@ -39,7 +48,7 @@ pub view CallCard(card: Card, next: Call?) {
         <p>"{@call.member} · {@call.branch}"</p>
       </hgroup>
       <button class="end" class.primary={@call.need != :could_matter} on.click={move_on()}>
-        if next is none { "Done" } else { "Next call" }
+        if next_call(everyone, after: @call.member) is none { "Done" } else { "Next call" }
         <Icon name={icons.arrow_right}/>
       </button>
     </header>
@@ -47,7 +56,7 @@ pub view CallCard(card: Card, next: Call?) {
     <ul class="questions">
       for question in @call.questions { <QuestionRow question={question} call={@call}/> }
     </ul>
-    if @call.need != :settled { <MissForm member={@call.member} on.missed={move_on()}/> }
+    if @call.need != :settled { <MissForm member={@call.member} on.missed={move_on(is_missed: true)}/> }
     <ul class="misses muted">
       for i, miss in card.misses key i {
         <li>

@@ -146,16 +146,16 @@ view OpenCall(member: Text) at "/calls/{member}" in CallList {
   <title>"Call {@card.call.name}"</title>
   <article>
     <a class="back" href="/calls">"← All calls"</a>
-    <CallCard card={@card} next={next_call(@everyone, after: member)}/>
+    <CallCard card={@card} everyone={@everyone}/>
   </article>
 }
 
-fn to_ring(everyone: [Call]) -> List<Call> {
+pub fn to_ring(everyone: [Call]) -> List<Call> {
   everyone.filter(it => it.need == :could_matter and it.line is not :taken(_))
 }
 
 // This goes on down the list, so that someone can skip several calls, and then starts from the top.
-fn next_call(everyone: [Call], after: Str) -> Call? {
+pub fn next_call(everyone: [Call], after: Str) -> Call? {
   spec others = everyone.filter(it => {
     it.member != after and it.need == :could_matter and it.line is not :taken(_)
   })
