@@ -4,7 +4,7 @@
 .tools > a { display: flex; align-items: center; justify-content: space-between; font-weight: 600; text-decoration: none }
 /* With each count under its title, all four tabs fit across a phone. */
 .tools :global([role=tablist]) { justify-content: space-between; gap: .5rem }
-.size { display: block }
+.size { display: block; padding-bottom: .375rem }
 .aside { margin: 1rem }
 
 .queue { margin: 0; padding: 0; list-style: none }
