@@ -464,6 +464,26 @@ test "Try again takes a reason, and starts the tries again on that nomination al
   })
 }
 
+test "the Try again dialog doesn't come back with the next round of tries"
+    with scenarios, test_tabs {
+  play(() => {
+    Staff { sam, tam, .. } = with_cy_not_reached()
+    tab = sam.open_tab("/nominations/1")
+    tab.click("Try again for Cy")
+    tab.type("Reason", "Home")
+    if each(true, false) {
+      tab.click(css("dialog .primary"))
+    } else {
+      tam.send(Server.tries.try_again(cy_as_seen(tam), "Home"))
+    }
+
+    wait(5s)
+    miss_cy(tam, [0h, 1h, 1h])
+    wait(5s)
+    expect tab.count(css("dialog")) == 0 and tab.is_visible("Try again for Cy")
+  })
+}
+
 test "Try again is for someone who's not reached, on an open nomination that the caller may check"
     with scenarios {
   play(() => {

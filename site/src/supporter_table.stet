@@ -65,7 +65,6 @@ view Remark(named: Named, detail: Detail) {
 
 view Actions(named: Named, detail: Detail) {
   var is_taking_back = false
-  var is_trying_again = false
 
   action strike() {
     skip if running
@@ -96,16 +95,7 @@ view Actions(named: Named, detail: Detail) {
   } else {
     <a class="button small" href="/calls/{named.number}" aria-label="Call {named.name}">"Call"</a>
     if named.given_up is some(given_up) {
-      <button
-        class="ghost small"
-        aria-label="Try again for {named.name}"
-        on.click={@is_trying_again = true}
-      >
-        "Try again"
-      </button>
-      if @is_trying_again {
-        <TryAgainDialog name={named.name} given_up={given_up} on.close={@is_trying_again = false}/>
-      }
+      <TryAgainButton name={named.name} given_up={given_up}/>
     } else if detail.may_manage and detail.takes_names {
       <button class="ghost small" aria-label="Strike {named.name}" on.click={strike()}>
         "Strike"
@@ -131,6 +121,16 @@ view TakeBackDialog(name: Str, recorded: Recorded, on.close) {
       <FormButtons accept="Take it back" on.cancel={on.close()}/>
     </form>
   </FormDialog>
+}
+
+// This has its own var, so that the dialog goes for good if a colleague gets there first.
+view TryAgainButton(name: Str, given_up: GivenUp) {
+  var is_asking = false
+
+  <button class="ghost small" aria-label="Try again for {name}" on.click={@is_asking = true}>
+    "Try again"
+  </button>
+  if @is_asking { <TryAgainDialog name={name} given_up={given_up} on.close={@is_asking = false}/> }
 }
 
 view TryAgainDialog(name: Str, given_up: GivenUp, on.close) {
