@@ -127,7 +127,7 @@ still see that the call was missed.
   enables or gives a role to an account.
 - A member who is on a nomination or linked to an account can't be removed, and nor can a branch
   that has members. A member's missed calls are removed with them.
-- A nomination has at most 500 names, and those who denied it count toward them.
+- A nomination has at most 500 names, and those who denied it or weren't reached count toward them.
 
 ### Tries
 - "Tries" is from 1 to 10, and at first 3. "Hours between tries" is from 0 to 72, and at first 1. A
