@@ -56,7 +56,9 @@ pub view CallCard(card: Card, everyone: [Call]) {
     <ul class="questions">
       for question in @call.questions { <QuestionRow question={question} call={@call}/> }
     </ul>
-    if @call.need != :settled { <MissForm member={@call.member} on.missed={move_on(is_missed: true)}/> }
+    if @call.need != :settled {
+      <MissForm member={@call.member} on.missed={move_on(is_missed: true)}/>
+    }
     <ul class="misses muted">
       for i, miss in card.misses key i {
         <li>

@@ -56,7 +56,9 @@ view CallList(children: view()) in Shell {
           on.select={@need = value}
         >
           view label(tab) {
-            <span>"{tab_title(tab)} " <span class="size">"({@found.count(it => it.need == tab)})"</span></span>
+            <span>
+              "{tab_title(tab)} " <span class="size">"({@found.count(it => it.need == tab)})"</span>
+            </span>
           }
         </tabs.Tabs>
       </div>

@@ -130,7 +130,9 @@ view TryAgainButton(name: Str, given_up: GivenUp) {
   <button class="ghost small" aria-label="Try again for {name}" on.click={@is_asking = true}>
     "Try again"
   </button>
-  if @is_asking { <TryAgainDialog name={name} given_up={given_up} on.close={@is_asking = false}/> }
+  if @is_asking {
+    <TryAgainDialog name={name} given_up={given_up} on.close={@is_asking = false}/>
+  }
 }
 
 view TryAgainDialog(name: Str, given_up: GivenUp, on.close) {
