@@ -3,13 +3,14 @@
 ## Open questions
 Each has the answer that the app gives today.
 
-- **Should a missed call be hidden from someone who may not check a nomination that it's a try on?**
-  It isn't. If they may ring that member for another candidate, the call lists every miss, as it always
-  has, and they could work out the tries from those. The alternative is to hide the misses, and they
-  might then ring someone whom a colleague has just tried.
-- **Does respelling a phone number start the tries again?** Yes. Any change that the election's history
-  records does, even "555 0104" to "5550104", so an import in a new format restarts everyone's. The
-  alternative is to compare only the digits.
+- **Should removing a missed call change a nomination that has been decided?** Not until it's reopened.
+  The ticket says that its try goes from every nomination, but who wasn't reached mustn't change on a
+  decided one, or it could stand invalid while it could still qualify. So the call goes at once, and the
+  try goes on reopening, as with a new phone number. Nobody is told that a declaration rests on a call
+  that has gone. The alternative is to refuse the removal until the nomination is reopened.
+- **May an officer still remove a member who has other people's missed calls?** Yes, and those go with
+  them, as they always have. That member is on no nomination, so none of the calls is a try. The
+  alternative is to keep the member on the register until each caller has removed their own.
 
 ## Rules that always hold
 ### Who may see and do what
@@ -22,6 +23,7 @@ Everyone is invited by a returning officer. A visitor sees only the sign-in form
 | See who said what, phone numbers, notes and history | No | Yes* | Yes* |
 | See who wasn't reached and anyone's tries, or press "Try again" | No | Yes* | Yes* |
 | Record an answer, or take one back | No | Yes* | Yes* |
+| Remove a missed call | No | Their own | Their own |
 | Note that a candidate was asked for more names | No | Yes* | Yes* |
 | Add or strike names, and decide a nomination | No | No | Yes* |
 | Change a supporter's name, branch or phone number | No | No | Yes* |
@@ -37,8 +39,10 @@ out a candidate, a supporter, and an officer who isn't linked yet. With none ent
 The requirements are the head count, the branch count, the tries and the hours between tries.
 
 One call covers several nominations. So the note on a missed call is kept from anyone who may not
-check one that names that member, or named them when it was written, unless they wrote it. They
-still see that the call was missed.
+check one that names that member, or named them when it was written, unless they wrote it.
+
+Whoever may ring a member sees each of that member's missed calls, even one that's a try on a nomination
+that they may not check.
 
 ### Counting
 - A member counts once per candidate, and a candidate has one nomination.
@@ -83,6 +87,9 @@ still see that the call was missed.
 - Every change to a nomination or its answers adds to its history, and history is never changed.
   Each line keeps the name that its author had at the time, unless an earlier release saved it.
 - Nobody's details on the register change without a line in the history.
+- Nobody removes a missed call that someone else recorded, unless its member is removed from the register.
+- Removing a missed call leaves every other one, and the tries that those made.
+- Removing a missed call never changes an answer, or makes anyone not reached.
 
 ## Other rules
 - A server runs one election. The next one starts with a new data folder.
@@ -112,7 +119,8 @@ still see that the call was missed.
 - A candidate counts as asked for more names until they give some, or fall further short.
 - Starting a call shows the number and reserves that member for ten minutes, so that two people
   don't ring at once. It doesn't stop anyone from recording an answer.
-- A member who didn't pick up goes to the end of the call list for an hour.
+- A member who didn't pick up goes to the end of the call list, for an hour from their latest missed call
+  that hasn't been removed.
 - "No answer" and "Next call" go on down the list and then from the top. They pass over anyone who was
   missed in the last hour, unless there's nobody else to offer. Any member can be opened from the list.
   "No answer" also passes over the calls that stop mattering if it leaves a candidate short.
@@ -137,12 +145,14 @@ still see that the call was missed.
   which they're already not reached. Calls that were missed before there were tries aren't tries.
 - The first try counts, and then each that comes at least the set hours after the last that counted.
 - Tries are set aside for good if whoever made them is named later, or is linked to a member who is.
-- A supporter's tries start again from none when their phone number changes, their answer is taken
-  back or set aside, or their name is struck. They also do if someone presses "Try again" and gives a
-  reason, which is only for a supporter who's not reached. Their call still lists every missed call.
+- A supporter's tries start again from none when the digits of their phone number change, their answer
+  is taken back or set aside, or their name is struck. They also do if someone presses "Try again" and
+  gives a reason, which is only for a supporter who's not reached. Their call still lists every missed call.
+- A phone number's digits are compared in order, and by their value in any script. Nothing else in it
+  counts, even a "+" or a letter. The election's history still has every change to it.
 - A nomination that isn't open keeps its tries, and the two settings that it was decided under. A new
-  phone number, setting or link is still saved, and the nomination catches up when it's reopened, even
-  if the number or the link has been changed back.
+  phone number, setting or link is still saved, and a missed call is still removed. The nomination
+  catches up when it's reopened, even if the number or the link has been changed back.
 - A try, or a change to someone's tries, adds to the history only if it moves them.
 - Someone who's not reached can still give their answer, even after names close.
 - The call list's tabs are "Could matter", "On hold", "Not reached" and "Not needed". A member is in the
@@ -150,3 +160,15 @@ still see that the call was missed.
 - For a supporter who's yet to answer, the call and the nomination's page show how many tries count,
   and when the next would, if that's still ahead.
 - The totals say how many weren't reached, and so does the dialog that declares a nomination invalid.
+
+### Removing a missed call
+- "Undo" is offered after "No answer", and a member's call has "Remove" on each missed call that the
+  viewer recorded. They do the same thing, but "Remove" asks first. There's no reason or time limit.
+- The missed call and its note leave the member's call, and the list's "tried 4 times".
+- Its try goes from every nomination on which it's still one, and the rest are counted afresh. A supporter
+  who's left with too few is "Yet to answer" again. No history has a line for a removal that moves nobody.
+- Removing one that has already gone is refused.
+- Those that earlier releases saved can be removed too. If one person made several to a member in the same
+  millisecond, the tries that are left from those are taken to be the latest calls'.
+- If the server's clock has been set back, the tries that are left could count for more. A removal that
+  would then make someone not reached is refused.
