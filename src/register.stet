@@ -159,16 +159,21 @@ pub fn save(edit db: State, edit tx: Tx, number: Str, details: Details) {
   (entry, phone) = (Member { name: details.name, branch }, Private(number, details.phone))
   if db.members.get(number) == entry and db.phones.get(number) == phone { return }
   if is_on_a_nomination(db, number) {
-    named = member(db, number)
-    access.actor(db, tx).check_may_amend(db, number, named.name)
+    (officer, named) = (access.actor(db, tx), member(db, number))
+    officer.check_may_amend(db, number, named.name)
     if branch != named.branch { check_none_declared(db, number) }
-    if db.phones.get(number) != phone { tries.restart_for_new_phone(edit db, edit tx, number) }
+    if digits_of(access.phone_of(db, officer, number)) != digits_of(details.phone) {
+      tries.restart_for_new_phone(edit db, edit tx, number)
+    }
   }
 
   note_changes(edit db, edit tx, number, entry, phone)
   db.members.put(number, entry)
   db.phones.put(number, phone)
 }
+
+// Two spellings of a phone number have the same digits.
+fn digits_of(phone: Str) -> List<Int> { phone.chars.list().filter_map(c => unicode.digit_value(c)) }
 
 // Whether the account has nothing to do with any nomination whose supporters' details have changed.
 pub spec fn amendments_are_impartial(before: State, after: State, account_id: Str) -> Bool {

@@ -123,3 +123,7 @@ test "the register is filtered and sorted by branch" with scenarios, test_tabs {
       == ["Eli", "Eve", "Wyn", "Sam", "Sue"]
   })
 }
+
+expect digits_of("+0 (555) 01-04 ext. 2") == [0, 5, 5, 5, 0, 1, 0, 4, 2]
+expect digits_of("５５５ ٠١٠٤") == digits_of("555 0104")
+expect digits_of("") == [] and digits_of("ask Ada") == []

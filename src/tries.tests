@@ -6,7 +6,7 @@ import ./account { signed_in }
 import ./answers { answer }
 import ./call_list { Need }
 import ./decisions
-import ./election { require_support, require_tries }
+import ./election { all_changes, require_support, require_tries }
 import ./links { link, linked }
 import ./main { play }
 import ./names { close_names }
@@ -14,7 +14,7 @@ import ./nominations { Named, wes }
 import ./phoning
 import ./register { Details, listing }
 import ./register_import
-import ./rows { Name }
+import ./rows { Name, Phone }
 
 // ## Counting
 
@@ -327,6 +327,11 @@ fn import_row(officer: TestClient, row: Str) {
   _ = officer.send(Server.register_import.from_text("number,name,branch,phone\n{row}"))
 }
 
+fn set_phone_of_cy(officer: TestClient, phone: Phone) {
+  was = listing(officer, "4").details
+  _ = officer.send(Server.register.update("4", Edit.of(was, Details { ..was, phone })))
+}
+
 const cy_has_new_phone = "Cy (4, South) is yet to answer again, since their phone number changed."
 const tam_set_aside = "Cy (4, South) is yet to answer again, since the tries made by anyone named on this nomination (tam) were set aside."
 
@@ -345,14 +350,37 @@ test "a new phone number starts the tries again on each nomination, and a new na
     if each(true, false) {
       import_row(officer, "4,Cy,South,555 0199")
     } else {
-      was = listing(officer, "4").details
-      change = Edit.of(was, Details { ..was, phone: "555 0199" })
-      _ = officer.send(Server.register.update("4", change))
+      set_phone_of_cy(officer, "555 0199")
     }
 
     expect cy(officer) == "0 of 3" and cy(officer, "6") == "0 of 3"
     expect wes(officer).standing == :checking
     expect last_lines(officer, 2) == [cy_given_up, cy_has_new_phone]
+  })
+}
+
+test "a respelled phone number is in the election's history, and only new digits restart the tries"
+    with scenarios {
+  play(() => {
+    Staff { officer, sam, .. } = with_cy_to_ring()
+    miss_cy(sam, [0h, 1h, 1h])
+    import_row(officer, "4,Cy,South,(555) 01-04")
+    expect listing(officer, "4").details.phone == "(555) 01-04"
+    expect all_changes(officer)[1].text == "Changed the phone number of Cy (4)."
+    expect cy(officer) == "not_reached" and last_lines(officer, 1) == [cy_given_up]
+
+    set_phone_of_cy(officer, "555 0140")
+    expect cy(officer) == "0 of 3" and last_lines(officer, 2) == [cy_given_up, cy_has_new_phone]
+  })
+}
+
+test "a nomination that isn't open has nothing to catch up on after a respelling" with scenarios {
+  play(() => {
+    officer = with_cy_not_reached().officer
+    withdraw_wes(officer)
+    set_phone_of_cy(officer, "5550104")
+    reopen_wes(officer)
+    expect cy(officer) == "not_reached"
   })
 }
 
