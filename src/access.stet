@@ -7,7 +7,7 @@ import ../share/roles { Role }
 import ../share/tally { Answer, Supporter, Tally }
 import ./history
 import ./on_file
-import ./rows { Entry, Link, Nomination, Note, Phone, Reply, Verdict }
+import ./rows { Entry, Link, Miss, Nomination, Note, Phone, Reply, Verdict }
 import ./state { State }
 import ./tries
 
@@ -42,6 +42,20 @@ pub fn Viewer.check_may_call(self, db: State, member: Str) {
   if not nominations(db, self, :check).any(((_, it)) => it.supporters.has(member)) {
     fail calls.not_found("There's nothing for you to ask that member.")
   }
+}
+
+pub fn Viewer.may_remove(self, miss: Miss) -> Bool { miss.by == @id }
+
+// A missed call that the viewer may remove.
+pub fn own_miss(db: State, viewer: Viewer, member: Str, id: Str) -> Miss {
+  viewer.check_is_scrutineer()
+  miss = db.misses.get((member, id))
+    else fail calls.invalid("That missed call has already been removed.")
+  if not viewer.may_remove(miss) {
+    fail calls.forbidden("Only whoever recorded a missed call can remove it.")
+  }
+
+  miss
 }
 
 // A supporter's branch counts toward every nomination that names them, and a new name or phone

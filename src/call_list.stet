@@ -236,7 +236,7 @@ pub fn line_to(db: State, viewer: Viewer, now: Moment, member: Str) -> Line {
 }
 
 // `note` is none if it's kept from the viewer, whether or not it's blank.
-pub data MissedCall { at: Moment, by: Text, note: Text? }
+pub data MissedCall { key id: Text, at: Moment, by: Text, note: Text?, may_remove: Bool }
 
 // The number only comes once the viewer has started the call, so that nobody rings without the
 // others knowing.
@@ -250,9 +250,11 @@ export query card(user: User, db: State, now: Now, member: Text) -> Card {
     phone: if call.line == :mine { Text(access.phone_of(db, viewer, member)) } else { none },
     call,
     misses: db.misses.all().under(member).reversed().to_list().map(((key, it)) => MissedCall {
+      id: key.1,
       at: it.at,
       by: account.name_of(db, it.by),
       note: access.note_of(db, viewer, member, key.1).map(note => Text(note)),
+      may_remove: viewer.may_remove(it),
     }),
   }
 }

@@ -1,4 +1,5 @@
-// Starting and ending a call, so that two scrutineers don't ring one member at once.
+// Starting and ending a call, so that two scrutineers don't ring one member at once, and the calls
+// that reached nobody.
 import calls
 import server/backend { Tx }
 import ./access
@@ -32,9 +33,19 @@ export mutation miss(edit db: State, edit tx: Tx, member: Text, note: Note) {
   caller = access.actor(db, tx)
   caller.check_may_call(db, member)
   missed = Miss(tx.user_id, tx.now, note, register.backed_by(db, member))
-  db.misses.insert((member, tx.new_id()), missed)
-  tries.add(edit db, edit tx, caller, member)
+  id = tx.new_id()
+  db.misses.insert((member, id), missed)
+  tries.add(edit db, edit tx, caller, member, id)
   release(edit db, tx, member)
+}
+
+// For one that was recorded by mistake. A missed call is never edited, so its id says all that the
+// caller saw.
+export mutation remove_miss(edit db: State, edit tx: Tx, member: Text, id: Text) {
+  caller = access.actor(db, tx)
+  _ = access.own_miss(db, caller, member, id)
+  tries.remove(edit db, edit tx, caller, member, id)
+  db.misses.remove((member, id))
 }
 
 fn release(edit db: State, tx: Tx, member: Str) {

@@ -67,11 +67,11 @@ pub fn Miss.new(by: Text, at: Moment, note: Note, named_by: List<Text>) -> Miss 
 pub fn Miss.secret_note(self) -> Note { @note }
 
 // Why a try no longer stands.
-pub type Lapse = new_phone | caller_named
+pub type Lapse = new_phone | caller_named | removed
 
 // A missed call, as it bears on one nomination. One that has lapsed is only kept while the
-// nomination isn't open, and counts until it's reopened.
-pub data Try { by: Text, at: Moment, lapse: Lapse? = none }
+// nomination isn't open, and counts until it's reopened. Earlier releases saved no `miss_id`.
+pub data Try { by: Text, at: Moment, lapse: Lapse? = none, miss_id: Text? = none }
 
 // A line of history. It's worded when it happens, so it still says what the person saw if a member
 // or an account is renamed later. `by` is an account's id. Earlier releases saved no `by_name`.

@@ -86,11 +86,11 @@ pub fn given_up(db: State, candidate: Str, member: Str) -> GivenUp? {
 // ## Changes
 
 // A missed call is a try on each nomination for which the caller could have recorded an answer.
-pub fn add(edit db: State, edit tx: Tx, caller: Viewer, member: Str) {
+pub fn add(edit db: State, edit tx: Tx, caller: Viewer, member: Str, miss_id: Str) {
   claim if succeeds {
     every key: (Text, Text) {
       if key.1 == member and is_still_to_ask(old db, caller, key.0, member) {
-        has_gained(old db, db, key.0, member, Try { by: tx.user_id, at: tx.now })
+        has_gained(old db, db, key.0, member, Try { by: tx.user_id, at: tx.now, miss_id })
       } else {
         db.tries.row(key) == (old db).tries.row(key)
       }
@@ -104,7 +104,7 @@ pub fn add(edit db: State, edit tx: Tx, caller: Viewer, member: Str) {
       if key.1 == member
           and is_still_to_ask(old db, caller, key.0, member)
           and any it in checked[..done] { it.0 == key.0 } {
-        has_gained(old db, db, key.0, member, Try { by: tx.user_id, at: tx.now })
+        has_gained(old db, db, key.0, member, Try { by: tx.user_id, at: tx.now, miss_id })
       } else {
         db.tries.row(key) == (old db).tries.row(key)
       }
@@ -117,7 +117,7 @@ pub fn add(edit db: State, edit tx: Tx, caller: Viewer, member: Str) {
     }
 
     earlier = made_on(db, candidate, member)
-    made = earlier + [Try { by: tx.user_id, at: tx.now }]
+    made = earlier + [Try { by: tx.user_id, at: tx.now, miss_id }]
     db.tries.put((candidate, member), made)
     if are_enough(made, effort) and not are_enough(earlier, effort) {
       note_not_reached(edit db, edit tx, candidate, member, "after {wording.effort(effort)}")
@@ -137,6 +137,30 @@ spec fn is_still_to_ask(db: State, caller: Viewer, candidate: Str, member: Str) 
     and db.replies.row((candidate, member)) is none
     and access.is_impartial_scrutineer(caller, candidate, it)
 }
+
+// Takes away the tries that a missed call made. Any on a nomination that the caller may no longer
+// check have already been set aside.
+pub fn remove(edit db: State, edit tx: Tx, caller: Viewer, member: Str, miss_id: Str) {
+  effort = db.election.requirements.effort
+  for (candidate, _) in access.nominations(db, caller, :check) {
+    var made = made_on(db, candidate, member)
+    position = made.find_where(it => it.miss_id == miss_id and it.lapse is none) else continue
+    was_given_up = are_enough(standing(made), effort)
+    made[position].lapse = :removed
+
+    // Fewer tries can only count for more if their times are out of order.
+    if are_enough(standing(made), effort) and not was_given_up {
+      fail calls.invalid(
+        "The server's clock has been set back, so without that call {register.member(db, member).name} would be “Not reached”."
+      )
+    }
+
+    db.tries.put((candidate, member), made)
+    catch_up_on(edit db, edit tx, candidate, member, effort)
+  }
+}
+
+fn standing(made: [Try]) -> List<Try> { made.filter(it => it.lapse is none) }
 
 export mutation try_again(edit db: State, edit tx: Tx, seen: Seen<GivenUp>, reason: Reason) {
   (candidate, member) = (seen.value.candidate, seen.value.member)
@@ -229,7 +253,7 @@ fn catch_up_on(edit db: State, edit tx: Tx, candidate: Str, member: Str, was: Ef
 
   if not is_open(db, candidate) { return }
   (made, effort) = (made_on(db, candidate, member), db.election.requirements.effort)
-  kept = made.filter(it => it.lapse is none)
+  kept = standing(made)
   if kept.is_empty() {
     db.tries.remove((candidate, member))
   } else if kept.size < made.size {
@@ -239,12 +263,8 @@ fn catch_up_on(edit db: State, edit tx: Tx, candidate: Str, member: Str, was: Ef
   if are_enough(kept, effort) == are_enough(made, was) { return }
   why: Text = if are_enough(kept, was) == are_enough(made, was) {
     "since the election now requires {wording.effort(effort)}"
-  } else if made.any(it => it.lapse == :new_phone) {
-    "since their phone number changed"
   } else {
-    callers = Set.of(made.filter(it => it.lapse is not none).map(it => it.by))
-    names = callers.map(it => account.name_of(db, it)).join(", ")
-    "since the tries made by anyone named on this nomination ({names}) were set aside"
+    "since {why_lapsed(db, made)}"
   }
 
   if are_enough(kept, effort) {
@@ -252,6 +272,19 @@ fn catch_up_on(edit db: State, edit tx: Tx, candidate: Str, member: Str, was: Ef
   } else {
     note_waiting(edit db, edit tx, candidate, member, why)
   }
+}
+
+fn why_lapsed(db: State, made: [Try]) -> Text {
+  if made.any(it => it.lapse == :new_phone) { return "their phone number changed" }
+  var reasons = List<Text>()
+  if made.any(it => it.lapse == :removed) { reasons.push("a missed call was removed") }
+  callers = Set.of(made.filter(it => it.lapse == :caller_named).map(it => it.by))
+  if not callers.is_empty() {
+    names = callers.map(it => account.name_of(db, it)).join(", ")
+    reasons.push("the tries made by anyone named on this nomination ({names}) were set aside")
+  }
+
+  reasons.join(" and ")
 }
 
 fn note_waiting(edit db: State, edit tx: Tx, candidate: Str, member: Str, why: Str) {

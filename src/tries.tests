@@ -4,7 +4,7 @@ import test_tabs { css }
 import server/scenarios { TestClient, checkpoint, move_clock, wait }
 import ./account { signed_in }
 import ./answers { answer }
-import ./call_list { Need }
+import ./call_list { MissedCall, Need }
 import ./decisions
 import ./election { all_changes, require_support, require_tries }
 import ./links { link, linked }
@@ -556,6 +556,193 @@ test "declaring invalid and Try again at once never both succeed" with scenarios
       statuses = tasks.map_index(2, i => crossing[i].send().status())
       expect statuses.count(it => it < 300) == 1 and statuses.all(it => it < 500)
       expect wes(officer).standing == if statuses[0] < 300 { :invalid } else { :checking }
+    })
+  })
+}
+
+// ## Removing a missed call
+
+// The member's missed calls, with the oldest first.
+fn misses_of(client: TestClient, member: Str = "4") -> List<MissedCall> {
+  client.send(Server.call_list.card(member)).misses.reversed()
+}
+
+fn remove_miss(client: TestClient, missed: MissedCall, member: Str = "4") {
+  client.send(Server.phoning.remove_miss(member, missed.id))
+}
+
+const cy_has_one_fewer = "Cy (4, South) is yet to answer again, since a missed call was removed."
+
+test "the tries that are left are counted afresh, and only a move adds to the history"
+    with scenarios {
+  play(() => {
+    sam = with_cy_to_ring().sam
+    miss_cy(sam, [0m, 30m, 1h, 1h])
+    (missed, was) = (misses_of(sam), wes(sam))
+    remove_miss(sam, missed[0])
+    expect cy(sam) == "not_reached" and wes(sam) == was and last_lines(sam, 1) == [cy_given_up]
+
+    remove_miss(sam, missed[2])
+    expect cy(sam) == "2 of 3" and last_lines(sam, 2) == [cy_given_up, cy_has_one_fewer]
+    expect misses_of(sam) == [missed[1], missed[3]]
+  })
+}
+
+test "a missed call is removed by whoever recorded it, from each nomination that it's a try on"
+    with scenarios {
+  play(() => {
+    Staff { officer, sam, tam } = with_cy_to_ring()
+    _ = officer.send(Server.names.nominate("6", ["4", "5"]))
+    miss_cy(tam, [0h])
+    miss_cy(sam, [1h, 1h])
+    missed = misses_of(sam)
+    for other in [copy sam, copy officer] {
+      expect remove_miss(other, missed[0]) fails e
+        and e.message == "Only whoever recorded a missed call can remove it."
+    }
+
+    expect misses_of(sam) == missed and (cy(sam), cy(sam, "6")) == ("not_reached", "2 of 3")
+    remove_miss(sam, missed[1])
+    expect (cy(sam), cy(sam, "6")) == ("2 of 3", "1 of 3")
+    remove_miss(tam, missed[0])
+    expect (cy(sam), cy(sam, "6")) == ("1 of 3", "1 of 3")
+  })
+}
+
+test "removing a call that's no longer a try changes no try or answer, and is done once"
+    with scenarios {
+  play(() => {
+    sam = with_cy_to_ring().sam
+    miss_cy(sam, [0h, 1h, 1h])
+    sam.send(Server.tries.try_again(cy_as_seen(sam), "Home"))
+    miss_cy(sam, [1h])
+    missed = misses_of(sam)
+    remove_miss(sam, missed[1])
+    expect remove_miss(sam, missed[1]) fails e
+      and e.message == "That missed call has already been removed."
+    expect cy(sam) == "1 of 3" and misses_of(sam) == [missed[0], missed[2], missed[3]]
+
+    answer(sam, :confirmed, ["4"], candidate: "1")
+    remove_miss(sam, missed[3])
+    expect cy(sam) == "confirmed" and wes(sam).standing == :ready
+  })
+}
+
+// The store's clock stands still through a short step back.
+fn stop_the_clock() { move_clock(-30s) }
+
+test "of two missed calls at the same instant, only one goes, with only its own try"
+    with scenarios {
+  play(() => {
+    Staff { officer, sam, .. } = with_cy_to_ring()
+    require_tries(officer, 3, 0)
+    sam.send(Server.phoning.miss("4", "One"))
+    stop_the_clock()
+    if each(false, true) {
+      strike(officer, "4")
+      add_name(officer, "4")
+    }
+
+    sam.send(Server.phoning.miss("4", "Two"))
+    missed = misses_of(sam)
+    expect missed[0].at == missed[1].at
+    remove_miss(sam, missed[0])
+    expect cy(sam) == "1 of 3" and misses_of(sam).map(it => it.note) == [some("Two")]
+  })
+}
+
+test "a member's hour at the end of the list goes by the latest missed call that's left"
+    with scenarios {
+  play(() => {
+    sam = with_cy_to_ring().sam
+    miss_cy(sam, [0m, 50m, 20m])
+    missed = misses_of(sam)
+    for (position, left, is_resting) in [(2, 2, true), (1, 1, false)] {
+      remove_miss(sam, missed[position])
+      call = copy sam.send(Server.call_list.all())[0]
+      expect (call.name, call.missed, call.is_resting) == ("Cy", left, is_resting)
+    }
+  })
+}
+
+test "a decided nomination loses the try of a removed call when it's reopened" with scenarios {
+  play(() => {
+    Staff { officer, sam, .. } = with_cy_to_ring()
+    _ = officer.send(Server.names.nominate("6", ["4", "5"]))
+    miss_cy(sam, [0h, 1h, 1h])
+    close_names(officer)
+    if each(true, false) {
+      officer.send(Server.decisions.declare_invalid(Seen.of(wes(officer)), "Short"))
+    } else {
+      withdraw_wes(officer)
+    }
+
+    was = wes(officer)
+    remove_miss(sam, misses_of(sam)[1])
+    expect misses_of(sam).size == 2 and cy(sam, "6") == "2 of 3"
+    expect cy(sam) == "not_reached" and wes(officer) == was
+
+    reopen_wes(officer)
+    expect cy(sam) == "2 of 3" and wes(officer).standing == :checking
+    expect last_lines(officer, 2) == ["Reopened it: Appeal", cy_has_one_fewer]
+  })
+}
+
+test "reopening gives both reasons if a call was removed and another's maker was named"
+    with scenarios {
+  play(() => {
+    (officer, sam) = (with_a_try_by_tam(), signed_in("sam"))
+    withdraw_wes(officer)
+    remove_miss(sam, misses_of(sam)[3])
+    link(officer, "tam", "3")
+    reopen_wes(officer)
+    expect cy(officer) == "1 of 3"
+      and last_lines(officer, 1) == [
+        "Cy (4, South) is yet to answer again, since a missed call was removed and the tries made by anyone named on this nomination (tam) were set aside.",
+      ]
+  })
+}
+
+test "someone who has since been named removes their call, and changes nothing on that nomination"
+    with scenarios {
+  play(() => {
+    (officer, tam) = (with_a_try_by_tam(), signed_in("tam"))
+    if each(false, true) { withdraw_wes(officer) }
+    link(officer, "tam", "3")
+    was = officer.send(Server.nominations.detail("1"))
+    remove_miss(tam, misses_of(officer)[0])
+    expect misses_of(officer).size == 3 and officer.send(Server.nominations.detail("1")) == was
+  })
+}
+
+test "a removal is refused if a clock that was set back would leave someone not reached"
+    with scenarios {
+  play(() => {
+    Staff { officer, sam, .. } = with_cy_to_ring()
+    miss_cy(sam, [5h, -4h, 1h, 1h])
+    if each(false, true) { withdraw_wes(officer) }
+    expect remove_miss(sam, misses_of(sam)[0]) fails e and e.message.contains("set back")
+    expect cy(sam) == "1 of 3" and misses_of(sam).size == 4
+  })
+}
+
+test "two removals of one call and a new miss, all at once, leave the right tries" with scenarios {
+  play(() => {
+    Staff { officer, sam, tam } = with_cy_to_ring()
+    require_tries(officer, 3, 0)
+    miss_cy(sam, [0h, 0h])
+    id = copy misses_of(sam)[0].id
+    crossing = [
+      sam.new_call(Server.phoning.remove_miss("4", id)),
+      sam.new_call(Server.phoning.remove_miss("4", id)),
+      tam.new_call(Server.phoning.miss("4", "")),
+    ]
+
+    simulate(only: [], () => {
+      statuses = tasks.map_index(3, i => crossing[i].send().status())
+      expect statuses.count(it => it < 300) == 2 and statuses[2] < 300
+      expect statuses.all(it => it < 500)
+      expect cy(officer) == "2 of 3" and misses_of(officer).map(it => it.by) == ["sam", "tam"]
     })
   })
 }
