@@ -43,8 +43,8 @@ export mutation miss(edit db: State, edit tx: Tx, member: Text, note: Note) {
 // caller saw.
 export mutation remove_miss(edit db: State, edit tx: Tx, member: Text, id: Text) {
   caller = access.actor(db, tx)
-  _ = access.own_miss(db, caller, member, id)
-  tries.remove(edit db, edit tx, caller, member, id)
+  missed = access.own_miss(db, caller, member, id)
+  tries.remove(edit db, edit tx, caller, member, id, missed)
   db.misses.remove((member, id))
 }
 

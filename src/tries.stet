@@ -11,7 +11,7 @@ import ./account
 import ./history
 import ./on_file
 import ./register
-import ./rows { Reason, Try }
+import ./rows { Miss, Reason, Try }
 import ./state { State }
 
 // The times of the tries that count.
@@ -140,11 +140,16 @@ spec fn is_still_to_ask(db: State, caller: Viewer, candidate: Str, member: Str) 
 
 // Takes away the tries that a missed call made. Any on a nomination that the caller may no longer
 // check have already been set aside.
-pub fn remove(edit db: State, edit tx: Tx, caller: Viewer, member: Str, miss_id: Str) {
+pub fn remove(edit db: State, edit tx: Tx, caller: Viewer, member: Str, miss_id: Str, miss: Miss) {
   effort = db.election.requirements.effort
+  later_twins = db.misses.all()
+    .under(member)
+    .to_list()
+    .count(((key, it)) => { key.1 > miss_id and it.by == miss.by and it.at == miss.at })
+
   for (candidate, _) in access.nominations(db, caller, :check) {
     var made = made_on(db, candidate, member)
-    position = made.find_where(it => it.miss_id == miss_id and it.lapse is none) else continue
+    position = position_of_try(made, miss_id, miss, later_twins) else continue
     was_given_up = are_enough(standing(made), effort)
     made[position].lapse = :removed
 
@@ -158,6 +163,17 @@ pub fn remove(edit db: State, edit tx: Tx, caller: Viewer, member: Str, miss_id:
     db.tries.put((candidate, member), made)
     catch_up_on(edit db, edit tx, candidate, member, effort)
   }
+}
+
+// An earlier release's try only says who made it and when. A call's twins are alike in both, and
+// since tries start again by losing all the earlier ones, any that are left are the latest twins'.
+fn position_of_try(made: [Try], miss_id: Str, miss: Miss, later_twins: Int) -> Int? {
+  if made.find_where(it => it.miss_id == miss_id and it.lapse is none) is some(found) {
+    return found
+  }
+
+  alike = Try { by: miss.by, at: miss.at }
+  if made.count(it => it == alike) > later_twins { made.find(alike) } else { none }
 }
 
 fn standing(made: [Try]) -> List<Try> { made.filter(it => it.lapse is none) }
