@@ -573,6 +573,86 @@ fn remove_miss(client: TestClient, missed: MissedCall, member: Str = "4") {
 
 const cy_has_one_fewer = "Cy (4, South) is yet to answer again, since a missed call was removed."
 
+fn remove_button(time: Str) -> Text { "Remove the missed call on Mar 1, 2027, {time} AM" }
+
+test "Remove asks first, and a supporter who's left with too few tries is yet to answer again"
+    with scenarios, test_tabs {
+  play(() => {
+    sam = with_cy_to_ring().sam
+    miss_cy(sam, [0h, 1h, 1h])
+    (call, page) = (sam.open_tab("/calls/4"), sam.open_tab("/nominations/1"))
+    was = sam.send(Server.nominations.detail("1"))
+    call.click(remove_button("10:00"))
+    expect call.has_text(css("dialog"), "Remove the missed call to Cy on Mar 1, 2027, 10:00 AM?")
+    call.click("Cancel")
+    expect sam.send(Server.nominations.detail("1")) == was and call.count(css(".misses li")) == 3
+    expect page.texts(css(".verdict .badge")) == ["Needs more names"]
+
+    wait(5m)
+    call.click(remove_button("10:00"))
+    call.click(css("dialog button", text: "Remove"))
+    wait(5s)
+    expect call.texts(css(".tries"))
+      == ["2 of 3 tries · the next counts from Mar 1, 2027, 12:00:00 PM"]
+    expect call.texts(css(".misses p"))
+      == ["11:00", "9:00"].map(time => Text("sam got no answer on Mar 1, 2027, {time} AM"))
+    expect call.texts(css(".queue small")).has("South · for Wes · tried 2 times")
+    expect page.texts(css(".verdict .badge")) == ["Being checked"]
+    lines = page.texts(css(".history p"))
+    expect lines[0] == cy_has_one_fewer and lines.size == was.history.size + 1
+  })
+}
+
+test "Remove is only offered to whoever recorded the missed call" with scenarios, test_tabs {
+  play(() => {
+    Staff { officer, sam, tam } = with_cy_to_ring()
+    _ = officer.send(Server.names.nominate("6", ["4", "5"]))
+    miss_cy(tam, [0h])
+    miss_cy(sam, [1h, 1h])
+    offered: List<(TestClient, List<Text>)> = [
+      (officer, []),
+      (sam, ["10:00", "11:00"]),
+      (tam, ["9:00"]),
+    ]
+    for (client, own) in offered {
+      tab = client.open_tab("/calls/4")
+      expect tab.count(css(".misses li")) == 3 and tab.count(css(".misses button")) == own.size
+      expect own.all(time => tab.is_visible(remove_button(time)))
+    }
+  })
+}
+
+test "Remove takes the call that was asked about, even if the list has moved meanwhile"
+    with scenarios, test_tabs {
+  play(() => {
+    sam = with_cy_to_ring().sam
+    miss_cy(sam, [0h, 1h])
+    (tab, missed) = (sam.open_tab("/calls/4"), misses_of(sam))
+    tab.click(remove_button("9:00"))
+    miss_cy(sam, [1m])
+    wait(5s)
+    tab.click(css("dialog button", text: "Remove"))
+    expect misses_of(sam).size == 2 and misses_of(sam)[0] == missed[1]
+  })
+}
+
+test "a second tab is told that the missed call has already gone" with scenarios, test_tabs {
+  play(() => {
+    sam = with_cy_to_ring().sam
+    miss_cy(sam, [0h, 1h, 1h])
+    tabs = [sam.open_tab("/calls/4"), sam.open_tab("/calls/4")]
+    tabs[0].set_network(:late_request(3s), only: "/_calls/phoning/remove_miss")
+    for tab in tabs {
+      tab.click(remove_button("10:00"))
+      tab.click(css("dialog button", text: "Remove"))
+    }
+
+    wait(5s)
+    expect tabs[0].has_text(css("body"), "That missed call has already been removed.")
+    expect cy(sam) == "2 of 3" and tabs.all(tab => tab.count(css(".misses li")) == 2)
+  })
+}
+
 test "the tries that are left are counted afresh, and only a move adds to the history"
     with scenarios {
   play(() => {
@@ -766,7 +846,7 @@ test "calls that an earlier release saved as missed are listed, aren't tries, an
     expect officer.send(Server.election.current()).requirements.effort
       == Effort { tries: 3, hours_between: 1 }
     tab = officer.open_tab("/calls/4")
-    expect tab.texts(css(".misses li")) == ["1:00 PM", "11:00 AM", "9:00 AM"].map(time => {
+    expect tab.texts(css(".misses p")) == ["1:00 PM", "11:00 AM", "9:00 AM"].map(time => {
       Text("Returning officer got no answer on Mar 1, 2027, {time}")
     })
 

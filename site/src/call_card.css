@@ -16,3 +16,5 @@
 .no { color: var(--destructive) }
 .no:hover { background: var(--destructive-soft) }
 .miss > div { flex: 1 }
+.misses li { display: flex; align-items: baseline; justify-content: space-between; gap: 1rem }
+.misses button { flex: none }

@@ -3,10 +3,11 @@ import calls { Seen }
 import icons { Icon }
 import locale
 import router
+import widgets/dialog
 import widgets/toasts
 import ../../share/tally { Stake }
 import ../../src/answers
-import ../../src/call_list { Call, Card, Question }
+import ../../src/call_list { Call, Card, MissedCall, Question }
 import ../../src/phoning
 import ../../src/rows { Verdict }
 import ./call_screens { next_call, to_ring }
@@ -60,15 +61,7 @@ pub view CallCard(card: Card, everyone: [Call]) {
       <MissForm member={@call.member} on.missed={move_on(is_missed: true)}/>
     }
     <ul class="misses muted">
-      for i, miss in card.misses key i {
-        <li>
-          "{miss.by} got no answer on {locale.date_time(miss.at)}"
-          match miss.note {
-            some(note) => if not note.is_blank() { ": “{note}”" }
-            none => ". Any note is hidden, as it may be about a nomination that names you."
-          }
-        </li>
-      }
+      for miss in card.misses { <MissRow miss={miss} call={@call}/> }
     </ul>
   </div>
 }
@@ -181,4 +174,36 @@ view MissForm(member: Str, on.missed) {
     </div>
     <button><Icon name={icons.phone_missed}/>"No answer"</button>
   </form>
+}
+
+view MissRow(miss: MissedCall, call: Call) {
+  live when = locale.date_time(miss.at)
+
+  action remove() {
+    skip if running
+
+    if await dialog.confirm(
+      "Remove the missed call to {call.name} on {@when}?",
+      detail: "Do this only if it was recorded by mistake. Its note goes too, and it stops counting as a try. On a nomination that has been decided, it counts until that's reopened.",
+      accept: "Remove",
+      is_destructive: true,
+    ) {
+      await Server.phoning.remove_miss(call.member, miss.id)
+    }
+  }
+
+  <li>
+    <p>
+      "{miss.by} got no answer on {@when}"
+      match miss.note {
+        some(note) => if not note.is_blank() { ": “{note}”" }
+        none => ". Any note is hidden, as it may be about a nomination that names you."
+      }
+    </p>
+    if miss.may_remove {
+      <button class="ghost small" aria-label="Remove the missed call on {@when}" on.click={remove()}>
+        "Remove"
+      </button>
+    }
+  </li>
 }
