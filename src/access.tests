@@ -6,7 +6,6 @@ import ../share/tally { TryCount }
 import ./account { joined, signed_in }
 import ./answers
 import ./asking
-import ./call_list
 import ./decisions
 import ./election { change_election, require_support, require_tries }
 import ./links { link, linked }
@@ -149,7 +148,7 @@ fn with_writes_to_copy() -> TestClient {
   slip = officer.send(Server.answers.record("W1", "S1", :confirmed))
   officer.send(Server.answers.take_back(Seen.of(slip), "Misheard"))
   give_up_and_try_again(officer, "W1", "N3")
-  remove_latest_miss(officer, "N3")
+  miss_by_mistake(officer, "N3")
   mistake = officer.send(Server.people.invite("Zed", "zed@example.com", :candidate))
   officer.send(Server.people.withdraw(mistake))
   officer
@@ -235,7 +234,7 @@ fn go_through_every_stage(officer: TestClient, number: Str) {
   officer.send(Server.names.strike(number, "{number}-E"))
   officer.send(Server.phoning.start("{number}-N"))
   give_up_and_try_again(officer, number, "{number}-N")
-  remove_latest_miss(officer, "{number}-N")
+  miss_by_mistake(officer, "{number}-N")
   slip = officer.send(Server.answers.record(number, "{number}-N", :denied))
   officer.send(Server.answers.take_back(Seen.of(slip), "Misheard"))
   for branch in ["N", "S"] {
@@ -251,7 +250,7 @@ fn go_through_every_stage(officer: TestClient, number: Str) {
 fn give_up_and_try_again(officer: TestClient, candidate: Str, member: Str) {
   for _ in 0..3 {
     move_clock(1h)
-    officer.send(Server.phoning.miss(member, "Busy"))
+    _ = officer.send(Server.phoning.miss(member, "Busy"))
   }
 
   named = officer.send(Server.nominations.detail(candidate)).supporters
@@ -259,9 +258,9 @@ fn give_up_and_try_again(officer: TestClient, candidate: Str, member: Str) {
   officer.send(Server.tries.try_again(Seen.of(given_up), "Home"))
 }
 
-fn remove_latest_miss(officer: TestClient, member: Str) {
-  latest = copy officer.send(Server.call_list.card(member)).misses[0]
-  officer.send(Server.phoning.remove_miss(member, latest.id))
+fn miss_by_mistake(officer: TestClient, member: Str) {
+  id = officer.send(Server.phoning.miss(member, ""))
+  officer.send(Server.phoning.remove_miss(member, id))
 }
 
 fn seen_by(officer: TestClient, number: Str) -> Seen<Summary> {

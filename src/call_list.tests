@@ -101,7 +101,7 @@ test "a member is reserved until their caller moves on, or ten minutes pass" wit
 test "someone who didn't pick up goes to the end of the list for an hour" with scenarios {
   play(() => {
     officer = with_nomination()
-    officer.send(Server.phoning.miss("E1", "Voicemail"))
+    _ = officer.send(Server.phoning.miss("E1", "Voicemail"))
     move_clock(59m)
     expect names_of(officer) == ["Ned", "Nia", "Noor", "Sam", "Eve"]
     move_clock(1m)
@@ -118,16 +118,16 @@ test "a note is read by its writer, and by those who may check all that its memb
   play(() => {
     (officer, ann, wes) = (with_nomination(), linked("ann"), linked("wes", "W1"))
     _ = officer.send(Server.names.nominate("W2", ["S1", "S2"]))
-    ann.send(Server.phoning.miss("S1", "Abroad"))
-    wes.send(Server.phoning.miss("S1", "Busy"))
-    ann.send(Server.phoning.miss("S2", "Ill"))
+    _ = ann.send(Server.phoning.miss("S1", "Abroad"))
+    _ = wes.send(Server.phoning.miss("S1", "Busy"))
+    _ = ann.send(Server.phoning.miss("S2", "Ill"))
     expect notes_on(officer, "S1") == ["Busy", "Abroad"]
     expect notes_on(wes, "S1") == [some("Busy"), none] and notes_on(wes, "S2") == ["Ill"]
 
     // Sam's note may be about Wes even once he's struck, and Sue is now Wes's supporter.
     officer.send(Server.names.strike("W1", "S1"))
     _ = officer.send(Server.names.add("W1", ["S2"]))
-    ann.send(Server.phoning.miss("S1", "Back soon"))
+    _ = ann.send(Server.phoning.miss("S1", "Back soon"))
     expect notes_on(wes, "S1") == [some("Back soon"), some("Busy"), none]
     expect notes_on(wes, "S2") == [none]
   })
@@ -136,9 +136,9 @@ test "a note is read by its writer, and by those who may check all that its memb
 test "a new member isn't given the calls of one who had their number" with scenarios {
   play(() => {
     (officer, ann) = (with_nomination(), linked("ann"))
-    ann.send(Server.phoning.miss("E1", "In hospital"))
+    _ = ann.send(Server.phoning.miss("E1", "In hospital"))
     ann.send(Server.phoning.start("E1"))
-    ann.send(Server.phoning.miss("N1", "Busy"))
+    _ = ann.send(Server.phoning.miss("N1", "Busy"))
     officer.send(Server.names.strike("W1", "E1"))
     officer.send(Server.register.remove(calls.Seen.of(listing(officer, "E1"))))
     officer.send(Server.register.add("E1", Details { name: "Ezra", branch: "East", phone: "" }))

@@ -29,7 +29,8 @@ export mutation finish(edit db: State, edit tx: Tx, member: Text) {
   release(edit db, tx, member)
 }
 
-export mutation miss(edit db: State, edit tx: Tx, member: Text, note: Note) {
+// Returns the missed call's id, which is what an Undo passes to `remove_miss`.
+export mutation miss(edit db: State, edit tx: Tx, member: Text, note: Note) -> Text {
   caller = access.actor(db, tx)
   caller.check_may_call(db, member)
   missed = Miss(tx.user_id, tx.now, note, register.backed_by(db, member))
@@ -37,6 +38,7 @@ export mutation miss(edit db: State, edit tx: Tx, member: Text, note: Note) {
   db.misses.insert((member, id), missed)
   tries.add(edit db, edit tx, caller, member, id)
   release(edit db, tx, member)
+  id
 }
 
 // For one that was recorded by mistake. A missed call is never edited, so its id says all that the

@@ -102,7 +102,7 @@ test "a candidate who rings their own supporter for a rival is told that notes a
   play(() => {
     officer = with_nomination()
     _ = officer.send(Server.names.nominate("W2", ["S1"]))
-    officer.send(Server.phoning.miss("S1", "Abroad"))
+    _ = officer.send(Server.phoning.miss("S1", "Abroad"))
     tab = linked("wes", "W1").open_tab("/calls/S1")
     expect tab.has_text(css(".misses"), "Any note is hidden")
       and not tab.screen().contains("Abroad")

@@ -327,7 +327,7 @@ fn send(clients: [TestClient], step: Step) {
     }
     :ask(nominee) => client.send(Server.asking.note(seen(client, nominee)))
     :miss(member) => {
-      client.send(Server.phoning.miss(member.number, ""))
+      _ = client.send(Server.phoning.miss(member.number, ""))
       move_clock(30m)
     }
     :try_again(nominee, member) => {

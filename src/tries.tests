@@ -54,7 +54,7 @@ pub fn with_cy_to_ring() -> Staff {
 fn miss_cy(caller: TestClient, delays: [Duration]) {
   for delay in delays {
     move_clock(delay)
-    caller.send(Server.phoning.miss("4", ""))
+    _ = caller.send(Server.phoning.miss("4", ""))
   }
 }
 
@@ -573,6 +573,60 @@ fn remove_miss(client: TestClient, missed: MissedCall, member: Str = "4") {
 
 const cy_has_one_fewer = "Cy (4, South) is yet to answer again, since a missed call was removed."
 
+test "Undo removes a missed call, from the call that No answer went on to"
+    with scenarios, test_tabs {
+  play(() => {
+    Staff { officer, sam, .. } = with_cy_to_ring()
+    _ = officer.send(Server.names.nominate("6", ["4", "5"]))
+    tab = sam.open_tab("/calls/4")
+    expect tab.texts(css(".queue strong")) == ["Cy", "Di"]
+    tab.type("Note", "Voicemail")
+    tab.click("No answer")
+    expect tab.address() == "/calls/5" and tab.texts(css(".queue strong")) == ["Di", "Cy"]
+    expect tab.is_visible("No answer from Cy.")
+
+    tab.click("Undo")
+    expect tab.texts(css(".queue strong")) == ["Cy", "Di"]
+    expect tab.texts(css(".queue small")) == ["South · for Val, Wes", "North · for Val"]
+    tab.click(css(".queue strong", text: "Cy"))
+    expect tab.count(css(".misses li")) == 0 and not tab.screen().contains("Voicemail")
+    expect tab.value("Note") == "" and tab.texts(css(".tries")) == ["0 of 3 tries", "0 of 3 tries"]
+  })
+}
+
+test "after a second press of No answer, each Undo is for its own call" with scenarios, test_tabs {
+  play(() => {
+    Staff { officer, sam, .. } = with_cy_to_ring()
+    _ = officer.send(Server.names.nominate("6", ["4", "5"]))
+    tab = sam.open_tab("/calls/4")
+    for _ in 0..2 { tab.click("No answer") }
+    expect tab.is_visible("No answer from Cy.") and tab.is_visible("No answer from Di.")
+    tab.click(css(".toast:first-child button", text: "Undo"))  // The newest is on top.
+    expect misses_of(sam).size == 1 and misses_of(sam, "5").is_empty()
+  })
+}
+
+test "Undo brings back someone whom that press gave up on, even if a reply is lost"
+    with scenarios, test_tabs {
+  play(() => {
+    sam = with_cy_to_ring().sam
+    miss_cy(sam, [0h, 1h])
+    move_clock(1h)
+    tab = sam.open_tab("/calls/4")
+    tab.set_network(
+      :lost_reply(1),
+      only: each("/_calls/phoning/miss", "/_calls/phoning/remove_miss"),
+    )
+    tab.click("No answer")
+    wait(3s)
+    expect cy(sam) == "not_reached" and tab.address() == "/calls"
+    tab.click("Undo")
+    wait(3s)
+    expect cy(sam) == "2 of 3" and last_lines(sam, 2) == [cy_given_up, cy_has_one_fewer]
+    expect not tab.screen().contains("already been removed")
+  })
+}
+
 fn remove_button(time: Str) -> Text { "Remove the missed call on Mar 1, 2027, {time} AM" }
 
 test "Remove asks first, and a supporter who's left with too few tries is yet to answer again"
@@ -716,14 +770,14 @@ test "of two missed calls at the same instant, only one goes, with only its own 
   play(() => {
     Staff { officer, sam, .. } = with_cy_to_ring()
     require_tries(officer, 3, 0)
-    sam.send(Server.phoning.miss("4", "One"))
+    _ = sam.send(Server.phoning.miss("4", "One"))
     stop_the_clock()
     if each(false, true) {
       strike(officer, "4")
       add_name(officer, "4")
     }
 
-    sam.send(Server.phoning.miss("4", "Two"))
+    _ = sam.send(Server.phoning.miss("4", "Two"))
     missed = misses_of(sam)
     expect missed[0].at == missed[1].at
     remove_miss(sam, missed[0])

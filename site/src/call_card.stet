@@ -58,7 +58,7 @@ pub view CallCard(card: Card, everyone: [Call]) {
       for question in @call.questions { <QuestionRow question={question} call={@call}/> }
     </ul>
     if @call.need != :settled {
-      <MissForm member={@call.member} on.missed={move_on(is_missed: true)}/>
+      <MissForm call={@call} on.missed={move_on(is_missed: true)}/>
     }
     <ul class="misses muted">
       for miss in card.misses { <MissRow miss={miss} call={@call}/> }
@@ -155,11 +155,19 @@ view QuestionRow(question: Question, call: Call) {
   </li>
 }
 
-view MissForm(member: Str, on.missed) {
+// Like `offer_undo`, this outlasts the call that it's about.
+action offer_undo_of_miss(text: Text, member: Text, id: Text) {
+  overlap if running
+
+  if await toasts.show_with_button(text, "Undo") { await Server.phoning.remove_miss(member, id) }
+}
+
+view MissForm(call: Call, on.missed) {
   <form
     class="row miss"
     on.submit={
-      await Server.phoning.miss(member, form)
+      id = await Server.phoning.miss(call.member, form)
+      offer_undo_of_miss("No answer from {call.name}.", call.member, id)
       form.reset()
       await on.missed()
     }
@@ -201,7 +209,11 @@ view MissRow(miss: MissedCall, call: Call) {
       }
     </p>
     if miss.may_remove {
-      <button class="ghost small" aria-label="Remove the missed call on {@when}" on.click={remove()}>
+      <button
+        class="ghost small"
+        aria-label="Remove the missed call on {@when}"
+        on.click={remove()}
+      >
         "Remove"
       </button>
     }
