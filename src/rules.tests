@@ -18,7 +18,7 @@ import ./nominations { Named, Summary }
 import ./people { rename_account }
 import ./phoning
 import ./register { Details, listing, move_member }
-import ./rows { Name, Verdict }
+import ./rows { Name, Phone, Verdict }
 import ./tries { GivenUp }
 
 type Branch = north | south | west
@@ -55,13 +55,18 @@ fn Closing.is_past(self) -> Bool { self is :last_week | :yesterday }
 type Few = Int where 1 <= it <= 3
 type FewHours = Int where 0 <= it <= 2
 
+// One of the last missed calls, whether or not it has been removed. The latest is 0.
+type Recent = Int where 0 <= it <= 4
+
 type Action =
   | record(Nominee, Member, Verdict)
   | take_back(Nominee, Member)
   | ask(Nominee)
   | miss(Member)  // Half an hour then passes.
+  | remove_miss(Recent)
   | try_again(Nominee, Member)
   | new_phone(Member)
+  | respell_phone(Member)
   | require_tries(Few, FewHours)
   | add(Nominee, Member)  // This enters the nomination if there's none yet.
   | strike(Nominee, Member)
@@ -107,6 +112,8 @@ fn is_named(member: Member?, nominee: Nominee, paper: Paper) -> Bool {
   member is some(it) and (it.number == nominee.number or paper.named.has(it))
 }
 
+data Missed { by: Caller, member: Member, minute: Int, is_removed: Bool = false }
+
 data Model {
   papers: Map<Nominee, Paper> = Map(),
   branch_of: Map<Member, Branch> = Map.of(Member.all, it => (it, it.home)),
@@ -117,6 +124,7 @@ data Model {
   tries: Int = 3,
   hours: Int = 1,
   minute: Int = 0,
+  misses: List<Missed> = [],  // with the latest first
 }
 
 fn Model.branches_of(self, backers: [Member]) -> Int {
@@ -181,8 +189,12 @@ fn Model.open_paper_for(self, caller: Caller, nominee: Nominee) -> Paper? {
 
 fn Model.allows(self, step: Step) -> Bool {
   Step { by, action } = step
-  is_for_scrutineers =
-    action is :record(_, _, _) | :take_back(_, _) | :ask(_) | :miss(_) | :try_again(_, _)
+  is_for_scrutineers = action is :record(_, _, _)
+    | :take_back(_, _)
+    | :ask(_)
+    | :miss(_)
+    | :remove_miss(_)
+    | :try_again(_, _)
   if by == :scrutineer and not is_for_scrutineers { return false }
 
   match action {
@@ -193,9 +205,10 @@ fn Model.allows(self, step: Step) -> Bool {
     :ask(nominee) => @paper_for(by, nominee) is some(it) and @standing(it) == :needs_names
     :miss(member) =>
       Nominee.all.any(nominee => { @paper_for(by, nominee) is some(it) and it.named.has(member) })
+    :remove_miss(recent) => @misses.get(recent) is some(it) and it.by == by and not it.is_removed
     :try_again(nominee, member) =>
       @open_paper_for(by, nominee) is some(it) and it.is_not_reached(member)
-    :new_phone(member) =>
+    :new_phone(member) | :respell_phone(member) =>
       not @papers.any((nominee, it) => it.named.has(member) and @bars(by, nominee))
     :require_tries(tries, hours) => (tries, hours) == (@tries, @hours)
       or (@may_decide_all(by) and not @papers.any((_, it) => it.is_declared()))
@@ -249,12 +262,20 @@ fn Model.apply(edit self, step: Step) {
         }
       }
 
+      @misses.insert(0, Missed { by: step.by, member, minute: @minute })
       @minute += 30
+    }
+    :remove_miss(recent) => {
+      @misses[recent].is_removed = true
+      minute = @misses[recent].minute
+      for _, edit paper in @papers {
+        for _, edit made in paper.tries { made.retain(it => it.1 != minute) }
+      }
     }
     :try_again(nominee, member) => @start_again(nominee, member)
     :new_phone(member) => for nominee in @papers.keys() { @start_again(nominee, member) }
     :require_tries(tries, hours) => (@tries, @hours) = (tries, hours)
-    :ask(_) | :rename(_) => {}
+    :ask(_) | :rename(_) | :respell_phone(_) => {}
     :add(nominee, member) => @papers.get_or_insert(nominee, Paper {}).named.add(member)
     :strike(nominee, member) => {
       @papers[nominee].named.swap_remove(member)
@@ -315,7 +336,14 @@ fn row_of(admin: TestClient, nominee: Nominee, member: Member) -> Named? {
   copy named.first_where(it => it.number == member.number)
 }
 
-fn send(clients: [TestClient], step: Step) {
+fn change_phone(admin: TestClient, client: TestClient, member: Member, to: fn(Str) -> Text) {
+  was = listing(admin, member.number).details
+  now = Details { ..was, phone: Phone.of(to(was.phone)) else panic("it's short") }
+  _ = client.send(Server.register.update(member.number, Edit.of(was, now)))
+}
+
+// `missed` has each missed call's member and id, with the latest first.
+fn send(clients: [TestClient], edit missed: List<(Member, Text)>, step: Step) {
   (admin, client) = (clients[0], clients[Int(step.by)])
   match step.action {
     :record(nominee, member, verdict) =>
@@ -327,8 +355,12 @@ fn send(clients: [TestClient], step: Step) {
     }
     :ask(nominee) => client.send(Server.asking.note(seen(client, nominee)))
     :miss(member) => {
-      _ = client.send(Server.phoning.miss(member.number, ""))
+      missed.insert(0, (member, client.send(Server.phoning.miss(member.number, ""))))
       move_clock(30m)
+    }
+    :remove_miss(recent) => {
+      (member, id) = missed.get(recent) else (Member.nia, "made-up")
+      client.send(Server.phoning.remove_miss(member.number, id))
     }
     :try_again(nominee, member) => {
       made_up = GivenUp {
@@ -340,11 +372,10 @@ fn send(clients: [TestClient], step: Step) {
       given_up = row_of(admin, nominee, member)?.given_up else made_up
       client.send(Server.tries.try_again(Seen.of(given_up), "Home"))
     }
-    :new_phone(member) => {
-      was = listing(admin, member.number).details
-      now = Details { ..was, phone: if was.phone == "111" { "222" } else { "111" } }
-      _ = client.send(Server.register.update(member.number, Edit.of(was, now)))
-    }
+    :new_phone(member) =>
+      change_phone(admin, client, member, was => if was.contains("111") { "222" } else { "111" })
+    :respell_phone(member) =>
+      change_phone(admin, client, member, was => was.strip_prefix("+") else "+{was}")
     :require_tries(tries, hours) => require_tries(client, tries, hours)
     :add(nominee, member) => if summary_of(admin, nominee) is none {
       _ = client.send(Server.names.nominate(nominee.number, [member.number]))
@@ -374,8 +405,13 @@ fn summary_of(client: TestClient, nominee: Nominee) -> Summary? {
   copy everyone.first_where(it => it.candidate == nominee.number)
 }
 
-fn is_accepted(clients: [TestClient], step: Step, model: Model) -> Bool {
-  send(clients, step) catch refusal {
+fn is_accepted(
+  clients: [TestClient],
+  edit missed: List<(Member, Text)>,
+  step: Step,
+  model: Model,
+) -> Bool {
+  send(clients, edit missed, step) catch refusal {
     // Anything else means that a refusal is missing.
     expect refusal.kind is :invalid | :forbidden
       or (refusal.kind is :not_found and (step.action is :miss(_) or not model.papers.has(:wyn)))
@@ -423,9 +459,14 @@ fn compare_call_lists(client: TestClient, caller: Caller, model: Model) {
   expected = Member.all.filter_map(
     member => model.need(caller, member).map(need => (Text(member.number), need))
   )
-  listed = client.send(Server.call_list.all()).map(it => (it.member, it.need))
+  shown = client.send(Server.call_list.all())
+  listed = shown.map(it => (it.member, it.need))
   expect listed.sorted_by(it => it.0) == expected
   expect listed.map(it => Int(it.1)).is_sorted()
+  for call in shown {
+    expect call.missed
+      == model.misses.count(it => it.member.number == call.member and not it.is_removed)
+  }
 }
 
 // The election's history and Wes's, each with its oldest line first.
@@ -477,12 +518,12 @@ fn play_both(steps: [Step], then_refused: [Step] = []) {
   play(() => {
     clients = [with_nomination(), linked("deputy", role: :officer), linked("scrutineer")]
     for number in ["N3", "E1"] { clients[0].send(Server.names.strike("W1", number)) }
-    var model = Model {}
+    var model = Model {}, missed = List<(Member, Text)>()
     model.papers[:wes] = Paper { named: Set.of([Member.nia, :ned, :sam]) }
     model.count_tries(:wes)
     var shown = histories(clients[0])
     for step in steps {
-      expect is_accepted(clients, step, model) == model.allows(step)
+      expect is_accepted(clients, edit missed, step, model) == model.allows(step)
       earlier = replace(edit shown, histories(clients[0]))
       for i, lines in earlier { expect shown[i].first_items(lines.size) == lines }
       if model.allows(step) { model.apply(step) }
@@ -492,7 +533,7 @@ fn play_both(steps: [Step], then_refused: [Step] = []) {
     }
 
     for step in then_refused.filter(it => not model.allows(it)) {
-      expect not is_accepted(clients, step, model)
+      expect not is_accepted(clients, edit missed, step, model)
     }
   })
 }
@@ -522,10 +563,27 @@ test "the server agrees with the model on each way of catching up" with scenario
     :require_tries(3, 0), :miss(:sam),
   ]
 
-  (first, second) = (changes[each(0..6)], changes[each(0..6)])
+  // The last two remove the scrutineer's call to Sam, and the deputy's.
+  steps = taken_by(:admin, changes)
+    + taken_by(:scrutineer, [:remove_miss(4)])
+    + taken_by(:deputy, [:remove_miss(1)])
   play_both(
-    steps_of(:some_not_reached) + taken_by(:admin, [:withdraw(:wes), first, second, :reopen(:wes)])
+    steps_of(:some_not_reached)
+      + taken_by(:admin, [:withdraw(:wes)])
+      + [steps[each(0..8)], steps[each(0..8)]]
+      + taken_by(:admin, [:reopen(:wes)])
   )
+}
+
+// Nor do they often have the right person remove a missed call.
+test "the server agrees with the model on removing missed calls in any order" (order: List<Recent>)
+    with scenarios {
+  set_time_limit(3m)
+  missing = taken_by(:admin, [:miss(:sam), :respell_phone(:sam)])
+    + taken_by(:scrutineer, [:miss(:sam), :miss(:sam)])
+  removing = order.first_items(4)
+    .flat_map(recent => Caller.all.map(by => Step { by, action: :remove_miss(recent) }))
+  play_both(steps_of(:some_not_reached) + missing + removing)
 }
 
 fn every_step() -> List<Step> {
@@ -553,9 +611,10 @@ fn every_step() -> List<Step> {
 
   for member in Member.all {
     actions += [Action.move_to(member, :west), :link(:deputy, member), :link(:scrutineer, member)]
-    actions += [Action.miss(member), :new_phone(member)]
+    actions += [Action.miss(member), :new_phone(member), :respell_phone(member)]
   }
 
+  actions += [Action.remove_miss(0), :remove_miss(4)]
   Caller.all.flat_map(by => taken_by(by, actions))
 }
 
