@@ -216,6 +216,31 @@ pub fn called_in_own_name(before: State, after: State, tx: Tx) -> Bool {
 
 fn is_own_call(tx: Tx, by: Str) -> Bool { is_scrutineer(tx) and by == tx.user_id }
 
+pub fn misses_removed_by_caller(before: State, after: State, tx: Tx) -> Bool {
+  after.misses.all_changes(before.misses, (key, was, now) => {
+    miss = was else return true
+    now is none and (is_own_call(tx, miss.by) or not after.members.has(key.0))
+  })
+}
+
+// An earlier release's tries don't say which call they are, so this can't test those.
+pub fn tries_go_with_misses(before: State, after: State) -> Bool {
+  after.misses.all_changes(before.misses, (key, _, now) => {
+    now is not none or after.nominations.all().keys().all(candidate => {
+      made = after.tries.get((candidate, key.0)) else return true
+      made.all(it => it.miss_id != key.1 or it.lapse is not none)
+    })
+  })
+}
+
+pub fn misses_removed_harmlessly(before: State, after: State) -> Bool {
+  if after.misses.all_changes(before.misses, (_, _, now) => now is not none) { return true }
+  after.replies.all_changes(before.replies, (_, _, _) => false)
+    and after.tries.all_changes(before.tries, (key, _, _) => {
+      tries.is_given_up(before, key.0, key.1) or not tries.is_given_up(after, key.0, key.1)
+    })
+}
+
 // ## Tries
 
 // Who made each try and when, whether or not it has lapsed.

@@ -192,6 +192,19 @@ pub State is saved_state.Stored {
       rules.called_in_own_name(before, after, tx),
     )
 
+    kept_misses = tx.keeps_rule(
+      "a missed call is never edited, and is only removed by whoever recorded it or with its member",
+      rules.misses_removed_by_caller(before, after, tx),
+    )
+    proved require kept_misses
+
+    tx.guard_rule("a missed call's tries go with it", rules.tries_go_with_misses(before, after))
+
+    tx.guard_rule(
+      "removing a missed call changes no answer, and makes nobody not reached",
+      rules.misses_removed_harmlessly(before, after),
+    )
+
     kept_tries = tx.keeps_rule(
       "only someone who may check a nomination changes its tries",
       rules.tried_impartially(before, after, tx),

@@ -469,3 +469,51 @@ test "no try counts on an open nomination if it has lapsed, or its maker is name
   decided.tries.put(("W1", "S1"), tries_by("sam", 1).map(it => Try { ..it, lapse: :new_phone }))
   expect broken_by("ro", decided, db => amend(edit db, it => { it.status = :open })) == rule
 }
+
+// ## Removing a missed call
+
+// Sam has missed Sid once, which is a try, and Noor (N3), whom nobody has named.
+fn with_misses() -> State {
+  var db = sample_state()
+  for member in ["S1", "N3"] {
+    db.misses.put((member, "1"), Miss("sam", Moment.epoch(), "", []))
+  }
+
+  db.tries.put(("W1", "S1"), [Try { by: "sam", at: Moment.epoch(), miss_id: "1" }])
+  db
+}
+
+test "a missed call is never edited, and is only removed by whoever recorded it or with its member" {
+  rule =
+    "a missed call is never edited, and is only removed by whoever recorded it or with its member"
+  expect broken_by("sam", with_misses(), db => db.misses.remove(("N3", "1"))) == ""
+  expect broken_by(each("ro", "cal"), with_misses(), db => db.misses.remove(("N3", "1"))) == rule
+  expect broken_by("sam", with_misses(), db => {
+    db.misses.put(("N3", "1"), Miss("sam", Moment.epoch(), "Abroad", []))
+  }) == rule
+
+  expect broken_by("ro", with_misses(), db => {
+    db.members.remove("N3")
+    db.misses.remove(("N3", "1"))
+  }) == ""
+}
+
+test "a missed call's tries go with it" {
+  expect broken_by("sam", with_misses(), db => db.misses.remove(("S1", "1")))
+    == "a missed call's tries go with it"
+  expect broken_by("sam", with_misses(), db => {
+    db.misses.remove(("S1", "1"))
+    clear_tries(edit db)
+  }) == ""
+}
+
+test "removing a missed call changes no answer, and makes nobody not reached" {
+  var before = with_misses()
+  before.tries.put(("W1", "S1"), tries_by("sam", 2))
+  is_about_answer = each(true, false)
+  expect broken_by("sam", before, db => {
+    db.misses.remove(("N3", "1"))
+    add_history(edit db, "W1", "9")
+    if is_about_answer { set_reply(edit db, "N1", none) } else { add_try(edit db, "sam") }
+  }) == "removing a missed call changes no answer, and makes nobody not reached"
+}
