@@ -2,6 +2,7 @@
 // that reached nobody.
 import calls
 import server/backend { Tx }
+import ../share/roles { Role }
 import ./access
 import ./call_list
 import ./register
@@ -44,6 +45,24 @@ export mutation miss(edit db: State, edit tx: Tx, member: Text, note: Note) -> T
 // For one that was recorded by mistake. A missed call is never edited, so its id says all that the
 // caller saw.
 export mutation remove_miss(edit db: State, edit tx: Tx, member: Text, id: Text) {
+  claim if succeeds {
+    (old db).misses.row((member, id)) is some(was)
+      and was.by == tx.user_id
+      and db.misses.row((member, id)) is none
+      and tries.keeps_others(old db, db, member, id, was)
+  }
+
+  claim db.misses.differs_only_at((old db).misses, (member, id))
+  claim identical(db.replies, (old db).replies)
+
+  // Nothing else stops a removal, such as the call's age or a decision.
+  claim if (old db).misses.row((member, id))?.by == tx.user_id
+      and tx.role >= Role.scrutineer.rank
+      and (old db).members.row(member) is not none
+      and tries.are_in_order(old db, member) {
+    succeeds
+  }
+
   caller = access.actor(db, tx)
   missed = access.own_miss(db, caller, member, id)
   tries.remove(edit db, edit tx, caller, member, id, missed)

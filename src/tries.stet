@@ -13,6 +13,7 @@ import ./on_file
 import ./register
 import ./rows { Miss, Reason, Try }
 import ./state { State }
+import ./try_proofs { is_in_order, lapses_never_add, made_by_others, others_stay }
 
 // The times of the tries that count.
 fn counted(made: [Try], hours_between: Hours) -> List<Moment> {
@@ -141,28 +142,68 @@ spec fn is_still_to_ask(db: State, caller: Viewer, candidate: Str, member: Str) 
 // Takes away the tries that a missed call made. Any on a nomination that the caller may no longer
 // check have already been set aside.
 pub fn remove(edit db: State, edit tx: Tx, caller: Viewer, member: Str, miss_id: Str, miss: Miss) {
+  claim keeps_others(old db, db, member, miss_id, miss)
+    and differ_only_if_checked(old db, db, caller)
+  claim if (old db).members.row(member) is not none and are_in_order(old db, member) { succeeds }
+
   effort = db.election.requirements.effort
   later_twins = db.misses.all()
     .under(member)
     .to_list()
     .count(((key, it)) => { key.1 > miss_id and it.by == miss.by and it.at == miss.at })
 
-  for (candidate, _) in access.nominations(db, caller, :check) {
-    var made = made_on(db, candidate, member)
+  checked = access.nominations(db, caller, :check)
+  for done, (candidate, _) in checked {
+    invariant keeps_others(old db, db, member, miss_id, miss)
+    invariant differ_only_if_checked(old db, db, caller)
+    invariant every it in checked[done..] {
+      db.tries.row((it.0, member)) == (old db).tries.row((it.0, member))
+    }
+
+    made = made_on(db, candidate, member)
     position = position_of_try(made, miss_id, miss, later_twins) else continue
-    was_given_up = are_enough(standing(made), effort)
-    made[position].lapse = :removed
+    var marked = made
+    marked[position].lapse = :removed
 
     // Fewer tries can only count for more if their times are out of order.
-    if are_enough(standing(made), effort) and not was_given_up {
+    proof lapses_never_add(made, marked, effort.hours_between)
+    if are_enough(standing(marked), effort) and not are_enough(standing(made), effort) {
       fail calls.invalid(
         "The server's clock has been set back, so without that call {register.member(db, member).name} would be “Not reached”."
       )
     }
 
-    db.tries.put((candidate, member), made)
+    proof others_stay(made, marked, miss_id, miss)
+    db.tries.put((candidate, member), marked)
     catch_up_on(edit db, edit tx, candidate, member, effort)
   }
+}
+
+// The tries that other missed calls made all stand as they did.
+pub spec fn keeps_others(
+  before: State,
+  after: State,
+  member: Str,
+  miss_id: Str,
+  miss: Miss,
+) -> Bool {
+  every key: (Text, Text) {
+    after.tries.row(key) == before.tries.row(key)
+      or (key.1 == member
+        and made_by_others(made_on(after, key.0, member), miss_id, miss)
+          == made_by_others(made_on(before, key.0, member), miss_id, miss))
+  }
+}
+
+spec fn differ_only_if_checked(before: State, after: State, caller: Viewer) -> Bool {
+  every key: (Text, Text) {
+    after.tries.row(key) == before.tries.row(key) or access.may_look_inside(before, caller, key.0)
+  }
+}
+
+// This is so unless the server's clock has been set back.
+pub spec fn are_in_order(db: State, member: Str) -> Bool {
+  every candidate: Text { is_in_order(made_on(db, candidate, member)) }
 }
 
 // An earlier release's try only says who made it and when. A call's twins are alike in both, and
@@ -265,6 +306,8 @@ pub fn catch_up(edit db: State, edit tx: Tx, candidate: Str, was: Effort) {
 fn catch_up_on(edit db: State, edit tx: Tx, candidate: Str, member: Str, was: Effort) {
   require candidate != history.of_election
   claim db.tries.differs_only_at((old db).tries, (candidate, member))
+  claim made_on(db, candidate, member) == made_on(old db, candidate, member)
+    or made_on(db, candidate, member) == standing(made_on(old db, candidate, member))
   claim history.only_nominations_gained(old db, db)
 
   if not is_open(db, candidate) { return }
