@@ -27,8 +27,8 @@ def call(name, **arguments):
     return post(name, json.dumps(arguments).encode(), "application/json")
 
 
-def import_register(shift):
-    rows = (f"{n},M{shift} {n},{BRANCHES[(n + shift) % 12]},555{shift}" for n in range(MEMBERS))
+def import_register(shift, phone):
+    rows = (f"{n},M{shift} {n},{BRANCHES[(n + shift) % 12]},{phone}" for n in range(MEMBERS))
     sheet = "number,name,branch,phone\n" + "\n".join(rows)
     assert 4_500_000 < len(sheet) <= 5_000_000, len(sheet)
     arguments = 'Content-Disposition: form-data; name="arguments"\r\n\r\n{"file": 1}'
@@ -62,7 +62,7 @@ def run_election():
     was = call("election/current")
     now = {**was, "branches": BRANCHES, "requirements": {"heads": 50, "branches": 6}}
     call("election/update", change={"was": was, "now": now})
-    assert import_register(0)["added"] == MEMBERS
+    assert import_register(0, "5550")["added"] == MEMBERS
 
     for candidate in range(40):
         first = 1000 * (candidate + 1)
@@ -73,9 +73,11 @@ def run_election():
     for member in range(1000, 1500):
         call("phoning/miss", member=str(member), note="")
     for _ in range(9):
-        call("phoning/miss", member="1000", note="")
+        latest = call("phoning/miss", member="1000", note="")
     require_tries(10, hours=0)
     assert not_reached() == 1
+    call("phoning/remove_miss", member="1000", id=latest)
+    assert not_reached() == 0
     require_tries(1, hours=72)
     assert not_reached() == 500
     assert sum(it["need"] == "not_reached" for it in call("call_list/all")) == 500
@@ -83,8 +85,12 @@ def run_election():
     call("tries/try_again", seen=given_up, reason="Home")
     assert not_reached() == 499
 
+    # Every phone number is respelled, which undoes no tries.
+    assert import_register(0, "5-550")["already_there"] == MEMBERS
+    assert not_reached() == 499
+
     # Everyone moves to another branch, and gets a new name and phone number.
-    assert import_register(1)["already_there"] == MEMBERS
+    assert import_register(1, "5551")["already_there"] == MEMBERS
     assert not_reached() == 0
     assert [it["text"] for it in call("election/changes", count=4)] == [
         "Imported 200,000 members, 0 of them new.",
