@@ -7,6 +7,7 @@ number of members from several branches, and scrutineers phone the named support
 - **Calls** picks out the calls that could still change an outcome, with the decisive ones first.
   One call covers every nomination that names a member, and two people don't ring them at once.
   After a set number of tries, a supporter is "Not reached", and no longer counts as able to confirm.
+  Whoever recorded a missed call by mistake can undo it, or remove it later.
 - **The returning officer** sets the requirements, imports the register, enters the nominations and
   declares them. Each nomination keeps a history that nobody can edit.
 - **Candidates** can be invited to follow their own totals.
@@ -26,6 +27,10 @@ nobody else can change those once nominations are in. These limits remain:
 - **"No answer" is taken on trust.** Anyone who may check a nomination can give up on a supporter by
   pressing it often enough, even a rival. The call lists who did and when, so look before you declare a
   nomination invalid. "Try again" starts the tries afresh.
+- **A missed call can be removed at any time by whoever recorded it.** That's only in a history if it
+  makes someone "Yet to answer" again. A decided nomination goes on counting the try until it's reopened,
+  and you aren't told. So a supporter there can be "Not reached" with too few missed calls listed, and
+  reopening it puts that right.
 - **Answers are set aside if whoever recorded them is named later.** So a candidate can have denials
   asked again, by handing in the name of the scrutineer who recorded them. The nomination's history
   keeps what was said. The same goes for tries. Nobody can name a scrutineer who isn't a member.
@@ -70,6 +75,14 @@ access.stet says who may see and do what, and tries.stet when to give up on some
 - An answer is accepted from anyone who may check an open nomination, for any of its supporters who has
   none, whatever their tries and whether or not names have closed.
 
+**Proved of removing a missed call:**
+- It removes that call and no other, changes no answer, and leaves the tries that other calls made. The
+  proof lets off a try that an earlier release saved with the same caller and time, so that's only tested.
+- Nothing in that step stops a scrutineer or an officer from removing their own, such as its age or a
+  decision, if the member is on the register and their tries are in order of time.
+- While tries are in order of time, losing some never makes more of them count. If the clock has been set
+  back they may not be, so that a removal makes nobody not reached is also checked on every call.
+
 **Proved of what the server sends:**
 - The overview has every nomination for a scrutineer or an officer, and only their own for a
   candidate. The same goes for who can open one. Its totals are those of the counting above.
@@ -102,7 +115,8 @@ others are too. Marking them for an hour, going on in the list's order, and drop
 - The head count, the branch count, the tries, the hours between them and the closing time are changed
   only by an officer whom no nomination names, even a withdrawn one. Once there's a nomination, their
   account has to be linked.
-- A nomination's tries are added, set aside or started again only by someone who may check it.
+- A nomination's tries are added, removed, set aside or started again only by someone who may check it.
+- A missed call is never edited. Only whoever recorded it removes it, unless it goes with its member.
 - No name is struck after names close, or while it's not reached.
 - Only an officer changes the election's settings, the register or a nomination. Once a nomination is
   entered, only one whom it doesn't name changes it, or any of its supporters' details.
@@ -131,6 +145,8 @@ That no total, order or refusal gives one away is only tested.
   recorder is named, and a name that has an answer isn't struck.
 - No try counts on an open nomination that names whoever made it, and only a supporter who has no
   answer has tries. A decided nomination's tries count as they did when it was decided.
+- Removing a missed call changes no answer and makes nobody not reached. Its tries go too, or on a decided
+  nomination are marked to go when it's reopened. For an earlier release's tries, that's only tested.
 - A change that moves anyone between "Yet to answer" and "Not reached" adds to that nomination's history.
 - Every candidate and supporter is on the register, and a removed member's phone number and calls go
   with them.
@@ -142,12 +158,13 @@ That no total, order or refusal gives one away is only tested.
 - What hangs on a call, its place in the order, which of the other three tabs it's in, and the
   questions on its card. Also how many more names are wanted, reserving a call, importing, saving who
   had named a member when a call was missed, and the rest of the page.
-- When tries start again, catching up on reopening, that each move gets a line of its own, and the
-  tries so far that the page shows.
+- When tries start again, including which changes to a phone number do it. Also catching up on reopening,
+  that each move gets a line of its own, and the tries so far that the page shows.
 - What each line of history says, that it's always shown under the same name, and that disabling an
   account adds one.
 - That elections which earlier releases saved still open. test/earlier_election has a declaration that
-  would now be refused, and test/earlier_misses has missed calls that aren't tries.
+  would now be refused, test/earlier_misses has missed calls that aren't tries, and test/earlier_tries has
+  tries that don't say which missed call made them.
 - That two spellings of a membership number or a branch count as one.
 - Secrets. A scene is played twice, with a different answer, missed supporter, phone number, email
   address or note, and those who mustn't know have to be sent just the same by every route. For answers,
@@ -175,7 +192,7 @@ For a hosting service, run `stet release --verify --target x86_64-linux-gnu` and
 - HOST=0.0.0.0 serves other machines, and PORT is 8080 by default. HOSTS lists the names that people call it by, separated by commas, such as nominations.example.com or a router's nas.lan or nas.fritz.box. The server refuses any other, apart from an address or a local name such as localhost.
 - STET_BEHIND_PROXY=https says that a proxy in front of it handles TLS. With no proxy, as on a local network, set it to `none`. Passwords and cookies then travel unencrypted.
 - DATA is the folder that it saves in, which has to be on a disk that lasts. After the first start, set DATA_THERE=1, so that it won't start empty if that disk is missing. Back it up with `out/backup --from FOLDER --to NEW_FOLDER`, and never with cp.
-- A release from before there were tries won't start on data that this one has saved, so back it up before you upgrade.
+- A release from before missed calls could be removed won't start on data that this one has saved, so back it up before you upgrade.
 - Each detail that an import changes adds a line of history, which stays in memory. Changing every detail of 20,000 members takes the server to about 130 MB, and of 100,000 to about 500 MB.
 - ADMIN_EMAIL and ADMIN_PASSWORD add a returning officer. Use an address that's yours, since its mail can reset the password. If no officer can sign in, a new address adds another.
 - SMTP is the mail relay's HOST:PORT, and SMTP_LOGIN is user:password@HOST if it needs a login. MAIL_FROM is the sender's address, and SITE_URL is where a mail's links lead.
