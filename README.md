@@ -59,116 +59,121 @@ The counting is in share/tally.stet. In src/, state.stet lists the data and its 
 access.stet says who may see and do what, and tries.stet when to give up on someone. The page is in site/.
 
 ## What's proved, and what's tested
-**Proved of the counting,** for any saved election and any way that the remaining calls go:
-- Each supporter is counted once, with their branch on the register and the answer that's saved for
-  that candidate. Recording saves the answer that was given, and changes no other.
+Two terms are used throughout:
+- Someone **may check** a nomination if they're a scrutineer or an officer, and not its candidate or one
+  of its supporters. Their account has to be linked to the register, or marked as not a member's.
+- The **remaining calls** are those to supporters who are "Yet to answer". They leave out anyone who's
+  "Not reached", although that person can still ring back and be counted.
+
+**Proved of the counting:**
+- Each supporter is counted once, with their branch on the register and their answer for that candidate.
 - A nomination qualifies exactly when its confirmed supporters meet both the head count and the
-  branch count. It's short of names exactly when no answers to the remaining calls would qualify it.
-  Someone who's not reached isn't among the remaining calls, here or below.
+  branch count. It's short exactly when no answers to the remaining calls would qualify it.
 - On an open nomination, a supporter is not reached exactly when they have no answer and enough of
-  their saved tries count, by the current settings. The first counts, and then each that comes at
+  their tries count, by the current settings. The first try counts, and then each that comes at
   least the set hours after the last that counted.
 - Giving up on supporters never changes whether a nomination qualifies, or adds to its denials.
-- The step that turns a missed call into tries adds one on each open nomination that names the member,
-  lacks their answer and that the caller may check, and on no other. That "No answer" takes that step,
-  and when tries start again, are only tested.
-- An answer is accepted from anyone who may check an open nomination, for any of its supporters who has
-  none, whatever their tries and whether or not names have closed.
 
-**Proved of removing a missed call:**
-- It removes that call and no other, changes no answer, and leaves the tries that other calls made. The
-  proof lets off a try that an earlier release saved with the same caller and time, so that's only tested.
-- Nothing in that step stops a scrutineer or an officer from removing their own, such as its age or a
-  decision, if the member is on the register and their tries are in order of time.
-- While tries are in order of time, losing some never makes more of them count. If the clock has been set
-  back they may not be, so that a removal makes nobody not reached is also checked on every call.
+**Proved of answers and missed calls:**
+- On an open nomination, anyone who may check it can record an answer for a supporter who has none,
+  whatever their tries, and even after names close. That saves the answer given, and changes no other.
+- A missed call is a try on each open nomination that names the member, lacks their answer and that the
+  caller may check, and on no other. It's only tested that "No answer" runs this proved code.
+- Removing a missed call removes no other, changes no answer, and leaves the tries that other calls made.
+  If an earlier release saved two calls by one person at the same instant, keeping the other's try is
+  only tested.
+- The server lets a scrutineer or an officer remove their own missed call, however old it is, and even
+  after a decision. The page only offers that while they may still ring that member.
+- Taking away some of a supporter's tries never leaves more of them counting.
 
 **Proved of what the server sends:**
-- The overview has every nomination for a scrutineer or an officer, and only their own for a
-  candidate. The same goes for who can open one. Its totals are those of the counting above.
-- A nomination is shown as valid, invalid or withdrawn exactly when the officer has said so. An open
+- The overview has every nomination for a scrutineer or an officer, and only their own for a candidate.
+  A candidate can't open anyone else's. The totals are those of the counting above.
+- A nomination is shown as valid, invalid or withdrawn exactly when an officer has said so. An open
   one is "Ready to declare" exactly when it qualifies. If it's short, it "Needs more names" until
   names close, and "Can't qualify" after that. Otherwise it's "Being checked".
-- A nomination's page gives each supporter's answer, or that they're not reached, as counted above,
-  if it gives it at all. Someone who may not check it gets no answers, tries or history there.
-- The call list has a member under "Could matter" exactly when their answer could still decide an
-  open nomination that the caller may check, on the names that it has. Nobody is listed twice.
-
-These stop at the reply, so how the page draws it is only tested. They say nothing of a request
-that's refused, so it's also only tested that a fair one is accepted.
-
-**Proved of the next call that the page picks** from its list: there's one whenever another call could
-matter and no colleague is making it. It's to someone who is marked as just missed only if all those
-others are too. Marking them for an hour, going on in the list's order, and dropping the calls that a
-"No answer" has just put on hold are only tested.
-
-**Proved of every change that the server can save:**
-- An answer is recorded or taken back only by a scrutineer or an officer whose account is linked, and
-  isn't linked to the candidate or a supporter. The same goes for having one set aside. It's recorded
-  in their own name, and is never overwritten.
-- Once an account is linked to someone who is named on a nomination, only a person who may check that
-  nomination can relink it to someone who isn't.
-- A nomination is declared valid only if it qualifies. It's declared invalid only if names have closed
-  and no answers to the remaining calls would qualify it.
-- The requirements don't change while a nomination stands declared. While one stands invalid, the
-  closing time is only changed to one that has already come.
-- The head count, the branch count, the tries, the hours between them and the closing time are changed
-  only by an officer whom no nomination names, even a withdrawn one. Once there's a nomination, their
-  account has to be linked.
-- A nomination's tries are added, removed, set aside or started again only by someone who may check it.
-- A missed call is never edited. Only whoever recorded it removes it, unless it goes with its member.
-- No name is struck after names close, or while it's not reached.
-- Only an officer changes the election's settings, the register or a nomination. Once a nomination is
-  entered, only one whom it doesn't name changes it, or any of its supporters' details.
-- No name is added after names close, a decided nomination's names and answers don't change, and no
-  line of history is edited or removed.
-
-The proofs about setting aside take it that nobody is already named whose answers or tries still
-stand. That's checked as below, though for tries only on open nominations. The one about relinking leaves out an account that has no link, as when it's new or
-its invitation has been withdrawn. None of these covers rows that an earlier release saved.
-
-**Proved of saving a member,** which the form and the import both use: it adds one line to the
-election's history for each of their name, branch and phone number that changes, and none for a new
-member.
+- Any answer or "Not reached" on a nomination's page is the one that's counted. Someone who may not
+  check it gets no answers, tries or history there. That the page lists every supporter is only tested.
+- The call list has a member under "Could matter" exactly when theirs is a remaining call that could
+  still decide an open nomination that the caller may check, on the names that it has now. Nobody is
+  listed twice.
 
 **Proved of who reads what:**
-- The functions that read who said what, or a nomination's history, do so only for a scrutineer or an
-  officer whom that nomination doesn't name.
-- The note on a missed call is given only to its writer, and to those who may check every nomination
-  that names that member or is saved as having named them at the time.
+- Only someone who may check a nomination can read who said what, or its history. The totals are the
+  exception: the proof doesn't cover them, and they can give away an answer, as the limits above say.
+- The note on a missed call goes only to its writer, and to those who may check every nomination that
+  names that member, or is saved as having named them at the time.
 
-The compiler checks that nothing else reads those, apart from the function that adds up the totals.
-That no total, order or refusal gives one away is only tested.
+**Proved of "Next call":** the page offers one whenever another call could matter and no colleague is
+making it. It picks someone who is marked as just missed only if all the others are too. It isn't proved
+to go down the list or to get round to everyone, and [REVIEWS.md](REVIEWS.md) has cases where it doesn't.
+
+**Proved of every change that the server can save:**
+- Only someone who may check a nomination records, takes back or sets aside its answers, or changes its
+  tries. An answer is recorded in their own name, and is never overwritten.
+- Once an account is linked to someone who is named on a nomination, only a person who may check that
+  nomination can relink it to someone who isn't. That doesn't cover a new account's first link, even
+  if its address was invited before.
+- A nomination is declared valid only if it qualifies. It's declared invalid only if it's short and
+  names have closed.
+- The requirements are the head count, the branch count, the tries and the hours between them. They don't
+  change while a nomination stands valid or invalid. While one stands invalid, names can't be opened again.
+- Only an officer changes the election's settings or the register, or enters a nomination.
+- Only an officer who may check every nomination, even a withdrawn one, changes the requirements or the
+  closing time.
+- Once a nomination is entered, only an officer who may check it changes its names, decides it, or
+  changes its supporters' details. Any officer can change the candidate's own details, even their name.
+- No name is added or struck after names close, and none is struck while it's not reached.
+- A decided nomination's names and answers don't change until it's reopened.
+- A missed call is never edited. Only whoever recorded it removes it, unless its member is removed from
+  the register.
+- No line of history is edited or removed.
+
+**Proved of saving a member,** by the form or an import: the election's history gains one line for each
+of their name, branch and phone number that changes, and none for a new member.
+
+**Where the proofs stop:**
+- Apart from "Next call", they're about the server. How the page draws its replies is only tested.
+- Those about what's sent and read rely on a lookup of the viewer's role and link, which is only tested.
+- It's only tested that a fair request is accepted, except where a rule above says that someone can do it.
+  Even then, the change has to pass the checks below.
+- Those about who changes answers and tries assume that none still counts if its maker is named. That's
+  checked on every change, though for tries only on open nominations.
+- They don't show that what an earlier release saved was allowed by today's rules.
 
 **Checked on every change,** which is refused if it breaks one:
 - A valid nomination still qualifies, and an invalid one still doesn't. No answer stands if its
   recorder is named, and a name that has an answer isn't struck.
 - No try counts on an open nomination that names whoever made it, and only a supporter who has no
   answer has tries. A decided nomination's tries count as they did when it was decided.
-- Removing a missed call changes no answer and makes nobody not reached. Its tries go too, or on a decided
-  nomination are marked to go when it's reopened. For an earlier release's tries, that's only tested.
+- Removing a missed call makes nobody not reached, even if the server's clock has been set back.
+- A removed call's tries go with it, or on a decided nomination are marked to go when it's reopened. For
+  an earlier release's tries, that's only tested.
 - A change that moves anyone between "Yet to answer" and "Not reached" adds to that nomination's history.
 - Every candidate and supporter is on the register, and a removed member's phone number and calls go
   with them.
 - Nobody backs themselves or changes their own link, and calls are made in the caller's own name.
 - Each change to a nomination, to the settings, or to an account's name, role or link adds to a
-  history. The election's gains at least as many lines as there are members' details that changed.
+  history. The election's history gains at least one line for each member's detail that changed.
 
 **Only tested:**
 - What hangs on a call, its place in the order, which of the other three tabs it's in, and the
   questions on its card. Also how many more names are wanted, reserving a call, importing, saving who
   had named a member when a call was missed, and the rest of the page.
-- When tries start again, including which changes to a phone number do it. Also catching up on reopening,
-  that each move gets a line of its own, and the tries so far that the page shows.
+- That a member is marked as just missed for an hour, and that "No answer" passes over the calls that it
+  has just put on hold.
+- When tries start again, including which changes to a phone number do it. Also that a reopened nomination
+  catches up, that each move gets its own line of history, and the count of tries that the page shows.
 - What each line of history says, that it's always shown under the same name, and that disabling an
   account adds one.
 - That elections which earlier releases saved still open. test/earlier_election has a declaration that
   would now be refused, test/earlier_misses has missed calls that aren't tries, and test/earlier_tries has
   tries that don't say which missed call made them.
 - That two spellings of a membership number or a branch count as one.
-- Secrets. A scene is played twice, with a different answer, missed supporter, phone number, email
-  address or note, and those who mustn't know have to be sent just the same by every route. For answers,
-  tries and notes, they include an officer who is named.
+- That nothing else gives away a secret, such as a list's order or a refusal. A test is played twice, with
+  a different secret, and those who mustn't know it have to be sent just the same. The secrets are a
+  phone number, an email address, a note, and which of two supporters from one branch answered or was
+  missed. Some of those kept from knowing are officers who are named.
 - The counting is compared with a plain model. So is the server, on random steps by three people on
   two nominations, down to each supporter's tries, and which tab of each person's call list they're in.
 
