@@ -77,3 +77,74 @@ The rules allow each of these, and I saw each happen. The first five aren't yet 
 11. **A missed call can't always be removed on the page.** Tam misses Cy, and is then named on Cy's only
     nomination. Tam can no longer open that call, so the mistake and its note stay. It's no longer a try.
 12. **Removing a member removes other people's missed calls to them.** This is the second open question.
+
+## 2027-01-09, a second review, of 397e0d4
+I looked where the review above didn't, and found three more bugs, each seen on the page in Chromium. None
+miscounts the names that were saved, but the first can save a wrong one. The code hasn't changed since
+that review, so its bugs and questions still stand.
+
+### What I tried
+- **Accounts and mail:** inviting again, disabling and withdrawing, an expired invitation, 13 odd addresses,
+  a relay that's down across a kill or refuses an address, and adding an officer by ADMIN_EMAIL.
+- **Saved data:** a file that's cut short or damaged, a missing folder, and a second server on one folder
+  each stop it from starting, with a reason. A linked folder works. I also changed each earlier release's
+  election and killed the server, and all three came back the same.
+- **The page:** the member pickers by keyboard and clipboard, the register's sorting, filters and pages,
+  reloading, going back, going offline, eight more tabs, and signing out in another. Also being named or
+  demoted with a screen open, a refused Undo, and names closing while a dialog is open.
+- **Size:** 100,000 members whose 300 branches are spelled in another case were imported in 1.9 s. With
+  19,000 calls on the list, "No answer" reached the next call in 0.4 s.
+
+### Bugs, worst first
+**1. Pressing Enter after pasting supporters' numbers adds a member who wasn't pasted.**
+- Input: the register has Wes (1), Ada (2), Bob (3), Cy (4), Di (5) and Val (6). In "Enter a nomination",
+  choose Val, paste `2, 3, 4` or a spreadsheet's column of those into "Supporters", and press Enter.
+- Right: Val's nomination names Ada, Bob and Cy. The field says "paste their membership numbers", and
+  nobody typed or chose Wes.
+- Seen: the paste opens a list of the register's first members, with Wes highlighted, and Enter adds him
+  beside the pasted numbers. The dialog stays open, and a second Enter saves all four. That list also covers
+  most of the "Enter it" button, so a click there adds someone else.
+- "Add names" does the same. There the extra member was linked to the scrutineer, so both confirmations
+  that they had recorded were set aside, and "Ready to declare" went back to "Being checked".
+- Likewise, if nobody has the number 13, typing it and Enter picks member 130. On a slow connection, the
+  same keys give 13.
+
+**2. For ten seconds after an answer or "No answer", the page wrongly warns that it may not be saved.**
+- Input: press "No answer" or "Confirmed" on a call, wait three seconds, and reload.
+- Right: no warning. The server has saved it, and the page has already said so and offered "Undo".
+- Seen: the browser asks whether to leave, and the new page says "Your last change may not have been saved
+  before you left. Please check." That invites recording the missed call again. After 12 s there's no warning.
+- It also interrupts ordinary calling. Press "No answer", then "Start the call" on the next member, and
+  click their number: the browser asks whether to leave the site. And "Sign out" leaves the session open
+  for the rest of the ten seconds, saying "Please keep this page open while your changes are sent".
+
+**3. Sorting the register by branch mixes up branches such as North and North East.**
+- Input: Ada and Wes are in North, and Gil and Zed in North East. Press the register's "Branch" heading.
+- Right: Ada, Wes, Gil, Zed, so that each branch is together.
+- Seen: Ada (North), Gil (North East), Zed (North East), Wes (North). So North seems to end early.
+
+### For the owner to decide
+The rules allow each of these, and I saw each happen. None is in the list above.
+1. **A scrutineer who joins the society can confirm their own backing.** Sam is truly marked "Not a member".
+   A later import adds Sam, and Wes names Sam. Sam records both answers, and Wes is "Ready to declare".
+   SPEC.md bars that, but nothing prompts anyone to look at the link again.
+2. **An import can put someone else on a valid nomination.** Wes is declared valid, and a sheet then has
+   Zoe under Ada's number. The import only reports one member updated, and his page lists Zoe as "Confirmed".
+   The dialog had said that its names would be locked. Only the election's history shows the change.
+3. **The requirements can be raised after names close, and the closing time can be backdated.** Wes is
+   "Ready to declare". The officer closes names as of last month, raises the head count, and declares him
+   invalid. He never had a chance to add names, and his own history shows neither change.
+4. **Moving a supporter to another branch changes the outcome with no line in that nomination's history.**
+   Wes goes from "Ready to declare" to "Needs more names", and its scrutineers can't read the election's.
+5. **An old "Asked" hides a new shortfall.** Cy denies, and Val is asked for a name from a new branch. Cy's
+   answer is corrected to a yes, and then Bob denies. Val now lacks North instead of South, but still shows
+   as "Asked by Sam", and the call list doesn't say to ask her.
+6. **Typing a member's whole name may not offer them.** With eight such as Joanne Lee and Kathleen Mann
+   ahead of her by number, "Ann Lee" lists those and not her, with no sign that there are more.
+7. **A history can't tell two accounts of one name apart.** The officer renames their own account "Sam",
+   records a denial, and changes it back. The nomination's history says for good that Sam did it. An officer
+   who's added by ADMIN_EMAIL gets the same name as the first, and no line in the election's history.
+8. **A branch that has members can't be respelled,** even from "North" to "NORTH". Replacing it is refused
+   as a removal, and listing both is refused as a repeat.
+9. **A dead invitation still shows as "Invited".** That's so if the relay refused the address, if it has
+   expired, or if the account was disabled and then enabled. Until they're invited again, they can't sign in.
