@@ -9,7 +9,9 @@ import ./main { play }
 import ./nominations { wes }
 import ./people { invited }
 import ./register_import
-import ./register { Details, listing, move_member, with_register }
+import ./register {
+  Details, listing, move_member, rename_member, with_northern_register, with_register,
+}
 import ./rows { Name }
 
 // Returns an officer who isn't a member. Wes (W1) stands, and has named Nia, Ned and Noor of the
@@ -192,5 +194,38 @@ test "an officer who is named can't have a supporter's call go to someone else" 
       and e.message.starts_with("Line 2: Sam is named on a nomination that you can't change")
     expect listing(officer, "S1").details == sam
     expect officer.send(editing) == friend
+  })
+}
+
+test "an officer who is named can't have the calls ask about another name" with scenarios {
+  play(() => {
+    officer = with_northern_register()
+    _ = officer.send(Server.names.nominate("1", ["2", "3", "4", "5"]))
+    (standing, backing) = (linked("wes", "1", :officer), linked("ada", "2", :officer))
+    unlinked = invited("new", :officer).0
+    if each(false, true) {
+      officer.send(Server.decisions.withdraw(Seen.of(wes(officer)), "Ill"))
+    }
+
+    (was, history) = (listing(officer, "1").details, all_changes(officer))
+    sheet = "number,name,branch,phone\n7,Ann,North,\n1,Val,North,555 0101"
+    why = "Wes has a nomination that you can't change, so another returning officer has to change their name."
+    for barred in [standing, backing, unlinked] {
+      expect rename_member(barred, "1", "Val") fails e and e.kind is :forbidden and e.message == why
+      expect barred.send(Server.register_import.from_text(sheet)) fails e
+        and e.message == "Line 3: {why} Nothing was imported."
+    }
+
+    expect listing(officer, "1").details == was and all_changes(officer) == history
+    expect officer.send(Server.register.suggest("Ann")).is_empty()
+
+    // He still keeps the rest of the register, and of his own row.
+    expect standing.send(Server.register_import.from_text(sheet.replace("Val", "Wes"))).added == 1
+    moved = Details { ..was, branch: "South", phone: "555 0199" }
+    expect standing.send(Server.register.update("1", Edit.of(was, moved))) == moved
+    rename_member(standing, "6", "Valerie")
+
+    rename_member(officer, "1", "Wesley")
+    expect all_changes(officer)[0].text == "Renamed Wes (1) to Wesley."
   })
 }

@@ -2,6 +2,7 @@ import test_tabs { css }
 import server/scenarios { TestClient }
 import ./account { signed_in }
 import ./election { change_election, require_support }
+import ./links { link }
 import ./main { play }
 import ./people { invited }
 
@@ -24,13 +25,34 @@ pub fn with_register() -> TestClient {
   officer
 }
 
+// Returns an officer who isn't a member. The register has Wes (1), Ada (2), Bob (3), Cy (4), Di
+// (5), Val (6) and Hal (130), who are all of the North, and a candidate needs any 2 of them.
+pub fn with_northern_register() -> TestClient {
+  officer = signed_in("admin")
+  require_support(officer, 2, 1)
+  link(officer, "admin", none)
+  names: List<Name> = ["Wes", "Ada", "Bob", "Cy", "Di", "Val", "Hal"]
+  for i, name in names {
+    details = Details { name, branch: "North", phone: "555 010{i + 1}" }
+    officer.send(Server.register.add(if name == "Hal" { "130" } else { "{i + 1}" }, details))
+  }
+
+  officer
+}
+
 pub fn listing(officer: TestClient, number: Str) -> Listing {
-  copy officer.send(Server.register.list(Query { search: number })).rows[0]
+  found = officer.send(Server.register.list(Query { search: number })).rows
+  copy (found.first_where(it => it.number == number) else panic("they aren't listed"))
 }
 
 pub fn move_member(officer: TestClient, number: Str, branch: Name) {
   was = listing(officer, number).details
   _ = officer.send(Server.register.update(number, Edit.of(was, Details { ..was, branch })))
+}
+
+pub fn rename_member(officer: TestClient, number: Str, name: Name) {
+  was = listing(officer, number).details
+  _ = officer.send(Server.register.update(number, Edit.of(was, Details { ..was, name })))
 }
 
 expect canonical_number(" m-07 ") == "M-07"
