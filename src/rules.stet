@@ -120,6 +120,14 @@ pub fn amended_impartially(before: State, after: State, tx: Tx) -> Bool {
   })
 }
 
+pub fn renamed_impartially(before: State, after: State, tx: Tx) -> Bool {
+  caller = tx.user_id
+  before.nominations.all().keys().all(candidate => {
+    after.members.get(candidate)?.name == before.members.get(candidate)?.name
+      or is_impartial(before, caller, candidate)
+  })
+}
+
 pub fn declared_rightly(before: State, after: State) -> Bool {
   after.nominations.all_changes(before.nominations, (candidate, was, now) => {
     decided = now else return true

@@ -17,7 +17,7 @@ import ./names { with_nomination }
 import ./nominations { Named, Summary }
 import ./people { rename_account }
 import ./phoning
-import ./register { Details, listing, move_member }
+import ./register { Details, listing, move_member, rename_member }
 import ./rows { Name, Phone, Verdict }
 import ./tries { GivenUp }
 
@@ -67,6 +67,7 @@ type Action =
   | try_again(Nominee, Member)
   | new_phone(Member)
   | respell_phone(Member)
+  | new_name(Member)
   | require_tries(Few, FewHours)
   | add(Nominee, Member)  // This enters the nomination if there's none yet.
   | strike(Nominee, Member)
@@ -210,6 +211,8 @@ fn Model.allows(self, step: Step) -> Bool {
       @open_paper_for(by, nominee) is some(it) and it.is_not_reached(member)
     :new_phone(member) | :respell_phone(member) =>
       not @papers.any((nominee, it) => it.named.has(member) and @bars(by, nominee))
+    :new_name(member) =>
+      not @papers.any((nominee, it) => is_named(member, nominee, it) and @bars(by, nominee))
     :require_tries(tries, hours) => (tries, hours) == (@tries, @hours)
       or (@may_decide_all(by) and not @papers.any((_, it) => it.is_declared()))
     :add(nominee, member) => not @closing.is_past()
@@ -275,7 +278,7 @@ fn Model.apply(edit self, step: Step) {
     :try_again(nominee, member) => @start_again(nominee, member)
     :new_phone(member) => for nominee in @papers.keys() { @start_again(nominee, member) }
     :require_tries(tries, hours) => (@tries, @hours) = (tries, hours)
-    :ask(_) | :rename(_) | :respell_phone(_) => {}
+    :ask(_) | :rename(_) | :respell_phone(_) | :new_name(_) => {}
     :add(nominee, member) => @papers.get_or_insert(nominee, Paper {}).named.add(member)
     :strike(nominee, member) => {
       @papers[nominee].named.swap_remove(member)
@@ -376,6 +379,10 @@ fn send(clients: [TestClient], edit missed: List<(Member, Text)>, step: Step) {
       change_phone(admin, client, member, was => if was.contains("111") { "222" } else { "111" })
     :respell_phone(member) =>
       change_phone(admin, client, member, was => was.strip_prefix("+") else "+{was}")
+    :new_name(member) => {
+      was = listing(admin, member.number).details.name
+      rename_member(client, member.number, if was == "Val" { "Vic" } else { "Val" })
+    }
     :require_tries(tries, hours) => require_tries(client, tries, hours)
     :add(nominee, member) => if summary_of(admin, nominee) is none {
       _ = client.send(Server.names.nominate(nominee.number, [member.number]))
@@ -586,6 +593,16 @@ test "the server agrees with the model on removing missed calls in any order" (o
   play_both(steps_of(:some_not_reached) + missing + removing)
 }
 
+// Nor do they often have an officer who is named rename a candidate who backs nobody.
+test "the server agrees with the model on who may rename whom" with scenarios {
+  set_time_limit(3m)
+  withdrawing: List<Action> = if each(false, true) { [:withdraw(:wes)] } else { [] }
+  play_both(
+    taken_by(:admin, [Action.link(:deputy, each(Member.wes, :nia, :sue))] + withdrawing)
+      + taken_by(:deputy, Member.all.map(it => Action.new_name(it)))
+  )
+}
+
 fn every_step() -> List<Step> {
   var actions = Closing.all.map(it => Action.set_closing(it))
   actions += [Action.require_support(1, 1), :require_support(2, 3), :require_tries(1, 0)]
@@ -611,7 +628,7 @@ fn every_step() -> List<Step> {
 
   for member in Member.all {
     actions += [Action.move_to(member, :west), :link(:deputy, member), :link(:scrutineer, member)]
-    actions += [Action.miss(member), :new_phone(member), :respell_phone(member)]
+    actions += [Action.miss(member), :new_phone(member), :respell_phone(member), :new_name(member)]
   }
 
   actions += [Action.remove_miss(0), :remove_miss(4)]

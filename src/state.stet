@@ -129,6 +129,12 @@ pub State is saved_state.Stored {
     )
     proved require kept_supporters
 
+    kept_candidates = tx.keeps_rule(
+      "nobody changes the name of the candidate on a nomination that names them",
+      rules.renamed_impartially(before, after, tx),
+    )
+    proved require kept_candidates
+
     kept_declarations = tx.keeps_rule(
       "a nomination is declared valid if it qualifies, and invalid if it doesn't",
       rules.declared_rightly(before, after),

@@ -175,6 +175,19 @@ test "nobody changes the details of a supporter of a nomination that names them"
   }
 }
 
+test "nobody changes the name of the candidate on a nomination that names them" {
+  var before = sample_state()
+  _ = before.nominations.update("W1", it => { it.status = each(Status.open, :withdrawn) })
+  expect broken_by(each("ro", "ned"), before, db => change_detail(edit db, "W1", :name)) == ""
+  for account in ["wes", "nia", "unlinked"] {
+    expect broken_by(account, before, db => change_detail(edit db, "W1", :name))
+      == "nobody changes the name of the candidate on a nomination that names them"
+    for detail in [Detail.branch, :phone] {
+      expect broken_by(account, before, db => change_detail(edit db, "W1", detail)) == ""
+    }
+  }
+}
+
 test "no name is added after names close" {
   expect broken_by("ro", db => {
     db.election.names_close = Moment.epoch()
