@@ -27,6 +27,7 @@ Everyone is invited by a returning officer. A visitor sees only the sign-in form
 | Note that a candidate was asked for more names | No | Yes* | Yes* |
 | Add or strike names, and decide a nomination | No | No | Yes* |
 | Change a supporter's name, branch or phone number | No | No | Yes* |
+| Change the candidate's name | No | No | Yes* |
 | Enter a nomination | No | No | Yes |
 | Change the requirements or the closing time | No | No | Yes† |
 | Set the title and the branches, and keep the register and the accounts | No | No | Yes |
@@ -73,6 +74,8 @@ that they may not check.
 - An officer who is named on a nomination doesn't change or decide it, or change the name, branch or
   phone number of one of its supporters. Nor do they relink an account so as to change whether it may
   check that nomination. A second officer has to.
+- Nobody changes the name of the candidate on a nomination that names them, even a withdrawn one, by hand
+  or by import.
 - Nobody changes the requirements or the closing time while a nomination names them.
 - Nobody changes their own link once it's set, or relinks an account out of being barred from a
   nomination that names them.

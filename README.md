@@ -122,7 +122,8 @@ to go down the list or to get round to everyone, and [REVIEWS.md](REVIEWS.md) ha
 - Only an officer who may check every nomination, even a withdrawn one, changes the requirements or the
   closing time.
 - Once a nomination is entered, only an officer who may check it changes its names, decides it, or
-  changes its supporters' details. Any officer can change the candidate's own details, even their name.
+  changes its candidate's name or its supporters' details, even if it's withdrawn. That doesn't cover the
+  candidate's own branch and phone number.
 - No name is added or struck after names close, and none is struck while it's not reached.
 - A decided nomination's names and answers don't change until it's reopened.
 - A missed call is never edited. Only whoever recorded it removes it, unless its member is removed from

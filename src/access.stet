@@ -69,6 +69,15 @@ pub fn Viewer.check_may_amend(self, db: State, member: Str, name: Str) {
   }
 }
 
+// Supporters are asked about a candidate by name, so a new one could collect someone else's support.
+pub fn Viewer.check_may_rename(self, db: State, member: Str, name: Str) {
+  if db.nominations.get(member) is some(it) and refusal(self, member, it, :manage) is not none {
+    fail calls.forbidden(
+      "{name} has a nomination that you can't change, so another returning officer has to change their name."
+    )
+  }
+}
+
 pub fn Viewer.check_may_link(self, db: State, account_id: Str, link: Link) {
   claim if succeeds {
     every candidate: Text {

@@ -161,6 +161,7 @@ pub fn save(edit db: State, edit tx: Tx, number: Str, details: Details) {
   if is_on_a_nomination(db, number) {
     (officer, named) = (access.actor(db, tx), member(db, number))
     officer.check_may_amend(db, number, named.name)
+    if details.name != named.name { officer.check_may_rename(db, number, named.name) }
     if branch != named.branch { check_none_declared(db, number) }
     if digits_of(access.phone_of(db, officer, number)) != digits_of(details.phone) {
       tries.restart_for_new_phone(edit db, edit tx, number)
@@ -175,11 +176,13 @@ pub fn save(edit db: State, edit tx: Tx, number: Str, details: Details) {
 // Two spellings of a phone number have the same digits.
 fn digits_of(phone: Str) -> List<Int> { phone.chars.list().filter_map(c => unicode.digit_value(c)) }
 
-// Whether the account has nothing to do with any nomination whose supporters' details have changed.
+// Whether the account has nothing to do with any nomination whose candidate's name or supporters'
+// details have changed.
 pub spec fn amendments_are_impartial(before: State, after: State, account_id: Str) -> Bool {
   every candidate, nomination in before.nominations.contents() {
     if access.is_involved(before, account_id, candidate, nomination) {
-      every number: Text {
+      after.members.row(candidate)?.name == before.members.row(candidate)?.name
+        and every number: Text {
         if nomination.supporters.has(number) {
           after.members.row(number) == before.members.row(number)
             and after.phones.row(number) == before.phones.row(number)

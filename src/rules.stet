@@ -121,6 +121,10 @@ pub fn amended_impartially(before: State, after: State, tx: Tx) -> Bool {
 }
 
 pub fn renamed_impartially(before: State, after: State, tx: Tx) -> Bool {
+  // These are the two ways in which a change is proved to keep it.
+  claim if identical(after.members, before.members) { result }
+  claim if register.amendments_are_impartial(before, after, tx.user_id) { result }
+
   caller = tx.user_id
   before.nominations.all().keys().all(candidate => {
     after.members.get(candidate)?.name == before.members.get(candidate)?.name
