@@ -4,7 +4,7 @@ import server/scenarios { TestClient }
 import ./election { change_election }
 import ./main { play }
 import ./people { invited }
-import ./register { listing, with_register }
+import ./register { listing, with_northern_register, with_register }
 
 fn refusal_of(officer: TestClient, rows: Str) -> Text {
   _ = officer.send(Server.register_import.from_text("number,name,branch,phone\n{rows}")) catch e {
@@ -75,6 +75,65 @@ test "a sheet that can't be read is refused for what's really wrong with it" wit
     expect officer.send(Server.register_import.from_text(sheet)) fails e
       and e.message
         == "Line 1: Two columns have the same heading, or headings that mean the same. Nothing was imported."
+  })
+}
+
+const runs_on = "A cell runs over several lines. Put each row on one line, by taking out any ditto marks (\") and line breaks, or by deleting that column if it isn't needed. Nothing was imported."
+
+const ditto_marks = """
+  Number,Name,Branch,Phone
+  7,Ann,North,555 0107
+  8,Bo,North,"
+  9,Cal,South,"
+  """
+
+test "a sheet with ditto marks is refused, whether it's pasted or a file"
+    with scenarios, test_tabs {
+  play(() => {
+    officer = with_northern_register()
+    (tab, sheet) = (officer.open_tab("/register"), ditto_marks.replace(",", each(",", "\t")))
+    tab.click("Import members")
+    if each(true, false) {
+      tab.paste("Rows from a spreadsheet", sheet)
+    } else {
+      tab.add_file("members.csv", "text/csv", sheet)
+      tab.click("Choose a file")
+      tab.type("CSV file", "members.csv")
+    }
+
+    tab.click("Import")
+    expect tab.is_visible("Line 3: {runs_on}")
+    expect officer.send(Server.register.list(Query {})).total == 7
+  })
+}
+
+test "a cell that runs over several lines is refused at the line where its row begins"
+    with scenarios {
+  play(() => {
+    (officer, ending) = (with_northern_register(), each("\n", "\r\n", "\r"))
+    misplaced = "A quotation mark or a line break is out of place. Nothing was imported."
+    sheets: List<(Text, Text)> = [
+      (`|15,"Bud Smith,North,1|16,Jo",North,2`, "Line 2: {runs_on}"),
+      (
+        `,Town|21,Ed,North,1,Leeds|22,Flo,North,2,"|23,Gus,North,3,York|24,Hy,North,4,"`,
+        "Line 3: {runs_on}",
+      ),
+      (`,Address||7,Ann,North,1,"1 High Street|Leeds"`, "Line 3: {runs_on}"),
+      (`,"|7,Ann,North,1,"|8,Bo,North,2,York`, "Line 1: {runs_on}"),
+      (`|7,Ann,North,1|,,,"|"`, "Line 3: {runs_on}"),
+      (`|8,Bo,",2|9,Cal,South,"`, "Line 2: {runs_on}"),
+      (`|8,Bo,North,"|9,"Lee, Cal",South,3`, "Line 2: {misplaced}"),
+    ]
+
+    for (rest, refusal) in sheets {
+      sheet: Text = "Number,Name,Branch,Phone{rest.replace("|", ending)}"
+      expect officer.send(Server.register_import.from_text(sheet)) fails e and e.message == refusal
+    }
+
+    expect refusal_of(officer, "7,\"Lee, Bob\",North,1\n\n8,Robert \"Bob\" Lee,North,2") == ""
+    expect ["7", "8"].map(it => listing(officer, it).details.name)
+      == ["Lee, Bob", `Robert "Bob" Lee`]
+    expect officer.send(Server.register.list(Query {})).total == 9
   })
 }
 
