@@ -137,6 +137,56 @@ test "a cell that runs over several lines is refused at the line where its row b
   })
 }
 
+// How a cell is written, where x is its text. The unfair ones have a quotation mark with no
+// partner.
+table Spelling | pattern: Str | is_fair: Bool {
+  plain        | `x`          | true
+  quoted       | `"x"`        | true
+  nickname     | `x "y" z`    | true
+  inches       | `x"`         | true
+  ditto        | `"`          | false
+  opened       | `"x`         | false
+  spaced_ditto | ` " `        | false
+}
+
+table Ending | text: Str {
+  unix       | "\n"
+  windows    | "\r\n"
+  old_mac    | "\r"
+}
+
+// A member's name, phone number and town, which is ignored. A line that's none is blank.
+type Drawn = [Spelling; 3]?
+
+fn line_of(number: Int, spellings: [Spelling], separator: Str) -> Text {
+  cells = spellings.map(it => it.pattern.replace("x", "{number}"))
+  [Text("{number}"), cells[0], "North", cells[1], cells[2]].join(separator)
+}
+
+test "a sheet gives a member for each line that isn't blank, or else is refused" (
+  drawn: List<Drawn>,
+  ending: Ending,
+  has_tabs: Bool,
+) {
+  separator = if has_tabs { "\t" } else { "," }
+  var sheet = "Number,Name,Branch,Phone,Town".replace(",", separator)
+  var expected = List<(Int, Text)>()
+  for i, line in drawn {
+    position = i + 2
+    sheet.add(ending.text)
+    spellings = line else continue
+    sheet.add(line_of(position, spellings, separator))
+    expected.push((position, "{position}"))
+  }
+
+  found = read_lines(sheet) catch _ {
+    expect drawn.filter_map(it => it).any(spellings => spellings.any(it => not it.is_fair))
+    return
+  }
+
+  expect found.map(it => (it.position, it.number)) == expected
+}
+
 test "a scrutineer can't import members" with scenarios {
   play(() => {
     (_, (sam, _)) = (with_register(), invited("sam", :scrutineer))
