@@ -93,6 +93,7 @@ that they may not check.
 - Nobody removes a missed call that someone else recorded, unless its member is removed from the register.
 - Removing a missed call leaves every other one, and the tries that those made.
 - Removing a missed call never changes an answer, or makes anyone not reached.
+- An import that succeeds has saved a member for every line below the headings, apart from blank ones.
 
 ## Other rules
 - A server runs one election. The next one starts with a new data folder.
@@ -130,7 +131,7 @@ that they may not check.
 - Membership numbers ignore case, and leading zeros if they're all digits. Branch names ignore case
   and spacing.
 - An import adds members and updates those that it lists. It removes nobody, and saves nothing if
-  any line is wrong.
+  any line is wrong. A refusal names the line where the row begins. A line of empty cells counts as blank.
 - The election's history, which officers see, has each change to its settings, and to any member's
   name, branch or phone number, by hand or by import. A new member adds no such line, even under the
   number of one who was removed, and nor does a row that changes nothing. It also has each removal and

@@ -42,6 +42,9 @@ nobody else can change those once nominations are in. These limits remain:
 - **Denials count toward a nomination's 500 names,** and so do those who weren't reached. So a full
   nomination that's short says "Needs more names", but can't be given any unless you strike some who
   are yet to answer.
+- **An import takes one row to a line.** A sheet is refused if any cell runs over several lines, even in
+  the headings or in a column that's ignored, such as an address. Two ditto marks (") make such a cell.
+  Take out the marks and line breaks, or delete that column, and import it again.
 
 ## Starting it
 It needs Stet, and Node 22.15 or later.
@@ -170,6 +173,8 @@ of their name, branch and phone number that changes, and none for a new member.
 - That elections which earlier releases saved still open. test/earlier_election has a declaration that
   would now be refused, test/earlier_misses has missed calls that aren't tries, and test/earlier_tries has
   tries that don't say which missed call made them.
+- That an import reads a member from every line that isn't blank, or else is refused. That's tried on
+  random sheets, with stray quotation marks.
 - That two spellings of a membership number or a branch count as one.
 - That nothing else gives away a secret, such as a list's order or a refusal. A test is played twice, with
   a different secret, and those who mustn't know it have to be sent just the same. The secrets are a

@@ -63,6 +63,7 @@ fn read_lines(sheet: Str) -> List<Line> {
   separator = csv.guess_separator(sheet)
   text =
     csv.repair(sheet, separator, csv.Leniency { quotes: :allow_bare, trim_around_quotes: true })
+  check_one_row_to_a_line(text, separator)
   var reader = csv.named_reader(text, separator), lines = List<Line>()
   reader.rename_columns(heading => usual_heading(unicode.name_key(heading)))
   if not ["number", "name", "branch", "phone"].all(it => reader.names.has(it)) {
@@ -74,6 +75,23 @@ fn read_lines(sheet: Str) -> List<Line> {
   }
 
   lines
+}
+
+// CSV lets a quoted cell run on, so two ditto marks would swallow the rows between them. This reads
+// the headings and the blank rows too, and doesn't count cells, since a row that has run on may
+// have any number.
+fn check_one_row_to_a_line(text: Str, separator: csv.Separator) {
+  var reader = csv.reader(text, separator)
+  loop {
+    has_row = reader.next() catch problem { fail on_line(reader.line, explain(problem.kind)) }
+    if not has_row { return }
+    if reader.row.any(cell => cell.has('\n') or cell.has('\r')) {
+      fail on_line(
+        reader.line,
+        "A cell runs over several lines. Put each row on one line, by taking out any ditto marks (\") and line breaks, or by deleting that column if it isn't needed.",
+      )
+    }
+  }
 }
 
 fn usual_heading(heading: Str) -> Text {
