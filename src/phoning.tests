@@ -1,8 +1,8 @@
 // A scrutineer at the call screen.
-import test_tabs { browser_only, css }
+import test_tabs { BrowserTab, browser_only, css }
 import server/scenarios { wait }
 import ./answers { answer }
-import ./election { require_tries }
+import ./election { require_support, require_tries }
 import ./links { linked }
 import ./main { play }
 import ./names { with_nomination, with_northern_nomination }
@@ -176,6 +176,52 @@ test "Next call passes over someone who was missed, for an hour" with scenarios,
     wait(61m)
     tab.click("Next call")
     expect tab.texts(css(".call h2")) == ["Di"]
+  })
+}
+
+fn on_call(tab: BrowserTab) -> Text { tab.texts(css(".call h2")).join("") }
+
+test "Next call goes on down the list from a call that has been started" with scenarios, test_tabs {
+  play(() => {
+    _ = with_northern_nomination()
+    tab = linked("sam").open_tab("/calls/2")
+    for name in ["Bob", "Cy", "Di", "Ada"] {
+      tab.click("Start the call")
+      tab.click("Next call")
+      expect on_call(tab) == name
+    }
+  })
+}
+
+test "No answer goes on down the list from a call that has been started" with scenarios, test_tabs {
+  play(() => {
+    _ = with_northern_nomination()
+    tab = linked("sam").open_tab("/calls/4")
+    tab.click("Start the call")
+    tab.click("No answer")
+    expect on_call(tab) == "Di"
+    for name in ["Ada", "Bob", "Di"] {
+      tab.click("Start the call")
+      tab.click("Next call")
+      expect on_call(tab) == name
+    }
+  })
+}
+
+test "Next call goes on down the list after an answer" with scenarios, test_tabs {
+  play(() => {
+    officer = with_northern_nomination()
+    require_support(officer, 3, 1)
+    tab = linked("sam").open_tab("/calls/2")
+    for name in ["Bob", "Cy", "Di"] {
+      tab.click("Next call")
+      expect on_call(tab) == name
+      tab.click("Start the call")
+      tab.click("Confirmed backing Wes")
+    }
+
+    tab.click("Done")
+    expect tab.address() == "/calls" and wes(officer).standing == :ready
   })
 }
 
