@@ -7,6 +7,7 @@ import ./links { linked }
 import ./main { play }
 import ./names { with_nomination, with_northern_nomination }
 import ./nominations { wes }
+import ./register { rename_member }
 
 test "a scrutineer works down the list until there's nobody left to ring"
     with scenarios, test_tabs {
@@ -222,6 +223,81 @@ test "Next call goes on down the list after an answer" with scenarios, test_tabs
 
     tab.click("Done")
     expect tab.address() == "/calls" and wes(officer).standing == :ready
+  })
+}
+
+// The call list of `with_nomination`, before anyone is rung.
+const listed: List<(Text, Text)> = [
+  ("E1", "Eve"), ("N2", "Ned"), ("N1", "Nia"), ("N3", "Noor"), ("S1", "Sam"),
+]
+
+fn name_below(position: Int) -> Text { listed[(position + 1) % listed.size].1 }
+
+test "Next call gets round to everyone before anyone twice, whichever calls are started"
+    with scenarios, test_tabs {
+  set_time_limit(3m)
+  play(() => {
+    (officer, first) = (with_nomination(), each(0, 2, 4))
+    if each(none, some("N2"), some("N1")) is some(left_open) {
+      officer.send(Server.phoning.start(left_open))
+    }
+
+    tab = officer.open_tab("/calls/{listed[first].0}")
+    are_started = each([false, false], [true, true], [false, true])
+    for turn in 0..listed.size {
+      if are_started[turn % 2] and tab.is_visible("Start the call") { tab.click("Start the call") }
+      tab.click("Next call")
+      expect on_call(tab) == name_below(first + turn)
+    }
+  })
+}
+
+// Some of these reorder the list, and others take the member off it.
+table Doing  | presses: [Str] {
+  ending     | ["Start the call", "End the call", "Next call"]
+  confirming | ["Confirmed backing Wes", "Next call"]
+  denying    | ["Start the call", "Denied backing Wes", "Next call"]
+  undoing    | ["Start the call", "Confirmed backing Wes", "Undo", "Next call"]
+  giving_up  | ["Start the call", "No answer"]
+}
+
+test "whatever is done on a call, the next is the one that was below it" with scenarios, test_tabs {
+  set_time_limit(3m)
+  play(() => {
+    (officer, position) = (with_nomination(), each(0..5))
+    require_tries(officer, 1, 1)
+    tab = officer.open_tab("/calls/{listed[position].0}")
+    expect tab.texts(css(".queue strong")) == listed.map(it => it.1)
+    for button in each(Doing.all).presses { tab.click(button) }
+    expect on_call(tab) == name_below(position)
+  })
+}
+
+test "Next call offers someone who has taken their place on the list since this call was opened"
+    with scenarios, test_tabs {
+  play(() => {
+    (officer, sam) = (with_northern_nomination(), linked("sam"))
+    _ = officer.send(Server.phoning.miss("4", ""))
+    officer.send(Server.phoning.start("3"))
+    tab = sam.open_tab("/calls/2")
+    tab.click("Start the call")
+    expect tab.texts(css(".queue strong")) == ["Ada", "Di", "Cy", "Bob"]
+    expected = each("Bob", "Cy", "Dan")
+    match expected {
+      "Bob" => officer.send(Server.phoning.finish("3"))
+      "Cy" => {
+        wait(61m)
+        officer.send(Server.phoning.start("3"))
+      }
+      else => {
+        rename_member(officer, "6", "Dan")
+        _ = officer.send(Server.names.add("1", ["6"]))
+      }
+    }
+
+    wait(5s)
+    tab.click("Next call")
+    expect on_call(tab) == expected
   })
 }
 
