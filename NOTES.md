@@ -58,6 +58,8 @@ that they may not check.
 - Nobody is told that a candidate needs more names while the names that they gave could be enough.
 - A call is listed under "Could matter" exactly when its answer could still decide whether an open
   nomination qualifies, for everyone who may make it.
+- While nothing else changes, "Next call" gets round to everyone whom it may offer before it offers anyone
+  twice, whether or not calls are started.
 - On an open nomination, a supporter is not reached exactly when they have no answer and enough tries
   count.
 - Someone who's not reached counts as unable to confirm, in each of these rules about what could still
@@ -125,9 +127,14 @@ that they may not check.
   don't ring at once. It doesn't stop anyone from recording an answer.
 - A member who didn't pick up goes to the end of the call list, for an hour from their latest missed call
   that hasn't been removed.
-- "No answer" and "Next call" go on down the list and then from the top. They pass over anyone who was
-  missed in the last hour, unless there's nobody else to offer. Any member can be opened from the list.
-  "No answer" also passes over the calls that stop mattering if it leaves a candidate short.
+- "No answer" and "Next call" go on down the list and then from the top. They go from the place that the
+  member had when their call was opened, and in the order that the list had then, whatever has been done on
+  the call since. Someone who has since been added, or freed by a colleague, takes their usual place.
+- They pass over anyone who was missed in the last hour, unless there's nobody else to offer. Any member can
+  be opened from the list. "No answer" also passes over the calls that stop mattering if it leaves a
+  candidate short.
+- The list shows a call that you've started at the top, but "No answer" and "Next call" go by its usual
+  place, even if it was started before this call was opened. Members of the same name go by their numbers.
 - Membership numbers ignore case, and leading zeros if they're all digits. Branch names ignore case
   and spacing.
 - An import adds members and updates those that it lists. It removes nobody, and saves nothing if

@@ -108,8 +108,9 @@ Two terms are used throughout:
   names that member, or is saved as having named them at the time.
 
 **Proved of "Next call":** the page offers one whenever another call could matter and no colleague is
-making it. It picks someone who is marked as just missed only if all the others are too. It isn't proved
-to go down the list or to get round to everyone, and [REVIEWS.md](REVIEWS.md) has cases where it doesn't.
+making it. It picks someone who is marked as just missed only if all the others are too, and passes over
+nobody else on its way down the places and round to the top. It's only tested that those places follow the
+list as it was when the call was opened, and so that it gets round to everyone.
 
 **Proved of every change that the server can save:**
 - Only someone who may check a nomination records, takes back or sets aside its answers, or changes its

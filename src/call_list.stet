@@ -32,6 +32,10 @@ pub data Question {
 
 pub type Line = free | mine | taken(by: Text)
 
+// Orders calls by need, stake, how many questions could matter, and then name and number. The list
+// also goes by who's on the line and who's resting, which this leaves out.
+pub type Rank = (Int, Int, Int, Text, Text)
+
 // `need` and `stake` are those of its most pressing question.
 pub data Call {
   key member: Text,
@@ -43,6 +47,7 @@ pub data Call {
   line: Line,
   missed: Int,
   is_resting: Bool,  // They didn't pick up a short while ago.
+  rank: Rank,
 }
 
 const rest_after_miss = 1h
@@ -97,12 +102,7 @@ export query all(user: User, db: State, now: Now) -> List<Call> {
 
   found.retain(call => call.need != :settled)
   found.sorted_by(
-    call => (
-      (Int(call.need), call.line != :mine, call.line != :free, call.is_resting),
-      urgency(call.stake),
-      -call.questions.count(it => it.need == :could_matter),
-      text_search.fold(call.name),
-    )
+    call => (Int(call.need), call.line != :mine, call.line != :free, call.is_resting, call.rank)
   )
 }
 
@@ -226,6 +226,13 @@ fn call_to(db: State, viewer: Viewer, now: Moment, number: Str, asked: [Question
     line: line_to(db, viewer, now, number),
     missed: misses.size,
     is_resting: misses.last() is some(latest) and now < latest.at + rest_after_miss,
+    rank: (
+      Int(first.need),
+      urgency(first.stake),
+      -asked.count(it => it.need == :could_matter),
+      text_search.fold(member.name),
+      Text(number),
+    ),
   }
 }
 

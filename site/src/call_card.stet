@@ -10,7 +10,7 @@ import ../../src/answers
 import ../../src/call_list { Call, Card, MissedCall, Question }
 import ../../src/phoning
 import ../../src/rows { Verdict }
-import ./call_screens { next_call, to_ring }
+import ./call_screens { Round }
 import ./tries_so_far { TriesSoFar }
 
 pub view StakeBadge(stake: Stake) {
@@ -26,18 +26,14 @@ pub view StakeBadge(stake: Stake) {
 
 pub view CallCard(card: Card, everyone: [Call]) {
   live call = card.call
+  var round = Round(card.call, everyone)
 
   action move_on(is_missed: Bool = false) {
     skip if running
 
-    var queue = everyone.list()
-    if is_missed {
-      // Giving up on them may have left a candidate short, and then their other calls can't help.
-      still_open = Set.of(to_ring(await Server.call_list.all()).map(it => it.member))
-      queue.retain(it => it.member == @call.member or still_open.has(it.member))
-    }
-
-    next = next_call(queue, after: @call.member)
+    // Giving up on them may have left a candidate short, and then their other calls can't help.
+    queue = if is_missed { await Server.call_list.all() } else { everyone.list() }
+    next = @round.next_call(queue)
     if @call.line == :mine { await Server.phoning.finish(@call.member) }
     router.push(if next is some(following) { "/calls/{following.member}" } else { "/calls" })
   }
@@ -49,7 +45,7 @@ pub view CallCard(card: Card, everyone: [Call]) {
         <p>"{@call.member} · {@call.branch}"</p>
       </hgroup>
       <button class="end" class.primary={@call.need != :could_matter} on.click={move_on()}>
-        if next_call(everyone, after: @call.member) is none { "Done" } else { "Next call" }
+        if @round.next_call(everyone) is none { "Done" } else { "Next call" }
         <Icon name={icons.arrow_right}/>
       </button>
     </header>

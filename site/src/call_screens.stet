@@ -4,7 +4,7 @@ import router
 import text_search
 import widgets/tabs
 import ../../src/account
-import ../../src/call_list { Call, Need }
+import ../../src/call_list { Call, Need, Rank }
 import ../../src/nominations
 import ./call_card { CallCard, StakeBadge }
 import ./first_steps { NotLinkedNotice }
@@ -132,7 +132,7 @@ view NoCallOpen() at "/calls" in CallList {
 
   <div class="start">
     <Icon name={icons.phone_outgoing}/>
-    if to_ring(@everyone).first() is some(next) {
+    if @everyone.first_where(may_ring) is some(next) {
       <p>"The calls that could settle a nomination come first."</p>
       <a class="button primary" href="/calls/{next.member}">"Begin with {next.name}"</a>
     } else {
@@ -148,33 +148,58 @@ view OpenCall(member: Text) at "/calls/{member}" in CallList {
   <title>"Call {@card.call.name}"</title>
   <article>
     <a class="back" href="/calls">"← All calls"</a>
-    <CallCard card={@card} everyone={@everyone}/>
+    <CallCard key={member} card={@card} everyone={@everyone}/>
   </article>
 }
 
-pub fn to_ring(everyone: [Call]) -> List<Call> {
-  everyone.filter(it => it.need == :could_matter and it.line is not :taken(_))
+fn may_ring(call: Call) -> Bool { call.need == :could_matter and call.line is not :taken(_) }
+
+// Where a call comes in a round: whether it can't be offered, whether it's resting, and its rank.
+// The list also lifts the viewer's own call to the top, but a round that did would loop.
+type Place = (Bool, Bool, Rank)
+
+// The list as it was when a member's call was opened. What's done on a call can reorder the list, or
+// take the member off it.
+pub type Round { member: Text, from: Place, ranks: Map<Text, Rank> }
+
+pub fn Round.new(opened: Call, everyone: [Call]) -> Round {
+  Round {
+    member: opened.member,
+    from: (not may_ring(opened), opened.is_resting, opened.rank),
+    ranks: Map.of(everyone, it => (it.member, it.rank)),
+  }
+}
+
+fn Round.place_of(self, call: Call) -> Place {
+  (not may_ring(call), call.is_resting, @ranks.get(call.member) else call.rank)
 }
 
 // This goes on down the list, so that someone can skip several calls, and then starts from the top.
-pub fn next_call(everyone: [Call], after: Str) -> Call? {
+pub fn Round.next_call(self, everyone: [Call]) -> Call? {
   spec others = everyone.filter(it => {
-    it.member != after and it.need == :could_matter and it.line is not :taken(_)
+    it.member != @member and it.need == :could_matter and it.line is not :taken(_)
   })
 
   // There's a next call whenever there's someone else to ring, and it's to one of them.
-  claim if everyone.all_distinct(it => it.member) {
-    if result is some(next) { others.has(next) } else { others.is_empty() }
-  }
+  claim if result is some(next) { others.has(next) } else { others.is_empty() }
 
   // Nobody is rung again within the hour while one of the others could be.
   claim if result is some(next) and next.is_resting { others.all(it => it.is_resting) }
 
-  open = to_ring(everyone)
-  in_turn = match open.find_where(it => it.member == after) {
-    some(position) => open[position + 1..].list() + open[..position].list()
-    none => open
+  // Nobody else is passed over on the way to them.
+  claim if result is some(next) {
+    every it in others {
+      if is_between(@from, @place_of(it), @place_of(next)) { it.is_resting and not next.is_resting }
+    }
   }
 
-  copy (in_turn.first_where(it => not it.is_resting) else try in_turn.first())
+  copy everyone.filter(it => it.member != @member and may_ring(it)).min_by(it => {
+    place = @place_of(it)
+    (it.is_resting, place <= @from, place)
+  })
+}
+
+// Going down the list, and then from the top.
+spec fn is_between(from: Place, place: Place, to: Place) -> Bool {
+  if from < to { from < place < to } else { from < place or place < to }
 }
