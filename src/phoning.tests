@@ -337,3 +337,53 @@ test "a call says what hangs on each of its questions, and can be searched for"
     expect tab.texts(css(".queue .badge")) == ["A no leaves it short"]
   })
 }
+
+// ## Leaving
+
+const warning = "Your last change may not have been saved before you left. Please check."
+
+test "a reload brings no question or warning once a change is saved" with scenarios, test_tabs {
+  play(() => {
+    officer = with_northern_nomination()
+    (tab, is_missed) = (linked("sam").open_tab("/calls/4"), each(true, false))
+    tab.click(if is_missed { "No answer" } else { "Confirmed backing Wes" })
+    wait(3s)
+    expect tab.is_visible("Undo")
+    tab.reload()
+    expect tab.browser_messages() == [] and not tab.is_visible(warning)
+    expect officer.send(Server.call_list.card("4")).misses.size == Int(is_missed)
+    expect wes(officer).tally.confirmed.heads == Int(not is_missed)
+  })
+}
+
+test "signing out doesn't wait for Undo to go" with scenarios, test_tabs {
+  play(() => {
+    _ = with_northern_nomination()
+    tab = linked("sam").open_tab("/calls/4")
+    tab.click(each("No answer", "Confirmed backing Wes"))
+    wait(3s)
+    tab.click("Sign out")
+    wait(1s)
+    expect tab.is_visible("Sign in")
+  })
+}
+
+test "a change that's still on its way keeps its question and its warning"
+    with scenarios, test_tabs {
+  play(() => {
+    _ = with_northern_nomination()
+    tab = linked("sam").open_tab("/calls/4")
+    (button, saving, undoing) = each(
+      ("Confirmed backing Wes", "answers/record", "answers/take_back"),
+      ("No answer", "phoning/miss", "phoning/remove_miss"),
+    )
+
+    is_undone = each(false, true)
+    tab.set_network(:lost_request(100), only: "/_calls/{if is_undone { undoing } else { saving }}")
+    tab.click(button)
+    if is_undone { tab.click("Undo") }
+    wait(3s)
+    tab.reload()
+    expect tab.browser_messages() == ["Leave site?"] and tab.is_visible(warning)
+  })
+}
