@@ -387,3 +387,40 @@ test "a change that's still on its way keeps its question and its warning"
     expect tab.browser_messages() == ["Leave site?"] and tab.is_visible(warning)
   })
 }
+
+// Each way in which a call's screen saves something. Cy has a missed call to begin with.
+table Saving      | presses: [Str] {
+  starting        | ["Start the call"]
+  ending          | ["Start the call", "End the call"]
+  moving_on       | ["Start the call", "Next call"]
+  confirming      | ["Start the call", "Confirmed backing Wes"]
+  denying         | ["Denied backing Wes", "Next call"]
+  taking_back     | ["Denied backing Wes", "Undo"]
+  missing         | ["No answer"]
+  missing_started | ["Start the call", "No answer"]
+  missing_twice   | ["No answer", "No answer", "Start the call"]
+  undoing_miss    | ["No answer", "Undo"]
+  removing_miss   | ["Remove the missed call on Mar 1, 2027, 9:00 AM", "Remove"]
+}
+
+test "whatever was saved on a call, leaving brings no question or warning"
+    with scenarios, test_tabs {
+  set_time_limit(3m)
+  play(() => {
+    officer = with_northern_nomination()
+    _ = officer.send(Server.phoning.miss("4", ""))
+    (tab, presses) = (officer.open_tab("/calls/4"), each(Saving.all).presses)
+    for button in presses[..presses.size - 1] { tab.click(button) }
+
+    // The save is answered at once, but the list that follows it may be slow.
+    if each(false, true) {
+      tab.set_network(:late_reply(2s), only: "/_calls/call_list/all")
+    }
+
+    tab.click(presses[presses.size - 1])
+    wait(each(1s, 3s, 9s))
+    tab.reload()
+    expect tab.browser_messages() == [] and not tab.is_visible(warning)
+    wait(2s)
+  })
+}
