@@ -135,6 +135,9 @@ that they may not check.
   candidate short.
 - The list shows a call that you've started at the top, but "No answer" and "Next call" go by its usual
   place, even if it was started before this call was opened. Members of the same name go by their numbers.
+- "Undo" is offered for ten seconds after an answer or "No answer", even after moving on. Leaving the page
+  meanwhile brings no question, warning or wait. Those are only for a change that's still on its way, or that
+  a dialog is still asking about.
 - Membership numbers ignore case, and leading zeros if they're all digits. Branch names ignore case
   and spacing.
 - An import adds members and updates those that it lists. It removes nobody, and saves nothing if

@@ -167,6 +167,7 @@ of their name, branch and phone number that changes, and none for a new member.
   had named a member when a call was missed, and the rest of the page.
 - That a member is marked as just missed for an hour, and that "No answer" passes over the calls that it
   has just put on hold.
+- That leaving a call's screen brings no warning once its changes are saved, and does while one is on its way.
 - When tries start again, including which changes to a phone number do it. Also that a reopened nomination
   catches up, that each move gets its own line of history, and the count of tries that the page shows.
 - What each line of history says, that it's always shown under the same name, and that disabling an

@@ -69,7 +69,8 @@ pub fn Viewer.check_may_amend(self, db: State, member: Str, name: Str) {
   }
 }
 
-// Supporters are asked about a candidate by name, so a new one could collect someone else's support.
+// Supporters are asked about a candidate by name, so a new one could collect someone else's
+// support.
 pub fn Viewer.check_may_rename(self, db: State, member: Str, name: Str) {
   if db.nominations.get(member) is some(it) and refusal(self, member, it, :manage) is not none {
     fail calls.forbidden(

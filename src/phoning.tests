@@ -54,6 +54,20 @@ test "Undo takes back a slip, even from the next call" with scenarios, test_tabs
   })
 }
 
+test "Undo is offered for ten seconds, even on another screen" with scenarios, test_tabs {
+  play(() => {
+    officer = with_nomination()
+    tab = officer.open_tab("/calls/N1")
+    tab.click(each("Denied backing Wes", "No answer"))
+    tab.click("Nominations")
+    wait(9s)
+    expect tab.count("Undo") == 1
+    if each(true, false) { tab.click("Undo") } else { wait(2s) }
+    tab.click("Calls")
+    expect tab.count("Undo") == 0
+  })
+}
+
 test "each scrutineer sees whom the other is ringing" with scenarios, test_tabs {
   play(() => {
     (first, second) = (with_nomination().open_tab("/calls/E1"), linked("ann").open_tab("/calls/E1"))

@@ -183,11 +183,11 @@ pub spec fn amendments_are_impartial(before: State, after: State, account_id: St
     if access.is_involved(before, account_id, candidate, nomination) {
       after.members.row(candidate)?.name == before.members.row(candidate)?.name
         and every number: Text {
-        if nomination.supporters.has(number) {
-          after.members.row(number) == before.members.row(number)
-            and after.phones.row(number) == before.phones.row(number)
+          if nomination.supporters.has(number) {
+            after.members.row(number) == before.members.row(number)
+              and after.phones.row(number) == before.phones.row(number)
+          }
         }
-      }
     }
   }
 }

@@ -1,10 +1,8 @@
 // What a scrutineer has in front of them while they're on the phone.
-import calls { Seen }
 import icons { Icon }
 import locale
 import router
 import widgets/dialog
-import widgets/toasts
 import ../../share/tally { Stake }
 import ../../src/answers
 import ../../src/call_list { Call, Card, MissedCall, Question }
@@ -12,6 +10,7 @@ import ../../src/phoning
 import ../../src/rows { Verdict }
 import ./call_screens { Round }
 import ./tries_so_far { TriesSoFar }
+import ./undo
 
 pub view StakeBadge(stake: Stake) {
   tone: Literal = match stake {
@@ -28,14 +27,12 @@ pub view CallCard(card: Card, everyone: [Call]) {
   live call = card.call
   var round = Round(card.call, everyone)
 
-  action move_on(is_missed: Bool = false) {
+  action move_on() {
     skip if running
 
-    // Giving up on them may have left a candidate short, and then their other calls can't help.
-    queue = if is_missed { await Server.call_list.all() } else { everyone.list() }
-    next = @round.next_call(queue)
+    next = @round.next_call(everyone)
     if @call.line == :mine { await Server.phoning.finish(@call.member) }
-    router.push(if next is some(following) { "/calls/{following.member}" } else { "/calls" })
+    go_to(next)
   }
 
   <div class="call">
@@ -54,12 +51,16 @@ pub view CallCard(card: Card, everyone: [Call]) {
       for question in @call.questions { <QuestionRow question={question} call={@call}/> }
     </ul>
     if @call.need != :settled {
-      <MissForm call={@call} on.missed={move_on(is_missed: true)}/>
+      <MissForm call={@call} round={@round}/>
     }
     <ul class="misses muted">
       for miss in card.misses { <MissRow miss={miss} call={@call}/> }
     </ul>
   </div>
+}
+
+fn go_to(next: Call?) {
+  router.push(if next is some(following) { "/calls/{following.member}" } else { "/calls" })
 }
 
 view Dialer(card: Card) {
@@ -86,22 +87,12 @@ view Dialer(card: Card) {
   </div>
 }
 
-// This is outside the views, so that Undo still works after moving on to the next call.
-action offer_undo(text: Text, recorded: answers.Recorded) {
-  overlap if running
-
-  if await toasts.show_with_button(text, "Undo") {
-    // allow(unchecked-edit): This is the answer as it was recorded, which no refresh changes.
-    await Server.answers.take_back(Seen.of(recorded), "It was recorded by mistake.")
-  }
-}
-
 view QuestionRow(question: Question, call: Call) {
   action record(verdict: Verdict) {
     skip if running
 
     text: Text = "{call.name} {verdict.name} backing {question.name}."
-    offer_undo(text, await Server.answers.record(question.candidate, call.member, verdict))
+    undo.offer(text, :answer(await Server.answers.record(question.candidate, call.member, verdict)))
   }
 
   <li class="card" tabindex="-1">
@@ -151,21 +142,18 @@ view QuestionRow(question: Question, call: Call) {
   </li>
 }
 
-// Like `offer_undo`, this outlasts the call that it's about.
-action offer_undo_of_miss(text: Text, member: Text, id: Text) {
-  overlap if running
-
-  if await toasts.show_with_button(text, "Undo") { await Server.phoning.remove_miss(member, id) }
-}
-
-view MissForm(call: Call, on.missed) {
+// A missed call also ends the call. If a save or a parent's handler came after it, the page would
+// count it as unsaved until the list had come.
+view MissForm(call: Call, round: Round) {
   <form
     class="row miss"
     on.submit={
       id = await Server.phoning.miss(call.member, form)
-      offer_undo_of_miss("No answer from {call.name}.", call.member, id)
+      undo.offer("No answer from {call.name}.", :miss(call.member, id))
       form.reset()
-      await on.missed()
+
+      // Giving up on them may have left a candidate short, and then their other calls can't help.
+      go_to(round.next_call(await Server.call_list.all()))
     }
   >
     <div>

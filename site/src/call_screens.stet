@@ -158,8 +158,8 @@ fn may_ring(call: Call) -> Bool { call.need == :could_matter and call.line is no
 // The list also lifts the viewer's own call to the top, but a round that did would loop.
 type Place = (Bool, Bool, Rank)
 
-// The list as it was when a member's call was opened. What's done on a call can reorder the list, or
-// take the member off it.
+// The list as it was when a member's call was opened. What's done on a call can reorder the list,
+// or take the member off it.
 pub type Round { member: Text, from: Place, ranks: Map<Text, Rank> }
 
 pub fn Round.new(opened: Call, everyone: [Call]) -> Round {

@@ -1,6 +1,7 @@
 // What every screen shares, whether or not anyone is signed in.
 import widgets/dialog
 import ./sign_in { SignInAgain }
+import ./undo { UndoOffers }
 
 pub view Layout(children: view()) {
   <title>"Did You Back This Nominee"</title>
@@ -8,6 +9,7 @@ pub view Layout(children: view()) {
 
   // An invisible screen keeps its typing and its scroll position.
   <div class.signed-out={Server.session_ended}>children()</div>
+  <UndoOffers/>
 
   // The last title wins, and the screen's may be private.
   if Server.session_ended { <title>"Sign in again"</title> }
