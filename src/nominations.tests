@@ -1,9 +1,10 @@
-import test_tabs { BrowserTab, css }
+import test_tabs { BrowserTab, browser_only, css }
 import server/scenarios { TestClient, wait }
 import ./answers { answer }
 import ./links { linked }
 import ./main { play }
 import ./names { close_names, with_nomination }
+import ./register { with_northern_register }
 
 // Wes's nomination, as this person sees it.
 pub fn wes(client: TestClient) -> Summary {
@@ -122,6 +123,78 @@ test "names are saved at the first press, while suggestions are still on their w
     tab.click("Enter it")
     wait(5s)
     expect tab.has_text(css(".counts"), "1 named")
+  })
+}
+
+// ## Picking members
+
+fn named_by(officer: TestClient, candidate: Str) -> List<Text> {
+  officer.send(Server.nominations.detail(candidate)).supporters.map(it => it.name)
+}
+
+fn paste_and_save(tab: BrowserTab, numbers: Str, button: Str) {
+  tab.click("Supporters")
+  tab.paste("Supporters", numbers)
+  wait(1s)
+  for _ in 0..2 {
+    if tab.is_visible(button) { tab.press("enter") }
+  }
+
+  if tab.is_visible(button) { tab.click(button) }
+}
+
+test "Enter after pasting numbers names just those members" with scenarios, test_tabs {
+  play(() => {
+    officer = with_northern_register()
+    tab = officer.open_tab("/")
+    tab.click("Enter a nomination")
+    tab.type("Candidate", "val")
+    tab.click("Val (6, North)")
+    paste_and_save(tab, "2, 3, 4", "Enter it")
+    expect named_by(officer, "6") == ["Ada", "Bob", "Cy"]
+    tab.click("Add names")
+    paste_and_save(tab, each("5\n130", "5\r\n130\r\n"), "Add them")
+    expect named_by(officer, "6") == ["Ada", "Bob", "Cy", "Di", "Hal"]
+  })
+}
+
+fn picked(tab: BrowserTab, field: Str) -> Text {
+  if field == "Supporters" { tab.texts(css(".chip")).join(" ") } else { tab.value(field) }
+}
+
+test "Enter after a number that nobody has doesn't pick one that's like it"
+    with scenarios, test_tabs {
+  play(() => {
+    (tab, field) = (with_northern_register().open_tab("/"), each("Candidate", "Supporters"))
+    tab.click("Enter a nomination")
+    if each(false, true) { tab.set_network(:late_reply(2s), only: `"13"`) }
+    tab.type(field, "13")
+    tab.press("enter")
+    wait(5s)
+    expect not picked(tab, field).contains("Hal")
+    for (typed, label) in [("130", "Hal (130, North)"), ("ada", "Ada (2, North)")] {
+      tab.type(field, typed)
+      tab.press("enter")
+      expect picked(tab, field).contains(label)
+    }
+  })
+}
+
+fn is_uncovered(tab: BrowserTab, button: Str) -> Bool {
+  it = tab.bounding_box(button)
+  tab.bounding_boxes(css(".floating-panel"))
+    .all(list => { list.y + list.height <= it.y or it.y + it.height <= list.y })
+}
+
+test "nothing covers a dialog's buttons after a paste" with scenarios, test_tabs {
+  browser_only()
+  play(() => {
+    tab = with_northern_register().open_tab("/")
+    tab.click("Enter a nomination")
+    tab.click("Supporters")
+    tab.paste("Supporters", "2, 3, 4")
+    wait(1s)
+    expect is_uncovered(tab, "Enter it")
   })
 }
 
