@@ -4,7 +4,9 @@ import ./answers { answer }
 import ./links { linked }
 import ./main { play }
 import ./names { close_names, with_nomination }
+import ./people { invited }
 import ./register { with_northern_register }
+import ./register_import
 
 // Wes's nomination, as this person sees it.
 pub fn wes(client: TestClient) -> Summary {
@@ -180,6 +182,117 @@ test "Enter after a number that nobody has doesn't pick one that's like it"
   })
 }
 
+// Each field that picks members.
+table Picker | address: Str     | opener: Str          | field: Str   | button: Str {
+  candidate  | "/"              | "Enter a nomination" | "Candidate"  | "Enter it"
+  supporters | "/"              | "Enter a nomination" | "Supporters" | "Enter it"
+  more_names | "/nominations/6" | "Add names"          | "Supporters" | "Add them"
+  account    | "/people"        | "Say who new is"     | "Member"     | "Link"
+}
+
+// Its register also has numbers that are parts of one another, and of a name.
+fn open_picker(picker: Picker) -> BrowserTab {
+  officer = with_northern_register()
+  rows = ["23,Ida", "N10,Jo", "N11,Kit", "XYZ,Lou", "DI-1,Dinah", "99,Louis 77"]
+  sheet: Text = "number,name,branch,phone\n{rows.join(",North,\n")},North,"
+  _ = officer.send(Server.register_import.from_text(sheet))
+  _ = officer.send(Server.names.nominate("6", ["99"]))
+  _ = invited("new", :scrutineer)
+  tab = officer.open_tab(picker.address)
+  tab.click(picker.opener)
+  tab
+}
+
+// The names of the members who were picked from the list.
+fn names_picked(tab: BrowserTab, picker: Picker) -> List<Text> {
+  labels = if picker.field == "Supporters" {
+    tab.texts(css(".chip"))
+  } else {
+    [tab.value(picker.field)]
+  }
+
+  labels.filter(it => it.contains(", North)")).map(it => Text(it.cut_text(" (").0))
+}
+
+fn start_afresh(tab: BrowserTab, picker: Picker) {
+  tab.reload()
+  tab.click(picker.opener)
+}
+
+test "in each picker, Enter picks the member whose number or name was typed, or else nobody"
+    with scenarios, test_tabs {
+  set_time_limit(3m)
+  meanings: List<(Text, List<Text>)> = [
+    ("2", ["Ada"]), (" 002", ["Ada"]), ("n10", ["Jo"]), ("xyz", ["Lou"]),
+    ("ada", ["Ada"]), ("ki", ["Kit"]), ("louis 77", ["Louis 77"]), ("bob 3", ["Bob"]),
+    ("", []), (" ", []), ("13", []), ("30", []), ("2 3", []), ("N1", []), ("XY", []), ("77", []),
+  ]
+
+  play(() => {
+    picker = each(Picker.all)
+    tab = open_picker(picker)
+    for (typed, meant) in meanings {
+      tab.click(picker.field)
+      tab.type(picker.field, typed)
+      tab.press("enter")
+      expect (typed, names_picked(tab, picker)) == (typed, meant)
+      start_afresh(tab, picker)
+    }
+  })
+}
+
+test "whatever has been done in Supporters, Enter then adds nobody who wasn't typed"
+    with scenarios, test_tabs {
+  play(() => {
+    tab = open_picker(:supporters)
+    tab.type("Supporters", "2")
+    tab.press("enter")
+    tab.click("Supporters")
+    tab.press("down")
+    match each(0..5) {
+      0 => tab.paste("Supporters", "2,")
+      1 => tab.type("Supporters", "2")
+      2 => tab.type("Supporters", "3,")
+      3 => {
+        tab.press("escape")
+        tab.click("Supporters")
+      }
+      else => {
+        tab.type("Supporters", "x")
+        tab.press("backspace")
+      }
+    }
+
+    tab.press("enter")
+    expect names_picked(tab, :supporters) == ["Ada"]
+  })
+}
+
+test "in each picker, a click or the arrow keys pick anyone who's suggested"
+    with scenarios, test_tabs {
+  set_time_limit(3m)
+  play(() => {
+    picker = each(Picker.all)
+    tab = open_picker(picker)
+    for (typed, key, name) in [("", "down", "Wes"), ("13", "down", "Hal"), ("N1", "up", "Kit")] {
+      tab.focus(picker.field)
+      if not typed.is_empty() { tab.type(picker.field, typed) }
+      tab.press(key)
+      tab.press("enter")
+      expect names_picked(tab, picker) == [name]
+      start_afresh(tab, picker)
+    }
+
+    for typed in ["", "13"] {
+      tab.click(picker.field)
+      if not typed.is_empty() { tab.type(picker.field, typed) }
+      tab.click("Hal (130, North)")
+      expect names_picked(tab, picker) == ["Hal"]
+      start_afresh(tab, picker)
+    }
+  })
+}
+
 fn is_uncovered(tab: BrowserTab, button: Str) -> Bool {
   it = tab.bounding_box(button)
   tab.bounding_boxes(css(".floating-panel"))
@@ -188,13 +301,18 @@ fn is_uncovered(tab: BrowserTab, button: Str) -> Bool {
 
 test "nothing covers a dialog's buttons after a paste" with scenarios, test_tabs {
   browser_only()
+  set_time_limit(3m)
   play(() => {
-    tab = with_northern_register().open_tab("/")
-    tab.click("Enter a nomination")
-    tab.click("Supporters")
-    tab.paste("Supporters", "2, 3, 4")
-    wait(1s)
-    expect is_uncovered(tab, "Enter it")
+    picker = each(Picker.all)
+    tab = open_picker(picker)
+    if each(false, true) { tab.resize(390, 800) }
+    for pasted in ["2, 3, 4", "1", "o", "nobody"] {
+      tab.click(picker.field)
+      tab.paste(picker.field, pasted)
+      wait(1s)
+      expect is_uncovered(tab, picker.button)
+      start_afresh(tab, picker)
+    }
   })
 }
 
