@@ -138,6 +138,11 @@ that they may not check.
 - "Undo" is offered for ten seconds after an answer or "No answer", even after moving on. Leaving the page
   meanwhile brings no question, warning or wait. Those are only for a change that's still on its way, or that
   a dialog is still asking about.
+- In a field that picks members, Enter picks nobody while nothing is typed, and after a number it picks that
+  member or nobody. After part of a name it picks the first who's suggested, if it's part of theirs. Words that
+  all have digits in them are taken for numbers. A click or the arrow keys pick anyone on the list.
+- In "Supporters", the list begins with "Nobody", or with just what was typed, when Enter would pick no member.
+  A number that nobody has is refused on saving. A list of suggestions never covers a dialog's buttons.
 - Membership numbers ignore case, and leading zeros if they're all digits. Branch names ignore case
   and spacing.
 - An import adds members and updates those that it lists. It removes nobody, and saves nothing if

@@ -56,7 +56,7 @@ for setting up. Everyone else is invited by email, which `stet run` prints inste
 
     stet prove              # proves the claims
     stet test --scripts     # runs the tests, and a large election on the built server
-    stet test --browser     # runs the page's tests in Chromium, with one more for a phone's layout
+    stet test --browser     # runs the page's tests in Chromium, with two more for their layout
 
 The counting is in share/tally.stet. In src/, state.stet lists the data and its rules,
 access.stet says who may see and do what, and tries.stet when to give up on someone. The page is in site/.
@@ -167,6 +167,7 @@ of their name, branch and phone number that changes, and none for a new member.
   had named a member when a call was missed, and the rest of the page.
 - That a member is marked as just missed for an hour, and that "No answer" passes over the calls that it
   has just put on hold.
+- Whom Enter picks in a field for members. That its list doesn't cover the buttons needs `--browser`.
 - That leaving a call's screen brings no warning once its changes are saved, and does while one is on its way.
 - When tries start again, including which changes to a phone number do it. Also that a reopened nomination
   catches up, that each move gets its own line of history, and the count of tries that the page shows.

@@ -173,7 +173,7 @@ test "Enter after a number that nobody has doesn't pick one that's like it"
     tab.type(field, "13")
     tab.press("enter")
     wait(5s)
-    expect not picked(tab, field).contains("Hal")
+    expect not picked(tab, field).contains("North")
     for (typed, label) in [("130", "Hal (130, North)"), ("ada", "Ada (2, North)")] {
       tab.type(field, typed)
       tab.press("enter")
@@ -249,7 +249,7 @@ test "whatever has been done in Supporters, Enter then adds nobody who wasn't ty
     tab.press("enter")
     tab.click("Supporters")
     tab.press("down")
-    match each(0..5) {
+    match each(0..7) {
       0 => tab.paste("Supporters", "2,")
       1 => tab.type("Supporters", "2")
       2 => tab.type("Supporters", "3,")
@@ -257,14 +257,17 @@ test "whatever has been done in Supporters, Enter then adds nobody who wasn't ty
         tab.press("escape")
         tab.click("Supporters")
       }
+      4 => tab.click("Wes (1, North)")
+      5 => tab.click(css(".chip-remove"))
       else => {
         tab.type("Supporters", "x")
         tab.press("backspace")
       }
     }
 
+    before = names_picked(tab, :supporters)
     tab.press("enter")
-    expect names_picked(tab, :supporters) == ["Ada"]
+    expect names_picked(tab, :supporters) == before
   })
 }
 
@@ -294,9 +297,9 @@ test "in each picker, a click or the arrow keys pick anyone who's suggested"
 }
 
 fn is_uncovered(tab: BrowserTab, button: Str) -> Bool {
-  it = tab.bounding_box(button)
-  tab.bounding_boxes(css(".floating-panel"))
-    .all(list => { list.y + list.height <= it.y or it.y + it.height <= list.y })
+  if not tab.is_visible(css(".floating-panel")) { return true }
+  (it, list) = (tab.bounding_box(button), tab.bounding_box(css(".floating-panel")))
+  list.y + list.height <= it.y or it.y + it.height <= list.y
 }
 
 test "nothing covers a dialog's buttons after a paste" with scenarios, test_tabs {

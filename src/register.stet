@@ -76,15 +76,28 @@ export query list(user: User, db: State, query: Query) -> ServerPage<Listing> {
   ServerPage { rows, total: page.total, query: page.query }
 }
 
-pub data Suggestion { number: Text, label: Text }
+// Enter may only pick one that `is_meant`. The others merely have a number like what was typed.
+pub data Suggestion { number: Text, label: Text, is_meant: Bool }
 
 // The member who has just that number comes first, so that typing it and Enter picks them.
 export query suggest(user: User, db: State, typed: Text) -> List<Suggestion> {
   access.viewer(db, user).check_is_officer()
-  exact = canonical_number(typed)
-  var numbers = matching(db, Query { search: typed }).map(it => it.0).filter(it => it != exact)
+  (exact, query) = (canonical_number(typed), Query { search: typed })
+  var numbers = matching(db, query).map(it => it.0).filter(it => it != exact)
   if db.members.has(exact) { numbers.insert(0, exact) }
-  numbers.first_items(8).map(number => Suggestion { number, label: label(db, number) })
+  numbers.first_items(8).map(number => Suggestion {
+    number,
+    label: label(db, number),
+    is_meant: if db.members.has(exact) { number == exact } else { is_named(db, number, query) },
+  })
+}
+
+// Whether the words are from the member's name, apart from any that's their whole number. A name
+// can have digits in it, but words that all have some are taken for numbers.
+fn is_named(db: State, number: Str, query: Query) -> Bool {
+  (name, words) = (member(db, number).name, query.search_words())
+  words.any(word => digits_of(word).is_empty())
+    and words.all(word => text_search.contains(name, word) or canonical_number(word) == number)
 }
 
 export mutation add(edit db: State, edit tx: Tx, number: Text, details: Details) {
