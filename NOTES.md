@@ -3,14 +3,12 @@
 ## Open questions
 Each has the answer that the app gives today.
 
-- **Should removing a missed call change a nomination that has been decided?** Not until it's reopened.
-  The ticket says that its try goes from every nomination, but who wasn't reached mustn't change on a
-  decided one, or it could stand invalid while it could still qualify. So the call goes at once, and the
-  try goes on reopening, as with a new phone number. Nobody is told that a declaration rests on a call
-  that has gone. The alternative is to refuse the removal until the nomination is reopened.
-- **May an officer still remove a member who has other people's missed calls?** Yes, and those go with
-  them, as they always have. That member is on no nomination, so none of the calls is a try. The
-  alternative is to keep the member on the register until each caller has removed their own.
+- **Where does "Next call" go from a call that was already started when it was opened,** as after a reload?
+  From its usual place, though the list shows it at the top. Going from the top would offer some people twice
+  before others once. The alternative is to stop showing a started call at the top.
+- **Should "Next call" go round those who were just missed, while one other person is left?** No. From that
+  person it offers the first who was missed, and from there it goes back, since it passes over the missed
+  whenever it can. The rest can be opened from the list. The alternative is to offer them all in turn.
 
 ## Rules that always hold
 ### Who may see and do what
@@ -153,7 +151,7 @@ that they may not check.
   import, and each time that an officer invites someone or withdraws that, or renames, links, disables,
   enables or gives a role to an account.
 - A member who is on a nomination or linked to an account can't be removed, and nor can a branch
-  that has members. A member's missed calls are removed with them.
+  that has members. A member's missed calls are removed with them, even those that other people recorded.
 - A nomination has at most 500 names, and those who denied it or weren't reached count toward them.
 
 ### Tries
@@ -184,8 +182,10 @@ that they may not check.
 - "Undo" is offered after "No answer", and a member's call has "Remove" on each missed call that the
   viewer recorded. They do the same thing, but "Remove" asks first. There's no reason or time limit.
 - The missed call and its note leave the member's call, and the list's "tried 4 times".
-- Its try goes from every nomination on which it's still one, and the rest are counted afresh. A supporter
+- Its try goes from every open nomination on which it's still one, and the rest are counted afresh. A supporter
   who's left with too few is "Yet to answer" again. No history has a line for a removal that moves nobody.
+- A nomination that has been decided keeps the try until it's reopened, though the call goes at once. Nobody
+  is told that a declaration rests on a call that has gone.
 - Removing one that has already gone is refused.
 - Those that earlier releases saved can be removed too. If one person made several to a member in the same
   millisecond, the tries that are left from those are taken to be the latest calls'.
