@@ -10,13 +10,14 @@ import ./decisions
 import ./election { change_election, require_support, require_tries }
 import ./links { link, linked }
 import ./main { play }
-import ./names { close_names, with_nomination }
+import ./names { close_names }
 import ./nominations { Summary }
 import ./people { invited }
 import ./phoning
 import ./register { Details, listing }
 import ./register_import
 import ./rows { Verdict }
+import ./samples { with_nomination }
 import ./tries
 
 // This fails if one candidate can see or change what's another's, or if a role can use what's above

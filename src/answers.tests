@@ -3,9 +3,10 @@ import server/scenarios { TestClient, anonymous, kill, start }
 import ../share/roles { Role }
 import ./links { link, linked }
 import ./main { play }
-import ./names { with_nomination }
+import ./names
 import ./nominations { wes }
 import ./people { invited }
+import ./samples { with_nomination }
 
 // Records answers for Wes.
 pub fn answer(caller: TestClient, verdict: Verdict, members: [Text], candidate: Text = "W1") {

@@ -3,8 +3,9 @@ import server/scenarios { TestClient }
 import ./answers { answer }
 import ./links { linked }
 import ./main { play }
-import ./names { close_names, with_nomination }
+import ./names { close_names }
 import ./nominations { wes }
+import ./samples { with_nomination }
 
 fn ask(caller: TestClient) { caller.send(Server.asking.note(Seen.of(wes(caller)))) }
 

@@ -4,9 +4,10 @@ import server/scenarios { TestClient, move_clock }
 import ./answers { answer }
 import ./links { linked }
 import ./main { play }
-import ./names { close_names, with_nomination }
+import ./names { close_names }
 import ./phoning
 import ./register { Details, listing }
+import ./samples { with_nomination }
 
 fn names_of(caller: TestClient, need: Need = :could_matter) -> List<Text> {
   caller.send(Server.call_list.all()).filter(it => it.need == need).map(it => it.name)

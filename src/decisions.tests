@@ -4,14 +4,15 @@ import test_tabs { css }
 import server/scenarios { TestClient, power_loss, start, wait }
 import ./account { signed_in }
 import ./answers { answer }
+import ./call_list
 import ./election { Settings, change_election, require_support, require_tries }
 import ./links { link, linked }
 import ./main { play }
-import ./names { close_names, with_nomination, with_northern_nomination }
+import ./names { close_names }
 import ./nominations { wes }
 import ./register { move_member }
 import ./register_import
-import ./call_list
+import ./samples { with_nomination, with_northern_nomination }
 
 fn declare(officer: TestClient) {
   officer.send(Server.decisions.declare_valid(Seen.of(wes(officer))))

@@ -6,9 +6,10 @@ import ./account { signed_in }
 import ./decisions
 import ./links { link, linked }
 import ./main { play }
-import ./names { close_names, with_northern_nomination }
+import ./names { close_names }
 import ./nominations
 import ./people { invited }
+import ./samples { with_northern_nomination }
 
 pub fn change_election(officer: TestClient, make_change: fn(edit Settings)) {
   was = officer.send(Server.election.current())
@@ -106,10 +107,10 @@ test "an officer who is named can change the title and the branches, and nothing
 
 test "an officer who is a member, but isn't named, can change all of it" with scenarios {
   play(() => {
-    (_, eve) = (with_northern_nomination(), linked("eve", "6", :officer))
-    require_support(eve, 3, 2)
-    close_names(eve)
-    saved = eve.send(Server.election.current())
+    (_, val) = (with_northern_nomination(), linked("val", "6", :officer))
+    require_support(val, 3, 2)
+    close_names(val)
+    saved = val.send(Server.election.current())
     expect saved.requirements == Requirements { heads: 3, branches: 2 }
       and saved.names_close is not none
   })
@@ -216,7 +217,7 @@ test "an officer who is named while they're typing can still save the title"
     with scenarios, test_tabs {
   play(() => {
     (officer, tab) =
-      (with_northern_nomination(), linked("eve", "6", :officer).open_tab("/election"))
+      (with_northern_nomination(), linked("val", "6", :officer).open_tab("/election"))
     was = officer.send(Server.election.current())
     tab.type("Title", "Board")
     tab.type("Head count", "1")

@@ -5,11 +5,11 @@ import ./answers { answer }
 import ./election { all_changes, change_election }
 import ./links { link, linked }
 import ./main { play }
-import ./names { with_nomination, with_northern_nomination }
-import ./people { account_of, rename_account }
 import ./nominations
+import ./people { account_of, rename_account }
 import ./register { Details, listing }
 import ./register_import
+import ./samples { with_nomination, with_northern_nomination }
 
 test "renaming an account doesn't put what it did in someone else's name" with scenarios {
   play(() => {
@@ -69,19 +69,19 @@ fn import_rows(officer: TestClient, rows: Str) {
 test "the history has what an import changed, and not who was new or unchanged" with scenarios {
   play(() => {
     officer = with_northern_nomination()
-    rows = "6,Eve,South,555 0199\n2,Ada,North,555 0102\n7,Flo,North,555 0107"
+    rows = "6,Val,South,555 0199\n2,Ada,North,555 0102\n7,Flo,North,555 0107"
     expect lines_added_by(officer, () => import_rows(officer, rows)) == [
-      "Moved Eve (6) from North to South.",
-      "Changed the phone number of Eve (6).",
+      "Moved Val (6) from North to South.",
+      "Changed the phone number of Val (6).",
       "Imported 3 members, 1 of them new.",
     ]
 
-    eva = Details { name: "Eva", branch: "South", phone: "555 0199" }
-    expect lines_added_by(officer, () => edit_member(officer, "6", eva))
-      == ["Renamed Eve (6) to Eva."]
-    expect lines_added_by(officer, () => officer.send(Server.register.add("8", eva))) == []
+    vic = Details { name: "Vic", branch: "South", phone: "555 0199" }
+    expect lines_added_by(officer, () => edit_member(officer, "6", vic))
+      == ["Renamed Val (6) to Vic."]
+    expect lines_added_by(officer, () => officer.send(Server.register.add("8", vic))) == []
     expect lines_added_by(officer, () => {
-      expect import_rows(officer, "6,Eve,North,\n9,Gus,Nroth,") fails e and e.kind is :invalid
+      expect import_rows(officer, "6,Val,North,\n9,Gus,Nroth,") fails e and e.kind is :invalid
     }) == []
   })
 }

@@ -4,7 +4,8 @@ import ../share/roles { Role }
 import ./account { signed_in }
 import ./main { play }
 import ./people { account_of, invited }
-import ./register { listing, with_register }
+import ./register { listing }
+import ./samples { with_register }
 
 // Links the account to the member who has that number, or else marks it as an outsider's.
 pub fn link(officer: TestClient, name: Str, number: Text?) {

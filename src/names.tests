@@ -1,43 +1,15 @@
 import calls { Edit, Seen }
 import server/scenarios { TestClient, checkpoint, move_clock }
-import ./account { signed_in }
 import ./answers { answer }
 import ./decisions
-import ./election { all_changes, change_election, require_support }
-import ./links { link, linked }
+import ./election { all_changes, change_election }
+import ./links { linked }
 import ./main { play }
 import ./nominations { wes }
 import ./people { invited }
+import ./register { Details, listing, move_member, rename_member }
 import ./register_import
-import ./register {
-  Details, listing, move_member, rename_member, with_northern_register, with_register,
-}
-import ./rows { Name }
-
-// Returns an officer who isn't a member. Wes (W1) stands, and has named Nia, Ned and Noor of the
-// North, Sam of the South and Eve of the East. He needs 3 of them, from 2 branches.
-pub fn with_nomination() -> TestClient {
-  officer = with_register()
-  link(officer, "admin", none)
-  _ = officer.send(Server.names.nominate("W1", ["N1", "N2", "N3", "S1", "E1"]))
-  officer
-}
-
-// Returns an officer who isn't a member. Wes (1) stands, and has named Ada (2), Bob (3), Cy (4) and
-// Di (5), but not Eve (6). They're all of the North, and he needs any 2 of them.
-pub fn with_northern_nomination() -> TestClient {
-  officer = signed_in("admin")
-  require_support(officer, 2, 1)
-  link(officer, "admin", none)
-  names: List<Name> = ["Wes", "Ada", "Bob", "Cy", "Di", "Eve"]
-  for i, name in names {
-    details = Details { name, branch: "North", phone: "555 010{i + 1}" }
-    officer.send(Server.register.add("{i + 1}", details))
-  }
-
-  _ = officer.send(Server.names.nominate("1", ["2", "3", "4", "5"]))
-  officer
-}
+import ./samples { with_nomination, with_northern_register }
 
 pub fn close_names(officer: TestClient, after: Duration = -1s) {
   closing =

@@ -3,10 +3,10 @@ import server/scenarios { TestClient, wait }
 import ./answers { answer }
 import ./links { linked }
 import ./main { play }
-import ./names { close_names, with_nomination }
+import ./names { close_names }
 import ./people { invited }
-import ./register { with_northern_register }
 import ./register_import
+import ./samples { with_nomination, with_northern_register }
 
 // Wes's nomination, as this person sees it.
 pub fn wes(client: TestClient) -> Summary {

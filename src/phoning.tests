@@ -5,9 +5,10 @@ import ./answers { answer }
 import ./election { require_support, require_tries }
 import ./links { linked }
 import ./main { play }
-import ./names { with_nomination, with_northern_nomination }
+import ./names
 import ./nominations { wes }
 import ./register { rename_member }
+import ./samples { with_nomination, with_northern_nomination }
 
 test "a scrutineer works down the list until there's nobody left to ring"
     with scenarios, test_tabs {

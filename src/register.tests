@@ -1,44 +1,9 @@
 import test_tabs { css }
 import server/scenarios { TestClient }
-import ./account { signed_in }
-import ./election { change_election, require_support }
-import ./links { link }
+import ./election { change_election }
 import ./main { play }
 import ./people { invited }
-
-// A member's number is the first letter of their branch and a digit.
-const sample_members: List<(Text, Name, Name)> = [
-  ("N1", "Nia", "North"), ("N2", "Ned", "North"), ("N3", "Noor", "North"),
-  ("S1", "Sam", "South"), ("S2", "Sue", "South"),
-  ("E1", "Eve", "East"), ("E2", "Eli", "East"),
-  ("W1", "Wes", "West"), ("W2", "Wyn", "West"),
-]
-
-// Returns the officer of an election that has those members, and needs 3 heads from 2 branches.
-pub fn with_register() -> TestClient {
-  officer = signed_in("admin")
-  require_support(officer, 3, 2)
-  for i, (number, name, branch) in sample_members {
-    officer.send(Server.register.add(number, Details { name, branch, phone: "555 010{i}" }))
-  }
-
-  officer
-}
-
-// Returns an officer who isn't a member. The register has Wes (1), Ada (2), Bob (3), Cy (4), Di
-// (5), Val (6) and Hal (130), who are all of the North, and a candidate needs any 2 of them.
-pub fn with_northern_register() -> TestClient {
-  officer = signed_in("admin")
-  require_support(officer, 2, 1)
-  link(officer, "admin", none)
-  names: List<Name> = ["Wes", "Ada", "Bob", "Cy", "Di", "Val", "Hal"]
-  for i, name in names {
-    details = Details { name, branch: "North", phone: "555 010{i + 1}" }
-    officer.send(Server.register.add(if name == "Hal" { "130" } else { "{i + 1}" }, details))
-  }
-
-  officer
-}
+import ./samples { with_register }
 
 pub fn listing(officer: TestClient, number: Str) -> Listing {
   found = officer.send(Server.register.list(Query { search: number })).rows

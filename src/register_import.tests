@@ -4,7 +4,8 @@ import server/scenarios { TestClient }
 import ./election { change_election }
 import ./main { play }
 import ./people { invited }
-import ./register { listing, with_northern_register, with_register }
+import ./register { listing }
+import ./samples { with_northern_register, with_register }
 
 fn refusal_of(officer: TestClient, rows: Str) -> Text {
   _ = officer.send(Server.register_import.from_text("number,name,branch,phone\n{rows}")) catch e {

@@ -13,12 +13,13 @@ import ./election { all_changes, change_election, require_support, require_tries
 import ./history { Event }
 import ./links { link, linked }
 import ./main { play }
-import ./names { with_nomination }
+import ./names
 import ./nominations { Named, Summary }
 import ./people { rename_account }
 import ./phoning
 import ./register { Details, listing, move_member, rename_member }
 import ./rows { Name, Phone, Verdict }
+import ./samples { with_nomination }
 import ./tries { GivenUp }
 
 type Branch = north | south | west

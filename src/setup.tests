@@ -3,9 +3,8 @@ import server/scenarios { wait }
 import ./account { signed_in }
 import ./links { link }
 import ./main { play }
-import ./names { with_nomination }
 import ./people { invited }
-import ./register { with_register }
+import ./samples { with_nomination, with_register }
 
 test "a new election's officer is shown which steps are left" with scenarios, test_tabs {
   play(() => {

@@ -1,12 +1,12 @@
-import calls { Edit, Seen }
+import calls { Edit }
 import tasks
 import test_tabs { css }
-import server/scenarios { TestClient, checkpoint, move_clock, wait }
+import server/scenarios { TestClient, move_clock, wait }
 import ./account { signed_in }
 import ./answers { answer }
 import ./call_list { MissedCall, Need }
 import ./decisions
-import ./election { all_changes, require_support, require_tries }
+import ./election { all_changes, require_tries }
 import ./links { link, linked }
 import ./main { play }
 import ./names { close_names }
@@ -14,7 +14,8 @@ import ./nominations { Named, wes }
 import ./phoning
 import ./register { Details, listing }
 import ./register_import
-import ./rows { Name, Phone }
+import ./rows { Phone }
+import ./samples { Staff, miss_cy, with_cy_not_reached, with_cy_to_ring }
 
 // ## Counting
 
@@ -30,40 +31,6 @@ expect minutes_counted([0, 4319, 4320], 72) == [0, 4320]
 expect minutes_counted([5, 5, 5], 0) == [5, 5, 5] and minutes_counted([5, 5, 5], 1) == [5]
 
 // ## The set-up
-
-pub data Staff { officer: TestClient, sam: TestClient, tam: TestClient }
-
-// It's 9:00. Wes (1) needs 2 supporters from 2 branches, and has named Ada (2), who has confirmed,
-// Bob (3) and Cy (4). Only Cy is of the South. Di (5) and Val (6) are members too, and Tam is Di.
-pub fn with_cy_to_ring() -> Staff {
-  officer = signed_in("admin")
-  require_support(officer, 2, 2)
-  link(officer, "admin", none)
-  names: List<Name> = ["Wes", "Ada", "Bob", "Cy", "Di", "Val"]
-  for i, name in names {
-    branch: Name = if name == "Cy" { "South" } else { "North" }
-    officer.send(Server.register.add("{i + 1}", Details { name, branch, phone: "555 010{i + 1}" }))
-  }
-
-  _ = officer.send(Server.names.nominate("1", ["2", "3", "4"]))
-  answer(officer, :confirmed, ["2"], candidate: "1")
-  Staff { officer, sam: linked("sam"), tam: linked("tam", "5") }
-}
-
-// Each call comes that long after the one before.
-fn miss_cy(caller: TestClient, delays: [Duration]) {
-  for delay in delays {
-    move_clock(delay)
-    _ = caller.send(Server.phoning.miss("4", ""))
-  }
-}
-
-// Sam has missed Cy at 9:00, 9:30, 10:00, 10:59 and 11:00.
-pub fn with_cy_not_reached() -> Staff {
-  staff = with_cy_to_ring()
-  miss_cy(staff.sam, [0m, 30m, 30m, 59m, 1m])
-  staff
-}
 
 fn cy_row(client: TestClient, candidate: Str = "1") -> Named {
   named = client.send(Server.nominations.detail(candidate)).supporters

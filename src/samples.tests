@@ -1,0 +1,95 @@
+// The two elections that scenes begin from, each at several stages.
+import server/scenarios { TestClient, move_clock }
+import ./account { signed_in }
+import ./answers { answer }
+import ./election { require_support }
+import ./links { link, linked }
+import ./names
+import ./phoning
+import ./register { Details, move_member }
+import ./rows { Name }
+
+// ## Four branches
+
+// A member's number is the first letter of their branch and a digit.
+const sample_members: List<(Text, Name, Name)> = [
+  ("N1", "Nia", "North"), ("N2", "Ned", "North"), ("N3", "Noor", "North"),
+  ("S1", "Sam", "South"), ("S2", "Sue", "South"),
+  ("E1", "Eve", "East"), ("E2", "Eli", "East"),
+  ("W1", "Wes", "West"), ("W2", "Wyn", "West"),
+]
+
+// Returns the officer of an election that has those members, and needs 3 heads from 2 branches.
+pub fn with_register() -> TestClient {
+  officer = signed_in("admin")
+  require_support(officer, 3, 2)
+  for i, (number, name, branch) in sample_members {
+    officer.send(Server.register.add(number, Details { name, branch, phone: "555 010{i}" }))
+  }
+
+  officer
+}
+
+// Returns an officer who isn't a member. Wes (W1) stands, and has named Nia, Ned and Noor of the
+// North, Sam of the South and Eve of the East. He needs 3 of them, from 2 branches.
+pub fn with_nomination() -> TestClient {
+  officer = with_register()
+  link(officer, "admin", none)
+  _ = officer.send(Server.names.nominate("W1", ["N1", "N2", "N3", "S1", "E1"]))
+  officer
+}
+
+// ## The North
+
+const northerners: List<(Int, Name)> = [
+  (1, "Wes"), (2, "Ada"), (3, "Bob"), (4, "Cy"), (5, "Di"), (6, "Val"), (130, "Hal"),
+]
+
+// Returns an officer who isn't a member. Those members are all of the North, and a candidate needs
+// any 2 of them.
+pub fn with_northern_register() -> TestClient {
+  officer = signed_in("admin")
+  require_support(officer, 2, 1)
+  link(officer, "admin", none)
+  for i, (number, name) in northerners {
+    details = Details { name, branch: "North", phone: "555 010{i + 1}" }
+    officer.send(Server.register.add("{number}", details))
+  }
+
+  officer
+}
+
+// Wes stands, and has named Ada, Bob, Cy and Di.
+pub fn with_northern_nomination() -> TestClient {
+  officer = with_northern_register()
+  _ = officer.send(Server.names.nominate("1", ["2", "3", "4", "5"]))
+  officer
+}
+
+pub data Staff { officer: TestClient, sam: TestClient, tam: TestClient }
+
+// It's 9:00. Cy has moved to the South, and Wes needs 2 supporters from 2 branches. He has named
+// Ada, who has confirmed, Bob and Cy. Sam isn't a member, and Tam is Di.
+pub fn with_cy_to_ring() -> Staff {
+  officer = with_northern_register()
+  require_support(officer, 2, 2)
+  move_member(officer, "4", "South")
+  _ = officer.send(Server.names.nominate("1", ["2", "3", "4"]))
+  answer(officer, :confirmed, ["2"], candidate: "1")
+  Staff { officer, sam: linked("sam"), tam: linked("tam", "5") }
+}
+
+// Each call comes that long after the one before.
+pub fn miss_cy(caller: TestClient, delays: [Duration]) {
+  for delay in delays {
+    move_clock(delay)
+    _ = caller.send(Server.phoning.miss("4", ""))
+  }
+}
+
+// Sam has missed Cy at 9:00, 9:30, 10:00, 10:59 and 11:00.
+pub fn with_cy_not_reached() -> Staff {
+  staff = with_cy_to_ring()
+  miss_cy(staff.sam, [0m, 30m, 30m, 59m, 1m])
+  staff
+}
