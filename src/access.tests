@@ -11,7 +11,7 @@ import ./election { change_election, require_support, require_tries }
 import ./links { link, linked }
 import ./main { play }
 import ./names { close_names }
-import ./nominations { Summary }
+import ./nominations { seen_by }
 import ./people { invited }
 import ./phoning
 import ./register { Details, listing }
@@ -262,8 +262,4 @@ fn give_up_and_try_again(officer: TestClient, candidate: Str, member: Str) {
 fn miss_by_mistake(officer: TestClient, member: Str) {
   id = officer.send(Server.phoning.miss(member, ""))
   officer.send(Server.phoning.remove_miss(member, id))
-}
-
-fn seen_by(officer: TestClient, number: Str) -> Seen<Summary> {
-  Seen.of(officer.send(Server.nominations.detail(number)).summary)
 }

@@ -10,19 +10,23 @@ import ./links { link, linked }
 import ./main { play }
 import ./names { close_names }
 import ./nominations { wes }
-import ./register { move_member }
-import ./register_import
+import ./register { edit_member }
+import ./register_import { import_rows }
 import ./samples { with_nomination, with_northern_nomination }
 
-fn declare(officer: TestClient) {
+pub fn declare_wes_valid(officer: TestClient) {
   officer.send(Server.decisions.declare_valid(Seen.of(wes(officer))))
 }
 
-fn reject(officer: TestClient) {
+pub fn declare_wes_invalid(officer: TestClient) {
   officer.send(Server.decisions.declare_invalid(Seen.of(wes(officer)), "Short"))
 }
 
-fn open_again(officer: TestClient) {
+pub fn withdraw_wes(officer: TestClient) {
+  officer.send(Server.decisions.withdraw(Seen.of(wes(officer)), "Ill"))
+}
+
+pub fn reopen_wes(officer: TestClient) {
   officer.send(Server.decisions.reopen(Seen.of(wes(officer)), "Appeal"))
 }
 
@@ -36,10 +40,10 @@ test "a nomination isn't valid on heads alone, or on branches alone" with scenar
   play(() => {
     officer = with_nomination()
     answer(officer, :confirmed, if each(true, false) { ["N1", "N2", "N3"] } else { ["N1", "S1"] })
-    expect declare(officer) fails e
+    expect declare_wes_valid(officer) fails e
       and e.message.starts_with("Its confirmed supporters don't meet both")
     answer(officer, :confirmed, ["E1"])
-    declare(officer)
+    declare_wes_valid(officer)
     power_loss()
     start([])
     expect wes(officer).standing == :valid
@@ -50,11 +54,10 @@ test "a scrutineer can't decide, and nor can an officer who is named" with scena
   play(() => {
     _ = with_enough()
     for other in [linked("ann"), linked("wes", "W1", :officer), linked("eve", "E1", :officer)] {
-      expect declare(other) fails e and e.kind is :forbidden
-      expect reject(other) fails e and e.kind is :forbidden
-      expect open_again(other) fails e and e.kind is :forbidden
-      expect other.send(Server.decisions.withdraw(Seen.of(wes(other)), "Rival")) fails e
-        and e.kind is :forbidden
+      expect declare_wes_valid(other) fails e and e.kind is :forbidden
+      expect declare_wes_invalid(other) fails e and e.kind is :forbidden
+      expect reopen_wes(other) fails e and e.kind is :forbidden
+      expect withdraw_wes(other) fails e and e.kind is :forbidden
     }
   })
 }
@@ -64,16 +67,16 @@ test "a nomination is declared invalid only once names have closed, and never if
   play(() => {
     officer = with_nomination()
     answer(officer, :denied, ["S1", "E1"])
-    expect reject(officer) fails e
+    expect declare_wes_invalid(officer) fails e
       and e.message == "Names haven't closed, so the candidate could still qualify."
     close_names(officer)
-    reject(officer)
+    declare_wes_invalid(officer)
     expect wes(officer).standing == :invalid
 
-    open_again(officer)
+    reopen_wes(officer)
     require_support(officer, 1, 1)
     answer(officer, :confirmed, ["N1"])
-    expect reject(officer) fails e
+    expect declare_wes_invalid(officer) fails e
       and e.message == "It meets the requirements, so it can't be declared invalid."
   })
 }
@@ -87,14 +90,14 @@ test "one that could still qualify can't be declared invalid, even once names ha
     tab = officer.open_tab("/nominations/1")
     expect tab.texts(css(".verdict .badge")) == ["Being checked"]
     expect tab.texts(css("main header button")) == ["Mark as withdrawn"]
-    expect reject(officer) fails e
+    expect declare_wes_invalid(officer) fails e
       and e.message == "It could still qualify, if the remaining calls went well."
 
     answer(officer, :denied, ["4"], candidate: "1")
     wait(5s)
     expect tab.texts(css(".verdict .badge")) == ["Can't qualify"]
       and tab.is_visible("Declare invalid")
-    reject(officer)
+    declare_wes_invalid(officer)
     expect wes(officer).standing == :invalid and officer.send(Server.call_list.all()).is_empty()
   })
 }
@@ -111,13 +114,13 @@ test "names stay closed until an invalid nomination is reopened" with scenarios 
     officer = with_northern_nomination()
     answer(officer, :denied, ["2", "3", "4"], candidate: "1")
     close_names(officer, after: -24h)
-    reject(officer)
+    declare_wes_invalid(officer)
     expect remove_closing(officer) fails e and e.message == names_stay_closed
     expect close_names(officer, after: 24h) fails e and e.message == names_stay_closed
     close_names(officer, after: -168h)
     expect wes(officer).standing == :invalid
 
-    open_again(officer)
+    reopen_wes(officer)
     close_names(officer, after: 24h)
     expect wes(officer).standing == :needs_names
   })
@@ -161,7 +164,7 @@ test "a declaration that an earlier release saved stands until it's reopened"
       and wes(officer).standing == :invalid
     expect close_names(officer, after: 24h) fails e and e.message == names_stay_closed
 
-    open_again(officer)
+    reopen_wes(officer)
     expect wes(officer).standing == :checking
   })
 }
@@ -174,7 +177,7 @@ test "nothing that a declaration rests on can change until it's reopened" with s
       Seen.of(ann.send(Server.answers.record("W1", "S1", :confirmed))),
       "Oops",
     )
-    declare(officer)
+    declare_wes_valid(officer)
     expect ann.send(Server.call_list.all()).is_empty()
     expect ann.send(taking_back) fails e and e.message.contains("reopen")
     expect answer(ann, :denied, ["E1"]) fails e and e.message.contains("reopen")
@@ -184,13 +187,12 @@ test "nothing that a declaration rests on can change until it's reopened" with s
     expect require_tries(officer, 2, 1) fails e and e.message.contains("Reopen")
     expect require_tries(officer, 3, 0) fails e and e.message.contains("Reopen")
     expect link(officer, "ann", "E1") fails e and e.message.contains("Reopen")
-    expect move_member(officer, "S1", "North") fails e and e.message.contains("Reopen")
-    expect officer.send(
-      Server.register_import.from_text("number,name,branch,phone\nS1,Sam,North,")
-    ) fails e and e.message.contains("Reopen")
+    expect edit_member(officer, "S1", it => { it.branch = "North" }) fails e
+      and e.message.contains("Reopen")
+    expect import_rows(officer, "S1,Sam,North,") fails e and e.message.contains("Reopen")
 
-    open_again(officer)
-    move_member(officer, "S1", "North")
+    reopen_wes(officer)
+    edit_member(officer, "S1", it => { it.branch = "North" })
     expect wes(officer).standing == :checking
   })
 }
@@ -217,8 +219,8 @@ test "a declaration that arrives late doesn't undo a reopening" with scenarios {
   play(() => {
     officer = with_enough()
     late = Server.decisions.declare_valid(Seen.of(wes(officer)))
-    declare(officer)
-    open_again(officer)
+    declare_wes_valid(officer)
+    reopen_wes(officer)
     expect officer.send(late) fails e and e.message.contains("changed since you saw it")
   })
 }

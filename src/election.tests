@@ -1,13 +1,11 @@
-import calls { Seen }
 import test_tabs { css }
 import server/scenarios { TestClient, wait }
 import ../share/tally { Effort, Hours, Required, Requirements, TryCount }
 import ./account { signed_in }
-import ./decisions
+import ./decisions { withdraw_wes }
 import ./links { link, linked }
 import ./main { play }
 import ./names { close_names }
-import ./nominations
 import ./people { invited }
 import ./samples { with_northern_nomination }
 
@@ -79,10 +77,7 @@ test "an officer who is named can change the title and the branches, and nothing
     with scenarios {
   play(() => {
     (officer, named) = (with_northern_nomination(), linked("deputy", each("1", "2"), :officer))
-    if each(false, true) {
-      seen = Seen.of(officer.send(Server.nominations.detail("1")).summary)
-      officer.send(Server.decisions.withdraw(seen, "Ill"))
-    }
+    if each(false, true) { withdraw_wes(officer) }
 
     was = officer.send(Server.election.current())
     expect require_support(named, 1, 1) fails e and e.kind is :forbidden and e.message == is_named

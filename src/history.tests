@@ -1,4 +1,3 @@
-import calls { Edit }
 import test_tabs { css }
 import server/scenarios { TestClient }
 import ./answers { answer }
@@ -7,8 +6,8 @@ import ./links { link, linked }
 import ./main { play }
 import ./nominations
 import ./people { account_of, rename_account }
-import ./register { Details, listing }
-import ./register_import
+import ./register { Details, edit_member, listing }
+import ./register_import { import_rows }
 import ./samples { with_nomination, with_northern_nomination }
 
 test "renaming an account doesn't put what it did in someone else's name" with scenarios {
@@ -56,16 +55,6 @@ fn lines_added_by(officer: TestClient, make_change: fn()) -> List<Text> {
   all_changes(officer).reversed()[since..].map(it => it.text)
 }
 
-fn edit_member(officer: TestClient, number: Str, details: Details) {
-  _ = officer.send(
-    Server.register.update(number, Edit.of(listing(officer, number).details, details))
-  )
-}
-
-fn import_rows(officer: TestClient, rows: Str) {
-  _ = officer.send(Server.register_import.from_text("number,name,branch,phone\n{rows}"))
-}
-
 test "the history has what an import changed, and not who was new or unchanged" with scenarios {
   play(() => {
     officer = with_northern_nomination()
@@ -77,7 +66,7 @@ test "the history has what an import changed, and not who was new or unchanged" 
     ]
 
     vic = Details { name: "Vic", branch: "South", phone: "555 0199" }
-    expect lines_added_by(officer, () => edit_member(officer, "6", vic))
+    expect lines_added_by(officer, () => edit_member(officer, "6", it => { it = vic }))
       == ["Renamed Val (6) to Vic."]
     expect lines_added_by(officer, () => officer.send(Server.register.add("8", vic))) == []
     expect lines_added_by(officer, () => {
@@ -115,7 +104,7 @@ test "each detail that changes gets its line, whoever it is and however it's sav
     expect lines_added_by(officer, () => if is_imported {
       import_rows(officer, "{number},{now.name},{now.branch.lower_ascii()},{now.phone}")
     } else {
-      edit_member(officer, number, now)
+      edit_member(officer, number, it => { it = copy now })
     }) == expected
   })
 }

@@ -1,14 +1,14 @@
 import calls { Edit, Seen }
 import server/scenarios { TestClient, checkpoint, move_clock }
 import ./answers { answer }
-import ./decisions
+import ./decisions { withdraw_wes }
 import ./election { all_changes, change_election }
 import ./links { linked }
 import ./main { play }
 import ./nominations { wes }
 import ./people { invited }
-import ./register { Details, listing, move_member, rename_member }
-import ./register_import
+import ./register { Details, edit_member, listing }
+import ./register_import { import_rows }
 import ./samples { with_nomination, with_northern_register }
 
 pub fn close_names(officer: TestClient, after: Duration = -1s) {
@@ -44,7 +44,7 @@ test "a nomination takes 500 names and no more" with scenarios {
   play(() => {
     (officer, numbers) = (with_nomination(), List.filled_by(496, i => Text("{i}")))
     rows = numbers.map(number => Text("{number},Member {number},North,")).join("\n")
-    _ = officer.send(Server.register_import.from_text("number,name,branch,phone\n{rows}"))
+    import_rows(officer, rows)
     expect officer.send(Server.names.add("W1", numbers)) fails e
       and e.message == "A nomination can have at most 500 names."
     expect officer.send(Server.names.add("W1", numbers[1..].list())) == 495
@@ -93,8 +93,7 @@ test "a member stays on the register for as long as a nomination names them" wit
 test "a change to a member's details goes in the election's history, named or not" with scenarios {
   play(() => {
     officer = with_nomination()
-    sheet = "number,name,branch,phone\nN1,Nina,East,999\nN2,Ned,North,555 0101\nS2,Susan,East,999"
-    _ = officer.send(Server.register_import.from_text(sheet))
+    import_rows(officer, "N1,Nina,East,999\nN2,Ned,North,555 0101\nS2,Susan,East,999")
     expect all_changes(officer)[..8].map(it => it.text) == [
       "Imported 3 members, 0 of them new.",
       "Renamed Sue (S2) to Susan.",
@@ -119,19 +118,18 @@ test "an officer who is named can't make up the branch count by moving a support
       else => invited("new", :officer).0  // Until they're linked, they could be anyone.
     }
 
-    expect move_member(barred, "N1", "West") fails e
+    expect edit_member(barred, "N1", it => { it.branch = "West" }) fails e
       and e.kind is :forbidden
       and e.message
         == "Nia is named on a nomination that you can't change, so another returning officer has to change their details."
-    sheet = "number,name,branch,phone\nN1,Nia,West,555 0100"
-    expect barred.send(Server.register_import.from_text(sheet)) fails e
+    expect import_rows(barred, "N1,Nia,West,555 0100") fails e
       and e.message.starts_with("Line 2: Nia is named on a nomination that you can't change")
     expect wes(officer).standing == :needs_names
 
     // They still keep the rest of the register.
-    move_member(barred, "S2", "West")
-    _ = barred.send(Server.register_import.from_text(sheet.replace("West", "North")))
-    move_member(officer, "N1", "West")
+    edit_member(barred, "S2", it => { it.branch = "West" })
+    import_rows(barred, "N1,Nia,North,555 0100")
+    edit_member(officer, "N1", it => { it.branch = "West" })
     expect wes(officer).standing == :ready
   })
 }
@@ -141,10 +139,10 @@ test "every nomination that names a member has a say in who moves them, even a w
   play(() => {
     officer = with_nomination()
     _ = officer.send(Server.names.nominate("E2", ["N1", "S2"]))
-    officer.send(Server.decisions.withdraw(Seen.of(wes(officer)), "Ill"))
+    withdraw_wes(officer)
     named = linked("wes", "W1", :officer)
-    expect move_member(named, "N1", "West") fails e and e.kind is :forbidden
-    move_member(named, "S2", "West")
+    expect edit_member(named, "N1", it => { it.branch = "West" }) fails e and e.kind is :forbidden
+    edit_member(named, "S2", it => { it.branch = "West" })
   })
 }
 
@@ -160,9 +158,8 @@ test "an officer who is named can't have a supporter's call go to someone else" 
     sam = listing(officer, "S1").details
     friend = each(Details { ..sam, phone: "555 0199" }, Details { ..sam, name: "Sam's wife" })
     editing = Server.register.update("S1", Edit.of(sam, friend))
-    sheet: Text = "number,name,branch,phone\nS1,{friend.name},South,{friend.phone}"
     expect barred.send(editing) fails e and e.kind is :forbidden
-    expect barred.send(Server.register_import.from_text(sheet)) fails e
+    expect import_rows(barred, "S1,{friend.name},South,{friend.phone}") fails e
       and e.message.starts_with("Line 2: Sam is named on a nomination that you can't change")
     expect listing(officer, "S1").details == sam
     expect officer.send(editing) == friend
@@ -175,15 +172,15 @@ test "an officer who is named can't have the calls ask about another name" with 
     _ = officer.send(Server.names.nominate("1", ["2", "3", "4", "5"]))
     (standing, backing) = (linked("wes", "1", :officer), linked("ada", "2", :officer))
     unlinked = invited("new", :officer).0
-    if each(false, true) {
-      officer.send(Server.decisions.withdraw(Seen.of(wes(officer)), "Ill"))
-    }
+    if each(false, true) { withdraw_wes(officer) }
 
     (was, history) = (listing(officer, "1").details, all_changes(officer))
     sheet = "number,name,branch,phone\n7,Ann,North,\n1,Val,North,555 0101"
     why = "Wes has a nomination that you can't change, so another returning officer has to change their name."
     for barred in [standing, backing, unlinked] {
-      expect rename_member(barred, "1", "Val") fails e and e.kind is :forbidden and e.message == why
+      expect edit_member(barred, "1", it => { it.name = "Val" }) fails e
+        and e.kind is :forbidden
+        and e.message == why
       expect barred.send(Server.register_import.from_text(sheet)) fails e
         and e.message == "Line 3: {why} Nothing was imported."
     }
@@ -195,9 +192,9 @@ test "an officer who is named can't have the calls ask about another name" with 
     expect standing.send(Server.register_import.from_text(sheet.replace("Val", "Wes"))).added == 1
     moved = Details { ..was, branch: "South", phone: "555 0199" }
     expect standing.send(Server.register.update("1", Edit.of(was, moved))) == moved
-    rename_member(standing, "6", "Valerie")
+    edit_member(standing, "6", it => { it.name = "Valerie" })
 
-    rename_member(officer, "1", "Wesley")
+    edit_member(officer, "1", it => { it.name = "Wesley" })
     expect all_changes(officer)[0].text == "Renamed Wes (1) to Wesley."
   })
 }

@@ -1,3 +1,4 @@
+import calls { Seen }
 import test_tabs { BrowserTab, browser_only, css }
 import server/scenarios { TestClient, wait }
 import ./answers { answer }
@@ -5,13 +6,17 @@ import ./links { linked }
 import ./main { play }
 import ./names { close_names }
 import ./people { invited }
-import ./register_import
+import ./register_import { import_rows }
 import ./samples { with_nomination, with_northern_register }
 
 // Wes's nomination, as this person sees it.
 pub fn wes(client: TestClient) -> Summary {
   everyone = client.send(Server.nominations.overview()).nominations
   copy (everyone.first_where(it => it.name == "Wes") else panic("Wes isn't listed"))
+}
+
+pub fn seen_by(client: TestClient, candidate: Str) -> Seen<Summary> {
+  Seen.of(client.send(Server.nominations.detail(candidate)).summary)
 }
 
 // The confirmed, possible and missing cells of the meter in that position.
@@ -160,24 +165,20 @@ test "Enter after pasting numbers names just those members" with scenarios, test
   })
 }
 
-fn picked(tab: BrowserTab, field: Str) -> Text {
-  if field == "Supporters" { tab.texts(css(".chip")).join(" ") } else { tab.value(field) }
-}
-
 test "Enter after a number that nobody has doesn't pick one that's like it"
     with scenarios, test_tabs {
   play(() => {
-    (tab, field) = (with_northern_register().open_tab("/"), each("Candidate", "Supporters"))
-    tab.click("Enter a nomination")
+    (tab, picker) = (with_northern_register().open_tab("/"), each(Picker.candidate, :supporters))
+    tab.click(picker.opener)
     if each(false, true) { tab.set_network(:late_reply(2s), only: `"13"`) }
-    tab.type(field, "13")
+    tab.type(picker.field, "13")
     tab.press("enter")
     wait(5s)
-    expect not picked(tab, field).contains("North")
-    for (typed, label) in [("130", "Hal (130, North)"), ("ada", "Ada (2, North)")] {
-      tab.type(field, typed)
+    expect names_picked(tab, picker) == []
+    for (typed, name) in [("130", "Hal"), ("ada", "Ada")] {
+      tab.type(picker.field, typed)
       tab.press("enter")
-      expect picked(tab, field).contains(label)
+      expect names_picked(tab, picker).has(name)
     }
   })
 }
@@ -194,8 +195,7 @@ table Picker | address: Str     | opener: Str          | field: Str   | button: 
 fn open_picker(picker: Picker) -> BrowserTab {
   officer = with_northern_register()
   rows = ["23,Ida", "N10,Jo", "N11,Kit", "XYZ,Lou", "DI-1,Dinah", "99,Louis 77"]
-  sheet: Text = "number,name,branch,phone\n{rows.join(",North,\n")},North,"
-  _ = officer.send(Server.register_import.from_text(sheet))
+  import_rows(officer, rows.map(it => Text("{it},North,")).join("\n"))
   _ = officer.send(Server.names.nominate("6", ["99"]))
   _ = invited("new", :scrutineer)
   tab = officer.open_tab(picker.address)

@@ -7,7 +7,7 @@ import ./links { linked }
 import ./main { play }
 import ./names
 import ./nominations { wes }
-import ./register { rename_member }
+import ./register { edit_member }
 import ./samples { with_nomination, with_northern_nomination }
 
 test "a scrutineer works down the list until there's nobody left to ring"
@@ -305,7 +305,7 @@ test "Next call offers someone who has taken their place on the list since this 
         officer.send(Server.phoning.start("3"))
       }
       else => {
-        rename_member(officer, "6", "Dan")
+        edit_member(officer, "6", it => { it.name = "Dan" })
         _ = officer.send(Server.names.add("1", ["6"]))
       }
     }

@@ -10,14 +10,17 @@ pub fn listing(officer: TestClient, number: Str) -> Listing {
   copy (found.first_where(it => it.number == number) else panic("they aren't listed"))
 }
 
-pub fn move_member(officer: TestClient, number: Str, branch: Name) {
-  was = listing(officer, number).details
-  _ = officer.send(Server.register.update(number, Edit.of(was, Details { ..was, branch })))
-}
-
-pub fn rename_member(officer: TestClient, number: Str, name: Name) {
-  was = listing(officer, number).details
-  _ = officer.send(Server.register.update(number, Edit.of(was, Details { ..was, name })))
+// Give `read_by` if the client may not read the register, so that it's the edit that's refused.
+pub fn edit_member(
+  client: TestClient,
+  number: Str,
+  read_by: TestClient? = none,
+  make_change: fn(edit Details),
+) {
+  was = listing(read_by else client, number).details
+  var wanted = copy was
+  make_change(edit wanted)
+  _ = client.send(Server.register.update(number, Edit.of(was, wanted)))
 }
 
 expect canonical_number(" m-07 ") == "M-07"
@@ -53,9 +56,9 @@ test "a long membership number can't be entered again with a leading zero" with 
 test "a member's branch is one of the election's, which is then kept" with scenarios {
   play(() => {
     officer = with_register()
-    expect move_member(officer, "N1", "Nroth") fails e
+    expect edit_member(officer, "N1", it => { it.branch = "Nroth" }) fails e
       and e.message == "Nroth isn't one of the election's branches."
-    move_member(officer, "N1", " south")
+    edit_member(officer, "N1", it => { it.branch = " south" })
     expect listing(officer, "N1").details.branch == "South"
     expect change_election(officer, it => { it.branches = ["North", "South", "East"] }) fails e
       and e.message == "West still has 2 members on the register, so it can't be removed."
@@ -102,7 +105,7 @@ test "the register is filtered and sorted by branch" with scenarios, test_tabs {
     tab = officer.open_tab("/register")
     tab.click(css("th button", text: "Branch"))
     expect tab.texts(css("tbody td:first-child"))[1..4] == ["Eve", "Ned", "Nia"]
-    move_member(officer, "W2", "East")
+    edit_member(officer, "W2", it => { it.branch = "East" })
     query = Query { sort: "details.branch" }
       .with_filter("details.branch", "East", true)
       .with_filter("details.branch", "South", true)

@@ -7,11 +7,12 @@ import ./people { invited }
 import ./register { listing }
 import ./samples { with_northern_register, with_register }
 
-fn refusal_of(officer: TestClient, rows: Str) -> Text {
-  _ = officer.send(Server.register_import.from_text("number,name,branch,phone\n{rows}")) catch e {
-    return e.message
-  }
+pub fn import_rows(officer: TestClient, rows: Str) {
+  _ = officer.send(Server.register_import.from_text("number,name,branch,phone\n{rows}"))
+}
 
+fn refusal_of(officer: TestClient, rows: Str) -> Text {
+  import_rows(officer, rows) catch e { return e.message }
   ""
 }
 

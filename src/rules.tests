@@ -1,7 +1,7 @@
 // Plays random steps on two nominations, against both the server and a plain model of NOTES.md. The
 // two have to accept and refuse the same steps, and agree on where each nomination stands and on
 // everyone's call list. No step may change a line of history that has been shown.
-import calls { Edit, Seen }
+import calls { Seen }
 import time
 import server/scenarios { TestClient, move_clock }
 import ../share/standing { Standing }
@@ -14,10 +14,10 @@ import ./history { Event }
 import ./links { link, linked }
 import ./main { play }
 import ./names
-import ./nominations { Named, Summary }
+import ./nominations { Named, Summary, seen_by }
 import ./people { rename_account }
 import ./phoning
-import ./register { Details, listing, move_member, rename_member }
+import ./register { edit_member }
 import ./rows { Name, Phone, Verdict }
 import ./samples { with_nomination }
 import ./tries { GivenUp }
@@ -331,19 +331,9 @@ fn Model.count_tries(edit self, nominee: Nominee) {
 
 // ## The server
 
-fn seen(client: TestClient, nominee: Nominee) -> Seen<Summary> {
-  Seen.of(client.send(Server.nominations.detail(nominee.number)).summary)
-}
-
 fn row_of(admin: TestClient, nominee: Nominee, member: Member) -> Named? {
   named = admin.send(Server.nominations.detail(nominee.number)).supporters
   copy named.first_where(it => it.number == member.number)
-}
-
-fn change_phone(admin: TestClient, client: TestClient, member: Member, to: fn(Str) -> Text) {
-  was = listing(admin, member.number).details
-  now = Details { ..was, phone: Phone.of(to(was.phone)) else panic("it's short") }
-  _ = client.send(Server.register.update(member.number, Edit.of(was, now)))
 }
 
 // `missed` has each missed call's member and id, with the latest first.
@@ -357,7 +347,7 @@ fn send(clients: [TestClient], edit missed: List<(Member, Text)>, step: Step) {
         row_of(admin, nominee, member)?.recorded else fail calls.invalid("There's no answer.")
       client.send(Server.answers.take_back(Seen.of(recorded), "Misheard"))
     }
-    :ask(nominee) => client.send(Server.asking.note(seen(client, nominee)))
+    :ask(nominee) => client.send(Server.asking.note(seen_by(client, nominee.number)))
     :miss(member) => {
       missed.insert(0, (member, client.send(Server.phoning.miss(member.number, ""))))
       move_clock(30m)
@@ -376,14 +366,15 @@ fn send(clients: [TestClient], edit missed: List<(Member, Text)>, step: Step) {
       given_up = row_of(admin, nominee, member)?.given_up else made_up
       client.send(Server.tries.try_again(Seen.of(given_up), "Home"))
     }
-    :new_phone(member) =>
-      change_phone(admin, client, member, was => if was.contains("111") { "222" } else { "111" })
-    :respell_phone(member) =>
-      change_phone(admin, client, member, was => was.strip_prefix("+") else "+{was}")
-    :new_name(member) => {
-      was = listing(admin, member.number).details.name
-      rename_member(client, member.number, if was == "Val" { "Vic" } else { "Val" })
-    }
+    :new_phone(member) => edit_member(client, member.number, read_by: admin, it => {
+      it.phone = if it.phone.contains("111") { "222" } else { "111" }
+    })
+    :respell_phone(member) => edit_member(client, member.number, read_by: admin, it => {
+      it.phone = Phone.of(it.phone.strip_prefix("+") else "+{it.phone}") else panic("it's short")
+    })
+    :new_name(member) => edit_member(client, member.number, read_by: admin, it => {
+      it.name = if it.name == "Val" { "Vic" } else { "Val" }
+    })
     :require_tries(tries, hours) => require_tries(client, tries, hours)
     :add(nominee, member) => if summary_of(admin, nominee) is none {
       _ = client.send(Server.names.nominate(nominee.number, [member.number]))
@@ -391,13 +382,17 @@ fn send(clients: [TestClient], edit missed: List<(Member, Text)>, step: Step) {
       _ = client.send(Server.names.add(nominee.number, [member.number]))
     }
     :strike(nominee, member) => client.send(Server.names.strike(nominee.number, member.number))
-    :declare_valid(nominee) => client.send(Server.decisions.declare_valid(seen(client, nominee)))
+    :declare_valid(nominee) =>
+      client.send(Server.decisions.declare_valid(seen_by(client, nominee.number)))
     :declare_invalid(nominee) =>
-      client.send(Server.decisions.declare_invalid(seen(client, nominee), "Short"))
-    :withdraw(nominee) => client.send(Server.decisions.withdraw(seen(client, nominee), "Ill"))
-    :reopen(nominee) => client.send(Server.decisions.reopen(seen(client, nominee), "Appeal"))
-    :move_to(member, branch) =>
-      move_member(client, member.number, Name.of(branch.name) else panic("it's short"))
+      client.send(Server.decisions.declare_invalid(seen_by(client, nominee.number), "Short"))
+    :withdraw(nominee) =>
+      client.send(Server.decisions.withdraw(seen_by(client, nominee.number), "Ill"))
+    :reopen(nominee) =>
+      client.send(Server.decisions.reopen(seen_by(client, nominee.number), "Appeal"))
+    :move_to(member, branch) => edit_member(client, member.number, read_by: admin, it => {
+      it.branch = Name.of(branch.name) else panic("it's short")
+    })
     :link(account, member) => link(client, account.name, member.map(it => Text(it.number)))
     :rename(account) => rename_account(client, account.name, "Rosa")
     :require_support(heads, branches) => require_support(client, heads, branches)

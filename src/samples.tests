@@ -6,7 +6,7 @@ import ./election { require_support }
 import ./links { link, linked }
 import ./names
 import ./phoning
-import ./register { Details, move_member }
+import ./register { Details, edit_member }
 import ./rows { Name }
 
 // ## Four branches
@@ -73,7 +73,7 @@ pub data Staff { officer: TestClient, sam: TestClient, tam: TestClient }
 pub fn with_cy_to_ring() -> Staff {
   officer = with_northern_register()
   require_support(officer, 2, 2)
-  move_member(officer, "4", "South")
+  edit_member(officer, "4", it => { it.branch = "South" })
   _ = officer.send(Server.names.nominate("1", ["2", "3", "4"]))
   answer(officer, :confirmed, ["2"], candidate: "1")
   Staff { officer, sam: linked("sam"), tam: linked("tam", "5") }

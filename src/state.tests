@@ -385,9 +385,9 @@ test "a declaration stays true" {
     branch: "North",
   })) == rule
 
-  var rejected = with_both_confirmed(:invalid)
-  rejected.members.put("S1", Member { name: "Sid", branch: "North" })
-  expect broken_by("ro", rejected, db => db.members.put("S1", Member {
+  var invalid = with_both_confirmed(:invalid)
+  invalid.members.put("S1", Member { name: "Sid", branch: "North" })
+  expect broken_by("ro", invalid, db => db.members.put("S1", Member {
     name: "Sid",
     branch: "South",
   })) == rule

@@ -1,20 +1,18 @@
-import calls { Edit }
 import tasks
 import test_tabs { css }
 import server/scenarios { TestClient, move_clock, wait }
 import ./account { signed_in }
 import ./answers { answer }
 import ./call_list { MissedCall, Need }
-import ./decisions
+import ./decisions { declare_wes_invalid, declare_wes_valid, reopen_wes, withdraw_wes }
 import ./election { all_changes, require_tries }
 import ./links { link, linked }
 import ./main { play }
 import ./names { close_names }
 import ./nominations { Named, wes }
 import ./phoning
-import ./register { Details, listing }
-import ./register_import
-import ./rows { Phone }
+import ./register { edit_member, listing }
+import ./register_import { import_rows }
 import ./samples { Staff, miss_cy, with_cy_not_reached, with_cy_to_ring }
 
 // ## Counting
@@ -205,14 +203,6 @@ test "a name that's not reached can't be struck, and none can once names close"
 
 // ## Settings and decisions
 
-fn withdraw_wes(officer: TestClient) {
-  officer.send(Server.decisions.withdraw(Seen.of(wes(officer)), "Ill"))
-}
-
-fn reopen_wes(officer: TestClient) {
-  officer.send(Server.decisions.reopen(Seen.of(wes(officer)), "Appeal"))
-}
-
 test "a change of either setting applies to earlier tries, and the history has each move"
     with scenarios {
   play(() => {
@@ -232,7 +222,7 @@ test "a change of either setting applies to earlier tries, and the history has e
     ]
 
     answer(officer, :confirmed, ["4"], candidate: "1")
-    officer.send(Server.decisions.declare_valid(Seen.of(wes(officer))))
+    declare_wes_valid(officer)
     expect require_tries(officer, 3, 1) fails e and e.message.ends_with("Reopen them first.")
   })
 }
@@ -290,15 +280,6 @@ test "one who's not reached can make it invalid, and can still answer once it's 
 
 // ## New numbers, and callers who are named
 
-fn import_row(officer: TestClient, row: Str) {
-  _ = officer.send(Server.register_import.from_text("number,name,branch,phone\n{row}"))
-}
-
-fn set_phone_of_cy(officer: TestClient, phone: Phone) {
-  was = listing(officer, "4").details
-  _ = officer.send(Server.register.update("4", Edit.of(was, Details { ..was, phone })))
-}
-
 const cy_has_new_phone = "Cy (4, South) is yet to answer again, since their phone number changed."
 const tam_set_aside = "Cy (4, South) is yet to answer again, since the tries made by anyone named on this nomination (tam) were set aside."
 
@@ -308,16 +289,16 @@ test "a new phone number starts the tries again on each nomination, and a new na
     officer = with_cy_not_reached().officer
     _ = officer.send(Server.names.nominate("6", ["4"]))
     miss_cy(officer, [0h])
-    import_row(officer, "4,Cyril,South,555 0104")
+    import_rows(officer, "4,Cyril,South,555 0104")
     expect wes(officer).tally.not_reached == 1
-    import_row(officer, "4,Cy,South,555 0104\n3,Bob,North,555 0198")
-    expect import_row(officer, "4,Cy,South,555 0199\n7,Gus,Nroth,") fails e and e.kind is :invalid
+    import_rows(officer, "4,Cy,South,555 0104\n3,Bob,North,555 0198")
+    expect import_rows(officer, "4,Cy,South,555 0199\n7,Gus,Nroth,") fails e and e.kind is :invalid
     expect cy(officer) == "not_reached" and cy(officer, "6") == "1 of 3"
 
     if each(true, false) {
-      import_row(officer, "4,Cy,South,555 0199")
+      import_rows(officer, "4,Cy,South,555 0199")
     } else {
-      set_phone_of_cy(officer, "555 0199")
+      edit_member(officer, "4", it => { it.phone = "555 0199" })
     }
 
     expect cy(officer) == "0 of 3" and cy(officer, "6") == "0 of 3"
@@ -331,12 +312,12 @@ test "a respelled phone number is in the election's history, and only new digits
   play(() => {
     Staff { officer, sam, .. } = with_cy_to_ring()
     miss_cy(sam, [0h, 1h, 1h])
-    import_row(officer, "4,Cy,South,(555) 01-04")
+    import_rows(officer, "4,Cy,South,(555) 01-04")
     expect listing(officer, "4").details.phone == "(555) 01-04"
     expect all_changes(officer)[1].text == "Changed the phone number of Cy (4)."
     expect cy(officer) == "not_reached" and last_lines(officer, 1) == [cy_given_up]
 
-    set_phone_of_cy(officer, "555 0140")
+    edit_member(officer, "4", it => { it.phone = "555 0140" })
     expect cy(officer) == "0 of 3" and last_lines(officer, 2) == [cy_given_up, cy_has_new_phone]
   })
 }
@@ -345,7 +326,7 @@ test "a nomination that isn't open has nothing to catch up on after a respelling
   play(() => {
     officer = with_cy_not_reached().officer
     withdraw_wes(officer)
-    set_phone_of_cy(officer, "5550104")
+    edit_member(officer, "4", it => { it.phone = "5550104" })
     reopen_wes(officer)
     expect cy(officer) == "not_reached"
   })
@@ -355,11 +336,11 @@ test "an invalid nomination catches up with a new phone number when it's reopene
   play(() => {
     officer = with_cy_not_reached().officer
     close_names(officer)
-    officer.send(Server.decisions.declare_invalid(Seen.of(wes(officer)), "Short"))
+    declare_wes_invalid(officer)
     was = wes(officer)
-    import_row(officer, "4,Cy,South,555 0199")
+    import_rows(officer, "4,Cy,South,555 0199")
     expect listing(officer, "4").details.phone == "555 0199"
-    if each(false, true) { import_row(officer, "4,Cy,South,555 0104") }
+    if each(false, true) { import_rows(officer, "4,Cy,South,555 0104") }
     expect cy(officer) == "not_reached" and wes(officer) == was
 
     reopen_wes(officer)
@@ -772,11 +753,7 @@ test "a decided nomination loses the try of a removed call when it's reopened" w
     _ = officer.send(Server.names.nominate("6", ["4", "5"]))
     miss_cy(sam, [0h, 1h, 1h])
     close_names(officer)
-    if each(true, false) {
-      officer.send(Server.decisions.declare_invalid(Seen.of(wes(officer)), "Short"))
-    } else {
-      withdraw_wes(officer)
-    }
+    if each(true, false) { declare_wes_invalid(officer) } else { withdraw_wes(officer) }
 
     was = wes(officer)
     remove_miss(sam, misses_of(sam)[1])
