@@ -1,5 +1,4 @@
 import calls
-import tasks
 import server/scenarios { TestClient, move_clock }
 import ./answers { answer }
 import ./links { linked }
@@ -9,7 +8,7 @@ import ./phoning
 import ./register { Details, listing }
 import ./samples { with_nomination }
 
-fn names_of(caller: TestClient, need: Need = :could_matter) -> List<Text> {
+pub fn names_of(caller: TestClient, need: Need = :could_matter) -> List<Text> {
   caller.send(Server.call_list.all()).filter(it => it.need == need).map(it => it.name)
 }
 
@@ -67,35 +66,6 @@ test "a candidate has no call list" with scenarios {
     (_, wyn) = (with_nomination(), linked("wyn", "W2", :candidate))
     expect names_of(wyn) fails e and e.kind is :forbidden
     expect wyn.send(Server.phoning.start("N1")) fails e and e.kind is :forbidden
-  })
-}
-
-test "of several people who start one call at once, just one gets the number" with scenarios {
-  play(() => {
-    callers = [with_nomination(), linked("ann"), linked("bo")]
-    simulate(only: [], () => {
-      _ = tasks.map_index(3, i => callers[i].post_call(Server.phoning.start("N1")))
-      expect callers.filter_map(it => it.send(Server.call_list.card("N1")).phone) == ["555 0100"]
-    })
-  })
-}
-
-test "a member is reserved until their caller moves on, or ten minutes pass" with scenarios {
-  play(() => {
-    (officer, ann) = (with_nomination(), linked("ann"))
-    ann.send(Server.phoning.start("E1"))
-    officer.send(Server.phoning.finish("E1"))
-    move_clock(9m)
-    expect officer.send(Server.phoning.start("E1")) fails e
-      and e.message == "ann is calling Eve right now."
-    expect names_of(officer) == ["Ned", "Nia", "Noor", "Sam", "Eve"]
-    match each(0, 1, 2) {
-      0 => ann.send(Server.phoning.finish("E1"))
-      1 => ann.send(Server.phoning.start("N1"))
-      else => move_clock(1m)
-    }
-
-    officer.send(Server.phoning.start("E1"))
   })
 }
 

@@ -2,7 +2,6 @@ import calls { Edit }
 import tasks
 import test_tabs { css }
 import server/scenarios { TestClient, power_loss, start, wait }
-import ./account { signed_in }
 import ./answers { answer }
 import ./call_list
 import ./election { Settings, change_election, require_support, require_tries }
@@ -102,7 +101,7 @@ test "one that could still qualify can't be declared invalid, even once names ha
   })
 }
 
-const names_stay_closed =
+pub const names_stay_closed =
   "Names can't be opened while Wes's nomination stands invalid. Reopen that nomination first."
 
 fn remove_closing(officer: TestClient) {
@@ -142,30 +141,6 @@ test "declaring invalid and opening names at once never both succeed" with scena
       expect statuses.count(it => it < 300) == 1 and statuses.all(it => it < 500)
       expect wes(officer).standing == if statuses[0] < 300 { :invalid } else { :needs_names }
     })
-  })
-}
-
-// The data folder of a release from before the rule on declaring invalid. Its election is that of
-// `with_northern_nomination`, with Wes declared invalid before any call, and no closing time.
-const earlier_start: [u8] = embed "../test/earlier_election/state.0"
-const earlier_log: [u8] = embed "../test/earlier_election/state.1"
-
-test "a declaration that an earlier release saved stands until it's reopened"
-    with scenarios, test_tabs {
-  play(files: [("data/state.0", earlier_start), ("data/state.1", earlier_log)], () => {
-    officer = signed_in("admin")
-    link(officer, "admin", none)
-    tab = officer.open_tab("/election")
-    tab.type("Title", "Board")
-    tab.click("Save")
-    saved = officer.send(Server.election.current())
-    expect saved.title == "Board"
-      and saved.names_close is none
-      and wes(officer).standing == :invalid
-    expect close_names(officer, after: 24h) fails e and e.message == names_stay_closed
-
-    reopen_wes(officer)
-    expect wes(officer).standing == :checking
   })
 }
 

@@ -8,6 +8,7 @@ import ./names
 import ./phoning
 import ./register { Details, edit_member }
 import ./rows { Name }
+import ./tries { cy }
 
 // ## Four branches
 
@@ -92,4 +93,13 @@ pub fn with_cy_not_reached() -> Staff {
   staff = with_cy_to_ring()
   miss_cy(staff.sam, [0m, 30m, 30m, 59m, 1m])
   staff
+}
+
+// Tam has missed Cy at 9:00, and Sam has at 9:30, 10:00 and 11:00.
+pub fn with_a_try_by_tam() -> TestClient {
+  Staff { officer, sam, tam } = with_cy_to_ring()
+  miss_cy(tam, [0m])
+  miss_cy(sam, [30m, 30m, 1h])
+  expect cy(officer) == "not_reached"
+  officer
 }
