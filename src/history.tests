@@ -55,6 +55,23 @@ fn lines_added_by(officer: TestClient, make_change: fn()) -> List<Text> {
   all_changes(officer).reversed()[since..].map(it => it.text)
 }
 
+test "a change to a member's details goes in the election's history, named or not" with scenarios {
+  play(() => {
+    officer = with_nomination()
+    import_rows(officer, "N1,Nina,East,999\nN2,Ned,North,555 0101\nS2,Susan,East,999")
+    expect all_changes(officer)[..8].map(it => it.text) == [
+      "Imported 3 members, 0 of them new.",
+      "Renamed Sue (S2) to Susan.",
+      "Changed the phone number of Sue (S2).",
+      "Moved Sue (S2) from South to East.",
+      "Renamed Nia (N1) to Nina.",
+      "Changed the phone number of Nia (N1).",
+      "Moved Nia (N1) from North to East.",
+      "Recorded that Returning officer isn't a member.",
+    ]
+  })
+}
+
 test "the history has what an import changed, and not who was new or unchanged" with scenarios {
   play(() => {
     officer = with_northern_nomination()
