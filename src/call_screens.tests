@@ -3,12 +3,13 @@ import test_tabs { browser_only, css }
 import server/scenarios { wait }
 import ./answers { answer }
 import ./call_list
+import ./decisions
 import ./links { linked }
 import ./main { play }
 import ./names
-import ./nominations { wes }
-import ./phoning
-import ./samples { with_nomination, with_northern_nomination }
+import ./nominations { seen_by, wes }
+import ./phoning { misses_of }
+import ./samples { import_zeds, with_nomination, with_northern_nomination }
 
 test "a scrutineer works down the list until there's nobody left to ring"
     with scenarios, test_tabs {
@@ -159,6 +160,74 @@ test "a call says what hangs on each of its questions, and can be searched for"
     tab.type("Find a supporter", each("nia", "n1"))
     expect tab.texts(css(".queue small")) == ["North · for Wes, Wyn"]
     expect tab.texts(css(".queue .badge")) == ["A no leaves it short"]
+  })
+}
+
+test "a member who has no phone number can be missed" with scenarios, test_tabs {
+  play(() => {
+    tab = with_northern_nomination().open_tab("/calls/3")
+    tab.click("Start the call")
+    expect tab.is_visible("The register has no number for them. The returning officer can add one.")
+    tab.click("No answer")
+    expect tab.address() == "/calls/4"
+    tab.visit("/calls/3")
+    expect tab.texts(css(".tries"))[0].starts_with("1 of 3 tries")
+  })
+}
+
+test "a note of over 300 characters saves nothing, and stays to be shortened"
+    with scenarios, test_tabs {
+  play(() => {
+    officer = with_northern_nomination()
+    (tab, longest) = (officer.open_tab("/calls/2"), "x".repeat(300))
+    tab.type("Note", "{longest}x")
+    tab.click("No answer")
+    expect tab.is_visible("Keep the note to 300 characters.") and not tab.is_visible("Undo")
+    expect tab.address() == "/calls/2" and tab.value("Note") == "{longest}x"
+    expect misses_of(officer, "2").is_empty()
+
+    tab.type("Note", longest)
+    tab.click("No answer")
+    expect misses_of(officer, "2").map(it => it.note) == [some(longest)]
+  })
+}
+
+test "a call shows a nomination that's decided, but makes no try on it" with scenarios, test_tabs {
+  play(() => {
+    officer = with_northern_nomination()
+    _ = officer.send(Server.names.nominate("6", ["2", "3"]))
+    officer.send(Server.decisions.withdraw(seen_by(officer, "6"), "Ill"))
+    tab = officer.open_tab("/calls/2")
+    expect tab.texts(css(".questions .ask")) == ["Did you back Val?", "Did you back Wes?"]
+    expect tab.texts(css(".questions li:first-child :is(.answer, button)")) == ["Already decided"]
+    expect tab.texts(css(".questions li:last-child :is(.answer, button)"))
+      == ["Confirmed", "Denied"]
+
+    tab.click("No answer")
+    for (candidate, counted) in [("1", 1), ("6", 0)] {
+      named = officer.send(Server.nominations.detail(candidate)).supporters
+      expect named.first_where(it => it.name == "Ada")?.tried?.counted == counted
+    }
+  })
+}
+
+test "a long call list is shown a hundred at a time, and Next call goes on past those"
+    with scenarios, test_tabs {
+  set_time_limit(3m)
+  play(() => {
+    officer = with_northern_nomination()
+    _ = officer.send(Server.names.add("1", import_zeds(officer)))
+    tab = officer.open_tab("/calls/296")
+    expect tab.is_visible("Could matter (101)") and tab.count(css(".queue li")) == 100
+    tab.click("Next call")
+    expect tab.address() == "/calls/297" and not tab.texts(css(".queue strong")).has("Zed 297")
+    tab.click("Next call")
+    expect tab.address() == "/calls/2"
+
+    tab.click("Show more")
+    expect tab.count(css(".queue li")) == 101 and not tab.is_visible("Show more")
+    tab.type("Find a supporter", "Val")
+    expect tab.is_visible("Nobody here matches.")
   })
 }
 

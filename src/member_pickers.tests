@@ -6,7 +6,7 @@ import ./names
 import ./nominations
 import ./people { invited }
 import ./register_import { import_rows }
-import ./samples { with_nomination, with_northern_register }
+import ./samples { with_nomination, with_northern_nomination, with_northern_register }
 
 // Each field that picks members.
 table Picker | address: Str     | opener: Str          | field: Str   | button: Str {
@@ -81,6 +81,25 @@ test "names are saved at the first press, while suggestions are still on their w
     tab.click("Enter it")
     wait(5s)
     expect tab.has_text(css(".counts"), "1 named")
+  })
+}
+
+test "Add names refuses a number that nobody has, and says when nobody was new"
+    with scenarios, test_tabs {
+  play(() => {
+    officer = with_northern_nomination()
+    (typed, message, stays_open) = each(
+      ("13", "Nobody on the register has the number 13.", true),
+      ("2", "They were all named already, and a member counts once.", false),
+    )
+
+    tab = officer.open_tab("/nominations/1")
+    tab.click("Add names")
+    tab.type("Supporters", typed)
+    tab.press("enter")
+    tab.click("Add them")
+    expect tab.is_visible(message) and tab.is_visible("Add them") == stays_open
+    expect named_by(officer, "1") == ["Ada", "Bob", "Cy", "Di"]
   })
 }
 

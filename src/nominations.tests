@@ -5,7 +5,7 @@ import ./answers { answer }
 import ./links { linked }
 import ./main { play }
 import ./names { close_names }
-import ./samples { with_nomination }
+import ./samples { with_nomination, with_northern_nomination }
 
 // Wes's nomination, as this person sees it.
 pub fn wes(client: TestClient) -> Summary {
@@ -159,5 +159,25 @@ test "the officer adds, strikes and takes back, and the history has it all"
       "Added Nia (N1, North), Ned (N2, North), Noor (N3, North), Sam (S1, South), Eve (E1, East).",
       "Entered the nomination.",
     ]
+  })
+}
+
+test "a dialog that asks for a reason refuses a blank or long one, and forgets it on Cancel"
+    with scenarios, test_tabs {
+  play(() => {
+    officer = with_northern_nomination()
+    answer(officer, :confirmed, ["2"], candidate: "1")
+    (tab, was) = (officer.open_tab("/nominations/1"), officer.send(Server.nominations.detail("1")))
+    (opener, has_hint) = each(("Take back Ada's answer", false), ("Mark as withdrawn", true))
+    tab.click(opener)
+    expect tab.is_visible("This goes in the nomination's history.") == has_hint
+    tab.type("Reason", each(" ", "x".repeat(301)))
+    tab.click(css("dialog .primary"))
+    expect tab.has_text(css("dialog"), "Give a reason, in up to 300 characters.")
+
+    tab.click("Cancel")
+    expect tab.count(css("dialog")) == 0 and officer.send(Server.nominations.detail("1")) == was
+    tab.click(opener)
+    expect tab.value("Reason") == ""
   })
 }

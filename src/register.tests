@@ -9,7 +9,7 @@ import ./names
 import ./nominations { wes }
 import ./people { invited }
 import ./register_import { import_rows }
-import ./samples { with_nomination, with_northern_nomination, with_register }
+import ./samples { import_zeds, with_nomination, with_northern_nomination, with_register }
 
 pub fn listing(officer: TestClient, number: Str) -> Listing {
   found = officer.send(Server.register.list(Query { search: number })).rows
@@ -127,6 +127,22 @@ test "the register is filtered and sorted by branch" with scenarios, test_tabs {
       .with_filter("details.branch", "South", true)
     expect officer.send(Server.register.list(query)).rows.map(it => it.details.name)
       == ["Eli", "Eve", "Wyn", "Sam", "Sue"]
+  })
+}
+
+test "a long register is shown a page at a time, in an order that outlasts a reload"
+    with scenarios, test_tabs {
+  play(() => {
+    officer = with_northern_nomination()
+    _ = import_zeds(officer)
+    (tab, numbers) = (officer.open_tab("/register"), css("tbody td:nth-child(2)"))
+    expect tab.count(numbers) == 25 and tab.screen().contains("of 104")
+    tab.click(css("th button", text: "Number"))
+    expect tab.texts(numbers)[..8] == ["1", "2", "3", "4", "5", "6", "130", "201"]
+    tab.click(css("th button", text: "Number"))
+    expect tab.texts(numbers)[..2] == ["297", "296"]
+    tab.reload()
+    expect tab.texts(numbers)[..2] == ["297", "296"]
   })
 }
 

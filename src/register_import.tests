@@ -5,7 +5,7 @@ import ./election { change_election }
 import ./main { play }
 import ./people { invited }
 import ./register { listing }
-import ./samples { with_northern_register, with_register }
+import ./samples { with_northern_nomination, with_northern_register, with_register }
 
 pub fn import_rows(officer: TestClient, rows: Str) {
   _ = officer.send(Server.register_import.from_text("number,name,branch,phone\n{rows}"))
@@ -51,6 +51,26 @@ test "an import with a wrong line says which, and saves nothing" with scenarios 
     expect officer.send(Server.register_import.from_text(each("", "7,Abe,North,555"))) fails e
       and e.message.starts_with("The first row needs the headings")
     expect officer.send(Server.register.list(Query {})).total == 9
+  })
+}
+
+test "an import says which of a row's cells is wrong" with scenarios {
+  play(() => {
+    (officer, longest) = (with_northern_nomination(), "1".repeat(40))
+    problems: List<(Text, Text)> = [
+      ("8,Bo,,1", "The branch is missing or too long."),
+      ("8 8,Bo,North,1", "A membership number has up to 20 letters, digits and hyphens."),
+      ("8,Bo,North,{longest}1", "The phone number is too long."),
+    ]
+
+    for (row, problem) in problems {
+      expect refusal_of(officer, "7,Ann,North,1\n{row}")
+        == "Line 3: {problem} Nothing was imported."
+    }
+
+    expect officer.send(Server.register.list(Query {})).total == 7
+    import_rows(officer, "7,Ann,North,1\n8,Bo,North,{longest}")
+    expect ["7", "8"].map(it => listing(officer, it).details.name) == ["Ann", "Bo"]
   })
 }
 

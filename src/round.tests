@@ -2,6 +2,7 @@
 import test_tabs { BrowserTab, css }
 import server/scenarios { wait }
 import ./answers { answer }
+import ./call_list
 import ./election { require_support, require_tries }
 import ./links { linked }
 import ./main { play }
@@ -9,6 +10,7 @@ import ./names
 import ./nominations { wes }
 import ./phoning
 import ./register { edit_member }
+import ./register_import { import_rows }
 import ./samples { with_nomination, with_northern_nomination }
 
 test "Next call goes on down the list, past anyone whom a colleague is ringing"
@@ -199,5 +201,21 @@ test "Next call offers someone who has taken their place on the list since this 
     wait(5s)
     tab.click("Next call")
     expect on_call(tab) == expected
+  })
+}
+
+test "members of the same name go by their numbers, whichever was named first"
+    with scenarios, test_tabs {
+  play(() => {
+    officer = with_northern_nomination()
+    import_rows(officer, "8,Cy,North,\n7,Cy,North,")
+    for number in ["8", "7"] { _ = officer.send(Server.names.add("1", [number])) }
+    expect officer.send(Server.call_list.all()).map(it => it.member)
+      == ["2", "3", "4", "7", "8", "5"]
+    tab = officer.open_tab("/calls/3")
+    for member in ["4", "7", "8", "5", "2", "3"] {
+      tab.click("Next call")
+      expect tab.address() == "/calls/{member}"
+    }
   })
 }

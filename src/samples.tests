@@ -7,7 +7,8 @@ import ./links { link, linked }
 import ./names
 import ./phoning
 import ./register { Details, edit_member }
-import ./rows { Name }
+import ./register_import { import_rows }
+import ./rows { Name, Phone }
 import ./tries { cy }
 
 // ## Four branches
@@ -42,8 +43,9 @@ pub fn with_nomination() -> TestClient {
 
 // ## The North
 
-const northerners: List<(Int, Name)> = [
-  (1, "Wes"), (2, "Ada"), (3, "Bob"), (4, "Cy"), (5, "Di"), (6, "Val"), (130, "Hal"),
+const northerners: List<(Text, Name, Phone)> = [
+  ("1", "Wes", "555 0101"), ("2", "Ada", "555 0102"), ("3", "Bob", ""), ("4", "Cy", "555 0104"),
+  ("5", "Di", "555 0105"), ("6", "Val", "555 0106"), ("130", "Hal", "555 0107"),
 ]
 
 // Returns an officer who isn't a member. Those members are all of the North, and a candidate needs
@@ -52,9 +54,8 @@ pub fn with_northern_register() -> TestClient {
   officer = signed_in("admin")
   require_support(officer, 2, 1)
   link(officer, "admin", none)
-  for i, (number, name) in northerners {
-    details = Details { name, branch: "North", phone: "555 010{i + 1}" }
-    officer.send(Server.register.add("{number}", details))
+  for (number, name, phone) in northerners {
+    officer.send(Server.register.add(number, Details { name, branch: "North", phone }))
   }
 
   officer
@@ -65,6 +66,13 @@ pub fn with_northern_nomination() -> TestClient {
   officer = with_northern_register()
   _ = officer.send(Server.names.nominate("1", ["2", "3", "4", "5"]))
   officer
+}
+
+// Adds "Zed 201" to "Zed 297", for a list that's too long to show at once. Returns their numbers.
+pub fn import_zeds(officer: TestClient) -> List<Text> {
+  numbers = List.filled_by(97, i => Text("{201 + i}"))
+  import_rows(officer, numbers.map(it => Text("{it},Zed {it},North,")).join("\n"))
+  numbers
 }
 
 pub data Staff { officer: TestClient, sam: TestClient, tam: TestClient }
