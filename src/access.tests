@@ -255,8 +255,9 @@ fn give_up_and_try_again(officer: TestClient, candidate: Str, member: Str) {
   }
 
   named = officer.send(Server.nominations.detail(candidate)).supporters
-  given_up = named.first_where(it => it.number == member)?.given_up else panic("three are enough")
-  officer.send(Server.tries.try_again(Seen.of(given_up), "Home"))
+  not_reached =
+    named.first_where(it => it.number == member)?.not_reached else panic("three are enough")
+  officer.send(Server.tries.try_again(Seen.of(not_reached), "Home"))
 }
 
 fn miss_by_mistake(officer: TestClient, member: Str) {

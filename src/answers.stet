@@ -92,15 +92,15 @@ export mutation take_back(edit db: State, edit tx: Tx, seen: Seen<Recorded>, rea
 
 // Someone may record answers and only then be named on the nomination, or be linked to a member who
 // is. Those calls have to be made again, by someone else.
-pub fn set_aside_partial(edit db: State, edit tx: Tx, candidate: Str) {
-  claim lacks_only_partial(db, (old db).replies) and history.is_kept(old db, db)
+pub fn set_aside_if_recorder_named(edit db: State, edit tx: Tx, candidate: Str) {
+  claim differ_only_if_recorder_named(db, (old db).replies) and history.is_kept(old db, db)
   claim every key: (Text, Text) {
     key.0 == candidate or db.replies.row(key) == (old db).replies.row(key)
   }
 
   nomination = db.nominations.get(candidate) else return
   for (key, reply) in db.replies.all().under(candidate).to_list() {
-    invariant lacks_only_partial(db, (old db).replies) and history.is_kept(old db, db)
+    invariant differ_only_if_recorder_named(db, (old db).replies) and history.is_kept(old db, db)
 
     if not access.is_involved(db, reply.by, candidate, nomination) { continue }
     recorder = account.name_of(db, reply.by)
@@ -118,7 +118,10 @@ pub fn set_aside_partial(edit db: State, edit tx: Tx, candidate: Str) {
 }
 
 // Each of the `earlier` answers is still there, unless an open nomination now names its recorder.
-pub spec fn lacks_only_partial(db: State, earlier: store.Table<(Text, Text), Reply>) -> Bool {
+pub spec fn differ_only_if_recorder_named(
+  db: State,
+  earlier: store.Table<(Text, Text), Reply>,
+) -> Bool {
   every key: (Text, Text) {
     db.replies.row(key) == earlier.row(key)
       or (db.replies.row(key) is none

@@ -176,7 +176,7 @@ fn add_questions(
     at_stake = if is_settled { none } else { stake(tally, supporters, supporter) }
     need = need_for(
       is_settled,
-      is_given_up: supporter.answer == :not_reached,
+      is_not_reached: supporter.answer == :not_reached,
       has_stake: at_stake is not none,
       awaits_names: tally.is_short() and db.election.takes_names(now),
     )
@@ -199,7 +199,12 @@ fn add_questions(
   }
 }
 
-table need_for(is_settled: Bool, is_given_up: Bool, has_stake: Bool, awaits_names: Bool) -> Need {
+table need_for(
+  is_settled: Bool,
+  is_not_reached: Bool,
+  has_stake: Bool,
+  awaits_names: Bool,
+) -> Need {
   true  | _     | _     | _     => :settled
   false | true  | _     | _     => :not_reached
   false | false | true  | _     => :could_matter

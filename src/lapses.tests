@@ -11,7 +11,7 @@ import ./nominations { wes }
 import ./register { edit_member, listing }
 import ./register_import { import_rows }
 import ./samples { Staff, miss_cy, with_a_try_by_tam, with_cy_not_reached, with_cy_to_ring }
-import ./tries { Tried, add_name, cy, cy_given_up, cy_row, last_lines, tab_of }
+import ./tries { Tried, add_name, cy, cy_is_not_reached, cy_row, last_lines, tab_of }
 
 // ## Settings and decisions
 
@@ -27,7 +27,7 @@ test "a change of either setting applies to earlier tries, and the history has e
     require_tries(officer, 6, 0)
     expect cy(officer) == "5 of 6"
     expect last_lines(officer, 4) == [
-      cy_given_up,
+      cy_is_not_reached,
       "Cy (4, South) is yet to answer again, since the election now requires 3 tries, with 2 hours between tries.",
       "Cy (4, South) is not reached, since the election now requires 2 tries, with 2 hours between tries.",
       "Cy (4, South) is yet to answer again, since the election now requires 6 tries, with 0 hours between tries.",
@@ -115,7 +115,7 @@ test "a new phone number starts the tries again on each nomination, and a new na
 
     expect cy(officer) == "0 of 3" and cy(officer, "6") == "0 of 3"
     expect wes(officer).standing == :checking
-    expect last_lines(officer, 2) == [cy_given_up, cy_has_new_phone]
+    expect last_lines(officer, 2) == [cy_is_not_reached, cy_has_new_phone]
   })
 }
 
@@ -127,10 +127,11 @@ test "a respelled phone number is in the election's history, and only new digits
     import_rows(officer, "4,Cy,South,(555) 01-04")
     expect listing(officer, "4").details.phone == "(555) 01-04"
     expect all_changes(officer)[1].text == "Changed the phone number of Cy (4)."
-    expect cy(officer) == "not_reached" and last_lines(officer, 1) == [cy_given_up]
+    expect cy(officer) == "not_reached" and last_lines(officer, 1) == [cy_is_not_reached]
 
     edit_member(officer, "4", it => { it.phone = "555 0140" })
-    expect cy(officer) == "0 of 3" and last_lines(officer, 2) == [cy_given_up, cy_has_new_phone]
+    expect cy(officer) == "0 of 3"
+      and last_lines(officer, 2) == [cy_is_not_reached, cy_has_new_phone]
   })
 }
 

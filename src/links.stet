@@ -48,11 +48,11 @@ fn set(edit db: State, edit tx: Tx, seen: Seen<LinkedAccount>, link: Link) {
   db.links.put(account_id, link)
   history.add(edit db, edit tx, history.of_election, text)
   for candidate in db.nominations.all().keys() {
-    invariant answers.lacks_only_partial(db, (old db).replies)
-    invariant tries.differ_only_if_partial(db, (old db).tries)
+    invariant answers.differ_only_if_recorder_named(db, (old db).replies)
+    invariant tries.differ_only_if_maker_named(db, (old db).tries)
     invariant history.is_kept(old db, db)
 
-    answers.set_aside_partial(edit db, edit tx, candidate)
-    tries.set_aside_partial(edit db, edit tx, candidate)
+    answers.set_aside_if_recorder_named(edit db, edit tx, candidate)
+    tries.set_aside_if_maker_named(edit db, edit tx, candidate)
   }
 }

@@ -58,8 +58,8 @@ fn extend(
   db.requests.remove(candidate)
   labels = added.map(number => register.label(db, number))
   history.add(edit db, edit tx, candidate, "Added {labels.join(", ")}.")
-  answers.set_aside_partial(edit db, edit tx, candidate)
-  tries.set_aside_partial(edit db, edit tx, candidate)
+  answers.set_aside_if_recorder_named(edit db, edit tx, candidate)
+  tries.set_aside_if_maker_named(edit db, edit tx, candidate)
   added.size
 }
 
@@ -90,7 +90,7 @@ export mutation strike(edit db: State, edit tx: Tx, candidate: Text, member: Tex
     fail calls.invalid("Names have closed, so none can be struck.")
   }
 
-  if tries.is_given_up(db, candidate, member) {
+  if tries.is_not_reached(db, candidate, member) {
     fail calls.invalid(
       "{register.member(db, member).name} wasn't reached, so their name has to stay."
     )

@@ -1,5 +1,6 @@
 // Where the nominations stand.
 import fields
+import json
 import text_search
 import server/backend { Now, User }
 import ../share/roles { Role }
@@ -13,7 +14,7 @@ import ./on_file
 import ./register
 import ./rows { Nomination }
 import ./state { State }
-import ./tries { GivenUp, Tried }
+import ./tries { NotReached, Tried }
 
 // What anyone who may see a nomination is told. `barred` says why they may not check it, and
 // `revision` goes up with each change.
@@ -103,10 +104,13 @@ pub data Named {
   recorded: Recorded? = none,
   stake: Stake? = none,
   tried: Tried? = none,
-  given_up: GivenUp? = none,
+  not_reached: NotReached? = none,
 }
 
 pub Named is fields.Fields
+
+// A page that was opened before an upgrade still reads it by its earlier name.
+pub Named is json.Json { not_reached as "given_up" }
 
 pub data Detail {
   summary: Summary,
@@ -127,7 +131,7 @@ export query detail(user: User, db: State, now: Now, candidate: Text) -> Detail 
   // Those who may not check it aren't told who wasn't reached, or of anyone's tries.
   claim if succeeds and not access.may_look_inside(db, access.viewer(db, user), candidate) {
     result.history.is_empty() and every it in result.supporters {
-      it.answer is none and it.tried is none and it.given_up is none
+      it.answer is none and it.tried is none and it.not_reached is none
     }
   }
 
@@ -178,6 +182,6 @@ fn with_answers(db: State, viewer: Viewer, now: Moment, shown: Summary) -> List<
     } else {
       none
     },
-    given_up: tries.given_up(db, shown.candidate, supporter.member),
+    not_reached: tries.not_reached(db, shown.candidate, supporter.member),
   })
 }

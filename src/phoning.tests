@@ -11,7 +11,7 @@ import ./main { play }
 import ./names { close_names }
 import ./nominations { wes }
 import ./samples { Staff, miss_cy, with_a_try_by_tam, with_cy_to_ring, with_nomination }
-import ./tries { add_name, cy, cy_as_seen, cy_given_up, last_lines, strike }
+import ./tries { add_name, cy, cy_as_seen, cy_is_not_reached, last_lines, strike }
 
 // ## Starting a call
 
@@ -107,7 +107,7 @@ test "Undo brings back someone whom that press gave up on, even if a reply is lo
     expect cy(sam) == "not_reached" and tab.address() == "/calls"
     tab.click("Undo")
     wait(3s)
-    expect cy(sam) == "2 of 3" and last_lines(sam, 2) == [cy_given_up, cy_has_one_fewer]
+    expect cy(sam) == "2 of 3" and last_lines(sam, 2) == [cy_is_not_reached, cy_has_one_fewer]
     expect not tab.screen().contains("already been removed")
   })
 }
@@ -199,10 +199,12 @@ test "the tries that are left are counted afresh, and only a move adds to the hi
     miss_cy(sam, [0m, 30m, 1h, 1h])
     (missed, was) = (misses_of(sam), wes(sam))
     remove_missed(sam, missed[0])
-    expect cy(sam) == "not_reached" and wes(sam) == was and last_lines(sam, 1) == [cy_given_up]
+    expect cy(sam) == "not_reached"
+      and wes(sam) == was
+      and last_lines(sam, 1) == [cy_is_not_reached]
 
     remove_missed(sam, missed[2])
-    expect cy(sam) == "2 of 3" and last_lines(sam, 2) == [cy_given_up, cy_has_one_fewer]
+    expect cy(sam) == "2 of 3" and last_lines(sam, 2) == [cy_is_not_reached, cy_has_one_fewer]
     expect misses_of(sam) == [missed[1], missed[3]]
   })
 }

@@ -191,7 +191,7 @@ pub fn struck_fairly(before: State, after: State, tx: Tx) -> Bool {
     (some(earlier), some(later)) = (was, now) else return true
     earlier.supporters.all(named => {
       later.supporters.has(named)
-        or (is_open_to_names and not tries.is_given_up(before, candidate, named))
+        or (is_open_to_names and not tries.is_not_reached(before, candidate, named))
     })
   })
 }
@@ -249,7 +249,7 @@ pub fn misses_removed_harmlessly(before: State, after: State) -> Bool {
   if after.misses.all_changes(before.misses, (_, _, now) => now is not none) { return true }
   after.replies.all_changes(before.replies, (_, _, _) => false)
     and after.tries.all_changes(before.tries, (key, _, _) => {
-      tries.is_given_up(before, key.0, key.1) or not tries.is_given_up(after, key.0, key.1)
+      tries.is_not_reached(before, key.0, key.1) or not tries.is_not_reached(after, key.0, key.1)
     })
 }
 
@@ -289,7 +289,7 @@ pub fn moves_in_history(before: State, after: State) -> Bool {
 }
 
 fn is_any_move_noted(before: State, after: State, candidate: Str, member: Str) -> Bool {
-  tries.is_given_up(before, candidate, member) == tries.is_given_up(after, candidate, member)
+  tries.is_not_reached(before, candidate, member) == tries.is_not_reached(after, candidate, member)
     or has_grown(before, after, candidate)
 }
 

@@ -20,7 +20,7 @@ import ./phoning
 import ./register { edit_member }
 import ./rows { Name, Phone, Verdict }
 import ./samples { with_nomination }
-import ./tries { GivenUp, strike }
+import ./tries { NotReached }
 
 type Branch = north | south | west
 
@@ -357,14 +357,14 @@ fn send(clients: [TestClient], edit missed: List<(Member, Text)>, step: Step) {
       client.send(Server.phoning.remove_miss(member.number, id))
     }
     :try_again(nominee, member) => {
-      made_up = GivenUp {
+      made_up = NotReached {
         candidate: nominee.number,
         member: member.number,
         last_tried: Moment.epoch(),
       }
 
-      given_up = row_of(admin, nominee, member)?.given_up else made_up
-      client.send(Server.tries.try_again(Seen.of(given_up), "Home"))
+      not_reached = row_of(admin, nominee, member)?.not_reached else made_up
+      client.send(Server.tries.try_again(Seen.of(not_reached), "Home"))
     }
     :new_phone(member) => edit_member(client, member.number, read_by: admin, it => {
       it.phone = if it.phone.contains("111") { "222" } else { "111" }

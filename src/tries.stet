@@ -51,7 +51,7 @@ pub fn effort_for(db: State, candidate: Str) -> Effort {
   db.nominations.read(candidate, it => it.decided_under) else db.election.requirements.effort
 }
 
-pub fn is_given_up(db: State, candidate: Str, member: Str) -> Bool {
+pub fn is_not_reached(db: State, candidate: Str, member: Str) -> Bool {
   claim result == on_file.has_enough_tries(db, candidate, member)
 
   are_enough(made_on(db, candidate, member), effort_for(db, candidate))
@@ -75,13 +75,13 @@ pub fn shown(db: State, now: Moment, candidate: Str, member: Str) -> Tried {
 }
 
 // Someone who's not reached.
-pub data GivenUp { candidate: Text, member: Text, last_tried: Moment }
+pub data NotReached { candidate: Text, member: Text, last_tried: Moment }
 
-pub GivenUp is fields.Fields
+pub NotReached is fields.Fields
 
-pub fn given_up(db: State, candidate: Str, member: Str) -> GivenUp? {
-  if not is_given_up(db, candidate, member) { return none }
-  GivenUp { candidate, member, last_tried: (try made_on(db, candidate, member).last()).at }
+pub fn not_reached(db: State, candidate: Str, member: Str) -> NotReached? {
+  if not is_not_reached(db, candidate, member) { return none }
+  NotReached { candidate, member, last_tried: (try made_on(db, candidate, member).last()).at }
 }
 
 // ## Changes
@@ -167,7 +167,7 @@ pub fn remove(edit db: State, edit tx: Tx, caller: Viewer, member: Str, miss_id:
 
     // Fewer tries can only count for more if their times are out of order.
     proof lapses_never_add(made, marked, effort.hours_between)
-    if are_enough(standing(marked), effort) and not are_enough(standing(made), effort) {
+    if are_enough(unlapsed(marked), effort) and not are_enough(unlapsed(made), effort) {
       fail calls.invalid(
         "The server's clock has been set back, so without that call {register.member(db, member).name} would be “Not reached”."
       )
@@ -217,12 +217,12 @@ fn position_of_try(made: [Try], miss_id: Str, miss: Miss, later_twins: Int) -> I
   if made.count(it => it == alike) > later_twins { made.find(alike) } else { none }
 }
 
-fn standing(made: [Try]) -> List<Try> { made.filter(it => it.lapse is none) }
+fn unlapsed(made: [Try]) -> List<Try> { made.filter(it => it.lapse is none) }
 
-export mutation try_again(edit db: State, edit tx: Tx, seen: Seen<GivenUp>, reason: Reason) {
+export mutation try_again(edit db: State, edit tx: Tx, seen: Seen<NotReached>, reason: Reason) {
   (candidate, member) = (seen.value.candidate, seen.value.member)
   _ = access.open_nomination(db, access.actor(db, tx), candidate, :check)
-  current = given_up(db, candidate, member)
+  current = not_reached(db, candidate, member)
     else fail calls.invalid("Only a supporter who's “Not reached” can be tried again.")
   seen.check_unchanged(current)
   db.tries.remove((candidate, member))
@@ -253,18 +253,19 @@ spec fn differ_only_for(before: State, after: State, member: Str) -> Bool {
 }
 
 // Someone may make tries and only then be named on the nomination, or be linked to a member who is.
-pub fn set_aside_partial(edit db: State, edit tx: Tx, candidate: Str) {
-  claim differ_only_if_partial(db, (old db).tries) and differ_only_on(old db, db, candidate)
+pub fn set_aside_if_maker_named(edit db: State, edit tx: Tx, candidate: Str) {
+  claim differ_only_if_maker_named(db, (old db).tries) and differ_only_on(old db, db, candidate)
   claim history.is_kept(old db, db)
 
   nomination = db.nominations.get(candidate) else return
   for ((_, member), made) in db.tries.all().under(candidate).to_list() {
-    invariant differ_only_if_partial(db, (old db).tries) and differ_only_on(old db, db, candidate)
+    invariant differ_only_if_maker_named(db, (old db).tries)
+      and differ_only_on(old db, db, candidate)
     invariant history.is_kept(old db, db)
 
     marked = made.map(it => {
-      is_partial = it.lapse is none and access.is_involved(db, it.by, candidate, nomination)
-      if is_partial { Try { ..it, lapse: :caller_named } } else { it }
+      is_by_named = it.lapse is none and access.is_involved(db, it.by, candidate, nomination)
+      if is_by_named { Try { ..it, lapse: :caller_named } } else { it }
     })
 
     if marked == made { continue }
@@ -274,7 +275,7 @@ pub fn set_aside_partial(edit db: State, edit tx: Tx, candidate: Str) {
 }
 
 // Each supporter has their `earlier` tries, unless the nomination now names the maker of one.
-pub spec fn differ_only_if_partial(
+pub spec fn differ_only_if_maker_named(
   db: State,
   earlier: store.Table<(Text, Text), List<Try>>,
 ) -> Bool {
@@ -307,12 +308,12 @@ fn catch_up_on(edit db: State, edit tx: Tx, candidate: Str, member: Str, was: Ef
   require candidate != history.of_election
   claim db.tries.differs_only_at((old db).tries, (candidate, member))
   claim made_on(db, candidate, member) == made_on(old db, candidate, member)
-    or made_on(db, candidate, member) == standing(made_on(old db, candidate, member))
+    or made_on(db, candidate, member) == unlapsed(made_on(old db, candidate, member))
   claim history.only_nominations_gained(old db, db)
 
   if not is_open(db, candidate) { return }
   (made, effort) = (made_on(db, candidate, member), db.election.requirements.effort)
-  kept = standing(made)
+  kept = unlapsed(made)
   if kept.is_empty() {
     db.tries.remove((candidate, member))
   } else if kept.size < made.size {

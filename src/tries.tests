@@ -59,7 +59,8 @@ pub fn last_lines(client: TestClient, count: Int) -> List<Text> {
   client.send(Server.nominations.detail("1")).history[..count].map(it => it.text).reversed()
 }
 
-pub const cy_given_up = "Cy (4, South) is not reached, after 3 tries, with 1 hour between tries."
+pub const cy_is_not_reached =
+  "Cy (4, South) is not reached, after 3 tries, with 1 hour between tries."
 
 // ## Giving up
 
@@ -81,7 +82,7 @@ test "a supporter is not reached after three tries that are an hour apart"
     call.click("No answer")
     wait(5s)
     expect page.texts(css("tbody .status")) == ["Confirmed", "Yet to answer", "Not reached"]
-    expect page.texts(css(".history p"))[0] == cy_given_up
+    expect page.texts(css(".history p"))[0] == cy_is_not_reached
     expect page.texts(css(".verdict > *")) == [
       "Needs more names",
       "Must give at least 1 more name, from a new branch.",
@@ -115,7 +116,8 @@ test "someone who's not reached is still asked, and their answer is recorded"
   play(() => {
     sam = with_cy_not_reached().sam
     miss_cy(sam, [1h])
-    expect last_lines(sam, 2) == ["Ada (2, North) confirmed backing the nomination.", cy_given_up]
+    expect last_lines(sam, 2)
+      == ["Ada (2, North) confirmed backing the nomination.", cy_is_not_reached]
     tab = sam.open_tab("/calls/4")
     expect tab.texts(css(".questions small"))
       == ["Not reached, but their answer would still count."]
@@ -213,8 +215,8 @@ test "a name that's not reached can't be struck, and none can once names close"
 
 // ## Trying again
 
-pub fn cy_as_seen(client: TestClient) -> Seen<GivenUp> {
-  Seen.of(cy_row(client).given_up else panic("Cy hasn't been given up on"))
+pub fn cy_as_seen(client: TestClient) -> Seen<NotReached> {
+  Seen.of(cy_row(client).not_reached else panic("Cy is yet to answer"))
 }
 
 test "Try again takes a reason, and starts the tries again on that nomination alone"
@@ -273,7 +275,7 @@ test "Try again is for someone who's not reached, on an open nomination that the
     }
 
     for member in ["2", "3", "6", "9"] {
-      other = Seen.of(GivenUp { ..seen.value, member })
+      other = Seen.of(NotReached { ..seen.value, member })
       expect sam.send(Server.tries.try_again(other, "Home")) fails e
         and e.message == "Only a supporter who's “Not reached” can be tried again."
     }

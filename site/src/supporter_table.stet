@@ -6,7 +6,7 @@ import widgets/relative_time { RelativeTime }
 import ../../src/answers { Recorded }
 import ../../src/names
 import ../../src/nominations { Detail, Named }
-import ../../src/tries { GivenUp }
+import ../../src/tries { NotReached }
 import ./layout { Field, FormButtons, FormDialog }
 import ./tries_so_far { TriesSoFar }
 
@@ -49,9 +49,9 @@ view Remark(named: Named, detail: Detail) {
     <span class="muted">
       "Recorded by {recorded.by} · " <RelativeTime at={recorded.at} is_past={true}/>
     </span>
-  } else if named.given_up is some(given_up) {
+  } else if named.not_reached is some(not_reached) {
     <span class="muted">
-      "Last tried · " <RelativeTime at={given_up.last_tried} is_past={true}/>
+      "Last tried · " <RelativeTime at={not_reached.last_tried} is_past={true}/>
     </span>
   } else if named.stake is some(stake) {
     "{stake.label}"
@@ -94,8 +94,8 @@ view Actions(named: Named, detail: Detail) {
     }
   } else {
     <a class="button small" href="/calls/{named.number}" aria-label="Call {named.name}">"Call"</a>
-    if named.given_up is some(given_up) {
-      <TryAgainButton name={named.name} given_up={given_up}/>
+    if named.not_reached is some(not_reached) {
+      <TryAgainButton name={named.name} not_reached={not_reached}/>
     } else if detail.may_manage and detail.takes_names {
       <button class="ghost small" aria-label="Strike {named.name}" on.click={strike()}>
         "Strike"
@@ -124,19 +124,19 @@ view TakeBackDialog(name: Str, recorded: Recorded, on.close) {
 }
 
 // This has its own var, so that the dialog goes for good if a colleague gets there first.
-view TryAgainButton(name: Str, given_up: GivenUp) {
+view TryAgainButton(name: Str, not_reached: NotReached) {
   var is_asking = false
 
   <button class="ghost small" aria-label="Try again for {name}" on.click={@is_asking = true}>
     "Try again"
   </button>
   if @is_asking {
-    <TryAgainDialog name={name} given_up={given_up} on.close={@is_asking = false}/>
+    <TryAgainDialog name={name} not_reached={not_reached} on.close={@is_asking = false}/>
   }
 }
 
-view TryAgainDialog(name: Str, given_up: GivenUp, on.close) {
-  live decision = calls.deciding_on(given_up)
+view TryAgainDialog(name: Str, not_reached: NotReached, on.close) {
+  live decision = calls.deciding_on(not_reached)
 
   <FormDialog title="Try {name} again?" on.close={on.close()}>
     <p class="muted">
