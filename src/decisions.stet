@@ -5,6 +5,7 @@ import server/backend { Tx }
 import ../share/standing { Status }
 import ./access
 import ./history
+import ./lapses
 import ./nominations { Summary }
 import ./rows { Nomination, Reason }
 import ./state { State }
@@ -66,7 +67,7 @@ export mutation reopen(edit db: State, edit tx: Tx, seen: Seen<Summary>, reason:
   nomination = as_seen(db, tx, seen)
   if nomination.status == :open { fail calls.invalid("It's already open.") }
   set_status(edit db, edit tx, seen.value.candidate, nomination, :open, "Reopened it: {reason}")
-  tries.catch_up(edit db, edit tx, seen.value.candidate, nomination.decided_under)
+  lapses.catch_up(edit db, edit tx, seen.value.candidate, nomination.decided_under)
 }
 
 fn as_seen(db: State, tx: Tx, seen: Seen<Summary>) -> Nomination {

@@ -7,10 +7,10 @@ import ../share/tally { Requirements }
 import ../share/wording
 import ./access
 import ./history { Event }
+import ./lapses
 import ./register
 import ./rows { Election, Name }
 import ./state { State }
-import ./tries
 
 pub data Settings {
   title: Name,
@@ -74,7 +74,7 @@ export mutation update(edit db: State, edit tx: Tx, change: Edit<Settings>) -> S
         db.tries.row(key) == (old db).tries.row(key) or db.nominations.row(key.0) is not none
       }
 
-      tries.catch_up(edit db, edit tx, candidate, earlier)
+      lapses.catch_up(edit db, edit tx, candidate, earlier)
     }
   }
 

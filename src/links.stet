@@ -6,10 +6,11 @@ import ./access
 import ./account
 import ./answers
 import ./history
+import ./lapses
 import ./register
 import ./rows { Link }
 import ./state { State }
-import ./tries
+import ./try_proofs
 
 pub type Identity = unknown | outsider | member(label: Text)
 
@@ -49,10 +50,10 @@ fn set(edit db: State, edit tx: Tx, seen: Seen<LinkedAccount>, link: Link) {
   history.add(edit db, edit tx, history.of_election, text)
   for candidate in db.nominations.all().keys() {
     invariant answers.differ_only_if_recorder_named(db, (old db).replies)
-    invariant tries.differ_only_if_maker_named(db, (old db).tries)
+    invariant try_proofs.differ_only_if_maker_named(db, (old db).tries)
     invariant history.is_kept(old db, db)
 
     answers.set_aside_if_recorder_named(edit db, edit tx, candidate)
-    tries.set_aside_if_maker_named(edit db, edit tx, candidate)
+    lapses.set_aside_if_maker_named(edit db, edit tx, candidate)
   }
 }

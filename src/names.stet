@@ -5,6 +5,7 @@ import ../share/tally { max_names }
 import ./access
 import ./answers
 import ./history
+import ./lapses
 import ./register
 import ./rows { Nomination }
 import ./state { State }
@@ -59,7 +60,7 @@ fn extend(
   labels = added.map(number => register.label(db, number))
   history.add(edit db, edit tx, candidate, "Added {labels.join(", ")}.")
   answers.set_aside_if_recorder_named(edit db, edit tx, candidate)
-  tries.set_aside_if_maker_named(edit db, edit tx, candidate)
+  lapses.set_aside_if_maker_named(edit db, edit tx, candidate)
   added.size
 }
 

@@ -5,10 +5,11 @@ import server/backend { Tx }
 import ../share/roles { Role }
 import ./access
 import ./call_list
+import ./missed_calls
 import ./register
 import ./rows { Hold, Miss, Note }
 import ./state { State }
-import ./tries
+import ./try_proofs
 
 // It runs out, so that a closed laptop doesn't keep a member from being called.
 const hold_time = 10m
@@ -37,7 +38,7 @@ export mutation miss(edit db: State, edit tx: Tx, member: Text, note: Note) -> T
   missed = Miss(tx.user_id, tx.now, note, register.backed_by(db, member))
   id = tx.new_id()
   db.misses.insert((member, id), missed)
-  tries.add(edit db, edit tx, caller, member, id)
+  missed_calls.add_tries(edit db, edit tx, caller, member, id)
   release(edit db, tx, member)
   id
 }
@@ -49,7 +50,7 @@ export mutation remove_miss(edit db: State, edit tx: Tx, member: Text, id: Text)
     (old db).misses.row((member, id)) is some(was)
       and was.by == tx.user_id
       and db.misses.row((member, id)) is none
-      and tries.keeps_others(old db, db, member, id, was)
+      and try_proofs.keeps_others(old db, db, member, id, was)
   }
 
   claim db.misses.differs_only_at((old db).misses, (member, id))
@@ -59,13 +60,13 @@ export mutation remove_miss(edit db: State, edit tx: Tx, member: Text, id: Text)
   claim if (old db).misses.row((member, id))?.by == tx.user_id
       and tx.role >= Role.scrutineer.rank
       and (old db).members.row(member) is not none
-      and tries.are_in_order(old db, member) {
+      and try_proofs.are_in_order(old db, member) {
     succeeds
   }
 
   caller = access.actor(db, tx)
   missed = access.own_miss(db, caller, member, id)
-  tries.remove(edit db, edit tx, caller, member, id, missed)
+  missed_calls.remove_tries(edit db, edit tx, caller, member, id, missed)
   db.misses.remove((member, id))
 }
 

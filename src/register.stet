@@ -10,9 +10,9 @@ import server/private_rows { Private }
 import ./access { Viewer }
 import ./election { branch_key }
 import ./history
+import ./lapses
 import ./rows { Member, Name, Phone }
 import ./state { State }
-import ./tries
 
 pub data Details { name: Name, branch: Name, phone: Phone }
 pub data Listing { key number: Text, details: Details }
@@ -177,7 +177,7 @@ pub fn save(edit db: State, edit tx: Tx, number: Str, details: Details) {
     if details.name != named.name { officer.check_may_rename(db, number, named.name) }
     if branch != named.branch { check_none_declared(db, number) }
     if digits_of(access.phone_of(db, officer, number)) != digits_of(details.phone) {
-      tries.restart_for_new_phone(edit db, edit tx, number)
+      lapses.restart_for_new_phone(edit db, edit tx, number)
     }
   }
 

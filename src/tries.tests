@@ -11,6 +11,7 @@ import ./names { close_names }
 import ./nominations { Named, wes }
 import ./phoning
 import ./samples { Staff, miss_cy, with_cy_not_reached, with_cy_to_ring }
+import ../share/wording
 
 // ## Counting
 
