@@ -1,6 +1,7 @@
 // Who to phone next. There's one call to each member, however many nominations name them.
 import text_search
 import server/backend { Now, User }
+import ../share/call_order { ListPlace, Rank }
 import ../share/tally { Stake, Tally, stake }
 import ./access { Viewer }
 import ./account
@@ -31,10 +32,6 @@ pub data Question {
 }
 
 pub type Line = free | mine | taken(by: Text)
-
-// Orders calls by need, stake, how many questions could matter, and then name and number. The list
-// also goes by who's on the line and who's resting, which this leaves out.
-pub type Rank = (Int, Int, Int, Text, Text)
 
 // `need` and `stake` are those of its most pressing question.
 pub data Call {
@@ -101,9 +98,13 @@ export query all(user: User, db: State, now: Now) -> List<Call> {
   }
 
   found.retain(call => call.need != :settled)
-  found.sorted_by(
-    call => (Int(call.need), call.line != :mine, call.line != :free, call.is_resting, call.rank)
-  )
+  found.sorted_by(call => ListPlace {
+    need: Int(call.need),
+    is_not_mine: call.line != :mine,
+    is_taken: call.line is :taken(_),
+    is_resting: call.is_resting,
+    rank: call.rank,
+  })
 }
 
 fn urgency(of_call: Stake?) -> Int { of_call.map(it => Int(it)) else Stake.all.size }
@@ -231,13 +232,13 @@ fn call_to(db: State, viewer: Viewer, now: Moment, number: Str, asked: [Question
     line: line_to(db, viewer, now, number),
     missed: misses.size,
     is_resting: misses.last() is some(latest) and now < latest.at + rest_after_miss,
-    rank: (
-      Int(first.need),
-      urgency(first.stake),
-      -asked.count(it => it.need == :could_matter),
-      text_search.fold(member.name),
-      Text(number),
-    ),
+    rank: Rank {
+      need: Int(first.need),
+      stake: urgency(first.stake),
+      minus_questions: -asked.count(it => it.need == :could_matter),
+      name: text_search.fold(member.name),
+      number,
+    },
   }
 }
 

@@ -8,7 +8,7 @@ import ../../src/answers
 import ../../src/call_list { Call, Card, MissedCall, Question }
 import ../../src/phoning
 import ../../src/rows { Verdict }
-import ./call_screens { Round }
+import ./round { Round }
 import ./tries_so_far { TriesSoFar }
 import ./undo
 

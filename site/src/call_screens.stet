@@ -4,10 +4,11 @@ import router
 import text_search
 import widgets/tabs
 import ../../src/account
-import ../../src/call_list { Call, Need, Rank }
+import ../../src/call_list { Call, Need }
 import ../../src/nominations
 import ./call_card { CallCard, StakeBadge }
 import ./first_steps { NotLinkedNotice }
+import ./round { may_ring }
 import ./shell { Shell }
 
 table tab_title(need: Need) -> Str {
@@ -150,56 +151,4 @@ view OpenCall(member: Text) at "/calls/{member}" in CallList {
     <a class="back" href="/calls">"← All calls"</a>
     <CallCard key={member} card={@card} everyone={@everyone}/>
   </article>
-}
-
-fn may_ring(call: Call) -> Bool { call.need == :could_matter and call.line is not :taken(_) }
-
-// Where a call comes in a round: whether it can't be offered, whether it's resting, and its rank.
-// The list also lifts the viewer's own call to the top, but a round that did would loop.
-type Place = (Bool, Bool, Rank)
-
-// The list as it was when a member's call was opened. What's done on a call can reorder the list,
-// or take the member off it.
-pub type Round { member: Text, from: Place, ranks: Map<Text, Rank> }
-
-pub fn Round.new(opened: Call, everyone: [Call]) -> Round {
-  Round {
-    member: opened.member,
-    from: (not may_ring(opened), opened.is_resting, opened.rank),
-    ranks: Map.of(everyone, it => (it.member, it.rank)),
-  }
-}
-
-fn Round.place_of(self, call: Call) -> Place {
-  (not may_ring(call), call.is_resting, @ranks.get(call.member) else call.rank)
-}
-
-// This goes on down the list, so that someone can skip several calls, and then starts from the top.
-pub fn Round.next_call(self, everyone: [Call]) -> Call? {
-  spec others = everyone.filter(it => {
-    it.member != @member and it.need == :could_matter and it.line is not :taken(_)
-  })
-
-  // There's a next call whenever there's someone else to ring, and it's to one of them.
-  claim if result is some(next) { others.has(next) } else { others.is_empty() }
-
-  // Nobody is rung again within the hour while one of the others could be.
-  claim if result is some(next) and next.is_resting { others.all(it => it.is_resting) }
-
-  // Nobody else is passed over on the way to them.
-  claim if result is some(next) {
-    every it in others {
-      if is_between(@from, @place_of(it), @place_of(next)) { it.is_resting and not next.is_resting }
-    }
-  }
-
-  copy everyone.filter(it => it.member != @member and may_ring(it)).min_by(it => {
-    place = @place_of(it)
-    (it.is_resting, place <= @from, place)
-  })
-}
-
-// Going down the list, and then from the top.
-spec fn is_between(from: Place, place: Place, to: Place) -> Bool {
-  if from < to { from < place < to } else { from < place or place < to }
 }
