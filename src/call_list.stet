@@ -21,7 +21,7 @@ pub type Need =
   | not_needed   // No answer could change the outcome.
   | settled      // It's been answered, or the nomination has been decided.
 
-// "Did you back this nominee?"
+// "Did you back this nominee?" Only a Card fills in `recorded` and `tried`.
 pub data Question {
   key candidate: Text,
   name: Text,
@@ -109,16 +109,17 @@ export query all(user: User, db: State, now: Now) -> List<Call> {
 
 fn urgency(of_call: Stake?) -> Int { of_call.map(it => Int(it)) else Stake.all.size }
 
-// By member, and only for the nominations that the viewer may check.
+// By member, and only for the nominations that the viewer may check. With `naming`, it skips those
+// that don't name that member, so only their questions are complete.
 fn questions(
   db: State,
   viewer: Viewer,
   now: Moment,
-  only: Str? = none,
+  naming: Str? = none,
 ) -> Map<Text, List<Question>> {
   claim if succeeds {
     every member: Text {
-      if only is none or only == member {
+      if naming is none or naming == member {
         has_pressing(result, member) == is_worth_ringing(db, viewer, member)
       }
     }
@@ -128,14 +129,14 @@ fn questions(
   checked = access.nominations(db, viewer, :check)
   for done, (candidate, nomination) in checked {
     invariant every member: Text {
-      if only is none or only == member {
+      if naming is none or naming == member {
         has_pressing(found, member)
           == any it in checked[..done] { hangs_on(db, it.0, it.1, member) }
       }
     }
 
-    if only is some(member) and not nomination.supporters.has(member) { continue }
-    add_questions(edit found, db, viewer, now, candidate, nomination, only)
+    if naming is some(member) and not nomination.supporters.has(member) { continue }
+    add_questions(edit found, db, viewer, now, candidate, nomination)
   }
 
   found
@@ -152,7 +153,6 @@ fn add_questions(
   now: Moment,
   candidate: Str,
   nomination: Nomination,
-  only: Str?,
 ) {
   proved require db.nominations.row(candidate) is some(saved) and identical(saved, nomination)
   claim if succeeds {
@@ -183,20 +183,8 @@ fn add_questions(
     )
     proof stake_means_could_decide(db.election.requirements, supporters, supporter)
     prove (need == :could_matter) == hangs_on(db, candidate, nomination, supporter.member)
-    recorded = if only == supporter.member {
-      answers.shown(db, viewer, candidate, supporter.member)
-    } else {
-      none
-    }
-
-    tried = if only == supporter.member and need is not (:settled | :not_reached) {
-      tries.shown(db, now, candidate, supporter.member)
-    } else {
-      none
-    }
-
     found.get_or_insert(supporter.member, [])
-      .push(Question { candidate, name, need, stake: at_stake, recorded, tried })
+      .push(Question { candidate, name, need, stake: at_stake, recorded: none, tried: none })
   }
 }
 
@@ -258,7 +246,9 @@ pub data Card { call: Call, phone: Text?, misses: List<MissedCall> }
 export query card(user: User, db: State, now: Now, member: Text) -> Card {
   viewer = access.viewer(db, user)
   viewer.check_may_call(db, member)
-  call = call_to(db, viewer, now, member, questions(db, viewer, now, only: member)[member])
+  asked = questions(db, viewer, now, naming: member)[member]
+    .map(it => with_answer_and_tries(db, viewer, now, member, it))
+  call = call_to(db, viewer, now, member, asked)
   Card {
     phone: if call.line == :mine { Text(access.phone_of(db, viewer, member)) } else { none },
     call,
@@ -269,5 +259,20 @@ export query card(user: User, db: State, now: Now, member: Text) -> Card {
       note: access.note_of(db, viewer, member, key.1).map(note => Text(note)),
       may_remove: viewer.may_remove(it),
     }),
+  }
+}
+
+fn with_answer_and_tries(
+  db: State,
+  viewer: Viewer,
+  now: Moment,
+  member: Str,
+  asked: Question,
+) -> Question {
+  is_waiting = asked.need is not (:settled | :not_reached)
+  Question {
+    ..asked,
+    recorded: answers.shown(db, viewer, asked.candidate, member),
+    tried: if is_waiting { tries.shown(db, now, asked.candidate, member) } else { none },
   }
 }
