@@ -1,7 +1,6 @@
 // The register of members, from which every candidate and supporter is chosen.
 import calls { Edit, Seen }
 import fields
-import text_search
 import unicode
 import extra/data_table { Query, ServerPage }
 import extra/text_order
@@ -11,6 +10,7 @@ import ./access { Viewer }
 import ./election { branch_key }
 import ./history
 import ./lapses
+import ./member_search { Suggestion }
 import ./rows { Member, Name, Phone }
 import ./state { State }
 
@@ -51,18 +51,10 @@ fn details_of(db: State, viewer: Viewer, number: Str) -> Details {
   Details { name, branch, phone: access.phone_of(db, viewer, number) }
 }
 
-fn matching(db: State, query: Query) -> List<(Text, Member)> {
-  (words, branches) = (query.search_words(), query.filter_values("details.branch"))
-  db.members.all().to_list().filter(((number, found)) => {
-    (branches.is_empty() or branches.has(found.branch))
-      and words.all(word => text_search.contains("{found.name} {number}", word))
-  })
-}
-
 export query list(user: User, db: State, query: Query) -> ServerPage<Listing> {
   viewer = access.viewer(db, user)
   viewer.check_is_officer()
-  var found = matching(db, query)
+  var found = member_search.matching(db, query)
   order = query.order("details.name")
   text_order.sort_by(edit found, ((number, it)) => match order.field {
     "number" => number
@@ -76,28 +68,9 @@ export query list(user: User, db: State, query: Query) -> ServerPage<Listing> {
   ServerPage { rows, total: page.total, query: page.query }
 }
 
-// Enter may only pick one that `is_meant`. The others merely have a number like what was typed.
-pub data Suggestion { number: Text, label: Text, is_meant: Bool }
-
-// The member who has just that number comes first, so that typing it and Enter picks them.
 export query suggest(user: User, db: State, typed: Text) -> List<Suggestion> {
   access.viewer(db, user).check_is_officer()
-  (exact, query) = (canonical_number(typed), Query { search: typed })
-  var numbers = matching(db, query).map(it => it.0).filter(it => it != exact)
-  if db.members.has(exact) { numbers.insert(0, exact) }
-  numbers.first_items(8).map(number => Suggestion {
-    number,
-    label: label(db, number),
-    is_meant: if db.members.has(exact) { number == exact } else { is_named(db, number, query) },
-  })
-}
-
-// Whether the words are from the member's name, apart from any that's their whole number. A name
-// can have digits in it, but words that all have some are taken for numbers.
-fn is_named(db: State, number: Str, query: Query) -> Bool {
-  (name, words) = (member(db, number).name, query.search_words())
-  words.any(word => digits_of(word).is_empty())
-    and words.all(word => text_search.contains(name, word) or canonical_number(word) == number)
+  member_search.suggestions(db, typed)
 }
 
 export mutation add(edit db: State, edit tx: Tx, number: Text, details: Details) {

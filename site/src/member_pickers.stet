@@ -1,6 +1,7 @@
 // Fields that find members of the register as their names or numbers are typed.
 import widgets/combobox { MultiSelect, Option, SearchableSelect }
-import ../../src/register { Suggestion }
+import ../../src/member_search { Suggestion }
+import ../../src/register
 
 fn options_for(found: [Suggestion]) -> List<Option> {
   found.map(it => Option { value: it.number, label: it.label })
