@@ -31,10 +31,6 @@ pub fn canonical_number(typed: Str) -> Text {
   if digits.is_empty() { "0" } else { digits }
 }
 
-fn is_valid_number(number: Str) -> Bool {
-  1 <= number.size <= 20 and number.bytes.all(c => c is '0'..='9' | 'A'..='Z' | '-')
-}
-
 pub fn member(db: State, number: Str) -> Member {
   db.members.get(number)
     else fail calls.not_found("Nobody on the register has the number {number}.")
@@ -46,10 +42,28 @@ pub fn label(db: State, number: Str) -> Text {
   "{name} ({number}, {branch})"
 }
 
+fn is_on_a_nomination(db: State, number: Str) -> Bool {
+  db.nominations.has(number) or not backed_by(db, number).is_empty()
+}
+
+// The candidates who have named this member.
+pub fn backed_by(db: State, number: Str) -> List<Text> {
+  claim every candidate: Text {
+    result.has(candidate)
+      == (db.nominations.row(candidate) is some(it) and it.supporters.has(number))
+  }
+
+  db.nominations.all().keys().filter(candidate => {
+    db.nominations.read(candidate, it => it.supporters.has(number)) == true
+  })
+}
+
 fn details_of(db: State, viewer: Viewer, number: Str) -> Details {
   Member { name, branch } = member(db, number)
   Details { name, branch, phone: access.phone_of(db, viewer, number) }
 }
+
+// ## What the page calls
 
 export query list(user: User, db: State, query: Query) -> ServerPage<Listing> {
   viewer = access.viewer(db, user)
@@ -123,6 +137,8 @@ export mutation remove(edit db: State, edit tx: Tx, seen: Seen<Listing>) {
   )
 }
 
+// ## Saving a member
+
 // Adds the member or updates them.
 pub fn save(edit db: State, edit tx: Tx, number: Str, details: Details) {
   claim amendments_are_impartial(old db, db, tx.user_id)
@@ -134,24 +150,16 @@ pub fn save(edit db: State, edit tx: Tx, number: Str, details: Details) {
     lines_of_history(db) == lines_of_history(old db) + details_changed(old db, db, number)
   }
 
-  if not is_valid_number(number) {
-    fail calls.invalid(
-      "A membership number has up to 20 letters, digits and hyphens.",
-      field: "number",
-    )
-  }
-
-  branch = listed_branch(db, details.branch)
-  (entry, phone) = (Member { name: details.name, branch }, Private(number, details.phone))
+  check_number(number)
+  entry = Member { name: details.name, branch: listed_branch(db, details.branch) }
+  phone = Private(number, details.phone)
   if db.members.get(number) == entry and db.phones.get(number) == phone { return }
-  if is_on_a_nomination(db, number) {
-    (officer, named) = (access.actor(db, tx), member(db, number))
-    officer.check_may_amend(db, number, named.name)
-    if details.name != named.name { officer.check_may_rename(db, number, named.name) }
-    if branch != named.branch { check_none_declared(db, number) }
-    if digits_of(access.phone_of(db, officer, number)) != digits_of(details.phone) {
-      lapses.restart_for_new_phone(edit db, edit tx, number)
-    }
+
+  officer = access.actor(db, tx)
+  bears_on_nominations = is_on_a_nomination(db, number)
+  if bears_on_nominations { check_may_change(db, officer, number, entry) }
+  if bears_on_nominations and has_new_digits(db, officer, number, details.phone) {
+    lapses.restart_for_new_phone(edit db, edit tx, number)
   }
 
   note_changes(edit db, edit tx, number, entry, phone)
@@ -159,8 +167,66 @@ pub fn save(edit db: State, edit tx: Tx, number: Str, details: Details) {
   db.phones.put(number, phone)
 }
 
+fn check_number(number: Str) {
+  if 1 <= number.size <= 20 and number.bytes.all(c => c is '0'..='9' | 'A'..='Z' | '-') { return }
+  fail calls.invalid(
+    "A membership number has up to 20 letters, digits and hyphens.",
+    field: "number",
+  )
+}
+
+// Gives the branch as the election spells it.
+fn listed_branch(db: State, typed: Str) -> Name {
+  if db.election.branches.first_where(it => it == typed) is some(exact) { return exact }
+  key = branch_key(typed)
+  found = db.election.branches.first_where(it => branch_key(it) == key)
+  copy (found else fail calls.invalid("{typed} isn't one of the election's branches."))
+}
+
+// For a member who is on a nomination, and whose name, branch or phone number is changing.
+fn check_may_change(db: State, officer: Viewer, number: Str, now: Member) {
+  was = member(db, number)
+  officer.check_may_amend(db, number, was.name)
+  if now.name != was.name { officer.check_may_rename(db, number, was.name) }
+  if now.branch != was.branch { check_none_declared(db, number) }
+}
+
+// A declaration rests on its supporters' branches.
+fn check_none_declared(db: State, number: Str) {
+  for candidate in backed_by(db, number) {
+    if db.nominations.get(candidate)?.is_declared() != true { continue }
+    (supporter, nominee) = (member(db, number).name, member(db, candidate).name)
+    fail calls.invalid(
+      "{supporter} is named on {nominee}'s nomination, which has been declared. Reopen it first."
+    )
+  }
+}
+
+fn has_new_digits(db: State, officer: Viewer, number: Str, phone: Str) -> Bool {
+  digits_of(access.phone_of(db, officer, number)) != digits_of(phone)
+}
+
 // Two spellings of a phone number have the same digits.
 fn digits_of(phone: Str) -> List<Int> { phone.chars.list().filter_map(c => unicode.digit_value(c)) }
+
+fn note_changes(edit db: State, edit tx: Tx, number: Str, now: Member, phone: Private<Phone>) {
+  was = db.members.get(number) else return
+  who: Text = "{was.name} ({number})"
+  if now.branch != was.branch {
+    note(edit db, edit tx, "Moved {who} from {was.branch} to {now.branch}.")
+  }
+
+  if db.phones.get(number) != phone { note(edit db, edit tx, "Changed the phone number of {who}.") }
+  if now.name != was.name { note(edit db, edit tx, "Renamed {who} to {now.name}.") }
+}
+
+fn note(edit db: State, edit tx: Tx, text: Str) {
+  claim lines_of_history(db) == lines_of_history(old db) + 1
+
+  history.add(edit db, edit tx, history.of_election, text)
+}
+
+// ## What the claims about saving say
 
 // Whether the account has nothing to do with any nomination whose candidate's name or supporters'
 // details have changed.
@@ -195,56 +261,4 @@ spec fn details_changed(before: State, after: State, number: Str) -> Int {
   Int(now?.name != was.name)
     + Int(now?.branch != was.branch)
     + Int(after.phones.row(number) != before.phones.row(number))
-}
-
-// Gives the branch as the election spells it.
-fn listed_branch(db: State, typed: Str) -> Name {
-  if db.election.branches.first_where(it => it == typed) is some(exact) { return exact }
-  key = branch_key(typed)
-  found = db.election.branches.first_where(it => branch_key(it) == key)
-  copy (found else fail calls.invalid("{typed} isn't one of the election's branches."))
-}
-
-fn is_on_a_nomination(db: State, number: Str) -> Bool {
-  db.nominations.has(number) or not backed_by(db, number).is_empty()
-}
-
-// The candidates who have named this member.
-pub fn backed_by(db: State, number: Str) -> List<Text> {
-  claim every candidate: Text {
-    result.has(candidate)
-      == (db.nominations.row(candidate) is some(it) and it.supporters.has(number))
-  }
-
-  db.nominations.all().keys().filter(candidate => {
-    db.nominations.read(candidate, it => it.supporters.has(number)) == true
-  })
-}
-
-fn note_changes(edit db: State, edit tx: Tx, number: Str, now: Member, phone: Private<Phone>) {
-  was = db.members.get(number) else return
-  who: Text = "{was.name} ({number})"
-  if now.branch != was.branch {
-    note(edit db, edit tx, "Moved {who} from {was.branch} to {now.branch}.")
-  }
-
-  if db.phones.get(number) != phone { note(edit db, edit tx, "Changed the phone number of {who}.") }
-  if now.name != was.name { note(edit db, edit tx, "Renamed {who} to {now.name}.") }
-}
-
-fn note(edit db: State, edit tx: Tx, text: Str) {
-  claim lines_of_history(db) == lines_of_history(old db) + 1
-
-  history.add(edit db, edit tx, history.of_election, text)
-}
-
-// A declaration rests on its supporters' branches.
-fn check_none_declared(db: State, number: Str) {
-  for candidate in backed_by(db, number) {
-    if db.nominations.get(candidate)?.is_declared() != true { continue }
-    (supporter, nominee) = (member(db, number).name, member(db, candidate).name)
-    fail calls.invalid(
-      "{supporter} is named on {nominee}'s nomination, which has been declared. Reopen it first."
-    )
-  }
 }
