@@ -203,6 +203,31 @@ test "whatever has been done in Supporters, Enter then adds nobody who wasn't ty
   })
 }
 
+test "the list in Supporters only begins with a member whom Enter may pick"
+    with scenarios, test_tabs {
+  play(() => {
+    (tab, first) = (open_picker(:supporters), css("[role=option]:first-child"))
+    tab.paste("Supporters", "3,")
+    expect tab.count(first) == 0
+    tab.press("down")
+    expect tab.texts(first) == ["Wes (1, North)"]
+    tab.press("escape")
+    tab.click("Supporters")
+    expect tab.texts(first) == ["Nobody"]
+    tab.press("down")
+    expect tab.texts(first) == ["Nobody"]
+
+    // The others only have a number like 13 or 3, and 3 has been chosen.
+    for (typed, option) in [("ada", "Ada (2, North)"), ("13", "13"), ("3", "Nobody")] {
+      tab.type("Supporters", typed)
+      expect tab.texts(first) == [option]
+    }
+
+    tab.type("Supporters", each("", "nobody"))
+    expect tab.count(first) == 0
+  })
+}
+
 test "in each picker, a click or the arrow keys pick anyone who's suggested"
     with scenarios, test_tabs {
   set_time_limit(3m)

@@ -29,30 +29,78 @@ pub view MemberSelect(label: Str, name: HtmlName) {
   </div>
 }
 
+// ## Supporters
+// A MultiSelect always highlights its first option, and Enter picks that. So a member only comes
+// first if they were meant, and otherwise an option that picks no member goes ahead of them.
+
 const nobody = Option { value: "", label: "Nobody" }
 
-// How someone asked to see the register, without typing anything.
-type Browsing = by_click | by_arrow
+// What's in the field, apart from its chips.
+type Entry = blank | means_a_member | already_chosen | other
+
+// Whether someone has asked to see the register without typing anything, and how.
+type Browsing = off | by_click | by_arrow
+
+type Offer = no_list | members | nobody_then_members | entry_then_members
+
+table offer_for(entry: Entry, browsing: Browsing) -> Offer {
+  :blank          | :off      => :no_list              // Enter is left to send the form.
+  :blank          | :by_arrow => :members              // The arrow has moved to the first of them.
+  :blank          | :by_click => :nobody_then_members
+  :means_a_member | _         => :members
+  :already_chosen | _         => :nobody_then_members
+  :other          | _         => :entry_then_members   // Enter keeps it, for the server to check.
+}
 
 // The numbers go in a var, since a form that read them wouldn't be sent while suggestions were
 // loading. The server checks any that were pasted.
 pub view SupportersField(edit numbers: List<Text>) {
   var typed = ""
   var chosen: List<Option> = []
-  var browsing: Browsing? = none
+  var browsing = Browsing.off
   live found = Server.register.suggest(@typed)
 
   fn is_chosen(number: Str) -> Bool { @chosen.any(it => it.value == number) }
 
-  // A MultiSelect always highlights its first option, and Enter picks that. So unless that member
-  // was meant, an option that picks no member goes ahead of them.
+  fn entry_for(text: Str, first: Suggestion) -> Entry {
+    if text.is_empty() { return :blank }
+    if first.is_meant { return :means_a_member }
+    if is_chosen(text) { :already_chosen } else { :other }
+  }
+
   fn offered(suggested: [Suggestion]) -> List<Option> {
+    // The MultiSelect leaves those who are chosen off its list.
     first = suggested.first_where(it => not is_chosen(it.number)) else return []
-    (entry, members) = (@typed.trim(), options_for(suggested))
-    if entry.is_empty() and @browsing is none { return [] }
-    if first.is_meant or (entry.is_empty() and @browsing == :by_arrow) { return members }
-    is_new = not entry.is_empty() and not is_chosen(entry)
-    [if is_new { Option { value: entry, label: entry } } else { nobody }].list() + members
+    (text, members) = (@typed.trim(), options_for(suggested))
+    match offer_for(entry_for(text, first), @browsing) {
+      :no_list => []
+      :members => members
+      :nobody_then_members => [nobody].list() + members
+      :entry_then_members => [Option { value: text, label: text }].list() + members
+    }
+  }
+
+  // A click or an arrow starts browsing. Anything else stops it, so that no list is left open for
+  // Enter to pick from.
+  fn stop_browsing() { @browsing = :off }
+
+  fn press(key: Str) {
+    if key is not ("ArrowDown" | "ArrowUp") {
+      stop_browsing()
+    } else if @browsing == :off {
+      @browsing = :by_arrow  // A list that a click opened stays as it is, for the arrows to move in.
+    }
+  }
+
+  fn search(text: Text) {
+    @typed = text
+    stop_browsing()
+  }
+
+  fn choose(options: [Option]) {
+    @chosen = options.filter(it => it != nobody)
+    @numbers = @chosen.map(it => it.value)
+    stop_browsing()
   }
 
   <div class="field picker">
@@ -64,17 +112,11 @@ pub view SupportersField(edit numbers: List<Text>) {
       allows_custom={true}
       data-never-store=""
       on.click={@browsing = :by_click}
-      on.keydown={
-        is_arrow = event.key is "ArrowDown" | "ArrowUp"
-        @browsing = if is_arrow { @browsing else :by_arrow } else { none }
-      }
-      on.paste={@browsing = none}
-      on.blur={@browsing = none}
-      on.search={(@typed, @browsing) = (value, none)}
-      on.change={
-        (@chosen, @browsing) = (value.filter(it => it != nobody), none)
-        @numbers = @chosen.map(it => it.value)
-      }
+      on.keydown={press(event.key)}
+      on.paste={stop_browsing()}
+      on.blur={stop_browsing()}
+      on.search={search(value)}
+      on.change={choose(value)}
     />
     <small class="muted">"Pick them by name, or paste their membership numbers."</small>
   </div>
