@@ -2,7 +2,6 @@
 // one change.
 import server/saved_state { Tx }
 import ../share/roles { Role }
-import ../share/standing { Status }
 import ./access
 import ./history
 import ./register
@@ -30,14 +29,6 @@ fn may_check(db: State, tx: Tx, candidate: Str) -> Bool {
 fn qualifies(db: State, candidate: Str) -> Bool {
   nomination = db.nominations.get(candidate) else return false
   access.tally_of(db, candidate, nomination.supporters).qualifies()
-}
-
-fn is_borne_out(db: State, candidate: Str, status: Status) -> Bool {
-  match status {
-    :valid => qualifies(db, candidate)
-    :invalid => not qualifies(db, candidate)
-    :open | :withdrawn => true
-  }
 }
 
 // ## Setting up
@@ -132,14 +123,33 @@ pub fn renamed_impartially(before: State, after: State, tx: Tx) -> Bool {
   })
 }
 
-pub fn declared_rightly(before: State, after: State) -> Bool {
-  after.nominations.all_changes(before.nominations, (candidate, was, now) => {
-    decided = now else return true
-    was?.status == decided.status or is_borne_out(before, candidate, decided.status)
+pub fn named_in_time(before: State, after: State, tx: Tx) -> Bool {
+  if after.election.takes_names(tx.now) { return true }
+  after.nominations.all_changes(before.nominations, (_, was, now) => {
+    was is some(earlier) and now is some(later) and earlier.supporters.has_all(later.supporters)
   })
 }
 
-pub fn rejected_after_closing(before: State, after: State, tx: Tx) -> Bool {
+pub fn struck_fairly(before: State, after: State, tx: Tx) -> Bool {
+  is_open_to_names = before.election.takes_names(tx.now)
+  after.nominations.all_changes(before.nominations, (candidate, was, now) => {
+    (some(earlier), some(later)) = (was, now) else return true
+    earlier.supporters.all(named => {
+      later.supporters.has(named)
+        or (is_open_to_names and not tries.is_not_reached(before, candidate, named))
+    })
+  })
+}
+
+// ## Decisions
+
+pub fn valid_only_if_qualified(before: State, after: State) -> Bool {
+  after.nominations.all_changes(before.nominations, (candidate, was, now) => {
+    now?.status != :valid or was?.status == :valid or qualifies(before, candidate)
+  })
+}
+
+pub fn invalid_only_after_closing(before: State, after: State, tx: Tx) -> Bool {
   if before.election.names_close is some(closing) and closing <= tx.now { return true }
   after.nominations.all_changes(before.nominations, (_, was, now) => {
     now?.status != :invalid or was?.status == :invalid
@@ -147,7 +157,7 @@ pub fn rejected_after_closing(before: State, after: State, tx: Tx) -> Bool {
 }
 
 // This isn't among the invariants, since earlier releases saved declarations that break it.
-pub fn rejected_only_if_short(before: State, after: State) -> Bool {
+pub fn invalid_only_if_short(before: State, after: State) -> Bool {
   after.nominations.all_changes(before.nominations, (candidate, was, now) => {
     decided = now else return true
     decided.status != :invalid
@@ -175,24 +185,6 @@ pub fn decided_stay_fixed(before: State, after: State) -> Bool {
 
   names_stay and after.replies.all_changes(before.replies, (key, _, _) => {
     (before.nominations.get(key.0)?.status else :open) == :open
-  })
-}
-
-pub fn named_in_time(before: State, after: State, tx: Tx) -> Bool {
-  if after.election.takes_names(tx.now) { return true }
-  after.nominations.all_changes(before.nominations, (_, was, now) => {
-    was is some(earlier) and now is some(later) and earlier.supporters.has_all(later.supporters)
-  })
-}
-
-pub fn struck_fairly(before: State, after: State, tx: Tx) -> Bool {
-  is_open_to_names = before.election.takes_names(tx.now)
-  after.nominations.all_changes(before.nominations, (candidate, was, now) => {
-    (some(earlier), some(later)) = (was, now) else return true
-    earlier.supporters.all(named => {
-      later.supporters.has(named)
-        or (is_open_to_names and not tries.is_not_reached(before, candidate, named))
-    })
   })
 }
 
@@ -410,5 +402,9 @@ pub fn tries_stand(db: State, candidate: Str) -> Bool {
 }
 
 pub fn declarations_hold(db: State) -> Bool {
-  db.nominations.all().to_list().all(((candidate, it)) => is_borne_out(db, candidate, it.status))
+  db.nominations.all().to_list().all(((candidate, it)) => match it.status {
+    :valid => qualifies(db, candidate)
+    :invalid => not qualifies(db, candidate)
+    :open | :withdrawn => true
+  })
 }

@@ -4,7 +4,7 @@
 import calls { Seen }
 import time
 import server/scenarios { TestClient, move_clock }
-import ../share/standing { Standing }
+import ../share/standing { Standing, Status }
 import ./answers
 import ./asking
 import ./call_list { Need }

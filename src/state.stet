@@ -76,8 +76,11 @@ pub State is saved_state.Stored {
   staff_role = Role.officer.rank  // Only an officer may call an export that takes `Staff`.
 
   // This runs after every change. If a rule is broken, nothing is saved. Each `proved require` has
-  // `stet prove` show that no mutation breaks that rule. state.tests breaks each on purpose.
+  // `stet prove` show that no mutation breaks that rule. state.tests breaks each on purpose. The
+  // headings and the order are those of rules.stet.
   fn rules(before: State, after: State, edit tx: saved_state.Tx) {
+    // ## Setting up
+
     tx.guard_rule(
       "only an officer sets someone else's name",
       rules.named_by_officer(before, after, tx),
@@ -117,6 +120,8 @@ pub State is saved_state.Stored {
     )
     proved require kept_bars
 
+    // ## Nominations
+
     kept_management = tx.keeps_rule(
       "only an officer changes a nomination, and not one that names them",
       rules.managed_impartially(before, after, tx),
@@ -135,23 +140,35 @@ pub State is saved_state.Stored {
     )
     proved require kept_candidates
 
-    kept_declarations = tx.keeps_rule(
-      "a nomination is declared valid if it qualifies, and invalid if it doesn't",
-      rules.declared_rightly(before, after),
-    )
-    proved require kept_declarations
+    kept_closing =
+      tx.keeps_rule("no name is added after names close", rules.named_in_time(before, after, tx))
+    proved require kept_closing
 
-    kept_rejections = tx.keeps_rule(
+    kept_striking = tx.keeps_rule(
+      "no name is struck after names close, or while it's not reached",
+      rules.struck_fairly(before, after, tx),
+    )
+    proved require kept_striking
+
+    // ## Decisions
+
+    kept_valid = tx.keeps_rule(
+      "a nomination is declared valid only if it qualifies",
+      rules.valid_only_if_qualified(before, after),
+    )
+    proved require kept_valid
+
+    kept_invalid_timing = tx.keeps_rule(
       "a nomination isn't declared invalid until names have closed",
-      rules.rejected_after_closing(before, after, tx),
+      rules.invalid_only_after_closing(before, after, tx),
     )
-    proved require kept_rejections
+    proved require kept_invalid_timing
 
-    kept_chances = tx.keeps_rule(
+    kept_invalid_grounds = tx.keeps_rule(
       "a nomination isn't declared invalid while the remaining calls could qualify it",
-      rules.rejected_only_if_short(before, after),
+      rules.invalid_only_if_short(before, after),
     )
-    proved require kept_chances
+    proved require kept_invalid_grounds
 
     kept_closed = tx.keeps_rule(
       "names don't open again while a nomination stands invalid",
@@ -171,15 +188,7 @@ pub State is saved_state.Stored {
     )
     proved require kept_decisions
 
-    kept_closing =
-      tx.keeps_rule("no name is added after names close", rules.named_in_time(before, after, tx))
-    proved require kept_closing
-
-    kept_striking = tx.keeps_rule(
-      "no name is struck after names close, or while it's not reached",
-      rules.struck_fairly(before, after, tx),
-    )
-    proved require kept_striking
+    // ## Calls and answers
 
     kept_recording = tx.keeps_rule(
       "an answer is recorded once, by a scrutineer whom the nomination doesn't name",
@@ -211,6 +220,8 @@ pub State is saved_state.Stored {
       rules.misses_removed_harmlessly(before, after),
     )
 
+    // ## Tries
+
     kept_tries = tx.keeps_rule(
       "only someone who may check a nomination changes its tries",
       rules.tried_impartially(before, after, tx),
@@ -221,6 +232,8 @@ pub State is saved_state.Stored {
       "a decided nomination's tries count as they did",
       rules.decided_tries_stay(before, after),
     )
+
+    // ## History
 
     tx.guard_rule(
       "a move between yet to answer and not reached adds to the nomination's history",

@@ -295,6 +295,10 @@ test "calls are made by scrutineers, in their own names" {
   expect broken_by("cal", db => db.misses.put(("N1", "1"), Miss("cal", now, "", []))) == rule
 }
 
+fn declare(edit db: State, status: Status) {
+  amend(edit db, it => { it.status = status })
+}
+
 fn with_both_confirmed(status: Status) -> State {
   var db = sample_state()
   db.replies.put(("W1", "S1"), reply_by("sam", :confirmed))
@@ -320,14 +324,14 @@ test "a nomination isn't declared invalid until names have closed" {
     closed(sample_state(), at: Moment.epoch() + 1ms)
   }
 
-  expect broken_by("ro", before, db => amend(edit db, it => { it.status = :invalid }))
+  expect broken_by("ro", before, db => declare(edit db, :invalid))
     == "a nomination isn't declared invalid until names have closed"
 }
 
 test "a nomination isn't declared invalid while the remaining calls could qualify it" {
-  expect broken_by("ro", closed(sample_state()), db => amend(edit db, it => {
-    it.status = :invalid
-  })) == "a nomination isn't declared invalid while the remaining calls could qualify it"
+  expect broken_by("ro", closed(with_a_denial()), db => declare(edit db, :invalid)) == ""
+  expect broken_by("ro", closed(sample_state()), db => declare(edit db, :invalid))
+    == "a nomination isn't declared invalid while the remaining calls could qualify it"
 }
 
 test "names don't open again while a nomination stands invalid" {
@@ -336,7 +340,7 @@ test "names don't open again while a nomination stands invalid" {
   var before = closed(with_a_denial(), at: now - 1h)
   expect broken_by("ro", before, db => { db.election.names_close = reopening }) == ""
   expect broken_by("ro", before, db => {
-    amend(edit db, it => { it.status = :invalid })
+    declare(edit db, :invalid)
     db.election.names_close = reopening
   }) == rule
 
@@ -359,16 +363,22 @@ test "the requirements don't change while a nomination stands declared" {
   }
 }
 
-test "a nomination is declared valid if it qualifies, and invalid if it doesn't" {
-  rule = "a nomination is declared valid if it qualifies, and invalid if it doesn't"
-  enough = with_both_confirmed(:open)
-  expect broken_by("ro", db => amend(edit db, it => { it.status = :valid })) == rule
-  expect broken_by("ro", closed(with_a_denial()), db => amend(edit db, it => {
-    it.status = :invalid
-  })) == ""
+test "a nomination is declared valid only if it qualifies" {
+  expect broken_by("ro", db => declare(edit db, :valid))
+    == "a nomination is declared valid only if it qualifies"
+  expect broken_by("ro", with_both_confirmed(:open), db => declare(edit db, :valid)) == ""
+}
 
-  expect broken_by("ro", enough, db => amend(edit db, it => { it.status = :valid })) == ""
-  expect broken_by("ro", enough, db => amend(edit db, it => { it.status = :invalid })) == rule
+test "a nomination that qualifies isn't declared invalid, even as a name is struck to make it short" {
+  enough = closed(with_both_confirmed(:open))
+  expect broken_by("ro", with_both_confirmed(:open), db => declare(edit db, :invalid))
+    == "a nomination isn't declared invalid until names have closed"
+  expect broken_by("ro", enough, db => declare(edit db, :invalid))
+    == "a nomination isn't declared invalid while the remaining calls could qualify it"
+  expect broken_by("ro", enough, db => {
+    amend(edit db, it => { it.supporters.swap_remove("S1") })
+    declare(edit db, :invalid)
+  }) == "no name is struck after names close, or while it's not reached"
 }
 
 test "a decided nomination's names and answers don't change" {
