@@ -43,13 +43,15 @@ type Browsing = off | by_click | by_arrow
 
 type Offer = no_list | members | nobody_then_members | entry_then_members
 
+// With no list, Enter sends the form. An arrow moves to the first member. An entry that Enter keeps
+// is checked by the server.
 table offer_for(entry: Entry, browsing: Browsing) -> Offer {
-  :blank          | :off      => :no_list              // Enter is left to send the form.
-  :blank          | :by_arrow => :members              // The arrow has moved to the first of them.
+  :blank          | :off      => :no_list
+  :blank          | :by_arrow => :members
   :blank          | :by_click => :nobody_then_members
   :means_a_member | _         => :members
   :already_chosen | _         => :nobody_then_members
-  :other          | _         => :entry_then_members   // Enter keeps it, for the server to check.
+  :other          | _         => :entry_then_members
 }
 
 // The numbers go in a var, since a form that read them wouldn't be sent while suggestions were
@@ -84,11 +86,12 @@ pub view SupportersField(edit numbers: List<Text>) {
   // Enter to pick from.
   fn stop_browsing() { @browsing = :off }
 
+  // A list that a click opened stays as it is, for the arrows to move in.
   fn press(key: Str) {
     if key is not ("ArrowDown" | "ArrowUp") {
       stop_browsing()
     } else if @browsing == :off {
-      @browsing = :by_arrow  // A list that a click opened stays as it is, for the arrows to move in.
+      @browsing = :by_arrow
     }
   }
 
