@@ -6,7 +6,7 @@ import ../../share/wording
 import ../../src/decisions
 import ../../src/nominations { Summary }
 import ../../src/rows { Reason }
-import ./layout { Field, FormButtons, FormDialog }
+import ./reason_dialog { ReasonDialog }
 
 // These are the decisions that take a reason.
 table Decision | label: Str          | effect: Str {
@@ -36,8 +36,6 @@ pub view DecisionButtons(summary: Summary) {
       :withdraw => await Server.decisions.withdraw(@decision.seen, reason)
       :reopen => await Server.decisions.reopen(@decision.seen, reason)
     }
-
-    @asking = none
   }
 
   for offered in offers(summary) key offered {
@@ -54,25 +52,20 @@ pub view DecisionButtons(summary: Summary) {
     </button>
   }
   if @asking is some(asking) {
-    <FormDialog title="{asking.label}: {summary.name}" on.close={@asking = none}>
+    <ReasonDialog
+      title="{asking.label}: {summary.name}"
+      accept="Confirm"
+      hint="This goes in the nomination's history."
+      on.give={await decide(asking, value)}
+      on.close={@asking = none}
+    >
       <p class="muted">{asking.effect}</p>
       if asking is :invalid {
         <p class="alert" class.warning={summary.tally.not_reached > 0}>
           {wording.not_reached(summary.tally)}
         </p>
       }
-      <form on.submit={await decide(asking, form)}>
-        <Field
-          label="Reason"
-          hint="This goes in the nomination's history."
-          name="reason"
-          required
-          autocomplete="off"
-          autofocus
-        />
-        <FormButtons accept="Confirm" on.cancel={@asking = none}/>
-      </form>
-    </FormDialog>
+    </ReasonDialog>
   }
 }
 

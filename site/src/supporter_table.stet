@@ -7,7 +7,7 @@ import ../../src/answers { Recorded }
 import ../../src/names
 import ../../src/nominations { Detail, Named }
 import ../../src/tries { NotReached }
-import ./layout { Field, FormButtons, FormDialog }
+import ./reason_dialog { ReasonDialog }
 import ./tries_so_far { TriesSoFar }
 
 pub view SupporterTable(detail: Detail) {
@@ -107,20 +107,16 @@ view Actions(named: Named, detail: Detail) {
 view TakeBackDialog(name: Str, recorded: Recorded, on.close) {
   live decision = calls.deciding_on(recorded)
 
-  <FormDialog title="Take back {name}'s answer?" on.close={on.close()}>
+  <ReasonDialog
+    title="Take back {name}'s answer?"
+    accept="Take it back"
+    on.give={await Server.answers.take_back(@decision.seen, value)}
+    on.close={on.close()}
+  >
     <p class="muted">
       "{recorded.by} recorded that they {recorded.verdict.name} it. That stays in the history, and {name} can then be called again."
     </p>
-    <form
-      on.submit={
-        await Server.answers.take_back(@decision.seen, form)
-        on.close()
-      }
-    >
-      <Field label="Reason" name="reason" required autocomplete="off" autofocus/>
-      <FormButtons accept="Take it back" on.cancel={on.close()}/>
-    </form>
-  </FormDialog>
+  </ReasonDialog>
 }
 
 // This has its own var, so that the dialog goes for good if a colleague gets there first.
@@ -138,18 +134,14 @@ view TryAgainButton(name: Str, not_reached: NotReached) {
 view TryAgainDialog(name: Str, not_reached: NotReached, on.close) {
   live decision = calls.deciding_on(not_reached)
 
-  <FormDialog title="Try {name} again?" on.close={on.close()}>
+  <ReasonDialog
+    title="Try {name} again?"
+    accept="Try again"
+    on.give={await Server.tries.try_again(@decision.seen, value)}
+    on.close={on.close()}
+  >
     <p class="muted">
       "Their tries on this nomination will start again from none. The reason goes in its history."
     </p>
-    <form
-      on.submit={
-        await Server.tries.try_again(@decision.seen, form)
-        on.close()
-      }
-    >
-      <Field label="Reason" name="reason" required autocomplete="off" autofocus/>
-      <FormButtons accept="Try again" on.cancel={on.close()}/>
-    </form>
-  </FormDialog>
+  </ReasonDialog>
 }
