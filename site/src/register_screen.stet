@@ -10,6 +10,10 @@ import ./import_dialog { ImportDialog }
 import ./member_forms { MemberEditor, NewMemberDialog }
 import ./shell { Shell }
 
+fn query_of(search: Text, filter: Text, sort: Text, page: Int, page_size: Int) -> Query {
+  Query { search, filter, sort, page, page_size }
+}
+
 view RegisterScreen(
   edit search: Text = "",
   edit filter: Text = "",
@@ -18,21 +22,10 @@ view RegisterScreen(
   edit page_size: Int = 25,
 ) at "/register" in Shell {
   live settings = await Server.election.current()
-  live found = await Server.register.list(Query {
-    search: @search,
-    filter: @filter,
-    sort: @sort,
-    page: @page,
-    page_size: @page_size,
-  })
 
-  live query = Query {
-    search: @search,
-    filter: @filter,
-    sort: @sort,
-    page: @page,
-    page_size: @page_size,
-  }
+  // An awaited query may only use the screen's parameters, so it can't be given `@query`.
+  live query = query_of(@search, @filter, @sort, @page, @page_size)
+  live found = await Server.register.list(query_of(@search, @filter, @sort, @page, @page_size))
 
   live columns = [
     data_table.column("details.name", "Name", cell_class: "card-top"),
