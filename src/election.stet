@@ -12,6 +12,8 @@ import ./register
 import ./rows { Election, Name }
 import ./state { State }
 
+// What the page sees and edits of the saved Election. Everyone who's signed in is sent it, so it's
+// a type of its own, and a field that's saved later isn't sent or set unless it's added here too.
 pub data Settings {
   title: Name,
   requirements: Requirements,
@@ -22,6 +24,11 @@ pub data Settings {
 fn settings_of(election: Election) -> Settings {
   Election { title, requirements, branches, names_close } = election
   Settings { title, requirements, branches, names_close }
+}
+
+fn election_of(settings: Settings) -> Election {
+  Settings { title, requirements, branches, names_close } = settings
+  Election { title, requirements, branches, names_close }
 }
 
 export query current(_user: User, db: State) -> Settings { settings_of(db.election) }
@@ -41,8 +48,7 @@ export query changes(user: User, db: State, count: Size) -> List<Event> {
 export mutation update(edit db: State, edit tx: Tx, change: Edit<Settings>) -> Settings {
   officer = access.actor(db, tx)
   officer.check_is_officer()
-  Settings { title, requirements, branches, names_close } = change.over(settings_of(db.election))
-  wanted = Election { title, requirements, branches, names_close }
+  wanted = election_of(change.over(settings_of(db.election)))
   if (wanted.requirements != db.election.requirements
         or wanted.names_close != db.election.names_close)
       and access.terms_refusal(db, officer) is some(reason) {
