@@ -3,7 +3,7 @@ import server/access_test { Customer }
 import server/scenarios { TestClient, anonymous, move_clock }
 import server/two_worlds
 import ../share/tally { TryCount }
-import ./account { joined, signed_in }
+import ./account { signed_in }
 import ./answers
 import ./asking
 import ./decisions
@@ -185,7 +185,7 @@ fn play_with_election(scene: fn()) {
 // This is called for each of two candidates, on one server. If the test can't make an export work,
 // it prints a line to add here.
 fn set_up_candidate(name: Str) -> Customer {
-  (officer, signed_out) = (signed_in("admin"), joined("old-{name}"))
+  (officer, signed_out) = (signed_in("admin"), invited("old-{name}").0)
   expect signed_out.post("/_calls/sign_out", "").status() == 204
   number = name.upper_ascii()
   sheet: Text = """

@@ -1,9 +1,7 @@
-// Joining, signing in, and a user's own account.
+// Signing in, and a user's own account.
 import calls
 import server/backend { Password, Session, User }
-import ../share/joining { anyone_may_join }
 import ../share/roles { Role }
-import ./account_mail
 import ./rows { Name }
 import ./state { database, State }
 
@@ -19,12 +17,10 @@ export query me(user: User, db: State) -> Me {
   }
 }
 
-// The page calls this twice: the first call mails a code, and the second brings it. Without that, a
-// stranger could take someone's address, and be given their records by an officer who goes by it.
-// The function that's passed last runs in the transaction that adds the user. It can refuse them or
-// save rows.
+// Everyone is invited by a returning officer. This keeps its parameters so that a request to join
+// is told that, and not that it's malformed.
 export mutation join(
-  edit session: Session,
+  edit _: Session,
   name: Name,
   email: Text,
   password: Password,
@@ -32,11 +28,8 @@ export mutation join(
 ) by anyone {
   safe to repeat
 
-  if not anyone_may_join { fail calls.forbidden("You need an invitation to join.") }
-  account_mail.check_can_send()
-  backend.sign_up_with_code(edit session, email, password, code, database, (draft, user) => {
-    draft.state.names.insert(user.id, name)
-  })
+  _ = (name, email, password, code)
+  fail calls.forbidden("You need an invitation to join.")
 }
 
 export mutation sign_in(edit session: Session, email: Text, password: Password) by anyone {

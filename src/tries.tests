@@ -1,6 +1,7 @@
 import tasks
 import test_tabs { css }
 import server/scenarios { TestClient, wait }
+import ../share/wording
 import ./answers
 import ./call_list { Need }
 import ./decisions { withdraw_wes }
@@ -11,7 +12,6 @@ import ./names { close_names }
 import ./nominations { Named, wes }
 import ./phoning
 import ./samples { Staff, miss_cy, with_cy_not_reached, with_cy_to_ring }
-import ../share/wording
 
 // ## Counting
 
