@@ -20,7 +20,7 @@ import ./phoning
 import ./register { edit_member }
 import ./rows { Name, Phone, Verdict }
 import ./samples { with_nomination }
-import ./tries { NotReached, strike }
+import ./tries { NotReached }
 
 type Branch = north | south | west
 
