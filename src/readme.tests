@@ -26,7 +26,8 @@ test "a first-time officer gets from signing in to a nomination that's declared 
 
     tab.click("Register")
     tab.click("Import members")
-    tab.paste("Rows from a spreadsheet", rows)
+    indent = each("", "   ")  // as when they're copied from README.md's source
+    tab.paste("Rows from a spreadsheet", indent + rows.replace("\n", "\n{indent}"))
     tab.click("Import")
 
     tab.click("People")
